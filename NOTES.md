@@ -1,0 +1,39 @@
+# Notes
+
+## Open questions
+The brief leaves these open. Each says what the app does today.
+- **May a member tick off a talk before it's given,** as when a paper goes out in advance? No, since the brief speaks of transcripts.
+- **Is a talk that's still to come "the shortest talk that would fill the gap"?** No. A member is offered the shortest that has been given, since they can read it now. If none has, they're shown the next one, and haven't missed anything yet.
+- **May a facilitator see who at their table is behind?** No, since that would show what a member has read.
+- **Can a topic be discussed twice?** It has one discussion at a time. For a second, the secretariat moves the date, and everyone's record carries over.
+- **What about a member who has no email address?** Everyone needs one to be on the roll. They needn't accept their invitation to be marked present, but nobody else can tick off their reading.
+
+## Rules that must always hold
+**Catching up**
+1. A member is caught up on a topic only once they've attended or read a talk from every viewpoint that's listed for it. A viewpoint with no talk yet counts as unheard.
+2. The talk that's offered for a missed viewpoint presents that viewpoint, has been given, and is the shortest that has.
+
+**Records**
+
+3. Only a member can tick or untick their own reading. So no correction to attendance ever erases it, whoever makes it.
+4. Only the secretariat, or a facilitator at the member's table, can mark a member's attendance. Nobody marks their own.
+5. Nobody has attended or read a talk that hasn't begun.
+6. A talk that someone has attended or read can't be deleted.
+
+**The programme and the roll**
+
+7. Only the secretariat changes the programme, invites people, gives roles and seats people at tables.
+8. A topic has at least two viewpoints, and every talk presents one that's listed for its topic.
+
+**Who sees what**
+
+| | The programme | Attendance | Reading, and who is caught up | The roll, with addresses |
+|-|-|-|-|-|
+| A visitor | No | No | No | No |
+| A member | Yes | Their own | Their own | No |
+| A facilitator | Yes | Their own table's | No | No |
+| The secretariat | Yes | Everyone's | Everyone's | Yes |
+
+## Other rules
+- Nobody joins by themselves. The secretariat invites everyone.
+- Every time is Irish time, wherever the reader is.
