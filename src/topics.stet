@@ -1,0 +1,43 @@
+// Listing the topics, and the secretariat's changes to them.
+import calls
+import unicode
+import server/backend { Staff, Tx, User }
+import ../share/clock { ClockTime }
+import ./programme { Question, Title, Topic, Viewpoint, Viewpoints }
+import ./state { State }
+
+// What the secretariat types for a topic.
+pub data TopicDetails {
+  title: Title,
+  question: Question,
+  discussion: ClockTime,
+  viewpoints: Viewpoints,
+}
+
+export query list(_: User, db: State) -> List<Topic> { db.topics_in_order() }
+
+export mutation add(_: Staff, edit db: State, edit tx: Tx, details: TopicDetails) -> Text {
+  id = tx.new_id()
+  save(edit db, id, details)
+  id
+}
+
+fn save(edit db: State, id: Str, details: TopicDetails) {
+  TopicDetails { title, question, discussion, viewpoints } = details
+  check_distinct(viewpoints)
+  db.topics.put(id, Topic { id, title, question, discussion, viewpoints })
+}
+
+// If a viewpoint were listed twice, a member would have to hear it twice.
+fn check_distinct(viewpoints: [Viewpoint]) {
+  var ids = Set<Int>(), names = Set<Text>()
+  for viewpoint in viewpoints {
+    name = unicode.name_key(viewpoint.name)
+    if ids.has(viewpoint.id) or names.has(name) {
+      fail calls.invalid("“{viewpoint.name}” is listed twice.")
+    }
+
+    ids.add(viewpoint.id)
+    names.add(name)
+  }
+}
