@@ -50,3 +50,11 @@
   border: 1px solid var(--border); border-radius: var(--radius);
 }
 .viewpoint h3 { font-size: 1.1rem }
+.question { font: italic 1.1rem / 1.4 var(--font-heading); max-width: 48rem }
+
+/* Forms in dialogs */
+.field-pair { display: grid; grid-template-columns: 3fr 2fr; gap: 1rem }
+.viewpoint-fields { --gap: .5rem }
+.viewpoint-fields .row > div { flex: 1 }
+.viewpoint-fields > button { justify-self: start; align-self: start }
+footer > .delete { margin-inline-end: auto }

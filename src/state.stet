@@ -1,5 +1,6 @@
 // What the server saves, and the rules that it follows. Rows are held in memory, and each change is
 // synced to a log on disk before the reply is sent.
+import calls
 import server/members
 import server/saved_state
 import server/store
@@ -55,4 +56,8 @@ pub State is saved_state.Stored {
 // The topics, in the order that they're discussed.
 pub fn State.topics_in_order(self) -> List<Topic> {
   @topics.all().values().sorted_by(topic => topic.discussion)
+}
+
+pub fn State.topic(self, id: Str) -> Topic {
+  @topics.get(id) else fail calls.not_found("That topic is no longer on the programme.")
 }

@@ -1,5 +1,5 @@
 // Listing the topics, and the secretariat's changes to them.
-import calls
+import calls { Edit, Seen }
 import unicode
 import server/backend { Staff, Tx, User }
 import ../share/clock { ClockTime }
@@ -14,12 +14,33 @@ pub data TopicDetails {
   viewpoints: Viewpoints,
 }
 
+fn details_of(topic: Topic) -> TopicDetails {
+  Topic { title, question, discussion, viewpoints, .. } = topic
+  TopicDetails { title, question, discussion, viewpoints }
+}
+
 export query list(_: User, db: State) -> List<Topic> { db.topics_in_order() }
 
 export mutation add(_: Staff, edit db: State, edit tx: Tx, details: TopicDetails) -> Text {
   id = tx.new_id()
   save(edit db, id, details)
   id
+}
+
+export mutation update(
+  _: Staff,
+  edit db: State,
+  id: Text,
+  change: Edit<TopicDetails>,
+) -> TopicDetails {
+  details = change.over(details_of(db.topic(id)))
+  save(edit db, id, details)
+  details
+}
+
+export mutation delete(_: Staff, edit db: State, id: Text, seen: Seen<TopicDetails>) {
+  seen.check_unchanged(details_of(db.topic(id)))
+  db.topics.remove(id)
 }
 
 fn save(edit db: State, id: Str, details: TopicDetails) {
