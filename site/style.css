@@ -51,9 +51,19 @@
 }
 .viewpoint h3 { font-size: 1.1rem }
 .question { font: italic 1.1rem / 1.4 var(--font-heading); max-width: 48rem }
+.add-talk { margin-top: auto; align-self: start }
+
+/* Talks */
+.talks { margin: 0; padding: 0; list-style: none }
+.talks > li { display: flex; align-items: start; gap: .5rem; padding-block: .6rem; border-top: 1px solid var(--border) }
+.talks > li > :first-child { flex: 1 }
+.talk-text { display: grid; gap: .1rem }
+.talk-text strong { font-weight: 600 }
+.talk-text small { color: var(--muted-foreground) }
+.transcript { display: inline-flex; align-items: center; gap: .25rem; font-size: .875rem }
 
 /* Forms in dialogs */
-.field-pair { display: grid; grid-template-columns: 3fr 2fr; gap: 1rem }
+.field-row { display: grid; gap: 1rem; grid-template-columns: repeat(auto-fit, minmax(8.5rem, 1fr)) }
 .viewpoint-fields { --gap: .5rem }
 .viewpoint-fields .row > div { flex: 1 }
 .viewpoint-fields > button { justify-self: start; align-self: start }

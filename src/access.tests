@@ -4,13 +4,16 @@ import server/two_worlds
 import ./account { signed_in }
 import ./main { play }
 import ./people { invited }
+import ./talks { talk_details }
 import ./topics { topic_details }
 
 // This fails if a member can see or change what's another's, or if anyone can use what's only for
 // a higher role. It finds each export by itself.
 test "each route keeps members apart" with scenarios {
   set_time_limit(5m)
-  access_test.run(play, set_up_users, [:shared("/_calls/reset/*"), :shared("/_calls/topics/list")])
+  access_test.run(play, set_up_users, [
+    :shared("/_calls/reset/*"), :shared("/_calls/topics/list"), :shared("/_calls/talks/list"),
+  ])
 }
 
 // Each test from here on plays a scene twice, changing only a secret, and fails if any route then
@@ -28,7 +31,9 @@ test "only the secretariat can tell what a member's email address is" with scena
   })
 }
 
-const only_for_the_secretariat = "/_calls/people/* /_calls/topics/* except /_calls/topics/list"
+const only_for_the_secretariat = """
+  /_calls/people/* /_calls/topics/* /_calls/talks/* except /_calls/topics/list /_calls/talks/list
+  """
 
 // This is called for each of two members, on one server.
 fn set_up_users(name: Str) -> Customer {
@@ -36,7 +41,8 @@ fn set_up_users(name: Str) -> Customer {
   expect signed_out.post("/_calls/sign_out", "").status() == 204
   (facilitator, _) = invited("facilitator-{name}", :facilitator)
   (leaver, leaver_id) = invited("left-{name}", :secretariat)
-  _ = admin.send(Server.topics.add(topic_details("Peat", ["For", "Against"])))
+  peat = admin.send(Server.topics.add(topic_details("Peat", ["For", "Against"])))
+  _ = admin.send(Server.talks.add(talk_details(peat, 1, "Bogs")))
   Customer {
     people: [member],
     staff: [copy admin, copy facilitator],

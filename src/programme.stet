@@ -25,3 +25,29 @@ pub data Topic {
 }
 
 pub Topic is Json
+
+pub fn Topic.lists(self, viewpoint_id: Int) -> Bool {
+  @viewpoints.any(viewpoint => viewpoint.id == viewpoint_id)
+}
+
+pub type Speaker = Text
+  where not it.is_blank() and it.char_count() <= 200, "Name the speaker, in up to 200 characters."
+
+pub type Minutes = Int where 1 <= it <= 1_440, "Enter its length in minutes, from 1 to 1,440."
+
+pub type WebAddress = Text
+  where (it.starts_with("https://") or it.starts_with("http://")) and it.size <= 2_000,
+    "Enter a link that starts with https://."
+
+pub data Talk {
+  key id: Text,
+  topic_id: Text,
+  viewpoint_id: Int,
+  title: Title,
+  speaker: Speaker,
+  starts: ClockTime,
+  minutes: Minutes,
+  transcript: WebAddress? = none,
+}
+
+pub Talk is Json

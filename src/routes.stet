@@ -6,6 +6,7 @@ import ./account_mail
 import ./people
 import ./reset
 import ./state { database }
+import ./talks
 import ./topics
 
 pub fn config() -> http.Config {
@@ -19,6 +20,7 @@ pub fn add(edit router: backend.Router) {
   account.add_routes(edit router)
   people.add_routes(edit router)
   reset.add_routes(edit router)
+  talks.add_routes(edit router)
   topics.add_routes(edit router)
   backend.add_sign_out(edit router, database)
   router.background(() => account_mail.send_links(database))

@@ -4,16 +4,23 @@ import calls
 import server/members
 import server/saved_state
 import server/store
-import ./programme { Topic }
+import ./programme { Talk, Topic }
 import ./roles { Role }
 
 // A form shows the message that follows each `where`.
 pub type UserName = Text
   where not it.is_blank() and it.char_count() <= 100, "Enter a name of up to 100 characters."
 
+pub data TalkIndexes { topic: store.Index<Text> }
+
+pub TalkIndexes is store.Indexes<Text, Talk> {
+  fn add_keys(edit self, _id: Text, talk: Talk) { @topic.add(talk.topic_id) }
+}
+
 pub type State {
-  pub names: store.Table<Text, UserName> = store.Table(),  // by user id
-  pub topics: store.Table<Text, Topic> = store.Table(),    // by id
+  pub names: store.Table<Text, UserName> = store.Table(),                           // by user id
+  pub topics: store.Table<Text, Topic> = store.Table(),                             // by id
+  pub talks: store.Table<Text, Talk, store.InMemory, TalkIndexes> = store.Table(),  // by id
 }
 
 pub State is store.Tables
@@ -38,18 +45,37 @@ pub State is saved_state.Stored {
   // This runs after every change, whichever mutation or job made it. If a rule is broken, nothing
   // is saved. A rule with a `proved require` is also proved of every mutation.
   fn rules(before: State, after: State, edit tx: saved_state.Tx) {
-    State { names, topics } = after
+    State { names, topics, talks } = after
     is_secretariat = tx.role >= Role.secretariat.rank()
 
     only_own_name = names.all_changes(before.names, (member_id, _, _) => member_id == tx.user_id)
     tx.guard_rule("only the secretariat names someone else", only_own_name or is_secretariat)
 
     is_same_programme = topics.all_changes(before.topics, (_, _, _) => false)
+      and talks.all_changes(before.talks, (_, _, _) => false)
     kept_programme = tx.keeps_rule(
       "only the secretariat changes the programme",
       is_secretariat or is_same_programme,
     )
     proved require kept_programme
+  }
+
+  // A talk could lose its viewpoint by a change to either table, so this takes two rules.
+  fn invariants(before: State, after: State, edit checks: saved_state.Checks) {
+    is_filed = after.talks.all_new_values(
+      before.talks,
+      talk => (talk.topic_id, talk.viewpoint_id),
+      ((topic_id, viewpoint_id)) => after.lists(topic_id, viewpoint_id),
+    )
+    kept_filed = checks.keeps_rule("a talk presents one of its topic's viewpoints", is_filed)
+    proved require kept_filed
+
+    stays_filed = after.topics.all_changes(before.topics, (topic_id, _, _) => {
+      after.talks_on(topic_id).all(talk => after.lists(topic_id, talk.viewpoint_id))
+    })
+
+    kept_listed = checks.keeps_rule("a viewpoint that has talks stays listed", stays_filed)
+    proved require kept_listed
   }
 }
 
@@ -60,4 +86,20 @@ pub fn State.topics_in_order(self) -> List<Topic> {
 
 pub fn State.topic(self, id: Str) -> Topic {
   @topics.get(id) else fail calls.not_found("That topic is no longer on the programme.")
+}
+
+fn State.lists(self, topic_id: Str, viewpoint_id: Int) -> Bool {
+  @topics.get(topic_id) is some(topic) and topic.lists(viewpoint_id)
+}
+
+pub fn State.talks_in_order(self) -> List<Talk> {
+  @talks.all().values().sorted_by(talk => talk.starts)
+}
+
+pub fn State.talks_on(self, topic_id: Str) -> List<Talk> {
+  @talks.all_with_key(it => it.topic, topic_id).values()
+}
+
+pub fn State.talk(self, id: Str) -> Talk {
+  @talks.get(id) else fail calls.not_found("That talk is no longer on the programme.")
 }

@@ -13,9 +13,22 @@ fn sample_topic() -> Topic {
   }
 }
 
+fn sample_talk() -> Talk {
+  Talk {
+    id: "bogs",
+    topic_id: "peat",
+    viewpoint_id: 1,
+    title: "Bogs",
+    speaker: "Dr Walsh",
+    starts: at("2027-02-27 10:00"),
+    minutes: 20,
+  }
+}
+
 fn sample_state() -> State {
   var sample = State {}
   sample.topics.insert("peat", sample_topic())
+  sample.talks.insert("bogs", sample_talk())
   sample
 }
 
@@ -42,4 +55,14 @@ test "only the secretariat changes the programme" {
     each(Role.member, Role.facilitator),
     db => db.topics.put("peat", renamed),
   ) == "only the secretariat changes the programme"
+  expect broken_rule("ann", :facilitator, db => db.talks.remove("bogs"))
+    == "only the secretariat changes the programme"
+}
+
+test "a talk can't lose its viewpoint" {
+  stray = Talk { ..sample_talk(), viewpoint_id: 3 }
+  expect broken_rule("sam", :secretariat, db => db.talks.put("bogs", stray))
+    == "a talk presents one of its topic's viewpoints"
+  expect broken_rule("sam", :secretariat, db => db.topics.remove("peat"))
+    == "a viewpoint that has talks stays listed"
 }

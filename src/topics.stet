@@ -40,13 +40,24 @@ export mutation update(
 
 export mutation delete(_: Staff, edit db: State, id: Text, seen: Seen<TopicDetails>) {
   seen.check_unchanged(details_of(db.topic(id)))
+  if not db.talks_on(id).is_empty() {
+    fail calls.invalid("This topic still has talks. Move or delete them first.")
+  }
+
   db.topics.remove(id)
 }
 
 fn save(edit db: State, id: Str, details: TopicDetails) {
   TopicDetails { title, question, discussion, viewpoints } = details
   check_distinct(viewpoints)
-  db.topics.put(id, Topic { id, title, question, discussion, viewpoints })
+  topic = Topic { id, title, question, discussion, viewpoints }
+  if db.talks_on(id).first_where(talk => not topic.lists(talk.viewpoint_id)) is some(talk) {
+    fail calls.invalid(
+      "“{talk.title}” presents a viewpoint that you've removed. Move or delete that talk first."
+    )
+  }
+
+  db.topics.put(id, topic)
 }
 
 // If a viewpoint were listed twice, a member would have to hear it twice.

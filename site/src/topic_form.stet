@@ -81,7 +81,7 @@ view TopicFields(edit topic: Draft<TopicDetails>) {
   <div>
     <label>"The question (optional)" <textarea value={edit @topic.question}></textarea></label>
   </div>
-  <div class="field-pair">
+  <div class="field-row">
     <Field label="Day of the discussion" type="date" value={edit @topic.discussion.day} required/>
     <Field label="Time" type="time" value={edit @topic.discussion.time} required/>
   </div>

@@ -1,0 +1,102 @@
+import test_tabs { css }
+import server/scenarios { TestClient }
+import ../share/clock { at }
+import ./account { signed_in }
+import ./main { play }
+import ./people { invited }
+import ./roles { Role }
+import ./topics { topic_details }
+
+// Unless it's given a time, the talk was on the Saturday before the scene begins.
+pub fn talk_details(
+  topic_id: Str,
+  viewpoint_id: Int,
+  title: Str,
+  minutes: Int = 20,
+  starts: Str = "2027-02-27 10:00",
+) -> TalkDetails {
+  TalkDetails { topic_id, viewpoint_id, title, speaker: "Dr Walsh", starts: at(starts), minutes }
+}
+
+fn add_peat(admin: TestClient) -> Text {
+  admin.send(Server.topics.add(topic_details("Peat", ["Rewet", "Cut", "Pay"])))
+}
+
+test "the secretariat lists a talk, files it under another topic and deletes it"
+    with scenarios, test_tabs {
+  play(() => {
+    admin = signed_in("admin")
+    _ = add_peat(admin)
+    _ = admin.send(Server.topics.add(topic_details("Rivers", ["Dredge", "Rewild"])))
+    tab = admin.open_tab("/programme")
+    tab.click("Add a talk for Cut")
+    tab.type("Title", "Turbary rights")
+    tab.type("Speaker", "Pat Doyle")
+    tab.type("Starts at", "10:15")
+    tab.type("Minutes", "0")
+    tab.click("Save talk")
+    expect tab.is_visible("Enter its length in minutes, from 1 to 1,440.")
+    tab.type("Minutes", "25")
+    tab.type("Link to the transcript (optional)", "https://assembly.example/turbary")
+    tab.click("Save talk")
+    expect tab.is_visible("25 min · Sat 6 March, 10:15")
+    expect tab.attribute("Transcript of Turbary rights", "href")
+      == "https://assembly.example/turbary"
+    expect tab.texts(css(".viewpoint:has(.talk-text) h3")) == ["Cut"]
+
+    tab.click("Edit Turbary rights")
+    tab.type("Topic", "Rivers")
+    tab.click("Save talk")
+    expect tab.texts(css(".viewpoint:has(.talk-text) h3")) == ["Dredge"]
+
+    tab.click("Edit Turbary rights")
+    tab.click("Delete talk")
+    tab.click("Delete")
+    expect not tab.is_visible("Turbary rights")
+  })
+}
+
+test "the programme warns of a viewpoint that nobody can hear before the discussion"
+    with scenarios, test_tabs {
+  play(() => {
+    admin = signed_in("admin")
+    peat = add_peat(admin)
+    _ = admin.send(Server.talks.add(talk_details(peat, 1, "In time", starts: "2027-03-06 13:00")))
+    _ = admin.send(Server.talks.add(talk_details(peat, 2, "Too late", starts: "2027-03-06 14:00")))
+    expect admin.open_tab("/programme").texts(css(".viewpoint:has(.alert) h3")) == ["Cut", "Pay"]
+  })
+}
+
+test "a talk always presents a viewpoint that's listed for its topic" with scenarios {
+  play(() => {
+    admin = signed_in("admin")
+    (peat, listed) = (add_peat(admin), topic_details("Peat", ["Rewet", "Cut", "Pay"]))
+    expect admin.send(Server.talks.add(talk_details(peat, 4, "Stray"))) fails e
+      and e.message.contains("no longer listed")
+    expect admin.send(Server.talks.add(talk_details("gone", 1, "Stray"))) fails e
+      and e.kind is :not_found
+
+    _ = admin.send(Server.talks.add(talk_details(peat, 3, "A fair price")))
+    dropping = Edit.of(listed, topic_details("Peat", ["Rewet", "Cut"]))
+    expect admin.send(Server.topics.update(peat, dropping)) fails e
+      and e.message
+        == "“A fair price” presents a viewpoint that you've removed. Move or delete that talk first."
+    expect admin.send(Server.topics.delete(peat, Seen.of(listed))) fails e
+      and e.message == "This topic still has talks. Move or delete them first."
+  })
+}
+
+test "a member or a facilitator can't change a talk" with scenarios {
+  play(() => {
+    admin = signed_in("admin")
+    details = talk_details(add_peat(admin), 1, "Bogs as sponges")
+    id = admin.send(Server.talks.add(details))
+    (ann, _) = invited("ann", each(Role.member, Role.facilitator))
+    expect ann.send(Server.talks.add(details)) fails e and e.kind is :forbidden
+    expect ann.send(Server.talks.update(id, Edit.of(details, details))) fails e
+      and e.kind is :forbidden
+    expect ann.send(Server.talks.delete(id, Seen.of(details))) fails e and e.kind is :forbidden
+  })
+}
+
+expect WebAddress.of("javascript:alert(1)") is none
