@@ -1,0 +1,112 @@
+// Works out which of a topic's viewpoints a member has heard, and how to fill each gap. Every
+// screen and reminder gets its answer from `assess`.
+import ../share/clock { ClockTime }
+import ./programme { Talk, Topic, Viewpoint }
+import ./record { Record }
+
+// Where a member stands on one viewpoint.
+pub type Hearing =
+  | heard(Talk)    // They attended or read this talk.
+  | missed(Talk)   // This is the shortest that they could read now.
+  | to_come(Talk)  // None has been given yet, and this is the next.
+  | no_talk
+
+// Where a member stands on a topic, from the most worrying to the least. In the first three,
+// they've missed a viewpoint. Someone who is waiting has missed none, but one is still to be
+// presented.
+pub type Standing = one_side | no_side | some_sides | waiting | caught_up
+
+// `hearings` has an item for each of the topic's viewpoints, in the same order.
+pub data Coverage { standing: Standing, hearings: List<Hearing> }
+
+spec fn presents(talk: Talk, topic: Topic, viewpoint: Viewpoint) -> Bool {
+  talk.topic_id == topic.id and talk.viewpoint_id == viewpoint.id
+}
+
+spec fn has_heard_from(topic: Topic, viewpoint: Viewpoint, talks: [Talk], record: Record) -> Bool {
+  any talk in talks {
+    presents(talk, topic, viewpoint) and record.has_heard(talk.id)
+  }
+}
+
+pub fn assess(topic: Topic, talks: [Talk], record: Record, now: ClockTime) -> Coverage {
+  // The brief's rule, in both directions.
+  claim (result.standing is :caught_up)
+    == (every viewpoint in topic.viewpoints { has_heard_from(topic, viewpoint, talks, record) })
+
+  // The harm: someone who has heard nothing is told that they're ready.
+  claim if result.standing is :caught_up {
+    any talk in talks { record.has_heard(talk.id) }
+  }
+
+  claim result.hearings
+    == topic.viewpoints.map(viewpoint => hearing(topic, viewpoint, talks, record, now))
+
+  hearings = topic.viewpoints.map(viewpoint => hearing(topic, viewpoint, talks, record, now))
+  Coverage { standing: standing(hearings), hearings }
+}
+
+fn hearing(
+  topic: Topic,
+  viewpoint: Viewpoint,
+  talks: [Talk],
+  record: Record,
+  now: ClockTime,
+) -> Hearing {
+  claim (result is :heard(_)) == has_heard_from(topic, viewpoint, talks, record)
+
+  // What's offered would fill the gap, can be read now, and is the shortest such talk.
+  claim if result is :missed(offered) {
+    talks.has(offered)
+      and presents(offered, topic, viewpoint)
+      and offered.starts <= now
+      and every talk in talks {
+        if presents(talk, topic, viewpoint) and talk.starts <= now {
+          offered.minutes <= talk.minutes
+        }
+      }
+  }
+
+  // The harm: someone is told to wait, when there's a talk that they could be reading.
+  claim if result is :to_come(_) | :no_talk {
+    every talk in talks {
+      if presents(talk, topic, viewpoint) { now < talk.starts }
+    }
+  }
+
+  its_talks = talks.filter(talk => talk.topic_id == topic.id and talk.viewpoint_id == viewpoint.id)
+  if its_talks.first_where(talk => record.has_heard(talk.id)) is some(talk) { return :heard(talk) }
+
+  given = its_talks.filter(talk => talk.starts <= now)
+  if given.min_by(talk => talk.minutes) is some(shortest) { return :missed(shortest) }
+  if its_talks.min_by(talk => talk.starts) is some(next) { :to_come(next) } else { :no_talk }
+}
+
+fn standing(hearings: [Hearing]) -> Standing {
+  claim (result is :one_side)
+    == (hearings.count(it => it is :heard(_)) == 1 and hearings.any(it => it is :missed(_)))
+
+  if hearings.all(it => it is :heard(_)) { return :caught_up }
+  if not hearings.any(it => it is :missed(_)) { return :waiting }
+  match hearings.count(it => it is :heard(_)) {
+    0 => :no_side
+    1 => :one_side
+    else => :some_sides
+  }
+}
+
+// The talks that would fill the gaps that can be filled now.
+pub fn Coverage.to_read(self) -> List<Talk> {
+  @hearings.filter_map(it => if it is :missed(talk) { some(copy talk) } else { none })
+}
+
+// Whatever a member's attendance is corrected to, they stay caught up on what they've read.
+pub proof fn reading_is_enough(topic: Topic, talks: [Talk], record: Record, now: ClockTime) {
+  require every viewpoint in topic.viewpoints {
+    any talk in talks {
+      presents(talk, topic, viewpoint) and record.reading.talk_ids.has(talk.id)
+    }
+  }
+
+  claim assess(topic, talks, record, now).standing is :caught_up
+}

@@ -1,0 +1,78 @@
+import ../share/clock { at }
+import ./record { Mark, Presence }
+
+fn talk(id: Str, viewpoint_id: Int, minutes: Int, starts: Str = "2027-02-27 10:00") -> Talk {
+  Talk {
+    id,
+    topic_id: "peat",
+    viewpoint_id,
+    title: "A talk",
+    speaker: "Dr Walsh",
+    starts: at(starts),
+    minutes,
+  }
+}
+
+// Assesses a topic with three viewpoints, at nine in the morning on 1 March.
+fn assessed(
+  talks: [Talk],
+  present: [Str] = [],
+  absent: [Str] = [],
+  has_read: [Str] = [],
+) -> Coverage {
+  var record = Record {}
+  for id in present {
+    record.attendance.marks[id] = Mark { presence: :present, marked_by: "fay" }
+  }
+
+  for id in absent {
+    record.attendance.marks[id] = Mark { presence: :absent, marked_by: "fay" }
+  }
+
+  for id in has_read { record.reading.talk_ids.add(id) }
+  viewpoints = [1, 2, 3].map(id => Viewpoint { id, name: "View {id}" })
+  topic = Topic {
+    id: "peat",
+    title: "Peat",
+    question: "",
+    discussion: at("2027-03-06 14:00"),
+    viewpoints,
+  }
+
+  assess(topic, talks, record, at("2027-03-01 09:00"))
+}
+
+test "a member's standing goes by viewpoints, and not by the number of talks" {
+  talks = [
+    talk("a1", 1, 20), talk("a2", 1, 10), talk("a3", 1, 15), talk("b", 2, 20), talk("c", 3, 20),
+  ]
+  expect assessed(talks).standing is :no_side
+  expect assessed(talks, present: ["a1", "a2", "a3"]).standing is :one_side
+  expect assessed(talks, present: ["a1"], absent: ["c"], has_read: ["b"]).standing is :some_sides
+  expect assessed(talks, present: ["a1"], absent: ["b", "c"], has_read: ["b", "c"]).standing
+    is :caught_up
+}
+
+test "a viewpoint that hasn't been presented isn't missed, but isn't heard either" {
+  (later, next) = (talk("later", 2, 5, "2027-03-06 10:00"), talk("next", 2, 30, "2027-03-01 09:01"))
+  given = talk("a", 1, 20)
+  expect assessed([given, later, next], present: ["a"])
+    == Coverage { standing: :waiting, hearings: [:heard(given), :to_come(next), :no_talk] }
+  expect assessed([]).standing is :waiting
+}
+
+test "the talk that's offered is the shortest that has begun, and a tie goes to the first listed" {
+  talks = [
+    talk("long", 1, 40),
+    talk("shortest but not yet given", 1, 5, "2099-01-01 10:00"),
+    talk("just begun", 1, 12, "2027-03-01 09:00"),
+    talk("tied", 1, 12),
+    talk("other side", 2, 8),
+  ]
+  expect assessed(talks).to_read().map(it => it.id) == ["just begun", "other side"]
+}
+
+test "a talk on another topic doesn't count, even if its viewpoint has the same id" {
+  elsewhere = Talk { ..talk("a", 1, 20), topic_id: "rivers" }
+  expect assessed([elsewhere], present: ["a"]).hearings[0] is :no_talk
+}
