@@ -3,7 +3,7 @@ import server/scenarios { anonymous }
 import server/two_worlds
 import ./account { signed_in }
 import ./main { play }
-import ./people { invited }
+import ./people { PersonDetails, invited }
 import ./talks { talk_details }
 import ./topics { topic_details }
 
@@ -25,8 +25,8 @@ test "only the secretariat can tell what a member's email address is" with scena
     _ = worlds.secretly_either(
       owner: admin,
       outsiders: [bo, fay, anonymous()],
-      () => admin.post_call(Server.people.invite("Ann", "ann@example.com", :member)),
-      () => admin.post_call(Server.people.invite("Ann", "amy@example.com", :member)),
+      () => admin.post_call(Server.people.invite("ann@example.com", PersonDetails { name: "Ann" })),
+      () => admin.post_call(Server.people.invite("amy@example.com", PersonDetails { name: "Ann" })),
     )
   })
 }
@@ -48,6 +48,6 @@ fn set_up_users(name: Str) -> Customer {
     staff: [copy admin, copy facilitator],
     staff_only: [only_for_the_secretariat],
     refused: [(signed_out, "/_calls/account/me"), (facilitator, only_for_the_secretariat)],
-    leavers: [(leaver, admin.new_call(Server.people.set_disabled(leaver_id, true)))],
+    leavers: [(leaver, admin.new_call(Server.people.set_has_left(leaver_id, true)))],
   }
 }

@@ -3,14 +3,10 @@ import server/backend { Password, Session, User }
 import ./roles { Role }
 import ./state { database, State }
 
-pub type UserName = state.UserName
-
-pub fn name_of(db: State, user_id: Str) -> Text { db.names.get(user_id) else "" }
-
 pub data Me { name: Text, role: Role }
 
 export query me(user: User, db: State) -> Me {
-  Me { name: name_of(db, user.id), role: roles.with_rank(user.role) }
+  Me { name: db.person(user.id).name, role: roles.with_rank(user.role) }
 }
 
 export mutation sign_in(edit session: Session, email: Text, password: Password) by anyone {

@@ -1,91 +1,126 @@
-// What the secretariat does to other people's accounts. They can demote or disable each other, but
-// not themselves, so one of them is always left.
+// The roll, and what the secretariat does to the people on it. They can demote or remove each
+// other, but not themselves, so one of them is always left.
 //
-// Nothing here sets a password or an address, since whoever can do that can sign in as anyone, and
-// read what's private to them. People choose their own passwords, by a link that's mailed to them.
+// Nothing here sets a password or an address, since whoever can do that can sign in as anyone.
+// People choose their own passwords, by a link that's mailed to them.
+import calls { Edit }
+import fields
 import server/backend { After, Staff, Tx }
 import server/members
 import server/password_reset
-import ./account
-import ./account { UserName }
 import ./account_mail
-import ./roles
+import ./person { Name, Person, TableNumber }
 import ./roles { Role }
 import ./state { database, State }
 
-// If the role went to whoever joined first, a stranger could take over a new server. If no admin
-// can sign in, a new ADMIN_EMAIL adds another, who can then disable the old ones.
+// If the role went to whoever came first, a stranger could take over a new server.
 pub fn add_first_admin() {
   members.add_admin_from_env_with(
     "ADMIN_EMAIL",
     "ADMIN_PASSWORD",
     database,
     Role.secretariat.rank(),
-    (draft, admin) => { draft.state.names.insert(admin.id, "Secretariat") },
+    (draft, admin) => {
+      draft.state.people.put(admin.id, Person {
+        id: admin.id,
+        name: "Secretariat",
+        role: :secretariat,
+      })
+    },
   )
 }
 
-pub data Person {
+pub data PersonDetails { name: Name, role: Role = :member, table_number: TableNumber? = none }
+
+pub type Status = active | invited | left
+
+pub data ListedPerson {
   key id: Text,
-  name: Text,
+  details: PersonDetails,
   email: Text,
-  role: Role,
-  is_invited: Bool,
-  is_disabled: Bool,
-  may_change: Bool,
+  status: Status,
+  is_me: Bool,
 }
 
-export query list(staff: Staff) -> List<Person> {
-  database.members().list().items.map(member => Person {
-    id: member.id,
-    name: account.name_of(database.state(), member.id),
-    email: member.name,
-    role: roles.with_rank(member.role),
-    is_invited: member.invited,
-    is_disabled: member.disabled,
-    may_change: member.id != staff.id,
+pub ListedPerson is fields.Fields
+
+fn details_of(person: Person) -> PersonDetails {
+  PersonDetails { name: person.name, role: person.role, table_number: person.table_number }
+}
+
+fn status_of(account: members.Member) -> Status {
+  if account.disabled { :left } else if account.invited { :invited } else { :active }
+}
+
+export query list(staff: Staff) -> List<ListedPerson> {
+  database.members().list().items.filter_map(account => ListedPerson {
+    id: account.id,
+    details: details_of(try database.state().people.get(account.id)),
+    email: account.name,
+    status: status_of(account),
+    is_me: account.id == staff.id,
   })
 }
 
-// Adds a member, and mails them a link. Until they've used it, inviting them again sends a new one.
+// Adds someone, and mails them a link. Until they've used it, inviting them again sends a new one.
 // Checking the mail settings needs a port, which a transaction can't use. So this returns `After`,
 // and Invitation's `save` is the transaction.
-export mutation invite(_: Staff, name: UserName, email: Text, role: Role) -> After<Invitation, ()> {
+export mutation invite(_: Staff, email: Text, details: PersonDetails) -> After<Invitation, ()> {
   account_mail.check_can_send()
-  After(Invitation { name, email, role })
+  After(Invitation { email, details })
 }
 
-data Invitation { name: UserName, email: Text, role: Role }
+data Invitation { email: Text, details: PersonDetails }
 
 Invitation is backend.Change {
   fn save(self, staff: Staff, edit db: State, edit tx: Tx) {
-    member = password_reset.invite(edit tx, @email, members.as_staff(staff), database)
-    members.set_role(edit tx, member.id, @role.rank(), members.as_staff(staff), database)
-    db.names.put(member.id, @name)
+    PersonDetails { name, role, table_number } = @details
+    account = password_reset.invite(edit tx, @email, members.as_staff(staff), database)
+    members.set_role(edit tx, account.id, role.rank(), members.as_staff(staff), database)
+    db.people.put(account.id, Person { id: account.id, name, role, table_number })
   }
 }
 
 // Removes someone who hasn't accepted, which ends their link and frees their address.
 export mutation withdraw(staff: Staff, edit db: State, edit tx: Tx, id: Text) {
   members.withdraw_invitation(edit tx, id, members.as_staff(staff), database)
-  db.names.remove(id)
+  db.people.remove(id)
 }
 
-export mutation set_role(staff: Staff, edit _db: State, edit tx: Tx, id: Text, role: Role) {
-  members.set_role(edit tx, id, role.rank(), members.as_staff(staff), database)
-}
-
-// For someone who has left. They're signed out and can't sign in, and their rows stay.
-export mutation set_disabled(
+export mutation update(
   staff: Staff,
-  edit _db: State,
+  edit db: State,
   edit tx: Tx,
   id: Text,
-  is_disabled: Bool,
-) {
-  if is_disabled {
+  change: Edit<PersonDetails>,
+) -> PersonDetails {
+  person = db.person(id)
+  details = change.over(details_of(person))
+  PersonDetails { name, role, table_number } = details
+  if role != person.role {
+    if id == staff.id {
+      fail calls.forbidden("You can't change your own role. Ask a colleague.")
+    }
+
+    members.set_role(edit tx, id, role.rank(), members.as_staff(staff), database)
+  }
+
+  db.people.put(id, Person { ..person, name, role, table_number })
+  details
+}
+
+// Moves several people at once, as when the tables are mixed for a new weekend.
+export mutation seat(_: Staff, edit db: State, ids: List<Text>, table_number: TableNumber) {
+  for id in ids { db.people.put(id, Person { ..db.person(id), table_number }) }
+}
+
+// Someone who has left can't sign in and isn't counted, but their record stays in case they return.
+export mutation set_has_left(staff: Staff, edit db: State, edit tx: Tx, id: Text, has_left: Bool) {
+  if has_left {
     members.disable(edit tx, id, members.as_staff(staff), database)
   } else {
     members.enable(edit tx, id, members.as_staff(staff), database)
   }
+
+  db.people.put(id, Person { ..db.person(id), has_left })
 }

@@ -1,61 +1,107 @@
-import test_tabs { open_tab }
+import test_tabs { css }
 import server/scenarios { TestClient, anonymous, checkpoint }
 import ./account { mailed_code, signed_in }
 import ./main { play }
 import ./people
 import ./reset
-import ./roles { Role }
 
 // Returns someone whom the secretariat has invited, and their account's id.
-pub fn invited(name: Str, role: Role = :member) -> (TestClient, Text) {
+pub fn invited(
+  name: Str,
+  role: Role = :member,
+  table_number: TableNumber? = none,
+) -> (TestClient, Text) {
   (admin, since) = (signed_in("admin"), checkpoint())
-  admin.send(Server.people.invite(name, "{name}@example.com", role))
+  admin.send(Server.people.invite("{name}@example.com", PersonDetails { name, role, table_number }))
   anonymous().send(Server.reset.set_password(mailed_code(name, since), "a-password"))
-  (signed_in(name), id_of(admin, name))
+  (signed_in(name), listed(admin, name).id)
 }
 
-fn id_of(staff: TestClient, name: Str) -> Text {
+fn listed(staff: TestClient, name: Str) -> ListedPerson {
   everyone = staff.send(Server.people.list())
-  copy (everyone.first_where(it => it.email == "{name}@example.com") else panic("not listed")).id
+  everyone.first_where(it => it.email == "{name}@example.com") else panic("not listed")
 }
 
-test "the secretariat invites a colleague, demotes them, and disables them"
+test "the secretariat invites a colleague, demotes them, and marks them as having left"
     with scenarios, test_tabs {
   play(() => {
-    (office, since) = (signed_in("admin").open_tab("/account"), checkpoint())
+    (office, since) = (signed_in("admin").open_tab("/"), checkpoint())
     office.click("People")
-    office.type("Their name", "ann")
+    office.click("Invite someone")
+    office.type("Their name", "Ann")
     office.type("Their email", "ann@example.com")
-    office.type("Their role", "secretariat")
-    office.click("Invite")
+    office.type("Their role", "Secretariat")
+    office.click("Send invitation")
     anonymous().send(Server.reset.set_password(mailed_code("ann", since), "a-password"))
 
     ann = signed_in("ann")
     expect ann.send(Server.people.list()).size == 2
-    office.click("Make ann@example.com member")
+    office.click("Actions for Ann")
+    office.click("Edit name, role or table")
+    office.type("Their role", "Member")
+    office.click("Save")
     expect ann.send(Server.people.list()) fails e and e.kind is :forbidden
-    office.click("Disable ann@example.com")
+    office.click("Actions for Ann")
+    office.click("Mark as having left")
     expect ann.send(Server.people.list()) fails e and e.kind is :signed_out
   })
 }
 
-test "a member or a facilitator can't invite anyone, or change an account" with scenarios {
+test "the secretariat moves just the people whom they've ticked" with scenarios, test_tabs {
   play(() => {
-    ((ann, ann_id), (_, bo_id)) =
-      (invited("ann", each(Role.member, Role.facilitator)), invited("bo"))
-    expect ann.send(Server.people.invite("cy", "cy@example.com", :member)) fails e
-      and e.kind is :forbidden
-    expect ann.send(Server.people.set_role(ann_id, :secretariat)) fails e and e.kind is :forbidden
-    expect ann.send(Server.people.set_disabled(bo_id, true)) fails e and e.kind is :forbidden
+    for name in ["ann", "bo", "cy"] { _ = invited(name, table_number: 1) }
+    office = signed_in("admin").open_tab("/people")
+    office.click("Select ann")
+    office.click("Select cy")
+    office.click("Move to a table")
+    office.type("To table", "7")
+    office.click("Move")
+    expect office.texts(css("tbody td:nth-child(5)")) == ["7", "1", "7", ""]
   })
 }
 
-test "one of the secretariat can disable another, even the first, but not themselves"
+test "an invitation that's withdrawn stops working" with scenarios, test_tabs {
+  play(() => {
+    (admin, since) = (signed_in("admin"), checkpoint())
+    admin.send(Server.people.invite("ann@example.com", PersonDetails { name: "Ann" }))
+    (office, code) = (admin.open_tab("/people"), mailed_code("ann", since))
+    office.click("Actions for Ann")
+    office.click("Withdraw the invitation")
+    office.click("Withdraw")
+    expect admin.send(Server.people.list()).size == 1
+    expect anonymous().send(Server.reset.set_password(code, "a-password")) fails _
+  })
+}
+
+test "a member or a facilitator can't invite, promote, move or remove anyone" with scenarios {
+  play(() => {
+    role = each(Role.member, Role.facilitator)
+    ((ann, ann_id), (_, bo_id)) = (invited("ann", role), invited("bo"))
+    promotion = Edit.of(
+      PersonDetails { name: "ann", role },
+      PersonDetails { name: "ann", role: :secretariat },
+    )
+    expect ann.send(Server.people.update(ann_id, promotion)) fails e and e.kind is :forbidden
+    for call in [
+      Server.people.invite("cy@example.com", PersonDetails { name: "cy" }),
+      Server.people.seat([ann_id], 2),
+      Server.people.set_has_left(bo_id, true),
+    ] {
+      expect ann.send(call) fails e and e.kind is :forbidden
+    }
+  })
+}
+
+test "one of the secretariat can remove another, even the first, but not themselves"
     with scenarios {
   play(() => {
     ((ann, ann_id), first) = (invited("ann", :secretariat), signed_in("admin"))
-    ann.send(Server.people.set_disabled(id_of(ann, "admin"), true))
+    ann.send(Server.people.set_has_left(listed(ann, "admin").id, true))
     expect first.send(Server.people.list()) fails e and e.kind is :signed_out
-    expect ann.send(Server.people.set_disabled(ann_id, true)) fails e and e.kind is :forbidden
+    expect ann.send(Server.people.set_has_left(ann_id, true)) fails e and e.kind is :forbidden
+
+    demotion = Edit.of(listed(ann, "ann").details, PersonDetails { name: "ann" })
+    expect ann.send(Server.people.update(ann_id, demotion)) fails e
+      and e.message == "You can't change your own role. Ask a colleague."
   })
 }

@@ -17,7 +17,9 @@ pub fn Attendance.presence(self, talk_id: Str) -> Presence? { @marks.get(talk_id
 
 pub fn Record.has_heard(self, talk_id: Str) -> Bool {
   // The claims about catching up all call this, so only this one would notice a mistake in it.
-  claim result == (@reading.talk_ids.has(talk_id) or (@attendance.marks.get(talk_id) is some(mark) and mark.presence == :present))
+  claim result
+    == (@reading.talk_ids.has(talk_id)
+      or (@attendance.marks.get(talk_id) is some(mark) and mark.presence == :present))
 
   @attendance.presence(talk_id) == :present or @reading.talk_ids.has(talk_id)
 }

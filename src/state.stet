@@ -4,12 +4,9 @@ import calls
 import server/members
 import server/saved_state
 import server/store
+import ./person { Person }
 import ./programme { Talk, Topic }
 import ./roles { Role }
-
-// A form shows the message that follows each `where`.
-pub type UserName = Text
-  where not it.is_blank() and it.char_count() <= 100, "Enter a name of up to 100 characters."
 
 pub data TalkIndexes { topic: store.Index<Text> }
 
@@ -18,7 +15,7 @@ pub TalkIndexes is store.Indexes<Text, Talk> {
 }
 
 pub type State {
-  pub names: store.Table<Text, UserName> = store.Table(),                           // by user id
+  pub people: store.Table<Text, Person> = store.Table(),                            // by user id
   pub topics: store.Table<Text, Topic> = store.Table(),                             // by id
   pub talks: store.Table<Text, Talk, store.InMemory, TalkIndexes> = store.Table(),  // by id
 }
@@ -45,11 +42,19 @@ pub State is saved_state.Stored {
   // This runs after every change, whichever mutation or job made it. If a rule is broken, nothing
   // is saved. A rule with a `proved require` is also proved of every mutation.
   fn rules(before: State, after: State, edit tx: saved_state.Tx) {
-    State { names, topics, talks } = after
+    State { people, topics, talks } = after
     is_secretariat = tx.role >= Role.secretariat.rank()
 
-    only_own_name = names.all_changes(before.names, (member_id, _, _) => member_id == tx.user_id)
-    tx.guard_rule("only the secretariat names someone else", only_own_name or is_secretariat)
+    is_same_roll = people.all_changes(before.people, (_, _, _) => false)
+    kept_roll =
+      tx.keeps_rule("only the secretariat changes the roll", is_secretariat or is_same_roll)
+    proved require kept_roll
+
+    matches_accounts = people.all_changes(
+      before.people,
+      (id, _, _) => after.matches_account(id, tx),
+    ) and tx.members.new_roles().all(change => after.matches_account(change.id, tx))
+    tx.guard_rule("the roll agrees with each account", matches_accounts)
 
     is_same_programme = topics.all_changes(before.topics, (_, _, _) => false)
       and talks.all_changes(before.talks, (_, _, _) => false)
@@ -77,6 +82,15 @@ pub State is saved_state.Stored {
     kept_listed = checks.keeps_rule("a viewpoint that has talks stays listed", stays_filed)
     proved require kept_listed
   }
+}
+
+fn State.matches_account(self, id: Str, tx: saved_state.Tx) -> Bool {
+  on_roll = @people.get(id).map(person => (person.role.rank(), person.has_left))
+  on_roll == tx.members.get(id).map(account => (account.role, account.disabled))
+}
+
+pub fn State.person(self, id: Str) -> Person {
+  @people.get(id) else fail calls.not_found("That person is no longer on the roll.")
 }
 
 // The topics, in the order that they're discussed.

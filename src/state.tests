@@ -41,10 +41,14 @@ fn broken_rule(user_id: Str, role: Role, make_edit: fn(edit State)) -> Text? {
   tx.broken_rule.map(rule => "{rule.text()}")
 }
 
-test "only the secretariat names someone else" {
-  expect broken_rule("ann", :member, db => db.names.put("ann", "Ann")) is none
-  expect broken_rule("bo", :member, db => db.names.put("ann", "Ann")) is not none
-  expect broken_rule("sam", :secretariat, db => db.names.put("ann", "Ann")) is none
+test "only the secretariat changes the roll" {
+  moved = Person { id: "ann", name: "Ann", role: :member, table_number: 2 }
+  expect broken_rule("ann", each(Role.member, Role.facilitator), db => db.people.put("ann", moved))
+    == "only the secretariat changes the roll"
+
+  // This test's Ann has no account.
+  expect broken_rule("sam", :secretariat, db => db.people.put("ann", moved))
+    == "the roll agrees with each account"
 }
 
 test "only the secretariat changes the programme" {

@@ -1,71 +1,106 @@
-// The staff's list of accounts. For anyone else the query is refused, and they get the error page.
-import ../../src/people { Person }
-import ../../src/roles { Role }
-import ./layout { Field, Shell }
+// The roll, where the secretariat invites people and seats them.
+import icons { Icon }
+import extra/data_table { DataTable }
+import widgets/dialog
+import widgets/menus
+import widgets/toasts
+import ../../src/people { ListedPerson }
+import ./layout { Shell }
+import ./person_forms { EditPersonDialog, InviteDialog, SeatDialog }
 
 view PeopleScreen() at "/people" in Shell {
   live everyone = await Server.people.list()
+  live columns = [
+    data_table.column("details.name", "Name"),
+    data_table.column("email", "Email"),
+    data_table.column("details.role", "Role", filter: true),
+    data_table.column("details.table_number", "Table"),
+    data_table.column("status", "Status", filter: true),
+    data_table.actions_column("Actions"),
+  ]
+  live roll = data_table.table(
+    @everyone,
+    person => person.id,
+    @columns,
+    default_sort: "details.name",
+    selectable: true,
+  )
+  var is_inviting = false
+  var is_seating = false
 
   <title>"People"</title>
-  <h1>"People"</h1>
-  <ul class="list">
-    for person in @everyone { <PersonRow person={person}/> }
-  </ul>
-  <h2>"Invite someone"</h2>
-  <form
-    class="card"
-    on.submit={
-      await Server.people.invite(form)
-      form.reset()
+  <header>
+    <hgroup>
+      <h1>"People"</h1>
+      <p>"A facilitator takes attendance for the members at their own table."</p>
+    </hgroup>
+    <button class="primary" on.click={@is_inviting = true}>
+      <Icon name={icons.user_plus}/>"Invite someone"
+    </button>
+  </header>
+  <DataTable table={@roll} label="People">
+    view cell(person, field) {
+      match field {
+        "actions" => <PersonMenu person={person}/>
+        else => "{@roll.cell_text(person, field)}"
+      }
     }
-  >
-    <Field label="Their name" name="name" required autocomplete="off"/>
-    <Field label="Their email" name="email" type="email" required autocomplete="off"/>
-    <label>
-      "Their role"
-      <select name="role">
-        for role in Role.all key role {
-          <option value={role}>{role.name}</option>
-        }
-      </select>
-    </label>
-    <button class="primary">"Invite"</button>
-  </form>
+    view buttons() {
+      <button disabled={@roll.selected.size == 0} on.click={@is_seating = true}>
+        "Move to a table"
+      </button>
+    }
+  </DataTable>
+  if @is_inviting { <InviteDialog on.close={@is_inviting = false}/> }
+  if @is_seating {
+    <SeatDialog
+      ids={@roll.selected_rows().map(person => person.id)}
+      on.moved={@roll.clear_selection()}
+      on.close={@is_seating = false}
+    />
+  }
 }
 
-view PersonRow(person: Person) {
-  <li tabindex="-1">
-    <div>
-      "{person.name} ({person.email})"
-      <small>
-        {person.role.name}
-        if person.is_invited { ", invited" }
-      </small>
-    </div>
-    if person.may_change {
-      for role in Role.all.filter(it => it != person.role) key role {
-        <button
-          aria-label="Make {person.email} {role.name}"
-          on.click={await Server.people.set_role(person.id, role)}
-        >
-          "Make {role.name}"
-        </button>
-      }
-      verb = if person.is_disabled { "Enable" } else { "Disable" }
-      <button
-        aria-label="{verb} {person.email}"
-        on.click={await Server.people.set_disabled(person.id, not person.is_disabled)}
-      >
-        {verb}
-      </button>
-      if person.is_invited {
-        <button
-          aria-label="Delete {person.email}"
-          on.click={await Server.people.withdraw(person.id)}
-        >
-          "Delete"
-        </button>
-      }
+view PersonMenu(person: ListedPerson) {
+  live name = person.details.name
+  var is_editing = false
+
+  action invite_again() {
+    skip if running
+
+    await Server.people.invite(person.email, person.details)
+    toasts.show("A new invitation is on its way to {@name}.", kind: :success)
+  }
+
+  action withdraw() {
+    skip if running
+
+    detail = "They'll be taken off the roll, along with any attendance that was marked for them."
+    if await dialog.confirm(
+      "Withdraw {@name}'s invitation?",
+      detail: detail,
+      accept: "Withdraw",
+      is_destructive: true,
+    ) {
+      await Server.people.withdraw(person.id)
     }
-  </li>
+  }
+
+  <menus.Menu class="ghost icon small" aria-label="Actions for {@name}">
+    view label() { <Icon name={icons.ellipsis}/> }
+    <menus.MenuItem on.click={@is_editing = true}>"Edit name, role or table"</menus.MenuItem>
+    if person.status is :invited {
+      <menus.MenuItem on.click={invite_again()}>"Send the invitation again"</menus.MenuItem>
+      <menus.MenuItem on.click={withdraw()}>"Withdraw the invitation"</menus.MenuItem>
+    }
+    if not person.is_me {
+      has_left = person.status is :left
+      <menus.MenuItem on.click={await Server.people.set_has_left(person.id, not has_left)}>
+        if has_left { "Bring back to the assembly" } else { "Mark as having left" }
+      </menus.MenuItem>
+    }
+  </menus.Menu>
+  if @is_editing {
+    <EditPersonDialog person={person} on.close={@is_editing = false}/>
+  }
 }

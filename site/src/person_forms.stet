@@ -1,0 +1,96 @@
+// The dialogs on the People screen.
+import editing { Draft }
+import widgets/dialog
+import widgets/toasts
+import ../../src/people { ListedPerson, PersonDetails }
+import ../../src/roles { Role }
+import ./layout { Field }
+
+pub view InviteDialog(on.close) {
+  var draft = Draft<PersonDetails>.blank()
+
+  <dialog.AlertDialog aria-label="Invite someone" on.close={on.close()}>
+    <form
+      edits={edit @draft}
+      key={1}
+      on.submit={
+        await Server.people.invite(form)
+        toasts.show("The invitation is on its way.", kind: :success)
+        on.close()
+      }
+    >
+      <h2>"Invite someone"</h2>
+      <Field label="Their email" name="email" type="email" required autocomplete="off" autofocus/>
+      <PersonFields person={edit @draft}/>
+      <footer>
+        <button type="button" on.click={on.close()}>"Cancel"</button>
+        <button class="primary">"Send invitation"</button>
+      </footer>
+    </form>
+  </dialog.AlertDialog>
+}
+
+pub view EditPersonDialog(person: ListedPerson, on.close) {
+  var draft = Draft.of(person.details)
+
+  <dialog.AlertDialog aria-label="Edit a person" on.close={on.close()}>
+    <form
+      edits={edit @draft}
+      key={person.id}
+      on.submit={
+        await Server.people.update(person.id, form)
+        on.close()
+      }
+    >
+      <h2>"Edit {person.details.name}"</h2>
+      <PersonFields person={edit @draft}/>
+      <footer>
+        <button type="button" on.click={on.close()}>"Cancel"</button>
+        <button class="primary">"Save"</button>
+      </footer>
+    </form>
+  </dialog.AlertDialog>
+}
+
+table role_label(role: Role) -> Str {
+  :member      => "Member"
+  :facilitator => "Facilitator"
+  :secretariat => "Secretariat"
+}
+
+view PersonFields(edit person: Draft<PersonDetails>) {
+  <Field label="Their name" value={edit @person.name} required autocomplete="off"/>
+  <div class="field-row">
+    <label>
+      "Their role"
+      <select value={edit @person.role}>
+        for role in Role.all key role { <option value={role}>{role_label(role)}</option> }
+      </select>
+    </label>
+    <Field label="Their table (optional)" inputmode="numeric" value={edit @person.table_number}/>
+  </div>
+  if @person.role.value() is some(:secretariat) {
+    <p class="alert warning">
+      "They'll see every member's record, and can change anyone's role, including yours."
+    </p>
+  }
+}
+
+pub view SeatDialog(ids: List<Text>, on.moved, on.close) {
+  <dialog.AlertDialog aria-label="Move to a table" on.close={on.close()}>
+    <form
+      on.submit={
+        await Server.people.seat(ids, form)
+        on.moved()
+        on.close()
+      }
+    >
+      <h2>"Move {ids.size.with_noun("person", "people")}"</h2>
+      <Field label="To table" name="table_number" inputmode="numeric" required autofocus/>
+      <footer>
+        <button type="button" on.click={on.close()}>"Cancel"</button>
+        <button class="primary">"Move"</button>
+      </footer>
+    </form>
+  </dialog.AlertDialog>
+}

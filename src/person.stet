@@ -1,0 +1,20 @@
+// Someone on the assembly's roll.
+import ./roles { Role }
+
+pub type Name = Text
+  where not it.is_blank() and it.char_count() <= 100, "Enter a name of up to 100 characters."
+
+pub type TableNumber = Int where 1 <= it <= 999, "Enter a table number from 1 to 999."
+
+// `role` and `has_left` repeat what's in the person's account, which a query can't see. A rule in
+// state.stet keeps the two alike.
+pub data Person {
+  id: Text,
+  name: Name,
+  role: Role,
+  table_number: TableNumber? = none,
+  has_left: Bool = false,
+}
+
+// Whether they're one of those who have to hear every side.
+pub fn Person.is_serving(self) -> Bool { @role is :member and not @has_left }
