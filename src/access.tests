@@ -6,6 +6,7 @@ import ./main { play }
 import ./people { PersonDetails, invited }
 import ./talks { talk_details }
 import ./topics { topic_details }
+import ./attendance
 
 // This fails if a member can see or change what's another's, or if anyone can use what's only for
 // a higher role. It finds each export by itself.
@@ -37,16 +38,18 @@ const only_for_the_secretariat = """
 
 // This is called for each of two members, on one server.
 fn set_up_users(name: Str) -> Customer {
-  ((member, _), (signed_out, _), admin) = (invited(name), invited("old-{name}"), signed_in("admin"))
+  ((member, member_id), (signed_out, _), admin) =
+    (invited(name, :member, 1), invited("old-{name}"), signed_in("admin"))
   expect signed_out.post("/_calls/sign_out", "").status() == 204
-  (facilitator, _) = invited("facilitator-{name}", :facilitator)
+  (facilitator, _) = invited("facilitator-{name}", :facilitator, 1)
   (leaver, leaver_id) = invited("left-{name}", :secretariat)
   peat = admin.send(Server.topics.add(topic_details("Peat", ["For", "Against"])))
-  _ = admin.send(Server.talks.add(talk_details(peat, 1, "Bogs")))
+  talk_id = admin.send(Server.talks.add(talk_details(peat, 1, "Bogs")))
+  facilitator.send(Server.attendance.mark(member_id, talk_id, :absent))
   Customer {
     people: [member],
     staff: [copy admin, copy facilitator],
-    staff_only: [only_for_the_secretariat],
+    staff_only: [only_for_the_secretariat, "/_calls/attendance/*"],
     refused: [(signed_out, "/_calls/account/me"), (facilitator, only_for_the_secretariat)],
     leavers: [(leaver, admin.new_call(Server.people.set_has_left(leaver_id, true)))],
   }

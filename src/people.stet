@@ -21,6 +21,7 @@ pub fn add_first_admin() {
     database,
     Role.secretariat.rank(),
     (draft, admin) => {
+      if draft.tx.role < Role.secretariat.rank() { panic("this change is the new admin's own") }
       draft.state.people.put(admin.id, Person {
         id: admin.id,
         name: "Secretariat",
@@ -85,6 +86,7 @@ Invitation is backend.Change {
 export mutation withdraw(staff: Staff, edit db: State, edit tx: Tx, id: Text) {
   members.withdraw_invitation(edit tx, id, members.as_staff(staff), database)
   db.people.remove(id)
+  db.attendance.remove(id)
 }
 
 export mutation update(

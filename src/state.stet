@@ -1,11 +1,14 @@
 // What the server saves, and the rules that it follows. Rows are held in memory, and each change is
 // synced to a log on disk before the reply is sent.
 import calls
+import extra/text_order
 import server/members
+import server/private_rows { Private }
 import server/saved_state
 import server/store
 import ./person { Person }
 import ./programme { Talk, Topic }
+import ./record { Attendance }
 import ./roles { Role }
 
 pub data TalkIndexes { topic: store.Index<Text> }
@@ -18,6 +21,9 @@ pub type State {
   pub people: store.Table<Text, Person> = store.Table(),                            // by user id
   pub topics: store.Table<Text, Topic> = store.Table(),                             // by id
   pub talks: store.Table<Text, Talk, store.InMemory, TalkIndexes> = store.Table(),  // by id
+
+  // A key isn't private, so each member has one row, and its key doesn't say which talks are in it.
+  pub attendance: store.Table<Text, Private<Attendance>> = store.Table(),
 }
 
 pub State is store.Tables
@@ -42,7 +48,7 @@ pub State is saved_state.Stored {
   // This runs after every change, whichever mutation or job made it. If a rule is broken, nothing
   // is saved. A rule with a `proved require` is also proved of every mutation.
   fn rules(before: State, after: State, edit tx: saved_state.Tx) {
-    State { people, topics, talks } = after
+    State { people, topics, talks, attendance } = after
     is_secretariat = tx.role >= Role.secretariat.rank()
 
     is_same_roll = people.all_changes(before.people, (_, _, _) => false)
@@ -63,6 +69,16 @@ pub State is saved_state.Stored {
       is_secretariat or is_same_programme,
     )
     proved require kept_programme
+
+    is_facilitator = tx.role >= Role.facilitator.rank()
+    may_mark = attendance.all_changes(before.attendance, (member_id, _, _) => {
+      is_their_facilitator =
+        is_facilitator and member_id != tx.user_id and before.share_a_table(tx.user_id, member_id)
+      is_secretariat or is_their_facilitator
+    })
+
+    kept_marks = tx.keeps_rule("only their facilitator or the secretariat marks a member", may_mark)
+    proved require kept_marks
   }
 
   // A talk could lose its viewpoint by a change to either table, so this takes two rules.
@@ -91,6 +107,25 @@ fn State.matches_account(self, id: Str, tx: saved_state.Tx) -> Bool {
 
 pub fn State.person(self, id: Str) -> Person {
   @people.get(id) else fail calls.not_found("That person is no longer on the roll.")
+}
+
+// The members who haven't left, by name.
+pub fn State.serving_members(self) -> List<Person> {
+  var serving = @people.all().values().filter(person => person.is_serving())
+  text_order.sort_by(edit serving, member => member.name)
+  serving
+}
+
+pub fn State.share_a_table(self, one_id: Str, other_id: Str) -> Bool {
+  // The rules and access.stet both call this, so only this claim would notice a mistake in it.
+  claim result
+    == (@people.row(one_id) is some(one)
+      and @people.row(other_id) is some(other)
+      and one.table_number is not none
+      and one.table_number == other.table_number)
+
+  table_number = @people.get(one_id)?.table_number else return false
+  @people.get(other_id)?.table_number == table_number
 }
 
 // The topics, in the order that they're discussed.

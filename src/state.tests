@@ -2,6 +2,7 @@
 // rule were weakened or removed.
 import ../share/clock { at }
 import ./programme { Viewpoint }
+import ./record { Mark }
 
 fn sample_topic() -> Topic {
   Topic {
@@ -27,6 +28,17 @@ fn sample_talk() -> Talk {
 
 fn sample_state() -> State {
   var sample = State {}
+  for (id, table_number) in [("ann", 1), ("cy", 2)] {
+    sample.people.insert(id, Person { id, name: id, role: :member, table_number })
+  }
+
+  sample.people.insert("fay", Person {
+    id: "fay",
+    name: "fay",
+    role: :facilitator,
+    table_number: 1,
+  })
+
   sample.topics.insert("peat", sample_topic())
   sample.talks.insert("bogs", sample_talk())
   sample
@@ -69,4 +81,21 @@ test "a talk can't lose its viewpoint" {
     == "a talk presents one of its topic's viewpoints"
   expect broken_rule("sam", :secretariat, db => db.topics.remove("peat"))
     == "a viewpoint that has talks stays listed"
+}
+
+fn mark_present(edit db: State, member_id: Str, talk_id: Str) {
+  var marked = Attendance {}
+  marked.marks[talk_id] = Mark { presence: :present, marked_by: "fay" }
+  db.attendance.put(member_id, Private(member_id, marked))
+}
+
+test "only their facilitator or the secretariat marks a member" {
+  expect broken_rule("fay", :facilitator, db => mark_present(edit db, "ann", "bogs")) is none
+  expect broken_rule("sam", :secretariat, db => mark_present(edit db, "cy", "bogs")) is none
+
+  rule = "only their facilitator or the secretariat marks a member"
+  expect broken_rule("fay", :facilitator, db => mark_present(edit db, each("cy", "fay"), "bogs"))
+    == rule
+  expect broken_rule(each("ann", "fay"), :member, db => mark_present(edit db, "ann", "bogs"))
+    == rule
 }

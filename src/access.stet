@@ -1,0 +1,55 @@
+// Who may see and do what to a member's record. Its rows are private, and only the functions here
+// can open them for a query or a mutation. What's just for the secretariat takes `Staff` instead.
+import calls
+import server/backend { User }
+import server/private_rows
+import ./person { Person }
+import ./record { Attendance }
+import ./roles { Role }
+import ./state { State }
+
+fn role_of(user: User) -> Role { roles.with_rank(user.role) }
+
+fn is_their_facilitator(db: State, user: User, member_id: Str) -> Bool {
+  role_of(user) is :facilitator and db.share_a_table(user.id, member_id)
+}
+
+fn may_mark(db: State, user: User, member_id: Str) -> Bool {
+  member_id != user.id
+    and (role_of(user) is :secretariat or is_their_facilitator(db, user, member_id))
+}
+
+pub fn check_takes_attendance(user: User) {
+  if role_of(user) is :member {
+    fail calls.forbidden("Only facilitators and the secretariat take attendance.")
+  }
+}
+
+// The members whose attendance the user takes.
+pub fn members_to_mark(db: State, user: User) -> List<Person> {
+  check_takes_attendance(user)
+  db.serving_members().filter(member => may_mark(db, user, member.id))
+}
+
+pub fn check_may_mark(db: State, user: User, member_id: Str) {
+  check_takes_attendance(user)
+  if not may_mark(db, user, member_id) {
+    fail calls.forbidden("That member isn't at your table now.")
+  }
+
+  if not db.person(member_id).is_serving() {
+    fail calls.invalid("That person is no longer a member.")
+  }
+}
+
+pub fn attendance(db: State, user: User, member_id: Str) -> Attendance {
+  claim if succeeds {
+    member_id == user.id
+      or user.role >= Role.secretariat.rank()
+      or (user.role >= Role.facilitator.rank() and db.share_a_table(user.id, member_id))
+  }
+
+  if member_id != user.id and not may_mark(db, user, member_id) { fail calls.not_found() }
+  stored = db.attendance.get(member_id) else return Attendance {}
+  stored.read(private_rows.read_as(member_id)) else panic("a row is saved under its owner's id")
+}

@@ -1,0 +1,112 @@
+// Taking attendance. A facilitator gets the members at their table, and the secretariat gets all.
+import calls
+import server/backend { Now, User }
+import server/private_rows { Private }
+import ./access
+import ./irish_time
+import ./programme { Talk }
+import ./record { Mark, Presence }
+import ./state { State }
+
+// How far a talk's register has got, among the members whom the user marks.
+pub data Progress {
+  talk: Talk,
+  topic: Text,
+  has_begun: Bool,
+  present: Int,
+  absent: Int,
+  unmarked: Int,
+}
+
+export query progress(user: User, db: State, now: Now) -> List<Progress> {
+  everyone = access.members_to_mark(db, user).map(member => access.attendance(db, user, member.id))
+  local_now = irish_time.at(now)
+  db.talks_in_order().map(talk => Progress {
+    talk,
+    topic: db.topic(talk.topic_id).title,
+    has_begun: talk.starts <= local_now,
+    present: everyone.count(it => it.presence(talk.id) == :present),
+    absent: everyone.count(it => it.presence(talk.id) == :absent),
+    unmarked: everyone.count(it => it.presence(talk.id) is none),
+  })
+}
+
+pub data Line {
+  key member_id: Text,
+  name: Text,
+  table_number: Int?,
+  presence: Presence?,
+  marked_by: Text?,
+}
+
+pub data Register { talk: Talk, topic: Text, has_begun: Bool, lines: List<Line> }
+
+export query register(user: User, db: State, now: Now, talk_id: Text) -> Register {
+  lines = access.members_to_mark(db, user).map(member => {
+    saved = access.attendance(db, user, member.id).marks.get(talk_id)
+    Line {
+      member_id: member.id,
+      name: member.name,
+      table_number: member.table_number,
+      presence: saved?.presence,
+      marked_by: saved.map(it => db.person(it.marked_by).name),
+    }
+  })
+
+  talk = db.talk(talk_id)
+  Register {
+    talk,
+    topic: db.topic(talk.topic_id).title,
+    has_begun: talk.starts <= irish_time.at(now),
+    lines,
+  }
+}
+
+// This also corrects a mark, or clears it if `presence` is none.
+export mutation mark(
+  user: User,
+  edit db: State,
+  now: Now,
+  member_id: Text,
+  talk_id: Text,
+  presence: Presence?,
+) {
+  access.check_may_mark(db, user, member_id)
+  check_has_begun(db.talk(talk_id), now)
+  save(edit db, user, member_id, talk_id, presence)
+}
+
+// This leaves any mark that's there, since someone else may have made it after the page was drawn.
+export mutation mark_rest_present(
+  user: User,
+  edit db: State,
+  now: Now,
+  talk_id: Text,
+  member_ids: List<Text>,
+) {
+  access.check_takes_attendance(user)
+  check_has_begun(db.talk(talk_id), now)
+  for member_id in member_ids {
+    access.check_may_mark(db, user, member_id)
+    if access.attendance(db, user, member_id).presence(talk_id) is none {
+      save(edit db, user, member_id, talk_id, :present)
+    }
+  }
+}
+
+fn check_has_begun(talk: Talk, now: Moment) {
+  if irish_time.at(now) < talk.starts {
+    fail calls.invalid("That talk doesn't begin until {talk.starts.in_words()}.")
+  }
+}
+
+fn save(edit db: State, user: User, member_id: Str, talk_id: Str, presence: Presence?) {
+  var changed = access.attendance(db, user, member_id)
+  if presence is some(given) {
+    changed.marks[talk_id] = Mark { presence: given, marked_by: user.id }
+  } else {
+    _ = changed.marks.swap_remove(talk_id)
+  }
+
+  db.attendance.put(member_id, Private(member_id, changed))
+}
