@@ -7,6 +7,8 @@
   --font-heading: "Iowan Old Style", Charter, "Palatino Linotype", Georgia, serif;
   --deep-green: #0f3d2e;
   --gold: #e3a72f;
+  --heard: light-dark(#17714f, #6cc79c);
+  --missed: light-dark(#b4431d, #f39a72);
 }
 
 /* The frames */
@@ -14,6 +16,7 @@
 .logo { width: 2rem; height: 1.25rem; flex: none; fill: var(--primary) }
 .logo circle + circle { fill: var(--gold); opacity: .8 }
 .account-link { --gap: .5rem; color: inherit; text-decoration: none }
+.back-link { display: inline-flex; align-items: center; gap: .3rem; margin-bottom: .5rem; text-decoration: none }
 .password-form { max-width: 28rem }
 
 .porch { display: grid; min-height: 100dvh; grid-template-columns: 1fr 1fr }

@@ -3,10 +3,11 @@ import server/backend { Password, Session, User }
 import ./roles { Role }
 import ./state { database, State }
 
-pub data Me { name: Text, role: Role }
+pub data Me { name: Text, role: Role, table_number: Int? }
 
 export query me(user: User, db: State) -> Me {
-  Me { name: db.person(user.id).name, role: roles.with_rank(user.role) }
+  person = db.person(user.id)
+  Me { name: person.name, role: person.role, table_number: person.table_number }
 }
 
 export mutation sign_in(edit session: Session, email: Text, password: Password) by anyone {

@@ -1,5 +1,6 @@
 import tasks
-import server/scenarios { TestClient, anonymous, kill, start, wait }
+import test_tabs { css }
+import server/scenarios { TestClient, anonymous, becomes_true, kill, start, wait }
 import ./account { signed_in }
 import ./main { play }
 import ./people { invited }
@@ -119,5 +120,68 @@ test "a mark that's sent again after a restart doesn't undo a later correction" 
     start([])
     same_call.send(Server.attendance.mark(room.ann_id, room.talk_id, :absent))
     expect room.marks() == [:present, none, none]
+  })
+}
+
+// ## Through the page
+
+test "a facilitator marks an absence, then everyone else, and clears a mistake" with test_tabs {
+  play(() => {
+    room = set_up()
+    tab = room.fay.open_tab("/")
+    expect tab.texts(css("h1, .registers h2, .badge"))
+      == ["Attendance at table 1", "To mark", "2 to mark"]
+    tab.click("Bogs")
+    tab.click("bo absent")
+    tab.click("Mark the rest present: Table 1")
+    expect room.marks() == [:present, :absent, none]
+    expect tab.is_visible("1 of 2 present") and tab.is_visible("All marked")
+    expect tab.texts(css("li small")) == ["Marked by fay", "Marked by fay"]
+
+    tab.click("All talks")
+    expect tab.texts(css(".registers h2")) == ["Done"] and tab.is_visible("1 present, 1 absent")
+    tab.click("Bogs")
+    tab.click("bo absent")
+    expect room.marks() == [:present, none, none]
+  })
+}
+
+test "the secretariat's register has every table, and follows the facilitators' marks"
+    with test_tabs {
+  play(() => {
+    room = set_up()
+    tab = room.admin.open_tab("/attendance/{room.talk_id}")
+    room.fay.send(Server.attendance.mark_rest_present(room.talk_id, [room.ann_id, room.bo_id]))
+    expect becomes_true(10s, () => tab.is_visible("2 of 2 present"))
+    expect tab.texts(css("article hgroup > *"))
+      == ["Table 1", "2 of 2 present", "Table 2", "0 of 1 present"]
+    tab.click("All talks")
+    expect tab.is_visible("2 present, 0 absent") and tab.is_visible("1 to mark")
+  })
+}
+
+test "a register that's open on a phone unlocks when the talk begins" with test_tabs {
+  play(() => {
+    room = set_up()
+    talk_id = room.admin.send(
+      Server.talks.add(talk_details(room.topic_id, 2, "Turf", starts: "2027-03-01 09:05"))
+    )
+    tab = room.fay.open_tab("/attendance/{talk_id}")
+    expect tab.is_disabled("ann present")
+      and tab.is_visible("This register opens when the talk begins.")
+    expect becomes_true(6m, () => tab.is_enabled("ann present"))
+  })
+}
+
+test "a mark shows at once, and goes back if it can't be saved" with test_tabs {
+  play(() => {
+    room = set_up()
+    tab = room.fay.open_tab("/attendance/{room.talk_id}")
+    tab.set_network(:offline)
+    tab.click("ann present")
+    expect tab.attribute("ann present", "aria-pressed") == "true"
+    wait(1m)
+    expect tab.attribute("ann present", "aria-pressed") == "false"
+    expect tab.has_text(css("body"), "The server can't be reached")
   })
 }

@@ -2,17 +2,27 @@
 import calls { CallError }
 import router
 import site
+import ../../src/account
 import ./layout { Porch, Shell }
 import ./account_screen
+import ./attendance_screen
 import ./people_screen
 import ./programme_screen
+import ./register_screen
 import ./reset_screens
 import ./sign_in { SignInForm }
 
 const config = site.Config {}
 
 view Home() at "/" in Shell {
-  task go_to_first_screen { router.replace("/programme") }
+  live me = await Server.account.me()
+
+  task go_to_first_screen {
+    match @me.role {
+      :member => router.replace("/programme")
+      :facilitator | :secretariat => router.replace("/attendance")
+    }
+  }
 }
 
 // This takes a screen's place if there's no such address, or if a query that the screen awaits is

@@ -45,6 +45,9 @@ pub view Shell(children: view()) in Layout {
     <header>
       <a class="brand" href="/"><Logo/>"Heard Both Sides"</a>
       <nav>
+        if @me.role is not :member {
+          <NavLink section="attendance"><Icon name={icons.clipboard_check}/>"Attendance"</NavLink>
+        }
         <NavLink section="programme"><Icon name={icons.calendar_days}/>"Programme"</NavLink>
         if @me.role is :secretariat {
           <NavLink section="people"><Icon name={icons.users}/>"People"</NavLink>
@@ -66,6 +69,10 @@ view NavLink(section: Str, children: view()) {
   <a href="/{section}" aria-current={if router.segments().first() == section { "page" }}>
     children()
   </a>
+}
+
+pub view BackLink(children: view(), ...a) {
+  <a class="back-link" ...><Icon name={icons.arrow_left}/>children()</a>
 }
 
 // Two sides, which overlap.
