@@ -4,7 +4,7 @@ import calls
 import server/backend { User }
 import server/private_rows
 import ./person { Person }
-import ./record { Attendance }
+import ./record { Attendance, Reading, Record }
 import ./roles { Role }
 import ./state { State }
 
@@ -17,6 +17,12 @@ fn is_their_facilitator(db: State, user: User, member_id: Str) -> Bool {
 fn may_mark(db: State, user: User, member_id: Str) -> Bool {
   member_id != user.id
     and (role_of(user) is :secretariat or is_their_facilitator(db, user, member_id))
+}
+
+pub fn check_is_member(user: User) {
+  if role_of(user) is not :member {
+    fail calls.forbidden("Only the assembly's members have a record of their own.")
+  }
 }
 
 pub fn check_takes_attendance(user: User) {
@@ -52,4 +58,16 @@ pub fn attendance(db: State, user: User, member_id: Str) -> Attendance {
   if member_id != user.id and not may_mark(db, user, member_id) { fail calls.not_found() }
   stored = db.attendance.get(member_id) else return Attendance {}
   stored.read(private_rows.read_as(member_id)) else panic("a row is saved under its owner's id")
+}
+
+pub fn reading(db: State, user: User, member_id: Str) -> Reading {
+  claim succeeds == (member_id == user.id or user.role >= Role.secretariat.rank())
+
+  if member_id != user.id and role_of(user) is not :secretariat { fail calls.not_found() }
+  stored = db.reading.get(member_id) else return Reading {}
+  stored.read(private_rows.read_as(member_id)) else panic("a row is saved under its owner's id")
+}
+
+pub fn whole_record(db: State, user: User, member_id: Str) -> Record {
+  Record { attendance: attendance(db, user, member_id), reading: reading(db, user, member_id) }
 }

@@ -6,14 +6,18 @@ import ./main { play }
 import ./people { PersonDetails, invited }
 import ./talks { talk_details }
 import ./topics { topic_details }
-import ./attendance
+import ./attendance { set_up }
+import ./catching_up
 
 // This fails if a member can see or change what's another's, or if anyone can use what's only for
 // a higher role. It finds each export by itself.
 test "each route keeps members apart" with scenarios {
   set_time_limit(5m)
-  access_test.run(play, set_up_users, [
-    :shared("/_calls/reset/*"), :shared("/_calls/topics/list"), :shared("/_calls/talks/list"),
+  access_test.run(play_with_a_talk, set_up_users, [
+    :shared("/_calls/reset/*"),
+    :shared("/_calls/topics/list"),
+    :shared("/_calls/talks/list"),
+    :shared_input("/_calls/catching_up/set_read", "talk_id"),  // Everyone has the same programme.
   ])
 }
 
@@ -32,8 +36,35 @@ test "only the secretariat can tell what a member's email address is" with scena
   })
 }
 
+test "only a member and the secretariat can tell what that member has read" with scenarios {
+  set_time_limit(5m)
+  two_worlds.run(play, worlds => {
+    (room, (di, _)) = (set_up(), invited("di", :member, 1))
+    _ = worlds.secretly(
+      owner: room.ann,
+      outsiders: [di, room.fay, anonymous()],
+      () => room.ann.post_call(Server.catching_up.set_read(room.talk_id, true)),
+    )
+  })
+}
+
+test "no other member, or other table's facilitator, can tell whether a member was there"
+    with scenarios {
+  set_time_limit(5m)
+  two_worlds.run(play, worlds => {
+    (room, (di, _), (gus, _)) =
+      (set_up(), invited("di", :member, 1), invited("gus", :facilitator, 2))
+    _ = worlds.secretly(
+      owner: room.ann,
+      outsiders: [di, gus, anonymous()],
+      () => room.fay.post_call(Server.attendance.mark(room.ann_id, room.talk_id, :absent)),
+    )
+  })
+}
+
 const only_for_the_secretariat = """
-  /_calls/people/* /_calls/topics/* /_calls/talks/* except /_calls/topics/list /_calls/talks/list
+  /_calls/people/* /_calls/topics/* /_calls/talks/* /_calls/catching_up/of_member
+  except /_calls/topics/list /_calls/talks/list
   """
 
 // This is called for each of two members, on one server.
@@ -43,9 +74,9 @@ fn set_up_users(name: Str) -> Customer {
   expect signed_out.post("/_calls/sign_out", "").status() == 204
   (facilitator, _) = invited("facilitator-{name}", :facilitator, 1)
   (leaver, leaver_id) = invited("left-{name}", :secretariat)
-  peat = admin.send(Server.topics.add(topic_details("Peat", ["For", "Against"])))
-  talk_id = admin.send(Server.talks.add(talk_details(peat, 1, "Bogs")))
+  talk_id = copy member.send(Server.talks.list())[0].id
   facilitator.send(Server.attendance.mark(member_id, talk_id, :absent))
+  member.send(Server.catching_up.set_read(talk_id, true))
   Customer {
     people: [member],
     staff: [copy admin, copy facilitator],
@@ -53,4 +84,14 @@ fn set_up_users(name: Str) -> Customer {
     refused: [(signed_out, "/_calls/account/me"), (facilitator, only_for_the_secretariat)],
     leavers: [(leaver, admin.new_call(Server.people.set_has_left(leaver_id, true)))],
   }
+}
+
+// The two members share one programme.
+fn play_with_a_talk(scene: fn()) {
+  play(() => {
+    admin = signed_in("admin")
+    peat = admin.send(Server.topics.add(topic_details("Peat", ["For", "Against"])))
+    _ = admin.send(Server.talks.add(talk_details(peat, 1, "Bogs")))
+    scene()
+  })
 }

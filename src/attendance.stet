@@ -1,5 +1,4 @@
 // Taking attendance. A facilitator gets the members at their table, and the secretariat gets all.
-import calls
 import server/backend { Now, User }
 import server/private_rows { Private }
 import ./access
@@ -72,7 +71,7 @@ export mutation mark(
   presence: Presence?,
 ) {
   access.check_may_mark(db, user, member_id)
-  check_has_begun(db.talk(talk_id), now)
+  db.talk(talk_id).check_has_begun(irish_time.at(now))
   save(edit db, user, member_id, talk_id, presence)
 }
 
@@ -85,18 +84,12 @@ export mutation mark_rest_present(
   member_ids: List<Text>,
 ) {
   access.check_takes_attendance(user)
-  check_has_begun(db.talk(talk_id), now)
+  db.talk(talk_id).check_has_begun(irish_time.at(now))
   for member_id in member_ids {
     access.check_may_mark(db, user, member_id)
     if access.attendance(db, user, member_id).presence(talk_id) is none {
       save(edit db, user, member_id, talk_id, :present)
     }
-  }
-}
-
-fn check_has_begun(talk: Talk, now: Moment) {
-  if irish_time.at(now) < talk.starts {
-    fail calls.invalid("That talk doesn't begin until {talk.starts.in_words()}.")
   }
 }
 

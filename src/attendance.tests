@@ -10,7 +10,7 @@ import ./topics { topic_details }
 with scenarios
 
 // Fay facilitates table 1, where Ann and Bo sit. Cy is at table 2. One talk has been given.
-data Room {
+pub data Room {
   admin: TestClient,
   fay: TestClient,
   ann: TestClient,
@@ -21,7 +21,7 @@ data Room {
   talk_id: Text,
 }
 
-fn set_up() -> Room {
+pub fn set_up() -> Room {
   (admin, (fay, _), (ann, ann_id)) =
     (signed_in("admin"), invited("fay", :facilitator, 1), invited("ann", :member, 1))
   (bo_id, cy_id) = (invited("bo", :member, 1).1, invited("cy", :member, 2).1)

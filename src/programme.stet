@@ -1,4 +1,5 @@
 // What the assembly will hear. Everyone who is signed in may see all of it.
+import calls
 import json { Json }
 import ../share/clock { ClockTime }
 
@@ -51,3 +52,9 @@ pub data Talk {
 }
 
 pub Talk is Json
+
+pub fn Talk.check_has_begun(self, now: ClockTime) {
+  if now < @starts {
+    fail calls.invalid("That talk doesn't begin until {@starts.in_words()}.")
+  }
+}

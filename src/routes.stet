@@ -4,6 +4,7 @@ import server/http
 import ./account
 import ./account_mail
 import ./attendance
+import ./catching_up
 import ./people
 import ./reset
 import ./state { database }
@@ -20,6 +21,7 @@ pub fn config() -> http.Config {
 pub fn add(edit router: backend.Router) {
   account.add_routes(edit router)
   attendance.add_routes(edit router)
+  catching_up.add_routes(edit router)
   people.add_routes(edit router)
   reset.add_routes(edit router)
   talks.add_routes(edit router)

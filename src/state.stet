@@ -8,7 +8,7 @@ import server/saved_state
 import server/store
 import ./person { Person }
 import ./programme { Talk, Topic }
-import ./record { Attendance }
+import ./record { Attendance, Reading }
 import ./roles { Role }
 
 pub data TalkIndexes { topic: store.Index<Text> }
@@ -24,6 +24,7 @@ pub type State {
 
   // A key isn't private, so each member has one row, and its key doesn't say which talks are in it.
   pub attendance: store.Table<Text, Private<Attendance>> = store.Table(),
+  pub reading: store.Table<Text, Private<Reading>> = store.Table(),
 }
 
 pub State is store.Tables
@@ -48,7 +49,7 @@ pub State is saved_state.Stored {
   // This runs after every change, whichever mutation or job made it. If a rule is broken, nothing
   // is saved. A rule with a `proved require` is also proved of every mutation.
   fn rules(before: State, after: State, edit tx: saved_state.Tx) {
-    State { people, topics, talks, attendance } = after
+    State { people, topics, talks, attendance, reading } = after
     is_secretariat = tx.role >= Role.secretariat.rank()
 
     is_same_roll = people.all_changes(before.people, (_, _, _) => false)
@@ -79,6 +80,12 @@ pub State is saved_state.Stored {
 
     kept_marks = tx.keeps_rule("only their facilitator or the secretariat marks a member", may_mark)
     proved require kept_marks
+
+    // This is why a correction to attendance can never erase a member's reading.
+    is_own_reading =
+      reading.all_changes(before.reading, (member_id, _, _) => member_id == tx.user_id)
+    kept_reading = tx.keeps_rule("only a member changes their own reading", is_own_reading)
+    proved require kept_reading
   }
 
   // A talk could lose its viewpoint by a change to either table, so this takes two rules.

@@ -39,6 +39,7 @@ fn sample_state() -> State {
     table_number: 1,
   })
 
+  tick(edit sample, "cy", "bogs")
   sample.topics.insert("peat", sample_topic())
   sample.talks.insert("bogs", sample_talk())
   sample
@@ -98,4 +99,17 @@ test "only their facilitator or the secretariat marks a member" {
     == rule
   expect broken_rule(each("ann", "fay"), :member, db => mark_present(edit db, "ann", "bogs"))
     == rule
+}
+
+fn tick(edit db: State, member_id: Str, talk_id: Str) {
+  db.reading.put(member_id, Private(member_id, Reading { talk_ids: Set.of([Text(talk_id)]) }))
+}
+
+test "only a member changes their own reading" {
+  expect broken_rule("ann", :member, db => tick(edit db, "ann", "bogs")) is none
+  expect broken_rule("cy", :member, db => db.reading.remove("cy")) is none
+
+  (rule, role) = ("only a member changes their own reading", each(Role.all))
+  expect broken_rule("fay", role, db => tick(edit db, "ann", "bogs")) == rule
+  expect broken_rule("fay", role, db => db.reading.remove("cy")) == rule
 }

@@ -1,0 +1,83 @@
+// A member's record as they see it, and ticking off what they've read.
+import time
+import server/backend { Now, Staff, User }
+import server/private_rows { Private }
+import ../share/clock { ClockTime }
+import ./access
+import ./coverage { Hearing, Standing }
+import ./irish_time
+import ./programme { Talk, Topic, Viewpoint }
+import ./record { Presence, Record }
+import ./state { State }
+
+pub data TalkRecord { talk: Talk, has_begun: Bool, presence: Presence?, is_read: Bool }
+
+pub data ViewpointRecord { viewpoint: Viewpoint, hearing: Hearing, talks: List<TalkRecord> }
+
+// `days_to_go` is 0 on the day of the discussion, and negative after it.
+pub data TopicRecord {
+  topic: Topic,
+  days_to_go: Int,
+  standing: Standing,
+  viewpoints: List<ViewpointRecord>,
+}
+
+pub data MemberRecord { name: Text, table_number: Int?, topics: List<TopicRecord> }
+
+export query mine(user: User, db: State, now: Now) -> MemberRecord {
+  access.check_is_member(user)
+  member_record(db, user, user.id, irish_time.at(now))
+}
+
+export query of_member(staff: Staff, db: State, now: Now, id: Text) -> MemberRecord {
+  member_record(db, User.of_staff(staff), id, irish_time.at(now))
+}
+
+fn member_record(db: State, user: User, member_id: Str, now: ClockTime) -> MemberRecord {
+  (member, saved) = (db.person(member_id), access.whole_record(db, user, member_id))
+  MemberRecord {
+    name: member.name,
+    table_number: member.table_number,
+    topics: db.topics_in_order()
+      .map(topic => topic_record(topic, db.talks_on(topic.id), saved, now)),
+  }
+}
+
+fn topic_record(topic: Topic, talks: [Talk], saved: Record, now: ClockTime) -> TopicRecord {
+  assessed = coverage.assess(topic, talks, saved, now)
+  var viewpoints = List<ViewpointRecord>()
+  for index, viewpoint in topic.viewpoints {
+    its_talks =
+      talks.filter(talk => talk.viewpoint_id == viewpoint.id).sorted_by(talk => talk.starts)
+    viewpoints.push(ViewpointRecord {
+      viewpoint,
+      hearing: assessed.hearings[index],
+      talks: its_talks.map(talk => talk_record(talk, saved, now)),
+    })
+  }
+
+  days_to_go = time.days_between(now.day, topic.discussion.day)
+  TopicRecord { topic, days_to_go, standing: assessed.standing, viewpoints }
+}
+
+fn talk_record(talk: Talk, saved: Record, now: ClockTime) -> TalkRecord {
+  TalkRecord {
+    talk,
+    has_begun: talk.starts <= now,
+    presence: saved.attendance.presence(talk.id),
+    is_read: saved.reading.talk_ids.has(talk.id),
+  }
+}
+
+export mutation set_read(user: User, edit db: State, now: Now, talk_id: Text, is_read: Bool) {
+  access.check_is_member(user)
+  var reading = access.reading(db, user, user.id)
+  if is_read {
+    db.talk(talk_id).check_has_begun(irish_time.at(now))
+    reading.talk_ids.add(talk_id)
+  } else {
+    reading.talk_ids.swap_remove(talk_id)
+  }
+
+  db.reading.put(user.id, Private(user.id, reading))
+}
