@@ -18,7 +18,7 @@ import ./routes
 import ./state { database }
 
 // Only these can look inside a member's saved record. This doesn't cover what they return.
-claim never uses private_rows.read_as except [access.attendance, access.reading]
+claim never uses private_rows.read_as except [access.attendance, access.reading, state.State.rules]
 
 fn main() {
   system.private_file_modes()  // so that this machine's other users can't read what it saves

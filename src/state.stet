@@ -1,14 +1,17 @@
 // What the server saves, and the rules that it follows. Rows are held in memory, and each change is
 // synced to a log on disk before the reply is sent.
+part record_rules
+
 import calls
 import extra/text_order
 import server/members
 import server/private_rows { Private }
 import server/saved_state
 import server/store
+import ./irish_time
 import ./person { Person }
 import ./programme { Talk, Topic }
-import ./record { Attendance, Reading }
+import ./record { Attendance, Mark, Reading }
 import ./roles { Role }
 
 pub data TalkIndexes { topic: store.Index<Text> }
@@ -86,6 +89,31 @@ pub State is saved_state.Stored {
       reading.all_changes(before.reading, (member_id, _, _) => member_id == tx.user_id)
     kept_reading = tx.keeps_rule("only a member changes their own reading", is_own_reading)
     proved require kept_reading
+
+    marks_are_fair = attendance.all_changes(before.attendance, (member_id, old_row, new_row) => {
+      new_marks(old_row, new_row).all((talk_id, mark) => {
+        after.has_begun(talk_id, tx.now)
+          and mark.marked_by == tx.user_id
+          and member_id != tx.user_id
+      })
+    })
+
+    tx.guard_rule(
+      "a mark is for a talk that has begun, and is signed by someone else",
+      marks_are_fair,
+    )
+
+    ticks_are_fair = reading.all_changes(before.reading, (_, old_row, new_row) => {
+      new_ticks(old_row, new_row).all(talk_id => after.has_begun(talk_id, tx.now))
+    })
+
+    tx.guard_rule("a tick is for a talk that has begun", ticks_are_fair)
+
+    heard_talks_stay = talks.all_changes(before.talks, (talk_id, _, _) => {
+      after.has_begun(talk_id, tx.now) or not before.has_anyone_heard(talk_id)
+    })
+
+    tx.guard_rule("a talk that was heard isn't deleted or put off", heard_talks_stay)
   }
 
   // A talk could lose its viewpoint by a change to either table, so this takes two rules.

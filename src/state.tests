@@ -1,8 +1,8 @@
 // These tests break each rule on purpose. The mutations never do, so nothing else would notice if a
 // rule were weakened or removed.
+import time
 import ../share/clock { at }
 import ./programme { Viewpoint }
-import ./record { Mark }
 
 fn sample_topic() -> Topic {
   Topic {
@@ -42,13 +42,19 @@ fn sample_state() -> State {
   tick(edit sample, "cy", "bogs")
   sample.topics.insert("peat", sample_topic())
   sample.talks.insert("bogs", sample_talk())
+  sample.talks.insert("later", Talk {
+    ..sample_talk(),
+    id: "later",
+    starts: at("2027-03-01 09:01"),
+  })
+
   sample
 }
 
 // Returns the name of the rule that stops this person from making the edit, if any does.
 fn broken_rule(user_id: Str, role: Role, make_edit: fn(edit State)) -> Text? {
-  before = sample_state()
-  var after = copy before, tx = saved_state.fake_tx(user_id, Moment.epoch(), role.rank())
+  (before, now) = (sample_state(), time.parse("2027-03-01T09:00:00Z") else panic("not a time"))
+  var after = copy before, tx = saved_state.fake_tx(user_id, now, role.rank())
   make_edit(edit after)
   saved_state.run_rules(before, after, edit tx)
   tx.broken_rule.map(rule => "{rule.text()}")
@@ -84,15 +90,19 @@ test "a talk can't lose its viewpoint" {
     == "a viewpoint that has talks stays listed"
 }
 
-fn mark_present(edit db: State, member_id: Str, talk_id: Str) {
+fn mark_present(edit db: State, member_id: Str, talk_id: Str, marked_by: Str = "fay") {
   var marked = Attendance {}
-  marked.marks[talk_id] = Mark { presence: :present, marked_by: "fay" }
+  marked.marks[talk_id] = Mark { presence: :present, marked_by }
   db.attendance.put(member_id, Private(member_id, marked))
 }
 
 test "only their facilitator or the secretariat marks a member" {
   expect broken_rule("fay", :facilitator, db => mark_present(edit db, "ann", "bogs")) is none
-  expect broken_rule("sam", :secretariat, db => mark_present(edit db, "cy", "bogs")) is none
+  expect broken_rule(
+    "sam",
+    :secretariat,
+    db => mark_present(edit db, "cy", "bogs", marked_by: "sam"),
+  ) is none
 
   rule = "only their facilitator or the secretariat marks a member"
   expect broken_rule("fay", :facilitator, db => mark_present(edit db, each("cy", "fay"), "bogs"))
@@ -112,4 +122,33 @@ test "only a member changes their own reading" {
   (rule, role) = ("only a member changes their own reading", each(Role.all))
   expect broken_rule("fay", role, db => tick(edit db, "ann", "bogs")) == rule
   expect broken_rule("fay", role, db => db.reading.remove("cy")) == rule
+}
+
+test "a mark is for a talk that has begun, and is signed by someone else" {
+  rule = "a mark is for a talk that has begun, and is signed by someone else"
+  expect broken_rule("fay", :facilitator, db => mark_present(edit db, "ann", each("later", "gone")))
+    == rule
+  expect broken_rule(
+    "sam",
+    :secretariat,
+    db => mark_present(edit db, "ann", "bogs", marked_by: "fay"),
+  ) == rule
+  expect broken_rule(
+    "sam",
+    :secretariat,
+    db => mark_present(edit db, "sam", "bogs", marked_by: "sam"),
+  ) == rule
+}
+
+test "a tick is for a talk that has begun" {
+  expect broken_rule("ann", :member, db => tick(edit db, "ann", each("later", "gone")))
+    == "a tick is for a talk that has begun"
+}
+
+test "a talk that was heard isn't deleted or put off" {
+  rule = "a talk that was heard isn't deleted or put off"
+  put_off = Talk { ..sample_talk(), starts: at("2027-03-06 10:00") }
+  expect broken_rule("sam", :secretariat, db => db.talks.remove("later")) is none
+  expect broken_rule("sam", :secretariat, db => db.talks.remove("bogs")) == rule
+  expect broken_rule("sam", :secretariat, db => db.talks.put("bogs", put_off)) == rule
 }

@@ -1,7 +1,10 @@
 // Listing the talks, and the secretariat's changes to them.
 import calls { Edit, Seen }
-import server/backend { Staff, Tx, User }
+import server/backend { Now, Staff, Tx, User }
+import server/private_rows { Private }
 import ../share/clock { ClockTime }
+import ./access
+import ./irish_time
 import ./programme { Minutes, Speaker, Talk, Title, WebAddress }
 import ./state { State }
 
@@ -30,19 +33,42 @@ export mutation add(_: Staff, edit db: State, edit tx: Tx, details: TalkDetails)
 }
 
 export mutation update(
-  _: Staff,
+  staff: Staff,
   edit db: State,
+  now: Now,
   id: Text,
   change: Edit<TalkDetails>,
 ) -> TalkDetails {
   details = change.over(details_of(db.talk(id)))
+  if irish_time.at(now) < details.starts {
+    clear_register(edit db, staff, id, "it can't be moved to a time that's still to come")
+  }
+
   save(edit db, id, details)
   details
 }
 
-export mutation delete(_: Staff, edit db: State, id: Text, seen: Seen<TalkDetails>) {
+export mutation delete(staff: Staff, edit db: State, id: Text, seen: Seen<TalkDetails>) {
   seen.check_unchanged(details_of(db.talk(id)))
+  clear_register(edit db, staff, id, "it can't be deleted")
   db.talks.remove(id)
+}
+
+// Nobody was absent from a talk that didn't take place, so those marks go. If anyone has attended
+// or read it, then it did take place, and this refuses.
+fn clear_register(edit db: State, staff: Staff, talk_id: Str, refusal: Str) {
+  for person_id in db.people.all().keys() {
+    var saved = access.whole_record(db, User.of_staff(staff), person_id)
+    if saved.has_heard(talk_id) {
+      fail calls.invalid(
+        "{db.person(person_id).name} has attended or read this talk, so {refusal}."
+      )
+    }
+
+    if saved.attendance.marks.swap_remove(talk_id) is not none {
+      db.attendance.put(person_id, Private(person_id, saved.attendance))
+    }
+  }
 }
 
 fn save(edit db: State, id: Str, details: TalkDetails) {

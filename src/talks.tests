@@ -2,10 +2,12 @@ import test_tabs { css }
 import server/scenarios { TestClient }
 import ../share/clock { at }
 import ./account { signed_in }
+import ./attendance { set_up }
 import ./main { play }
 import ./people { invited }
 import ./roles { Role }
 import ./topics { topic_details }
+import ./catching_up
 
 // Unless it's given a time, the talk was on the Saturday before the scene begins.
 pub fn talk_details(
@@ -96,6 +98,48 @@ test "a member or a facilitator can't change a talk" with scenarios {
     expect ann.send(Server.talks.update(id, Edit.of(details, details))) fails e
       and e.kind is :forbidden
     expect ann.send(Server.talks.delete(id, Seen.of(details))) fails e and e.kind is :forbidden
+  })
+}
+
+test "a talk that someone has attended or read can be corrected, but not deleted or put off"
+    with scenarios {
+  play(() => {
+    room = set_up()
+    if each(true, false) {
+      room.ann.send(Server.catching_up.set_read(room.talk_id, true))
+    } else {
+      room.fay.send(Server.attendance.mark(room.ann_id, room.talk_id, :present))
+    }
+
+    listed = talk_details(room.topic_id, 1, "Bogs")
+    put_off = Edit.of(listed, TalkDetails { ..listed, starts: at("2027-03-06 10:00") })
+    expect room.admin.send(Server.talks.update(room.talk_id, put_off)) fails e
+      and e.message.contains("so it can't be moved to a time that's still to come.")
+    expect room.admin.send(Server.talks.delete(room.talk_id, Seen.of(listed))) fails e
+      and e.message == "ann has attended or read this talk, so it can't be deleted."
+
+    // Ann is then credited with the viewpoint that the talk really presented.
+    _ = room.admin.send(Server.talks.update(room.talk_id, Edit.of(listed, TalkDetails {
+      ..listed,
+      viewpoint_id: 2,
+    })))
+
+    viewpoints = room.ann.send(Server.catching_up.mine()).topics[0].viewpoints
+    expect viewpoints[0].hearing is :no_talk and viewpoints[1].hearing is :heard(_)
+  })
+}
+
+test "a talk that's put off starts again with a clean register" with scenarios {
+  play(() => {
+    room = set_up()
+    room.fay.send(Server.attendance.mark(room.ann_id, room.talk_id, :absent))
+    listed = talk_details(room.topic_id, 1, "Bogs")
+    _ = room.admin.send(Server.talks.update(room.talk_id, Edit.of(listed, TalkDetails {
+      ..listed,
+      starts: at("2027-03-06 10:00"),
+    })))
+
+    expect room.fay.send(Server.attendance.register(room.talk_id)).lines[0].presence is none
   })
 }
 

@@ -1,0 +1,36 @@
+// What `State.rules` asks about the contents of members' records. Nothing else may call these,
+// since they open any private row (see the claim in main.stet).
+part of state
+
+fn opened<T: Copy + Owned>(stored: Private<T>?) -> T? {
+  row = try stored
+  row.read(private_rows.read_as(row.owner))
+}
+
+fn State.has_begun(self, talk_id: Str, now: Moment) -> Bool {
+  @talks.get(talk_id) is some(talk) and talk.starts <= irish_time.at(now)
+}
+
+// The marks that a change has added or corrected, by talk id.
+fn new_marks(old_row: Private<Attendance>?, new_row: Private<Attendance>?) -> Map<Text, Mark> {
+  earlier = opened(old_row) else Attendance {}
+  var marks = (opened(new_row) else Attendance {}).marks
+  marks.retain((talk_id, mark) => earlier.marks.get(talk_id) != mark)
+  marks
+}
+
+// The ids of the talks that a change has ticked off.
+fn new_ticks(old_row: Private<Reading>?, new_row: Private<Reading>?) -> List<Text> {
+  (earlier, later) = (opened(old_row) else Reading {}, opened(new_row) else Reading {})
+  var ticks = List<Text>()
+  for talk_id in later.talk_ids {
+    if not earlier.talk_ids.has(talk_id) { ticks.push(talk_id) }
+  }
+
+  ticks
+}
+
+fn State.has_anyone_heard(self, talk_id: Str) -> Bool {
+  @attendance.all().values().any(row => opened(some(row))?.presence(talk_id) == :present)
+    or @reading.all().values().any(row => opened(some(row))?.talk_ids.has(talk_id) == true)
+}
