@@ -71,3 +71,18 @@
 .viewpoint-fields .row > div { flex: 1 }
 .viewpoint-fields > button { justify-self: start; align-self: start }
 footer > .delete { margin-inline-end: auto }
+
+/* Where someone stands. Each of these classes sets the tone that a tile, an arc or a badge uses. */
+.heard, .caught_up { --tone: var(--heard) }
+.missed, .one_side { --tone: var(--missed) }
+.some_sides { --tone: light-dark(#94670a, #e8bd5e) }
+.no_side { --tone: light-dark(#6f3f84, #c9a2dc) }
+.to-come, .waiting { --tone: light-dark(#66706c, #98a39e) }
+.badge.standing { border-color: transparent; background: color-mix(in srgb, var(--tone) 12%, var(--card)); color: var(--tone); font-size: .85rem; font-weight: 600 }
+
+.ring { display: grid; place-items: center; flex: none; width: 3.75rem; font-weight: 700 }
+.ring > * { grid-area: 1 / 1 }
+.ring svg { width: 100%; rotate: -90deg }
+.ring circle { fill: none; stroke: var(--tone); stroke-width: 5; transition: stroke .4s }
+.ring .missed { stroke-width: 1.5 }
+.ring .to-come { stroke-width: 1.5; opacity: .5 }

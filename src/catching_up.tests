@@ -1,8 +1,10 @@
 import tasks
-import server/scenarios { anonymous, kill, start, wait }
+import test_tabs { BrowserTab, css }
+import server/scenarios { anonymous, becomes_true, kill, start, wait }
 import ./attendance { Room, set_up }
 import ./main { play }
 import ./talks { talk_details }
+import ./topics { topic_details }
 
 with scenarios
 
@@ -81,5 +83,104 @@ test "only the secretariat opens someone else's record, and only a member ticks 
       expect outsider.send(Server.catching_up.set_read(room.talk_id, true)) fails e
         and e.kind is :forbidden
     }
+  })
+}
+
+// ## Through the page
+
+fn headline(tab: BrowserTab) -> List<Text> { tab.texts(css(".summary > :not(.who)")) }
+
+test "a member who heard one side is offered the shortest talk for the other, and ticks it off"
+    with test_tabs {
+  play(() => {
+    room = set_up()
+    for (title, minutes) in [("Long", 45), ("Short", 12), ("Middling", 30)] {
+      talk_id =
+        room.admin.send(Server.talks.add(talk_details(room.topic_id, 2, title, minutes: minutes)))
+      room.fay.send(Server.attendance.mark(room.ann_id, talk_id, :absent))
+    }
+
+    tab = room.ann.open_tab("/")
+    expect headline(tab) == [
+      "You have 2 viewpoints to catch up on",
+      "That's 32 minutes of talks in all, for the discussions ahead.",
+    ]
+    expect tab.texts(css(".standing")) == ["No side yet"]
+    expect tab.texts(css(".viewpoint:has(.unmarked) h3")) == ["Rewet"]
+
+    room.fay.send(Server.attendance.mark(room.ann_id, room.talk_id, :present))
+    expect becomes_true(10s, () => tab.texts(css(".standing")) == ["One side only"])
+    expect headline(tab) == [
+      "You have 1 viewpoint to catch up on",
+      "That's 12 minutes of talks in all, for the discussions ahead.",
+    ]
+    expect tab.texts(css(".viewpoint :is(.verdict, h3, strong)"))
+      == ["Heard in the room", "Rewet", "Bogs", "Not heard yet", "Cut", "Short"]
+    expect tab.texts(css(".ring")) == ["1/2"]
+      and tab.attribute(css(".ring .missed"), "stroke-dashoffset") == "-1.04"
+    expect tab.is_visible("Discussion in 5 days · Sat 6 March, 14:00")
+
+    tab.click("I've read Short")
+    expect headline(tab)[0] == "You've heard every side" and tab.texts(css(".ring")) == ["2/2"]
+    expect tab.texts(css(".standing, .verdict")) == ["Caught up", "Heard in the room", "Read"]
+    tab.click("I've read Short")
+    expect tab.texts(css(".standing")) == ["One side only"]
+
+    // Any talk for the viewpoint will do.
+    tab.click("Every talk on Peat")
+    expect tab.texts(css(".presence")) == ["Present", "Absent", "Absent", "Absent"]
+    tab.click("I've read the transcript of Long")
+    expect tab.texts(css(".standing, .viewpoint strong")) == ["Caught up", "Bogs", "Long"]
+  })
+}
+
+test "a viewpoint that's still to come isn't counted as missed, or as heard" with test_tabs {
+  play(() => {
+    room = set_up()
+    room.fay.send(Server.attendance.mark(room.ann_id, room.talk_id, :present))
+    tab = room.ann.open_tab("/")
+    expect headline(tab)[0] == "Nothing to read for now"
+      and tab.is_visible("No talk has been listed yet.")
+    _ = room.admin.send(
+      Server.talks.add(talk_details(room.topic_id, 2, "Turf", starts: "2027-03-01 09:10"))
+    )
+    expect becomes_true(10s, () => tab.is_visible("Turf"))
+    expect tab.texts(css(".standing, .verdict"))
+      == ["More to come", "Heard in the room", "Still to come"]
+    expect not tab.is_visible("I've read Turf")
+    expect becomes_true(11m, () => tab.is_visible("I've read Turf"))
+  })
+}
+
+test "a topic moves down once its day has passed, and its gaps leave the headline" with test_tabs {
+  play(() => {
+    room = set_up()
+    for (title, discussion) in [("Rivers", "2027-02-28 23:00"), ("Hedges", "2027-03-01 08:00")] {
+      id = room.admin.send(
+        Server.topics.add(topic_details(title, ["For", "Against"], discussion: discussion))
+      )
+      _ = room.admin.send(Server.talks.add(talk_details(id, 1, "On {title}", minutes: 7)))
+    }
+
+    tab = room.ann.open_tab("/")
+    expect tab.texts(css("main h2")) == ["Hedges", "Peat", "Already discussed", "Rivers"]
+    expect headline(tab)[1] == "That's 27 minutes of talks in all, for the discussions ahead."
+  })
+}
+
+test "a tick is saved whatever the network does, and the secretariat can see it but not change it"
+    with test_tabs {
+  play(() => {
+    room = set_up()
+    tab = room.ann.open_tab("/")
+    tab.set_network(each(:lost_request(1), :lost_reply(1), :late_request(5s)))
+    tab.click("I've read Bogs")
+    wait(45s)
+    expect tab.is_checked("I've read Bogs")
+
+    office = room.admin.open_tab("/people")
+    office.click("ann")
+    expect office.texts(css("h1, .verdict")) == ["ann", "Read", "Still to come"]
+    expect office.count(css("main input")) == 0
   })
 }

@@ -8,6 +8,7 @@ import ./account_screen
 import ./attendance_screen
 import ./people_screen
 import ./programme_screen
+import ./record_screen
 import ./register_screen
 import ./reset_screens
 import ./sign_in { SignInForm }
@@ -19,7 +20,7 @@ view Home() at "/" in Shell {
 
   task go_to_first_screen {
     match @me.role {
-      :member => router.replace("/programme")
+      :member => router.replace("/record")
       :facilitator | :secretariat => router.replace("/attendance")
     }
   }

@@ -45,7 +45,9 @@ pub view Shell(children: view()) in Layout {
     <header>
       <a class="brand" href="/"><Logo/>"Heard Both Sides"</a>
       <nav>
-        if @me.role is not :member {
+        if @me.role is :member {
+          <NavLink section="record"><Icon name={icons.book_open_check}/>"My record"</NavLink>
+        } else {
           <NavLink section="attendance"><Icon name={icons.clipboard_check}/>"Attendance"</NavLink>
         }
         <NavLink section="programme"><Icon name={icons.calendar_days}/>"Programme"</NavLink>

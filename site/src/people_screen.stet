@@ -41,6 +41,9 @@ view PeopleScreen() at "/people" in Shell {
   <DataTable table={@roll} label="People">
     view cell(person, field) {
       match field {
+        "details.name" if person.details.role is :member => <a href="/people/{person.id}">
+          {person.details.name}
+        </a>
         "actions" => <PersonMenu person={person}/>
         else => "{@roll.cell_text(person, field)}"
       }

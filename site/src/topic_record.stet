@@ -1,0 +1,136 @@
+// One topic in a member's record, with its viewpoints side by side.
+import icons { Icon }
+import ../../src/catching_up { TalkRecord, TopicRecord, ViewpointRecord }
+import ./standing { Ring, StandingBadge, countdown, hearing_class }
+import ./talk_text { TalkText, TranscriptLink }
+
+pub view TopicRecordCard(shown: TopicRecord, is_mine: Bool) {
+  topic = shown.topic
+
+  <article class="card stack topic">
+    <header>
+      <Ring hearings={shown.viewpoints.map(it => it.hearing)}/>
+      <hgroup>
+        <h2>{topic.title}</h2>
+        <p>"Discussion {countdown(shown.days_to_go)} · {topic.discussion.in_words()}"</p>
+      </hgroup>
+      <StandingBadge standing={shown.standing}/>
+    </header>
+    if not topic.question.is_blank() { <p class="question">{topic.question}</p> }
+    <div class="viewpoints">
+      for it in shown.viewpoints key it.viewpoint.id {
+        <ViewpointTile shown={it} is_mine={is_mine}/>
+      }
+    </div>
+    if shown.viewpoints.any(it => not it.talks.is_empty()) {
+      <details>
+        <summary aria-label="Every talk on {topic.title}">"Every talk on this topic"</summary>
+        <ul class="talks every-talk">
+          for it in shown.viewpoints key it.viewpoint.id {
+            for listed in it.talks key listed.talk.id {
+              <TalkRow listed={listed} viewpoint={it.viewpoint.name} is_mine={is_mine}/>
+            }
+          }
+        </ul>
+      </details>
+    }
+  </article>
+}
+
+// The talk that the member heard, or else the one that they should hear.
+fn featured_talk(shown: ViewpointRecord) -> TalkRecord? {
+  match shown.hearing {
+    :heard(talk) | :missed(talk) | :to_come(talk) =>
+      shown.talks.first_where(it => it.talk.id == talk.id)
+    :no_talk => none
+  }
+}
+
+view ViewpointTile(shown: ViewpointRecord, is_mine: Bool) {
+  live featured = featured_talk(shown)
+  live was_there = @featured?.presence == :present
+  live is_missed = shown.hearing is :missed(_)
+
+  <div class="viewpoint {hearing_class(shown.hearing)}">
+    <p class="verdict">
+      match shown.hearing {
+        :heard(_) => {
+          <Icon name={icons.circle_check}/>
+          if @was_there { "Heard in the room" } else { "Read" }
+        }
+        :missed(_) => { <Icon name={icons.circle_alert}/>"Not heard yet" }
+        :to_come(_) | :no_talk => { <Icon name={icons.clock}/>"Still to come" }
+      }
+    </p>
+    <h3>{shown.viewpoint.name}</h3>
+    if @featured is some(listed) {
+      <div class="featured">
+        if @is_missed {
+          <small class="lead-in">"The shortest way to catch up"</small>
+        }
+        <TalkText talk={listed.talk}/>
+      </div>
+      if @is_missed and shown.talks.any(it => it.has_begun and it.presence is none) {
+        <small class="muted unmarked">
+          "Attendance hasn't been marked for every talk on this viewpoint, so this may change."
+        </small>
+      }
+      if listed.has_begun and not @was_there {
+        <div class="row catch-up">
+          if is_mine {
+            <ReadBox listed={listed} name="I've read {listed.talk.title}"/>
+          }
+          <TranscriptLink talk={listed.talk} class="transcript"/>
+        </div>
+      }
+    } else {
+      <p class="muted">"No talk has been listed yet."</p>
+    }
+  </div>
+}
+
+fn attendance_label(listed: TalkRecord) -> Str {
+  match listed.presence {
+    some(:present) => "Present"
+    some(:absent) => "Absent"
+    none => if listed.has_begun { "Not marked" } else { "Still to come" }
+  }
+}
+
+view TalkRow(listed: TalkRecord, viewpoint: Str, is_mine: Bool) {
+  <li>
+    <div>
+      <small class="lead-in">{viewpoint}</small>
+      <TalkText talk={listed.talk}/>
+    </div>
+    if listed.has_begun {
+      <TranscriptLink talk={listed.talk} class="transcript"/>
+      if is_mine {
+        <ReadBox listed={listed} name="I've read the transcript of {listed.talk.title}"/>
+      } else if listed.is_read {
+        <span class="badge success">"Read"</span>
+      }
+    }
+    <span class="badge presence" class.success={listed.presence == :present}>
+      {attendance_label(listed)}
+    </span>
+  </li>
+}
+
+view ReadBox(listed: TalkRecord, name: Str) {
+  live id = listed.talk.id
+
+  // The box shows the value that's being saved until the server replies, and goes back if it
+  // refuses.
+  live is_read = Server.catching_up.set_read.pending_for(@id)?.is_read else listed.is_read
+
+  <label class="read-box">
+    <input
+      type="checkbox"
+      aria-label={name}
+      checked={@is_read}
+      on.change={Server.catching_up.set_read(@id, checked)}
+    />
+    "I've read it"
+  </label>
+}
