@@ -34,6 +34,8 @@
   .porch > main { margin-top: 0 }
 }
 
+.card > header { margin: 0 }
+
 /* Signing in */
 .sign-in { width: 100%; margin-inline: auto }
 .signed-out { visibility: hidden }
@@ -46,13 +48,13 @@
 .topic { padding: clamp(1rem, 2.5vw, 1.5rem); overflow-wrap: anywhere }
 .topic > header { display: flex; flex-wrap: wrap; align-items: center; gap: .75rem 1rem }
 .topic > header hgroup { flex: 1 1 12rem }
-.topic h2 { font-size: 1.4rem }
+.topic > header h2 { font: 700 1.5rem / 1.2 var(--font-heading) }
 .viewpoints { display: grid; gap: .75rem; grid-template-columns: repeat(auto-fit, minmax(min(100%, 15rem), 1fr)) }
 .viewpoint {
   display: flex; flex-direction: column; gap: .6rem; padding: 1rem;
   border: 1px solid var(--border); border-radius: var(--radius);
 }
-.viewpoint h3 { font-size: 1.1rem }
+.viewpoint h3 { margin: 0; font-size: 1.1rem }
 .question { font: italic 1.1rem / 1.4 var(--font-heading); max-width: 48rem }
 .add-talk { margin-top: auto; align-self: start }
 
@@ -66,9 +68,11 @@
 .transcript { display: inline-flex; align-items: center; gap: .25rem; font-size: .875rem }
 
 /* Forms in dialogs */
+dialog:has(> form) { width: 36rem }
 .field-row { display: grid; gap: 1rem; grid-template-columns: repeat(auto-fit, minmax(8.5rem, 1fr)) }
 .viewpoint-fields { --gap: .5rem }
 .viewpoint-fields .row > div { flex: 1 }
+.viewpoint-fields input { width: 100% }
 .viewpoint-fields > button { justify-self: start; align-self: start }
 footer > .delete { margin-inline-end: auto }
 

@@ -1,6 +1,6 @@
 // Scenes run the real main on a simulated network, disk and clock.
 import server/scenarios
-import ./account { signed_in }  // so that stet eval has it
+import ./sample { sample_assembly }  // so that stet eval has it
 
 // Starts the server and runs a scene. It begins on Monday 1 March 2027, just after 09:00.
 pub fn play(scene: fn()) {

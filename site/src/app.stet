@@ -3,7 +3,7 @@ import calls { CallError }
 import router
 import site
 import ../../src/account
-import ./layout { Porch, Shell }
+import ./layout { Layout, Porch, Shell }
 import ./account_screen
 import ./attendance_screen
 import ./people_screen
@@ -28,12 +28,14 @@ view Home() at "/" in Shell {
 
 // This takes a screen's place if there's no such address, or if a query that the screen awaits is
 // refused.
-view ErrorPage(error: CallError) at else in Porch {
-  // If a session has just ended, the layout is already offering a sign-in.
-  if error.kind is :signed_out and not Server.session_ended {
-    <SignInForm/>
-  } else {
-    <h1>{error.message}</h1>
-    <a href="/">"Back to the start"</a>
-  }
+view ErrorPage(error: CallError) at else in Layout {
+  <Porch>
+    // If a session has just ended, the layout is already offering a sign-in.
+    if error.kind is :signed_out and not Server.session_ended {
+      <SignInForm/>
+    } else {
+      <h1>{error.message}</h1>
+      <a href="/">"Back to the start"</a>
+    }
+  </Porch>
 }

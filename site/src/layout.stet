@@ -22,7 +22,9 @@ pub view Layout(children: view()) {
 }
 
 // Goes around the screens that a visitor can see.
-pub view Porch(children: view()) in Layout {
+pub view PorchLayout(children: view()) in Layout { <Porch>children()</Porch> }
+
+pub view Porch(children: view()) {
   <div class="porch">
     <aside>
       <p class="wordmark"><Logo/>"Heard Both Sides"</p>

@@ -4,7 +4,7 @@ import ./layout { Field }
 
 pub view SignInForm() {
   <div class="card stack sign-in">
-    <h2>"Sign in to your record"</h2>
+    <h1>"Welcome"</h1>
     <form on.submit={await Server.account.sign_in(form)}>
       <Field label="Email" name="email" type="email" required autocomplete="username"/>
       <Field
