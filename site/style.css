@@ -90,3 +90,9 @@ footer > .delete { margin-inline-end: auto }
 .ring circle { fill: none; stroke: var(--tone); stroke-width: 5; transition: stroke .4s }
 .ring .missed { stroke-width: 1.5 }
 .ring .to-come { stroke-width: 1.5; opacity: .5 }
+
+.standing-bar { display: flex; gap: 2px; height: 1rem; overflow: hidden; border-radius: .5rem; print-color-adjust: exact }
+.standing-bar > * { min-width: .25rem; background: var(--tone) }
+.legend { display: flex; flex-wrap: wrap; gap: .25rem 1.25rem; margin: 0; padding: 0; list-style: none }
+.legend li { margin: 0 }
+.legend li::before { content: "●"; margin-inline-end: .4rem; color: var(--tone) }

@@ -4,6 +4,7 @@ import server/http
 import ./account
 import ./account_mail
 import ./attendance
+import ./board
 import ./catching_up
 import ./people
 import ./reset
@@ -21,6 +22,7 @@ pub fn config() -> http.Config {
 pub fn add(edit router: backend.Router) {
   account.add_routes(edit router)
   attendance.add_routes(edit router)
+  board.add_routes(edit router)
   catching_up.add_routes(edit router)
   people.add_routes(edit router)
   reset.add_routes(edit router)

@@ -6,6 +6,7 @@ import ../../src/account
 import ./layout { Layout, Porch, Shell }
 import ./account_screen
 import ./attendance_screen
+import ./board_screen
 import ./people_screen
 import ./programme_screen
 import ./record_screen
@@ -21,7 +22,8 @@ view Home() at "/" in Shell {
   task go_to_first_screen {
     match @me.role {
       :member => router.replace("/record")
-      :facilitator | :secretariat => router.replace("/attendance")
+      :facilitator => router.replace("/attendance")
+      :secretariat => router.replace("/discussions")
     }
   }
 }

@@ -47,6 +47,9 @@ pub view Shell(children: view()) in Layout {
     <header>
       <a class="brand" href="/"><Logo/>"Heard Both Sides"</a>
       <nav>
+        if @me.role is :secretariat {
+          <NavLink section="discussions"><Icon name={icons.scale}/>"Discussions"</NavLink>
+        }
         if @me.role is :member {
           <NavLink section="record"><Icon name={icons.book_open_check}/>"My record"</NavLink>
         } else {

@@ -9,6 +9,9 @@ pub table standing_label(standing: Standing) -> Str {
   :caught_up  => "Caught up"
 }
 
+// Whether there's a viewpoint that they've missed, and could read now.
+pub fn is_behind(standing: Standing) -> Bool { standing is :one_side | :no_side | :some_sides }
+
 // style.css gives each standing's class a color.
 pub view StandingBadge(standing: Standing) {
   <span class="badge standing {standing.name}">{standing_label(standing)}</span>
@@ -52,4 +55,24 @@ pub view Ring(hearings: List<Hearing>) {
     </svg>
     <span>"{heard}/{hearings.size}"</span>
   </div>
+}
+
+// How the members divide among the standings. The legend has all that the bar shows.
+pub view StandingBar(standings: List<Standing>) {
+  <div class="standing-bar" aria-hidden="true">
+    for standing in Standing.all if standings.has(standing) key standing {
+      <span class={standing.name} style.flex-grow={standings.count(it => it == standing)}></span>
+    }
+  </div>
+  <Legend standings={standings}/>
+}
+
+pub view Legend(standings: List<Standing>) {
+  <ul class="legend">
+    for standing in Standing.all if standings.has(standing) key standing {
+      <li class={standing.name}>
+        <strong>{standings.count(it => it == standing)}</strong> " {standing_label(standing)}"
+      </li>
+    }
+  </ul>
 }

@@ -1,0 +1,89 @@
+import calls { Edit }
+import test_tabs { css }
+import server/scenarios { TestClient, anonymous, becomes_true }
+import ./account { signed_in }
+import ./attendance { Room, set_up }
+import ./catching_up
+import ./main { play }
+import ./people { invited }
+import ./talks { talk_details }
+import ./topics { topic_details }
+
+with scenarios, test_tabs
+
+// Ann heard only Bogs, Bo heard it and both talks for the other side, and Cy has no marks.
+pub fn set_up_gaps() -> Room {
+  room = set_up()
+  room.fay.send(Server.attendance.mark_rest_present(room.talk_id, [room.ann_id, room.bo_id]))
+  for (title, minutes) in [("Long", 45), ("Short", 12)] {
+    talk_id =
+      room.admin.send(Server.talks.add(talk_details(room.topic_id, 2, title, minutes: minutes)))
+    room.fay.send(Server.attendance.mark(room.ann_id, talk_id, :absent))
+    room.fay.send(Server.attendance.mark(room.bo_id, talk_id, :present))
+  }
+
+  room
+}
+
+pub fn ann_reads(room: Room, title: Str) {
+  talk =
+    room.ann.send(Server.talks.list()).first_where(it => it.title == title) else panic("not listed")
+  room.ann.send(Server.catching_up.set_read(talk.id, true))
+}
+
+test "a new assembly's board says how to begin" {
+  play(() => {
+    expect signed_in("admin").open_tab("/").is_visible("Set up your assembly")
+  })
+}
+
+test "the board counts who is behind, and follows a member's reading" {
+  play(() => {
+    room = set_up_gaps()
+    tab = room.admin.open_tab("/")
+    expect tab.texts(css(".figure, .legend li"))
+      == ["2 of 3 to catch up", "1 One side only", "1 No side yet", "1 Caught up"]
+    expect tab.has_text(css("article"), "Some attendance hasn't been marked")
+
+    ann_reads(room, "Long")
+    expect becomes_true(10s, () => tab.is_visible("1 of 3 to catch up"))
+    expect tab.texts(css(".legend li")) == ["1 No side yet", "2 Caught up"]
+    expect tab.attribute(css(".standing-bar .caught_up"), "style") == "flex-grow: 2;"
+
+    // Someone who has left isn't counted, and nor are their missing marks.
+    room.admin.send(Server.people.set_has_left(room.cy_id, true))
+    expect becomes_true(10s, () => tab.is_visible("0 of 2 to catch up"))
+    expect not tab.has_text(css("article"), "Some attendance hasn't been marked")
+  })
+}
+
+test "a viewpoint that's added later has to be heard too" {
+  play(() => {
+    room = set_up_gaps()
+    wider = Edit.of(
+      topic_details("Peat", ["Rewet", "Cut"]),
+      topic_details("Peat", ["Rewet", "Cut", "Pay"]),
+    )
+    _ = room.admin.send(Server.topics.update(room.topic_id, wider))
+    expect room.admin.send(Server.board.summaries())[0].standings == [:one_side, :waiting, :no_side]
+    tab = room.admin.open_tab("/")
+    expect tab.is_visible("2 of 3 to catch up")
+
+    _ = room.admin.send(Server.talks.add(talk_details(room.topic_id, 3, "A fair price")))
+    expect room.admin.send(Server.board.summaries())[0].standings
+      == [:one_side, :some_sides, :no_side]
+    expect becomes_true(10s, () => tab.is_visible("3 of 3 to catch up"))
+  })
+}
+
+test "only the secretariat sees the board" {
+  play(() => {
+    room = set_up()
+    for outsider in [copy room.ann, copy room.fay] {
+      expect outsider.send(Server.board.summaries()) fails e and e.kind is :forbidden
+      expect outsider.send(Server.board.discussion(room.topic_id)) fails e and e.kind is :forbidden
+    }
+
+    expect anonymous().send(Server.board.summaries()) fails e and e.kind is :signed_out
+  })
+}
