@@ -65,6 +65,7 @@
 .talk-text { display: grid; gap: .1rem }
 .talk-text strong { font-weight: 600 }
 .talk-text small { color: var(--muted-foreground) }
+.lead-in { display: block; margin-bottom: .15rem; color: var(--muted-foreground); font-weight: 600 }
 .transcript { display: inline-flex; align-items: center; gap: .25rem; font-size: .875rem }
 
 /* Forms in dialogs */

@@ -1,11 +1,12 @@
 import calls { Edit }
-import test_tabs { css }
+import test_tabs { BrowserTab, css }
 import server/scenarios { TestClient, anonymous, becomes_true }
 import ./account { signed_in }
 import ./attendance { Room, set_up }
 import ./catching_up
 import ./main { play }
 import ./people { invited }
+import ./sample { sample_assembly }
 import ./talks { talk_details }
 import ./topics { topic_details }
 
@@ -73,6 +74,45 @@ test "a viewpoint that's added later has to be heard too" {
     expect room.admin.send(Server.board.summaries())[0].standings
       == [:one_side, :some_sides, :no_side]
     expect becomes_true(10s, () => tab.is_visible("3 of 3 to catch up"))
+  })
+}
+
+test "a discussion lists who is behind, what they've missed and where they sit" {
+  play(() => {
+    room = set_up_gaps()
+    tab = room.admin.open_tab("/")
+    tab.click("Peat")
+    expect tab.texts(css(".reach :is(h2, p, .talk-text strong)"))
+      == ["Rewet", "2 of 3 have heard it", "Bogs", "Cut", "1 of 3 have heard it", "Short"]
+    expect tab.texts(css(".open-registers p"))
+      == ["Bogs: 1 to mark", "Long: 1 to mark", "Short: 1 to mark"]
+    expect tab.texts(css("figcaption")) == ["1 of 2 behind", "1 of 1 behind"]
+    expect ["one_side", "caught_up", "no_side"].map(
+      name => tab.attribute(css(".seat.{name}"), "transform") else ""
+    ) == ["rotate(0)", "rotate(180)", "rotate(0)"]
+    expect rows(tab) == ["ann|1|One side only|Cut|12", "cy|2|No side yet|Rewet; Cut|32"]
+
+    tab.click("Show everyone")
+    expect tab.texts(css("tbody a")) == ["ann", "cy", "bo"]
+  })
+}
+
+// The cells of the list of who is behind.
+fn rows(tab: BrowserTab) -> List<Text> {
+  tab.texts(css("tbody td")).chunks(5).map(cells => cells.join("|"))
+}
+
+test "the figures add up for an assembly of 99" {
+  play(() => {
+    assembly = sample_assembly()
+    tab = assembly.secretariat.open_tab("/discussions/{assembly.peat_id}")
+
+    // Of the places 0 to 98, 15 are multiples of 7, and 20 of 5, of which 3 are both. Two more
+    // members missed both days.
+    expect tab.texts(css(".legend li"))
+      == ["15 One side only", "2 No side yet", "17 Missing a side", "65 Caught up"]
+    expect tab.texts(css(".reach > p > strong")) == ["97", "82", "65"]
+    expect tab.count(css(".seat")) == 99 and tab.count(css("figure")) == 11
   })
 }
 

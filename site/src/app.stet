@@ -7,6 +7,7 @@ import ./layout { Layout, Porch, Shell }
 import ./account_screen
 import ./attendance_screen
 import ./board_screen
+import ./discussion_screen
 import ./people_screen
 import ./programme_screen
 import ./record_screen

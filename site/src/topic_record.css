@@ -3,7 +3,6 @@
 .verdict { display: flex; align-items: center; gap: .4rem; color: var(--tone); font-size: .875rem; font-weight: 600 }
 .to-come .verdict { color: var(--muted-foreground) }
 .featured { padding-top: .6rem; border-top: 1px solid color-mix(in srgb, var(--tone) 25%, transparent) }
-.lead-in { display: block; margin-bottom: .15rem; color: var(--muted-foreground); font-weight: 600 }
 .catch-up { margin-top: auto; justify-content: space-between }
 .read-box {
   display: flex; align-items: center; gap: .5rem; min-height: 2.75rem; padding-inline: .85rem;

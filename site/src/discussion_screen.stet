@@ -1,0 +1,84 @@
+// One discussion, for the secretariat: which viewpoints have been missed, and by whom.
+import ../../src/board { OpenRegister }
+import ../../src/coverage { Hearing }
+import ../../src/programme { Talk }
+import ./catch_up_list { CatchUpList }
+import ./layout { BackLink, Shell }
+import ./room { Room }
+import ./standing { countdown }
+import ./talk_text { TalkText }
+
+view DiscussionScreen(topic_id: Text) at "/discussions/{topic_id}" in Shell {
+  live discussion = await Server.board.discussion(topic_id)
+  live topic = @discussion.topic
+  live members = @discussion.members
+
+  <title>{@topic.title}</title>
+  <header>
+    <hgroup>
+      <BackLink href="/discussions">"All discussions"</BackLink>
+      <h1>{@topic.title}</h1>
+      <p>"Discussion {countdown(@discussion.days_to_go)} · {@topic.discussion.in_words()}"</p>
+    </hgroup>
+  </header>
+  <OpenRegisters registers={@discussion.open_registers}/>
+  if @members.is_empty() {
+    <p class="empty">"There are no members yet. " <a href="/people">"Invite them"</a></p>
+  } else {
+    <div class="viewpoints">
+      for index, viewpoint in @topic.viewpoints {
+        <Reach
+          name={viewpoint.name}
+          hearings={@members.map(member => member.coverage.hearings[index])}
+        />
+      }
+    </div>
+    <Room members={@members}/>
+    <CatchUpList discussion={@discussion}/>
+  }
+}
+
+view OpenRegisters(registers: List<OpenRegister>) {
+  if registers.is_empty() { return }
+  <div class="alert warning open-registers">
+    <div>
+      <strong>"Some members may only look behind because they haven't been marked."</strong>
+      for register in registers key register.talk.id {
+        <p>
+          <a href="/attendance/{register.talk.id}">{register.talk.title}</a>
+          ": {register.unmarked} to mark"
+        </p>
+      }
+    </div>
+  </div>
+}
+
+// How many members one viewpoint has reached. All who haven't heard it are offered the same talk.
+view Reach(name: Str, hearings: List<Hearing>) {
+  heard = hearings.count(hearing => hearing is :heard(_))
+
+  <div class="viewpoint reach">
+    <h2>{name}</h2>
+    <p><strong>{heard}</strong> " of {hearings.size} have heard it"</p>
+    <progress
+      value={heard}
+      max={hearings.size}
+      aria-label="Members who have heard {name}"
+    ></progress>
+    match hearings.first_where(hearing => hearing is not :heard(_)) {
+      some(:missed(talk)) => <NextTalk lead_in="The shortest way to catch up" talk={talk}/>
+      some(:to_come(talk)) => <NextTalk lead_in="Still to come" talk={talk}/>
+      some(:no_talk) => <p class="warning">
+        "No talk has been listed for it, so nobody can be caught up."
+      </p>
+      else => <p class="success">"Nobody has missed it."</p>
+    }
+  </div>
+}
+
+view NextTalk(lead_in: Str, talk: Talk) {
+  <div>
+    <small class="lead-in">{lead_in}</small>
+    <TalkText talk={talk}/>
+  </div>
+}
