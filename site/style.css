@@ -34,7 +34,7 @@
   .porch > main { margin-top: 0 }
 }
 
-.card > header { margin: 0 }
+.card > header, .card > p, .porch > aside > p { margin: 0 }
 
 /* Signing in */
 .sign-in { width: 100%; margin-inline: auto }
@@ -54,6 +54,7 @@
   display: flex; flex-direction: column; gap: .6rem; padding: 1rem;
   border: 1px solid var(--border); border-radius: var(--radius);
 }
+.viewpoint > p { margin: 0 }
 .viewpoint h3 { margin: 0; font-size: 1.1rem }
 .question { font: italic 1.1rem / 1.4 var(--font-heading); max-width: 48rem }
 .add-talk { margin-top: auto; align-self: start }
@@ -80,10 +81,10 @@ footer > .delete { margin-inline-end: auto }
 /* Where someone stands. Each of these classes sets the tone that a tile, an arc or a badge uses. */
 .heard, .caught_up { --tone: var(--heard) }
 .missed, .one_side { --tone: var(--missed) }
-.some_sides { --tone: light-dark(#94670a, #e8bd5e) }
+.some_sides { --tone: light-dark(#d69a12, #e8bd5e) }
 .no_side { --tone: light-dark(#6f3f84, #c9a2dc) }
-.to-come, .waiting { --tone: light-dark(#66706c, #98a39e) }
-.badge.standing { border-color: transparent; background: color-mix(in srgb, var(--tone) 12%, var(--card)); color: var(--tone); font-size: .85rem; font-weight: 600 }
+.to-come, .waiting { --tone: light-dark(#8b9591, #98a39e) }
+.badge.standing { border-color: transparent; background: color-mix(in srgb, var(--tone) 12%, var(--card)); color: color-mix(in srgb, var(--tone) 60%, var(--foreground)); font-size: .85rem; font-weight: 600 }
 
 .ring { display: grid; place-items: center; flex: none; width: 3.75rem; font-weight: 700 }
 .ring > * { grid-area: 1 / 1 }
@@ -96,4 +97,4 @@ footer > .delete { margin-inline-end: auto }
 .standing-bar > * { min-width: .25rem; background: var(--tone) }
 .legend { display: flex; flex-wrap: wrap; gap: .25rem 1.25rem; margin: 0; padding: 0; list-style: none }
 .legend li { margin: 0 }
-.legend li::before { content: "●"; margin-inline-end: .4rem; color: var(--tone) }
+.legend li::before { content: ""; display: inline-block; width: .75rem; height: .75rem; margin-inline-end: .4rem; border-radius: 50%; background: var(--tone); print-color-adjust: exact }

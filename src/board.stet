@@ -23,11 +23,13 @@ pub data Discussion {
   open_registers: List<OpenRegister>,
 }
 
+// `unpresented` names the viewpoints that have no talk before the discussion.
 pub data Summary {
   topic: Topic,
   days_to_go: Int,
   standings: List<Standing>,
   has_open_registers: Bool,
+  unpresented: List<Text>,
 }
 
 export query discussion(staff: Staff, db: State, now: Now, topic_id: Text) -> Discussion {
@@ -40,8 +42,21 @@ export query summaries(staff: Staff, db: State, now: Now) -> List<Summary> {
     Discussion { days_to_go, members, open_registers, .. } =
       assess_all(db, topic, everyone, local_now)
     standings = members.map(member => member.coverage.standing)
-    Summary { topic, days_to_go, standings, has_open_registers: not open_registers.is_empty() }
+    Summary {
+      topic,
+      days_to_go,
+      standings,
+      has_open_registers: not open_registers.is_empty(),
+      unpresented: unpresented(topic, db.talks_on(topic.id)),
+    }
   })
+}
+
+fn unpresented(topic: Topic, talks: [Talk]) -> List<Text> {
+  in_time = talks.filter(talk => talk.starts < topic.discussion)
+  topic.viewpoints
+    .filter(viewpoint => not in_time.any(talk => talk.viewpoint_id == viewpoint.id))
+    .map(viewpoint => Text(viewpoint.name))
 }
 
 fn records(db: State, staff: Staff) -> List<(Person, Record)> {

@@ -69,11 +69,13 @@ test "a viewpoint that's added later has to be heard too" {
     expect room.admin.send(Server.board.summaries())[0].standings == [:one_side, :waiting, :no_side]
     tab = room.admin.open_tab("/")
     expect tab.is_visible("2 of 3 to catch up")
+    expect tab.texts(css(".alert.danger")) == ["No talk presents “Pay” before the discussion."]
 
     _ = room.admin.send(Server.talks.add(talk_details(room.topic_id, 3, "A fair price")))
     expect room.admin.send(Server.board.summaries())[0].standings
       == [:one_side, :some_sides, :no_side]
     expect becomes_true(10s, () => tab.is_visible("3 of 3 to catch up"))
+    expect tab.count(css(".alert.danger")) == 0
   })
 }
 

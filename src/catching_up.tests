@@ -88,7 +88,7 @@ test "only the secretariat opens someone else's record, and only a member ticks 
 
 // ## Through the page
 
-fn headline(tab: BrowserTab) -> List<Text> { tab.texts(css(".summary > :not(.who)")) }
+fn headline(tab: BrowserTab) -> List<Text> { tab.texts(css(".summary > :not(.who, .jumps)")) }
 
 test "a member who heard one side is offered the shortest talk for the other, and ticks it off"
     with test_tabs {
@@ -121,7 +121,8 @@ test "a member who heard one side is offered the shortest talk for the other, an
     expect tab.is_visible("Discussion in 5 days · Sat 6 March, 14:00")
 
     tab.click("I've read Short")
-    expect headline(tab)[0] == "You've heard every side" and tab.texts(css(".ring")) == ["2/2"]
+    expect headline(tab)[0] == "You're ready for the discussions ahead"
+      and tab.texts(css(".ring")) == ["2/2"]
     expect tab.texts(css(".standing, .verdict")) == ["Caught up", "Heard in the room", "Read"]
     tab.click("I've read Short")
     expect tab.texts(css(".standing")) == ["One side only"]
@@ -164,6 +165,8 @@ test "a topic moves down once its day has passed, and its gaps leave the headlin
 
     tab = room.ann.open_tab("/")
     expect tab.texts(css("main h2")) == ["Hedges", "Peat", "Already discussed", "Rivers"]
+    expect tab.attribute(css(".jumps a", text: "Peat"), "href") == "#ahead-1"
+    expect tab.texts(css("#ahead-1 h2")) == ["Peat"]
     expect headline(tab)[1] == "That's 27 minutes of talks in all, for the discussions ahead."
   })
 }

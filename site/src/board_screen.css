@@ -5,5 +5,5 @@
 .summary-card h2 a::after { content: ""; position: absolute; inset: 0 }
 
 .figure { color: var(--muted-foreground) }
-.figure strong { color: var(--tone, var(--heard)); font-size: 2.25rem; line-height: 1 }
+.figure strong { color: var(--tone, var(--foreground)); font-size: 2.25rem; line-height: 1 }
 .steps { display: grid; gap: .5rem; margin: 0; padding-inline-start: 1.25rem; list-style: decimal }

@@ -53,14 +53,23 @@ view SummaryCard(summary: Summary) {
         <h2><a href="/discussions/{topic.id}">{topic.title}</a></h2>
         <p>"Discussion {countdown(summary.days_to_go)} · {topic.discussion.in_words()}"</p>
       </hgroup>
-      <p class="figure" class.missed={behind > 0}>
+      <p
+        class="figure"
+        class.missed={behind > 0}
+        class.heard={standings.all(it => it is :caught_up)}
+      >
         <strong>{behind}</strong>
         " of {standings.size} to catch up"
       </p>
     </header>
     <StandingBar standings={standings}/>
+    for name in summary.unpresented {
+      <p class="alert danger">"No talk presents “{name}” before the discussion."</p>
+    }
     if summary.has_open_registers {
-      <p class="status warning">"Some attendance hasn't been marked, so this may be too high."</p>
+      <p class="alert warning">
+        "Some attendance hasn't been marked, so fewer members may be behind."
+      </p>
     }
   </article>
 }

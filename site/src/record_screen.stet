@@ -4,6 +4,7 @@ import ../../src/catching_up { TopicRecord }
 import ../../src/programme { Talk }
 import ./layout { BackLink, Shell }
 import ./seating { table_name }
+import ./standing { is_behind }
 import ./topic_record { TopicRecordCard }
 
 view MyRecordScreen() at "/record" in Shell {
@@ -53,12 +54,17 @@ view Headline(ahead: List<TopicRecord>) {
     <p>
       "That's {to_read.sum(talk => talk.minutes).with_noun("minute", "minutes")} of talks in all, for the discussions ahead."
     </p>
+    <div class="row jumps">
+      for index, it in ahead if is_behind(it.standing) key it.topic.id {
+        <a href="#ahead-{index}">{it.topic.title}<Icon name={icons.arrow_down}/></a>
+      }
+    </div>
   } else if ahead.is_empty() {
     <h1>"No discussions are coming up"</h1>
     <p>"When the secretariat lists the next topic, it will be here."</p>
   } else if ahead.all(it => it.standing is :caught_up) {
-    <h1>"You've heard every side"</h1>
-    <p>"You're ready for the discussions ahead."</p>
+    <h1>"You're ready for the discussions ahead"</h1>
+    <p>"You've heard every side of each one."</p>
   } else {
     <h1>"Nothing to read for now"</h1>
     <p>
@@ -68,8 +74,8 @@ view Headline(ahead: List<TopicRecord>) {
 }
 
 view TopicRecords(topics: List<TopicRecord>, is_mine: Bool) {
-  for it in topics if it.days_to_go >= 0 key it.topic.id {
-    <TopicRecordCard shown={it} is_mine={is_mine}/>
+  for index, it in topics.filter(topic => topic.days_to_go >= 0) key it.topic.id {
+    <TopicRecordCard id="ahead-{index}" shown={it} is_mine={is_mine}/>
   }
 
   discussed = topics.filter(it => it.days_to_go < 0).reversed()

@@ -34,6 +34,11 @@ view RegisterScreen(talk_id: Text) at "/attendance/{talk_id}" in Shell {
       />
     }
   </div>
+  if @register.has_begun {
+    <p class="muted">
+      "To clear a mark, press it again. A correction never changes what a member has read."
+    </p>
+  }
 }
 
 view TableRegister(talk_id: Text, name: Str, lines: List<Line>, is_open: Bool) {

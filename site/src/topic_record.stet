@@ -4,10 +4,10 @@ import ../../src/catching_up { TalkRecord, TopicRecord, ViewpointRecord }
 import ./standing { Ring, StandingBadge, countdown, hearing_class }
 import ./talk_text { TalkText, TranscriptLink }
 
-pub view TopicRecordCard(shown: TopicRecord, is_mine: Bool) {
+pub view TopicRecordCard(shown: TopicRecord, is_mine: Bool, ...article) {
   topic = shown.topic
 
-  <article class="card stack topic">
+  <article class="card stack topic" ...>
     <header>
       <Ring hearings={shown.viewpoints.map(it => it.hearing)}/>
       <hgroup>
