@@ -21,6 +21,7 @@ pub data Discussion {
   days_to_go: Int,
   members: List<MemberCoverage>,
   open_registers: List<OpenRegister>,
+  last_reminded: ClockTime?,
 }
 
 // `unpresented` names the viewpoints that have no talk before the discussion.
@@ -83,5 +84,6 @@ fn assess_all(db: State, topic: Topic, everyone: [(Person, Record)], now: ClockT
     days_to_go: time.days_between(now.day, topic.discussion.day),
     members,
     open_registers: registers.filter(register => register.unmarked > 0),
+    last_reminded: db.reminded.get(topic.id).map(moment => irish_time.at(moment)),
   }
 }

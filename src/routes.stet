@@ -7,6 +7,7 @@ import ./attendance
 import ./board
 import ./catching_up
 import ./people
+import ./reminders
 import ./reset
 import ./state { database }
 import ./talks
@@ -25,11 +26,13 @@ pub fn add(edit router: backend.Router) {
   board.add_routes(edit router)
   catching_up.add_routes(edit router)
   people.add_routes(edit router)
+  reminders.add_routes(edit router)
   reset.add_routes(edit router)
   talks.add_routes(edit router)
   topics.add_routes(edit router)
   backend.add_sign_out(edit router, database)
   router.background(() => account_mail.send_links(database))
+  router.background(() => reminders.deliver())
 }
 
 // Says who sent each request.

@@ -21,9 +21,10 @@ pub TalkIndexes is store.Indexes<Text, Talk> {
 }
 
 pub type State {
-  pub people: store.Table<Text, Person> = store.Table(),                            // by user id
-  pub topics: store.Table<Text, Topic> = store.Table(),                             // by id
+  pub people: store.Table<Text, Person> = store.Table(),  // by user id
+  pub topics: store.Table<Text, Topic> = store.Table(),  // by id
   pub talks: store.Table<Text, Talk, store.InMemory, TalkIndexes> = store.Table(),  // by id
+  pub reminded: store.Table<Text, Moment> = store.Table(),  // when, by topic id
 
   // A key isn't private, so each member has one row, and its key doesn't say which talks are in it.
   pub attendance: store.Table<Text, Private<Attendance>> = store.Table(),
@@ -52,7 +53,7 @@ pub State is saved_state.Stored {
   // This runs after every change, whichever mutation or job made it. If a rule is broken, nothing
   // is saved. A rule with a `proved require` is also proved of every mutation.
   fn rules(before: State, after: State, edit tx: saved_state.Tx) {
-    State { people, topics, talks, attendance, reading } = after
+    State { people, topics, talks, attendance, reading, reminded: _ } = after
     is_secretariat = tx.role >= Role.secretariat.rank()
 
     is_same_roll = people.all_changes(before.people, (_, _, _) => false)

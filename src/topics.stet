@@ -45,6 +45,7 @@ export mutation delete(_: Staff, edit db: State, id: Text, seen: Seen<TopicDetai
   }
 
   db.topics.remove(id)
+  db.reminded.remove(id)
 }
 
 fn save(edit db: State, id: Str, details: TopicDetails) {

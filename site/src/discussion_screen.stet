@@ -1,11 +1,15 @@
 // One discussion, for the secretariat: which viewpoints have been missed, and by whom.
-import ../../src/board { OpenRegister }
+import icons { Icon }
+import widgets/dialog
+import widgets/toasts
+import ../../src/board { Discussion, OpenRegister }
 import ../../src/coverage { Hearing }
 import ../../src/programme { Talk }
+import ../../src/reminders
 import ./catch_up_list { CatchUpList }
 import ./layout { BackLink, Shell }
 import ./room { Room }
-import ./standing { countdown }
+import ./standing { countdown, is_behind }
 import ./talk_text { TalkText }
 
 view DiscussionScreen(topic_id: Text) at "/discussions/{topic_id}" in Shell {
@@ -20,6 +24,7 @@ view DiscussionScreen(topic_id: Text) at "/discussions/{topic_id}" in Shell {
       <h1>{@topic.title}</h1>
       <p>"Discussion {countdown(@discussion.days_to_go)} · {@topic.discussion.in_words()}"</p>
     </hgroup>
+    <ReminderButton discussion={@discussion}/>
   </header>
   <OpenRegisters registers={@discussion.open_registers}/>
   if @members.is_empty() {
@@ -36,6 +41,39 @@ view DiscussionScreen(topic_id: Text) at "/discussions/{topic_id}" in Shell {
     <Room members={@members}/>
     <CatchUpList discussion={@discussion}/>
   }
+}
+
+view ReminderButton(discussion: Discussion) {
+  live behind = discussion.members.count(member => is_behind(member.coverage.standing))
+
+  action remind() {
+    skip if running
+
+    detail =
+      "Each gets their own list of the viewpoints they've missed, with the shortest talk for each."
+    if await dialog.confirm(
+      "Email {@behind.with_noun("member", "members")}?",
+      detail: detail,
+      accept: "Send",
+    ) {
+      count = await Server.reminders.send(discussion.topic.id)
+      toasts.show(
+        "Reminders are on their way to {count.with_noun("member", "members")}.",
+        kind: :success,
+      )
+    }
+  }
+
+  <div class="row">
+    if discussion.last_reminded is some(last) {
+      <small class="muted">"Last sent {last.in_words()}"</small>
+    }
+    if @behind > 0 and discussion.days_to_go >= 0 {
+      <button class="primary" on.click={remind()}>
+        <Icon name={icons.mail}/>"Email reminders"
+      </button>
+    }
+  </div>
 }
 
 view OpenRegisters(registers: List<OpenRegister>) {

@@ -1,0 +1,72 @@
+import tasks
+import test_tabs { css }
+import server/scenarios { Checkpoint, checkpoint, last_as_reply, wait }
+import ./account { signed_in }
+import ./board { ann_reads, set_up_gaps }
+import ./main { play }
+
+with scenarios
+
+fn mail_counts(since: Checkpoint) -> List<Int> {
+  ["ann", "bo", "cy", "fay"].map(name => Int(since.outgoing_calls("MAIL {name}@example.com").size))
+}
+
+test "each member who is behind is emailed their own gaps, and nobody else is" with test_tabs {
+  play(() => {
+    room = set_up_gaps()
+    (tab, since) = (room.admin.open_tab("/discussions/{room.topic_id}"), checkpoint())
+    tab.click("Email reminders")
+    expect tab.is_visible("Email 2 members?")
+    tab.click("Send")
+    expect tab.is_visible("Reminders are on their way to 2 members.")
+    expect tab.is_visible("Last sent Mon 1 March, 09:00")
+    wait(1m)
+    expect mail_counts(since) == [1, 0, 1, 0]
+    expect last_as_reply(since.outgoing_calls("MAIL ann@example.com")).body.lines() == [
+      "Dear ann,",
+      "",
+      "The assembly discusses “Peat” on Sat 6 March, 14:00. Here is the shortest talk for each viewpoint that isn't on your record yet.",
+      "",
+      "Cut",
+      "“Short”, by Dr Walsh (12 min)",
+      "",
+      "When you've read a transcript, tick it off at https://app.example/record",
+    ]
+  })
+}
+
+test "if two people send reminders at once, members get one, and later ones skip who has caught up" {
+  play(() => {
+    room = set_up_gaps()
+    (senders, since) = ([copy room.admin, signed_in("admin")], checkpoint())
+    replies = tasks.map_index(2, i => senders[i].post_call(Server.reminders.send(room.topic_id)))
+    expect replies.count(reply => reply.status() == 200) == 1
+    expect replies.any(
+      reply => reply.contains("Reminders went out at 09:00. Leave an hour before sending more.")
+    )
+
+    ann_reads(room, "Short")
+    wait(1h)
+    expect room.admin.send(Server.reminders.send(room.topic_id)) == 1
+    wait(1m)
+    expect mail_counts(since) == [1, 0, 2, 0]
+  })
+}
+
+test "only the secretariat sends reminders, and not once the discussion's day has passed"
+    with test_tabs {
+  play(() => {
+    room = set_up_gaps()
+    sending = Server.reminders.send(room.topic_id)
+    for outsider in [copy room.ann, copy room.fay] {
+      expect outsider.send(sending) fails e and e.kind is :forbidden
+    }
+
+    wait(135h)
+    expect room.admin.send(sending) fails e
+      and e.message == "That topic has already been discussed."
+    tab = room.admin.open_tab("/discussions/{room.topic_id}")
+    expect tab.is_visible("Discussion yesterday · Sat 6 March, 14:00")
+      and not tab.is_visible("Email reminders")
+  })
+}
