@@ -76,6 +76,7 @@ dialog:has(> form) { width: 36rem }
 .viewpoint-fields .row > div { flex: 1 }
 .viewpoint-fields input { width: 100% }
 .viewpoint-fields > button { justify-self: start; align-self: start }
+.member-list { min-height: 12rem; max-height: 45dvh }
 footer > .delete { margin-inline-end: auto }
 
 /* Where someone stands. Each of these classes sets the tone that a tile, an arc or a badge uses. */

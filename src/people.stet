@@ -9,6 +9,7 @@ import server/backend { After, Staff, Tx }
 import server/members
 import server/password_reset
 import ./account_mail
+import ./member_list
 import ./person { Name, Person, TableNumber }
 import ./roles { Role }
 import ./state { database, State }
@@ -63,23 +64,51 @@ export query list(staff: Staff) -> List<ListedPerson> {
   })
 }
 
-// Adds someone, and mails them a link. Until they've used it, inviting them again sends a new one.
-// Checking the mail settings needs a port, which a transaction can't use. So this returns `After`,
-// and Invitation's `save` is the transaction.
-export mutation invite(_: Staff, email: Text, details: PersonDetails) -> After<Invitation, ()> {
+// Adds someone, and mails them a link. Checking the mail settings needs a port, which a transaction
+// can't use. So this returns `After`, and the `save` below is the transaction.
+export mutation invite(_: Staff, email: Text, details: PersonDetails) -> After<Invitations, Int> {
   account_mail.check_can_send()
-  After(Invitation { email, details })
+  After(Invitations { invitees: [(email, details)] })
 }
 
-data Invitation { email: Text, details: PersonDetails }
+// Invites everyone on the list or nobody, and returns how many there were.
+export mutation invite_members(_: Staff, list: Text) -> After<Invitations, Int> {
+  account_mail.check_can_send()
+  invitees = member_list.read(list).map(
+    listed => (
+      copy listed.address,
+      PersonDetails { name: listed.name, table_number: listed.table_number },
+    )
+  )
+  After(Invitations { invitees })
+}
 
-Invitation is backend.Change {
-  fn save(self, staff: Staff, edit db: State, edit tx: Tx) {
-    PersonDetails { name, role, table_number } = @details
-    account = password_reset.invite(edit tx, @email, members.as_staff(staff), database)
-    members.set_role(edit tx, account.id, role.rank(), members.as_staff(staff), database)
-    db.people.put(account.id, Person { id: account.id, name, role, table_number })
+data Invitations { invitees: List<(Text, PersonDetails)> }
+
+Invitations is backend.Change {
+  fn save(self, staff: Staff, edit db: State, edit tx: Tx) -> Int {
+    for (address, PersonDetails { name, role, table_number }) in @invitees {
+      if tx.members.by_name(address) is not none {
+        fail calls.invalid("{address} is already on the roll, or is listed twice.")
+      }
+
+      account = password_reset.invite(edit tx, address, members.as_staff(staff), database)
+      members.set_role(edit tx, account.id, role.rank(), members.as_staff(staff), database)
+      db.people.put(account.id, Person { id: account.id, name, role, table_number })
+    }
+
+    @invitees.size
   }
+}
+
+// Mails a new link, which ends the old one.
+export mutation invite_again(staff: Staff, edit _db: State, edit tx: Tx, id: Text) {
+  account = tx.members.get(id) else fail calls.not_found("That person is no longer on the roll.")
+  if not account.invited {
+    fail calls.invalid("They've already accepted their invitation.")
+  }
+
+  _ = password_reset.invite(edit tx, account.name, members.as_staff(staff), database)
 }
 
 // Removes someone who hasn't accepted, which ends their link and frees their address.

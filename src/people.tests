@@ -1,5 +1,5 @@
 import test_tabs { css }
-import server/scenarios { TestClient, anonymous, checkpoint }
+import server/scenarios { TestClient, anonymous, checkpoint, wait }
 import ./account { mailed_code, signed_in }
 import ./main { play }
 import ./people
@@ -12,7 +12,12 @@ pub fn invited(
   table_number: TableNumber? = none,
 ) -> (TestClient, Text) {
   (admin, since) = (signed_in("admin"), checkpoint())
-  admin.send(Server.people.invite("{name}@example.com", PersonDetails { name, role, table_number }))
+  _ = admin.send(Server.people.invite("{name}@example.com", PersonDetails {
+    name,
+    role,
+    table_number,
+  }))
+
   anonymous().send(Server.reset.set_password(mailed_code(name, since), "a-password"))
   (signed_in(name), listed(admin, name).id)
 }
@@ -60,10 +65,50 @@ test "the secretariat moves just the people whom they've ticked" with scenarios,
   })
 }
 
+test "a pasted list is invited whole or not at all" with scenarios, test_tabs {
+  play(() => {
+    admin = signed_in("admin")
+    office = admin.open_tab("/people")
+    office.click("Invite a list")
+    office.type("Members", "Ann, ann@example.com, 2\nBo")
+    office.click("Send invitations")
+    expect office.is_visible("Line 2 has no email address.")
+    office.type("Members", "Ann, ann@example.com, 2\nBo, ANN@example.com")
+    office.click("Send invitations")
+    expect office.is_visible("ANN@example.com is already on the roll, or is listed twice.")
+    expect admin.send(Server.people.list()).size == 1
+
+    office.type("Members", "Ann, ann@example.com, 2\nBo, bo@example.com")
+    office.click("Send invitations")
+    expect office.is_visible("Invitations are on their way to 2 members.")
+    expect office.texts(css("tbody tr:has(a) td:not(:first-child, :last-child)")) == [
+      "Ann", "ann@example.com", "Member", "2", "Invited", "Bo", "bo@example.com", "Member", "",
+      "Invited",
+    ]
+  })
+}
+
+test "an invitation that has expired can be sent again" with scenarios, test_tabs {
+  play(() => {
+    (admin, first) = (signed_in("admin"), checkpoint())
+    _ = admin.send(Server.people.invite("ann@example.com", PersonDetails { name: "Ann" }))
+    old_code = mailed_code("ann", first)
+    wait(192h)
+    expect anonymous().send(Server.reset.set_password(old_code, "a-password")) fails _
+
+    (office, second) = (admin.open_tab("/people"), checkpoint())
+    office.click("Actions for Ann")
+    office.click("Send the invitation again")
+    anonymous().send(Server.reset.set_password(mailed_code("ann", second), "a-password"))
+    expect admin.send(Server.people.invite_again(listed(admin, "ann").id)) fails e
+      and e.message == "They've already accepted their invitation."
+  })
+}
+
 test "an invitation that's withdrawn stops working" with scenarios, test_tabs {
   play(() => {
     (admin, since) = (signed_in("admin"), checkpoint())
-    admin.send(Server.people.invite("ann@example.com", PersonDetails { name: "Ann" }))
+    _ = admin.send(Server.people.invite("ann@example.com", PersonDetails { name: "Ann" }))
     (office, code) = (admin.open_tab("/people"), mailed_code("ann", since))
     office.click("Actions for Ann")
     office.click("Withdraw the invitation")
@@ -82,8 +127,15 @@ test "a member or a facilitator can't invite, promote, move or remove anyone" wi
       PersonDetails { name: "ann", role: :secretariat },
     )
     expect ann.send(Server.people.update(ann_id, promotion)) fails e and e.kind is :forbidden
-    for call in [
+    for inviting in [
       Server.people.invite("cy@example.com", PersonDetails { name: "cy" }),
+      Server.people.invite_members("cy, cy@example.com"),
+    ] {
+      expect ann.send(inviting) fails e and e.kind is :forbidden
+    }
+
+    for call in [
+      Server.people.invite_again(bo_id),
       Server.people.seat([ann_id], 2),
       Server.people.set_has_left(bo_id, true),
     ] {

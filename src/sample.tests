@@ -22,7 +22,7 @@ pub fn sample_assembly() -> Assembly {
   for number in 1..99 {
     name: Text = "{first_names[number % 11]} {surnames[number % 9]}"
     details = PersonDetails { name, table_number: number / 9 + 1 }
-    secretariat.send(Server.people.invite("member{number}@example.com", details))
+    _ = secretariat.send(Server.people.invite("member{number}@example.com", details))
   }
 
   peat_id = add_programme(secretariat)

@@ -6,7 +6,7 @@ import widgets/menus
 import widgets/toasts
 import ../../src/people { ListedPerson }
 import ./layout { Shell }
-import ./person_forms { EditPersonDialog, InviteDialog, SeatDialog }
+import ./person_forms { EditPersonDialog, InviteDialog, MemberListDialog, SeatDialog }
 
 view PeopleScreen() at "/people" in Shell {
   live everyone = await Server.people.list()
@@ -26,6 +26,7 @@ view PeopleScreen() at "/people" in Shell {
     selectable: true,
   )
   var is_inviting = false
+  var is_pasting = false
   var is_seating = false
 
   <title>"People"</title>
@@ -34,6 +35,9 @@ view PeopleScreen() at "/people" in Shell {
       <h1>"People"</h1>
       <p>"A facilitator takes attendance for the members at their own table."</p>
     </hgroup>
+    <button on.click={@is_pasting = true}>
+      <Icon name={icons.clipboard_list}/>"Invite a list"
+    </button>
     <button class="primary" on.click={@is_inviting = true}>
       <Icon name={icons.user_plus}/>"Invite someone"
     </button>
@@ -55,6 +59,7 @@ view PeopleScreen() at "/people" in Shell {
     }
   </DataTable>
   if @is_inviting { <InviteDialog on.close={@is_inviting = false}/> }
+  if @is_pasting { <MemberListDialog on.close={@is_pasting = false}/> }
   if @is_seating {
     <SeatDialog
       ids={@roll.selected_rows().map(person => person.id)}
@@ -71,7 +76,7 @@ view PersonMenu(person: ListedPerson) {
   action invite_again() {
     skip if running
 
-    await Server.people.invite(person.email, person.details)
+    await Server.people.invite_again(person.id)
     toasts.show("A new invitation is on its way to {@name}.", kind: :success)
   }
 

@@ -14,7 +14,7 @@ pub view InviteDialog(on.close) {
       edits={edit @draft}
       key={1}
       on.submit={
-        await Server.people.invite(form)
+        _ = await Server.people.invite(form)
         toasts.show("The invitation is on its way.", kind: :success)
         on.close()
       }
@@ -25,6 +25,43 @@ pub view InviteDialog(on.close) {
       <footer>
         <button type="button" on.click={on.close()}>"Cancel"</button>
         <button class="primary">"Send invitation"</button>
+      </footer>
+    </form>
+  </dialog.AlertDialog>
+}
+
+pub view MemberListDialog(on.close) {
+  <dialog.AlertDialog aria-label="Invite a list of members" on.close={on.close()}>
+    <form
+      data-never-store=""
+      on.submit={
+        count = await Server.people.invite_members(form)
+        toasts.show(
+          "Invitations are on their way to {count.with_noun("member", "members")}.",
+          kind: :success,
+        )
+        on.close()
+      }
+    >
+      <h2>"Invite a list of members"</h2>
+      <p class="muted">
+        "Give each a line, with their name, their email and, if you know it, their table. You can paste those columns from a spreadsheet."
+      </p>
+      <div>
+        <label>
+          "Members"
+          <textarea
+            name="list"
+            class="member-list"
+            placeholder="Ann Kelly, ann@example.com, 4"
+            required
+            autofocus
+          ></textarea>
+        </label>
+      </div>
+      <footer>
+        <button type="button" on.click={on.close()}>"Cancel"</button>
+        <button class="primary">"Send invitations"</button>
       </footer>
     </form>
   </dialog.AlertDialog>
