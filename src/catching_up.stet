@@ -7,7 +7,7 @@ import ./access
 import ./coverage { Hearing, Standing }
 import ./irish_time
 import ./programme { Talk, Topic, Viewpoint }
-import ./record { Presence, Record }
+import ./record { Attendance, Presence, Reading, Record }
 import ./state { State }
 
 pub data TalkRecord { talk: Talk, has_begun: Bool, presence: Presence?, is_read: Bool }
@@ -35,12 +35,19 @@ export query of_member(staff: Staff, db: State, now: Now, id: Text) -> MemberRec
 
 fn member_record(db: State, user: User, member_id: Str, now: ClockTime) -> MemberRecord {
   (member, saved) = (db.person(member_id), access.whole_record(db, user, member_id))
-  MemberRecord {
-    name: member.name,
-    table_number: member.table_number,
-    topics: db.topics_in_order()
-      .map(topic => topic_record(topic, db.talks_on(topic.id), saved, now)),
-  }
+  topics = topic_records(db.topics.all().values(), db.talks.all().values(), saved, now)
+  MemberRecord { name: member.name, table_number: member.table_number, topics }
+}
+
+fn topic_records(
+  topics: [Topic],
+  talks: [Talk],
+  saved: Record,
+  now: ClockTime,
+) -> List<TopicRecord> {
+  topics.sorted_by(topic => topic.discussion).map(topic => {
+    topic_record(topic, talks.filter(talk => talk.topic_id == topic.id), saved, now)
+  })
 }
 
 fn topic_record(topic: Topic, talks: [Talk], saved: Record, now: ClockTime) -> TopicRecord {
@@ -80,4 +87,30 @@ export mutation set_read(user: User, edit db: State, now: Now, talk_id: Text, is
   }
 
   db.reading.put(user.id, Private(user.id, reading))
+}
+
+type Outcome<T, E> = replied(T) | refused(E)
+
+fn outcome<T, E>(call: fn() -> T fails E) -> Outcome<T, E> {
+  :replied(call() catch refusal { return :refused(refusal) })
+}
+
+// Nothing calls this. It proves that whatever is in someone else's record makes no difference to
+// what a member is sent for their own.
+pub fn shows_only_their_own(
+  edit db: State,
+  user: User,
+  now: Now,
+  other_id: Text,
+  attendance: Private<Attendance>,
+  reading: Private<Reading>,
+) -> ProofOnly<Bool> fails nothing {
+  claim result
+
+  if other_id == user.id { return proof_only(true) }
+  before = outcome(() => mine(user, db, now))
+  db.attendance.put(other_id, attendance)
+  db.reading.put(other_id, reading)
+  after = outcome(() => mine(user, db, now))
+  proof_only(identical(before, after))
 }

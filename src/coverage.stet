@@ -85,6 +85,7 @@ fn hearing(
 fn standing(hearings: [Hearing]) -> Standing {
   claim (result is :one_side)
     == (hearings.count(it => it is :heard(_)) == 1 and hearings.any(it => it is :missed(_)))
+  claim (result is :waiting | :caught_up) == not hearings.any(it => it is :missed(_))
 
   if hearings.all(it => it is :heard(_)) { return :caught_up }
   if not hearings.any(it => it is :missed(_)) { return :waiting }
@@ -93,11 +94,6 @@ fn standing(hearings: [Hearing]) -> Standing {
     1 => :one_side
     else => :some_sides
   }
-}
-
-// The talks that would fill the gaps that can be filled now.
-pub fn Coverage.to_read(self) -> List<Talk> {
-  @hearings.filter_map(it => if it is :missed(talk) { some(copy talk) } else { none })
 }
 
 // Whatever a member's attendance is corrected to, they stay caught up on what they've read.

@@ -69,7 +69,7 @@ test "the talk that's offered is the shortest that has begun, and a tie goes to 
     talk("tied", 1, 12),
     talk("other side", 2, 8),
   ]
-  expect assessed(talks).to_read().map(it => it.id) == ["just begun", "other side"]
+  expect assessed(talks).hearings == [:missed(talks[2]), :missed(talks[4]), :no_talk]
 }
 
 test "a talk on another topic doesn't count, even if its viewpoint has the same id" {

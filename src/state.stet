@@ -182,6 +182,15 @@ pub fn State.talks_in_order(self) -> List<Talk> {
 }
 
 pub fn State.talks_on(self, topic_id: Str) -> List<Talk> {
+  // Catching up is worked out from these, so none may be left out or made up.
+  claim every _, talk in @talks.contents() {
+    if talk.topic_id == topic_id { result.has(talk) }
+  }
+
+  claim every talk in result {
+    any _, saved in @talks.contents() { saved == talk }
+  }
+
   @talks.all_with_key(it => it.topic, topic_id).values()
 }
 
