@@ -1,13 +1,14 @@
+import calls { Edit, Seen }
 import server/access_test { Customer }
-import server/scenarios { anonymous }
+import server/scenarios { TestClient, anonymous }
 import server/two_worlds
 import ./account { signed_in }
+import ./attendance { Room, set_up }
+import ./catching_up
 import ./main { play }
 import ./people { PersonDetails, invited }
 import ./talks { talk_details }
 import ./topics { topic_details }
-import ./attendance { set_up }
-import ./catching_up
 
 // This fails if a member can see or change what's another's, or if anyone can use what's only for
 // a higher role. It finds each export by itself.
@@ -26,14 +27,28 @@ test "each route keeps members apart" with scenarios {
 test "only the secretariat can tell what a member's email address is" with scenarios {
   set_time_limit(5m)
   two_worlds.run(play, worlds => {
-    (admin, (bo, _), (fay, _)) = (signed_in("admin"), invited("bo"), invited("fay", :facilitator))
+    room = set_up()
+    (admin, outsiders) = (copy room.admin, [copy room.ann, copy room.fay, anonymous()])
     _ = worlds.secretly_either(
       owner: admin,
-      outsiders: [bo, fay, anonymous()],
-      () => admin.post_call(Server.people.invite("ann@example.com", PersonDetails { name: "Ann" })),
-      () => admin.post_call(Server.people.invite("amy@example.com", PersonDetails { name: "Ann" })),
+      outsiders: outsiders,
+      () => admin.post_call(Server.people.invite("di@example.com", PersonDetails { name: "Di" })),
+      () => admin.post_call(Server.people.invite("dee@example.com", PersonDetails { name: "Di" })),
     )
+    for outsider in outsiders { try_the_secretariats_forms(outsider, room) }
   })
+}
+
+// two_worlds can't make up the arguments for these.
+fn try_the_secretariats_forms(outsider: TestClient, room: Room) {
+  (topic, talk) = (topic_details("Peat", ["Rewet", "Cut"]), talk_details(room.topic_id, 1, "Bogs"))
+  _ = outsider.post_call(Server.people.invite_members("Di, di@example.com"))
+  _ = outsider.post_call(Server.topics.add(topic))
+  _ = outsider.post_call(Server.topics.update(room.topic_id, Edit.of(topic, topic)))
+  _ = outsider.post_call(Server.topics.delete(room.topic_id, Seen.of(topic)))
+  _ = outsider.post_call(Server.talks.add(talk))
+  _ = outsider.post_call(Server.talks.update(room.talk_id, Edit.of(talk, talk)))
+  _ = outsider.post_call(Server.talks.delete(room.talk_id, Seen.of(talk)))
 }
 
 test "only a member and the secretariat can tell what that member has read" with scenarios {

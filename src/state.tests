@@ -40,6 +40,8 @@ fn sample_state() -> State {
   })
 
   tick(edit sample, "cy", "bogs")
+  sample.talks.insert("turf", Talk { ..sample_talk(), id: "turf" })
+  mark_present(edit sample, "cy", "turf")
   sample.topics.insert("peat", sample_topic())
   sample.talks.insert("bogs", sample_talk())
   sample.talks.insert("later", Talk {
@@ -149,6 +151,6 @@ test "a talk that was heard isn't deleted or put off" {
   rule = "a talk that was heard isn't deleted or put off"
   put_off = Talk { ..sample_talk(), starts: at("2027-03-06 10:00") }
   expect broken_rule("sam", :secretariat, db => db.talks.remove("later")) is none
-  expect broken_rule("sam", :secretariat, db => db.talks.remove("bogs")) == rule
+  expect broken_rule("sam", :secretariat, db => db.talks.remove(each("bogs", "turf"))) == rule
   expect broken_rule("sam", :secretariat, db => db.talks.put("bogs", put_off)) == rule
 }
