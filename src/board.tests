@@ -118,6 +118,22 @@ test "the figures add up for an assembly of 99" {
   })
 }
 
+test "a discussion stays at the top of the board until its day is over" {
+  play(() => {
+    admin = signed_in("admin")
+    for (title, discussion) in [
+      ("Peat", "2027-03-02 10:00"), ("Rivers", "2027-02-28 23:00"), ("Hedges", "2027-03-01 08:00"),
+    ] {
+      _ = admin.send(
+        Server.topics.add(topic_details(title, ["For", "Against"], discussion: discussion))
+      )
+    }
+
+    expect admin.open_tab("/").texts(css("main h2"))
+      == ["Hedges", "Peat", "Already discussed", "Rivers"]
+  })
+}
+
 test "only the secretariat sees the board" {
   play(() => {
     room = set_up()

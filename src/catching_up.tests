@@ -167,6 +167,8 @@ test "a topic moves down once its day has passed, and its gaps leave the headlin
     expect tab.texts(css("main h2")) == ["Hedges", "Peat", "Already discussed", "Rivers"]
     expect tab.attribute(css(".jumps a", text: "Peat"), "href") == "#ahead-1"
     expect tab.texts(css("#ahead-1 h2")) == ["Peat"]
+    tab.click("Every talk on Peat")
+    expect tab.texts(css("#ahead-1 .every-talk strong")) == ["Bogs"]
     expect headline(tab)[1] == "That's 27 minutes of talks in all, for the discussions ahead."
   })
 }

@@ -62,7 +62,9 @@ test "only the secretariat sends reminders, and not once the discussion's day ha
       expect outsider.send(sending) fails e and e.kind is :forbidden
     }
 
-    wait(135h)
+    wait(134h)  // It's now 23:00 on the day of the discussion.
+    expect room.admin.send(sending) == 2
+    wait(1h)
     expect room.admin.send(sending) fails e
       and e.message == "That topic has already been discussed."
     tab = room.admin.open_tab("/discussions/{room.topic_id}")
