@@ -45,7 +45,8 @@
 .sign-in-again::backdrop { background: var(--background) }
 
 /* A topic, and its viewpoints side by side */
-.topic { padding: clamp(1rem, 2.5vw, 1.5rem); overflow-wrap: anywhere }
+.topic { padding: clamp(1rem, 2.5vw, 1.5rem); overflow-wrap: anywhere; scroll-margin-top: 4.5rem }
+.topic .alert { max-width: none }
 .topic > header { display: flex; flex-wrap: wrap; align-items: center; gap: .75rem 1rem }
 .topic > header hgroup { flex: 1 1 12rem }
 .topic > header h2 { font: 700 1.5rem / 1.2 var(--font-heading) }

@@ -26,7 +26,7 @@ pub fn send_links<D: members.Database>(database: D) {
       database,
       code => link_text(site_url, code, "an hour"),
       subject: "Reset your password",
-      invitation_text: code => link_text(site_url, code, "a week of being invited"),
+      invitation_text: code => invitation_text(site_url, code),
       invitation_subject: "Your invitation to Heard Both Sides",
     )
   }
@@ -39,3 +39,8 @@ fn link_text(site_url: Href, code: Str, limit: Str) -> Text {
 }
 
 const closing = "If you didn't expect this email, ignore it.\n"
+
+fn invitation_text(site_url: Href, code: Str) -> Text {
+  about = "The citizens' assembly uses Heard Both Sides to help its members catch up on any talks that they miss."
+  "{link_text(site_url, code, "a week of being invited")}\n{about}\n"
+}
