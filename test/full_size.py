@@ -1,0 +1,73 @@
+#!/usr/bin/env python3
+# Runs a year-long assembly through the built server: 150 members, 12 topics and 108 talks, with
+# every register marked. It checks the board's answer, and prints how long the heaviest reads take.
+import collections, json, os, subprocess, time, urllib.request
+
+URL = os.environ["URL"]
+MEMBERS, TOPICS = 150, 12
+SETTINGS = {"ADMIN_EMAIL": "office@example.com", "ADMIN_PASSWORD": "a-long-password", "SMTP": "log"}
+browser = urllib.request.build_opener(
+    urllib.request.HTTPCookieProcessor(), urllib.request.ProxyHandler({})
+)
+
+
+def call(export, **arguments):
+    headers = {"content-type": "application/json", "origin": URL}
+    request = urllib.request.Request(f"{URL}/_calls/{export}", json.dumps(arguments).encode(), headers)
+    with browser.open(request, timeout=30) as reply:
+        return json.loads(reply.read() or "null")
+
+
+def timed(export, **arguments):
+    start = time.monotonic()
+    result = call(export, **arguments)
+    print(f"{export} took {time.monotonic() - start:.3f} s")
+    return result
+
+
+def wait_for_server():
+    for _ in range(300):
+        try:
+            return browser.open(f"{URL}/healthz", timeout=5).close()
+        except OSError:
+            time.sleep(0.1)
+    raise SystemExit("the server didn't start")
+
+
+# The first ten members miss every talk but those for the first viewpoint.
+def add_topic(number, member_ids):
+    when = {"day": "2020-02-01", "time": "10:00:00"}
+    viewpoints = [{"id": id, "name": f"Viewpoint {id}"} for id in (1, 2, 3)]
+    topic = {"title": f"Topic {number}", "question": "", "discussion": when, "viewpoints": viewpoints}
+    topic_id = call("topics/add", details=topic)
+    for viewpoint_id in (1, 2, 3) * 3:
+        talk = {"topic_id": topic_id, "viewpoint_id": viewpoint_id, "starts": when, "minutes": 20}
+        talk_id = call("talks/add", details={**talk, "title": "A talk", "speaker": "A speaker"})
+        present = member_ids if viewpoint_id == 1 else member_ids[10:]
+        call("attendance/mark_rest_present", talk_id=talk_id, member_ids=present)
+
+
+def run_assembly():
+    wait_for_server()
+    call("account/sign_in", email=SETTINGS["ADMIN_EMAIL"], password=SETTINGS["ADMIN_PASSWORD"])
+    roll = "\n".join(f"Member {n}, m{n}@example.com, {n // 8 + 1}" for n in range(MEMBERS))
+    assert timed("people/invite_members", list=roll) == MEMBERS
+    member_ids = [person["id"] for person in call("people/list") if not person["is_me"]]
+    for number in range(TOPICS):
+        add_topic(number, member_ids)
+
+    summaries = timed("board/summaries")
+    assert len(summaries) == TOPICS
+    for summary in summaries:
+        assert collections.Counter(summary["standings"]) == {"one_side": 10, "caught_up": 140}
+    assert len(timed("board/discussion", topic_id=summaries[0]["topic"]["id"])["members"]) == MEMBERS
+    assert len(timed("catching_up/of_member", id=member_ids[0])["topics"]) == TOPICS
+
+
+with open("server.log", "w") as log:
+    server = subprocess.Popen([os.environ["PROGRAM"]], env={**os.environ, **SETTINGS}, stdout=log, stderr=log)
+    try:
+        run_assembly()
+    finally:
+        server.terminate()
+        server.wait()
