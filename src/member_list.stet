@@ -28,7 +28,7 @@ fn read_line(line: Str, number: Int) -> ListedMember {
     .map(cell => Text(unicode.trim(cell)))
     .filter(cell => not cell.is_empty())
   at = cells.find_where(cell => Email.read(cell) is not none)
-    else fail mistake(number, "has no email address")
+    else fail mistake(number, "has no valid email address")
   name = Name.of(cells[..at].join(", "))
     else fail mistake(number, "needs a name of up to 100 characters before the address")
   ListedMember { name, address: cells[at], table_number: read_table(cells[at + 1..], number) }

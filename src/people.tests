@@ -72,7 +72,7 @@ test "a pasted list is invited whole or not at all" with scenarios, test_tabs {
     office.click("Invite a list")
     office.type("Members", "Ann, ann@example.com, 2\nBo")
     office.click("Send invitations")
-    expect office.is_visible("Line 2 has no email address.")
+    expect office.is_visible("Line 2 has no valid email address.")
     office.type("Members", "Ann, ann@example.com, 2\nBo, ANN@example.com")
     office.click("Send invitations")
     expect office.is_visible("ANN@example.com is already on the roll, or is listed twice.")
