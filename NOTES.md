@@ -18,7 +18,7 @@ The brief leaves these open. Each says what the app does today.
 3. Only a member can tick or untick their own reading. So no correction to attendance ever erases it, whoever makes it.
 4. Only the secretariat, or a facilitator at the member's table, can mark a member's attendance. Nobody marks their own.
 5. Nobody has attended or read a talk that hasn't begun.
-6. A talk that someone has attended or read can't be deleted.
+6. A talk that someone has attended or read can't be deleted, or moved to a time that's still to come.
 
 **The programme and the roll**
 
@@ -37,3 +37,14 @@ The brief leaves these open. Each says what the app does today.
 ## Other rules
 - Nobody joins by themselves. The secretariat invites everyone.
 - Every time is Irish time, wherever the reader is.
+- A member is "behind" if a viewpoint that they haven't heard has a talk that has begun. If all the viewpoints that they haven't heard are still to come, they're neither behind nor caught up.
+- A member who hasn't been marked counts as not having attended. They and the secretariat are told that marks are missing.
+- Of two talks that are equally short, the one that was listed first is offered.
+- Adding a viewpoint, or moving a talk to another, changes who is caught up at once.
+- A discussion counts as coming up until the end of its day. After that, attendance and reading can still be recorded, but reminders can't be sent.
+- A topic's reminders go to everyone who is behind on it, at most once an hour.
+- Pressing a mark again clears it, and the latest mark stands. "Mark the rest present" never replaces one.
+- A member who moves table takes their marks along, and only their new facilitator or the secretariat can correct them.
+- Deleting a talk or putting it off clears its absences. A viewpoint or a topic that has talks can't be removed.
+- Someone who has left can't sign in and isn't counted. Their record is kept in case they come back.
+- Withdrawing an invitation removes that person and their marks. An invitation lasts a week, and a pasted list is invited whole or not at all.
