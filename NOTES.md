@@ -19,11 +19,12 @@ The brief leaves these open. Each says what the app does today.
 4. Only the secretariat, or a facilitator at the member's table, can mark a member's attendance. Nobody marks their own.
 5. Nobody has attended or read a talk that hasn't begun.
 6. A talk that someone has attended or read can't be deleted, or moved to a time that's still to come.
+7. Only a correction takes a mark away from someone on the roll, apart from their absence from a talk that's deleted or put off. So leaving, a new role or a new table costs nobody their record.
 
 **The programme and the roll**
 
-7. Only the secretariat changes the programme, invites people, gives roles and seats people at tables.
-8. A topic has at least two viewpoints, and every talk presents one that's listed for its topic.
+8. Only the secretariat changes the programme, invites people, gives roles and seats people at tables.
+9. A topic has at least two viewpoints, and every talk presents one that's listed for its topic.
 
 **Who sees what**
 

@@ -1,9 +1,14 @@
+import calls { Seen }
 import test_tabs { css }
 import server/scenarios { TestClient, anonymous, checkpoint, wait }
 import ./account { mailed_code, signed_in }
+import ./board { ann_reads, set_up_gaps }
+import ./catching_up
 import ./main { play }
 import ./people
 import ./reset
+import ./talks { talk_details }
+import ./attendance
 
 // Returns someone whom the secretariat has invited, and their account's id.
 pub fn invited(
@@ -155,5 +160,46 @@ test "one of the secretariat can remove another, even the first, but not themsel
     demotion = Edit.of(listed(ann, "ann").details, PersonDetails { name: "ann" })
     expect ann.send(Server.people.update(ann_id, demotion)) fails e
       and e.message == "You can't change your own role. Ask a colleague."
+  })
+}
+
+test "a member who leaves, or has another role for a while, comes back to the same record"
+    with scenarios {
+  play(() => {
+    room = set_up_gaps()
+    ann_reads(room, "Long")
+    (admin, before) = (copy room.admin, room.ann.send(Server.catching_up.mine()))
+    as_member = listed(admin, "ann").details
+    if each(none, some(Role.facilitator), some(Role.secretariat)) is some(role) {
+      promoted = PersonDetails { ..as_member, role }
+      _ = admin.send(Server.people.update(room.ann_id, Edit.of(as_member, promoted)))
+      expect admin.send(Server.board.summaries())[0].standings == [:caught_up, :no_side]
+      _ = admin.send(Server.people.update(room.ann_id, Edit.of(promoted, as_member)))
+    } else {
+      admin.send(Server.people.set_has_left(room.ann_id, true))
+      expect admin.send(Server.board.summaries())[0].standings == [:caught_up, :no_side]
+      admin.send(Server.people.set_has_left(room.ann_id, false))
+    }
+
+    expect before.topics[0].standing is :caught_up
+    expect signed_in("ann").send(Server.catching_up.mine()) == before
+  })
+}
+
+test "withdrawing takes an invitee's marks with them, and can't remove someone who has joined"
+    with scenarios {
+  play(() => {
+    room = set_up_gaps()
+    (admin, before) = (copy room.admin, room.admin.send(Server.board.discussion(room.topic_id)))
+    _ = admin.send(Server.people.invite("di@example.com", PersonDetails { name: "Di" }))
+    di_id = listed(admin, "di").id
+    details = talk_details(room.topic_id, 1, "Aside")
+    talk_id = admin.send(Server.talks.add(details))
+    admin.send(Server.attendance.mark(di_id, talk_id, :present))
+    admin.send(Server.people.withdraw(di_id))
+    admin.send(Server.talks.delete(talk_id, Seen.of(details)))
+
+    expect admin.post_call(Server.people.withdraw(room.ann_id)).status() == 409
+    expect admin.send(Server.board.discussion(room.topic_id)) == before
   })
 }

@@ -19,6 +19,19 @@ fn new_marks(old_row: Private<Attendance>?, new_row: Private<Attendance>?) -> Ma
   marks
 }
 
+// Whether every mark is as it was, apart from absences from a talk that was deleted or put off.
+fn State.keeps_marks(
+  self,
+  old_row: Private<Attendance>?,
+  new_row: Private<Attendance>?,
+  now: Moment,
+) -> Bool {
+  (earlier, later) = (opened(old_row) else Attendance {}, opened(new_row) else Attendance {})
+  earlier.marks.all((talk_id, mark) => {
+    later.marks.get(talk_id) == mark or (mark.presence is :absent and not @has_begun(talk_id, now))
+  })
+}
+
 // The ids of the talks that a change has ticked off.
 fn new_ticks(old_row: Private<Reading>?, new_row: Private<Reading>?) -> List<Text> {
   (earlier, later) = (opened(old_row) else Reading {}, opened(new_row) else Reading {})

@@ -61,12 +61,6 @@ pub State is saved_state.Stored {
       tx.keeps_rule("only the secretariat changes the roll", is_secretariat or is_same_roll)
     proved require kept_roll
 
-    matches_accounts = people.all_changes(
-      before.people,
-      (id, _, _) => after.matches_account(id, tx),
-    ) and tx.members.new_roles().all(change => after.matches_account(change.id, tx))
-    tx.guard_rule("the roll agrees with each account", matches_accounts)
-
     is_same_programme = topics.all_changes(before.topics, (_, _, _) => false)
       and talks.all_changes(before.talks, (_, _, _) => false)
     kept_programme = tx.keeps_rule(
@@ -84,6 +78,20 @@ pub State is saved_state.Stored {
 
     kept_marks = tx.keeps_rule("only their facilitator or the secretariat marks a member", may_mark)
     proved require kept_marks
+
+    rows_stay = attendance.all_changes(before.attendance, (member_id, _, new_row) => {
+      new_row is not none or not people.has(member_id)
+    })
+
+    kept_rows = tx.keeps_rule("attendance is kept for everyone on the roll", rows_stay)
+    proved require kept_rows
+
+    marks_stay = (is_same_roll and is_same_programme)
+      or attendance.all_changes(before.attendance, (member_id, old_row, new_row) => {
+        not people.has(member_id) or after.keeps_marks(old_row, new_row, tx.now)
+      })
+
+    tx.guard_rule("a change to the roll or the programme loses no marks", marks_stay)
 
     // This is why a correction to attendance can never erase a member's reading.
     is_own_reading =
@@ -115,6 +123,12 @@ pub State is saved_state.Stored {
     })
 
     tx.guard_rule("a talk that was heard isn't deleted or put off", heard_talks_stay)
+
+    matches_accounts = people.all_changes(
+      before.people,
+      (id, _, _) => after.matches_account(id, tx),
+    ) and tx.members.new_roles().all(change => after.matches_account(change.id, tx))
+    tx.guard_rule("the roll agrees with each account", matches_accounts)
   }
 
   // A talk could lose its viewpoint by a change to either table, so this takes two rules.

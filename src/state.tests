@@ -28,7 +28,7 @@ fn sample_talk() -> Talk {
 
 fn sample_state() -> State {
   var sample = State {}
-  for (id, table_number) in [("ann", 1), ("cy", 2)] {
+  for (id, table_number) in [("ann", 1), ("bo", 1), ("cy", 2)] {
     sample.people.insert(id, Person { id, name: id, role: :member, table_number })
   }
 
@@ -42,6 +42,8 @@ fn sample_state() -> State {
   tick(edit sample, "cy", "bogs")
   sample.talks.insert("turf", Talk { ..sample_talk(), id: "turf" })
   mark_present(edit sample, "cy", "turf")
+  mark_absent(edit sample, "bo", "aside")
+  sample.talks.insert("aside", Talk { ..sample_talk(), id: "aside" })
   sample.topics.insert("peat", sample_topic())
   sample.talks.insert("bogs", sample_talk())
   sample.talks.insert("later", Talk {
@@ -96,6 +98,42 @@ fn mark_present(edit db: State, member_id: Str, talk_id: Str, marked_by: Str = "
   var marked = Attendance {}
   marked.marks[talk_id] = Mark { presence: :present, marked_by }
   db.attendance.put(member_id, Private(member_id, marked))
+}
+
+fn mark_absent(edit db: State, member_id: Str, talk_id: Str) {
+  var marked = Attendance {}
+  marked.marks[talk_id] = Mark { presence: :absent, marked_by: "fay" }
+  db.attendance.put(member_id, Private(member_id, marked))
+}
+
+fn clear_marks(edit db: State, member_id: Str) {
+  db.attendance.put(member_id, Private(member_id, Attendance {}))
+}
+
+test "attendance is kept for everyone on the roll" {
+  expect broken_rule("sam", :secretariat, db => db.attendance.remove("cy"))
+    == "attendance is kept for everyone on the roll"
+}
+
+test "a change to the roll or the programme loses no marks" {
+  (rule, member_id) = ("a change to the roll or the programme loses no marks", each("bo", "cy"))
+  leaver = Person { id: member_id, name: "Gone", role: :member, has_left: true }
+  expect broken_rule("sam", :secretariat, db => {
+    db.people.put(member_id, leaver)
+    clear_marks(edit db, member_id)
+  }) == rule
+
+  expect broken_rule("sam", :secretariat, db => {
+    db.talks.remove("later")
+    clear_marks(edit db, member_id)
+  }) == rule
+
+  // A correction may clear a mark, and Bo's absence goes with the talk that it's for.
+  expect broken_rule("sam", :secretariat, db => clear_marks(edit db, member_id)) is none
+  expect broken_rule("sam", :secretariat, db => {
+    db.talks.remove("aside")
+    clear_marks(edit db, "bo")
+  }) is none
 }
 
 test "only their facilitator or the secretariat marks a member" {
