@@ -41,6 +41,7 @@ pub fn assess(topic: Topic, talks: [Talk], record: Record, now: ClockTime) -> Co
 
   claim result.hearings
     == topic.viewpoints.map(viewpoint => hearing(topic, viewpoint, talks, record, now))
+  claim result.standing == standing(result.hearings)
 
   hearings = topic.viewpoints.map(viewpoint => hearing(topic, viewpoint, talks, record, now))
   Coverage { standing: standing(hearings), hearings }
@@ -54,15 +55,20 @@ fn hearing(
   now: ClockTime,
 ) -> Hearing {
   claim (result is :heard(_)) == has_heard_from(topic, viewpoint, talks, record)
+  claim if result is :heard(talk) {
+    talks.has(talk) and presents(talk, topic, viewpoint) and record.has_heard(talk.id)
+  }
 
-  // What's offered would fill the gap, can be read now, and is the shortest such talk.
+  // What's offered would fill the gap, can be read now, and is the shortest such talk. A tie goes
+  // to the first listed, which has the lowest id.
   claim if result is :missed(offered) {
     talks.has(offered)
       and presents(offered, topic, viewpoint)
       and offered.starts <= now
       and every talk in talks {
         if presents(talk, topic, viewpoint) and talk.starts <= now {
-          offered.minutes <= talk.minutes
+          offered.minutes < talk.minutes
+            or (offered.minutes == talk.minutes and offered.id <= talk.id)
         }
       }
   }
@@ -74,17 +80,30 @@ fn hearing(
     }
   }
 
+  claim if result is :to_come(next) {
+    talks.has(next) and presents(next, topic, viewpoint) and every talk in talks {
+      if presents(talk, topic, viewpoint) { next.starts <= talk.starts }
+    }
+  }
+
+  claim (result is :no_talk) == (every talk in talks { not presents(talk, topic, viewpoint) })
+
   its_talks = talks.filter(talk => talk.topic_id == topic.id and talk.viewpoint_id == viewpoint.id)
   if its_talks.first_where(talk => record.has_heard(talk.id)) is some(talk) { return :heard(talk) }
 
   given = its_talks.filter(talk => talk.starts <= now)
-  if given.min_by(talk => talk.minutes) is some(shortest) { return :missed(shortest) }
+  if given.min_by(talk => (talk.minutes, talk.id[..])) is some(shortest) {
+    return :missed(shortest)
+  }
+
   if its_talks.min_by(talk => talk.starts) is some(next) { :to_come(next) } else { :no_talk }
 }
 
 fn standing(hearings: [Hearing]) -> Standing {
   claim (result is :one_side)
     == (hearings.count(it => it is :heard(_)) == 1 and hearings.any(it => it is :missed(_)))
+  claim (result is :no_side)
+    == (not hearings.any(it => it is :heard(_)) and hearings.any(it => it is :missed(_)))
   claim (result is :waiting | :caught_up) == not hearings.any(it => it is :missed(_))
 
   if hearings.all(it => it is :heard(_)) { return :caught_up }

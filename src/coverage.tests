@@ -70,6 +70,7 @@ test "the talk that's offered is the shortest that has begun, and a tie goes to 
     talk("other side", 2, 8),
   ]
   expect assessed(talks).hearings == [:missed(talks[2]), :missed(talks[4]), :no_talk]
+  expect assessed(talks.reversed()) == assessed(talks)
 }
 
 test "a talk on another topic doesn't count, even if its viewpoint has the same id" {

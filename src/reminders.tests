@@ -3,7 +3,9 @@ import test_tabs { css }
 import server/scenarios { Checkpoint, checkpoint, last_as_reply, wait }
 import ./account { signed_in }
 import ./board { ann_reads, set_up_gaps }
+import ./catching_up
 import ./main { play }
+import ./talks { talk_details }
 
 with scenarios
 
@@ -32,6 +34,27 @@ test "each member who is behind is emailed their own gaps, and nobody else is" w
       "",
       "When you've read a transcript, tick it off at https://app.example/record",
     ]
+  })
+}
+
+test "of talks that are equally short, the record, the board and the mail all offer the first listed" {
+  play(() => {
+    room = set_up_gaps()
+
+    // Short is neither the first nor the last of these by its title, or by when it was given.
+    for (title, starts) in [("As short", "2027-02-26 10:00"), ("Tied", "2027-02-28 10:00")] {
+      _ = room.admin.send(Server.talks.add(talk_details(room.topic_id, 2, title, 12, starts)))
+    }
+
+    offered = copy room.ann.send(Server.catching_up.mine()).topics[0].viewpoints[1].hearing
+    expect offered is :missed(talk) and talk.title == "Short"
+    members = room.admin.send(Server.board.discussion(room.topic_id)).members
+    expect members[0].coverage.hearings[1] == offered
+
+    since = checkpoint()
+    _ = room.admin.send(Server.reminders.send(room.topic_id))
+    wait(1m)
+    expect last_as_reply(since.outgoing_calls("MAIL ann@example.com")).contains("Cut\n“Short”")
   })
 }
 
