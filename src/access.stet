@@ -37,7 +37,19 @@ pub fn members_to_mark(db: State, user: User) -> List<Person> {
   db.serving_members().filter(member => may_mark(db, user, member.id))
 }
 
+// Whether the user is one of those who take this member's attendance.
+pub spec fn is_marker(db: State, user: User, member_id: Str) -> Bool {
+  member_id != user.id
+    and db.people.row(member_id) is some(member)
+    and member.role is :member
+    and not member.has_left
+    and (user.role >= Role.secretariat.rank()
+      or (user.role >= Role.facilitator.rank() and db.share_a_table(user.id, member_id)))
+}
+
 pub fn check_may_mark(db: State, user: User, member_id: Str) {
+  claim succeeds == is_marker(db, user, member_id)
+
   check_takes_attendance(user)
   if not may_mark(db, user, member_id) {
     fail calls.forbidden("That member isn't at your table now.")
@@ -49,11 +61,11 @@ pub fn check_may_mark(db: State, user: User, member_id: Str) {
 }
 
 pub fn attendance(db: State, user: User, member_id: Str) -> Attendance {
-  claim if succeeds {
-    member_id == user.id
+  claim succeeds
+    == (member_id == user.id
       or user.role >= Role.secretariat.rank()
-      or (user.role >= Role.facilitator.rank() and db.share_a_table(user.id, member_id))
-  }
+      or (user.role >= Role.facilitator.rank() and db.share_a_table(user.id, member_id)))
+  claim if succeeds { identical(result, db.saved_record(member_id).attendance) }
 
   if member_id != user.id and not may_mark(db, user, member_id) { fail calls.not_found() }
   stored = db.attendance.get(member_id) else return Attendance {}
@@ -62,6 +74,7 @@ pub fn attendance(db: State, user: User, member_id: Str) -> Attendance {
 
 pub fn reading(db: State, user: User, member_id: Str) -> Reading {
   claim succeeds == (member_id == user.id or user.role >= Role.secretariat.rank())
+  claim if succeeds { identical(result, db.saved_record(member_id).reading) }
 
   if member_id != user.id and role_of(user) is not :secretariat { fail calls.not_found() }
   stored = db.reading.get(member_id) else return Reading {}
@@ -69,5 +82,8 @@ pub fn reading(db: State, user: User, member_id: Str) -> Reading {
 }
 
 pub fn whole_record(db: State, user: User, member_id: Str) -> Record {
+  claim succeeds == (member_id == user.id or user.role >= Role.secretariat.rank())
+  claim if succeeds { identical(result, db.saved_record(member_id)) }
+
   Record { attendance: attendance(db, user, member_id), reading: reading(db, user, member_id) }
 }

@@ -61,6 +61,10 @@ export query register(user: User, db: State, now: Now, talk_id: Text) -> Registe
   }
 }
 
+spec fn saved_mark(db: State, member_id: Str, talk_id: Str) -> Mark? {
+  db.saved_record(member_id).attendance.marks.get(talk_id)
+}
+
 // This also corrects a mark, or clears it if `presence` is none.
 export mutation mark(
   user: User,
@@ -70,9 +74,29 @@ export mutation mark(
   talk_id: Text,
   presence: Presence?,
 ) {
+  claim succeeds == (access.is_marker(old db, user, member_id) and (old db).has_begun(talk_id, now))
+  claim if succeeds { saved_mark(db, member_id, talk_id)?.presence == presence }
+
+  // The harm: correcting one mark costs someone another.
+  claim every anyone: Text, talk: Text {
+    (anyone == member_id and talk == talk_id)
+      or saved_mark(db, anyone, talk) == saved_mark(old db, anyone, talk)
+  }
+
   access.check_may_mark(db, user, member_id)
   db.talk(talk_id).check_has_begun(irish_time.at(now))
   save(edit db, user, member_id, talk_id, presence)
+}
+
+spec fn only_fills_blanks(before: State, after: State, talk_id: Str, member_ids: [Text]) -> Bool {
+  every anyone: Text, talk: Text {
+    (earlier, later) = (saved_mark(before, anyone, talk), saved_mark(after, anyone, talk))
+    later == earlier
+      or (member_ids.has(anyone)
+        and talk == talk_id
+        and earlier is none
+        and later?.presence == :present)
+  }
 }
 
 // This leaves any mark that's there, since someone else may have made it after the page was drawn.
@@ -83,9 +107,18 @@ export mutation mark_rest_present(
   talk_id: Text,
   member_ids: List<Text>,
 ) {
+  claim if succeeds {
+    every id in member_ids { saved_mark(db, id, talk_id) is not none }
+  }
+
+  claim only_fills_blanks(old db, db, talk_id, member_ids)
+
   access.check_takes_attendance(user)
   db.talk(talk_id).check_has_begun(irish_time.at(now))
-  for member_id in member_ids {
+  for done, member_id in member_ids {
+    invariant only_fills_blanks(old db, db, talk_id, member_ids)
+    invariant every id in member_ids[..done] { saved_mark(db, id, talk_id) is not none }
+
     access.check_may_mark(db, user, member_id)
     if access.attendance(db, user, member_id).presence(talk_id) is none {
       save(edit db, user, member_id, talk_id, :present)
@@ -94,6 +127,12 @@ export mutation mark_rest_present(
 }
 
 fn save(edit db: State, user: User, member_id: Str, talk_id: Str, presence: Presence?) {
+  claim if succeeds { saved_mark(db, member_id, talk_id)?.presence == presence }
+  claim every anyone: Text, talk: Text {
+    (succeeds and anyone == member_id and talk == talk_id)
+      or saved_mark(db, anyone, talk) == saved_mark(old db, anyone, talk)
+  }
+
   var changed = access.attendance(db, user, member_id)
   if presence is some(given) {
     changed.marks[talk_id] = Mark { presence: given, marked_by: user.id }

@@ -65,6 +65,15 @@ test "a facilitator who has no table doesn't get the members who have none" {
   })
 }
 
+test "a register is in order of name, whatever the case or the accents" {
+  play(() => {
+    room = set_up()
+    _ = room.admin.send(Server.people.invite_members("Dara, d@example.com\nÁine, a@example.com"))
+    expect room.admin.send(Server.attendance.register(room.talk_id)).lines.map(line => line.name)
+      == ["Áine", "ann", "bo", "cy", "Dara"]
+  })
+}
+
 test "a member who moves table takes their marks with them" {
   play(() => {
     room = set_up()

@@ -8,6 +8,7 @@ import ./coverage { Hearing, Standing }
 import ./irish_time
 import ./programme { Talk, Topic, Viewpoint }
 import ./record { Attendance, Presence, Reading, Record }
+import ./roles { Role }
 import ./state { State }
 
 pub data TalkRecord { talk: Talk, has_begun: Bool, presence: Presence?, is_read: Bool }
@@ -77,6 +78,21 @@ fn talk_record(talk: Talk, saved: Record, now: ClockTime) -> TalkRecord {
 }
 
 export mutation set_read(user: User, edit db: State, now: Now, talk_id: Text, is_read: Bool) {
+  claim succeeds
+    == (user.role < Role.facilitator.rank() and (not is_read or (old db).has_begun(talk_id, now)))
+
+  // It saves that tick, and leaves every other.
+  claim if succeeds {
+    every id: Text {
+      db.saved_record(user.id).reading.talk_ids.has(id)
+        == if id == talk_id {
+          is_read
+        } else {
+          (old db).saved_record(user.id).reading.talk_ids.has(id)
+        }
+    }
+  }
+
   access.check_is_member(user)
   var reading = access.reading(db, user, user.id)
   if is_read {

@@ -7,10 +7,6 @@ fn opened<T: Copy + Owned>(stored: Private<T>?) -> T? {
   row.read(private_rows.read_as(row.owner))
 }
 
-fn State.has_begun(self, talk_id: Str, now: Moment) -> Bool {
-  @talks.get(talk_id) is some(talk) and talk.starts <= irish_time.at(now)
-}
-
 // The marks that a change has added or corrected, by talk id.
 fn new_marks(old_row: Private<Attendance>?, new_row: Private<Attendance>?) -> Map<Text, Mark> {
   earlier = opened(old_row) else Attendance {}

@@ -11,7 +11,7 @@ import server/store
 import ./irish_time
 import ./person { Person }
 import ./programme { Talk, Topic }
-import ./record { Attendance, Mark, Reading }
+import ./record { Attendance, Mark, Reading, Record }
 import ./roles { Role }
 
 pub data TalkIndexes { topic: store.Index<Text> }
@@ -155,14 +155,28 @@ fn State.matches_account(self, id: Str, tx: saved_state.Tx) -> Bool {
   on_roll == tx.members.get(id).map(account => (account.role, account.disabled))
 }
 
+// What's saved for a member, for claims. Code has to ask access.stet, which checks who wants it.
+pub spec fn State.saved_record(self, member_id: Str) -> Record {
+  Record {
+    attendance: opened(@attendance.row(member_id)) else Attendance {},
+    reading: opened(@reading.row(member_id)) else Reading {},
+  }
+}
+
 pub fn State.person(self, id: Str) -> Person {
   @people.get(id) else fail calls.not_found("That person is no longer on the roll.")
 }
 
 // The members who haven't left, by name.
 pub fn State.serving_members(self) -> List<Person> {
+  // Nobody who has to hear every side is left off the board, and nobody else is counted.
+  claim is_permutation(
+    result,
+    @people.all().values().filter(person => person.role is :member and not person.has_left),
+  )
+
   var serving = @people.all().values().filter(person => person.is_serving())
-  text_order.sort_by(edit serving, member => member.name)
+  serving.sort_by(member => text_order.sort_key(member.name))
   serving
 }
 
@@ -210,4 +224,8 @@ pub fn State.talks_on(self, topic_id: Str) -> List<Talk> {
 
 pub fn State.talk(self, id: Str) -> Talk {
   @talks.get(id) else fail calls.not_found("That talk is no longer on the programme.")
+}
+
+pub fn State.has_begun(self, talk_id: Str, now: Moment) -> Bool {
+  @talks.get(talk_id) is some(talk) and talk.starts <= irish_time.at(now)
 }
