@@ -8,6 +8,7 @@ import ./irish_time
 import ./person { Person }
 import ./programme { Talk, Topic }
 import ./record { Record }
+import ./saved_coverage
 import ./state { State }
 
 pub data MemberCoverage { key id: Text, name: Text, table_number: Int?, coverage: Coverage }
@@ -34,15 +35,35 @@ pub data Summary {
 }
 
 export query discussion(staff: Staff, db: State, now: Now, topic_id: Text) -> Discussion {
+  claim if succeeds {
+    db.topics.row(topic_id) == result.topic
+      and result.members.map(member => member.id) == db.serving_members().map(member => member.id)
+      and every member in result.members {
+        member.coverage == saved_coverage.of(db, result.topic, member.id, irish_time.at(now))
+      }
+  }
+
   assess_all(db, db.topic(topic_id), records(db, staff), irish_time.at(now))
 }
 
+spec fn saved_standings(db: State, topic: Topic, now: ClockTime) -> [Standing] {
+  db.serving_members().map(member => saved_coverage.of(db, topic, member.id, now).standing)
+}
+
 export query summaries(staff: Staff, db: State, now: Now) -> List<Summary> {
+  claim if succeeds { result.map(summary => summary.topic) == db.topics_in_order() }
+  claim if succeeds {
+    every summary in result {
+      summary.standings == saved_standings(db, summary.topic, irish_time.at(now))
+    }
+  }
+
   (everyone, local_now) = (records(db, staff), irish_time.at(now))
   db.topics_in_order().map(topic => {
     Discussion { days_to_go, members, open_registers, .. } =
       assess_all(db, topic, everyone, local_now)
     standings = members.map(member => member.coverage.standing)
+    prove standings == saved_standings(db, topic, local_now)
     Summary {
       topic,
       days_to_go,
@@ -61,11 +82,22 @@ fn unpresented(topic: Topic, talks: [Talk]) -> List<Text> {
 }
 
 fn records(db: State, staff: Staff) -> List<(Person, Record)> {
+  claim if succeeds {
+    identical(result, db.serving_members().map(member => (member, db.saved_record(member.id))))
+  }
+
   user = User.of_staff(staff)
   db.serving_members().map(member => (copy member, access.whole_record(db, user, member.id)))
 }
 
 fn assess_all(db: State, topic: Topic, everyone: [(Person, Record)], now: ClockTime) -> Discussion {
+  proved require every (member, saved) in everyone { identical(saved, db.saved_record(member.id)) }
+  claim result.topic == topic and result.members.size == everyone.size
+  claim every i in 0..everyone.size {
+    result.members[i].id == everyone[i].0.id
+      and result.members[i].coverage == saved_coverage.of(db, topic, everyone[i].0.id, now)
+  }
+
   talks = db.talks_on(topic.id)
   members = everyone.map(((member, saved)) => MemberCoverage {
     id: member.id,

@@ -9,6 +9,7 @@ import ./irish_time
 import ./programme { Talk, Topic, Viewpoint }
 import ./record { Attendance, Presence, Reading, Record }
 import ./roles { Role }
+import ./saved_coverage
 import ./state { State }
 
 pub data TalkRecord { talk: Talk, has_begun: Bool, presence: Presence?, is_read: Bool }
@@ -25,33 +26,43 @@ pub data TopicRecord {
 
 pub data MemberRecord { name: Text, table_number: Int?, topics: List<TopicRecord> }
 
+// Whether it has every topic, and says of each where that member really stands.
+spec fn is_record_of(shown: MemberRecord, db: State, member_id: Str, now: ClockTime) -> Bool {
+  shown.topics.map(it => it.topic) == db.topics_in_order() and every it in shown.topics {
+    expected = saved_coverage.of(db, it.topic, member_id, now)
+    it.standing == expected.standing
+      and it.viewpoints.map(side => side.viewpoint) == it.topic.viewpoints
+      and it.viewpoints.map(side => side.hearing) == expected.hearings
+  }
+}
+
 export query mine(user: User, db: State, now: Now) -> MemberRecord {
+  claim succeeds == (user.role < Role.facilitator.rank() and db.people.has(user.id))
+  claim if succeeds { is_record_of(result, db, user.id, irish_time.at(now)) }
+
   access.check_is_member(user)
   member_record(db, user, user.id, irish_time.at(now))
 }
 
 export query of_member(staff: Staff, db: State, now: Now, id: Text) -> MemberRecord {
+  claim if succeeds { is_record_of(result, db, id, irish_time.at(now)) }
+
   member_record(db, User.of_staff(staff), id, irish_time.at(now))
 }
 
 fn member_record(db: State, user: User, member_id: Str, now: ClockTime) -> MemberRecord {
   (member, saved) = (db.person(member_id), access.whole_record(db, user, member_id))
-  topics = topic_records(db.topics.all().values(), db.talks.all().values(), saved, now)
+  topics = db.topics_in_order().map(topic => topic_record(topic, db.talks_on(topic.id), saved, now))
   MemberRecord { name: member.name, table_number: member.table_number, topics }
 }
 
-fn topic_records(
-  topics: [Topic],
-  talks: [Talk],
-  saved: Record,
-  now: ClockTime,
-) -> List<TopicRecord> {
-  topics.sorted_by(topic => topic.discussion).map(topic => {
-    topic_record(topic, talks.filter(talk => talk.topic_id == topic.id), saved, now)
-  })
-}
-
 fn topic_record(topic: Topic, talks: [Talk], saved: Record, now: ClockTime) -> TopicRecord {
+  claim result.topic == topic
+    and result.standing == coverage.assess(topic, talks, saved, now).standing
+  claim result.viewpoints.map(side => side.viewpoint) == topic.viewpoints
+  claim result.viewpoints.map(side => side.hearing)
+    == coverage.assess(topic, talks, saved, now).hearings
+
   assessed = coverage.assess(topic, talks, saved, now)
   var viewpoints = List<ViewpointRecord>()
   for index, viewpoint in topic.viewpoints {

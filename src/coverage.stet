@@ -19,7 +19,7 @@ pub type Standing = one_side | no_side | some_sides | waiting | caught_up
 // `hearings` has an item for each of the topic's viewpoints, in the same order.
 pub data Coverage { standing: Standing, hearings: List<Hearing> }
 
-spec fn presents(talk: Talk, topic: Topic, viewpoint: Viewpoint) -> Bool {
+pub spec fn presents(talk: Talk, topic: Topic, viewpoint: Viewpoint) -> Bool {
   talk.topic_id == topic.id and talk.viewpoint_id == viewpoint.id
 }
 

@@ -6,12 +6,15 @@ import smtp
 import server/backend { After, Staff, Tx, User }
 import server/jobs
 import server/mail
+import ../share/clock { ClockTime }
 import ./access
 import ./account_mail
 import ./coverage { Coverage }
 import ./irish_time
 import ./mail_settings { Mailer }
+import ./person { Person }
 import ./programme { Topic }
+import ./saved_coverage
 import ./state { database, State }
 
 // This stops two of the secretariat from both sending the same reminders.
@@ -38,31 +41,78 @@ data Mailing { topic_id: Text }
 
 Mailing is backend.Change {
   fn save(self, staff: Staff, edit db: State, edit tx: Tx) -> Int {
-    (topic, talks, now) = (db.topic(@topic_id), db.talks_on(@topic_id), irish_time.at(tx.now))
+    claim before remind(_, topic, member, assessed) {
+      (old db).topics.row(@topic_id) == topic
+        and (old db).serving_members().has(member)
+        and assessed == saved_coverage.of(old db, topic, member.id, irish_time.at(old tx.now))
+        and is_behind(assessed)
+    }
+
+    claim if succeeds {
+      every member in (old db).serving_members() {
+        if is_behind(
+          saved_coverage.of(old db, (old db).topic(@topic_id), member.id, irish_time.at(old tx.now))
+        ) {
+          remind(member: member) called
+        }
+      }
+    }
+
+    claim if succeeds { result == remind.calls.size }
+
+    topic = db.topic(@topic_id)
     check_is_due(db, topic, tx.now)
+    behind = members_behind(db, staff, topic, irish_time.at(tx.now))
+    if behind.is_empty() { fail calls.invalid("Nobody needs a reminder now.") }
 
     // Any that are still waiting from last time are out of date.
     Outbox {}.remove_for(edit tx, @topic_id)
-    var count = 0
-    for member in db.serving_members() {
-      assessed =
-        coverage.assess(topic, talks, access.whole_record(db, User.of_staff(staff), member.id), now)
-      if not assessed.hearings.any(hearing => hearing is :missed(_)) { continue }
-      address = tx.members.get(member.id)?.name else panic("everyone on the roll has an account")
-      subject: Text = "Before we discuss “{topic.title}”"
-      Outbox {}.add(edit tx, @topic_id, Reminder {
-        address,
-        subject,
-        text: letter(member.name, topic, assessed),
-      })
+    for done, (member, assessed) in behind {
+      invariant every (earlier, _) in behind[..done] { remind(member: earlier) called }
 
-      count += 1
+      remind(edit tx, topic, member, assessed)
     }
 
-    if count == 0 { fail calls.invalid("Nobody needs a reminder now.") }
     db.reminded.put(@topic_id, tx.now)
-    count
+    behind.size
   }
+}
+
+spec fn is_behind(assessed: Coverage) -> Bool {
+  assessed.standing is :one_side | :no_side | :some_sides
+}
+
+fn members_behind(
+  db: State,
+  staff: Staff,
+  topic: Topic,
+  now: ClockTime,
+) -> List<(Person, Coverage)> {
+  claim if succeeds {
+    result
+      == db.serving_members()
+        .map(member => (member, saved_coverage.of(db, topic, member.id, now)))
+        .filter(((_, assessed)) => is_behind(assessed))
+  }
+
+  (user, talks) = (User.of_staff(staff), db.talks_on(topic.id))
+  everyone = db.serving_members().map(member => {
+    (copy member, coverage.assess(topic, talks, access.whole_record(db, user, member.id), now))
+  })
+
+  prove everyone
+    == db.serving_members().map(member => (member, saved_coverage.of(db, topic, member.id, now)))
+  everyone.filter(((_, assessed)) => assessed.standing is not :waiting | :caught_up)
+}
+
+fn remind(edit tx: Tx, topic: Topic, member: Person, assessed: Coverage) {
+  address = tx.members.get(member.id)?.name else panic("everyone on the roll has an account")
+  subject: Text = "Before we discuss “{topic.title}”"
+  Outbox {}.add(edit tx, topic.id, Reminder {
+    address,
+    subject,
+    text: letter(member.name, topic, assessed),
+  })
 }
 
 fn check_is_due(db: State, topic: Topic, now: Moment) {

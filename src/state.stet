@@ -194,6 +194,8 @@ pub fn State.share_a_table(self, one_id: Str, other_id: Str) -> Bool {
 
 // The topics, in the order that they're discussed.
 pub fn State.topics_in_order(self) -> List<Topic> {
+  claim is_permutation(result, @topics.all().values())
+
   @topics.all().values().sorted_by(topic => topic.discussion)
 }
 
