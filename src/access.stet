@@ -31,20 +31,37 @@ pub fn check_takes_attendance(user: User) {
   }
 }
 
-// The members whose attendance the user takes.
-pub fn members_to_mark(db: State, user: User) -> List<Person> {
-  check_takes_attendance(user)
+spec fn takes_attendance_of(db: State, user: User, member_id: Str) -> Bool {
+  member_id != user.id
+    and (user.role >= Role.secretariat.rank()
+      or (user.role >= Role.facilitator.rank() and db.share_a_table(user.id, member_id)))
+}
+
+fn members_to_mark(db: State, user: User) -> List<Person> {
+  claim result == db.serving_members().filter(member => takes_attendance_of(db, user, member.id))
+
   db.serving_members().filter(member => may_mark(db, user, member.id))
 }
 
-// Whether the user is one of those who take this member's attendance.
+// The members whose attendance the user takes, each with their marks.
+pub fn attendance_to_take(db: State, user: User) -> List<(Person, Attendance)> {
+  claim succeeds == (user.role >= Role.facilitator.rank())
+  claim if succeeds {
+    identical(
+      result,
+      members_to_mark(db, user).map(member => (member, db.saved_record(member.id).attendance)),
+    )
+  }
+
+  check_takes_attendance(user)
+  members_to_mark(db, user).map(member => (copy member, attendance(db, user, member.id)))
+}
+
 pub spec fn is_marker(db: State, user: User, member_id: Str) -> Bool {
-  member_id != user.id
+  takes_attendance_of(db, user, member_id)
     and db.people.row(member_id) is some(member)
     and member.role is :member
     and not member.has_left
-    and (user.role >= Role.secretariat.rank()
-      or (user.role >= Role.facilitator.rank() and db.share_a_table(user.id, member_id)))
 }
 
 pub fn check_may_mark(db: State, user: User, member_id: Str) {

@@ -7,6 +7,7 @@ import ./attendance { Room, set_up }
 import ./catching_up
 import ./main { play }
 import ./people { PersonDetails, invited }
+import ./record { Presence }
 import ./talks { talk_details }
 import ./topics { topic_details }
 
@@ -66,13 +67,14 @@ test "only a member and the secretariat can tell what that member has read" with
 test "no other member, or other table's facilitator, can tell whether a member was there"
     with scenarios {
   set_time_limit(5m)
+  presence = each(Presence.absent, Presence.present)
   two_worlds.run(play, worlds => {
     (room, (di, _), (gus, _)) =
       (set_up(), invited("di", :member, 1), invited("gus", :facilitator, 2))
     _ = worlds.secretly(
       owner: room.ann,
       outsiders: [di, gus, anonymous()],
-      () => room.fay.post_call(Server.attendance.mark(room.ann_id, room.talk_id, :absent)),
+      () => room.fay.post_call(Server.attendance.mark(room.ann_id, room.talk_id, presence)),
     )
   })
 }

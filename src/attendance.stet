@@ -5,6 +5,7 @@ import ./access
 import ./irish_time
 import ./programme { Talk }
 import ./record { Mark, Presence }
+import ./roles { Role }
 import ./state { State }
 
 // How far a talk's register has got, among the members whom the user marks.
@@ -18,15 +19,15 @@ pub data Progress {
 }
 
 export query progress(user: User, db: State, now: Now) -> List<Progress> {
-  everyone = access.members_to_mark(db, user).map(member => access.attendance(db, user, member.id))
+  everyone = access.attendance_to_take(db, user)
   local_now = irish_time.at(now)
   db.talks_in_order().map(talk => Progress {
     talk,
     topic: db.topic(talk.topic_id).title,
     has_begun: talk.starts <= local_now,
-    present: everyone.count(it => it.presence(talk.id) == :present),
-    absent: everyone.count(it => it.presence(talk.id) == :absent),
-    unmarked: everyone.count(it => it.presence(talk.id) is none),
+    present: everyone.count(((_, saved)) => saved.presence(talk.id) == :present),
+    absent: everyone.count(((_, saved)) => saved.presence(talk.id) == :absent),
+    unmarked: everyone.count(((_, saved)) => saved.presence(talk.id) is none),
   })
 }
 
@@ -41,8 +42,14 @@ pub data Line {
 pub data Register { talk: Talk, topic: Text, has_begun: Bool, lines: List<Line> }
 
 export query register(user: User, db: State, now: Now, talk_id: Text) -> Register {
-  lines = access.members_to_mark(db, user).map(member => {
-    saved = access.attendance(db, user, member.id).marks.get(talk_id)
+  claim if succeeds {
+    every line in result.lines {
+      line.presence == saved_mark(db, line.member_id, talk_id)?.presence
+    }
+  }
+
+  lines = access.attendance_to_take(db, user).map(((member, taken)) => {
+    saved = taken.marks.get(talk_id)
     Line {
       member_id: member.id,
       name: member.name,
@@ -107,6 +114,10 @@ export mutation mark_rest_present(
   talk_id: Text,
   member_ids: List<Text>,
 ) {
+  claim succeeds
+    == (user.role >= Role.facilitator.rank()
+      and (old db).has_begun(talk_id, now)
+      and every id in member_ids { access.is_marker(old db, user, id) })
   claim if succeeds {
     every id in member_ids { saved_mark(db, id, talk_id) is not none }
   }
@@ -116,8 +127,11 @@ export mutation mark_rest_present(
   access.check_takes_attendance(user)
   db.talk(talk_id).check_has_begun(irish_time.at(now))
   for done, member_id in member_ids {
+    invariant identical(db.people, old db.people)
     invariant only_fills_blanks(old db, db, talk_id, member_ids)
-    invariant every id in member_ids[..done] { saved_mark(db, id, talk_id) is not none }
+    invariant every id in member_ids[..done] {
+      access.is_marker(old db, user, id) and saved_mark(db, id, talk_id) is not none
+    }
 
     access.check_may_mark(db, user, member_id)
     if access.attendance(db, user, member_id).presence(talk_id) is none {

@@ -115,29 +115,3 @@ export mutation set_read(user: User, edit db: State, now: Now, talk_id: Text, is
 
   db.reading.put(user.id, Private(user.id, reading))
 }
-
-type Outcome<T, E> = replied(T) | refused(E)
-
-fn outcome<T, E>(call: fn() -> T fails E) -> Outcome<T, E> {
-  :replied(call() catch refusal { return :refused(refusal) })
-}
-
-// Nothing calls this. It proves that whatever is in someone else's record makes no difference to
-// what a member is sent for their own.
-pub fn shows_only_their_own(
-  edit db: State,
-  user: User,
-  now: Now,
-  other_id: Text,
-  attendance: Private<Attendance>,
-  reading: Private<Reading>,
-) -> ProofOnly<Bool> fails nothing {
-  claim result
-
-  if other_id == user.id { return proof_only(true) }
-  before = outcome(() => mine(user, db, now))
-  db.attendance.put(other_id, attendance)
-  db.reading.put(other_id, reading)
-  after = outcome(() => mine(user, db, now))
-  proof_only(identical(before, after))
-}
