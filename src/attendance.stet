@@ -44,7 +44,7 @@ pub data Register { talk: Talk, topic: Text, has_begun: Bool, lines: List<Line> 
 export query register(user: User, db: State, now: Now, talk_id: Text) -> Register {
   claim if succeeds {
     every line in result.lines {
-      line.presence == saved_mark(db, line.member_id, talk_id)?.presence
+      line.presence == db.saved_mark(line.member_id, talk_id)?.presence
     }
   }
 
@@ -68,10 +68,6 @@ export query register(user: User, db: State, now: Now, talk_id: Text) -> Registe
   }
 }
 
-spec fn saved_mark(db: State, member_id: Str, talk_id: Str) -> Mark? {
-  db.saved_record(member_id).attendance.marks.get(talk_id)
-}
-
 // This also corrects a mark, or clears it if `presence` is none.
 export mutation mark(
   user: User,
@@ -82,12 +78,15 @@ export mutation mark(
   presence: Presence?,
 ) {
   claim succeeds == (access.is_marker(old db, user, member_id) and (old db).has_begun(talk_id, now))
-  claim if succeeds { saved_mark(db, member_id, talk_id)?.presence == presence }
+  claim if succeeds {
+    db.saved_mark(member_id, talk_id)
+      == presence.map(given => Mark { presence: given, marked_by: user.id })
+  }
 
   // The harm: correcting one mark costs someone another.
   claim every anyone: Text, talk: Text {
     (anyone == member_id and talk == talk_id)
-      or saved_mark(db, anyone, talk) == saved_mark(old db, anyone, talk)
+      or db.saved_mark(anyone, talk) == (old db).saved_mark(anyone, talk)
   }
 
   access.check_may_mark(db, user, member_id)
@@ -95,14 +94,20 @@ export mutation mark(
   save(edit db, user, member_id, talk_id, presence)
 }
 
-spec fn only_fills_blanks(before: State, after: State, talk_id: Str, member_ids: [Text]) -> Bool {
+spec fn only_fills_blanks(
+  before: State,
+  after: State,
+  user: User,
+  talk_id: Str,
+  member_ids: [Text],
+) -> Bool {
   every anyone: Text, talk: Text {
-    (earlier, later) = (saved_mark(before, anyone, talk), saved_mark(after, anyone, talk))
+    (earlier, later) = (before.saved_mark(anyone, talk), after.saved_mark(anyone, talk))
     later == earlier
       or (member_ids.has(anyone)
         and talk == talk_id
         and earlier is none
-        and later?.presence == :present)
+        and later == Mark { presence: :present, marked_by: user.id })
   }
 }
 
@@ -119,18 +124,18 @@ export mutation mark_rest_present(
       and (old db).has_begun(talk_id, now)
       and every id in member_ids { access.is_marker(old db, user, id) })
   claim if succeeds {
-    every id in member_ids { saved_mark(db, id, talk_id) is not none }
+    every id in member_ids { db.saved_mark(id, talk_id) is not none }
   }
 
-  claim only_fills_blanks(old db, db, talk_id, member_ids)
+  claim only_fills_blanks(old db, db, user, talk_id, member_ids)
 
   access.check_takes_attendance(user)
   db.talk(talk_id).check_has_begun(irish_time.at(now))
   for done, member_id in member_ids {
     invariant identical(db.people, old db.people)
-    invariant only_fills_blanks(old db, db, talk_id, member_ids)
+    invariant only_fills_blanks(old db, db, user, talk_id, member_ids)
     invariant every id in member_ids[..done] {
-      access.is_marker(old db, user, id) and saved_mark(db, id, talk_id) is not none
+      access.is_marker(old db, user, id) and db.saved_mark(id, talk_id) is not none
     }
 
     access.check_may_mark(db, user, member_id)
@@ -141,10 +146,14 @@ export mutation mark_rest_present(
 }
 
 fn save(edit db: State, user: User, member_id: Str, talk_id: Str, presence: Presence?) {
-  claim if succeeds { saved_mark(db, member_id, talk_id)?.presence == presence }
+  claim if succeeds {
+    db.saved_mark(member_id, talk_id)
+      == presence.map(given => Mark { presence: given, marked_by: user.id })
+  }
+
   claim every anyone: Text, talk: Text {
     (succeeds and anyone == member_id and talk == talk_id)
-      or saved_mark(db, anyone, talk) == saved_mark(old db, anyone, talk)
+      or db.saved_mark(anyone, talk) == (old db).saved_mark(anyone, talk)
   }
 
   var changed = access.attendance(db, user, member_id)

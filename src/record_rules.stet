@@ -7,13 +7,9 @@ fn opened<T: Copy + Owned>(stored: Private<T>?) -> T? {
   row.read(private_rows.read_as(row.owner))
 }
 
-// The marks that a change has added or corrected, by talk id.
-fn new_marks(old_row: Private<Attendance>?, new_row: Private<Attendance>?) -> Map<Text, Mark> {
-  earlier = opened(old_row) else Attendance {}
-  var marks = (opened(new_row) else Attendance {}).marks
-  marks.retain((talk_id, mark) => earlier.marks.get(talk_id) != mark)
-  marks
-}
+fn marks_in(row: Private<Attendance>?) -> Map<Text, Mark> { (opened(row) else Attendance {}).marks }
+
+fn ticks_in(row: Private<Reading>?) -> Set<Text> { (opened(row) else Reading {}).talk_ids }
 
 // Whether every mark is as it was, apart from absences from a talk that was deleted or put off.
 fn State.keeps_marks(
@@ -22,21 +18,10 @@ fn State.keeps_marks(
   new_row: Private<Attendance>?,
   now: Moment,
 ) -> Bool {
-  (earlier, later) = (opened(old_row) else Attendance {}, opened(new_row) else Attendance {})
-  earlier.marks.all((talk_id, mark) => {
-    later.marks.get(talk_id) == mark or (mark.presence is :absent and not @has_begun(talk_id, now))
+  later = marks_in(new_row)
+  marks_in(old_row).all((talk_id, mark) => {
+    later.get(talk_id) == mark or (mark.presence is :absent and not @has_begun(talk_id, now))
   })
-}
-
-// The ids of the talks that a change has ticked off.
-fn new_ticks(old_row: Private<Reading>?, new_row: Private<Reading>?) -> List<Text> {
-  (earlier, later) = (opened(old_row) else Reading {}, opened(new_row) else Reading {})
-  var ticks = List<Text>()
-  for talk_id in later.talk_ids {
-    if not earlier.talk_ids.has(talk_id) { ticks.push(talk_id) }
-  }
-
-  ticks
 }
 
 fn State.has_anyone_heard(self, talk_id: Str) -> Bool {

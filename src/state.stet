@@ -91,7 +91,8 @@ pub State is saved_state.Stored {
         not people.has(member_id) or after.keeps_marks(old_row, new_row, tx.now)
       })
 
-    tx.guard_rule("a change to the roll or the programme loses no marks", marks_stay)
+    kept_history = tx.keeps_rule("a change to the roll or the programme loses no marks", marks_stay)
+    proved require kept_history
 
     // This is why a correction to attendance can never erase a member's reading.
     is_own_reading =
@@ -100,23 +101,28 @@ pub State is saved_state.Stored {
     proved require kept_reading
 
     marks_are_fair = attendance.all_changes(before.attendance, (member_id, old_row, new_row) => {
-      new_marks(old_row, new_row).all((talk_id, mark) => {
-        after.has_begun(talk_id, tx.now)
-          and mark.marked_by == tx.user_id
-          and member_id != tx.user_id
+      earlier = marks_in(old_row)
+      marks_in(new_row).all((talk_id, mark) => {
+        earlier.get(talk_id) == mark
+          or (after.has_begun(talk_id, tx.now)
+            and mark.marked_by == tx.user_id
+            and member_id != tx.user_id)
       })
     })
 
-    tx.guard_rule(
+    kept_fair_marks = tx.keeps_rule(
       "a mark is for a talk that has begun, and is signed by someone else",
       marks_are_fair,
     )
+    proved require kept_fair_marks
 
     ticks_are_fair = reading.all_changes(before.reading, (_, old_row, new_row) => {
-      new_ticks(old_row, new_row).all(talk_id => after.has_begun(talk_id, tx.now))
+      earlier = ticks_in(old_row)
+      ticks_in(new_row).all(talk_id => earlier.has(talk_id) or after.has_begun(talk_id, tx.now))
     })
 
-    tx.guard_rule("a tick is for a talk that has begun", ticks_are_fair)
+    kept_fair_ticks = tx.keeps_rule("a tick is for a talk that has begun", ticks_are_fair)
+    proved require kept_fair_ticks
 
     heard_talks_stay = talks.all_changes(before.talks, (talk_id, _, _) => {
       after.has_begun(talk_id, tx.now) or not before.has_anyone_heard(talk_id)
@@ -161,6 +167,10 @@ pub spec fn State.saved_record(self, member_id: Str) -> Record {
     attendance: opened(@attendance.row(member_id)) else Attendance {},
     reading: opened(@reading.row(member_id)) else Reading {},
   }
+}
+
+pub spec fn State.saved_mark(self, member_id: Str, talk_id: Str) -> Mark? {
+  @saved_record(member_id).attendance.marks.get(talk_id)
 }
 
 pub fn State.person(self, id: Str) -> Person {

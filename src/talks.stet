@@ -54,10 +54,21 @@ export mutation delete(staff: Staff, edit db: State, id: Text, seen: Seen<TalkDe
   db.talks.remove(id)
 }
 
+spec fn only_clears_absences(before: State, after: State, talk_id: Str) -> Bool {
+  every anyone: Text, talk: Text {
+    (earlier, later) = (before.saved_mark(anyone, talk), after.saved_mark(anyone, talk))
+    later == earlier or (talk == talk_id and earlier?.presence == :absent and later is none)
+  }
+}
+
 // Nobody was absent from a talk that didn't take place, so those marks go. If anyone has attended
 // or read it, then it did take place, and this refuses.
 fn clear_register(edit db: State, staff: Staff, talk_id: Str, refusal: Str) {
+  claim only_clears_absences(old db, db, talk_id)
+
   for person_id in db.people.all().keys() {
+    invariant only_clears_absences(old db, db, talk_id)
+
     var saved = access.whole_record(db, User.of_staff(staff), person_id)
     if saved.has_heard(talk_id) {
       fail calls.invalid(
