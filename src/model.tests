@@ -1,0 +1,162 @@
+// A plain model of an assembly, written from NOTES.md. It calls none of the server's code.
+// model_run.tests takes each step on both, and compares them.
+import ./coverage { Standing }
+import ./record { Presence }
+import ./roles { Role }
+
+// These are places in the model's lists. They're few, so that steps often meet. The last person is
+// the one of the secretariat who changes the roll and the programme.
+pub type Caller = Int where 0 <= it <= 4
+pub type Attendee = Int where 0 <= it <= 3
+pub type TopicPlace = Int where 0 <= it <= 1
+pub type TalkPlace = Int where 0 <= it <= 9
+
+// A day in March 2027. Talks begin, and discussions end, before any of that day's steps.
+pub type Day = Int where 1 <= it <= 3
+pub type Side = Int where 1 <= it <= 3
+pub type Table = Int where 1 <= it <= 2
+pub type Length = Int where 10 <= it <= 11
+
+pub data Slot { topic: TopicPlace, side: Side, minutes: Length, day: Day }
+
+pub type Step =
+  | mark(Caller, Attendee, TalkPlace, Presence?)
+  | mark_rest(Caller, TalkPlace)
+  | tick(Attendee, TalkPlace, Bool)
+  | seat(Attendee, Table)
+  | set_has_left(Attendee, Bool)
+  | set_role(Attendee, Role)
+  | add_talk(Slot)
+  | edit_talk(TalkPlace, Slot)
+  | delete_talk(TalkPlace)
+  | add_or_remove_side(TopicPlace, Side)
+  | move_discussion(TopicPlace, Day)
+  | remind(TopicPlace)
+  | next_day
+  | restart
+
+pub data ModelPerson { name: Text, role: Role, table: Int?, has_left: Bool = false }
+pub data ModelTopic { title: Text, sides: List<Int>, day: Int, reminded_on: Int? = none }
+
+// The talks are in the order that they were listed, and one that's been deleted is none.
+pub data Model {
+  people: List<ModelPerson>,
+  topics: List<ModelTopic>,
+  talks: List<Slot?> = [],
+  marks: Map<(Int, Int), Presence> = Map(),  // by person and talk
+  ticks: Set<(Int, Int)> = Set(),
+  today: Int = 1,
+}
+
+// Takes the step, or returns false if it should be refused.
+pub fn Model.apply(edit self, step: Step) -> Bool {
+  match step {
+    :mark(caller, member, talk, presence) => {
+      if not @marked_by(caller).has(member) or not @is_given(talk) { return false }
+      _ = @marks.swap_remove((member, talk))
+      if presence is some(given) { @marks[(member, talk)] = given }
+    }
+    :mark_rest(caller, talk) => {
+      if not @takes_attendance(caller) or not @is_given(talk) { return false }
+      for member in @marked_by(caller) { _ = @marks.get_or_insert((member, talk), :present) }
+    }
+    :tick(member, talk, is_read) => {
+      if not @members().has(member) or (is_read and not @is_given(talk)) { return false }
+      if is_read { @ticks.add((member, talk)) } else { @ticks.swap_remove((member, talk)) }
+    }
+    :seat(person, table) => @people[person].table = table
+    :set_has_left(person, has_left) => @people[person].has_left = has_left
+    :set_role(person, role) => @people[person].role = role
+    :add_talk(slot) => {
+      if not @lists(slot) { return false }
+      @talks.push(slot)
+    }
+    :edit_talk(talk, slot) => {
+      if @slot(talk) is none or not @lists(slot) { return false }
+      if slot.day > @today and not @call_off(talk) { return false }
+      @talks[talk] = slot
+    }
+    :delete_talk(talk) => {
+      if @slot(talk) is none or not @call_off(talk) { return false }
+      @talks[talk] = none
+    }
+    :add_or_remove_side(topic, side) => if @topics[topic].sides.has(side) {
+      if @topics[topic].sides.size == 2 or not @talks_for(topic, side).is_empty() { return false }
+      @topics[topic].sides.retain(other => other != side)
+    } else {
+      @topics[topic].sides.insert(0, side)
+    }
+    :move_discussion(topic, day) => @topics[topic].day = day
+    :remind(topic) => {
+      if @topics[topic].day < @today or @topics[topic].reminded_on == @today { return false }
+      if @members().all(member => @to_read(member, topic).is_empty()) { return false }
+      @topics[topic].reminded_on = @today
+    }
+    :next_day => @today += 1
+    :restart => {}
+  }
+
+  true
+}
+
+// Clears a talk's absences, or returns false if anyone has heard it.
+fn Model.call_off(edit self, talk: Int) -> Bool {
+  if places(@people.size).any(person => @has_heard(person, talk)) { return false }
+  @marks.retain(((_, marked), _) => marked != talk)
+  true
+}
+
+pub fn places(size: Int) -> List<Int> { List.filled_by(size, place => Int(place)) }
+
+pub fn Model.slot(self, talk: Int) -> Slot? { if talk < @talks.size { @talks[talk] } else { none } }
+
+fn Model.lists(self, slot: Slot) -> Bool { @topics[slot.topic].sides.has(slot.side) }
+
+pub fn Model.is_given(self, talk: Int) -> Bool { @slot(talk) is some(slot) and slot.day <= @today }
+
+fn Model.has_heard(self, person: Int, talk: Int) -> Bool {
+  @marks.get((person, talk)) == :present or @ticks.has((person, talk))
+}
+
+// The members who haven't left, by name.
+pub fn Model.members(self) -> List<Int> {
+  places(@people.size)
+    .filter(it => @people[it].role is :member and not @people[it].has_left)
+    .sorted_by(it => @people[it].name)
+}
+
+pub fn Model.takes_attendance(self, caller: Int) -> Bool {
+  @people[caller].role is not :member and not @people[caller].has_left
+}
+
+pub fn Model.marked_by(self, caller: Int) -> List<Int> {
+  if not @takes_attendance(caller) { return [] }
+  marker = @people[caller]
+  @members().filter(it => marker.role is :secretariat or @people[it].table == marker.table)
+}
+
+pub fn Model.talks_for(self, topic: Int, side: Int) -> List<Int> {
+  places(@talks.size).filter(it => @slot(it)?.topic == topic and @slot(it)?.side == side)
+}
+
+pub fn Model.has_heard_side(self, member: Int, topic: Int, side: Int) -> Bool {
+  @talks_for(topic, side).any(talk => @has_heard(member, talk))
+}
+
+// The talk that they should be offered, if they've missed this side.
+pub fn Model.offer(self, member: Int, topic: Int, side: Int) -> Int? {
+  if @has_heard_side(member, topic, side) { return none }
+  given = @talks_for(topic, side).filter(talk => @is_given(talk))
+  given.sorted_by(talk => (@slot(talk)?.minutes else 0, talk)).first()
+}
+
+pub fn Model.to_read(self, member: Int, topic: Int) -> List<Int> {
+  @topics[topic].sides.filter_map(side => @offer(member, topic, side))
+}
+
+pub fn Model.standing(self, member: Int, topic: Int) -> Standing {
+  heard = @topics[topic].sides.count(side => @has_heard_side(member, topic, side))
+  if heard == @topics[topic].sides.size { return :caught_up }
+  if @to_read(member, topic).is_empty() { return :waiting }
+  if heard == 0 { :no_side } else if heard == 1 { :one_side } else { :some_sides }
+}

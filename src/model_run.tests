@@ -1,0 +1,275 @@
+// Takes generated steps on both the server and the model in model.tests. After each one, it
+// compares every record, register and board, and any mail.
+import calls { Edit, Seen }
+import server/scenarios {
+  Checkpoint, Reply, TestClient, checkpoint, kill, last_as_reply, start, wait,
+}
+import ../share/clock { at }
+import ./account { signed_in }
+import ./attendance
+import ./board
+import ./catching_up
+import ./coverage { Hearing }
+import ./main { play }
+import ./model { Model, ModelPerson, ModelTopic, Slot, Step, places }
+import ./people { PersonDetails, invited }
+import ./programme { Viewpoint }
+import ./reminders
+import ./talks { TalkDetails, talk_details }
+import ./topics { TopicDetails }
+
+test "through any run of changes, the server agrees with a plain model" (steps: [Step; 25])
+    with scenarios {
+  set_time_limit(5m)
+  play(() => {
+    var run = begin_run()
+    for step in steps {
+      run.take_step(step)
+      run.compare()
+    }
+
+    for topic in [0, 1] { run.take_step(:remind(topic)) }
+  })
+}
+
+// The lists are in the same order as the model's.
+type Run {
+  model: Model,
+  admin: TestClient,
+  clients: List<TestClient> = [],
+  person_ids: List<Text> = [],
+  topic_ids: List<Text> = [],
+  talk_ids: List<Text> = [],
+}
+
+// There's already a tie, a talk to come, and a mix of marks and ticks.
+fn begin_run() -> Run {
+  attendees: List<ModelPerson> = [
+    ModelPerson { name: "fay", role: :facilitator, table: 1 },
+    ModelPerson { name: "cy", role: :member, table: 1 },
+    ModelPerson { name: "ann", role: :member, table: 2 },
+    ModelPerson { name: "bo", role: :member, table: 1 },
+  ]
+  listed: List<ModelTopic> = [
+    ModelTopic { title: "Peat", sides: [1, 2, 3], day: 3 },
+    ModelTopic { title: "Rivers", sides: [2, 1], day: 2 },
+  ]
+  var run = Run { model: Model { people: attendees, topics: listed }, admin: signed_in("admin") }
+  for person in attendees {
+    (client, id) = invited(person.name, person.role, person.table)
+    run.clients.push(client)
+    run.person_ids.push(id)
+  }
+
+  run.model.people.push(ModelPerson { name: "admin", role: :secretariat, table: none })
+  run.clients.push(run.admin)
+  run.topic_ids = listed.map(topic => run.admin.send(Server.topics.add(topic_form(topic))))
+  for (topic, side, minutes, day) in [
+    (0, 1, 11, 1), (0, 2, 10, 1), (1, 1, 11, 1), (0, 2, 10, 1), (1, 2, 11, 1), (0, 1, 10, 2),
+    (0, 3, 11, 1),
+  ] {
+    run.take_step(:add_talk(Slot { topic, side, minutes, day }))
+  }
+
+  opening: [Step] = [
+    :mark(0, 1, 0, :present), :mark(0, 1, 1, :absent), :mark(0, 3, 2, :present), :tick(2, 3, true),
+    :tick(2, 0, true),
+  ]
+  for step in opening { run.take_step(step) }
+  run
+}
+
+// ## Taking a step
+
+fn Run.take_step(edit self, step: Step) {
+  (before, since) = (copy @model, checkpoint())
+  is_allowed = @model.apply(step)
+  reply = @send(step, before) else return
+  if not is_allowed {
+    expect 400 <= reply.status() < 500
+    return
+  }
+
+  expect reply.status() == 200
+  match step {
+    :add_talk(_) => @talk_ids.push(reply.text_at(""))
+    :set_has_left(person, false) => @clients[person] = signed_in(@model.people[person].name)
+    :remind(topic) => @compare_mail(topic, since)
+    else => {}
+  }
+}
+
+// Returns none if the step isn't a call.
+fn Run.send(self, step: Step, before: Model) -> Reply? {
+  match step {
+    :mark(caller, member, talk, presence) => @clients[caller].post_call(
+      Server.attendance.mark(@person_ids[member], @talk_id(talk), presence)
+    )
+    :mark_rest(caller, talk) => {
+      ids = before.marked_by(caller).map(member => @person_ids[member])
+      @clients[caller].post_call(Server.attendance.mark_rest_present(@talk_id(talk), ids))
+    }
+    :tick(member, talk, is_read) =>
+      @clients[member].post_call(Server.catching_up.set_read(@talk_id(talk), is_read))
+    :seat(person, table) => @admin.post_call(Server.people.seat([@person_ids[person]], table))
+    :set_has_left(person, has_left) =>
+      @admin.post_call(Server.people.set_has_left(@person_ids[person], has_left))
+    :set_role(person, role) => {
+      shown = person_form(before.people[person])
+      change = Edit.of(shown, PersonDetails { ..shown, role })
+      @admin.post_call(Server.people.update(@person_ids[person], change))
+    }
+    :add_talk(slot) => @admin.post_call(Server.talks.add(@talk_form(before.talks.size, slot)))
+    :edit_talk(talk, slot) => {
+      change = Edit.of(@talk_form(talk, try before.slot(talk)), @talk_form(talk, slot))
+      @admin.post_call(Server.talks.update(@talk_id(talk), change))
+    }
+    :delete_talk(talk) => {
+      seen = Seen.of(@talk_form(talk, try before.slot(talk)))
+      @admin.post_call(Server.talks.delete(@talk_id(talk), seen))
+    }
+    :add_or_remove_side(topic, side) => {
+      shown = before.topics[topic]
+      sides = if shown.sides.has(side) {
+        shown.sides.filter(it => it != side)
+      } else {
+        [Int(side)] + shown.sides
+      }
+
+      // The form's type can't hold fewer than two.
+      if sides.size < 2 { return none }
+      @update_topic(topic, shown, ModelTopic { ..shown, sides })
+    }
+    :move_discussion(topic, day) =>
+      @update_topic(topic, before.topics[topic], ModelTopic { ..before.topics[topic], day })
+    :remind(topic) => @admin.post_call(Server.reminders.send(@topic_ids[topic]))
+    :next_day => {
+      wait(24h)
+      none
+    }
+    :restart => {
+      kill()
+      start([])
+      none
+    }
+  }
+}
+
+fn Run.update_topic(self, topic: Int, shown: ModelTopic, typed: ModelTopic) -> Reply {
+  change = Edit.of(topic_form(shown), topic_form(typed))
+  @admin.post_call(Server.topics.update(@topic_ids[topic], change))
+}
+
+fn Run.talk_id(self, talk: Int) -> Text { @talk_ids.get(talk) else "never-listed" }
+
+fn morning_of(day: Int) -> Text { "2027-03-0{day} 08:00" }
+
+fn Run.talk_form(self, talk: Int, slot: Slot) -> TalkDetails {
+  talk_details(@topic_ids[slot.topic], slot.side, "Talk {talk}", slot.minutes, morning_of(slot.day))
+}
+
+fn topic_form(topic: ModelTopic) -> TopicDetails {
+  viewpoints = topic.sides.map(id => Viewpoint { id, name: "Side {id}" })
+  TopicDetails {
+    title: topic.title,
+    question: "",
+    discussion: at(morning_of(topic.day)),
+    viewpoints,
+  }
+}
+
+fn person_form(person: ModelPerson) -> PersonDetails {
+  PersonDetails { name: person.name, role: person.role, table_number: person.table }
+}
+
+// ## Comparing
+
+fn Run.compare(self) {
+  for topic in places(@topic_ids.size) { @compare_board(topic) }
+  for member in @model.members() { @compare_record(member) }
+  for caller in places(@clients.size) {
+    if @model.takes_attendance(caller) { @compare_registers(caller) }
+  }
+}
+
+fn Run.talk_place(self, id: Str) -> Int { @talk_ids.find(id) else panic("it was never listed") }
+
+fn Run.compare_hearings(self, member: Int, topic: Int, hearings: [Hearing]) {
+  expect hearings.size == @model.topics[topic].sides.size
+  for index, side in @model.topics[topic].sides {
+    hearing = hearings[index]
+    offered = if hearing is :missed(talk) { some(@talk_place(talk.id)) } else { none }
+    expect offered == @model.offer(member, topic, side)
+    expect (hearing is :heard(_)) == @model.has_heard_side(member, topic, side)
+    expect (hearing is :no_talk) == @model.talks_for(topic, side).is_empty()
+  }
+}
+
+fn Run.compare_board(self, topic: Int) {
+  (members, shown) = (@model.members(), @admin.send(Server.board.discussion(@topic_ids[topic])))
+  standings = members.map(member => @model.standing(member, topic))
+  expect shown.members.map(it => it.name) == members.map(member => @model.people[member].name)
+  expect shown.members.map(it => it.coverage.standing) == standings
+  for index, member in members {
+    @compare_hearings(member, topic, shown.members[index].coverage.hearings)
+  }
+
+  unmarked = places(@talk_ids.size)
+    .filter(talk => @model.is_given(talk) and @model.slot(talk)?.topic == topic)
+    .map(talk => (talk, Int(members.count(member => not @model.marks.has((member, talk))))))
+  expect shown.open_registers.map(it => (@talk_place(it.talk.id), it.unmarked))
+    == unmarked.filter(((_, count)) => count > 0)
+
+  summaries = @admin.send(Server.board.summaries()).filter(it => it.topic.id == @topic_ids[topic])
+  expect summaries.map(it => it.standings) == [standings]
+}
+
+fn Run.compare_record(self, member: Int) {
+  mine = @clients[member].send(Server.catching_up.mine())
+  expect mine == @admin.send(Server.catching_up.of_member(@person_ids[member]))
+  expect mine.topics.map(it => it.topic.id).sorted() == @topic_ids
+  for topic, shown in mine.topics.sorted_by(it => it.topic.id) {
+    expect shown.standing == @model.standing(member, topic)
+    expect shown.days_to_go == @model.topics[topic].day - @model.today
+    @compare_hearings(member, topic, shown.viewpoints.map(it => it.hearing))
+    for side in shown.viewpoints {
+      rows = side.talks.map(it => (@talk_place(it.talk.id), it.has_begun, it.presence, it.is_read))
+      expect rows.sorted_by(row => row.0)
+        == @model.talks_for(topic, side.viewpoint.id).map(talk => {
+          (
+            talk,
+            @model.is_given(talk),
+            copy @model.marks.get((member, talk)),
+            @model.ticks.has((member, talk)),
+          )
+        })
+    }
+  }
+}
+
+fn Run.compare_registers(self, caller: Int) {
+  registers = @clients[caller].send(Server.attendance.progress())
+  expect registers.size == @model.talks.count(it => it is not none)
+  for shown in registers {
+    talk = @talk_place(shown.talk.id)
+    marks = @model.marked_by(caller).map(member => copy @model.marks.get((member, talk)))
+    expect shown.present == marks.count(it => it == :present)
+    expect shown.absent == marks.count(it => it == :absent)
+    expect shown.unmarked == marks.count(it => it is none)
+  }
+}
+
+fn Run.compare_mail(self, topic: Int, since: Checkpoint) {
+  wait(1m)
+  for place, person in @model.people {
+    mails = since.outgoing_calls("MAIL {person.name}@example.com")
+    to_read = @model.to_read(place, topic)
+    is_behind = @model.members().has(place) and not to_read.is_empty()
+    expect mails.size == if is_behind { 1 } else { 0 }
+    if not is_behind { continue }
+    lines = last_as_reply(mails).body.lines().map(line => Text(line))
+    expect lines[0] == "Dear {person.name},"
+    expect lines.filter(line => line.starts_with("“")).map(line => Text(line.cut(',').0))
+      == to_read.map(talk => "“Talk {talk}”")
+  }
+}
