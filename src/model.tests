@@ -108,7 +108,9 @@ fn Model.call_off(edit self, talk: Int) -> Bool {
 
 pub fn places(size: Int) -> List<Int> { List.filled_by(size, place => Int(place)) }
 
-pub fn Model.slot(self, talk: Int) -> Slot? { if talk < @talks.size { @talks[talk] } else { none } }
+pub fn Model.slot(self, talk: Int) -> Slot? {
+  if talk < @talks.size { @talks[talk] } else { none }
+}
 
 fn Model.lists(self, slot: Slot) -> Bool { @topics[slot.topic].sides.has(slot.side) }
 

@@ -1,3 +1,4 @@
+import tasks
 import test_tabs { css }
 import server/scenarios { TestClient }
 import ../share/clock { at }
@@ -140,6 +141,48 @@ test "a talk that's put off starts again with a clean register" with scenarios {
     })))
 
     expect room.fay.send(Server.attendance.register(room.talk_id)).lines[0].presence is none
+  })
+}
+
+test "if a talk is deleted just as someone hears it, one of the two is refused" with scenarios {
+  play(() => {
+    (room, is_tick) = (set_up(), each(true, false))
+    listed = talk_details(room.topic_id, 1, "Bogs")
+    clients = [copy room.admin, if is_tick { copy room.ann } else { copy room.fay }]
+    racing = [
+      Server.talks.delete(room.talk_id, Seen.of(listed)),
+      if is_tick {
+        Server.catching_up.set_read(room.talk_id, true)
+      } else {
+        Server.attendance.mark(room.ann_id, room.talk_id, :present)
+      },
+    ]
+    statuses =
+      simulate(only: [], () => tasks.map_index(2, i => clients[i].post_call(racing[i]).status()))
+    hearing = copy room.ann.send(Server.catching_up.mine()).topics[0].viewpoints[0].hearing
+    expect (statuses == [200, 404] and hearing is :no_talk)
+      or (statuses == [400, 200] and hearing is :heard(_))
+  })
+}
+
+test "if a viewpoint is removed just as it gets a talk, one of the two is refused" with scenarios {
+  play(() => {
+    (admin, colleague) = (signed_in("admin"), signed_in("admin"))
+    peat = add_peat(admin)
+    dropping = Edit.of(
+      topic_details("Peat", ["Rewet", "Cut", "Pay"]),
+      topic_details("Peat", ["Rewet", "Cut"]),
+    )
+    statuses = simulate(only: [], () => tasks.map_index(2, i => if i == 0 {
+      admin.post_call(Server.topics.update(peat, dropping)).status()
+    } else {
+      colleague.post_call(Server.talks.add(talk_details(peat, 3, "A fair price"))).status()
+    }))
+
+    viewpoints = admin.send(Server.topics.list())[0].viewpoints.size
+    counts = (viewpoints, admin.send(Server.talks.list()).size)
+    expect (statuses == [200, 400] and counts == (2, 0))
+      or (statuses == [400, 200] and counts == (3, 1))
   })
 }
 
