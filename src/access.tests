@@ -55,13 +55,20 @@ fn try_the_secretariats_forms(outsider: TestClient, room: Room) {
 test "only a member and the secretariat can tell what that member has read" with scenarios {
   set_time_limit(5m)
   two_worlds.run(play, worlds => {
-    (room, (di, _)) = (set_up(), invited("di", :member, 1))
+    (room, (di, _), (gus, _)) =
+      (set_up(), invited("di", :member, 1), invited("gus", :facilitator, 2))
     _ = worlds.secretly(
       owner: room.ann,
-      outsiders: [di, room.fay, anonymous()],
+      outsiders: [di, room.fay, gus, anonymous()],
       () => room.ann.post_call(Server.catching_up.set_read(room.talk_id, true)),
     )
+    for facilitator in [copy room.fay, gus] { try_to_mark_ann(facilitator, room) }
   })
+}
+
+fn try_to_mark_ann(outsider: TestClient, room: Room) {
+  _ = outsider.post_call(Server.attendance.mark_rest_present(room.talk_id, [room.ann_id]))
+  _ = outsider.post_call(Server.attendance.mark(room.ann_id, room.talk_id, :absent))
 }
 
 test "no other member, or other table's facilitator, can tell whether a member was there"
@@ -76,6 +83,7 @@ test "no other member, or other table's facilitator, can tell whether a member w
       outsiders: [di, gus, anonymous()],
       () => room.fay.post_call(Server.attendance.mark(room.ann_id, room.talk_id, presence)),
     )
+    try_to_mark_ann(gus, room)
   })
 }
 

@@ -269,7 +269,14 @@ fn Run.compare_mail(self, topic: Int, since: Checkpoint) {
     if not is_behind { continue }
     lines = last_as_reply(mails).body.lines().map(line => Text(line))
     expect lines[0] == "Dear {person.name},"
-    expect lines.filter(line => line.starts_with("“")).map(line => Text(line.cut(',').0))
-      == to_read.map(talk => "“Talk {talk}”")
+    expect lines[2].starts_with("The assembly discusses “{@model.topics[topic].title}”")
+    var gaps = List<Text>()
+    for side in @model.topics[topic].sides {
+      talk = @model.offer(place, topic, side) else continue
+      minutes = @model.slot(talk)?.minutes else panic("it's been deleted")
+      gaps += ["Side {side}", "“Talk {talk}”, by Dr Walsh ({minutes} min)", ""]
+    }
+
+    expect lines[4..lines.size - 1] == gaps
   }
 }

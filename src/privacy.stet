@@ -115,6 +115,31 @@ pub fn a_facilitator_sees_no_reading(
   proof_only(identical(before, after))
 }
 
+pub fn a_facilitator_learns_nothing_by_a_change(
+  edit db: State,
+  user: User,
+  now: Now,
+  change: Mutation,
+  member_id: Text,
+  marks: Private<Attendance>,
+  ticks: Private<Reading>,
+) -> ProofOnly<Bool> fails nothing {
+  claim result
+
+  if user.role != Role.facilitator.rank() { return proof_only(true) }
+
+  // The prover can't compare two runs of this one's loop, so access.tests does.
+  if change is :mark_rest_present(_, _) { return proof_only(true) }
+  var changed = copy db
+
+  // allow(lost-edit): only the reply is compared
+  changed.reading.put(member_id, ticks)
+  if not db.share_a_table(user.id, member_id) { changed.attendance.put(member_id, marks) }
+  before = outcome(() => attempt(user, edit db, now, change))
+  after = outcome(() => attempt(user, edit changed, now, change))
+  proof_only(identical(before, after))
+}
+
 pub fn a_facilitator_sees_no_other_table(
   edit db: State,
   user: User,

@@ -5,7 +5,7 @@ import ./account { signed_in }
 import ./board { ann_reads, set_up_gaps }
 import ./catching_up
 import ./main { play }
-import ./talks { talk_details }
+import ./talks { TalkDetails, talk_details }
 
 with scenarios
 
@@ -55,6 +55,19 @@ test "of talks that are equally short, the record, the board and the mail all of
     _ = room.admin.send(Server.reminders.send(room.topic_id))
     wait(1m)
     expect last_as_reply(since.outgoing_calls("MAIL ann@example.com")).contains("Cut\n“Short”")
+  })
+}
+
+test "a reminder links to the transcript of the talk that it offers" {
+  play(() => {
+    (room, link) = (set_up_gaps(), "https://assembly.example/brief")
+    brief = TalkDetails { ..talk_details(room.topic_id, 2, "Brief", 5), transcript: link }
+    _ = room.admin.send(Server.talks.add(brief))
+    since = checkpoint()
+    _ = room.admin.send(Server.reminders.send(room.topic_id))
+    wait(1m)
+    expect last_as_reply(since.outgoing_calls("MAIL cy@example.com")).body.lines()[4..10]
+      == ["Rewet", "“Bogs”, by Dr Walsh (20 min)", "", "Cut", "“Brief”, by Dr Walsh (5 min)", link]
   })
 }
 
