@@ -1,10 +1,11 @@
 import tasks
 import test_tabs { css }
-import server/scenarios { Checkpoint, checkpoint, last_as_reply, wait }
+import server/scenarios { Checkpoint, checkpoint, last_as_reply, set_peer, wait }
 import ./account { signed_in }
 import ./board { ann_reads, set_up_gaps }
 import ./catching_up
 import ./main { play }
+import ./people { PersonDetails }
 import ./talks { TalkDetails, talk_details }
 
 with scenarios
@@ -106,5 +107,26 @@ test "only the secretariat sends reminders, and not once the discussion's day ha
     tab = room.admin.open_tab("/discussions/{room.topic_id}")
     expect tab.is_visible("Discussion yesterday · Sat 6 March, 14:00")
       and not tab.is_visible("Email reminders")
+  })
+}
+
+test "a reminder that's held up skips whoever has caught up or been taken off the roll since" {
+  play(() => {
+    room = set_up_gaps()
+    _ = room.admin.send(Server.people.invite("mistyped@example.com", PersonDetails { name: "Di" }))
+    di = room.admin.send(Server.people.list()).first_where(it => it.status is :invited)
+      else panic("not listed")
+    wait(1m)
+    set_peer("smtp", :down)
+    expect room.admin.send(Server.reminders.send(room.topic_id)) == 3
+    wait(1m)
+
+    ann_reads(room, "Short")
+    room.admin.send(Server.people.withdraw(di.id))
+    since = checkpoint()
+    set_peer("smtp", :ok)
+    wait(15m)
+    expect since.outgoing_calls("MAIL mistyped@example.com").is_empty()
+    expect mail_counts(since) == [0, 0, 1, 0]
   })
 }
