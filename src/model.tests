@@ -88,8 +88,7 @@ pub fn Model.apply(edit self, step: Step) -> Bool {
     }
     :move_discussion(topic, day) => @topics[topic].day = day
     :remind(topic) => {
-      if @topics[topic].day < @today or @topics[topic].reminded_on == @today { return false }
-      if @members().all(member => @to_read(member, topic).is_empty()) { return false }
+      if @topics[topic].reminded_on == @today or @to_remind(topic).is_empty() { return false }
       @topics[topic].reminded_on = @today
     }
     :next_day => @today += 1
@@ -154,6 +153,11 @@ pub fn Model.offer(self, member: Int, topic: Int, side: Int) -> Int? {
 
 pub fn Model.to_read(self, member: Int, topic: Int) -> List<Int> {
   @topics[topic].sides.filter_map(side => @offer(member, topic, side))
+}
+
+pub fn Model.to_remind(self, topic: Int) -> List<Int> {
+  if @topics[topic].day < @today { return [] }
+  @members().filter(member => not @to_read(member, topic).is_empty())
 }
 
 pub fn Model.standing(self, member: Int, topic: Int) -> Standing {

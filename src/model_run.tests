@@ -2,7 +2,7 @@
 // compares every record, register and board, and any mail.
 import calls { Edit, Seen }
 import server/scenarios {
-  Checkpoint, Reply, TestClient, checkpoint, kill, last_as_reply, start, wait,
+  Checkpoint, Reply, TestClient, checkpoint, kill, last_as_reply, set_peer, start, wait,
 }
 import ../share/clock { at }
 import ./account { signed_in }
@@ -29,6 +29,32 @@ test "through any run of changes, the server agrees with a plain model" (steps: 
     }
 
     for topic in [0, 1] { run.take_step(:remind(topic)) }
+  })
+}
+
+test "whatever changes while the relay is down, a reminder says what's true when it goes" (
+  steps: [Step; 10],
+) with scenarios {
+  set_time_limit(5m)
+  play(() => {
+    var run = begin_run()
+    set_peer("smtp", :down)
+    _ = run.admin.send(Server.reminders.send(run.topic_ids[0]))
+    queued = run.model.to_remind(0)
+    var never_let_off = copy queued
+    for step in steps {
+      if step is not :remind(_) { run.take_step(step) }
+      never_let_off.retain(member => run.model.to_remind(0).has(member))
+    }
+
+    since = checkpoint()
+    set_peer("smtp", :ok)
+    wait(15m)
+
+    // Someone who didn't need it for a while gets it only if it wasn't tried in that time.
+    mailed = run.compare_letters(0, since)
+    expect mailed.all(member => queued.has(member) and run.model.to_remind(0).has(member))
+    expect never_let_off.all(member => mailed.has(member))
   })
 }
 
@@ -261,12 +287,17 @@ fn Run.compare_registers(self, caller: Int) {
 
 fn Run.compare_mail(self, topic: Int, since: Checkpoint) {
   wait(1m)
+  expect @compare_letters(topic, since) == @model.to_remind(topic).sorted()
+}
+
+// Returns who has been mailed.
+fn Run.compare_letters(self, topic: Int, since: Checkpoint) -> List<Int> {
+  var mailed = List<Int>()
   for place, person in @model.people {
     mails = since.outgoing_calls("MAIL {person.name}@example.com")
-    to_read = @model.to_read(place, topic)
-    is_behind = @model.members().has(place) and not to_read.is_empty()
-    expect mails.size == if is_behind { 1 } else { 0 }
-    if not is_behind { continue }
+    if mails.is_empty() { continue }
+    expect mails.size == 1
+    mailed.push(place)
     lines = last_as_reply(mails).body.lines().map(line => Text(line))
     expect lines[0] == "Dear {person.name},"
     expect lines[2].starts_with("The assembly discusses “{@model.topics[topic].title}”")
@@ -279,4 +310,6 @@ fn Run.compare_mail(self, topic: Int, since: Checkpoint) {
 
     expect lines[4..lines.size - 1] == gaps
   }
+
+  mailed
 }
