@@ -1,8 +1,9 @@
 // Who may see and do what to a member's record. Its rows are private, and only the functions here
-// can open them for a query or a mutation. What's just for the secretariat takes `Staff` instead.
+// can open them for a query, a mutation or a job. What's just for the secretariat takes `Staff`
+// instead.
 import calls
 import server/backend { User }
-import server/private_rows
+import server/private_rows { Private }
 import ./person { Person }
 import ./record { Attendance, Reading, Record }
 import ./roles { Role }
@@ -85,8 +86,7 @@ pub fn attendance(db: State, user: User, member_id: Str) -> Attendance {
   claim if succeeds { identical(result, db.saved_record(member_id).attendance) }
 
   if member_id != user.id and not may_mark(db, user, member_id) { fail calls.not_found() }
-  stored = db.attendance.get(member_id) else return Attendance {}
-  stored.read(private_rows.read_as(member_id)) else panic("a row is saved under its owner's id")
+  open(db.attendance.get(member_id), member_id) else Attendance {}
 }
 
 pub fn reading(db: State, user: User, member_id: Str) -> Reading {
@@ -94,8 +94,7 @@ pub fn reading(db: State, user: User, member_id: Str) -> Reading {
   claim if succeeds { identical(result, db.saved_record(member_id).reading) }
 
   if member_id != user.id and role_of(user) is not :secretariat { fail calls.not_found() }
-  stored = db.reading.get(member_id) else return Reading {}
-  stored.read(private_rows.read_as(member_id)) else panic("a row is saved under its owner's id")
+  open(db.reading.get(member_id), member_id) else Reading {}
 }
 
 pub fn whole_record(db: State, user: User, member_id: Str) -> Record {
@@ -103,4 +102,19 @@ pub fn whole_record(db: State, user: User, member_id: Str) -> Record {
   claim if succeeds { identical(result, db.saved_record(member_id)) }
 
   Record { attendance: attendance(db, user, member_id), reading: reading(db, user, member_id) }
+}
+
+// A job has no user to check, so main.stet lets only the one that mails a member call this.
+pub fn record_to_mail(db: State, member_id: Str) -> Record {
+  claim identical(result, db.saved_record(member_id))
+
+  Record {
+    attendance: open(db.attendance.get(member_id), member_id) else Attendance {},
+    reading: open(db.reading.get(member_id), member_id) else Reading {},
+  }
+}
+
+fn open<T: Copy + Owned>(stored: Private<T>?, member_id: Str) -> T? {
+  row = try stored
+  row.read(private_rows.read_as(member_id)) else panic("a row is saved under its owner's id")
 }

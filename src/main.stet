@@ -15,11 +15,19 @@ import server/saved_state
 import ./access
 import ./people
 import ./privacy
+import ./reminders
 import ./routes
 import ./state { database }
 
 // Only these can look inside a member's saved record. This doesn't cover what they return.
-claim never uses private_rows.read_as except [access.attendance, access.reading, state.State.rules]
+claim never uses private_rows.read_as except [
+  access.attendance,
+  access.reading,
+  access.record_to_mail,
+  state.State.rules,
+]
+
+claim never uses access.record_to_mail except [reminders.send_one]
 
 fn main() {
   system.private_file_modes()  // so that this machine's other users can't read what it saves

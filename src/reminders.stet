@@ -20,9 +20,14 @@ import ./state { database, State }
 // This stops two of the secretariat from both sending the same reminders.
 const least_gap = 1h
 
-data Reminder { address: Text, subject: Text, text: Text }
+// A reminder can wait for days if the relay is down, so its mail is drawn up at each try. One that
+// an earlier release queued has no ids, and isn't sent.
+data Reminder { topic_id: Text = "", member_id: Text = "" }
 
-Reminder is Json { is_saved = true }
+Reminder is Json {
+  is_saved = true
+  removed = ["address", "subject", "text"]
+}
 
 data Outbox {}
 
@@ -41,11 +46,12 @@ data Mailing { topic_id: Text }
 
 Mailing is backend.Change {
   fn save(self, staff: Staff, edit db: State, edit tx: Tx) -> Int {
-    claim before remind(_, topic, member, assessed) {
-      (old db).topics.row(@topic_id) == topic
+    claim before queue(_, topic_id, member) {
+      topic_id == @topic_id
         and (old db).serving_members().has(member)
-        and assessed == saved_coverage.of(old db, topic, member.id, irish_time.at(old tx.now))
-        and is_behind(assessed)
+        and is_behind(
+          saved_coverage.of(old db, (old db).topic(@topic_id), member.id, irish_time.at(old tx.now))
+        )
     }
 
     claim if succeeds {
@@ -53,24 +59,24 @@ Mailing is backend.Change {
         if is_behind(
           saved_coverage.of(old db, (old db).topic(@topic_id), member.id, irish_time.at(old tx.now))
         ) {
-          remind(member: member) called
+          queue(member: member) called
         }
       }
     }
 
-    claim if succeeds { result == remind.calls.size }
+    claim if succeeds { result == queue.calls.size }
 
     topic = db.topic(@topic_id)
     check_is_due(db, topic, tx.now)
     behind = members_behind(db, staff, topic, irish_time.at(tx.now))
     if behind.is_empty() { fail calls.invalid("Nobody needs a reminder now.") }
 
-    // Any that are still waiting from last time are out of date.
+    // Nobody needs two, if last time's is still waiting.
     Outbox {}.remove_for(edit tx, @topic_id)
-    for done, (member, assessed) in behind {
-      invariant every (earlier, _) in behind[..done] { remind(member: earlier) called }
+    for done, member in behind {
+      invariant every earlier in behind[..done] { queue(member: earlier) called }
 
-      remind(edit tx, topic, member, assessed)
+      queue(edit tx, @topic_id, member)
     }
 
     db.reminded.put(@topic_id, tx.now)
@@ -82,37 +88,21 @@ spec fn is_behind(assessed: Coverage) -> Bool {
   assessed.standing is :one_side | :no_side | :some_sides
 }
 
-fn members_behind(
-  db: State,
-  staff: Staff,
-  topic: Topic,
-  now: ClockTime,
-) -> List<(Person, Coverage)> {
+fn members_behind(db: State, staff: Staff, topic: Topic, now: ClockTime) -> List<Person> {
   claim if succeeds {
-    result
-      == db.serving_members()
-        .map(member => (member, saved_coverage.of(db, topic, member.id, now)))
-        .filter(((_, assessed)) => is_behind(assessed))
+    result == db.serving_members()
+      .filter(member => is_behind(saved_coverage.of(db, topic, member.id, now)))
   }
 
   (user, talks) = (User.of_staff(staff), db.talks_on(topic.id))
-  everyone = db.serving_members().map(member => {
-    (copy member, coverage.assess(topic, talks, access.whole_record(db, user, member.id), now))
+  db.serving_members().filter(member => {
+    saved = access.whole_record(db, user, member.id)
+    coverage.assess(topic, talks, saved, now).standing is not :waiting | :caught_up
   })
-
-  prove everyone
-    == db.serving_members().map(member => (member, saved_coverage.of(db, topic, member.id, now)))
-  everyone.filter(((_, assessed)) => assessed.standing is not :waiting | :caught_up)
 }
 
-fn remind(edit tx: Tx, topic: Topic, member: Person, assessed: Coverage) {
-  address = tx.members.get(member.id)?.name else panic("everyone on the roll has an account")
-  subject: Text = "Before we discuss “{topic.title}”"
-  Outbox {}.add(edit tx, topic.id, Reminder {
-    address,
-    subject,
-    text: letter(member.name, topic, assessed),
-  })
+fn queue(edit tx: Tx, topic_id: Str, member: Person) {
+  Outbox {}.add(edit tx, topic_id, Reminder { topic_id, member_id: member.id })
 }
 
 fn check_is_due(db: State, topic: Topic, now: Moment) {
@@ -127,9 +117,34 @@ fn check_is_due(db: State, topic: Topic, now: Moment) {
   }
 }
 
-fn letter(name: Str, topic: Topic, assessed: Coverage) -> Text {
-  var text: Text =
-    "Dear {name},\n\nThe assembly discusses “{topic.title}” on {topic.discussion.in_words()}. "
+data Letter { member: Person, topic: Topic, assessed: Coverage }
+
+// Returns none if the member no longer needs reminding.
+fn draw_up(db: State, reminder: Reminder, now: ClockTime) -> Letter? {
+  claim (result is not none)
+    == (db.people.row(reminder.member_id) is some(member)
+      and member.role is :member
+      and not member.has_left
+      and db.topics.row(reminder.topic_id) is some(topic)
+      and now.day <= topic.discussion.day
+      and is_behind(saved_coverage.of(db, topic, reminder.member_id, now)))
+  claim if result is some(letter) {
+    db.people.row(reminder.member_id) == letter.member
+      and db.topics.row(reminder.topic_id) == letter.topic
+      and letter.assessed == saved_coverage.of(db, letter.topic, reminder.member_id, now)
+  }
+
+  (member, topic) = (try db.people.get(reminder.member_id), try db.topics.get(reminder.topic_id))
+  if not member.is_serving() or topic.discussion.day < now.day { return none }
+  saved = access.record_to_mail(db, reminder.member_id)
+  assessed = coverage.assess(topic, db.talks_on(topic.id), saved, now)
+  if assessed.standing is :waiting | :caught_up { return none }
+  Letter { member, topic, assessed }
+}
+
+fn Letter.text(self, record_link: Href) -> Text {
+  Letter { member, topic, assessed } = self
+  var text: Text = "Dear {member.name},\n\nThe assembly discusses “{topic.title}” on {topic.discussion.in_words()}. "
   text.add("Here is the shortest talk for each viewpoint that isn't on your record yet.\n\n")
   for index, viewpoint in topic.viewpoints {
     :missed(talk) = assessed.hearings[index] else continue
@@ -138,6 +153,7 @@ fn letter(name: Str, topic: Topic, assessed: Coverage) -> Text {
     text.add("\n")
   }
 
+  text.add("When you've read a transcript, tick it off at {record_link}\n")
   text
 }
 
@@ -149,16 +165,20 @@ pub fn deliver() {
 
 // If this fails, it's called again later.
 fn send_one(mailer: Mailer, site_url: Href, job: jobs.Job<Reminder>) {
-  Reminder { address, subject, text } = job.value
+  now = irish_time.at(Clock.now())
+  letter = draw_up(database.state(), job.value, now) else return
+
+  // Their invitation may have been withdrawn since the line above.
+  address = database.members().get(job.value.member_id)?.name else return
   recipient =
     smtp.Address.parse_international(address) else fail jobs.give_up(error.other("bad address"))
-  link: Href = "{site_url}/record"
   message = smtp.Mail {
     sender: smtp.Mailbox { name: "", address: mailer.sender },
     to: [smtp.Mailbox { name: "", address: recipient }],
-    subject,
-    text: "{text}When you've read a transcript, tick it off at {link}\n",
+    subject: "Before we discuss “{letter.topic.title}”",
+    text: letter.text("{site_url}/record"),
   }
 
+  // The text may differ between tries, but if one has arrived, a mailbox is right to hide the next.
   jobs.require_sent(mail.try_send_smtp(mailer.relay, job.idempotency_key, message))
 }
