@@ -194,3 +194,20 @@ test "a mark shows at once, and goes back if it can't be saved" with test_tabs {
     expect tab.has_text(css("body"), "The server can't be reached")
   })
 }
+
+test "marking the rest present leaves out an absence that's still being saved" with test_tabs {
+  play(() => {
+    room = set_up()
+    tab = room.fay.open_tab("/attendance/{room.talk_id}")
+    tab.set_network(:offline)
+    tab.click("ann absent")
+    wait(29s)
+    tab.click(css(".table-register header button"))
+
+    // The page gives up on the absence after 30 seconds, and is still trying the other call.
+    wait(3s)
+    tab.set_network(:ok)
+    wait(1m)
+    expect room.marks() == [none, :present, none]
+  })
+}
