@@ -1,5 +1,5 @@
 import tasks
-import test_tabs { css }
+import test_tabs { BrowserTab, css }
 import server/scenarios { TestClient, anonymous, becomes_true, kill, start, wait }
 import ./account { signed_in }
 import ./main { play }
@@ -209,5 +209,52 @@ test "marking the rest present leaves out an absence that's still being saved" w
     tab.set_network(:ok)
     wait(1m)
     expect room.marks() == [none, :present, none]
+  })
+}
+
+type Press = mark(Presence) | mark_rest
+
+// What the facilitator sees beside Ann's name.
+fn anns_buttons(tab: BrowserTab) -> Presence? {
+  Presence.all.first_where(it => tab.attribute("ann {it.name}", "aria-pressed") == "true")
+}
+
+// Returns the mark that they mean Ann to have, going by what they see.
+fn press(tab: BrowserTab, pressed: Press) -> Presence? {
+  shown = anns_buttons(tab)
+  match pressed {
+    :mark(presence) => {
+      tab.click("ann {presence.name}")
+      if shown == presence { none } else { presence }
+    }
+    :mark_rest => {
+      tab.click(css(".table-register header button"))
+      shown else :present
+    }
+  }
+}
+
+test "whichever presses an outage loses, a member only gets a mark that was meant for them"
+    with test_tabs {
+  set_time_limit(5m)
+  presses: [Press] = [:mark(:present), :mark(:absent), :mark_rest]
+  (saved, first, second) =
+    (each(none, some(Presence.present), some(Presence.absent)), each(presses), each(presses))
+  is_first_lost = each(false, true)
+  play(() => {
+    room = set_up()
+    room.fay.send(Server.attendance.mark(room.ann_id, room.talk_id, saved))
+    tab = room.fay.open_tab("/attendance/{room.talk_id}")
+    tab.set_network(:offline)
+    _ = press(tab, first)
+    wait(if is_first_lost { 29s } else { 1s })
+    meant_last = press(tab, second)
+    wait(3s)
+    tab.set_network(:ok)
+    wait(1m)
+
+    mark = room.marks()[0]
+    expect anns_buttons(tab) == mark
+    expect mark == meant_last or (is_first_lost and mark == saved)
   })
 }
