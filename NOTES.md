@@ -45,7 +45,7 @@ The brief leaves these open. Each says what the app does today.
 - A discussion counts as coming up until the end of its day. After that, attendance and reading can still be recorded, but reminders can't be sent.
 - A topic's reminders go to everyone who is behind on it, at most once an hour.
 - A reminder that's held up says what's true when it goes. It's dropped if by then the member isn't behind, has left or is off the roll, or the discussion's day has passed.
-- Pressing a mark again clears it, and the latest mark stands. "Mark the rest present" never replaces one.
+- Pressing a mark again clears it, and the latest mark stands. "Mark the rest present" never replaces one, and leaves out anyone whose mark is still being saved.
 - A member who moves table takes their marks along, and only their new facilitator or the secretariat can correct them.
 - Deleting a talk or putting it off clears its absences. A viewpoint or a topic that has talks can't be removed.
 - Someone who has left can't sign in and isn't counted. Their record is kept in case they come back.

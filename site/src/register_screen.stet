@@ -41,8 +41,19 @@ view RegisterScreen(talk_id: Text) at "/attendance/{talk_id}" in Shell {
   }
 }
 
+// A mark that's being saved is shown until the server replies, and goes back if it's refused.
+fn shown_presence(talk_id: Str, line: Line) -> Presence? {
+  match Server.attendance.mark.pending_for(line.member_id) {
+    some(call) if call.talk_id == talk_id => call.presence
+    else => line.presence
+  }
+}
+
 view TableRegister(talk_id: Text, name: Str, lines: List<Line>, is_open: Bool) {
-  live unmarked = lines.filter(line => line.presence is none).map(line => line.member_id)
+  // "The rest" goes by what's shown, since a mark that's being saved may never reach the server.
+  // The count and the badge go by what's saved.
+  live unmarked =
+    lines.filter(line => shown_presence(talk_id, line) is none).map(line => line.member_id)
   live present = lines.count(line => line.presence == :present)
   live action_name = if @unmarked.size == lines.size {
     "Mark all present"
@@ -56,9 +67,7 @@ view TableRegister(talk_id: Text, name: Str, lines: List<Line>, is_open: Bool) {
         <h2>{name}</h2>
         <p>"{@present} of {lines.size} present"</p>
       </hgroup>
-      if @unmarked.is_empty() {
-        <span class="badge success end">"All marked"</span>
-      } else if is_open {
+      if is_open and not @unmarked.is_empty() {
         <button
           class="end"
           aria-label="{@action_name}: {name}"
@@ -66,6 +75,8 @@ view TableRegister(talk_id: Text, name: Str, lines: List<Line>, is_open: Bool) {
         >
           <Icon name={icons.check_check}/>{@action_name}
         </button>
+      } else if lines.all(line => line.presence is not none) {
+        <span class="badge success end">"All marked"</span>
       }
     </header>
     <ul class="list">
@@ -77,11 +88,7 @@ view TableRegister(talk_id: Text, name: Str, lines: List<Line>, is_open: Bool) {
 }
 
 view MemberLine(talk_id: Text, line: Line, is_open: Bool) {
-  // A mark that's being saved is shown until the server replies, and goes back if it's refused.
-  live presence = match Server.attendance.mark.pending_for(line.member_id) {
-    some(call) if call.talk_id == talk_id => call.presence
-    else => line.presence
-  }
+  live presence = shown_presence(talk_id, line)
 
   // Pressing the button that's already down clears the mark.
   fn press(choice: Presence) {
