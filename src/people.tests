@@ -1,6 +1,6 @@
 import calls { Seen }
 import test_tabs { css }
-import server/scenarios { TestClient, anonymous, checkpoint, wait }
+import server/scenarios { TestClient, anonymous, checkpoint, start, wait }
 import ./account { mailed_code, signed_in }
 import ./board { ann_reads, set_up_gaps }
 import ./catching_up
@@ -107,6 +107,19 @@ test "an invitation that has expired can be sent again" with scenarios, test_tab
     anonymous().send(Server.reset.set_password(mailed_code("ann", second), "a-password"))
     expect admin.send(Server.people.invite_again(listed(admin, "ann").id)) fails e
       and e.message == "They've already accepted their invitation."
+  })
+}
+
+test "if mail can't be sent, inviting someone again is refused, and their link still works"
+    with scenarios {
+  play(() => {
+    (admin, since) = (signed_in("admin"), checkpoint())
+    _ = admin.send(Server.people.invite("ann@example.com", PersonDetails { name: "Ann" }))
+    code = mailed_code("ann", since)
+    start(["MAIL_FROM="])
+    expect admin.send(Server.people.invite_again(listed(admin, "ann").id)) fails e
+      and e.message == "This site can't send email yet."
+    anonymous().send(Server.reset.set_password(code, "a-password"))
   })
 }
 
