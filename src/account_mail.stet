@@ -1,14 +1,30 @@
 // The mail that shows that an address is someone's: a link to choose a password.
 import calls
 import logging
+import server/backend { Staff }
 import server/mail
 import server/members
 import server/password_reset
 import ./mail_settings { Mailer }
 
+// Only `check_can_send` makes one. A transaction can't read the settings, so it's given this.
+pub type CanSend {}
+
 // Keeps someone from waiting for a mail that can't come.
-pub fn check_can_send() {
+pub fn check_can_send() -> CanSend {
   _ = read_settings() catch _ { fail calls.forbidden("This site can't send email yet.") }
+  CanSend {}
+}
+
+// Mails a link, which ends any earlier one. It adds an account if the address has none.
+pub fn invite<D: members.Database>(
+  _: CanSend,
+  edit tx: D.Tx,
+  address: Str,
+  staff: Staff,
+  database: D,
+) -> members.Member {
+  password_reset.invite(edit tx, address, members.as_staff(staff), database)
 }
 
 pub fn read_settings() -> (Mailer, Href) { (mail_settings.mailer(), mail_settings.site_url()) }

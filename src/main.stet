@@ -10,9 +10,11 @@ import server/compression
 import server/config
 import server/earlier_pages
 import server/http
+import server/password_reset
 import server/private_rows
 import server/saved_state
 import ./access
+import ./account_mail
 import ./people
 import ./privacy
 import ./reminders
@@ -28,6 +30,9 @@ claim never uses private_rows.read_as except [
 ]
 
 claim never uses access.record_to_mail except [reminders.send_one]
+
+// This is the only way to invite someone, and it makes sure that their mail can be sent.
+claim never uses password_reset.invite except [account_mail.invite]
 
 fn main() {
   system.private_file_modes()  // so that this machine's other users can't read what it saves

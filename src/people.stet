@@ -8,7 +8,7 @@ import fields
 import server/backend { After, Staff, Tx }
 import server/members
 import server/password_reset
-import ./account_mail
+import ./account_mail { CanSend }
 import ./member_list
 import ./person { Name, Person, TableNumber }
 import ./roles { Role }
@@ -67,23 +67,22 @@ export query list(staff: Staff) -> List<ListedPerson> {
 // Adds someone, and mails them a link. Checking the mail settings needs a port, which a transaction
 // can't use. So this returns `After`, and the `save` below is the transaction.
 export mutation invite(_: Staff, email: Text, details: PersonDetails) -> After<Invitations, Int> {
-  account_mail.check_can_send()
-  After(Invitations { invitees: [(email, details)] })
+  After(Invitations { can_send: account_mail.check_can_send(), invitees: [(email, details)] })
 }
 
 // Invites everyone on the list or nobody, and returns how many there were.
 export mutation invite_members(_: Staff, list: Text) -> After<Invitations, Int> {
-  account_mail.check_can_send()
+  can_send = account_mail.check_can_send()
   invitees = member_list.read(list).map(
     listed => (
       copy listed.address,
       PersonDetails { name: listed.name, table_number: listed.table_number },
     )
   )
-  After(Invitations { invitees })
+  After(Invitations { can_send, invitees })
 }
 
-data Invitations { invitees: List<(Text, PersonDetails)> }
+data Invitations { can_send: CanSend, invitees: List<(Text, PersonDetails)> }
 
 Invitations is backend.Change {
   fn save(self, staff: Staff, edit db: State, edit tx: Tx) -> Int {
@@ -92,7 +91,7 @@ Invitations is backend.Change {
         fail calls.invalid("{address} is already on the roll, or is listed twice.")
       }
 
-      account = password_reset.invite(edit tx, address, members.as_staff(staff), database)
+      account = account_mail.invite(@can_send, edit tx, address, staff, database)
       members.set_role(edit tx, account.id, role.rank(), members.as_staff(staff), database)
       db.people.put(account.id, Person { id: account.id, name, role, table_number })
     }

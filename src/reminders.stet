@@ -38,7 +38,7 @@ Outbox is jobs.Queue {
 
 // Returns how many members will be emailed.
 export mutation send(_: Staff, topic_id: Text) -> After<Mailing, Int> {
-  account_mail.check_can_send()
+  _ = account_mail.check_can_send()
   After(Mailing { topic_id })
 }
 
