@@ -7,7 +7,6 @@ import calls { Edit }
 import fields
 import server/backend { After, Staff, Tx }
 import server/members
-import server/password_reset
 import ./account_mail { CanSend }
 import ./member_list
 import ./person { Name, Person, TableNumber }
@@ -101,13 +100,21 @@ Invitations is backend.Change {
 }
 
 // Mails a new link, which ends the old one.
-export mutation invite_again(staff: Staff, edit _db: State, edit tx: Tx, id: Text) {
-  account = tx.members.get(id) else fail calls.not_found("That person is no longer on the roll.")
-  if not account.invited {
-    fail calls.invalid("They've already accepted their invitation.")
-  }
+export mutation invite_again(_: Staff, id: Text) -> After<NewLink, ()> {
+  After(NewLink { can_send: account_mail.check_can_send(), id })
+}
 
-  _ = password_reset.invite(edit tx, account.name, members.as_staff(staff), database)
+data NewLink { can_send: CanSend, id: Text }
+
+NewLink is backend.Change {
+  fn save(self, staff: Staff, edit _db: State, edit tx: Tx) {
+    account = tx.members.get(@id) else fail calls.not_found("That person is no longer on the roll.")
+    if not account.invited {
+      fail calls.invalid("They've already accepted their invitation.")
+    }
+
+    _ = account_mail.invite(@can_send, edit tx, account.name, staff, database)
+  }
 }
 
 // Removes someone who hasn't accepted, which ends their link and frees their address.
