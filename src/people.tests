@@ -123,6 +123,16 @@ test "if mail can't be sent, inviting someone again is refused, and their link s
   })
 }
 
+test "an address that can't be mailed is refused, though a browser would take it" with scenarios {
+  play(() => {
+    admin = signed_in("admin")
+    inviting = Server.people.invite("ann!kelly@example.com", PersonDetails { name: "Ann" })
+    expect admin.send(inviting) fails e
+      and e.message == "Mail can't be sent to ann!kelly@example.com. Check the address."
+    expect admin.send(Server.people.list()).size == 1
+  })
+}
+
 test "an invitation that's withdrawn stops working" with scenarios, test_tabs {
   play(() => {
     (admin, since) = (signed_in("admin"), checkpoint())
