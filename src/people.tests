@@ -133,6 +133,28 @@ test "an address that can't be mailed is refused, though a browser would take it
   })
 }
 
+test "whatever is typed in an address, an invitation is either mailed or refused" with scenarios {
+  set_time_limit(5m)
+  play(() => {
+    (admin, is_pasted) = (signed_in("admin"), each(false, true))
+    for slip in "!#$%&'*+-./:=?@^_|~ áＡ".chars {
+      for address in ["a{slip}b@example.com", "{slip}c@example.com", "d@{slip}example.com"] {
+        since = checkpoint()
+        reply = admin.post_call(
+          if is_pasted {
+            Server.people.invite_members("Ann, {address}")
+          } else {
+            Server.people.invite(address, PersonDetails { name: "Ann" })
+          }
+        )
+
+        wait(5s)
+        expect (reply.status(), since.outgoing_calls("MAIL").size) is (200, 1) | (400, 0)
+      }
+    }
+  })
+}
+
 test "an invitation that's withdrawn stops working" with scenarios, test_tabs {
   play(() => {
     (admin, since) = (signed_in("admin"), checkpoint())
