@@ -1,6 +1,7 @@
 // The mail that shows that an address is someone's: a link to choose a password.
 import calls
 import logging
+import smtp
 import server/backend { Staff }
 import server/mail
 import server/members
@@ -24,7 +25,14 @@ pub fn invite<D: members.Database>(
   staff: Staff,
   database: D,
 ) -> members.Member {
-  password_reset.invite(edit tx, address, members.as_staff(staff), database)
+  account = password_reset.invite(edit tx, address, members.as_staff(staff), database)
+
+  // An account may have an address that the mailer won't take.
+  if smtp.Address.parse_international(account.name) is none {
+    fail calls.invalid("Mail can't be sent to {account.name}. Check the address.")
+  }
+
+  account
 }
 
 pub fn read_settings() -> (Mailer, Href) { (mail_settings.mailer(), mail_settings.site_url()) }
