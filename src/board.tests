@@ -99,6 +99,19 @@ test "a discussion lists who is behind, what they've missed and where they sit" 
   })
 }
 
+test "a discussion says so if one side won't be heard until after it" {
+  play(() => {
+    room = set_up()
+    everyone: List<Text> = [room.ann_id, room.bo_id, room.cy_id]
+    room.admin.send(Server.attendance.mark_rest_present(room.talk_id, everyone))
+    late = talk_details(room.topic_id, 2, "Turf", starts: "2027-03-06 15:00")
+    _ = room.admin.send(Server.talks.add(late))
+    tab = room.admin.open_tab("/discussions/{room.topic_id}")
+    expect tab.is_visible("Nobody has missed a viewpoint.")
+    expect tab.texts(css(".alert.danger")) == ["No talk presents “Cut” before the discussion."]
+  })
+}
+
 // The cells of the list of who is behind.
 fn rows(tab: BrowserTab) -> List<Text> {
   tab.texts(css("tbody td")).chunks(5).map(cells => cells.join("|"))
