@@ -112,6 +112,30 @@ test "a discussion says so if one side won't be heard until after it" {
   })
 }
 
+test "each of the secretariat's screens warns of just the viewpoints that can't be heard in time" {
+  set_time_limit(5m)
+  play(() => {
+    room = set_up()
+    times: [(Str, Bool)] = [
+      ("2027-02-27 10:00", true), ("2027-03-06 13:59", true), ("2027-03-06 14:00", false),
+      ("2028-01-01 10:00", false),
+    ]
+    var is_in_time = false
+    for (starts, is_before) in times[each(0..=times.size)..] {
+      _ = room.admin.send(Server.talks.add(talk_details(room.topic_id, 2, "Turf", starts: starts)))
+      is_in_time = is_in_time or is_before
+    }
+
+    tab = room.admin.open_tab("/programme")
+    expect tab.count(css(".viewpoint .alert")) == if is_in_time { 0 } else { 1 }
+    for address in ["/discussions", "/discussions/{room.topic_id}"] {
+      tab.visit(address)
+      expect tab.texts(css(".alert.danger")).join("")
+        == if is_in_time { "" } else { "No talk presents “Cut” before the discussion." }
+    }
+  })
+}
+
 // The cells of the list of who is behind.
 fn rows(tab: BrowserTab) -> List<Text> {
   tab.texts(css("tbody td")).chunks(5).map(cells => cells.join("|"))
