@@ -16,16 +16,17 @@ pub data MemberCoverage { key id: Text, name: Text, table_number: Int?, coverage
 // A talk that has begun, and how many members have no mark for it. They may have been there.
 pub data OpenRegister { talk: Talk, unmarked: Int }
 
-// `days_to_go` is 0 on the day of the discussion, and negative after it.
+// `days_to_go` is 0 on the day of the discussion, and negative after it. `unpresented` names the
+// viewpoints that have no talk before the discussion.
 pub data Discussion {
   topic: Topic,
   days_to_go: Int,
   members: List<MemberCoverage>,
   open_registers: List<OpenRegister>,
+  unpresented: List<Text>,
   last_reminded: ClockTime?,
 }
 
-// `unpresented` names the viewpoints that have no talk before the discussion.
 pub data Summary {
   topic: Topic,
   days_to_go: Int,
@@ -60,7 +61,7 @@ export query summaries(staff: Staff, db: State, now: Now) -> List<Summary> {
 
   (everyone, local_now) = (records(db, staff), irish_time.at(now))
   db.topics_in_order().map(topic => {
-    Discussion { days_to_go, members, open_registers, .. } =
+    Discussion { days_to_go, members, open_registers, unpresented, .. } =
       assess_all(db, topic, everyone, local_now)
     standings = members.map(member => member.coverage.standing)
     prove standings == saved_standings(db, topic, local_now)
@@ -69,12 +70,12 @@ export query summaries(staff: Staff, db: State, now: Now) -> List<Summary> {
       days_to_go,
       standings,
       has_open_registers: not open_registers.is_empty(),
-      unpresented: unpresented(topic, db.talks_on(topic.id)),
+      unpresented,
     }
   })
 }
 
-fn unpresented(topic: Topic, talks: [Talk]) -> List<Text> {
+fn unpresented_viewpoints(topic: Topic, talks: [Talk]) -> List<Text> {
   in_time = talks.filter(talk => talk.starts < topic.discussion)
   topic.viewpoints
     .filter(viewpoint => not in_time.any(talk => talk.viewpoint_id == viewpoint.id))
@@ -116,6 +117,7 @@ fn assess_all(db: State, topic: Topic, everyone: [(Person, Record)], now: ClockT
     days_to_go: time.days_between(now.day, topic.discussion.day),
     members,
     open_registers: registers.filter(register => register.unmarked > 0),
+    unpresented: unpresented_viewpoints(topic, talks),
     last_reminded: db.reminded.get(topic.id).map(moment => irish_time.at(moment)),
   }
 }

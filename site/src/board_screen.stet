@@ -1,7 +1,7 @@
 // The secretariat's first screen, which says how ready the members are for each discussion.
 import ../../src/board { Summary }
 import ./layout { Shell }
-import ./standing { StandingBar, countdown, is_behind }
+import ./standing { StandingBar, Unpresented, countdown, is_behind }
 
 view BoardScreen() at "/discussions" in Shell {
   live summaries = await Server.board.summaries()
@@ -63,9 +63,7 @@ view SummaryCard(summary: Summary) {
       </p>
     </header>
     <StandingBar standings={standings}/>
-    for name in summary.unpresented {
-      <p class="alert danger">"No talk presents “{name}” before the discussion."</p>
-    }
+    <Unpresented names={summary.unpresented}/>
     if summary.has_open_registers {
       <p class="alert warning">
         "Some attendance hasn't been marked, so fewer members may be behind."

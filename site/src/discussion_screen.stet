@@ -9,7 +9,7 @@ import ../../src/reminders
 import ./catch_up_list { CatchUpList }
 import ./layout { BackLink, Shell }
 import ./room { Room }
-import ./standing { countdown, is_behind }
+import ./standing { Unpresented, countdown, is_behind }
 import ./talk_text { TalkText }
 
 view DiscussionScreen(topic_id: Text) at "/discussions/{topic_id}" in Shell {
@@ -26,6 +26,7 @@ view DiscussionScreen(topic_id: Text) at "/discussions/{topic_id}" in Shell {
     </hgroup>
     <ReminderButton discussion={@discussion}/>
   </header>
+  <Unpresented names={@discussion.unpresented}/>
   <OpenRegisters registers={@discussion.open_registers}/>
   if @members.is_empty() {
     <p class="empty">"There are no members yet. " <a href="/people">"Invite them"</a></p>

@@ -76,3 +76,10 @@ pub view Legend(standings: List<Standing>) {
     }
   </ul>
 }
+
+// Nobody counts as behind on these viewpoints, so without this a discussion would look ready.
+pub view Unpresented(names: List<Text>) {
+  for name in names {
+    <p class="alert danger">"No talk presents “{name}” before the discussion."</p>
+  }
+}
