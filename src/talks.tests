@@ -89,6 +89,20 @@ test "a talk always presents a viewpoint that's listed for its topic" with scena
   })
 }
 
+test "a transcript's link is refused if the page wouldn't show it" with scenarios {
+  play(() => {
+    admin = signed_in("admin")
+    transcript = each(
+      "https://reader:secret@assembly.example/bogs",
+      `https://assembly.example/talks\bogs.pdf`,
+      "https://assembly.example:port/bogs",
+      "https://",
+    )
+    details = TalkDetails { ..talk_details(add_peat(admin), 1, "Bogs"), transcript }
+    expect admin.send(Server.talks.add(details)) fails e and e.field == "transcript"
+  })
+}
+
 test "a member or a facilitator can't change a talk" with scenarios {
   play(() => {
     admin = signed_in("admin")
