@@ -88,5 +88,14 @@ fn save(edit db: State, id: Str, details: TalkDetails) {
     fail calls.invalid("That viewpoint is no longer listed for the topic. Choose another.")
   }
 
+  // The page shows only a link that passes this. It isn't in WebAddress's `where`, since talks that
+  // were saved earlier have to load.
+  if transcript is some(link) and safe_href(link) is none {
+    fail calls.invalid(
+      "That link can't be shown. Check it, and leave out any name and password.",
+      field: "transcript",
+    )
+  }
+
   db.talks.put(id, Talk { id, topic_id, viewpoint_id, title, speaker, starts, minutes, transcript })
 }
