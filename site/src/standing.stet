@@ -80,6 +80,6 @@ pub view Legend(standings: List<Standing>) {
 // Nobody counts as behind on these viewpoints, so without this a discussion would look ready.
 pub view Unpresented(names: List<Text>) {
   for name in names {
-    <p class="alert danger">"No talk presents “{name}” before the discussion."</p>
+    <div class="alert danger">"No talk presents “{name}” before the discussion."</div>
   }
 }
