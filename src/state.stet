@@ -137,9 +137,22 @@ pub State is saved_state.Stored {
     tx.guard_rule("the roll agrees with each account", matches_accounts)
   }
 
-  // A talk could lose its viewpoint by a change to either table, so this takes two rules.
   fn invariants(before: State, after: State, edit checks: saved_state.Checks) {
-    is_filed = after.talks.all_new_values(
+    State { people, topics, talks, attendance, reading, reminded: _ } = after
+
+    // A record that had another owner couldn't be opened, and nor could the board.
+    marks_fit =
+      attendance.all_changes(before.attendance, (id, was, row) => fits(id, was?.owner, row?.owner))
+    has_own_ids = marks_fit
+      and reading.all_changes(before.reading, (id, was, row) => fits(id, was?.owner, row?.owner))
+      and people.all_changes(before.people, (id, was, row) => fits(id, was?.id, row?.id))
+      and topics.all_changes(before.topics, (id, was, row) => fits(id, was?.id, row?.id))
+      and talks.all_changes(before.talks, (id, was, row) => fits(id, was?.id, row?.id))
+    kept_ids = checks.keeps_rule("each row is saved under its own id", has_own_ids)
+    proved require kept_ids
+
+    // A talk could lose its viewpoint by a change to either table, so this takes two rules.
+    is_filed = talks.all_new_values(
       before.talks,
       talk => (talk.topic_id, talk.viewpoint_id),
       ((topic_id, viewpoint_id)) => after.lists(topic_id, viewpoint_id),
@@ -147,13 +160,18 @@ pub State is saved_state.Stored {
     kept_filed = checks.keeps_rule("a talk presents one of its topic's viewpoints", is_filed)
     proved require kept_filed
 
-    stays_filed = after.topics.all_changes(before.topics, (topic_id, _, _) => {
+    stays_filed = topics.all_changes(before.topics, (topic_id, _, _) => {
       after.talks_on(topic_id).all(talk => after.lists(topic_id, talk.viewpoint_id))
     })
 
     kept_listed = checks.keeps_rule("a viewpoint that has talks stays listed", stays_filed)
     proved require kept_listed
   }
+}
+
+// Whether a row's id fits its key. One that hasn't changed was checked when the row was added.
+fn fits(key: Str, old_id: Text?, new_id: Text?) -> Bool {
+  new_id is none or new_id == key or new_id == old_id
 }
 
 fn State.matches_account(self, id: Str, tx: saved_state.Tx) -> Bool {

@@ -192,3 +192,15 @@ test "a talk that was heard isn't deleted or put off" {
   expect broken_rule("sam", :secretariat, db => db.talks.remove(each("bogs", "turf"))) == rule
   expect broken_rule("sam", :secretariat, db => db.talks.put("bogs", put_off)) == rule
 }
+
+test "each row is saved under its own id" {
+  rule = "each row is saved under its own id"
+  expect broken_rule(
+    "fay",
+    :facilitator,
+    db => db.attendance.put(each("ann", "bo"), Private("fay", Attendance {})),
+  ) == rule
+  expect broken_rule("ann", :member, db => db.reading.put("ann", Private("bo", Reading {}))) == rule
+  expect broken_rule("sam", :secretariat, db => db.topics.put("bogland", sample_topic())) == rule
+  expect broken_rule("sam", :secretariat, db => db.talks.put("aside", sample_talk())) == rule
+}
