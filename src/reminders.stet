@@ -96,8 +96,9 @@ fn members_behind(db: State, staff: Staff, topic: Topic, now: ClockTime) -> List
 
   (user, talks) = (User.of_staff(staff), db.talks_on(topic.id))
   db.serving_members().filter(member => {
-    saved = access.whole_record(db, user, member.id)
-    coverage.assess(topic, talks, saved, now).standing is not :waiting | :caught_up
+    assessed = coverage.assess(topic, talks, access.whole_record(db, user, member.id), now)
+    prove assessed == saved_coverage.of(db, topic, member.id, now)
+    assessed.standing is not :waiting | :caught_up
   })
 }
 
