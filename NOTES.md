@@ -1,39 +1,36 @@
 # Notes
 
 ## Open questions
-The brief leaves these open. Each says what the app does today.
-- **May a member tick off a talk before it's given,** as when a paper goes out in advance? No, since the brief speaks of transcripts.
-- **Is a talk that's still to come "the shortest talk that would fill the gap"?** No. A member is offered the shortest that has been given, since they can read it now. If none has, they're shown the next one, and haven't missed anything yet.
-- **May a facilitator see who at their table is behind?** No, since that would show what a member has read.
-- **Can a topic be discussed twice?** It has one discussion at a time. For a second, the secretariat moves the date, and everyone's record carries over.
-- **What about a member who has no email address?** Everyone needs one to be on the roll. They needn't accept their invitation to be marked present, but nobody else can tick off their reading.
-
-Each of these can do harm as it stands, so they need the owner's answer before a release.
-- **How is a mistyped address put right?** Only by withdrawing the invitation and inviting again, which loses every mark made so far. The secretariat could instead be allowed to change an address until its invitation is accepted.
-- **Should a reminder go to an address whose invitation was never accepted?** It does, since that member can't look for themselves. If the address is wrong, a stranger reads their name and what they've missed. Reminders could instead wait until the address is confirmed.
-- **May one member's tick stop a talk from being put off or deleted?** It does, even if the talk never took place or was listed with the wrong year, and only that member can untick it. If they've left, nobody can. The secretariat could instead overrule it, which would erase a member's reading.
-- **Is a member behind if a viewpoint's only talk comes after the discussion?** No. They're told that there's nothing to read, and the secretariat gets a warning but counts nobody. They could instead be counted, or be allowed to read the paper in advance.
-- **Has a talk been given once it begins, or once it ends?** Once it begins, so it can be offered and ticked off while the speaker is still talking. It could instead wait for its listed length.
-- **Who marks earlier talks for someone who joins late or changes table?** Their present facilitator, who may not have seen them. "Mark the rest present" includes them, even for a talk from before they joined. Late joiners could instead start as absent.
-- **Should a talk that was heard be free to move to another viewpoint?** It is, so that a slip can be corrected. Everyone who heard it is then credited with that viewpoint, with no warning. The secretariat could instead be asked to confirm.
+Each says what the app does today.
+- **What if a stranger at a mistyped address accepts the invitation?** They then have that member's account, and get their reminders. The address can't be corrected, so the secretariat marks them as having left, invites the right address and marks the member again.
+- **Can the address be corrected for someone who never accepted, and is marked as having left?** Not until they're brought back, since nobody who has left can be sent an invitation. It could instead be corrected with no invitation.
 
 ## Rules that must always hold
 **Catching up**
 1. A member is caught up on a topic only once they've attended or read a talk from every viewpoint that's listed for it. A viewpoint with no talk yet counts as unheard.
-2. The talk that's offered for a missed viewpoint presents that viewpoint, has begun, and is the shortest that has.
+2. The talk that's offered for a missed viewpoint presents that viewpoint, has ended, and is the shortest that has. A talk ends at its start plus its listed length, on the Irish clock.
 
 **Records**
 
 3. Only a member can tick or untick their own reading. So no correction to attendance ever erases it, whoever makes it.
 4. Only the secretariat, or a facilitator at the member's table, can mark a member's attendance. Nobody marks their own.
-5. Nobody has attended or read a talk that hasn't begun.
+5. Nobody has attended or read a talk that hasn't begun, and a talk can be ticked off only once it has ended.
 6. A talk that someone has attended or read can't be deleted, or moved to a time that's still to come.
 7. Only a correction takes a mark away from someone on the roll, apart from their absence from a talk that's deleted or put off. So leaving, a new role or a new table costs nobody their record. Withdrawing an invitation takes that person off the roll, and their marks go too.
+8. "Mark the rest present" never credits a member with a talk from before the day that they joined, even from a page that was drawn before that day was set.
 
 **The programme and the roll**
 
-8. Only the secretariat changes the programme, invites people, gives roles and seats people at tables.
-9. A topic has at least two viewpoints, and every talk presents one that's listed for its topic.
+9. Only the secretariat changes the programme, invites people, gives roles, seats people at tables, and sets, changes or clears a "Joined on" day.
+10. A topic has at least two viewpoints, and every talk presents one that's listed for its topic.
+11. Correcting an address loses no mark, and is never a way into an account whose invitation has been accepted.
+
+**Mail**
+
+12. Nothing from a member's record is mailed until they've accepted their invitation.
+13. Sending one topic's reminders never costs anyone another topic's.
+14. Different reminders have different Message-IDs, or a mailbox would hide the second.
+15. A member has at most one reminder waiting for a topic.
 
 **Who sees what**
 
@@ -45,18 +42,39 @@ Each of these can do harm as it stands, so they need the owner's answer before a
 | The secretariat | Yes | Everyone's | Everyone's | Yes |
 
 ## Other rules
-- Nobody joins by themselves. The secretariat invites everyone.
+**Catching up**
 - Every time is Irish time, wherever the reader is.
-- A member is "behind" if a viewpoint that they haven't heard has a talk that has begun. If all the viewpoints that they haven't heard are still to come, they're neither behind nor caught up.
+- A member is "behind" if a viewpoint that they haven't heard has a talk that has ended. If all the viewpoints that they haven't heard are still to come, they're neither behind nor caught up.
+- An unheard viewpoint with no ended talk is still to come, and the member is shown its next talk. If one is under way, their record says that it's being given now.
+- If a viewpoint's only talk comes after the discussion, the secretariat is warned, but nobody counts as behind on it until that talk has ended.
 - A member who hasn't been marked counts as not having attended. They and the secretariat are told that marks are missing.
 - Of two talks that are equally short, the one that was listed first is offered.
-- Adding a viewpoint, or moving a talk to another, changes who is caught up at once.
-- A discussion counts as coming up until the end of its day. After that, attendance and reading can still be recorded, but reminders can't be sent.
-- A topic's reminders go to everyone who is behind on it, at most once an hour.
-- A reminder that's held up says what's true when it goes. It's dropped if by then the member isn't behind, has left or is off the roll, or the discussion's day has passed.
+- A tick that's already made still counts, and can be unticked, even if the talk is then lengthened.
+
+**Attendance**
+- A talk can be marked from its start, and Present counts at once.
 - Pressing a mark again clears it, and the latest mark stands. "Mark the rest present" never replaces one, and leaves out anyone whose mark is still being saved.
-- A member who moves table takes their marks along, and only their new facilitator or the secretariat can correct them.
+- A member who moves table takes their marks along, and only their new facilitator or the secretariat can correct them. "Mark the rest present" includes them, even for a talk from before they moved.
+- With no mark for a talk that starts before their "Joined on" day, a member shows as "Joined later" on its register and their record, and no screen counts that mark as missing. They still have to hear every viewpoint, and can be marked singly.
+- Changing a "Joined on" day alters no mark or tick.
+
+**The programme**
+- A topic has one discussion at a time. For a second, the secretariat moves the date, and everyone's record carries over.
+- A discussion counts as coming up until the end of its day. After that, attendance and reading can still be recorded, but reminders can't be sent.
+- Adding a viewpoint, or moving a talk to another, changes who is caught up at once. Everyone who heard that talk is credited with its new viewpoint, with no warning.
+- One member's tick stops a talk from being put off or deleted, even if it never took place. The secretariat can't overrule it, even once that member has left.
 - Deleting a talk or putting it off clears its absences. A viewpoint or a topic that has talks can't be removed.
-- Someone who has left can't sign in and isn't counted. Their record is kept in case they come back.
-- An invitation lasts a week, and a pasted list is invited whole or not at all. Inviting is refused if mail isn't set up, or can't go to that address.
 - A transcript's link has to be a valid web address, with no name or password in it.
+
+**The roll**
+- Nobody joins by themselves. The secretariat invites everyone, so everyone needs an email address. They needn't accept their invitation to be marked present.
+- An invitation lasts a week, and a pasted list is invited whole or not at all. Inviting is refused if mail isn't set up, or can't go to that address.
+- The form for inviting one person starts with today as their "Joined on" day. People on a pasted list, or who were on the roll before there were such days, have none. The day has no effect on anyone but a member.
+- The secretariat can correct the address of anyone whose invitation hasn't been accepted. They keep their details and marks, an invitation goes to the new address, and every earlier link stops working.
+- A correction is refused, changing nothing, if inviting the new address would be. That includes the address that they already have.
+- Someone who has left can't sign in and isn't counted. Their record is kept in case they come back.
+
+**Reminders**
+- A topic's reminders go to everyone who is behind on it and has accepted their invitation, at most once an hour. Only they are in the number that's reported as emailed.
+- A member who hasn't accepted still counts as behind, and the discussion's page shows "Can't be emailed" beside them. If only such members are behind, sending is refused, saying why, and doesn't start the hour's wait.
+- A reminder that's held up says what's true when it goes. It's dropped if by then the member isn't behind, has left or is off the roll, or the discussion's day has passed.
