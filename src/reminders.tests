@@ -5,8 +5,10 @@ import ./account { signed_in }
 import ./board { ann_reads, set_up_gaps }
 import ./catching_up
 import ./main { play }
+import ./peat_day { set_up_peat_day }
 import ./people { PersonDetails }
 import ./talks { TalkDetails, talk_details }
+import ./topics { topic_details }
 
 with scenarios
 
@@ -128,5 +130,60 @@ test "a reminder that's held up skips whoever has caught up or been taken off th
     wait(15m)
     expect since.outgoing_calls("MAIL mistyped@example.com").is_empty()
     expect mail_counts(since) == [0, 0, 1, 0]
+  })
+}
+
+// One header of each mail that the relay has taken for them.
+fn headers(since: Checkpoint, name: Str, header: Str) -> List<Text> {
+  since.outgoing_calls("MAIL {name}@example.com").map(sent => last_as_reply([sent]).header(header))
+}
+
+test "two topics' reminders that are held up both go, under different Message-IDs" {
+  play(() => {
+    day = set_up_peat_day()
+    water = topic_details("Water", ["For", "Against"], discussion: "2027-03-20 14:00")
+    water_id = day.admin.send(Server.topics.add(water))
+    _ = day.admin.send(Server.talks.add(talk_details(water_id, 1, "Wells")))
+    set_peer("smtp", :down)
+    _ = day.admin.send(Server.reminders.send(day.peat_id))
+    _ = day.admin.send(Server.reminders.send(water_id))
+    wait(1m)
+
+    since = checkpoint()
+    set_peer("smtp", :ok)
+    wait(15m)
+    bodies = since.outgoing_calls("MAIL ann@example.com").map(sent => last_as_reply([sent]).body)
+    expect bodies.size == 2
+    expect ["“Peat”", "“Water”"].all(title => bodies.count(body => body.contains(title)) == 1)
+    expect Set.of(headers(since, "ann", "message-id")).size == 2
+  })
+}
+
+test "no two reminders for one topic share a Message-ID, whoever they're for" {
+  play(() => {
+    (day, since) = (set_up_peat_day(), checkpoint())
+    for _ in 0..2 {
+      expect day.admin.send(Server.reminders.send(day.peat_id)) == 2
+      wait(61m)
+    }
+
+    ids = headers(since, "ann", "message-id") + headers(since, "bo", "message-id")
+    expect ids.size == 4 and Set.of(ids).size == 4
+  })
+}
+
+test "reminders that are sent twice while the relay is down reach each member once" {
+  play(() => {
+    day = set_up_peat_day()
+    set_peer("smtp", :down)
+    for _ in 0..2 {
+      expect day.admin.send(Server.reminders.send(day.peat_id)) == 2
+      wait(61m)
+    }
+
+    since = checkpoint()
+    set_peer("smtp", :ok)
+    wait(15m)
+    expect mail_counts(since) == [1, 1, 0, 0]
   })
 }
