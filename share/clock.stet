@@ -5,6 +5,13 @@ pub data ClockTime { day: time.Date, time: time.TimeOfDay }
 
 pub ClockTime is Ordered
 
+// How far the clock's hands have moved, which isn't the time that has passed if the clocks changed.
+pub fn ClockTime.ms_since(self, earlier: ClockTime) -> Int {
+  time.days_between(earlier.day, @day) * 86_400_000
+    + @time.ms_since_midnight()
+    - earlier.time.ms_since_midnight()
+}
+
 const weekdays: [Str; 7] = ["Mon", "Tue", "Wed", "Thu", "Fri", "Sat", "Sun"]
 
 // Gives "Sat 6 March, 09:30".

@@ -12,7 +12,13 @@ import ./roles { Role }
 import ./saved_coverage
 import ./state { State }
 
-pub data TalkRecord { talk: Talk, has_begun: Bool, presence: Presence?, is_read: Bool }
+pub data TalkRecord {
+  talk: Talk,
+  has_begun: Bool,
+  has_ended: Bool,
+  presence: Presence?,
+  is_read: Bool,
+}
 
 pub data ViewpointRecord { viewpoint: Viewpoint, hearing: Hearing, talks: List<TalkRecord> }
 
@@ -83,6 +89,7 @@ fn talk_record(talk: Talk, saved: Record, now: ClockTime) -> TalkRecord {
   TalkRecord {
     talk,
     has_begun: talk.starts <= now,
+    has_ended: talk.has_ended(now),
     presence: saved.attendance.presence(talk.id),
     is_read: saved.reading.talk_ids.has(talk.id),
   }
@@ -90,7 +97,7 @@ fn talk_record(talk: Talk, saved: Record, now: ClockTime) -> TalkRecord {
 
 export mutation set_read(user: User, edit db: State, now: Now, talk_id: Text, is_read: Bool) {
   claim succeeds
-    == (user.role < Role.facilitator.rank() and (not is_read or (old db).has_begun(talk_id, now)))
+    == (user.role < Role.facilitator.rank() and (not is_read or (old db).has_ended(talk_id, now)))
 
   // It saves that tick, and leaves every other.
   claim if succeeds {
@@ -107,7 +114,7 @@ export mutation set_read(user: User, edit db: State, now: Now, talk_id: Text, is
   access.check_is_member(user)
   var reading = access.reading(db, user, user.id)
   if is_read {
-    db.talk(talk_id).check_has_begun(irish_time.at(now))
+    db.talk(talk_id).check_has_ended(irish_time.at(now))
     reading.talk_ids.add(talk_id)
   } else {
     reading.talk_ids.swap_remove(talk_id)

@@ -1,9 +1,12 @@
+import calls { Edit }
 import tasks
 import test_tabs { BrowserTab, css }
 import server/scenarios { anonymous, becomes_true, kill, start, wait }
 import ./attendance { Room, set_up }
 import ./main { play }
-import ./talks { talk_details }
+import ./board
+import ./peat_day { PeatDay, set_up_peat_day, wait_until }
+import ./talks { TalkDetails, talk_details }
 import ./topics { topic_details }
 
 with scenarios
@@ -56,7 +59,7 @@ test "unticking a transcript leaves the member's attendance" {
   })
 }
 
-test "a transcript can't be ticked off before its talk, or for a talk that isn't listed" {
+test "a transcript can't be ticked off until its talk has ended, or for a talk that isn't listed" {
   play(() => {
     room = set_up()
     talk_id = room.admin.send(
@@ -67,6 +70,9 @@ test "a transcript can't be ticked off before its talk, or for a talk that isn't
     expect room.ann.send(Server.catching_up.set_read("gone", true)) fails e
       and e.message == "That talk is no longer on the programme."
     wait(1h)
+    expect room.ann.send(Server.catching_up.set_read(talk_id, true)) fails e
+      and e.message == "That talk is still being given. You can tick it off once it has ended."
+    wait(20m)
     room.ann.send(Server.catching_up.set_read(talk_id, true))
   })
 }
@@ -149,7 +155,10 @@ test "a viewpoint that's still to come isn't counted as missed, or as heard" wit
     expect tab.texts(css(".standing, .verdict"))
       == ["More to come", "Heard in the room", "Still to come"]
     expect not tab.is_visible("I've read Turf")
-    expect becomes_true(11m, () => tab.is_visible("I've read Turf"))
+    expect becomes_true(11m, () => tab.is_visible("Being given now"))
+    wait(18m)
+    expect not tab.is_visible("I've read Turf")
+    expect becomes_true(3m, () => tab.is_visible("I've read Turf"))
   })
 }
 
@@ -187,5 +196,64 @@ test "a tick is saved whatever the network does, and the secretariat can see it 
     office.click("ann")
     expect office.texts(css("h1, .verdict")) == ["ann", "Read", "Still to come"]
     expect office.count(css("main input")) == 0
+  })
+}
+
+// ## A talk under way
+
+// Ann's and Bo's.
+fn standings(day: PeatDay) -> List<Standing> {
+  copy day.admin.send(Server.board.summaries())[0].standings
+}
+
+test "a talk counts at once for those present, but is missed or ticked off only once it has ended"
+    with test_tabs {
+  play(() => {
+    day = set_up_peat_day("2027-03-06 11:01")
+    day.mark_present(day.ann_id, [day.a])
+    day.mark_present(day.bo_id, [day.a, day.b])
+    expect standings(day) == [:waiting, :caught_up]
+
+    wait_until("2027-03-06 11:29")
+    tab = day.ann.open_tab("/")
+    expect standings(day) == [:waiting, :caught_up]
+    expect tab.texts(css(".standing, .verdict, .viewpoint strong"))
+      == ["More to come", "Heard in the room", "A", "Being given now", "B"]
+    tab.click("Every talk on Peat")
+    expect not tab.is_visible("I've read B") and not tab.is_visible("I've read the transcript of B")
+    expect day.ann.send(Server.catching_up.set_read(day.b, true)) fails e and e.kind is :invalid
+
+    wait_until("2027-03-06 11:30")
+    tab.reload()
+    expect standings(day) == [:one_side, :caught_up]
+    tab.click("I've read B")
+    expect standings(day) == [:caught_up, :caught_up]
+
+    wait_until("2027-03-06 11:35")
+    listed = talk_details(day.peat_id, 2, "B", 30, "2027-03-06 11:00")
+    lengthened = Edit.of(listed, TalkDetails { ..listed, minutes: 60 })
+    _ = day.admin.send(Server.talks.update(day.b, lengthened))
+    tab.reload()
+    expect standings(day) == [:caught_up, :caught_up]
+    tab.click("Every talk on Peat")
+    expect tab.is_checked("I've read B") and tab.is_checked("I've read the transcript of B")
+
+    // That tick doesn't stop her from making another.
+    day.ann.send(Server.catching_up.set_read(day.a, true))
+    tab.click("I've read B")
+    expect standings(day) == [:waiting, :caught_up]
+    expect tab.is_visible("Being given now") and not tab.is_visible("I've read B")
+  })
+}
+
+test "a shorter talk is offered from the minute that it ends" with test_tabs {
+  play(() => {
+    day = set_up_peat_day("2027-03-06 12:09")
+    day.mark_present(day.ann_id, [day.a])
+    tab = day.ann.open_tab("/")
+    expect tab.texts(css(".viewpoint.missed strong")) == ["B"]
+    wait_until("2027-03-06 12:10")
+    tab.reload()
+    expect tab.texts(css(".viewpoint.missed strong")) == ["C"]
   })
 }

@@ -8,7 +8,7 @@ import ./record { Record }
 pub type Hearing =
   | heard(Talk)    // They attended or read this talk.
   | missed(Talk)   // This is the shortest that they could read now.
-  | to_come(Talk)  // None has been given yet, and this is the next.
+  | to_come(Talk)  // None has ended yet, and this is the next. It may be under way.
   | no_talk
 
 // Where a member stands on a topic, from the most worrying to the least. In the first three,
@@ -64,9 +64,9 @@ fn hearing(
   claim if result is :missed(offered) {
     talks.has(offered)
       and presents(offered, topic, viewpoint)
-      and offered.starts <= now
+      and offered.has_ended(now)
       and every talk in talks {
-        if presents(talk, topic, viewpoint) and talk.starts <= now {
+        if presents(talk, topic, viewpoint) and talk.has_ended(now) {
           offered.minutes < talk.minutes
             or (offered.minutes == talk.minutes and offered.id <= talk.id)
         }
@@ -76,7 +76,7 @@ fn hearing(
   // The harm: someone is told to wait, when there's a talk that they could be reading.
   claim if result is :to_come(_) | :no_talk {
     every talk in talks {
-      if presents(talk, topic, viewpoint) { now < talk.starts }
+      if presents(talk, topic, viewpoint) { not talk.has_ended(now) }
     }
   }
 
@@ -91,7 +91,7 @@ fn hearing(
   its_talks = talks.filter(talk => talk.topic_id == topic.id and talk.viewpoint_id == viewpoint.id)
   if its_talks.first_where(talk => record.has_heard(talk.id)) is some(talk) { return :heard(talk) }
 
-  given = its_talks.filter(talk => talk.starts <= now)
+  given = its_talks.filter(talk => talk.has_ended(now))
   if given.min_by(talk => (talk.minutes, talk.id[..])) is some(shortest) {
     return :missed(shortest)
   }

@@ -61,13 +61,14 @@ test "a viewpoint that hasn't been presented isn't missed, but isn't heard eithe
   expect assessed([]).standing is :waiting
 }
 
-test "the talk that's offered is the shortest that has begun, and a tie goes to the first listed" {
+test "the talk that's offered is the shortest that has ended, and a tie goes to the first listed" {
   talks = [
     talk("long", 1, 40),
     talk("shortest but not yet given", 1, 5, "2099-01-01 10:00"),
-    talk("just begun", 1, 12, "2027-03-01 09:00"),
+    talk("just ended", 1, 12, "2027-03-01 08:48"),
     talk("tied", 1, 12),
     talk("other side", 2, 8),
+    talk("a minute to go", 1, 10, "2027-03-01 08:51"),
   ]
   expect assessed(talks).hearings == [:missed(talks[2]), :missed(talks[4]), :no_talk]
   expect assessed(talks.reversed()) == assessed(talks)
@@ -77,3 +78,22 @@ test "a talk on another topic doesn't count, even if its viewpoint has the same 
   elsewhere = Talk { ..talk("a", 1, 20), topic_id: "rivers" }
   expect assessed([elsewhere], present: ["a"]).hearings[0] is :no_talk
 }
+
+test "a talk that's under way is still to come, ahead of one that hasn't begun" {
+  talks = [talk("next", 1, 5, "2027-03-01 09:01"), talk("under way", 1, 30, "2027-03-01 08:31")]
+  expect assessed(talks)
+    == Coverage { standing: :waiting, hearings: [:to_come(talks[1]), :no_talk, :no_talk] }
+  expect assessed(talks, present: ["under way"]).hearings[0] == :heard(talks[1])
+}
+
+test "a talk ends by the clock, past midnight and on the night that the clocks go forward" {
+  (starts, minutes, last_minute, ends) = each(
+    ("2027-02-28 23:50", 20, "2027-03-01 00:09", "2027-03-01 00:10"),
+    ("2027-12-31 10:00", 1_440, "2028-01-01 09:59", "2028-01-01 10:00"),
+    ("2027-03-28 00:30", 120, "2027-03-28 02:29", "2027-03-28 02:30"),
+  )
+  given = talk("a", 1, minutes, starts)
+  expect not given.has_ended(at(last_minute)) and given.has_ended(at(ends))
+}
+
+expect not talk("a", 1, 1_440, "9999-12-31 23:59").has_ended(at("2027-03-01 09:00"))

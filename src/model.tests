@@ -15,9 +15,15 @@ pub type TalkPlace = Int where 0 <= it <= 9
 pub type Day = Int where 1 <= it <= 3
 pub type Side = Int where 1 <= it <= 3
 pub type Table = Int where 1 <= it <= 2
-pub type Length = Int where 10 <= it <= 11
 
-pub data Slot { topic: TopicPlace, side: Side, minutes: Length, day: Day }
+// One that lasts all day is under way at each of that day's steps.
+pub table Length | minutes: Int {
+  short          | 10
+  long           | 11
+  all_day        | 900
+}
+
+pub data Slot { topic: TopicPlace, side: Side, length: Length, day: Day }
 
 pub type Step =
   | mark(Caller, Attendee, TalkPlace, Presence?)
@@ -52,16 +58,16 @@ pub data Model {
 pub fn Model.apply(edit self, step: Step) -> Bool {
   match step {
     :mark(caller, member, talk, presence) => {
-      if not @marked_by(caller).has(member) or not @is_given(talk) { return false }
+      if not @marked_by(caller).has(member) or not @has_begun(talk) { return false }
       _ = @marks.swap_remove((member, talk))
       if presence is some(given) { @marks[(member, talk)] = given }
     }
     :mark_rest(caller, talk) => {
-      if not @takes_attendance(caller) or not @is_given(talk) { return false }
+      if not @takes_attendance(caller) or not @has_begun(talk) { return false }
       for member in @marked_by(caller) { _ = @marks.get_or_insert((member, talk), :present) }
     }
     :tick(member, talk, is_read) => {
-      if not @members().has(member) or (is_read and not @is_given(talk)) { return false }
+      if not @members().has(member) or (is_read and not @has_ended(talk)) { return false }
       if is_read { @ticks.add((member, talk)) } else { @ticks.swap_remove((member, talk)) }
     }
     :seat(person, table) => @people[person].table = table
@@ -113,7 +119,12 @@ pub fn Model.slot(self, talk: Int) -> Slot? {
 
 fn Model.lists(self, slot: Slot) -> Bool { @topics[slot.topic].sides.has(slot.side) }
 
-pub fn Model.is_given(self, talk: Int) -> Bool { @slot(talk) is some(slot) and slot.day <= @today }
+pub fn Model.has_begun(self, talk: Int) -> Bool { @slot(talk) is some(slot) and slot.day <= @today }
+
+pub fn Model.has_ended(self, talk: Int) -> Bool {
+  slot = @slot(talk) else return false
+  slot.day < @today or (slot.day == @today and slot.length is not :all_day)
+}
 
 fn Model.has_heard(self, person: Int, talk: Int) -> Bool {
   @marks.get((person, talk)) == :present or @ticks.has((person, talk))
@@ -147,8 +158,8 @@ pub fn Model.has_heard_side(self, member: Int, topic: Int, side: Int) -> Bool {
 // The talk that they should be offered, if they've missed this side.
 pub fn Model.offer(self, member: Int, topic: Int, side: Int) -> Int? {
   if @has_heard_side(member, topic, side) { return none }
-  given = @talks_for(topic, side).filter(talk => @is_given(talk))
-  given.sorted_by(talk => (@slot(talk)?.minutes else 0, talk)).first()
+  given = @talks_for(topic, side).filter(talk => @has_ended(talk))
+  given.sorted_by(talk => (@slot(talk)?.length.minutes else 0, talk)).first()
 }
 
 pub fn Model.to_read(self, member: Int, topic: Int) -> List<Int> {

@@ -11,7 +11,7 @@ import ./board
 import ./catching_up
 import ./coverage { Hearing }
 import ./main { play }
-import ./model { Model, ModelPerson, ModelTopic, Slot, Step, places }
+import ./model { Day, Length, Model, ModelPerson, ModelTopic, Side, Slot, Step, TopicPlace, places }
 import ./people { PersonDetails, invited }
 import ./programme { Viewpoint }
 import ./reminders
@@ -68,7 +68,7 @@ type Run {
   talk_ids: List<Text> = [],
 }
 
-// There's already a tie, a talk to come, and a mix of marks and ticks.
+// There's already a tie, a talk under way, a talk to come, and a mix of marks and ticks.
 fn begin_run() -> Run {
   attendees: List<ModelPerson> = [
     ModelPerson { name: "fay", role: :facilitator, table: 1 },
@@ -90,11 +90,12 @@ fn begin_run() -> Run {
   run.model.people.push(ModelPerson { name: "admin", role: :secretariat, table: none })
   run.clients.push(run.admin)
   run.topic_ids = listed.map(topic => run.admin.send(Server.topics.add(topic_form(topic))))
-  for (topic, side, minutes, day) in [
-    (0, 1, 11, 1), (0, 2, 10, 1), (1, 1, 11, 1), (0, 2, 10, 1), (1, 2, 11, 1), (0, 1, 10, 2),
-    (0, 3, 11, 1),
-  ] {
-    run.take_step(:add_talk(Slot { topic, side, minutes, day }))
+  slots: [(TopicPlace, Side, Length, Day)] = [
+    (0, 1, :long, 1), (0, 2, :short, 1), (1, 1, :long, 1), (0, 2, :short, 1), (1, 2, :all_day, 1),
+    (0, 1, :short, 2), (0, 3, :long, 1),
+  ]
+  for (topic, side, length, day) in slots {
+    run.take_step(:add_talk(Slot { topic, side, length, day }))
   }
 
   opening: [Step] = [
@@ -191,7 +192,13 @@ fn Run.talk_id(self, talk: Int) -> Text { @talk_ids.get(talk) else "never-listed
 fn morning_of(day: Int) -> Text { "2027-03-0{day} 08:00" }
 
 fn Run.talk_form(self, talk: Int, slot: Slot) -> TalkDetails {
-  talk_details(@topic_ids[slot.topic], slot.side, "Talk {talk}", slot.minutes, morning_of(slot.day))
+  talk_details(
+    @topic_ids[slot.topic],
+    slot.side,
+    "Talk {talk}",
+    slot.length.minutes,
+    morning_of(slot.day),
+  )
 }
 
 fn topic_form(topic: ModelTopic) -> TopicDetails {
@@ -241,7 +248,7 @@ fn Run.compare_board(self, topic: Int) {
   }
 
   unmarked = places(@talk_ids.size)
-    .filter(talk => @model.is_given(talk) and @model.slot(talk)?.topic == topic)
+    .filter(talk => @model.has_begun(talk) and @model.slot(talk)?.topic == topic)
     .map(talk => (talk, Int(members.count(member => not @model.marks.has((member, talk))))))
   expect shown.open_registers.map(it => (@talk_place(it.talk.id), it.unmarked))
     == unmarked.filter(((_, count)) => count > 0)
@@ -259,12 +266,15 @@ fn Run.compare_record(self, member: Int) {
     expect shown.days_to_go == @model.topics[topic].day - @model.today
     @compare_hearings(member, topic, shown.viewpoints.map(it => it.hearing))
     for side in shown.viewpoints {
-      rows = side.talks.map(it => (@talk_place(it.talk.id), it.has_begun, it.presence, it.is_read))
+      rows = side.talks.map(
+        it => (@talk_place(it.talk.id), it.has_begun, it.has_ended, it.presence, it.is_read)
+      )
       expect rows.sorted_by(row => row.0)
         == @model.talks_for(topic, side.viewpoint.id).map(talk => {
           (
             talk,
-            @model.is_given(talk),
+            @model.has_begun(talk),
+            @model.has_ended(talk),
             copy @model.marks.get((member, talk)),
             @model.ticks.has((member, talk)),
           )
@@ -304,7 +314,7 @@ fn Run.compare_letters(self, topic: Int, since: Checkpoint) -> List<Int> {
     var gaps = List<Text>()
     for side in @model.topics[topic].sides {
       talk = @model.offer(place, topic, side) else continue
-      minutes = @model.slot(talk)?.minutes else panic("it's been deleted")
+      minutes = @model.slot(talk)?.length.minutes else panic("it's been deleted")
       gaps += ["Side {side}", "“Talk {talk}”, by Dr Walsh ({minutes} min)", ""]
     }
 

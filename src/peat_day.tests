@@ -45,5 +45,7 @@ pub fn wait_until(text: Str) {
 }
 
 pub fn PeatDay.mark_present(self, member_id: Str, talk_ids: [Text]) {
-  for talk_id in talk_ids { @fay.send(Server.attendance.mark(member_id, talk_id, :present)) }
+  for talk_id in talk_ids {
+    @fay.send(Server.attendance.mark(member_id, talk_id, :present))
+  }
 }

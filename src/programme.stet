@@ -58,3 +58,12 @@ pub fn Talk.check_has_begun(self, now: ClockTime) {
     fail calls.invalid("That talk doesn't begin until {@starts.in_words()}.")
   }
 }
+
+pub fn Talk.has_ended(self, now: ClockTime) -> Bool { now.ms_since(@starts) >= @minutes * 60_000 }
+
+pub fn Talk.check_has_ended(self, now: ClockTime) {
+  @check_has_begun(now)
+  if not @has_ended(now) {
+    fail calls.invalid("That talk is still being given. You can tick it off once it has ended.")
+  }
+}

@@ -34,7 +34,7 @@ pub proof fn offers_the_shortest(
 
   claim if of(db, topic, member_id, now).hearings[index] is :missed(offered) {
     presents(offered, topic, topic.viewpoints[index]) and every _, talk in db.talks.contents() {
-      if presents(talk, topic, topic.viewpoints[index]) and talk.starts <= now {
+      if presents(talk, topic, topic.viewpoints[index]) and talk.has_ended(now) {
         offered.minutes <= talk.minutes
       }
     }

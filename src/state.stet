@@ -118,10 +118,10 @@ pub State is saved_state.Stored {
 
     ticks_are_fair = reading.all_changes(before.reading, (_, old_row, new_row) => {
       earlier = ticks_in(old_row)
-      ticks_in(new_row).all(talk_id => earlier.has(talk_id) or after.has_begun(talk_id, tx.now))
+      ticks_in(new_row).all(talk_id => earlier.has(talk_id) or after.has_ended(talk_id, tx.now))
     })
 
-    kept_fair_ticks = tx.keeps_rule("a tick is for a talk that has begun", ticks_are_fair)
+    kept_fair_ticks = tx.keeps_rule("a new tick is for a talk that has ended", ticks_are_fair)
     proved require kept_fair_ticks
 
     heard_talks_stay = talks.all_changes(before.talks, (talk_id, _, _) => {
@@ -258,4 +258,8 @@ pub fn State.talk(self, id: Str) -> Talk {
 
 pub fn State.has_begun(self, talk_id: Str, now: Moment) -> Bool {
   @talks.get(talk_id) is some(talk) and talk.starts <= irish_time.at(now)
+}
+
+pub fn State.has_ended(self, talk_id: Str, now: Moment) -> Bool {
+  @talks.get(talk_id) is some(talk) and talk.has_ended(irish_time.at(now))
 }

@@ -52,6 +52,12 @@ fn sample_state() -> State {
     starts: at("2027-03-01 09:01"),
   })
 
+  sample.talks.insert("under way", Talk {
+    ..sample_talk(),
+    id: "under way",
+    starts: at("2027-03-01 08:41"),
+  })
+
   sample
 }
 
@@ -180,9 +186,9 @@ test "a mark is for a talk that has begun, and is signed by someone else" {
   ) == rule
 }
 
-test "a tick is for a talk that has begun" {
-  expect broken_rule("ann", :member, db => tick(edit db, "ann", each("later", "gone")))
-    == "a tick is for a talk that has begun"
+test "a new tick is for a talk that has ended" {
+  expect broken_rule("ann", :member, db => tick(edit db, "ann", each("under way", "later", "gone")))
+    == "a new tick is for a talk that has ended"
 }
 
 test "a talk that was heard isn't deleted or put off" {

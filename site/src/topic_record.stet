@@ -46,6 +46,9 @@ fn featured_talk(shown: ViewpointRecord) -> TalkRecord? {
   }
 }
 
+// A talk that's lengthened may be under way again, and its tick can still be taken back.
+fn has_read_box(listed: TalkRecord) -> Bool { listed.has_ended or listed.is_read }
+
 view ViewpointTile(shown: ViewpointRecord, is_mine: Bool) {
   live featured = featured_talk(shown)
   live was_there = @featured?.presence == :present
@@ -59,7 +62,10 @@ view ViewpointTile(shown: ViewpointRecord, is_mine: Bool) {
           if @was_there { "Heard in the room" } else { "Read" }
         }
         :missed(_) => { <Icon name={icons.circle_alert}/>"Not heard yet" }
-        :to_come(_) | :no_talk => { <Icon name={icons.clock}/>"Still to come" }
+        :to_come(_) | :no_talk => {
+          <Icon name={icons.clock}/>
+          if @featured?.has_begun == true { "Being given now" } else { "Still to come" }
+        }
       }
     </p>
     <h3>{shown.viewpoint.name}</h3>
@@ -75,7 +81,7 @@ view ViewpointTile(shown: ViewpointRecord, is_mine: Bool) {
           "Attendance hasn't been marked for every talk on this viewpoint, so this may change."
         </small>
       }
-      if listed.has_begun and not @was_there {
+      if has_read_box(listed) and not @was_there {
         <div class="row catch-up">
           if is_mine {
             <ReadBox listed={listed} name="I've read {listed.talk.title}"/>
@@ -105,7 +111,7 @@ view TalkRow(listed: TalkRecord, viewpoint: Str, is_mine: Bool) {
     </div>
     if listed.has_begun {
       <TranscriptLink talk={listed.talk} class="transcript"/>
-      if is_mine {
+      if is_mine and has_read_box(listed) {
         <ReadBox listed={listed} name="I've read the transcript of {listed.talk.title}"/>
       } else if listed.is_read {
         <span class="badge success">"Read"</span>
