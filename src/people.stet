@@ -5,9 +5,11 @@
 // People choose their own passwords, by a link that's mailed to them.
 import calls { Edit }
 import fields
-import server/backend { After, Staff, Tx }
+import time
+import server/backend { After, Now, Staff, Tx }
 import server/members
 import ./account_mail { CanSend }
+import ./irish_time
 import ./member_list
 import ./person { Name, Person, TableNumber }
 import ./roles { Role }
@@ -31,7 +33,12 @@ pub fn add_first_admin() {
   )
 }
 
-pub data PersonDetails { name: Name, role: Role = :member, table_number: TableNumber? = none }
+pub data PersonDetails {
+  name: Name,
+  role: Role = :member,
+  table_number: TableNumber? = none,
+  joined_on: time.Date? = none,
+}
 
 pub type Status = active | invited | left
 
@@ -46,7 +53,8 @@ pub data ListedPerson {
 pub ListedPerson is fields.Fields
 
 fn details_of(person: Person) -> PersonDetails {
-  PersonDetails { name: person.name, role: person.role, table_number: person.table_number }
+  Person { name, role, table_number, joined_on, .. } = person
+  PersonDetails { name, role, table_number, joined_on }
 }
 
 fn status_of(account: members.Member) -> Status {
@@ -62,6 +70,9 @@ export query list(staff: Staff) -> List<ListedPerson> {
     is_me: account.id == staff.id,
   })
 }
+
+// The day that the form for inviting someone starts with. The browser's may not be Ireland's.
+export query today(_: Staff, now: Now) -> time.Date { irish_time.at(now).day }
 
 // Adds someone, and mails them a link. Checking the mail settings needs a port, which a transaction
 // can't use. So this returns `After`, and the `save` below is the transaction.
@@ -85,14 +96,14 @@ data Invitations { can_send: CanSend, invitees: List<(Text, PersonDetails)> }
 
 Invitations is backend.Change {
   fn save(self, staff: Staff, edit db: State, edit tx: Tx) -> Int {
-    for (address, PersonDetails { name, role, table_number }) in @invitees {
+    for (address, PersonDetails { name, role, table_number, joined_on }) in @invitees {
       if tx.members.by_name(address) is not none {
         fail calls.invalid("{address} is already on the roll, or is listed twice.")
       }
 
       account = account_mail.invite(@can_send, edit tx, address, staff, database)
       members.set_role(edit tx, account.id, role.rank(), members.as_staff(staff), database)
-      db.people.put(account.id, Person { id: account.id, name, role, table_number })
+      db.people.put(account.id, Person { id: account.id, name, role, table_number, joined_on })
     }
 
     @invitees.size
@@ -133,7 +144,7 @@ export mutation update(
 ) -> PersonDetails {
   person = db.person(id)
   details = change.over(details_of(person))
-  PersonDetails { name, role, table_number } = details
+  PersonDetails { name, role, table_number, joined_on } = details
   if role != person.role {
     if id == staff.id {
       fail calls.forbidden("You can't change your own role. Ask a colleague.")
@@ -142,7 +153,7 @@ export mutation update(
     members.set_role(edit tx, id, role.rank(), members.as_staff(staff), database)
   }
 
-  db.people.put(id, Person { ..person, name, role, table_number })
+  db.people.put(id, Person { ..person, name, role, table_number, joined_on })
   details
 }
 

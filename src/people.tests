@@ -1,10 +1,12 @@
 import calls { Seen }
 import test_tabs { css }
+import time
 import server/scenarios { TestClient, anonymous, checkpoint, start, wait }
 import ./account { mailed_code, signed_in }
 import ./board { ann_reads, set_up_gaps }
 import ./catching_up
 import ./main { play }
+import ./peat_day { wait_until }
 import ./people
 import ./reset
 import ./talks { talk_details }
@@ -27,7 +29,7 @@ pub fn invited(
   (signed_in(name), listed(admin, name).id)
 }
 
-fn listed(staff: TestClient, name: Str) -> ListedPerson {
+pub fn listed(staff: TestClient, name: Str) -> ListedPerson {
   everyone = staff.send(Server.people.list())
   everyone.first_where(it => it.email == "{name}@example.com") else panic("not listed")
 }
@@ -47,7 +49,7 @@ test "the secretariat invites a colleague, demotes them, and marks them as havin
     ann = signed_in("ann")
     expect ann.send(Server.people.list()).size == 2
     office.click("Actions for Ann")
-    office.click("Edit name, role or table")
+    office.click("Edit their details")
     office.type("Their role", "Member")
     office.click("Save")
     expect ann.send(Server.people.list()) fails e and e.kind is :forbidden
@@ -246,5 +248,46 @@ test "withdrawing takes an invitee's marks with them, and can't remove someone w
 
     expect admin.post_call(Server.people.withdraw(room.ann_id)).status() == 409
     expect admin.send(Server.board.discussion(room.topic_id)) == before
+  })
+}
+
+// ## The day that they joined
+
+test "the form for one person starts with today in Ireland, which can be changed or cleared"
+    with scenarios, test_tabs {
+  play(() => {
+    wait_until("2027-06-30 22:50")  // That's UTC, and it's ten to midnight in Ireland.
+    admin = signed_in("admin")
+    office = admin.open_tab("/people")
+    wait(15m)
+    office.click("Invite someone")
+    expect office.value("Joined on (optional)") == "2027-07-01"
+    office.type("Their name", "Ann")
+    office.type("Their email", "ann@example.com")
+    office.click("Send invitation")
+    expect listed(admin, "ann").details.joined_on == time.Date.of(2027, 7, 1)
+
+    for typed in ["2027-03-07", ""] {
+      office.click("Actions for Ann")
+      office.click("Edit their details")
+      office.type("Joined on (optional)", typed)
+      office.click("Save")
+      expect listed(admin, "ann").details.joined_on == time.Date.parse(typed)
+    }
+  })
+}
+
+test "someone has no joining day if it's cleared from the form, or they're on a pasted list"
+    with scenarios, test_tabs {
+  play(() => {
+    admin = signed_in("admin")
+    office = admin.open_tab("/people")
+    office.click("Invite someone")
+    office.type("Their name", "Ann")
+    office.type("Their email", "ann@example.com")
+    office.type("Joined on (optional)", "")
+    office.click("Send invitation")
+    _ = admin.send(Server.people.invite_members("Bo, bo@example.com, 1"))
+    expect ["ann", "bo"].all(name => listed(admin, name).details.joined_on is none)
   })
 }

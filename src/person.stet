@@ -1,4 +1,5 @@
 // Someone on the assembly's roll.
+import time
 import ./roles { Role }
 
 pub type Name = Text
@@ -14,6 +15,7 @@ pub data Person {
   role: Role,
   table_number: TableNumber? = none,
   has_left: Bool = false,
+  joined_on: time.Date? = none,
 }
 
 // Whether they're one of those who have to hear every side.

@@ -10,6 +10,7 @@ import ./person_forms { EditPersonDialog, InviteDialog, MemberListDialog, SeatDi
 
 view PeopleScreen() at "/people" in Shell {
   live everyone = await Server.people.list()
+  live today = await Server.people.today()
   live columns = [
     data_table.column("details.name", "Name"),
     data_table.column("email", "Email"),
@@ -58,7 +59,7 @@ view PeopleScreen() at "/people" in Shell {
       </button>
     }
   </DataTable>
-  if @is_inviting { <InviteDialog on.close={@is_inviting = false}/> }
+  if @is_inviting { <InviteDialog today={@today} on.close={@is_inviting = false}/> }
   if @is_pasting { <MemberListDialog on.close={@is_pasting = false}/> }
   if @is_seating {
     <SeatDialog
@@ -96,7 +97,7 @@ view PersonMenu(person: ListedPerson) {
 
   <menus.Menu class="ghost icon small" aria-label="Actions for {@name}">
     view label() { <Icon name={icons.ellipsis}/> }
-    <menus.MenuItem on.click={@is_editing = true}>"Edit name, role or table"</menus.MenuItem>
+    <menus.MenuItem on.click={@is_editing = true}>"Edit their details"</menus.MenuItem>
     if person.status is :invited {
       <menus.MenuItem on.click={invite_again()}>"Send the invitation again"</menus.MenuItem>
       <menus.MenuItem on.click={withdraw()}>"Withdraw the invitation"</menus.MenuItem>

@@ -1,13 +1,14 @@
 // The dialogs on the People screen.
 import editing { Draft }
+import time
 import widgets/dialog
 import widgets/toasts
 import ../../src/people { ListedPerson, PersonDetails }
 import ../../src/roles { Role }
 import ./layout { Field }
 
-pub view InviteDialog(on.close) {
-  var draft = Draft<PersonDetails>.blank()
+pub view InviteDialog(today: time.Date, on.close) {
+  var draft = Draft<PersonDetails>.blank().preset((edit new) => new.joined_on.set(today))
 
   <dialog.AlertDialog aria-label="Invite someone" on.close={on.close()}>
     <form
@@ -106,6 +107,7 @@ view PersonFields(edit person: Draft<PersonDetails>) {
     </label>
     <Field label="Their table (optional)" inputmode="numeric" value={edit @person.table_number}/>
   </div>
+  <Field label="Joined on (optional)" type="date" value={edit @person.joined_on}/>
   if @person.role.value() is some(:secretariat) {
     <p class="alert warning">
       "They'll see every member's record, and can change anyone's role, including yours."
