@@ -27,7 +27,9 @@ export query progress(user: User, db: State, now: Now) -> List<Progress> {
     has_begun: talk.starts <= local_now,
     present: everyone.count(((_, saved)) => saved.presence(talk.id) == :present),
     absent: everyone.count(((_, saved)) => saved.presence(talk.id) == :absent),
-    unmarked: everyone.count(((_, saved)) => saved.presence(talk.id) is none),
+    unmarked: everyone.count(
+      ((member, saved)) => saved.presence(talk.id) is none and not member.joined_after(talk)
+    ),
   })
 }
 
@@ -37,6 +39,7 @@ pub data Line {
   table_number: Int?,
   presence: Presence?,
   marked_by: Text?,
+  joined_later: Bool,
 }
 
 pub data Register { talk: Talk, topic: Text, has_begun: Bool, lines: List<Line> }
@@ -48,7 +51,8 @@ export query register(user: User, db: State, now: Now, talk_id: Text) -> Registe
     }
   }
 
-  lines = access.attendance_to_take(db, user).map(((member, taken)) => {
+  (everyone, talk) = (access.attendance_to_take(db, user), db.talk(talk_id))
+  lines = everyone.map(((member, taken)) => {
     saved = taken.marks.get(talk_id)
     Line {
       member_id: member.id,
@@ -56,10 +60,10 @@ export query register(user: User, db: State, now: Now, talk_id: Text) -> Registe
       table_number: member.table_number,
       presence: saved?.presence,
       marked_by: saved.map(it => db.person(it.marked_by).name),
+      joined_later: member.joined_after(talk),
     }
   })
 
-  talk = db.talk(talk_id)
   Register {
     talk,
     topic: db.topic(talk.topic_id).title,
@@ -94,6 +98,12 @@ export mutation mark(
   save(edit db, user, member_id, talk_id, presence)
 }
 
+spec fn is_before_joining(db: State, member_id: Str, talk_id: Str) -> Bool {
+  db.people.row(member_id)?.joined_on is some(day)
+    and db.talks.row(talk_id) is some(talk)
+    and talk.starts.day < day
+}
+
 spec fn only_fills_blanks(
   before: State,
   after: State,
@@ -107,11 +117,13 @@ spec fn only_fills_blanks(
       or (member_ids.has(anyone)
         and talk == talk_id
         and earlier is none
+        and not is_before_joining(before, anyone, talk)
         and later == Mark { presence: :present, marked_by: user.id })
   }
 }
 
 // This leaves any mark that's there, since someone else may have made it after the page was drawn.
+// For the same reason, it goes by the joining days that are saved now.
 export mutation mark_rest_present(
   user: User,
   edit db: State,
@@ -124,21 +136,33 @@ export mutation mark_rest_present(
       and (old db).has_begun(talk_id, now)
       and every id in member_ids { access.is_marker(old db, user, id) })
   claim if succeeds {
-    every id in member_ids { db.saved_mark(id, talk_id) is not none }
+    every id in member_ids {
+      db.saved_mark(id, talk_id) is not none or is_before_joining(old db, id, talk_id)
+    }
   }
 
   claim only_fills_blanks(old db, db, user, talk_id, member_ids)
 
+  // The harm: a replacement is credited with a talk that was given before they came.
+  claim every anyone: Text, heard: Text {
+    if is_before_joining(old db, anyone, heard) {
+      db.saved_mark(anyone, heard) == (old db).saved_mark(anyone, heard)
+    }
+  }
+
   access.check_takes_attendance(user)
-  db.talk(talk_id).check_has_begun(irish_time.at(now))
+  talk = db.talk(talk_id)
+  talk.check_has_begun(irish_time.at(now))
   for done, member_id in member_ids {
     invariant identical(db.people, old db.people)
     invariant only_fills_blanks(old db, db, user, talk_id, member_ids)
     invariant every id in member_ids[..done] {
-      access.is_marker(old db, user, id) and db.saved_mark(id, talk_id) is not none
+      access.is_marker(old db, user, id)
+        and (db.saved_mark(id, talk_id) is not none or is_before_joining(old db, id, talk_id))
     }
 
     access.check_may_mark(db, user, member_id)
+    if db.person(member_id).joined_after(talk) { continue }
     if access.attendance(db, user, member_id).presence(talk_id) is none {
       save(edit db, user, member_id, talk_id, :present)
     }

@@ -1,9 +1,14 @@
+import calls { Edit }
 import tasks
 import test_tabs { BrowserTab, css }
-import server/scenarios { TestClient, anonymous, becomes_true, kill, start, wait }
-import ./account { signed_in }
+import time
+import server/scenarios { TestClient, anonymous, becomes_true, checkpoint, kill, start, wait }
+import ./account { mailed_code, signed_in }
+import ./catching_up
 import ./main { play }
-import ./people { invited }
+import ./peat_day { PeatDay, set_up_peat_day }
+import ./people { PersonDetails, invited, listed }
+import ./reset
 import ./talks { talk_details }
 import ./topics { topic_details }
 
@@ -256,5 +261,80 @@ test "whichever presses an outage loses, a member only gets a mark that was mean
     mark = room.marks()[0]
     expect anns_buttons(tab) == mark
     expect mark == meant_last or (is_first_lost and mark == saved)
+  })
+}
+
+// ## Late joiners
+
+test "a replacement reopens no register, and still has to hear every side" with test_tabs {
+  play(() => {
+    day = set_up_peat_day()
+    for id in [day.ann_id, day.bo_id] { day.mark_present(id, [day.a, day.b, day.c]) }
+    (office, since) = (day.admin.open_tab("/people", browser: "office"), checkpoint())
+    office.click("Invite someone")
+    office.type("Their name", "Cy")
+    office.type("Their email", "cy@example.com")
+    office.type("Their table (optional)", "1")
+    office.click("Send invitation")
+    anonymous().send(Server.reset.set_password(mailed_code("cy", since), "a-password"))
+
+    phone = day.fay.open_tab("/attendance", browser: "phone")
+    expect phone.texts(css(".registers :is(h2, a, .badge)")) == ["Done", "C", "B", "A"]
+    for talk_id in [day.a, day.b, day.c] {
+      phone.visit("/attendance/{talk_id}")
+      expect phone.texts(css("li small")) == ["Marked by fay", "Marked by fay", "Joined later"]
+      expect phone.is_visible("All marked")
+    }
+
+    office.visit("/discussions")
+    expect office.is_visible("1 of 3 to catch up") and office.count(css(".alert")) == 0
+    office.click("Peat")
+    expect office.texts(css("tbody a")) == ["Cy"] and office.count(css(".alert")) == 0
+
+    tab = signed_in("cy").open_tab("/")
+    expect tab.texts(css(".standing, .viewpoint.missed strong")) == ["No side yet", "A", "C"]
+    expect tab.count(css(".unmarked")) == 0
+    tab.click("Every talk on Peat")
+    expect tab.texts(css(".presence")) == ["Joined later", "Joined later", "Joined later"]
+  })
+}
+
+fn set_cys_day(day: PeatDay, day_in_march: Int) {
+  cy = listed(day.admin, "cy")
+  joined = PersonDetails { ..cy.details, joined_on: time.Date.of(2027, 3, day_in_march) }
+  _ = day.admin.send(Server.people.update(cy.id, Edit.of(cy.details, joined)))
+}
+
+// Ann's, Bo's and Cy's.
+fn marks_for_a(day: PeatDay) -> List<Presence?> {
+  day.fay.send(Server.attendance.register(day.a)).lines.map(line => line.presence)
+}
+
+test "marking all present skips someone who joined after the talk's day, even from an older page" {
+  play(() => {
+    (day, _) = (set_up_peat_day(), invited("cy", :member, 1))
+    as_drawn = day.fay.send(Server.attendance.register(day.a)).lines.map(line => line.member_id)
+    (joined_on, cys_mark) = each((7, none), (6, some(Presence.present)))
+    set_cys_day(day, joined_on)
+    day.fay.send(Server.attendance.mark_rest_present(day.a, as_drawn))
+    expect marks_for_a(day) == [:present, :present, cys_mark]
+  })
+}
+
+test "a late joiner can be marked singly, and changing their day alters no mark or tick"
+    with test_tabs {
+  play(() => {
+    (day, (cy, _)) = (set_up_peat_day(), invited("cy", :member, 1))
+    set_cys_day(day, 7)
+    phone = day.fay.open_tab("/attendance/{day.a}")
+    phone.click("Mark the rest present: Table 1")
+    expect marks_for_a(day) == [:present, :present, none]
+    phone.click("cy present")
+    expect phone.texts(css("li small")) == ["Marked by fay", "Marked by fay", "Marked by fay"]
+
+    cy.send(Server.catching_up.set_read(day.c, true))
+    before = cy.send(Server.catching_up.mine())
+    set_cys_day(day, 13)
+    expect before.topics[0].standing is :caught_up and cy.send(Server.catching_up.mine()) == before
   })
 }

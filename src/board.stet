@@ -13,7 +13,7 @@ import ./state { State }
 
 pub data MemberCoverage { key id: Text, name: Text, table_number: Int?, coverage: Coverage }
 
-// A talk that has begun, and how many members have no mark for it. They may have been there.
+// A talk that has begun, and how many members have no mark for it, though they may have been there.
 pub data OpenRegister { talk: Talk, unmarked: Int }
 
 // `days_to_go` is 0 on the day of the discussion, and negative after it. `unpresented` names the
@@ -109,7 +109,10 @@ fn assess_all(db: State, topic: Topic, everyone: [(Person, Record)], now: ClockT
 
   registers = talks.filter(talk => talk.starts <= now).map(talk => OpenRegister {
     talk,
-    unmarked: everyone.count(((_, saved)) => saved.attendance.presence(talk.id) is none),
+    unmarked: everyone.count(
+      ((member, saved)) => saved.attendance.presence(talk.id) is none
+        and not member.joined_after(talk)
+    ),
   })
 
   Discussion {

@@ -6,6 +6,7 @@ import ../share/clock { ClockTime }
 import ./access
 import ./coverage { Hearing, Standing }
 import ./irish_time
+import ./person { Person }
 import ./programme { Talk, Topic, Viewpoint }
 import ./record { Attendance, Presence, Reading, Record }
 import ./roles { Role }
@@ -17,6 +18,7 @@ pub data TalkRecord {
   has_begun: Bool,
   has_ended: Bool,
   presence: Presence?,
+  joined_later: Bool,
   is_read: Bool,
 }
 
@@ -58,11 +60,18 @@ export query of_member(staff: Staff, db: State, now: Now, id: Text) -> MemberRec
 
 fn member_record(db: State, user: User, member_id: Str, now: ClockTime) -> MemberRecord {
   (member, saved) = (db.person(member_id), access.whole_record(db, user, member_id))
-  topics = db.topics_in_order().map(topic => topic_record(topic, db.talks_on(topic.id), saved, now))
+  topics = db.topics_in_order()
+    .map(topic => topic_record(topic, db.talks_on(topic.id), member, saved, now))
   MemberRecord { name: member.name, table_number: member.table_number, topics }
 }
 
-fn topic_record(topic: Topic, talks: [Talk], saved: Record, now: ClockTime) -> TopicRecord {
+fn topic_record(
+  topic: Topic,
+  talks: [Talk],
+  member: Person,
+  saved: Record,
+  now: ClockTime,
+) -> TopicRecord {
   claim result.topic == topic
     and result.standing == coverage.assess(topic, talks, saved, now).standing
   claim result.viewpoints.map(side => side.viewpoint) == topic.viewpoints
@@ -77,7 +86,7 @@ fn topic_record(topic: Topic, talks: [Talk], saved: Record, now: ClockTime) -> T
     viewpoints.push(ViewpointRecord {
       viewpoint,
       hearing: assessed.hearings[index],
-      talks: its_talks.map(talk => talk_record(talk, saved, now)),
+      talks: its_talks.map(talk => talk_record(talk, member, saved, now)),
     })
   }
 
@@ -85,12 +94,13 @@ fn topic_record(topic: Topic, talks: [Talk], saved: Record, now: ClockTime) -> T
   TopicRecord { topic, days_to_go, standing: assessed.standing, viewpoints }
 }
 
-fn talk_record(talk: Talk, saved: Record, now: ClockTime) -> TalkRecord {
+fn talk_record(talk: Talk, member: Person, saved: Record, now: ClockTime) -> TalkRecord {
   TalkRecord {
     talk,
     has_begun: talk.starts <= now,
     has_ended: talk.has_ended(now),
     presence: saved.attendance.presence(talk.id),
+    joined_later: member.joined_after(talk),
     is_read: saved.reading.talk_ids.has(talk.id),
   }
 }

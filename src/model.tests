@@ -32,6 +32,7 @@ pub type Step =
   | seat(Attendee, Table)
   | set_has_left(Attendee, Bool)
   | set_role(Attendee, Role)
+  | set_joined_on(Attendee, Day?)
   | add_talk(Slot)
   | edit_talk(TalkPlace, Slot)
   | delete_talk(TalkPlace)
@@ -41,7 +42,14 @@ pub type Step =
   | next_day
   | restart
 
-pub data ModelPerson { name: Text, role: Role, table: Int?, has_left: Bool = false }
+pub data ModelPerson {
+  name: Text,
+  role: Role,
+  table: Int?,
+  has_left: Bool = false,
+  joined_on: Day? = none,
+}
+
 pub data ModelTopic { title: Text, sides: List<Int>, day: Int, reminded_on: Int? = none }
 
 // The talks are in the order that they were listed, and one that's been deleted is none.
@@ -64,7 +72,9 @@ pub fn Model.apply(edit self, step: Step) -> Bool {
     }
     :mark_rest(caller, talk) => {
       if not @takes_attendance(caller) or not @has_begun(talk) { return false }
-      for member in @marked_by(caller) { _ = @marks.get_or_insert((member, talk), :present) }
+      for member in @marked_by(caller) {
+        if @lacks_mark(member, talk) { @marks[(member, talk)] = :present }
+      }
     }
     :tick(member, talk, is_read) => {
       if not @members().has(member) or (is_read and not @has_ended(talk)) { return false }
@@ -73,6 +83,7 @@ pub fn Model.apply(edit self, step: Step) -> Bool {
     :seat(person, table) => @people[person].table = table
     :set_has_left(person, has_left) => @people[person].has_left = has_left
     :set_role(person, role) => @people[person].role = role
+    :set_joined_on(person, day) => @people[person].joined_on = day
     :add_talk(slot) => {
       if not @lists(slot) { return false }
       @talks.push(slot)
@@ -124,6 +135,14 @@ pub fn Model.has_begun(self, talk: Int) -> Bool { @slot(talk) is some(slot) and 
 pub fn Model.has_ended(self, talk: Int) -> Bool {
   slot = @slot(talk) else return false
   slot.day < @today or (slot.day == @today and slot.length is not :all_day)
+}
+
+pub fn Model.joined_later(self, person: Int, talk: Int) -> Bool {
+  @slot(talk) is some(slot) and @people[person].joined_on is some(day) and day > slot.day
+}
+
+pub fn Model.lacks_mark(self, person: Int, talk: Int) -> Bool {
+  not @marks.has((person, talk)) and not @joined_later(person, talk)
 }
 
 fn Model.has_heard(self, person: Int, talk: Int) -> Bool {

@@ -68,7 +68,8 @@ type Run {
   talk_ids: List<Text> = [],
 }
 
-// There's already a tie, a talk under way, a talk to come, and a mix of marks and ticks.
+// There's already a tie, a talk under way, a talk to come, a late joiner, and a mix of marks and
+// ticks.
 fn begin_run() -> Run {
   attendees: List<ModelPerson> = [
     ModelPerson { name: "fay", role: :facilitator, table: 1 },
@@ -100,7 +101,7 @@ fn begin_run() -> Run {
 
   opening: [Step] = [
     :mark(0, 1, 0, :present), :mark(0, 1, 1, :absent), :mark(0, 3, 2, :present), :tick(2, 3, true),
-    :tick(2, 0, true),
+    :tick(2, 0, true), :set_joined_on(3, 2),
   ]
   for step in opening { run.take_step(step) }
   run
@@ -144,6 +145,10 @@ fn Run.send(self, step: Step, before: Model) -> Reply? {
     :set_role(person, role) => {
       shown = person_form(before.people[person])
       change = Edit.of(shown, PersonDetails { ..shown, role })
+      @admin.post_call(Server.people.update(@person_ids[person], change))
+    }
+    :set_joined_on(person, _) => {
+      change = Edit.of(person_form(before.people[person]), person_form(@model.people[person]))
       @admin.post_call(Server.people.update(@person_ids[person], change))
     }
     :add_talk(slot) => @admin.post_call(Server.talks.add(@talk_form(before.talks.size, slot)))
@@ -212,7 +217,12 @@ fn topic_form(topic: ModelTopic) -> TopicDetails {
 }
 
 fn person_form(person: ModelPerson) -> PersonDetails {
-  PersonDetails { name: person.name, role: person.role, table_number: person.table }
+  PersonDetails {
+    name: person.name,
+    role: person.role,
+    table_number: person.table,
+    joined_on: person.joined_on.map(day => at(morning_of(day)).day),
+  }
 }
 
 // ## Comparing
@@ -249,7 +259,7 @@ fn Run.compare_board(self, topic: Int) {
 
   unmarked = places(@talk_ids.size)
     .filter(talk => @model.has_begun(talk) and @model.slot(talk)?.topic == topic)
-    .map(talk => (talk, Int(members.count(member => not @model.marks.has((member, talk))))))
+    .map(talk => (talk, Int(members.count(member => @model.lacks_mark(member, talk)))))
   expect shown.open_registers.map(it => (@talk_place(it.talk.id), it.unmarked))
     == unmarked.filter(((_, count)) => count > 0)
 
@@ -267,7 +277,14 @@ fn Run.compare_record(self, member: Int) {
     @compare_hearings(member, topic, shown.viewpoints.map(it => it.hearing))
     for side in shown.viewpoints {
       rows = side.talks.map(
-        it => (@talk_place(it.talk.id), it.has_begun, it.has_ended, it.presence, it.is_read)
+        it => (
+          @talk_place(it.talk.id),
+          it.has_begun,
+          it.has_ended,
+          it.presence,
+          it.joined_later,
+          it.is_read,
+        )
       )
       expect rows.sorted_by(row => row.0)
         == @model.talks_for(topic, side.viewpoint.id).map(talk => {
@@ -276,6 +293,7 @@ fn Run.compare_record(self, member: Int) {
             @model.has_begun(talk),
             @model.has_ended(talk),
             copy @model.marks.get((member, talk)),
+            @model.joined_later(member, talk),
             @model.ticks.has((member, talk)),
           )
         })
@@ -291,7 +309,8 @@ fn Run.compare_registers(self, caller: Int) {
     marks = @model.marked_by(caller).map(member => copy @model.marks.get((member, talk)))
     expect shown.present == marks.count(it => it == :present)
     expect shown.absent == marks.count(it => it == :absent)
-    expect shown.unmarked == marks.count(it => it is none)
+    expect shown.unmarked
+      == @model.marked_by(caller).count(member => @model.lacks_mark(member, talk))
   }
 }
 

@@ -1,5 +1,6 @@
 // Someone on the assembly's roll.
 import time
+import ./programme { Talk }
 import ./roles { Role }
 
 pub type Name = Text
@@ -20,3 +21,8 @@ pub data Person {
 
 // Whether they're one of those who have to hear every side.
 pub fn Person.is_serving(self) -> Bool { @role is :member and not @has_left }
+
+// Whether the talk starts before the day that they joined, so that nobody need mark them for it.
+pub fn Person.joined_after(self, talk: Talk) -> Bool {
+  @joined_on is some(day) and talk.starts.day < day
+}

@@ -59,7 +59,9 @@ view PeopleScreen() at "/people" in Shell {
       </button>
     }
   </DataTable>
-  if @is_inviting { <InviteDialog today={@today} on.close={@is_inviting = false}/> }
+  if @is_inviting {
+    <InviteDialog today={@today} on.close={@is_inviting = false}/>
+  }
   if @is_pasting { <MemberListDialog on.close={@is_pasting = false}/> }
   if @is_seating {
     <SeatDialog

@@ -52,8 +52,9 @@ fn shown_presence(talk_id: Str, line: Line) -> Presence? {
 view TableRegister(talk_id: Text, name: Str, lines: List<Line>, is_open: Bool) {
   // "The rest" goes by what's shown, since a mark that's being saved may never reach the server.
   // The count and the badge go by what's saved.
-  live unmarked =
-    lines.filter(line => shown_presence(talk_id, line) is none).map(line => line.member_id)
+  live unmarked = lines
+    .filter(line => shown_presence(talk_id, line) is none and not line.joined_later)
+    .map(line => line.member_id)
   live present = lines.count(line => line.presence == :present)
   live action_name = if @unmarked.size == lines.size {
     "Mark all present"
@@ -75,7 +76,7 @@ view TableRegister(talk_id: Text, name: Str, lines: List<Line>, is_open: Bool) {
         >
           <Icon name={icons.check_check}/>{@action_name}
         </button>
-      } else if lines.all(line => line.presence is not none) {
+      } else if lines.all(line => line.presence is not none or line.joined_later) {
         <span class="badge success end">"All marked"</span>
       }
     </header>
@@ -103,7 +104,13 @@ view MemberLine(talk_id: Text, line: Line, is_open: Bool) {
     <div>
       {line.name}
       <small>
-        if line.marked_by is some(name) { "Marked by {name}" } else { "Not marked" }
+        if line.marked_by is some(name) {
+          "Marked by {name}"
+        } else if line.joined_later {
+          "Joined later"
+        } else {
+          "Not marked"
+        }
       </small>
     </div>
     <div class="marks" role="group" aria-label={line.name}>

@@ -76,7 +76,8 @@ view ViewpointTile(shown: ViewpointRecord, is_mine: Bool) {
         }
         <TalkText talk={listed.talk}/>
       </div>
-      if @is_missed and shown.talks.any(it => it.has_begun and it.presence is none) {
+      if @is_missed
+          and shown.talks.any(it => it.has_begun and it.presence is none and not it.joined_later) {
         <small class="muted unmarked">
           "Attendance hasn't been marked for every talk on this viewpoint, so this may change."
         </small>
@@ -99,6 +100,7 @@ fn attendance_label(listed: TalkRecord) -> Str {
   match listed.presence {
     some(:present) => "Present"
     some(:absent) => "Absent"
+    none if listed.joined_later => "Joined later"
     none => if listed.has_begun { "Not marked" } else { "Still to come" }
   }
 }
