@@ -5,8 +5,8 @@ import ./main { play }
 import ./people { invited }
 
 // Returns the code in the newest mail to them, which starts with a link that ends in it.
-pub fn mailed_code(name: Str, since: Checkpoint) -> Text {
-  to_them: Text = "MAIL {name}@example.com"
+pub fn mailed_code(name: Str, since: Checkpoint, domain: Str = "example.com") -> Text {
+  to_them: Text = "MAIL {name}@{domain}"
   expect becomes_true(20s, () => not since.outgoing_calls(to_them).is_empty())
   line = copy last_as_reply(since.outgoing_calls(to_them)).body.lines()[0]
   Text(line.cut('#').1 else panic("no link"))

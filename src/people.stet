@@ -1,8 +1,8 @@
 // The roll, and what the secretariat does to the people on it. They can demote or remove each
 // other, but not themselves, so one of them is always left.
 //
-// Nothing here sets a password or an address, since whoever can do that can sign in as anyone.
-// People choose their own passwords, by a link that's mailed to them.
+// Nothing here sets a password, or the address of an account that's in use, since whoever can do
+// that can sign in as anyone. People choose their own passwords, by a link that's mailed to them.
 import calls { Edit }
 import fields
 import time
@@ -119,12 +119,47 @@ data NewLink { can_send: CanSend, id: Text }
 
 NewLink is backend.Change {
   fn save(self, staff: Staff, edit _db: State, edit tx: Tx) {
-    account = tx.members.get(@id) else fail calls.not_found("That person is no longer on the roll.")
-    if not account.invited {
-      fail calls.invalid("They've already accepted their invitation.")
+    account = invitee(tx, @id)
+    _ = account_mail.invite(@can_send, edit tx, account.name, staff, database)
+  }
+}
+
+// The account of someone who hasn't accepted their invitation.
+fn invitee(tx: Tx, id: Str) -> members.Member {
+  account = tx.members.get(id) else fail calls.not_found("That person is no longer on the roll.")
+  if not account.invited {
+    fail calls.invalid("They've already accepted their invitation.")
+  }
+
+  account
+}
+
+// Invites the same person at another address, which ends every earlier link. Their details and
+// marks are saved under their id, which stays.
+export mutation correct_address(_: Staff, id: Text, change: Edit<Text>) -> After<NewAddress, Text> {
+  After(NewAddress { can_send: account_mail.check_can_send(), id, change })
+}
+
+data NewAddress { can_send: CanSend, id: Text, change: Edit<Text> }
+
+NewAddress is backend.Change {
+  fn save(self, staff: Staff, edit _db: State, edit tx: Tx) -> Text {
+    account = invitee(tx, @id)
+    if account.disabled {
+      fail calls.invalid("They're marked as having left. Bring them back first.")
     }
 
-    _ = account_mail.invite(@can_send, edit tx, account.name, staff, database)
+    address = @change.over(account.name)
+    if tx.members.by_name(address) is not none {
+      fail calls.invalid("{address} is already on the roll.")
+    }
+
+    // One of the secretariat can't change an equal's address, so the role is set aside for that.
+    permission = members.as_staff(staff)
+    members.set_role(edit tx, @id, Role.member.rank(), permission, database)
+    members.set_name(edit tx, @id, address, permission, database)
+    members.set_role(edit tx, @id, account.role, permission, database)
+    account_mail.invite(@can_send, edit tx, address, staff, database).name
   }
 }
 

@@ -1,12 +1,13 @@
 import calls { Seen }
+import tasks
 import test_tabs { css }
 import time
-import server/scenarios { TestClient, anonymous, checkpoint, start, wait }
+import server/scenarios { TestClient, anonymous, checkpoint, set_peer, start, wait }
 import ./account { mailed_code, signed_in }
 import ./board { ann_reads, set_up_gaps }
 import ./catching_up
 import ./main { play }
-import ./peat_day { wait_until }
+import ./peat_day { set_up_peat_day, wait_until }
 import ./people
 import ./reset
 import ./talks { talk_details }
@@ -179,6 +180,9 @@ test "a member or a facilitator can't invite, promote, move or remove anyone" wi
       PersonDetails { name: "ann", role: :secretariat },
     )
     expect ann.send(Server.people.update(ann_id, promotion)) fails e and e.kind is :forbidden
+    correction = Edit<Text>.of("bo@example.com", "cy@example.com")
+    expect ann.send(Server.people.correct_address(bo_id, correction)) fails e
+      and e.kind is :forbidden
     for inviting in [
       Server.people.invite("cy@example.com", PersonDetails { name: "cy" }),
       Server.people.invite_members("cy, cy@example.com"),
@@ -289,5 +293,165 @@ test "someone has no joining day if it's cleared from the form, or they're on a 
     office.click("Send invitation")
     _ = admin.send(Server.people.invite_members("Bo, bo@example.com, 1"))
     expect ["ann", "bo"].all(name => listed(admin, name).details.joined_on is none)
+  })
+}
+
+// ## A mistyped address
+
+// Invites Di at di@exmaple.com, and returns her id and the code that a stranger has been sent.
+fn invite_mistyped(admin: TestClient, role: Role = :member) -> (Text, Text) {
+  since = checkpoint()
+  details = PersonDetails { name: "Di", role, table_number: 1, joined_on: time.Date.of(2027, 3, 2) }
+  _ = admin.send(Server.people.invite("di@exmaple.com", details))
+  (listed_di(admin).id, mailed_code("di", since, domain: "exmaple.com"))
+}
+
+fn listed_di(admin: TestClient) -> ListedPerson {
+  admin.send(Server.people.list()).first_where(it => it.details.name == "Di")
+    else panic("not listed")
+}
+
+fn corrected_to(address: Str) -> Edit<Text> { Edit<Text>.of("di@exmaple.com", address) }
+
+fn accepts(code: Str) -> Bool {
+  anonymous().post_call(Server.reset.set_password(code, "a-password")).status() == 200
+}
+
+test "a mistyped address is corrected with its marks, until the invitation is accepted"
+    with scenarios, test_tabs {
+  play(() => {
+    day = set_up_peat_day()
+    (di_id, first_code) = invite_mistyped(day.admin)
+    day.mark_present(di_id, [day.a])
+    (office, since) = (day.admin.open_tab("/people"), checkpoint())
+    office.click("Actions for Di")
+    office.click("Correct the address")
+    expect office.value("Their email") == "di@exmaple.com"
+    office.type("Their email", "ann@example.com")
+    office.click("Send invitation")
+    expect office.is_visible("ann@example.com is already on the roll.")
+    wait(1m)
+    expect since.outgoing_calls("MAIL").is_empty()
+
+    office.type("Their email", "di@example.com")
+    office.click("Send invitation")
+    expect office.is_visible("di@example.com") and not office.is_visible("di@exmaple.com")
+    wait(1m)
+    expect since.outgoing_calls("MAIL").size == 1
+    expect not accepts(first_code) and accepts(mailed_code("di", since))
+    di = signed_in("di")
+    expect di.send(Server.catching_up.mine()).topics[0].viewpoints[0].talks[0].presence == :present
+
+    expect day.admin.send(
+      Server.people.correct_address(di_id, Edit<Text>.of("di@example.com", "dee@example.com"))
+    ) fails e and e.message == "They've already accepted their invitation."
+    expect listed_di(day.admin).email == "di@example.com"
+    office.reload()
+    office.click("Actions for Di")
+    expect not office.is_visible("Correct the address")
+  })
+}
+
+test "whatever their role, a corrected invitee keeps it, and holds just their new address"
+    with scenarios {
+  play(() => {
+    admin = signed_in("admin")
+    (di_id, _) = invite_mistyped(admin, each(Role.all))
+    (before, since) = (listed_di(admin), checkpoint())
+    _ = admin.send(Server.people.correct_address(di_id, corrected_to("di@example.com")))
+    expect listed_di(admin) == ListedPerson { ..before, email: "di@example.com" }
+
+    expect admin.send(Server.people.invite_members("Dee, di@example.com")) fails e
+      and e.message == "di@example.com is already on the roll, or is listed twice."
+    expect admin.send(Server.people.invite_members("Dee, di@exmaple.com")) == 1
+    expect accepts(mailed_code("di", since))
+    expect signed_in("di").send(Server.account.me()).role == before.details.role
+  })
+}
+
+test "a correction that's refused changes nothing, and leaves the first link working"
+    with scenarios {
+  play(() => {
+    admin = signed_in("admin")
+    (di_id, code) = invite_mistyped(admin)
+    _ = admin.send(Server.people.invite_members("Invited, invited@example.com"))
+    admin.send(Server.people.set_has_left(invited("gone").1, true))
+    (before, since) = (admin.send(Server.people.list()), checkpoint())
+    for address in [
+      "", "di", "di!kelly@example.com", "DI@exmaple.com", "Admin@example.com",
+      "invited@example.com", "gone@example.com",
+    ] {
+      expect admin.post_call(Server.people.correct_address(di_id, corrected_to(address))).status()
+        == 400
+    }
+
+    expect admin.send(
+      Server.people.correct_address("nobody", corrected_to("di@example.com"))
+    ) fails e and e.kind is :not_found
+    wait(1m)
+    start(["MAIL_FROM="])
+    expect admin.send(Server.people.correct_address(di_id, corrected_to("di@example.com"))) fails e
+      and e.message == "This site can't send email yet."
+    expect admin.send(Server.people.list()) == before and since.outgoing_calls("MAIL").is_empty()
+    expect accepts(code)
+  })
+}
+
+test "an invitee who is marked as having left is brought back before their address is corrected"
+    with scenarios {
+  play(() => {
+    admin = signed_in("admin")
+    (di_id, _) = invite_mistyped(admin)
+    correcting = Server.people.correct_address(di_id, corrected_to("di@example.com"))
+    admin.send(Server.people.set_has_left(di_id, true))
+    expect admin.send(correcting) fails e
+      and e.message == "They're marked as having left. Bring them back first."
+    admin.send(Server.people.set_has_left(di_id, false))
+    _ = admin.send(correcting)
+  })
+}
+
+test "a form that's out of date doesn't undo a colleague's correction" with scenarios {
+  play(() => {
+    admin = signed_in("admin")
+    (di_id, _) = invite_mistyped(admin)
+    _ = admin.send(Server.people.correct_address(di_id, corrected_to("di@example.com")))
+    expect admin.send(Server.people.correct_address(di_id, corrected_to("dee@example.com"))) fails _
+    expect listed_di(admin).email == "di@example.com"
+  })
+}
+
+test "a link that's still waiting for the relay never goes to the old address" with scenarios {
+  play(() => {
+    admin = signed_in("admin")
+    set_peer("smtp", :down)
+    _ = admin.send(Server.people.invite("di@exmaple.com", PersonDetails { name: "Di" }))
+    wait(1m)
+    _ = admin.send(
+      Server.people.correct_address(listed_di(admin).id, corrected_to("di@example.com"))
+    )
+    since = checkpoint()
+    set_peer("smtp", :ok)
+    _ = anonymous().send(Server.reset.send_link("di@exmaple.com"))
+    wait(15m)
+    expect since.outgoing_calls("MAIL").size == 1 and accepts(mailed_code("di", since))
+  })
+}
+
+test "if an invitation is accepted just as its address is corrected, one of the two is refused"
+    with scenarios {
+  play(() => {
+    admin = signed_in("admin")
+    (di_id, code) = invite_mistyped(admin)
+    succeeded = simulate(only: [], () => tasks.map_index(2, i => if i == 0 {
+      accepts(code)
+    } else {
+      admin.post_call(Server.people.correct_address(di_id, corrected_to("di@example.com"))).status()
+        == 200
+    }))
+
+    di = listed_di(admin)
+    expect (succeeded == [true, false] and di.status is :active and di.email == "di@exmaple.com")
+      or (succeeded == [false, true] and di.status is :invited and di.email == "di@example.com")
   })
 }

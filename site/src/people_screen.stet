@@ -6,7 +6,9 @@ import widgets/menus
 import widgets/toasts
 import ../../src/people { ListedPerson }
 import ./layout { Shell }
-import ./person_forms { EditPersonDialog, InviteDialog, MemberListDialog, SeatDialog }
+import ./person_forms {
+  CorrectAddressDialog, EditPersonDialog, InviteDialog, MemberListDialog, SeatDialog,
+}
 
 view PeopleScreen() at "/people" in Shell {
   live everyone = await Server.people.list()
@@ -75,6 +77,7 @@ view PeopleScreen() at "/people" in Shell {
 view PersonMenu(person: ListedPerson) {
   live name = person.details.name
   var is_editing = false
+  var is_correcting = false
 
   action invite_again() {
     skip if running
@@ -102,6 +105,7 @@ view PersonMenu(person: ListedPerson) {
     <menus.MenuItem on.click={@is_editing = true}>"Edit their details"</menus.MenuItem>
     if person.status is :invited {
       <menus.MenuItem on.click={invite_again()}>"Send the invitation again"</menus.MenuItem>
+      <menus.MenuItem on.click={@is_correcting = true}>"Correct the address"</menus.MenuItem>
       <menus.MenuItem on.click={withdraw()}>"Withdraw the invitation"</menus.MenuItem>
     }
     if not person.is_me {
@@ -113,5 +117,8 @@ view PersonMenu(person: ListedPerson) {
   </menus.Menu>
   if @is_editing {
     <EditPersonDialog person={person} on.close={@is_editing = false}/>
+  }
+  if @is_correcting {
+    <CorrectAddressDialog person={person} on.close={@is_correcting = false}/>
   }
 }

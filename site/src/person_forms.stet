@@ -90,6 +90,39 @@ pub view EditPersonDialog(person: ListedPerson, on.close) {
   </dialog.AlertDialog>
 }
 
+pub view CorrectAddressDialog(person: ListedPerson, on.close) {
+  var draft = Draft.of(person.email)
+
+  <dialog.AlertDialog aria-label="Correct an address" on.close={on.close()}>
+    <form
+      edits={edit @draft}
+      key={person.id}
+      on.submit={
+        await Server.people.correct_address(person.id, form)
+        toasts.show("A new invitation is on its way to {person.details.name}.", kind: :success)
+        on.close()
+      }
+    >
+      <h2>"Correct {person.details.name}'s address"</h2>
+      <p class="muted">
+        "They keep their details and marks. An invitation goes to the new address, and every earlier link stops working."
+      </p>
+      <Field
+        label="Their email"
+        type="email"
+        value={edit @draft}
+        required
+        autocomplete="off"
+        autofocus
+      />
+      <footer>
+        <button type="button" on.click={on.close()}>"Cancel"</button>
+        <button class="primary">"Send invitation"</button>
+      </footer>
+    </form>
+  </dialog.AlertDialog>
+}
+
 table role_label(role: Role) -> Str {
   :member      => "Member"
   :facilitator => "Facilitator"
