@@ -1,4 +1,5 @@
-// Emails each member who is behind on a topic their own list of what to read.
+// Emails each member who is behind on a topic their own list of what to read. Until they've
+// accepted their invitation, the address may be a stranger's, so nothing is sent to it.
 import calls
 import error
 import json { Json }
@@ -6,6 +7,7 @@ import smtp
 import server/backend { After, Staff, Tx, User }
 import server/jobs
 import server/mail
+import server/members
 import ../share/clock { ClockTime }
 import ./access
 import ./account_mail
@@ -36,6 +38,20 @@ Outbox is jobs.Queue {
   Value = Reminder
 }
 
+// Where someone's reminders go, if they can be emailed.
+fn address_of(account: members.Member?) -> Text? {
+  claim result == if account is some(found) and not found.invited { some(found.name) } else { none }
+
+  found = try account
+  if found.invited { none } else { found.name }
+}
+
+// The ids of those who can't be emailed. A query that's given the saved data can't see accounts, so
+// this isn't part of `board.discussion`.
+export query unreachable(_: Staff) -> List<Text> {
+  database.members().list().items.filter(it => address_of(it) is none).map(it => it.id)
+}
+
 // Returns how many members will be emailed.
 export mutation send(_: Staff, topic_id: Text) -> After<Mailing, Int> {
   _ = account_mail.check_can_send()
@@ -49,6 +65,7 @@ Mailing is backend.Change {
     claim before queue(_, topic_id, member) {
       topic_id == @topic_id
         and (old db).serving_members().has(member)
+        and has_accepted(old tx, member.id)
         and is_behind(
           saved_coverage.of(old db, (old db).topic(@topic_id), member.id, irish_time.at(old tx.now))
         )
@@ -56,9 +73,15 @@ Mailing is backend.Change {
 
     claim if succeeds {
       every member in (old db).serving_members() {
-        if is_behind(
-          saved_coverage.of(old db, (old db).topic(@topic_id), member.id, irish_time.at(old tx.now))
-        ) {
+        if has_accepted(old tx, member.id)
+            and is_behind(
+              saved_coverage.of(
+                old db,
+                (old db).topic(@topic_id),
+                member.id,
+                irish_time.at(old tx.now),
+              )
+            ) {
           queue(member: member) called
         }
       }
@@ -70,18 +93,28 @@ Mailing is backend.Change {
     check_is_due(db, topic, tx.now)
     behind = members_behind(db, staff, topic, irish_time.at(tx.now))
     if behind.is_empty() { fail calls.invalid("Nobody needs a reminder now.") }
+    reachable = behind.filter(member => address_of(tx.members.get(member.id)) is not none)
+    if reachable.is_empty() {
+      fail calls.invalid(
+        "Nobody who is behind has accepted their invitation, so none of them can be emailed."
+      )
+    }
 
     // Nobody needs two, if last time's is still waiting.
     Outbox {}.remove_for(edit tx, @topic_id)
-    for done, member in behind {
-      invariant every earlier in behind[..done] { queue(member: earlier) called }
+    for done, member in reachable {
+      invariant every earlier in reachable[..done] { queue(member: earlier) called }
 
       queue(edit tx, @topic_id, member)
     }
 
     db.reminded.put(@topic_id, tx.now)
-    behind.size
+    reachable.size
   }
+}
+
+spec fn has_accepted(tx: Tx, member_id: Str) -> Bool {
+  tx.members.get(member_id) is some(account) and not account.invited
 }
 
 spec fn is_behind(assessed: Coverage) -> Bool {
@@ -169,8 +202,8 @@ fn send_one(mailer: Mailer, site_url: Href, job: jobs.Job<Reminder>) {
   now = irish_time.at(Clock.now())
   letter = draw_up(database.state(), job.value, now) else return
 
-  // Their invitation may have been withdrawn since the line above.
-  address = database.members().get(job.value.member_id)?.name else return
+  // An earlier release may have queued this for someone who hasn't accepted.
+  address = address_of(database.members().get(job.value.member_id)) else return
   recipient =
     smtp.Address.parse_international(address) else fail jobs.give_up(error.other("bad address"))
   message = smtp.Mail {

@@ -1,12 +1,15 @@
 import tasks
 import test_tabs { css }
-import server/scenarios { Checkpoint, checkpoint, last_as_reply, set_peer, wait }
-import ./account { signed_in }
+import server/scenarios {
+  Checkpoint, anonymous, becomes_true, checkpoint, last_as_reply, set_peer, wait,
+}
+import ./account { mailed_code, signed_in }
 import ./board { ann_reads, set_up_gaps }
 import ./catching_up
 import ./main { play }
-import ./peat_day { set_up_peat_day }
-import ./people { PersonDetails }
+import ./peat_day { PeatDay, set_up_peat_day }
+import ./people { PersonDetails, invited }
+import ./reset
 import ./talks { TalkDetails, talk_details }
 import ./topics { topic_details }
 
@@ -112,9 +115,9 @@ test "only the secretariat sends reminders, and not once the discussion's day ha
   })
 }
 
-test "a reminder that's held up skips whoever has caught up or been taken off the roll since" {
+test "a reminder that's held up skips whoever has caught up or left since, and any invitee" {
   play(() => {
-    room = set_up_gaps()
+    (room, (_, eve_id)) = (set_up_gaps(), invited("eve"))
     _ = room.admin.send(Server.people.invite("mistyped@example.com", PersonDetails { name: "Di" }))
     di = room.admin.send(Server.people.list()).first_where(it => it.status is :invited)
       else panic("not listed")
@@ -125,10 +128,12 @@ test "a reminder that's held up skips whoever has caught up or been taken off th
 
     ann_reads(room, "Short")
     room.admin.send(Server.people.withdraw(di.id))
+    room.admin.send(Server.people.set_has_left(eve_id, true))
     since = checkpoint()
     set_peer("smtp", :ok)
     wait(15m)
     expect since.outgoing_calls("MAIL mistyped@example.com").is_empty()
+    expect since.outgoing_calls("MAIL eve@example.com").is_empty()
     expect mail_counts(since) == [0, 0, 1, 0]
   })
 }
@@ -185,5 +190,59 @@ test "reminders that are sent twice while the relay is down reach each member on
     set_peer("smtp", :ok)
     wait(15m)
     expect mail_counts(since) == [1, 1, 0, 0]
+  })
+}
+
+// ## Members who haven't accepted
+
+// Bo is caught up, and Di is behind. Returns the code in her invitation.
+fn invite_di(day: PeatDay) -> Text {
+  day.mark_present(day.bo_id, [day.a, day.b])
+  since = checkpoint()
+  _ = day.admin.send(Server.people.invite("di@example.com", PersonDetails { name: "Di" }))
+  mailed_code("di", since)
+}
+
+test "a member who hasn't accepted counts as behind, but is flagged and not emailed"
+    with test_tabs {
+  play(() => {
+    day = set_up_peat_day()
+    _ = invite_di(day)
+    (tab, since) = (day.admin.open_tab("/"), checkpoint())
+    expect tab.is_visible("2 of 3 to catch up")
+    tab.click("Peat")
+    expect tab.texts(css("tbody td:first-child")) == ["ann", "Di Can't be emailed"]
+    tab.click("Email reminders")
+    expect tab.is_visible("Email 1 member?")
+    tab.click("Send")
+    expect tab.is_visible("Reminders are on their way to 1 member.")
+    wait(15m)
+    expect since.outgoing_calls("MAIL").size == 1 and mail_counts(since) == [1, 0, 0, 0]
+  })
+}
+
+test "if only such members are behind, sending is refused, and doesn't start the hour's wait"
+    with test_tabs {
+  play(() => {
+    day = set_up_peat_day()
+    code = invite_di(day)
+    day.mark_present(day.ann_id, [day.a, day.c])
+    (tab, since) = (day.admin.open_tab("/discussions/{day.peat_id}"), checkpoint())
+    tab.click("Email reminders")
+    expect tab.has_text(
+      css("body"),
+      "Nobody who is behind has accepted their invitation, so none of them can be emailed.",
+    )
+    wait(1m)
+    expect since.outgoing_calls("MAIL").is_empty()
+
+    anonymous().send(Server.reset.set_password(code, "a-password"))
+    expect becomes_true(10s, () => not tab.is_visible("Can't be emailed"))
+    tab.click("Email reminders")
+    tab.click("Send")
+    expect tab.is_visible("Reminders are on their way to 1 member.")
+    wait(1m)
+    expect since.outgoing_calls("MAIL").size == 1
+    expect last_as_reply(since.outgoing_calls("MAIL di@example.com")).body.starts_with("Dear Di,")
   })
 }

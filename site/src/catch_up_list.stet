@@ -37,7 +37,7 @@ fn row_for(topic: Topic, member: MemberCoverage) -> Row {
   }
 }
 
-pub view CatchUpList(discussion: Discussion) {
+pub view CatchUpList(discussion: Discussion, unreachable: List<Text>) {
   var shows_everyone = false
   live rows = discussion.members
     .filter(member => @shows_everyone or is_behind(member.coverage.standing))
@@ -55,7 +55,10 @@ pub view CatchUpList(discussion: Discussion) {
   <DataTable table={@list} label="Who needs to catch up" empty="Nobody has missed a viewpoint.">
     view cell(row, field) {
       match field {
-        "name" => <a href="/people/{row.id}">{row.name}</a>
+        "name" => {
+          <a href="/people/{row.id}">{row.name}</a>
+          if unreachable.has(row.id) { " " <span class="badge warning">"Can't be emailed"</span> }
+        }
         "standing" => <StandingBadge standing={row.standing}/>
         else => "{@list.cell_text(row, field)}"
       }

@@ -14,6 +14,7 @@ import ./talk_text { TalkText }
 
 view DiscussionScreen(topic_id: Text) at "/discussions/{topic_id}" in Shell {
   live discussion = await Server.board.discussion(topic_id)
+  live unreachable = await Server.reminders.unreachable()
   live topic = @discussion.topic
   live members = @discussion.members
 
@@ -24,7 +25,7 @@ view DiscussionScreen(topic_id: Text) at "/discussions/{topic_id}" in Shell {
       <h1>{@topic.title}</h1>
       <p>"Discussion {countdown(@discussion.days_to_go)} · {@topic.discussion.in_words()}"</p>
     </hgroup>
-    <ReminderButton discussion={@discussion}/>
+    <ReminderButton discussion={@discussion} unreachable={@unreachable}/>
   </header>
   <Unpresented names={@discussion.unpresented}/>
   <OpenRegisters registers={@discussion.open_registers}/>
@@ -40,23 +41,27 @@ view DiscussionScreen(topic_id: Text) at "/discussions/{topic_id}" in Shell {
       }
     </div>
     <Room members={@members}/>
-    <CatchUpList discussion={@discussion}/>
+    <CatchUpList discussion={@discussion} unreachable={@unreachable}/>
   }
 }
 
-view ReminderButton(discussion: Discussion) {
-  live behind = discussion.members.count(member => is_behind(member.coverage.standing))
+view ReminderButton(discussion: Discussion, unreachable: List<Text>) {
+  live behind = discussion.members.filter(member => is_behind(member.coverage.standing))
+  live to_email = @behind.count(member => not unreachable.has(member.id))
 
   action remind() {
     skip if running
 
     detail =
       "Each gets their own list of the viewpoints they've missed, with the shortest talk for each."
-    if await dialog.confirm(
-      "Email {@behind.with_noun("member", "members")}?",
-      detail: detail,
-      accept: "Send",
-    ) {
+
+    // With nobody to email, there's nothing to confirm, and the server's refusal says why.
+    if @to_email == 0
+        or await dialog.confirm(
+          "Email {@to_email.with_noun("member", "members")}?",
+          detail: detail,
+          accept: "Send",
+        ) {
       count = await Server.reminders.send(discussion.topic.id)
       toasts.show(
         "Reminders are on their way to {count.with_noun("member", "members")}.",
@@ -69,7 +74,7 @@ view ReminderButton(discussion: Discussion) {
     if discussion.last_reminded is some(last) {
       <small class="muted">"Last sent {last.in_words()}"</small>
     }
-    if @behind > 0 and discussion.days_to_go >= 0 {
+    if not @behind.is_empty() and discussion.days_to_go >= 0 {
       <button class="primary" on.click={remind()}>
         <Icon name={icons.mail}/>"Email reminders"
       </button>
