@@ -6,8 +6,8 @@ import ./roles { Role }
 
 // These are places in the model's lists. They're few, so that steps often meet. The last person is
 // the one of the secretariat who changes the roll and the programme.
-pub type Caller = Int where 0 <= it <= 4
-pub type Attendee = Int where 0 <= it <= 3
+pub type Caller = Int where 0 <= it <= 5
+pub type Attendee = Int where 0 <= it <= 4
 pub type TopicPlace = Int where 0 <= it <= 1
 pub type TalkPlace = Int where 0 <= it <= 9
 
@@ -33,6 +33,8 @@ pub type Step =
   | set_has_left(Attendee, Bool)
   | set_role(Attendee, Role)
   | set_joined_on(Attendee, Day?)
+  | correct_address(Attendee)
+  | invite_again_and_accept(Attendee)
   | add_talk(Slot)
   | edit_talk(TalkPlace, Slot)
   | delete_talk(TalkPlace)
@@ -48,7 +50,14 @@ pub data ModelPerson {
   table: Int?,
   has_left: Bool = false,
   joined_on: Day? = none,
+  has_accepted: Bool = true,
+  corrections: Int = 0,
 }
+
+// What comes before the @ in their address.
+pub fn ModelPerson.mailbox(self) -> Text { @name + "x".repeat(@corrections) }
+
+pub fn ModelPerson.can_sign_in(self) -> Bool { @has_accepted and not @has_left }
 
 pub data ModelTopic { title: Text, sides: List<Int>, day: Int, reminded_on: Int? = none }
 
@@ -77,6 +86,7 @@ pub fn Model.apply(edit self, step: Step) -> Bool {
       }
     }
     :tick(member, talk, is_read) => {
+      if not @people[member].can_sign_in() { return false }
       if not @members().has(member) or (is_read and not @has_ended(talk)) { return false }
       if is_read { @ticks.add((member, talk)) } else { @ticks.swap_remove((member, talk)) }
     }
@@ -84,6 +94,14 @@ pub fn Model.apply(edit self, step: Step) -> Bool {
     :set_has_left(person, has_left) => @people[person].has_left = has_left
     :set_role(person, role) => @people[person].role = role
     :set_joined_on(person, day) => @people[person].joined_on = day
+    :correct_address(person) => {
+      if @people[person].has_accepted or @people[person].has_left { return false }
+      @people[person].corrections += 1
+    }
+    :invite_again_and_accept(person) => {
+      if @people[person].has_accepted or @people[person].has_left { return false }
+      @people[person].has_accepted = true
+    }
     :add_talk(slot) => {
       if not @lists(slot) { return false }
       @talks.push(slot)
@@ -157,7 +175,7 @@ pub fn Model.members(self) -> List<Int> {
 }
 
 pub fn Model.takes_attendance(self, caller: Int) -> Bool {
-  @people[caller].role is not :member and not @people[caller].has_left
+  @people[caller].role is not :member and @people[caller].can_sign_in()
 }
 
 pub fn Model.marked_by(self, caller: Int) -> List<Int> {
@@ -187,7 +205,7 @@ pub fn Model.to_read(self, member: Int, topic: Int) -> List<Int> {
 
 pub fn Model.to_remind(self, topic: Int) -> List<Int> {
   if @topics[topic].day < @today { return [] }
-  @members().filter(member => not @to_read(member, topic).is_empty())
+  @members().filter(member => @people[member].has_accepted and not @to_read(member, topic).is_empty())
 }
 
 pub fn Model.standing(self, member: Int, topic: Int) -> Standing {

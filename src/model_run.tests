@@ -2,10 +2,10 @@
 // compares every record, register and board, and any mail.
 import calls { Edit, Seen }
 import server/scenarios {
-  Checkpoint, Reply, TestClient, checkpoint, kill, last_as_reply, set_peer, start, wait,
+  Checkpoint, Reply, TestClient, anonymous, checkpoint, kill, last_as_reply, set_peer, start, wait,
 }
 import ../share/clock { at }
-import ./account { signed_in }
+import ./account { mailed_code, signed_in }
 import ./attendance
 import ./board
 import ./catching_up
@@ -15,6 +15,7 @@ import ./model { Day, Length, Model, ModelPerson, ModelTopic, Side, Slot, Step, 
 import ./people { PersonDetails, invited }
 import ./programme { Viewpoint }
 import ./reminders
+import ./reset
 import ./talks { TalkDetails, talk_details }
 import ./topics { TopicDetails }
 
@@ -43,7 +44,11 @@ test "whatever changes while the relay is down, a reminder says what's true when
     queued = run.model.to_remind(0)
     var never_let_off = copy queued
     for step in steps {
-      if step is not :remind(_) { run.take_step(step) }
+      // These wait for a mail.
+      if step is not :remind(_) | :correct_address(_) | :invite_again_and_accept(_) {
+        run.take_step(step)
+      }
+
       never_let_off.retain(member => run.model.to_remind(0).has(member))
     }
 
@@ -68,8 +73,8 @@ type Run {
   talk_ids: List<Text> = [],
 }
 
-// There's already a tie, a talk under way, a talk to come, a late joiner, and a mix of marks and
-// ticks.
+// There's already a tie, a talk under way, a talk to come, a late joiner, a member who hasn't
+// accepted, and a mix of marks and ticks.
 fn begin_run() -> Run {
   attendees: List<ModelPerson> = [
     ModelPerson { name: "fay", role: :facilitator, table: 1 },
@@ -88,6 +93,14 @@ fn begin_run() -> Run {
     run.person_ids.push(id)
   }
 
+  (di, since) =
+    (ModelPerson { name: "di", role: :member, table: 1, has_accepted: false }, checkpoint())
+  _ = run.admin.send(Server.people.invite("di@example.com", person_form(di)))
+  _ = mailed_code("di", since)
+  run.model.people.push(di)
+  run.clients.push(anonymous())
+  run.person_ids.push(people.listed(run.admin, "di").id)
+
   run.model.people.push(ModelPerson { name: "admin", role: :secretariat, table: none })
   run.clients.push(run.admin)
   run.topic_ids = listed.map(topic => run.admin.send(Server.topics.add(topic_form(topic))))
@@ -101,7 +114,7 @@ fn begin_run() -> Run {
 
   opening: [Step] = [
     :mark(0, 1, 0, :present), :mark(0, 1, 1, :absent), :mark(0, 3, 2, :present), :tick(2, 3, true),
-    :tick(2, 0, true), :set_joined_on(3, 2),
+    :tick(2, 0, true), :set_joined_on(3, 2), :mark(0, 4, 1, :present),
   ]
   for step in opening { run.take_step(step) }
   run
@@ -121,7 +134,14 @@ fn Run.take_step(edit self, step: Step) {
   expect reply.status() == 200
   match step {
     :add_talk(_) => @talk_ids.push(reply.text_at(""))
-    :set_has_left(person, false) => @clients[person] = signed_in(@model.people[person].name)
+    :set_has_left(person, false) if @model.people[person].has_accepted =>
+      @clients[person] = signed_in(@model.people[person].mailbox())
+    :correct_address(person) => _ = mailed_code(@model.people[person].mailbox(), since)
+    :invite_again_and_accept(person) => {
+      mailbox = @model.people[person].mailbox()
+      anonymous().send(Server.reset.set_password(mailed_code(mailbox, since), "a-password"))
+      @clients[person] = signed_in(mailbox)
+    }
     :remind(topic) => @compare_mail(topic, since)
     else => {}
   }
@@ -151,6 +171,13 @@ fn Run.send(self, step: Step, before: Model) -> Reply? {
       change = Edit.of(person_form(before.people[person]), person_form(@model.people[person]))
       @admin.post_call(Server.people.update(@person_ids[person], change))
     }
+    :correct_address(person) => {
+      mailbox = before.people[person].mailbox()
+      change = Edit<Text>.of("{mailbox}@example.com", "{mailbox}x@example.com")
+      @admin.post_call(Server.people.correct_address(@person_ids[person], change))
+    }
+    :invite_again_and_accept(person) =>
+      @admin.post_call(Server.people.invite_again(@person_ids[person]))
     :add_talk(slot) => @admin.post_call(Server.talks.add(@talk_form(before.talks.size, slot)))
     :edit_talk(talk, slot) => {
       change = Edit.of(@talk_form(talk, try before.slot(talk)), @talk_form(talk, slot))
@@ -230,6 +257,8 @@ fn person_form(person: ModelPerson) -> PersonDetails {
 fn Run.compare(self) {
   for topic in places(@topic_ids.size) { @compare_board(topic) }
   for member in @model.members() { @compare_record(member) }
+  invitees = places(@person_ids.size).filter(person => not @model.people[person].has_accepted)
+  expect @admin.send(Server.reminders.unreachable()) == invitees.map(person => @person_ids[person])
   for caller in places(@clients.size) {
     if @model.takes_attendance(caller) { @compare_registers(caller) }
   }
@@ -268,8 +297,11 @@ fn Run.compare_board(self, topic: Int) {
 }
 
 fn Run.compare_record(self, member: Int) {
-  mine = @clients[member].send(Server.catching_up.mine())
-  expect mine == @admin.send(Server.catching_up.of_member(@person_ids[member]))
+  mine = @admin.send(Server.catching_up.of_member(@person_ids[member]))
+  if @model.people[member].has_accepted {
+    expect @clients[member].send(Server.catching_up.mine()) == mine
+  }
+
   expect mine.topics.map(it => it.topic.id).sorted() == @topic_ids
   for topic, shown in mine.topics.sorted_by(it => it.topic.id) {
     expect shown.standing == @model.standing(member, topic)
@@ -323,7 +355,7 @@ fn Run.compare_mail(self, topic: Int, since: Checkpoint) {
 fn Run.compare_letters(self, topic: Int, since: Checkpoint) -> List<Int> {
   var mailed = List<Int>()
   for place, person in @model.people {
-    mails = since.outgoing_calls("MAIL {person.name}@example.com")
+    mails = since.outgoing_calls("MAIL {person.mailbox()}@example.com")
     if mails.is_empty() { continue }
     expect mails.size == 1
     mailed.push(place)
@@ -340,5 +372,6 @@ fn Run.compare_letters(self, topic: Int, since: Checkpoint) -> List<Int> {
     expect lines[4..lines.size - 1] == gaps
   }
 
+  expect since.outgoing_calls("MAIL").size == mailed.size
   mailed
 }
