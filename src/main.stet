@@ -10,6 +10,7 @@ import server/compression
 import server/config
 import server/earlier_pages
 import server/http
+import server/members
 import server/password_reset
 import server/private_rows
 import server/saved_state
@@ -33,6 +34,9 @@ claim never uses access.record_to_mail except [reminders.send_one]
 
 // This is the only way to invite someone, and it makes sure that their mail can be sent.
 claim never uses password_reset.invite except [account_mail.invite]
+
+// Whoever changes an account's address can sign in to it. This does so only for an invitee.
+claim never uses members.set_name except [people.NewAddress.save]
 
 fn main() {
   system.private_file_modes()  // so that this machine's other users can't read what it saves

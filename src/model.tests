@@ -205,7 +205,8 @@ pub fn Model.to_read(self, member: Int, topic: Int) -> List<Int> {
 
 pub fn Model.to_remind(self, topic: Int) -> List<Int> {
   if @topics[topic].day < @today { return [] }
-  @members().filter(member => @people[member].has_accepted and not @to_read(member, topic).is_empty())
+  @members()
+    .filter(member => @people[member].has_accepted and not @to_read(member, topic).is_empty())
 }
 
 pub fn Model.standing(self, member: Int, topic: Int) -> Standing {

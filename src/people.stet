@@ -143,7 +143,14 @@ export mutation correct_address(_: Staff, id: Text, change: Edit<Text>) -> After
 data NewAddress { can_send: CanSend, id: Text, change: Edit<Text> }
 
 NewAddress is backend.Change {
-  fn save(self, staff: Staff, edit _db: State, edit tx: Tx) -> Text {
+  fn save(self, staff: Staff, edit db: State, edit tx: Tx) -> Text {
+    // The harms: the secretariat takes over an account that's in use, or a member loses a mark.
+    claim before members.set_name(_, id, _, _, _) {
+      id == @id and (old tx).members.get(@id) is some(account) and account.invited
+    }
+
+    claim identical(db, old db)
+
     account = invitee(tx, @id)
     if account.disabled {
       fail calls.invalid("They're marked as having left. Bring them back first.")

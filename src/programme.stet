@@ -59,7 +59,14 @@ pub fn Talk.check_has_begun(self, now: ClockTime) {
   }
 }
 
-pub fn Talk.has_ended(self, now: ClockTime) -> Bool { now.ms_since(@starts) >= @minutes * 60_000 }
+pub fn Talk.has_ended(self, now: ClockTime) -> Bool {
+  // The claims about offers and ticks all call this, so only these would notice a mistake in it.
+  claim result
+    == (now.day.at(now.time).ms() >= @starts.day.at(@starts.time).ms() + @minutes * 60 * 1_000)
+  claim if result { @starts < now }
+
+  now.ms_since(@starts) >= @minutes * 60_000
+}
 
 pub fn Talk.check_has_ended(self, now: ClockTime) {
   @check_has_begun(now)

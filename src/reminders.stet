@@ -199,6 +199,14 @@ pub fn deliver() {
 
 // If this fails, it's called again later.
 fn send_one(mailer: Mailer, site_url: Href, job: jobs.Job<Reminder>) {
+  // The harm: a stranger at a mistyped address reads a member's name, and what they've missed.
+  claim before mail.try_send_smtp(_, key, _, _, _) {
+    key == job.idempotency_key
+      and last members.Members.get(_, id) returned some(account)
+      and id == job.value.member_id
+      and not account.invited
+  }
+
   now = irish_time.at(Clock.now())
   letter = draw_up(database.state(), job.value, now) else return
 
