@@ -71,7 +71,7 @@
 .transcript { display: inline-flex; align-items: center; gap: .25rem; font-size: .875rem }
 
 /* Forms in dialogs */
-dialog:has(> form) { width: 36rem }
+dialog:has(> form) { width: 36rem; text-align: start }
 .field-row { display: grid; gap: 1rem; grid-template-columns: repeat(auto-fit, minmax(8.5rem, 1fr)) }
 .viewpoint-fields { --gap: .5rem }
 .viewpoint-fields .row > div { flex: 1 }
