@@ -62,6 +62,8 @@ def run_assembly():
         assert collections.Counter(summary["standings"]) == {"one_side": 10, "caught_up": 140}
     assert len(timed("board/discussion", topic_id=summaries[0]["topic"]["id"])["members"]) == MEMBERS
     assert len(timed("catching_up/of_member", id=member_ids[0])["topics"]) == TOPICS
+    assert len(timed("attendance/progress")) == TOPICS * 9
+    assert sorted(timed("reminders/unreachable")) == sorted(member_ids)
 
 
 with open("server.log", "w") as log:
