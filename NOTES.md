@@ -70,7 +70,7 @@ Each says what the app does today.
 - Nobody joins by themselves. The secretariat invites everyone, so everyone needs an email address. They needn't accept their invitation to be marked present.
 - An invitation lasts a week, and a pasted list is invited whole or not at all. Inviting is refused if mail isn't set up, or can't go to that address.
 - The form for inviting one person starts with today as their "Joined on" day. People on a pasted list, or who were on the roll before there were such days, have none. The day has no effect on anyone but a member.
-- The secretariat can correct the address of anyone whose invitation hasn't been accepted. They keep their details and marks, an invitation goes to the new address, and every earlier link stops working.
+- The secretariat can correct the address of anyone whose invitation hasn't been accepted. They keep their details and marks, an invitation goes to the new address, and every earlier link stops working. So until someone accepts, the secretariat could take their place by giving an address of their own.
 - A correction is refused, changing nothing, if inviting the new address would be. That includes the address that they already have.
 - Someone who has left can't sign in and isn't counted. Their record is kept in case they come back.
 
