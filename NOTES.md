@@ -2,12 +2,11 @@
 
 ## Open questions
 Each says what the app does today.
-- **What if a stranger at a mistyped address accepts the invitation?** They then have that member's account, and get their reminders. The address can't be corrected, so the secretariat marks them as having left, invites the right address and marks the member again.
-- **Can the address be corrected for someone who never accepted, and is marked as having left?** Not until they're brought back, since nobody who has left can be sent an invitation. It could instead be corrected with no invitation.
+- **Should a screening's register show someone who is marked on it, but has since left or changed role?** It doesn't, though their mark still stops the screening from being deleted. The refusal names them, and the secretariat makes them a member again to clear it.
 
 ## Rules that must always hold
 **Catching up**
-1. A member is caught up on a topic only once they've attended or read a talk from every viewpoint that's listed for it. A viewpoint with no talk yet counts as unheard.
+1. A member is caught up on a topic only once they've attended or read a talk from every viewpoint that's listed for it. Watching a talk's replay at a screening counts as attending it. A viewpoint with no talk yet counts as unheard.
 2. The talk that's offered for a missed viewpoint presents that viewpoint, has ended, and is the shortest that has. A talk ends at its start plus its listed length, on the Irish clock.
 
 **Records**
@@ -16,12 +15,12 @@ Each says what the app does today.
 4. Only the secretariat, or a facilitator at the member's table, can mark a member's attendance. Nobody marks their own.
 5. Nobody has attended or read a talk that hasn't begun, and a talk can be ticked off only once it has ended.
 6. A talk that someone has attended or read can't be deleted, or moved to a time that's still to come.
-7. Only a correction takes a mark away from someone on the roll, apart from their absence from a talk that's deleted or put off. So leaving, a new role or a new table costs nobody their record. Withdrawing an invitation takes that person off the roll, and their marks go too.
+7. Only a correction takes a mark away from someone on the roll, apart from their absence from a talk that's deleted or put off. So leaving, a new role or a new table costs nobody their record. Withdrawing an invitation takes that person off the roll, and their marks go too. All of that holds for marks at replays as well.
 8. "Mark the rest present" never credits a member with a talk from before the day that they joined, even from a page that was drawn before that day was set.
 
 **The programme and the roll**
 
-9. Only the secretariat changes the programme, invites people, gives roles, seats people at tables, and sets, changes or clears a "Joined on" day.
+9. Only the secretariat changes the programme and its screenings, invites people, gives roles, seats people at tables, and sets, changes or clears a "Joined on" day.
 10. A topic has at least two viewpoints, and every talk presents one that's listed for its topic.
 11. Correcting an address loses no mark, and is never a way into an account whose invitation has been accepted.
 
@@ -32,9 +31,17 @@ Each says what the app does today.
 14. Different reminders have different Message-IDs, or a mailbox would hide the second.
 15. A member has at most one reminder waiting for a topic.
 
+**Screenings**
+
+16. A screening replays one or more different talks of its own topic, each of which ends by its start. So a talk that's in one can't be deleted, moved to another topic or changed to end later than that.
+17. A screening credits a member only with the talks whose replays the secretariat has marked them at, and no replay can be marked before it begins.
+18. Nothing done to a screening changes a talk's own register or anyone's reading, and no change to those erases a replay that was watched.
+19. While anyone is marked at a replay, its screening can't be deleted, or changed so as to drop that replay or move it to a time that's still to come.
+20. Nothing that a facilitator is shown depends on who watched a replay, and nothing that a member is shown depends on who else did.
+
 **Who sees what**
 
-| | The programme | Attendance | Reading, and who is caught up | The roll, with addresses |
+| | The programme, with its screenings | Attendance | Reading, replays watched, and who is caught up | The roll, with addresses |
 |-|-|-|-|-|
 | A visitor | No | No | No | No |
 | A member | Yes | Their own | Their own | No |
@@ -66,12 +73,25 @@ Each says what the app does today.
 - Deleting a talk or putting it off clears its absences. A viewpoint or a topic that has talks can't be removed.
 - A transcript's link has to be a valid web address, with no name or password in it.
 
+**Screenings**
+- A screening has a start and a place, which is up to 100 characters and not blank. It may be listed before its talks are given, or after it was held.
+- Its talks are replayed in order and back to back, each for its listed length. Changing a talk's length moves the replays after it. Their marks stay and still count, even if that replay is then still to come.
+- A refused change to a talk names its screening by time and place. If several are in the way, it names the one listed first.
+- "Plan a screening" starts with the talk that's offered for each missed viewpoint. The viewpoint that most members have missed comes first, and ties go in the topic's order.
+- Until a screening begins, the discussion's page says how many of those who are behind now would no longer be if they watched all of it, and warns if it ends after the discussion starts. That number includes anyone who would be left with only viewpoints that are still to come.
+- Its register lists every member who hasn't left, by name, including late joiners and those who haven't accepted. It flags each replay whose viewpoint they've missed, until they've heard that viewpoint.
+- Each replay is marked as watched or not, from its own start, and a mark can be cleared at any time. "Mark all begun" marks a member at every replay that has begun when the server gets the press.
+- A record says "Heard at a screening", and its list of every talk gives the time of each replay that was watched. For a talk that was heard in several ways, the room comes first, then a screening, then reading. If several of a viewpoint's talks were heard, it shows the one listed first.
+- For each missed viewpoint, the record and the reminder give the next replay of any of its talks that hasn't begun, even if that's after the discussion. A tie goes to the screening listed first. The shortest talk is offered as well.
+
 **The roll**
 - Nobody joins by themselves. The secretariat invites everyone, so everyone needs an email address. They needn't accept their invitation to be marked present.
 - An invitation lasts a week, and a pasted list is invited whole or not at all. Inviting is refused if mail isn't set up, or can't go to that address.
 - The form for inviting one person starts with today as their "Joined on" day. People on a pasted list, or who were on the roll before there were such days, have none. The day has no effect on anyone but a member.
 - The secretariat can correct the address of anyone whose invitation hasn't been accepted. They keep their details and marks, an invitation goes to the new address, and every earlier link stops working. So until someone accepts, the secretariat could take their place by giving an address of their own.
 - A correction is refused, changing nothing, if inviting the new address would be. That includes the address that they already have.
+- If a stranger at a mistyped address accepts the invitation, they have that member's account and get their reminders. The address can't then be corrected, so the secretariat marks them as having left, invites the right address and marks the member again.
+- Someone who never accepted and is marked as having left has to be brought back before their address can be corrected.
 - Someone who has left can't sign in and isn't counted. Their record is kept in case they come back.
 
 **Reminders**
