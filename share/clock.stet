@@ -12,6 +12,12 @@ pub fn ClockTime.ms_since(self, earlier: ClockTime) -> Int {
     - earlier.time.ms_since_midnight()
 }
 
+// What the clock shows once its hands have moved that far. The calendar stops at the end of 9999.
+pub fn ClockTime.plus(self, length: Duration) -> ClockTime {
+  later = @day.at(@time) + length
+  ClockTime { day: time.date(later), time: time.time_of_day(later) }
+}
+
 const weekdays: [Str; 7] = ["Mon", "Tue", "Wed", "Thu", "Fri", "Sat", "Sun"]
 
 // Gives "Sat 6 March, 09:30".

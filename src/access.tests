@@ -19,6 +19,7 @@ test "each route keeps members apart" with scenarios {
     :shared("/_calls/reset/*"),
     :shared("/_calls/topics/list"),
     :shared("/_calls/talks/list"),
+    :shared("/_calls/screenings/list"),
     :shared_input("/_calls/catching_up/set_read", "talk_id"),  // Everyone has the same programme.
   ])
 }
@@ -88,9 +89,9 @@ test "no other member, or other table's facilitator, can tell whether a member w
 }
 
 const only_for_the_secretariat = """
-  /_calls/board/* /_calls/reminders/*
+  /_calls/board/* /_calls/reminders/* /_calls/screenings/*
   /_calls/people/* /_calls/topics/* /_calls/talks/* /_calls/catching_up/of_member
-  except /_calls/topics/list /_calls/talks/list
+  except /_calls/topics/list /_calls/talks/list /_calls/screenings/list
   """
 
 // This is called for each of two members, on one server.

@@ -9,13 +9,14 @@ import ./catching_up { MemberRecord }
 import ./programme { Talk, Topic }
 import ./record { Attendance, Presence, Reading }
 import ./roles { Role }
+import ./screenings { ListedScreening }
 import ./state { State }
 import ./talks
 import ./topics
 import ./access
 
 // Between them, these list every export that's given the saved data and doesn't take `Staff`.
-pub type Query = me | topics | talks | mine | progress | register(talk_id: Text)
+pub type Query = me | topics | talks | screenings | mine | progress | register(talk_id: Text)
 
 pub type Mutation =
   | set_read(talk_id: Text, is_read: Bool)
@@ -26,6 +27,7 @@ type Reply =
   | me(Me)
   | topics(List<Topic>)
   | talks(List<Talk>)
+  | screenings(List<ListedScreening>)
   | mine(MemberRecord)
   | progress(List<Progress>)
   | register(Register)
@@ -41,6 +43,7 @@ fn ask(user: User, db: State, now: Now, asked: Query) -> Reply {
     :me => :me(account.me(user, db))
     :topics => :topics(topics.list(user, db))
     :talks => :talks(talks.list(user, db))
+    :screenings => :screenings(screenings.list(user, db))
     :mine => :mine(catching_up.mine(user, db, now))
     :progress => :progress(attendance.progress(user, db, now))
     :register(talk_id) => :register(attendance.register(user, db, now, talk_id))

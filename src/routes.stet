@@ -9,6 +9,7 @@ import ./catching_up
 import ./people
 import ./reminders
 import ./reset
+import ./screenings
 import ./state { database }
 import ./talks
 import ./topics
@@ -28,6 +29,7 @@ pub fn add(edit router: backend.Router) {
   people.add_routes(edit router)
   reminders.add_routes(edit router)
   reset.add_routes(edit router)
+  screenings.add_routes(edit router)
   talks.add_routes(edit router)
   topics.add_routes(edit router)
   backend.add_sign_out(edit router, database)

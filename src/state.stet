@@ -13,6 +13,7 @@ import ./person { Person }
 import ./programme { Talk, Topic }
 import ./record { Attendance, Mark, Reading, Record }
 import ./roles { Role }
+import ./screening { Replay, Screening }
 
 pub data TalkIndexes { topic: store.Index<Text> }
 
@@ -24,6 +25,7 @@ pub type State {
   pub people: store.Table<Text, Person> = store.Table(),  // by user id
   pub topics: store.Table<Text, Topic> = store.Table(),  // by id
   pub talks: store.Table<Text, Talk, store.InMemory, TalkIndexes> = store.Table(),  // by id
+  pub screenings: store.Table<Text, Screening> = store.Table(),  // by id
   pub reminded: store.Table<Text, Moment> = store.Table(),  // when, by topic id
 
   // A key isn't private, so each member has one row, and its key doesn't say which talks are in it.
@@ -53,7 +55,7 @@ pub State is saved_state.Stored {
   // This runs after every change, whichever mutation or job made it. If a rule is broken, nothing
   // is saved. A rule with a `proved require` is also proved of every mutation.
   fn rules(before: State, after: State, edit tx: saved_state.Tx) {
-    State { people, topics, talks, attendance, reading, reminded: _ } = after
+    State { people, topics, talks, screenings, attendance, reading, reminded: _ } = after
     is_secretariat = tx.role >= Role.secretariat.rank()
 
     is_same_roll = people.all_changes(before.people, (_, _, _) => false)
@@ -63,6 +65,7 @@ pub State is saved_state.Stored {
 
     is_same_programme = topics.all_changes(before.topics, (_, _, _) => false)
       and talks.all_changes(before.talks, (_, _, _) => false)
+      and screenings.all_changes(before.screenings, (_, _, _) => false)
     kept_programme = tx.keeps_rule(
       "only the secretariat changes the programme",
       is_secretariat or is_same_programme,
@@ -138,7 +141,7 @@ pub State is saved_state.Stored {
   }
 
   fn invariants(before: State, after: State, edit checks: saved_state.Checks) {
-    State { people, topics, talks, attendance, reading, reminded: _ } = after
+    State { people, topics, talks, screenings, attendance, reading, reminded: _ } = after
 
     // A record that had another owner couldn't be opened, and nor could the board.
     marks_fit =
@@ -148,6 +151,7 @@ pub State is saved_state.Stored {
       and people.all_changes(before.people, (id, was, row) => fits(id, was?.id, row?.id))
       and topics.all_changes(before.topics, (id, was, row) => fits(id, was?.id, row?.id))
       and talks.all_changes(before.talks, (id, was, row) => fits(id, was?.id, row?.id))
+      and screenings.all_changes(before.screenings, (id, was, row) => fits(id, was?.id, row?.id))
     kept_ids = checks.keeps_rule("each row is saved under its own id", has_own_ids)
     proved require kept_ids
 
@@ -166,6 +170,19 @@ pub State is saved_state.Stored {
 
     kept_listed = checks.keeps_rule("a viewpoint that has talks stays listed", stays_filed)
     proved require kept_listed
+
+    // So does what a screening replays.
+    is_playable = screenings.all_changes(before.screenings, (_, _, row) => {
+      row.map(saved => after.can_hold(saved)) != false
+    })
+
+    checks.guard_rule("a screening replays talks of its topic that end by its start", is_playable)
+
+    stays_playable = talks.all_changes(before.talks, (talk_id, _, row) => {
+      after.screenings_with(talk_id).all(saved => row is some(talk) and saved.may_replay(talk))
+    })
+
+    checks.guard_rule("a talk that's in a screening can still be replayed there", stays_playable)
   }
 }
 
@@ -262,4 +279,24 @@ pub fn State.has_begun(self, talk_id: Str, now: Moment) -> Bool {
 
 pub fn State.has_ended(self, talk_id: Str, now: Moment) -> Bool {
   @talks.get(talk_id) is some(talk) and talk.has_ended(irish_time.at(now))
+}
+
+pub fn State.screening(self, id: Str) -> Screening {
+  @screenings.get(id) else fail calls.not_found("That screening is no longer on the programme.")
+}
+
+// The screenings that replay a talk, in the order that they were listed.
+pub fn State.screenings_with(self, talk_id: Str) -> List<Screening> {
+  @screenings.all().values().filter(saved => saved.talk_ids.has(talk_id))
+}
+
+fn State.can_hold(self, saved: Screening) -> Bool {
+  not saved.talk_ids.is_empty()
+    and saved.talk_ids.all(id => @talks.get(id) is some(talk) and saved.may_replay(talk))
+}
+
+pub fn State.replays_in(self, saved: Screening) -> List<Replay> {
+  saved.back_to_back(
+    saved.talk_ids.map(id => @talks.get(id) else panic("a screening's talks stay listed"))
+  )
 }

@@ -26,6 +26,17 @@ fn sample_talk() -> Talk {
   }
 }
 
+// At nine, the first replay has begun and the second hasn't.
+fn sample_screening() -> Screening {
+  Screening {
+    id: "morning",
+    topic_id: "peat",
+    starts: at("2027-03-01 08:41"),
+    place: "Room 2",
+    talk_ids: ["first", "second"],
+  }
+}
+
 fn sample_state() -> State {
   var sample = State {}
   for (id, table_number) in [("ann", 1), ("bo", 1), ("cy", 2)] {
@@ -58,6 +69,8 @@ fn sample_state() -> State {
     starts: at("2027-03-01 08:41"),
   })
 
+  for id in ["first", "second"] { sample.talks.insert(id, Talk { ..sample_talk(), id }) }
+  sample.screenings.insert("morning", sample_screening())
   sample
 }
 
@@ -89,6 +102,8 @@ test "only the secretariat changes the programme" {
     db => db.topics.put("peat", renamed),
   ) == "only the secretariat changes the programme"
   expect broken_rule("ann", :facilitator, db => db.talks.remove("bogs"))
+    == "only the secretariat changes the programme"
+  expect broken_rule("ann", :facilitator, db => db.screenings.remove("morning"))
     == "only the secretariat changes the programme"
 }
 
@@ -209,4 +224,26 @@ test "each row is saved under its own id" {
   expect broken_rule("ann", :member, db => db.reading.put("ann", Private("bo", Reading {}))) == rule
   expect broken_rule("sam", :secretariat, db => db.topics.put("bogland", sample_topic())) == rule
   expect broken_rule("sam", :secretariat, db => db.talks.put("aside", sample_talk())) == rule
+  expect broken_rule("sam", :secretariat, db => db.screenings.put("new", sample_screening()))
+    == rule
+}
+
+test "a screening replays talks of its topic that end by its start" {
+  sound = Screening { ..sample_screening(), id: "new" }
+  unsound = each(
+    Screening { ..sound, talk_ids: [] },
+    Screening { ..sound, talk_ids: ["first", "gone"] },
+    Screening { ..sound, talk_ids: ["under way"] },
+    Screening { ..sound, topic_id: "rivers" },
+  )
+  expect broken_rule("sam", :secretariat, db => db.screenings.put("new", sound)) is none
+  expect broken_rule("sam", :secretariat, db => db.screenings.put("new", unsound))
+    == "a screening replays talks of its topic that end by its start"
+}
+
+test "a talk that's in a screening can still be replayed there" {
+  rule = "a talk that's in a screening can still be replayed there"
+  too_late = Talk { ..sample_talk(), id: "second", starts: at("2027-03-01 08:22") }
+  expect broken_rule("sam", :secretariat, db => db.talks.remove("second")) == rule
+  expect broken_rule("sam", :secretariat, db => db.talks.put("second", too_late)) == rule
 }

@@ -1,11 +1,12 @@
 // Listing the talks, and the secretariat's changes to them.
-import calls { Edit, Seen }
+import calls { CallError, Edit, Seen }
 import server/backend { Now, Staff, Tx, User }
 import server/private_rows { Private }
 import ../share/clock { ClockTime }
 import ./access
 import ./irish_time
 import ./programme { Minutes, Speaker, Talk, Title, WebAddress }
+import ./screening { Screening }
 import ./state { State }
 
 // What the secretariat types for a talk.
@@ -24,11 +25,16 @@ fn details_of(talk: Talk) -> TalkDetails {
   TalkDetails { topic_id, viewpoint_id, title, speaker, starts, minutes, transcript }
 }
 
+fn talk_from(id: Str, details: TalkDetails) -> Talk {
+  TalkDetails { topic_id, viewpoint_id, title, speaker, starts, minutes, transcript } = details
+  Talk { id, topic_id, viewpoint_id, title, speaker, starts, minutes, transcript }
+}
+
 export query list(_: User, db: State) -> List<Talk> { db.talks_in_order() }
 
 export mutation add(_: Staff, edit db: State, edit tx: Tx, details: TalkDetails) -> Text {
   id = tx.new_id()
-  save(edit db, id, details)
+  save(edit db, talk_from(id, details))
   id
 }
 
@@ -40,18 +46,35 @@ export mutation update(
   change: Edit<TalkDetails>,
 ) -> TalkDetails {
   details = change.over(details_of(db.talk(id)))
+  talk = talk_from(id, details)
+  if db.screenings_with(id).first_where(it => not it.may_replay(talk)) is some(clash) {
+    if clash.topic_id != talk.topic_id {
+      fail in_screening(clash, "it can't be moved to another topic")
+    }
+
+    fail in_screening(clash, "it has to end by then")
+  }
+
   if irish_time.at(now) < details.starts {
     clear_register(edit db, staff, id, "it can't be moved to a time that's still to come")
   }
 
-  save(edit db, id, details)
+  save(edit db, talk)
   details
 }
 
 export mutation delete(staff: Staff, edit db: State, id: Text, seen: Seen<TalkDetails>) {
   seen.check_unchanged(details_of(db.talk(id)))
+  if db.screenings_with(id).first() is some(clash) {
+    fail in_screening(clash, "it can't be deleted")
+  }
+
   clear_register(edit db, staff, id, "it can't be deleted")
   db.talks.remove(id)
+}
+
+fn in_screening(clash: Screening, refusal: Str) -> CallError {
+  calls.invalid("This talk is in {clash.in_words()}, so {refusal}.")
 }
 
 spec fn only_clears_absences(before: State, after: State, talk_id: Str) -> Bool {
@@ -82,20 +105,19 @@ fn clear_register(edit db: State, staff: Staff, talk_id: Str, refusal: Str) {
   }
 }
 
-fn save(edit db: State, id: Str, details: TalkDetails) {
-  TalkDetails { topic_id, viewpoint_id, title, speaker, starts, minutes, transcript } = details
-  if not db.topic(topic_id).lists(viewpoint_id) {
+fn save(edit db: State, talk: Talk) {
+  if not db.topic(talk.topic_id).lists(talk.viewpoint_id) {
     fail calls.invalid("That viewpoint is no longer listed for the topic. Choose another.")
   }
 
   // The page shows only a link that passes this. It isn't in WebAddress's `where`, since talks that
   // were saved earlier have to load.
-  if transcript is some(link) and safe_href(link) is none {
+  if talk.transcript is some(link) and safe_href(link) is none {
     fail calls.invalid(
       "That link can't be shown. Check it, and leave out any name and password.",
       field: "transcript",
     )
   }
 
-  db.talks.put(id, Talk { id, topic_id, viewpoint_id, title, speaker, starts, minutes, transcript })
+  db.talks.put(talk.id, talk)
 }
