@@ -1,4 +1,5 @@
 import calls { Edit, Seen }
+import test_tabs { css }
 import server/scenarios
 import ../share/clock { at }
 import ./attendance
@@ -152,5 +153,43 @@ test "a talk that's in a screening stays on its topic and ends in time, and its 
 
     change_screening(day, id, screening_of(day, [day.c, day.a]))
     day.admin.send(Server.talks.delete(d_id, Seen.of(in_time)))
+  })
+}
+
+test "the secretariat lists a screening, reorders it and deletes it, and everyone sees its times"
+    with test_tabs {
+  play(() => {
+    day = set_up_peat_day()
+    tab = day.admin.open_tab("/programme")
+    tab.click("Add a screening for Peat")
+    tab.type("Starts at", "09:00")
+    tab.type("Place", " ")
+    tab.click("Save screening")
+    expect tab.is_visible("Name the place, in up to 100 characters.")
+    tab.type("Place", "Room 2")
+    tab.click("Save screening")
+    expect tab.is_visible("Choose at least one talk to replay.")
+    for button in ["Add C", "Add B", "Add A", "Take out B", "Save screening"] { tab.click(button) }
+    for seen in [
+      day.ann.open_tab("/programme", browser: "ann"),
+      day.fay.open_tab("/programme", browser: "fay"),
+    ] {
+      expect seen.is_visible("Sat 20 March, 09:00 · Room 2")
+      expect seen.texts(css(".replays li")) == ["09:00 C 10 min", "09:10 A 20 min"]
+      expect seen.count(css(".screening button, .screening a")) == 0
+    }
+
+    tab.click("Edit the screening on Sat 20 March, 09:00 · Room 2")
+    tab.press_in(css(".running-order li:last-child button:first-child"), "space")
+    tab.press("arrowup")
+    tab.press("space")
+    tab.type("Starts at", "23:45")
+    tab.click("Save screening")
+    expect tab.texts(css(".replays li")) == ["23:45 A 20 min", "Sun 21 March, 00:05 C 10 min"]
+
+    tab.click("Edit the screening on Sat 20 March, 23:45 · Room 2")
+    tab.click("Delete screening")
+    tab.click("Delete")
+    expect tab.count(css(".screening")) == 0
   })
 }

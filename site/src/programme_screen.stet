@@ -1,10 +1,13 @@
-// The topics, each with its viewpoints and their talks.
+// The topics, each with its viewpoints, their talks and its screenings.
 import icons { Icon }
 import ../../src/account
 import ../../src/programme { Talk, Topic, Viewpoint }
+import ../../src/screenings { ListedScreening }
 import ../../src/talks
 import ../../src/topics
 import ./layout { Shell }
+import ./screening_form { NewScreeningDialog }
+import ./screening_tile { ScreeningTile }
 import ./talk_form { EditTalkDialog, NewTalkDialog }
 import ./talk_text { TalkText, TranscriptLink }
 import ./topic_form { EditTopicDialog, NewTopicDialog }
@@ -12,6 +15,7 @@ import ./topic_form { EditTopicDialog, NewTopicDialog }
 view ProgrammeScreen() at "/programme" in Shell {
   live all_topics = await Server.topics.list()
   live all_talks = await Server.talks.list()
+  live all_screenings = await Server.screenings.list()
   live me = await Server.account.me()
   live may_edit = @me.role is :secretariat
   var is_adding = false
@@ -34,13 +38,20 @@ view ProgrammeScreen() at "/programme" in Shell {
     <TopicCard
       topic={topic}
       its_talks={@all_talks.filter(talk => talk.topic_id == topic.id)}
+      its_screenings={@all_screenings.filter(it => it.details.topic_id == topic.id)}
       may_edit={@may_edit}
     />
   }
 }
 
-view TopicCard(topic: Topic, its_talks: List<Talk>, may_edit: Bool) {
+view TopicCard(
+  topic: Topic,
+  its_talks: List<Talk>,
+  its_screenings: List<ListedScreening>,
+  may_edit: Bool,
+) {
   var is_editing = false
+  var is_adding = false
 
   <article class="card stack topic">
     <header>
@@ -65,7 +76,24 @@ view TopicCard(topic: Topic, its_talks: List<Talk>, may_edit: Bool) {
         />
       }
     </div>
+    for listed in its_screenings {
+      <ScreeningTile topic={topic} listed={listed} may_edit={may_edit}/>
+    }
+    if may_edit and not its_talks.is_empty() {
+      <div>
+        <button
+          class="ghost small"
+          aria-label="Add a screening for {topic.title}"
+          on.click={@is_adding = true}
+        >
+          <Icon name={icons.plus}/>"Add a screening"
+        </button>
+      </div>
+    }
   </article>
+  if @is_adding {
+    <NewScreeningDialog topic={topic} talk_ids={[]} on.close={@is_adding = false}/>
+  }
   if @is_editing {
     <EditTopicDialog topic={topic} on.close={@is_editing = false}/>
   }
