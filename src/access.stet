@@ -5,7 +5,7 @@ import calls
 import server/backend { User }
 import server/private_rows { Private }
 import ./person { Person }
-import ./record { Attendance, Reading, Record }
+import ./record { Attendance, Reading, Record, Watching }
 import ./roles { Role }
 import ./state { State }
 
@@ -97,11 +97,23 @@ pub fn reading(db: State, user: User, member_id: Str) -> Reading {
   open(db.reading.get(member_id), member_id) else Reading {}
 }
 
+pub fn watching(db: State, user: User, member_id: Str) -> Watching {
+  claim succeeds == (member_id == user.id or user.role >= Role.secretariat.rank())
+  claim if succeeds { identical(result, db.saved_record(member_id).watching) }
+
+  if member_id != user.id and role_of(user) is not :secretariat { fail calls.not_found() }
+  open(db.watching.get(member_id), member_id) else Watching {}
+}
+
 pub fn whole_record(db: State, user: User, member_id: Str) -> Record {
   claim succeeds == (member_id == user.id or user.role >= Role.secretariat.rank())
   claim if succeeds { identical(result, db.saved_record(member_id)) }
 
-  Record { attendance: attendance(db, user, member_id), reading: reading(db, user, member_id) }
+  Record {
+    attendance: attendance(db, user, member_id),
+    reading: reading(db, user, member_id),
+    watching: watching(db, user, member_id),
+  }
 }
 
 // A job has no user to check, so main.stet lets only the one that mails a member call this.
@@ -111,6 +123,7 @@ pub fn record_to_mail(db: State, member_id: Str) -> Record {
   Record {
     attendance: open(db.attendance.get(member_id), member_id) else Attendance {},
     reading: open(db.reading.get(member_id), member_id) else Reading {},
+    watching: open(db.watching.get(member_id), member_id) else Watching {},
   }
 }
 

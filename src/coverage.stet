@@ -6,10 +6,17 @@ import ./record { Record }
 
 // Where a member stands on one viewpoint.
 pub type Hearing =
-  | heard(Talk)    // They attended or read this talk.
+  | heard(Talk)    // They attended, watched or read this talk.
   | missed(Talk)   // This is the shortest that they could read now.
   | to_come(Talk)  // None has ended yet, and this is the next. It may be under way.
   | no_talk
+
+// Whether this viewpoint has been missed, and the talk presents it.
+pub fn Hearing.is_gap_for(self, talk: Talk) -> Bool {
+  self is :missed(offered)
+    and talk.topic_id == offered.topic_id
+    and talk.viewpoint_id == offered.viewpoint_id
+}
 
 // Where a member stands on a topic, from the most worrying to the least. In the first three,
 // they've missed a viewpoint. Someone who is waiting has missed none, but one is still to be

@@ -26,6 +26,7 @@ import ./state { database }
 claim never uses private_rows.read_as except [
   access.attendance,
   access.reading,
+  access.watching,
   access.record_to_mail,
   state.State.rules,
 ]

@@ -175,6 +175,7 @@ export mutation withdraw(staff: Staff, edit db: State, edit tx: Tx, id: Text) {
   members.withdraw_invitation(edit tx, id, members.as_staff(staff), database)
   db.people.remove(id)
   db.attendance.remove(id)
+  db.watching.remove(id)
 }
 
 export mutation update(

@@ -11,6 +11,10 @@ fn marks_in(row: Private<Attendance>?) -> Map<Text, Mark> { (opened(row) else At
 
 fn ticks_in(row: Private<Reading>?) -> Set<Text> { (opened(row) else Reading {}).talk_ids }
 
+fn watched_in(row: Private<Watching>?) -> Set<(Text, Text)> {
+  (opened(row) else Watching {}).replays
+}
+
 // Whether every mark is as it was, apart from absences from a talk that was deleted or put off.
 fn State.keeps_marks(
   self,
@@ -27,4 +31,5 @@ fn State.keeps_marks(
 fn State.has_anyone_heard(self, talk_id: Str) -> Bool {
   @attendance.all().values().any(row => opened(some(row))?.presence(talk_id) == :present)
     or @reading.all().values().any(row => opened(some(row))?.talk_ids.has(talk_id) == true)
+    or @watching.all().values().any(row => opened(some(row))?.has_seen(talk_id) == true)
 }

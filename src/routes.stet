@@ -13,6 +13,7 @@ import ./screenings
 import ./state { database }
 import ./talks
 import ./topics
+import ./watching
 
 pub fn config() -> http.Config {
   http.Config {
@@ -32,6 +33,7 @@ pub fn add(edit router: backend.Router) {
   screenings.add_routes(edit router)
   talks.add_routes(edit router)
   topics.add_routes(edit router)
+  watching.add_routes(edit router)
   backend.add_sign_out(edit router, database)
   router.background(() => account_mail.send_links(database))
   router.background(() => reminders.deliver())

@@ -11,7 +11,7 @@ import server/store
 import ./irish_time
 import ./person { Person }
 import ./programme { Talk, Topic }
-import ./record { Attendance, Mark, Reading, Record }
+import ./record { Attendance, Mark, Reading, Record, Watching }
 import ./roles { Role }
 import ./screening { Replay, Screening }
 
@@ -31,6 +31,7 @@ pub type State {
   // A key isn't private, so each member has one row, and its key doesn't say which talks are in it.
   pub attendance: store.Table<Text, Private<Attendance>> = store.Table(),
   pub reading: store.Table<Text, Private<Reading>> = store.Table(),
+  pub watching: store.Table<Text, Private<Watching>> = store.Table(),
 }
 
 pub State is store.Tables
@@ -55,7 +56,7 @@ pub State is saved_state.Stored {
   // This runs after every change, whichever mutation or job made it. If a rule is broken, nothing
   // is saved. A rule with a `proved require` is also proved of every mutation.
   fn rules(before: State, after: State, edit tx: saved_state.Tx) {
-    State { people, topics, talks, screenings, attendance, reading, reminded: _ } = after
+    State { people, topics, talks, screenings, attendance, reading, watching, reminded: _ } = after
     is_secretariat = tx.role >= Role.secretariat.rank()
 
     is_same_roll = people.all_changes(before.people, (_, _, _) => false)
@@ -127,6 +128,35 @@ pub State is saved_state.Stored {
     kept_fair_ticks = tx.keeps_rule("a new tick is for a talk that has ended", ticks_are_fair)
     proved require kept_fair_ticks
 
+    is_same_watching = watching.all_changes(before.watching, (_, _, _) => false)
+    kept_watching =
+      tx.keeps_rule("only the secretariat marks a replay", is_secretariat or is_same_watching)
+    proved require kept_watching
+
+    replays_are_fair = watching.all_changes(before.watching, (_, old_row, new_row) => {
+      earlier = watched_in(old_row)
+      watched_in(new_row).all(replay => {
+        earlier.has(replay) or after.begun_replays(replay.0, tx.now).has(replay.1)
+      })
+    })
+
+    kept_fair_replays = tx.keeps_rule("a replay is marked only once it has begun", replays_are_fair)
+    proved require kept_fair_replays
+
+    is_same_marks_and_ticks = attendance.all_changes(before.attendance, (_, _, _) => false)
+      and reading.all_changes(before.reading, (_, _, _) => false)
+    kept_apart = tx.keeps_rule(
+      "a change to a screening touches no attendance or reading",
+      is_same_marks_and_ticks or screenings.all_changes(before.screenings, (_, _, _) => false),
+    )
+    proved require kept_apart
+
+    // So marking a replay changes no other mark or tick, and no other change erases a replay.
+    replays_stay = (is_same_roll and is_same_programme and is_same_marks_and_ticks)
+      or watching.all_changes(before.watching, (member_id, _, _) => not people.has(member_id))
+    kept_replays = tx.keeps_rule("marks at replays change only by themselves", replays_stay)
+    proved require kept_replays
+
     heard_talks_stay = talks.all_changes(before.talks, (talk_id, _, _) => {
       after.has_begun(talk_id, tx.now) or not before.has_anyone_heard(talk_id)
     })
@@ -141,13 +171,14 @@ pub State is saved_state.Stored {
   }
 
   fn invariants(before: State, after: State, edit checks: saved_state.Checks) {
-    State { people, topics, talks, screenings, attendance, reading, reminded: _ } = after
+    State { people, topics, talks, screenings, attendance, reading, watching, reminded: _ } = after
 
     // A record that had another owner couldn't be opened, and nor could the board.
     marks_fit =
       attendance.all_changes(before.attendance, (id, was, row) => fits(id, was?.owner, row?.owner))
     has_own_ids = marks_fit
       and reading.all_changes(before.reading, (id, was, row) => fits(id, was?.owner, row?.owner))
+      and watching.all_changes(before.watching, (id, was, row) => fits(id, was?.owner, row?.owner))
       and people.all_changes(before.people, (id, was, row) => fits(id, was?.id, row?.id))
       and topics.all_changes(before.topics, (id, was, row) => fits(id, was?.id, row?.id))
       and talks.all_changes(before.talks, (id, was, row) => fits(id, was?.id, row?.id))
@@ -201,6 +232,7 @@ pub spec fn State.saved_record(self, member_id: Str) -> Record {
   Record {
     attendance: opened(@attendance.row(member_id)) else Attendance {},
     reading: opened(@reading.row(member_id)) else Reading {},
+    watching: opened(@watching.row(member_id)) else Watching {},
   }
 }
 
@@ -299,4 +331,11 @@ pub fn State.replays_in(self, saved: Screening) -> List<Replay> {
   saved.back_to_back(
     saved.talk_ids.map(id => @talks.get(id) else panic("a screening's talks stay listed"))
   )
+}
+
+// The ids of the talks whose replays at that screening have begun.
+pub fn State.begun_replays(self, screening_id: Str, now: Moment) -> List<Text> {
+  saved = @screenings.get(screening_id) else return []
+  local_now = irish_time.at(now)
+  @replays_in(saved).filter(replay => replay.starts <= local_now).map(replay => replay.talk.id)
 }

@@ -71,6 +71,7 @@ fn sample_state() -> State {
 
   for id in ["first", "second"] { sample.talks.insert(id, Talk { ..sample_talk(), id }) }
   sample.screenings.insert("morning", sample_screening())
+  watch(edit sample, "cy", "first")
   sample
 }
 
@@ -210,7 +211,8 @@ test "a talk that was heard isn't deleted or put off" {
   rule = "a talk that was heard isn't deleted or put off"
   put_off = Talk { ..sample_talk(), starts: at("2027-03-06 10:00") }
   expect broken_rule("sam", :secretariat, db => db.talks.remove("later")) is none
-  expect broken_rule("sam", :secretariat, db => db.talks.remove(each("bogs", "turf"))) == rule
+  expect broken_rule("sam", :secretariat, db => db.talks.remove(each("bogs", "turf", "first")))
+    == rule
   expect broken_rule("sam", :secretariat, db => db.talks.put("bogs", put_off)) == rule
 }
 
@@ -222,6 +224,8 @@ test "each row is saved under its own id" {
     db => db.attendance.put(each("ann", "bo"), Private("fay", Attendance {})),
   ) == rule
   expect broken_rule("ann", :member, db => db.reading.put("ann", Private("bo", Reading {}))) == rule
+  expect broken_rule("sam", :secretariat, db => db.watching.put("ann", Private("bo", Watching {})))
+    == rule
   expect broken_rule("sam", :secretariat, db => db.topics.put("bogland", sample_topic())) == rule
   expect broken_rule("sam", :secretariat, db => db.talks.put("aside", sample_talk())) == rule
   expect broken_rule("sam", :secretariat, db => db.screenings.put("new", sample_screening()))
@@ -246,4 +250,41 @@ test "a talk that's in a screening can still be replayed there" {
   too_late = Talk { ..sample_talk(), id: "second", starts: at("2027-03-01 08:22") }
   expect broken_rule("sam", :secretariat, db => db.talks.remove("second")) == rule
   expect broken_rule("sam", :secretariat, db => db.talks.put("second", too_late)) == rule
+}
+
+fn watch(edit db: State, member_id: Str, talk_id: Str, screening_id: Str = "morning") {
+  replays = Set.of([(Text(screening_id), Text(talk_id))])
+  db.watching.put(member_id, Private(member_id, Watching { replays }))
+}
+
+test "only the secretariat marks a replay" {
+  rule = "only the secretariat marks a replay"
+  expect broken_rule("sam", :secretariat, db => watch(edit db, "ann", "first")) is none
+  expect broken_rule("fay", :facilitator, db => watch(edit db, "ann", "first")) == rule
+  expect broken_rule("cy", :member, db => db.watching.remove("cy")) == rule
+}
+
+test "a replay is marked only once it has begun" {
+  rule = "a replay is marked only once it has begun"
+  expect broken_rule("sam", :secretariat, db => watch(edit db, "ann", each("second", "bogs")))
+    == rule
+  expect broken_rule("sam", :secretariat, db => watch(edit db, "ann", "first", "gone")) == rule
+}
+
+test "a change to a screening touches no attendance or reading" {
+  expect broken_rule("sam", :secretariat, db => {
+    db.screenings.put("morning", Screening { ..sample_screening(), place: "Library" })
+    mark_present(edit db, "ann", "first", marked_by: "sam")
+  }) == "a change to a screening touches no attendance or reading"
+}
+
+test "marks at replays change only by themselves" {
+  expect broken_rule("sam", :secretariat, db => {
+    db.watching.remove("cy")
+    match each(0..3) {
+      0 => clear_marks(edit db, "cy")
+      1 => db.talks.remove("later")
+      else => db.people.put("cy", Person { id: "cy", name: "Cy", role: :member, has_left: true })
+    }
+  }) == "marks at replays change only by themselves"
 }

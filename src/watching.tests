@@ -1,0 +1,115 @@
+import tasks
+import server/scenarios { kill, start }
+import ./account { signed_in }
+import ./attendance
+import ./board
+import ./catching_up
+import ./coverage { Standing }
+import ./main { play }
+import ./peat_day { PeatDay, wait_until }
+import ./people
+import ./screenings { lengthen_c, list_room_2, screening_of, set_up_two_behind }
+
+with scenarios
+
+// Ann's, Bo's and Di's.
+fn standings(day: PeatDay) -> List<Standing> {
+  day.admin.send(Server.board.summaries())[0].standings
+}
+
+test "only the secretariat opens or marks a screening's register, and only for a member" {
+  play(() => {
+    (day, di_id) = set_up_two_behind()
+    id = list_room_2(day)
+    wait_until("2027-03-20 09:30")
+    for outsider in [copy day.fay, copy day.ann] {
+      expect outsider.send(Server.watching.register(id)) fails e and e.kind is :forbidden
+      expect outsider.send(Server.watching.mark_all_begun(day.ann_id, id)) fails e
+        and e.kind is :forbidden
+      for is_watched in [true, false] {
+        expect outsider.send(Server.watching.mark(day.ann_id, id, day.c, is_watched)) fails e
+          and e.kind is :forbidden
+      }
+    }
+
+    expect day.admin.send(Server.watching.mark(di_id, id, day.b, true)) fails e
+      and e.message == "That talk is no longer in this screening."
+    day.admin.send(Server.people.set_has_left(di_id, true))
+    expect day.admin.send(Server.watching.register(id)).viewers.map(it => it.name) == ["ann", "bo"]
+    expect day.admin.send(Server.watching.mark_all_begun(di_id, id)) fails e
+      and e.message == "That person is no longer a member."
+  })
+}
+
+test "each replay is marked from its own start, and counts as attending its talk" {
+  play(() => {
+    (day, di_id) = set_up_two_behind()
+    id = list_room_2(day)
+    wait_until("2027-03-20 08:59")
+    expect day.admin.send(Server.watching.mark(di_id, id, day.c, true)) fails e
+      and e.message == "That replay hasn't begun yet."
+    expect day.admin.send(Server.watching.mark_all_begun(di_id, id)) fails e
+      and e.message == "That screening doesn't begin until Sat 20 March, 09:00."
+    expect day.admin.send(Server.watching.register(id)).viewers.map(it => it.missed)
+      == [[day.c], [], [day.c, day.a]]
+
+    wait_until("2027-03-20 09:00")
+    day.admin.send(Server.watching.mark_all_begun(di_id, id))
+    expect day.admin.send(Server.watching.register(id)).viewers.map(it => it.watched)
+      == [[], [], [day.c]]
+    hers = copy day.admin.send(Server.catching_up.of_member(di_id)).topics[0]
+    expect hers.standing is :one_side
+    expect hers.viewpoints[0].hearing is :missed(offered) and offered.id == day.a
+
+    wait_until("2027-03-20 09:09")
+    expect day.admin.send(Server.watching.mark(di_id, id, day.a, true)) fails e
+      and e.message == "That replay hasn't begun yet."
+    wait_until("2027-03-20 09:10")
+    day.admin.send(Server.watching.mark(di_id, id, day.a, true))
+    expect standings(day) == [:one_side, :caught_up, :caught_up]
+    for talk_id in [day.a, day.c] {
+      line = copy day.fay.send(Server.attendance.register(talk_id)).lines[2]
+      expect line.name == "di" and line.joined_later and line.presence is none
+    }
+  })
+}
+
+test "a talk that was watched at two screenings counts until both marks are cleared" {
+  play(() => {
+    (day, _) = set_up_two_behind()
+    earlier = screening_of(day, [day.c], "2027-03-12 18:00")
+    ids = [list_room_2(day), day.admin.send(Server.screenings.add(earlier))]
+    wait_until("2027-03-20 09:05")
+    for id in ids {
+      day.admin.send(Server.watching.mark(day.ann_id, id, day.c, true))
+    }
+
+    kill()
+    start([])
+
+    first = each(0, 1)
+    day.admin.send(Server.watching.mark(day.ann_id, ids[first], day.c, false))
+    expect standings(day)[0] is :caught_up
+    day.admin.send(Server.watching.mark(day.ann_id, ids[1 - first], day.c, false))
+    expect standings(day)[0] is :one_side
+  })
+}
+
+test "marks, a correction and a tick that are made at once are all kept" {
+  play(() => {
+    (day, _) = set_up_two_behind()
+    (id, colleague) = (list_room_2(day), signed_in("admin"))
+    wait_until("2027-03-20 09:10")
+    replies = tasks.map_index(4, turn => match turn {
+      0 => day.admin.post_call(Server.watching.mark(day.ann_id, id, day.c, true))
+      1 => colleague.post_call(Server.watching.mark(day.ann_id, id, day.a, true))
+      2 => day.fay.post_call(Server.attendance.mark(day.ann_id, day.a, :absent))
+      else => day.ann.post_call(Server.catching_up.set_read(day.a, true))
+    })
+
+    expect replies.all(reply => reply.status() == 200)
+    expect day.admin.send(Server.watching.register(id)).viewers[0].watched == [day.c, day.a]
+    a = copy day.ann.send(Server.catching_up.mine()).topics[0].viewpoints[0].talks[0]
+    expect a.presence == :absent and a.is_read
+  })
+}
