@@ -33,3 +33,9 @@ fn State.has_anyone_heard(self, talk_id: Str) -> Bool {
     or @reading.all().values().any(row => opened(some(row))?.talk_ids.has(talk_id) == true)
     or @watching.all().values().any(row => opened(some(row))?.has_seen(talk_id) == true)
 }
+
+fn State.has_anyone_watched(self, replay: Replay) -> Bool {
+  @watching.all()
+    .values()
+    .any(row => opened(some(row))?.was_at(replay.screening_id, replay.talk.id) == true)
+}

@@ -25,6 +25,11 @@ pub data Replay { screening_id: Text, place: Place, talk: Talk, starts: ClockTim
 
 pub fn Replay.ends(self) -> ClockTime { @starts.plus(1m * @talk.minutes) }
 
+// A longer talk may already have pushed a replay past now. Leaving it there isn't putting it off.
+pub fn Replay.is_put_off_in(self, changed: [Replay], now: ClockTime) -> Bool {
+  changed.any(it => it.talk.id == @talk.id and it.starts != @starts and now < it.starts)
+}
+
 pub fn Screening.back_to_back(self, talks: [Talk]) -> List<Replay> {
   var replays = List<Replay>()
   for talk in talks {

@@ -1,7 +1,9 @@
 // Listing the screenings, and the secretariat's changes to them.
 import calls { Edit, Seen }
-import server/backend { Staff, Tx, User }
+import server/backend { Now, Staff, Tx, User }
 import ../share/clock { ClockTime }
+import ./access
+import ./irish_time
 import ./screening { Place, Replay, Screening }
 import ./state { State }
 
@@ -30,19 +32,48 @@ export mutation add(_: Staff, edit db: State, edit tx: Tx, details: ScreeningDet
 }
 
 export mutation update(
-  _: Staff,
+  staff: Staff,
   edit db: State,
+  now: Now,
   id: Text,
   change: Edit<ScreeningDetails>,
 ) -> ScreeningDetails {
-  details = change.over(details_of(db.screening(id)))
-  db.screenings.put(id, checked(db, id, details))
+  saved = db.screening(id)
+  details = change.over(details_of(saved))
+  changed = checked(db, id, details)
+  (replays, local_now) = (db.replays_in(changed), irish_time.at(now))
+  for replay in db.replays_in(saved) {
+    if not changed.talk_ids.has(replay.talk.id) {
+      check_unwatched(db, staff, replay, "it can't be taken out")
+    } else if replay.is_put_off_in(replays, local_now) {
+      check_unwatched(db, staff, replay, "it can't be moved to a time that's still to come")
+    }
+  }
+
+  db.screenings.put(id, changed)
   details
 }
 
-export mutation delete(_: Staff, edit db: State, id: Text, seen: Seen<ScreeningDetails>) {
-  seen.check_unchanged(details_of(db.screening(id)))
+export mutation delete(staff: Staff, edit db: State, id: Text, seen: Seen<ScreeningDetails>) {
+  saved = db.screening(id)
+  seen.check_unchanged(details_of(saved))
+  for replay in db.replays_in(saved) {
+    check_unwatched(db, staff, replay, "this screening can't be deleted")
+  }
+
   db.screenings.remove(id)
+}
+
+// This asks about everyone on the roll, since someone who has left keeps their marks.
+fn check_unwatched(db: State, staff: Staff, replay: Replay, refusal: Str) {
+  for person_id in db.people.all().keys() {
+    watched = access.watching(db, User.of_staff(staff), person_id)
+    if watched.was_at(replay.screening_id, replay.talk.id) {
+      fail calls.invalid(
+        "{db.person(person_id).name} is marked at the replay of “{replay.talk.title}”, so {refusal}."
+      )
+    }
+  }
 }
 
 fn checked(db: State, id: Str, details: ScreeningDetails) -> Screening {

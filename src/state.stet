@@ -163,6 +163,18 @@ pub State is saved_state.Stored {
 
     tx.guard_rule("a talk that was heard isn't deleted or put off", heard_talks_stay)
 
+    watched_replays_stay = screenings.all_changes(before.screenings, (_, old_row, new_row) => {
+      was = old_row else return true
+      later = new_row.map(saved => after.replays_in(saved)) else []
+      before.replays_in(was).all(replay => {
+        is_kept = later.any(it => it.talk.id == replay.talk.id)
+          and not replay.is_put_off_in(later, irish_time.at(tx.now))
+        is_kept or not before.has_anyone_watched(replay)
+      })
+    })
+
+    tx.guard_rule("a replay that was watched isn't dropped or put off", watched_replays_stay)
+
     matches_accounts = people.all_changes(
       before.people,
       (id, _, _) => after.matches_account(id, tx),

@@ -288,3 +288,17 @@ test "marks at replays change only by themselves" {
     }
   }) == "marks at replays change only by themselves"
 }
+
+test "a replay that was watched isn't dropped or put off" {
+  (rule, saved) = ("a replay that was watched isn't dropped or put off", sample_screening())
+  changed = each(
+    Screening { ..saved, talk_ids: ["second"] },
+    Screening { ..saved, talk_ids: ["second", "first"] },
+    Screening { ..saved, starts: at("2027-03-01 09:01") },
+  )
+  expect broken_rule("sam", :secretariat, db => db.screenings.put("morning", changed)) == rule
+  expect broken_rule("sam", :secretariat, db => db.screenings.remove("morning")) == rule
+
+  allowed = Screening { ..saved, talk_ids: ["first"], starts: at("2027-03-01 09:00") }
+  expect broken_rule("sam", :secretariat, db => db.screenings.put("morning", allowed)) is none
+}

@@ -1,3 +1,4 @@
+import calls { Edit }
 import tasks
 import server/scenarios { kill, start }
 import ./account { signed_in }
@@ -7,8 +8,10 @@ import ./catching_up
 import ./coverage { Standing }
 import ./main { play }
 import ./peat_day { PeatDay, wait_until }
-import ./people
-import ./screenings { lengthen_c, list_room_2, screening_of, set_up_two_behind }
+import ./people { PersonDetails }
+import ./screenings {
+  change_screening, delete_screening, lengthen_c, list_room_2, screening_of, set_up_two_behind,
+}
 
 with scenarios
 
@@ -111,5 +114,79 @@ test "marks, a correction and a tick that are made at once are all kept" {
     expect day.admin.send(Server.watching.register(id)).viewers[0].watched == [day.c, day.a]
     a = copy day.ann.send(Server.catching_up.mine()).topics[0].viewpoints[0].talks[0]
     expect a.presence == :absent and a.is_read
+  })
+}
+
+// ## Later changes
+
+test "a replay that someone is marked at can't be dropped or put off" {
+  play(() => {
+    (day, di_id) = set_up_two_behind()
+    id = list_room_2(day)
+    wait_until("2027-03-20 09:05")
+    day.admin.send(Server.watching.mark(di_id, id, day.c, true))
+
+    why = "di is marked at the replay of “C”, so"
+    expect delete_screening(day, id) fails e
+      and e.message == "{why} this screening can't be deleted."
+    expect change_screening(day, id, screening_of(day, [day.a])) fails e
+      and e.message == "{why} it can't be taken out."
+    for typed in [
+      screening_of(day, [day.c, day.a], "2027-03-20 09:06"),
+      screening_of(day, [day.a, day.c]),
+    ] {
+      expect change_screening(day, id, typed) fails e
+        and e.message == "{why} it can't be moved to a time that's still to come."
+    }
+
+    change_screening(day, id, screening_of(day, [day.c, day.a], place: "Library"))
+    change_screening(day, id, screening_of(day, [day.c]))
+    change_screening(day, id, screening_of(day, [day.b, day.c], "2027-03-20 08:35"))
+    expect day.admin.send(Server.watching.register(id)).viewers[2].watched == [day.c]
+  })
+}
+
+test "no change to the roll costs a member a replay, apart from withdrawing their invitation" {
+  play(() => {
+    (day, di_id) = set_up_two_behind()
+    id = list_room_2(day)
+    wait_until("2027-03-20 09:05")
+    day.admin.send(Server.watching.mark(di_id, id, day.c, true))
+
+    member = people.listed(day.admin, "di").details
+    facilitator = PersonDetails { ..member, role: :facilitator }
+    _ = day.admin.send(Server.people.update(di_id, Edit.of(member, facilitator)))
+    _ = day.admin.send(Server.people.update(di_id, Edit.of(facilitator, member)))
+    day.admin.send(Server.people.seat([di_id], 2))
+    correction = Edit<Text>.of("di@example.com", "dee@example.com")
+    _ = day.admin.send(Server.people.correct_address(di_id, correction))
+    day.admin.send(Server.people.set_has_left(di_id, true))
+    expect delete_screening(day, id) fails e and e.message.starts_with("di is marked")
+    day.admin.send(Server.people.set_has_left(di_id, false))
+    against = copy day.admin.send(Server.catching_up.of_member(di_id)).topics[0].viewpoints[1]
+    expect against.hearing is :heard(talk) and talk.id == day.c
+
+    day.admin.send(Server.people.withdraw(di_id))
+    delete_screening(day, id)
+  })
+}
+
+test "a mark stays if a longer talk pushes its replay past now, and can still be cleared" {
+  play(() => {
+    (day, di_id) = set_up_two_behind()
+    id = list_room_2(day)
+    wait_until("2027-03-20 09:12")
+    day.admin.send(Server.watching.mark(di_id, id, day.a, true))
+    lengthen_c(day, 15)
+    day.admin.send(Server.watching.mark_all_begun(di_id, id))
+    change_screening(day, id, screening_of(day, [day.c, day.a], place: "Library"))
+    expect standings(day)[2] is :caught_up
+    expect change_screening(day, id, screening_of(day, [day.c, day.a], "2027-03-20 09:01")) fails e
+      and e.message.starts_with("di is marked at the replay of “A”")
+
+    day.admin.send(Server.watching.mark(di_id, id, day.a, false))
+    expect standings(day)[2] is :one_side
+    expect day.admin.send(Server.watching.mark(di_id, id, day.a, true)) fails e
+      and e.message == "That replay hasn't begun yet."
   })
 }
