@@ -82,7 +82,7 @@ test "a correction never costs a member their reading, even if the server crashe
 test "every screen fits a phone" with scenarios, test_tabs {
   set_time_limit(5m)
   play(() => {
-    Assembly { secretariat, member, peat_id, .. } = sample_assembly()
+    Assembly { secretariat, member, peat_id, screening_id, .. } = sample_assembly()
     talk_id = copy member.send(Server.talks.list())[0].id
     expect_to_fit(member.open_tab("/"), ["/record", "/programme", "/account"])
     expect_to_fit(secretariat.open_tab("/", browser: "office"), [
@@ -90,6 +90,8 @@ test "every screen fits a phone" with scenarios, test_tabs {
       "/discussions/{peat_id}",
       "/attendance",
       "/attendance/{talk_id}",
+      "/screenings/{screening_id}",
+      "/programme",
       "/people",
     ])
   })

@@ -2,11 +2,14 @@
 //
 //     echo 'sample_assembly().member.open_tab("/").screenshot("record")' | stet eval src/main.stet
 import server/scenarios { TestClient }
+import ../share/clock { at }
 import ./account { signed_in }
 import ./attendance
 import ./people { PersonDetails, invited }
+import ./screenings { ScreeningDetails }
 import ./talks { TalkDetails, talk_details }
 import ./topics { TopicDetails, topic_details }
+import ./watching
 
 // The member and the facilitator are both at table 1.
 pub data Assembly {
@@ -14,6 +17,7 @@ pub data Assembly {
   facilitator: TestClient,
   member: TestClient,
   peat_id: Text,
+  screening_id: Text,
 }
 
 pub fn sample_assembly() -> Assembly {
@@ -27,7 +31,8 @@ pub fn sample_assembly() -> Assembly {
 
   peat_id = add_programme(secretariat)
   mark_attendance(secretariat)
-  Assembly { secretariat, facilitator, member, peat_id }
+  screening_id = add_screening(secretariat, peat_id)
+  Assembly { secretariat, facilitator, member, peat_id, screening_id }
 }
 
 const first_names: [Str] = [
@@ -105,4 +110,24 @@ fn mark_attendance(secretariat: TestClient) {
 
     secretariat.send(Server.attendance.mark_rest_present(id, present))
   }
+}
+
+// Its first two replays have begun, and every third member who was behind has watched them.
+fn add_screening(secretariat: TestClient, topic_id: Str) -> Text {
+  short_talks = secretariat.send(Server.talks.list())
+    .filter(talk => talk.topic_id == topic_id and talk.minutes < 20)
+  id = secretariat.send(Server.screenings.add(ScreeningDetails {
+    topic_id,
+    starts: at("2027-03-01 08:40"),
+    place: "The Garden Room",
+    talk_ids: short_talks.map(talk => talk.id),
+  }))
+
+  for index, viewer in secretariat.send(Server.watching.register(id)).viewers {
+    if index % 3 == 0 and not viewer.missed.is_empty() {
+      secretariat.send(Server.watching.mark_all_begun(viewer.member_id, id))
+    }
+  }
+
+  id
 }

@@ -1,6 +1,7 @@
 // A screening's register. Only the secretariat sees or marks it, since it gives away who was
 // behind.
 import calls
+import fields
 import server/backend { Now, Staff, User }
 import server/private_rows { Private }
 import ../share/clock { ClockTime }
@@ -20,6 +21,8 @@ pub data Viewer {
   missed: List<Text>,
   watched: List<Text>,
 }
+
+pub Viewer is fields.Fields
 
 // `begun` has the id of each talk whose replay has begun.
 pub data ScreeningRegister {

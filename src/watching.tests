@@ -1,6 +1,7 @@
 import calls { Edit }
 import tasks
-import server/scenarios { kill, start }
+import test_tabs { css }
+import server/scenarios { becomes_true, kill, start, wait }
 import ./account { signed_in }
 import ./attendance
 import ./board
@@ -114,6 +115,55 @@ test "marks, a correction and a tick that are made at once are all kept" {
     expect day.admin.send(Server.watching.register(id)).viewers[0].watched == [day.c, day.a]
     a = copy day.ann.send(Server.catching_up.mine()).topics[0].viewpoints[0].talks[0]
     expect a.presence == :absent and a.is_read
+  })
+}
+
+// ## The screen
+
+test "the register flags what each member has missed, and opens each replay as it begins"
+    with test_tabs {
+  play(() => {
+    (day, _) = set_up_two_behind()
+    _ = list_room_2(day)
+    wait_until("2027-03-20 08:59")
+    tab = day.admin.open_tab("/programme")
+    tab.click("Register for Sat 20 March, 09:00 · Room 2")
+    expect tab.texts(css(".viewer strong")) == ["ann", "bo", "di"]
+    expect tab.texts(css(".replay-marks button:disabled"))
+      == ["09:00 C Missed", "09:10 A", "09:00 C", "09:10 A", "09:00 C Missed", "09:10 A Missed"]
+    expect tab.is_disabled("Mark all begun: di")
+
+    tab.type(css("input[type=search]"), "Di")
+    expect becomes_true(70s, () => not tab.is_disabled("Mark all begun: di"))
+    expect tab.texts(css(".viewer strong")) == ["di"]
+    tab.click("Mark all begun: di")
+    expect tab.texts(css("[aria-pressed=true]")) == ["09:00 C"]
+    expect tab.is_disabled("di watched A, a missed viewpoint")
+
+    wait(10m + 5s)
+    tab.click("di watched A, a missed viewpoint")
+    expect tab.texts(css("[aria-pressed=true]")) == ["09:00 C", "09:10 A"]
+    expect day.admin.open_tab("/discussions").is_visible("1 of 3 to catch up")
+  })
+}
+
+test "marks show at once, and one can be cleared though its replay has moved past now"
+    with test_tabs {
+  play(() => {
+    (day, _) = set_up_two_behind()
+    id = list_room_2(day)
+    wait_until("2027-03-20 09:10")
+    day.admin.send(Server.watching.mark(day.bo_id, id, day.a, true))
+    lengthen_c(day, 15)
+    tab = day.admin.open_tab("/screenings/{id}")
+    tab.set_network(:offline)
+    tab.click("bo watched A")
+    tab.click("bo watched C")
+    expect tab.texts(css("[aria-pressed=true]")) == ["09:00 C"]
+    tab.set_network(:ok)
+    wait(30s)
+    expect day.admin.send(Server.watching.register(id)).viewers[1].watched == [day.c]
+    expect tab.is_disabled("bo watched A")
   })
 }
 

@@ -13,6 +13,7 @@ import ./programme_screen
 import ./record_screen
 import ./register_screen
 import ./reset_screens
+import ./screening_screen
 import ./sign_in { SignInForm }
 
 const config = site.Config {}

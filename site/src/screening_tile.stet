@@ -16,6 +16,9 @@ pub view ScreeningTile(topic: Topic, listed: ListedScreening, may_edit: Bool) {
         <h3>{@name}</h3>
       </hgroup>
       if may_edit {
+        <a class="button small" href="/screenings/{listed.id}" aria-label="Register for {@name}">
+          <Icon name={icons.clipboard_check}/>"Register"
+        </a>
         <button
           class="ghost icon small"
           aria-label="Edit the screening on {@name}"
