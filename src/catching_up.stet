@@ -11,18 +11,26 @@ import ./programme { Talk, Topic, Viewpoint }
 import ./record { Attendance, Presence, Reading, Record }
 import ./roles { Role }
 import ./saved_coverage
+import ./screening { Replay }
 import ./state { State }
 
+// `watched_at` has the start of each of its replays that they watched, in order.
 pub data TalkRecord {
   talk: Talk,
   has_begun: Bool,
   has_ended: Bool,
   presence: Presence?,
   joined_later: Bool,
+  watched_at: List<ClockTime>,
   is_read: Bool,
 }
 
-pub data ViewpointRecord { viewpoint: Viewpoint, hearing: Hearing, talks: List<TalkRecord> }
+pub data ViewpointRecord {
+  viewpoint: Viewpoint,
+  hearing: Hearing,
+  next_replay: Replay?,
+  talks: List<TalkRecord>,
+}
 
 // `days_to_go` is 0 on the day of the discussion, and negative after it.
 pub data TopicRecord {
@@ -60,14 +68,16 @@ export query of_member(staff: Staff, db: State, now: Now, id: Text) -> MemberRec
 
 fn member_record(db: State, user: User, member_id: Str, now: ClockTime) -> MemberRecord {
   (member, saved) = (db.person(member_id), access.whole_record(db, user, member_id))
-  topics = db.topics_in_order()
-    .map(topic => topic_record(topic, db.talks_on(topic.id), member, saved, now))
+  topics = db.topics_in_order().map(
+    topic => topic_record(topic, db.talks_on(topic.id), db.replays_on(topic.id), member, saved, now)
+  )
   MemberRecord { name: member.name, table_number: member.table_number, topics }
 }
 
 fn topic_record(
   topic: Topic,
   talks: [Talk],
+  replays: [Replay],
   member: Person,
   saved: Record,
   now: ClockTime,
@@ -86,7 +96,8 @@ fn topic_record(
     viewpoints.push(ViewpointRecord {
       viewpoint,
       hearing: assessed.hearings[index],
-      talks: its_talks.map(talk => talk_record(talk, member, saved, now)),
+      next_replay: assessed.hearings[index].next_replay(replays, now),
+      talks: its_talks.map(talk => talk_record(talk, replays, member, saved, now)),
     })
   }
 
@@ -94,13 +105,22 @@ fn topic_record(
   TopicRecord { topic, days_to_go, standing: assessed.standing, viewpoints }
 }
 
-fn talk_record(talk: Talk, member: Person, saved: Record, now: ClockTime) -> TalkRecord {
+fn talk_record(
+  talk: Talk,
+  replays: [Replay],
+  member: Person,
+  saved: Record,
+  now: ClockTime,
+) -> TalkRecord {
+  watched =
+    replays.filter(it => it.talk.id == talk.id and saved.watching.was_at(it.screening_id, talk.id))
   TalkRecord {
     talk,
     has_begun: talk.starts <= now,
     has_ended: talk.has_ended(now),
     presence: saved.attendance.presence(talk.id),
     joined_later: member.joined_after(talk),
+    watched_at: watched.map(replay => replay.starts).sorted(),
     is_read: saved.reading.talk_ids.has(talk.id),
   }
 }

@@ -3,6 +3,7 @@
 import ../share/clock { ClockTime }
 import ./programme { Talk, Topic, Viewpoint }
 import ./record { Record }
+import ./screening { Replay }
 
 // Where a member stands on one viewpoint.
 pub type Hearing =
@@ -16,6 +17,13 @@ pub fn Hearing.is_gap_for(self, talk: Talk) -> Bool {
   self is :missed(offered)
     and talk.topic_id == offered.topic_id
     and talk.viewpoint_id == offered.viewpoint_id
+}
+
+// The next chance to fill this gap at a screening. A tie goes to the one that was listed first,
+// which has the lowest id.
+pub fn Hearing.next_replay(self, replays: [Replay], now: ClockTime) -> Replay? {
+  to_come = replays.filter(replay => @is_gap_for(replay.talk) and now < replay.starts)
+  to_come.min_by(replay => (replay.starts, replay.screening_id[..]))
 }
 
 // Where a member stands on a topic, from the most worrying to the least. In the first three,

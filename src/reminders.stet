@@ -17,6 +17,7 @@ import ./mail_settings { Mailer }
 import ./person { Person }
 import ./programme { Topic }
 import ./saved_coverage
+import ./screening { Replay }
 import ./state { database, State }
 
 // This stops two of the secretariat from both sending the same reminders.
@@ -151,7 +152,8 @@ fn check_is_due(db: State, topic: Topic, now: Moment) {
   }
 }
 
-data Letter { member: Person, topic: Topic, assessed: Coverage }
+// `next_replays` has an item for each of the topic's viewpoints.
+data Letter { member: Person, topic: Topic, assessed: Coverage, next_replays: List<Replay?> }
 
 // Returns none if the member no longer needs reminding.
 fn draw_up(db: State, reminder: Reminder, now: ClockTime) -> Letter? {
@@ -173,17 +175,25 @@ fn draw_up(db: State, reminder: Reminder, now: ClockTime) -> Letter? {
   saved = access.record_to_mail(db, reminder.member_id)
   assessed = coverage.assess(topic, db.talks_on(topic.id), saved, now)
   if assessed.standing is :waiting | :caught_up { return none }
-  Letter { member, topic, assessed }
+  replays = db.replays_on(topic.id)
+  next_replays = assessed.hearings.map(hearing => hearing.next_replay(replays, now))
+  Letter { member, topic, assessed, next_replays }
 }
 
 fn Letter.text(self, record_link: Href) -> Text {
-  Letter { member, topic, assessed } = self
+  Letter { member, topic, assessed, next_replays } = self
   var text: Text = "Dear {member.name},\n\nThe assembly discusses “{topic.title}” on {topic.discussion.in_words()}. "
   text.add("Here is the shortest talk for each viewpoint that isn't on your record yet.\n\n")
   for index, viewpoint in topic.viewpoints {
     :missed(talk) = assessed.hearings[index] else continue
     text.add("{viewpoint.name}\n“{talk.title}”, by {talk.speaker} ({talk.minutes} min)\n")
     if talk.transcript is some(link) { text.add("{link}\n") }
+    if next_replays[index] is some(replay) {
+      text.add(
+        "Or watch “{replay.talk.title}” at a screening: {replay.starts.in_words()}, {replay.place}\n"
+      )
+    }
+
     text.add("\n")
   }
 

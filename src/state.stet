@@ -345,6 +345,13 @@ pub fn State.replays_in(self, saved: Screening) -> List<Replay> {
   )
 }
 
+pub fn State.replays_on(self, topic_id: Str) -> List<Replay> {
+  @screenings.all()
+    .values()
+    .filter(saved => saved.topic_id == topic_id)
+    .flat_map(saved => @replays_in(saved))
+}
+
 // The ids of the talks whose replays at that screening have begun.
 pub fn State.begun_replays(self, screening_id: Str, now: Moment) -> List<Text> {
   saved = @screenings.get(screening_id) else return []

@@ -1,7 +1,7 @@
 import calls { Edit }
 import tasks
-import test_tabs { css }
-import server/scenarios { becomes_true, kill, start, wait }
+import test_tabs { BrowserTab, css }
+import server/scenarios { TestClient, becomes_true, checkpoint, kill, last_as_reply, start, wait }
 import ./account { signed_in }
 import ./attendance
 import ./board
@@ -13,6 +13,7 @@ import ./people { PersonDetails }
 import ./screenings {
   change_screening, delete_screening, lengthen_c, list_room_2, screening_of, set_up_two_behind,
 }
+import ./reminders
 
 with scenarios
 
@@ -118,12 +119,12 @@ test "marks, a correction and a tick that are made at once are all kept" {
   })
 }
 
-// ## The screen
+// ## The screens
 
 test "the register flags what each member has missed, and opens each replay as it begins"
     with test_tabs {
   play(() => {
-    (day, _) = set_up_two_behind()
+    (day, di_id) = set_up_two_behind()
     _ = list_room_2(day)
     wait_until("2027-03-20 08:59")
     tab = day.admin.open_tab("/programme")
@@ -144,6 +145,13 @@ test "the register flags what each member has missed, and opens each replay as i
     tab.click("di watched A, a missed viewpoint")
     expect tab.texts(css("[aria-pressed=true]")) == ["09:00 C", "09:10 A"]
     expect day.admin.open_tab("/discussions").is_visible("1 of 3 to catch up")
+    tab.visit("/people/{di_id}")
+    expect tab.texts(css(".verdict")) == ["Heard at a screening", "Heard at a screening"]
+    tab.click("Every talk on Peat")
+    expect tab.texts(css(".watched")) == [
+      "Heard at a screening on Sat 20 March, 09:10",
+      "Heard at a screening on Sat 20 March, 09:00",
+    ]
   })
 }
 
@@ -164,6 +172,88 @@ test "marks show at once, and one can be cleared though its replay has moved pas
     wait(30s)
     expect day.admin.send(Server.watching.register(id)).viewers[1].watched == [day.c]
     expect tab.is_disabled("bo watched A")
+  })
+}
+
+// ## Telling members
+
+test "of the ways that a talk was heard, the room comes first, then a screening, then reading"
+    with test_tabs {
+  play(() => {
+    (day, _) = set_up_two_behind()
+    id = list_room_2(day)
+    wait_until("2027-03-20 09:05")
+    tab = day.ann.open_tab("/record")
+    day.admin.send(Server.watching.mark(day.ann_id, id, day.c, true))
+    expect verdict_on_against(tab) == "Heard at a screening" and tab.is_visible("Caught up")
+    day.mark_present(day.ann_id, [day.c])
+    expect verdict_on_against(tab) == "Heard in the room"
+
+    day.fay.send(Server.attendance.mark(day.ann_id, day.c, :absent))
+    tab.click("Every talk on Peat")
+    tab.click("I've read the transcript of C")
+    expect verdict_on_against(tab) == "Heard at a screening"
+    day.admin.send(Server.watching.mark(day.ann_id, id, day.c, false))
+    expect verdict_on_against(tab) == "Read"
+    tab.click("I've read C")
+    expect verdict_on_against(tab) == "Not heard yet" and tab.is_visible("One side only")
+  })
+}
+
+fn verdict_on_against(tab: BrowserTab) -> Text {
+  tab.reload()
+  copy tab.texts(css(".verdict"))[1]
+}
+
+// The talk and any replay for each gap. An open tab would poll through the days that a test waits.
+fn offers_to(member: TestClient) -> List<Text> {
+  tab = member.open_tab("/record")
+  offers = tab.texts(css(".viewpoint.missed strong"))
+  tab.close()
+  offers
+}
+
+// Sends reminders, and returns what Ann's says of her one gap.
+fn remind_ann(day: PeatDay) -> List<Text> {
+  since = checkpoint()
+  _ = day.admin.send(Server.reminders.send(day.peat_id))
+  wait(61m)
+  last_as_reply(since.outgoing_calls("MAIL ann@example.com")).body.lines()[5..7].map(it => Text(it))
+}
+
+test "the record and the reminder give a missed viewpoint's next replay, beside its shortest talk"
+    with test_tabs {
+  play(() => {
+    ((day, _), c) = (set_up_two_behind(), "“C”, by Dr Walsh (10 min)")
+    _ = list_room_2(day)
+    (ann, bo) = (day.ann, signed_in("bo"))
+    expect offers_to(ann) == ["C", "Sat 20 March, 09:00 · Room 2"]
+    expect remind_ann(day) == [c, "Or watch “C” at a screening: Sat 20 March, 09:00, Room 2"]
+
+    library = screening_of(day, [day.a, day.b], "2027-03-19 18:00", "Library")
+    _ = day.admin.send(Server.screenings.add(library))
+    expect offers_to(ann) == ["C", "Fri 19 March, 18:20 · Library"]
+    expect remind_ann(day) == [c, "Or watch “B” at a screening: Fri 19 March, 18:20, Library"]
+    expect offers_to(bo).is_empty()
+
+    wait_until("2027-03-19 18:19")
+    expect offers_to(ann) == ["C", "Fri 19 March, 18:20 · Library"]
+    wait_until("2027-03-20 08:59")
+    expect offers_to(ann) == ["C", "Sat 20 March, 09:00 · Room 2"] and offers_to(bo).is_empty()
+    wait_until("2027-03-20 09:00")
+    expect offers_to(ann) == ["C"] and remind_ann(day) == [c, ""]
+  })
+}
+
+test "of replays at the same time, the one whose screening was listed first is given" {
+  play(() => {
+    (day, _) = set_up_two_behind()
+    _ = day.admin.send(Server.screenings.add(screening_of(day, [day.b])))
+
+    // This one starts earlier, has the shorter talk, and comes first by its place.
+    annex = screening_of(day, [day.a, day.c], "2027-03-20 08:40", "Annex")
+    _ = day.admin.send(Server.screenings.add(annex))
+    expect remind_ann(day)[1] == "Or watch “B” at a screening: Sat 20 March, 09:00, Room 2"
   })
 }
 

@@ -13,5 +13,6 @@
 .every-talk > li { flex-wrap: wrap; align-items: center; gap: .5rem 1rem }
 .every-talk > li > :first-child { flex: 1 1 18rem }
 .every-talk .read-box { min-height: 2.25rem; padding-inline: .6rem; font-size: .9rem }
+.watched { display: block; color: var(--heard); font-weight: 600 }
 .presence { justify-content: center }
 @media (width >= 48rem) { .presence { min-width: 6.5rem } }

@@ -52,6 +52,7 @@ fn has_read_box(listed: TalkRecord) -> Bool { listed.has_ended or listed.is_read
 view ViewpointTile(shown: ViewpointRecord, is_mine: Bool) {
   live featured = featured_talk(shown)
   live was_there = @featured?.presence == :present
+  live has_watched = @featured?.watched_at.is_empty() == false
   live is_missed = shown.hearing is :missed(_)
 
   <div class="viewpoint {hearing_class(shown.hearing)}">
@@ -59,7 +60,13 @@ view ViewpointTile(shown: ViewpointRecord, is_mine: Bool) {
       match shown.hearing {
         :heard(_) => {
           <Icon name={icons.circle_check}/>
-          if @was_there { "Heard in the room" } else { "Read" }
+          if @was_there {
+            "Heard in the room"
+          } else if @has_watched {
+            "Heard at a screening"
+          } else {
+            "Read"
+          }
         }
         :missed(_) => { <Icon name={icons.circle_alert}/>"Not heard yet" }
         :to_come(_) | :no_talk => {
@@ -76,13 +83,20 @@ view ViewpointTile(shown: ViewpointRecord, is_mine: Bool) {
         }
         <TalkText talk={listed.talk}/>
       </div>
+      if shown.next_replay is some(replay) {
+        <div class="featured talk-text next-replay">
+          <small class="lead-in">"Or watch at a screening"</small>
+          <strong>"{replay.starts.in_words()} · {replay.place}"</strong>
+          <small>"{replay.talk.title} · {replay.talk.minutes} min"</small>
+        </div>
+      }
       if @is_missed
           and shown.talks.any(it => it.has_begun and it.presence is none and not it.joined_later) {
         <small class="muted unmarked">
           "Attendance hasn't been marked for every talk on this viewpoint, so this may change."
         </small>
       }
-      if has_read_box(listed) and not @was_there {
+      if has_read_box(listed) and not @was_there and not @has_watched {
         <div class="row catch-up">
           if is_mine {
             <ReadBox listed={listed} name="I've read {listed.talk.title}"/>
@@ -110,6 +124,9 @@ view TalkRow(listed: TalkRecord, viewpoint: Str, is_mine: Bool) {
     <div>
       <small class="lead-in">{viewpoint}</small>
       <TalkText talk={listed.talk}/>
+      for index, starts in listed.watched_at key index {
+        <small class="watched">"Heard at a screening on {starts.in_words()}"</small>
+      }
     </div>
     if listed.has_begun {
       <TranscriptLink talk={listed.talk} class="transcript"/>
