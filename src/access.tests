@@ -89,7 +89,7 @@ test "no other member, or other table's facilitator, can tell whether a member w
 }
 
 const only_for_the_secretariat = """
-  /_calls/board/* /_calls/reminders/* /_calls/screenings/* /_calls/watching/*
+  /_calls/board/* /_calls/planning/* /_calls/reminders/* /_calls/screenings/* /_calls/watching/*
   /_calls/people/* /_calls/topics/* /_calls/talks/* /_calls/catching_up/of_member
   except /_calls/topics/list /_calls/talks/list /_calls/screenings/list
   """

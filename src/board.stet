@@ -82,7 +82,7 @@ fn unpresented_viewpoints(topic: Topic, talks: [Talk]) -> List<Text> {
     .map(viewpoint => Text(viewpoint.name))
 }
 
-fn records(db: State, staff: Staff) -> List<(Person, Record)> {
+pub fn records(db: State, staff: Staff) -> List<(Person, Record)> {
   claim if succeeds {
     identical(result, db.serving_members().map(member => (member, db.saved_record(member.id))))
   }

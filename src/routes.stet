@@ -7,6 +7,7 @@ import ./attendance
 import ./board
 import ./catching_up
 import ./people
+import ./planning
 import ./reminders
 import ./reset
 import ./screenings
@@ -28,6 +29,7 @@ pub fn add(edit router: backend.Router) {
   board.add_routes(edit router)
   catching_up.add_routes(edit router)
   people.add_routes(edit router)
+  planning.add_routes(edit router)
   reminders.add_routes(edit router)
   reset.add_routes(edit router)
   screenings.add_routes(edit router)

@@ -9,7 +9,6 @@ import ./people { PersonDetails, invited }
 import ./screenings { ScreeningDetails }
 import ./talks { TalkDetails, talk_details }
 import ./topics { TopicDetails, topic_details }
-import ./watching
 
 // The member and the facilitator are both at table 1.
 pub data Assembly {
@@ -112,22 +111,14 @@ fn mark_attendance(secretariat: TestClient) {
   }
 }
 
-// Its first two replays have begun, and every third member who was behind has watched them.
+// Its first two replays have begun, and nobody has been marked yet.
 fn add_screening(secretariat: TestClient, topic_id: Str) -> Text {
   short_talks = secretariat.send(Server.talks.list())
     .filter(talk => talk.topic_id == topic_id and talk.minutes < 20)
-  id = secretariat.send(Server.screenings.add(ScreeningDetails {
+  secretariat.send(Server.screenings.add(ScreeningDetails {
     topic_id,
     starts: at("2027-03-01 08:40"),
     place: "The Garden Room",
     talk_ids: short_talks.map(talk => talk.id),
   }))
-
-  for index, viewer in secretariat.send(Server.watching.register(id)).viewers {
-    if index % 3 == 0 and not viewer.missed.is_empty() {
-      secretariat.send(Server.watching.mark_all_begun(viewer.member_id, id))
-    }
-  }
-
-  id
 }

@@ -329,6 +329,10 @@ pub fn State.screening(self, id: Str) -> Screening {
   @screenings.get(id) else fail calls.not_found("That screening is no longer on the programme.")
 }
 
+pub fn State.screenings_on(self, topic_id: Str) -> List<Screening> {
+  @screenings.all().values().filter(saved => saved.topic_id == topic_id)
+}
+
 // The screenings that replay a talk, in the order that they were listed.
 pub fn State.screenings_with(self, talk_id: Str) -> List<Screening> {
   @screenings.all().values().filter(saved => saved.talk_ids.has(talk_id))
@@ -346,10 +350,7 @@ pub fn State.replays_in(self, saved: Screening) -> List<Replay> {
 }
 
 pub fn State.replays_on(self, topic_id: Str) -> List<Replay> {
-  @screenings.all()
-    .values()
-    .filter(saved => saved.topic_id == topic_id)
-    .flat_map(saved => @replays_in(saved))
+  @screenings_on(topic_id).flat_map(saved => @replays_in(saved))
 }
 
 // The ids of the talks whose replays at that screening have begun.

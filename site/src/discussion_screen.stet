@@ -4,17 +4,21 @@ import widgets/dialog
 import widgets/toasts
 import ../../src/board { Discussion, OpenRegister }
 import ../../src/coverage { Hearing }
-import ../../src/programme { Talk }
+import ../../src/planning { Plan }
+import ../../src/programme { Talk, Topic }
 import ../../src/reminders
 import ./catch_up_list { CatchUpList }
 import ./layout { BackLink, Shell }
 import ./room { Room }
+import ./screening_form { NewScreeningDialog }
+import ./screening_tile { ScreeningTile }
 import ./standing { Unpresented, countdown, is_behind }
 import ./talk_text { TalkText }
 
 view DiscussionScreen(topic_id: Text) at "/discussions/{topic_id}" in Shell {
   live discussion = await Server.board.discussion(topic_id)
   live unreachable = await Server.reminders.unreachable()
+  live plan = await Server.planning.plan(topic_id)
   live topic = @discussion.topic
   live members = @discussion.members
 
@@ -25,12 +29,14 @@ view DiscussionScreen(topic_id: Text) at "/discussions/{topic_id}" in Shell {
       <h1>{@topic.title}</h1>
       <p>"Discussion {countdown(@discussion.days_to_go)} · {@topic.discussion.in_words()}"</p>
     </hgroup>
+    <PlanButton topic={@topic} suggested={@plan.suggested}/>
     <ReminderButton discussion={@discussion} unreachable={@unreachable}/>
   </header>
   <Unpresented names={@discussion.unpresented}/>
   <OpenRegisters registers={@discussion.open_registers}/>
   if @members.is_empty() {
     <p class="empty">"There are no members yet. " <a href="/people">"Invite them"</a></p>
+    <Screenings topic={@topic} plan={@plan}/>
   } else {
     <div class="viewpoints">
       for index, viewpoint in @topic.viewpoints {
@@ -40,8 +46,40 @@ view DiscussionScreen(topic_id: Text) at "/discussions/{topic_id}" in Shell {
         />
       }
     </div>
+    <Screenings topic={@topic} plan={@plan}/>
     <Room members={@members}/>
     <CatchUpList discussion={@discussion} unreachable={@unreachable}/>
+  }
+}
+
+view PlanButton(topic: Topic, suggested: List<Text>) {
+  // The form keeps the talks that it opened with, though the suggestion may change.
+  var opened_with: List<Text>? = none
+
+  <button on.click={@opened_with = suggested}>
+    <Icon name={icons.projector}/>"Plan a screening"
+  </button>
+  if @opened_with is some(talk_ids) {
+    <NewScreeningDialog topic={topic} talk_ids={talk_ids} on.close={@opened_with = none}/>
+  }
+}
+
+view Screenings(topic: Topic, plan: Plan) {
+  for planned in plan.screenings key planned.listed.id {
+    <ScreeningTile topic={topic} listed={planned.listed} may_edit={true}>
+      if planned.forecast is some(forecast) {
+        <div>
+          match plan.behind {
+            0 => "Nobody is behind."
+            1 => "It would catch up {forecast.would_catch_up} of the 1 who is behind."
+            else => "It would catch up {forecast.would_catch_up} of the {plan.behind} who are behind."
+          }
+        </div>
+        if forecast.ends_too_late {
+          <div class="alert warning">"This screening ends after the discussion starts."</div>
+        }
+      }
+    </ScreeningTile>
   }
 }
 

@@ -4,7 +4,7 @@ import ../../src/programme { Topic }
 import ../../src/screenings { ListedScreening }
 import ./screening_form { EditScreeningDialog }
 
-pub view ScreeningTile(topic: Topic, listed: ListedScreening, may_edit: Bool) {
+pub view ScreeningTile(topic: Topic, listed: ListedScreening, may_edit: Bool, children: view()) {
   var is_editing = false
   live starts = listed.details.starts
   live name: Text = "{@starts.in_words()} · {listed.details.place}"
@@ -43,6 +43,7 @@ pub view ScreeningTile(topic: Topic, listed: ListedScreening, may_edit: Bool) {
         </li>
       }
     </ol>
+    children()
   </div>
   if @is_editing {
     <EditScreeningDialog topic={topic} listed={listed} on.close={@is_editing = false}/>

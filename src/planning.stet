@@ -1,0 +1,55 @@
+// What a screening should replay, and how much good each one that's listed would do.
+import server/backend { Now, Staff }
+import ./board
+import ./coverage { Coverage }
+import ./irish_time
+import ./programme { Talk, Topic }
+import ./record { Record }
+import ./screening { Screening }
+import ./screenings { ListedScreening }
+import ./state { State }
+
+pub data Forecast { would_catch_up: Int, ends_too_late: Bool }
+
+// A screening that has begun has no forecast.
+pub data PlannedScreening { listed: ListedScreening, forecast: Forecast? }
+
+// `suggested` has the ids of the talks that a new screening starts with.
+pub data Plan { behind: Int, suggested: List<Text>, screenings: List<PlannedScreening> }
+
+export query plan(staff: Staff, db: State, now: Now, topic_id: Text) -> Plan {
+  (topic, talks, local_now) = (db.topic(topic_id), db.talks_on(topic_id), irish_time.at(now))
+  var behind = board.records(db, staff)
+  behind.retain(((_, saved)) => is_behind(coverage.assess(topic, talks, saved, local_now)))
+  planned = db.screenings_on(topic_id).sorted_by(it => it.starts).map(it => {
+    listed = screenings.listing(db, it)
+    if it.starts <= local_now { return PlannedScreening { listed, forecast: none } }
+    would_catch_up = behind.count(((_, saved)) => {
+      not is_behind(coverage.assess(topic, talks, after_watching(saved, it), local_now))
+    })
+
+    ends_too_late = listed.replays.any(replay => topic.discussion < replay.ends())
+    PlannedScreening { listed, forecast: Forecast { would_catch_up, ends_too_late } }
+  })
+
+  gaps = behind.map(((_, saved)) => coverage.assess(topic, talks, saved, local_now))
+  Plan { behind: behind.size, suggested: most_missed_first(topic, gaps), screenings: planned }
+}
+
+fn is_behind(assessed: Coverage) -> Bool { assessed.standing is not :waiting | :caught_up }
+
+fn after_watching(take saved: Record, shown: Screening) -> Record {
+  for talk_id in shown.talk_ids { saved.watching.replays.add((shown.id, talk_id)) }
+  saved
+}
+
+// All who have missed a viewpoint are offered the same talk. The sort keeps ties in their order.
+fn most_missed_first(topic: Topic, members: [Coverage]) -> List<Text> {
+  var gaps = List<(Text, Int)>()
+  for index in 0..topic.viewpoints.size {
+    missed = members.map(member => member.hearings[index]).filter(it => it is :missed(_))
+    if missed.first() is some(:missed(offered)) { gaps.push((offered.id, missed.size)) }
+  }
+
+  gaps.sorted_by(((_, count)) => -count).map(((talk_id, _)) => talk_id)
+}
