@@ -10,6 +10,8 @@ pub type Caller = Int where 0 <= it <= 5
 pub type Attendee = Int where 0 <= it <= 4
 pub type TopicPlace = Int where 0 <= it <= 1
 pub type TalkPlace = Int where 0 <= it <= 9
+pub type ScreeningPlace = Int where 0 <= it <= 2
+pub type ReplayPlace = Int where 0 <= it <= 2
 
 // A day in March 2027. Talks begin, and discussions end, before any of that day's steps.
 pub type Day = Int where 1 <= it <= 3
@@ -24,6 +26,14 @@ pub table Length | minutes: Int {
 }
 
 pub data Slot { topic: TopicPlace, side: Side, length: Length, day: Day }
+
+// Of its own day's talks, only a short one has ended by the early start, and all have by the late.
+pub table Hour | minute_of_day: Int {
+  early        | 490
+  late         | 1_380
+}
+
+pub data ModelScreening { topic: TopicPlace, day: Day, hour: Hour, talks: List<Int> }
 
 pub type Step =
   | mark(Caller, Attendee, TalkPlace, Presence?)
@@ -40,6 +50,13 @@ pub type Step =
   | delete_talk(TalkPlace)
   | add_or_remove_side(TopicPlace, Side)
   | move_discussion(TopicPlace, Day)
+  | add_screening(TopicPlace, Day, Hour, TalkPlace)
+  | move_screening(ScreeningPlace, Day, Hour)
+  | add_replay(ScreeningPlace, TalkPlace)
+  | drop_replay(ScreeningPlace, ReplayPlace)
+  | delete_screening(ScreeningPlace)
+  | watch(Attendee, ScreeningPlace, ReplayPlace, Bool)
+  | watch_all(Attendee, ScreeningPlace)
   | remind(TopicPlace)
   | next_day
   | restart
@@ -61,13 +78,16 @@ pub fn ModelPerson.can_sign_in(self) -> Bool { @has_accepted and not @has_left }
 
 pub data ModelTopic { title: Text, sides: List<Int>, day: Int, reminded_on: Int? = none }
 
-// The talks are in the order that they were listed, and one that's been deleted is none.
+// The talks and screenings are in the order that they were listed, and one that's been deleted is
+// none.
 pub data Model {
   people: List<ModelPerson>,
   topics: List<ModelTopic>,
   talks: List<Slot?> = [],
   marks: Map<(Int, Int), Presence> = Map(),  // by person and talk
   ticks: Set<(Int, Int)> = Set(),
+  screenings: List<ModelScreening?> = [],
+  watched: Set<(Int, Int, Int)> = Set(),  // by person, screening and talk
   today: Int = 1,
 }
 
@@ -108,10 +128,12 @@ pub fn Model.apply(edit self, step: Step) -> Bool {
     }
     :edit_talk(talk, slot) => {
       if @slot(talk) is none or not @lists(slot) { return false }
+      if @screenings_with(talk).any(shown => not shown.may_have(slot)) { return false }
       if slot.day > @today and not @call_off(talk) { return false }
       @talks[talk] = slot
     }
     :delete_talk(talk) => {
+      if not @screenings_with(talk).is_empty() { return false }
       if @slot(talk) is none or not @call_off(talk) { return false }
       @talks[talk] = none
     }
@@ -122,6 +144,40 @@ pub fn Model.apply(edit self, step: Step) -> Bool {
       @topics[topic].sides.insert(0, side)
     }
     :move_discussion(topic, day) => @topics[topic].day = day
+    :add_screening(_, _, _, _) => {
+      typed = @typed_screening(step) else return false
+      if not @is_sound(typed) { return false }
+      @screenings.push(typed)
+    }
+    :move_screening(screening, _, _) | :add_replay(screening, _) | :drop_replay(screening, _) => {
+      shown = @screening(screening) else return false
+      typed = @typed_screening(step) else return false
+      if not @is_sound(typed) { return false }
+      for (_, marked_at, talk) in @watched {
+        if marked_at != screening { continue }
+        minute = @replay_minute(typed, talk) else return false
+        if minute > @minute_now() and minute != @replay_minute(shown, talk) { return false }
+      }
+
+      @screenings[screening] = typed
+    }
+    :delete_screening(screening) => {
+      if @screening(screening) is none or @watched.any(it => it.1 == screening) { return false }
+      @screenings[screening] = none
+    }
+    :watch(member, screening, replay, is_watched) => {
+      talk = @screening(screening)?.talks.get(replay) else return false
+      if is_watched {
+        if not @members().has(member) or not @begun_at(screening).has(talk) { return false }
+        @watched.add((member, screening, talk))
+      } else {
+        @watched.swap_remove((member, screening, talk))
+      }
+    }
+    :watch_all(member, screening) => {
+      if not @members().has(member) or @begun_at(screening).is_empty() { return false }
+      for talk in @begun_at(screening) { @watched.add((member, screening, talk)) }
+    }
     :remind(topic) => {
       if @topics[topic].reminded_on == @today or @to_remind(topic).is_empty() { return false }
       @topics[topic].reminded_on = @today
@@ -164,7 +220,9 @@ pub fn Model.lacks_mark(self, person: Int, talk: Int) -> Bool {
 }
 
 fn Model.has_heard(self, person: Int, talk: Int) -> Bool {
-  @marks.get((person, talk)) == :present or @ticks.has((person, talk))
+  @marks.get((person, talk)) == :present
+    or @ticks.has((person, talk))
+    or not @watched_at(person, talk).is_empty()
 }
 
 // The members who haven't left, by name.
@@ -214,4 +272,115 @@ pub fn Model.standing(self, member: Int, topic: Int) -> Standing {
   if heard == @topics[topic].sides.size { return :caught_up }
   if @to_read(member, topic).is_empty() { return :waiting }
   if heard == 0 { :no_side } else if heard == 1 { :one_side } else { :some_sides }
+}
+
+// ## Screenings, whose times are in minutes since March began
+
+fn minute_of(day: Int, minute_of_day: Int) -> Int { (day - 1) * 1_440 + minute_of_day }
+
+// Steps are taken between 09:00 and 10:00, when no replay can start.
+fn Model.minute_now(self) -> Int { minute_of(@today, 540) }
+
+pub fn ModelScreening.starts(self) -> Int { minute_of(@day, @hour.minute_of_day) }
+
+fn ModelScreening.may_have(self, slot: Slot) -> Bool {
+  slot.topic == @topic and minute_of(slot.day, 480) + slot.length.minutes <= @starts()
+}
+
+pub fn Model.screening(self, screening: Int) -> ModelScreening? {
+  if screening < @screenings.size { @screenings[screening] } else { none }
+}
+
+fn Model.screenings_with(self, talk: Int) -> List<ModelScreening> {
+  @screenings.filter_map(it => it).filter(shown => shown.talks.has(talk))
+}
+
+// What the step puts in the form. Four replays are too few to reach from the early start to 09:00.
+pub fn Model.typed_screening(self, step: Step) -> ModelScreening? {
+  match step {
+    :add_screening(topic, day, hour, talk) => ModelScreening { topic, day, hour, talks: [talk] }
+    :move_screening(screening, day, hour) => ModelScreening {
+      ..try @screening(screening),
+      day,
+      hour,
+    }
+    :add_replay(screening, talk) => {
+      var typed = try @screening(screening)
+      typed.talks.insert(0, talk)
+      typed.talks.truncate(4)
+      typed
+    }
+    :drop_replay(screening, replay) => {
+      var typed = try @screening(screening)
+      if replay < typed.talks.size { _ = typed.talks.remove(replay) }
+      typed
+    }
+    else => none
+  }
+}
+
+fn Model.is_sound(self, typed: ModelScreening) -> Bool {
+  Set.of(typed.talks).size == typed.talks.size
+    and typed.talks.size >= 1
+    and typed.talks.all(talk => @slot(talk) is some(slot) and typed.may_have(slot))
+}
+
+fn Model.length_of(self, talks: [Int]) -> Int {
+  talks.sum(talk => @slot(talk)?.length.minutes else panic("it's been deleted"))
+}
+
+pub fn Model.replay_minute(self, shown: ModelScreening, talk: Int) -> Int? {
+  position = try shown.talks.find(talk)
+  shown.starts() + @length_of(shown.talks[..position])
+}
+
+// Each replay of the talk, as its minute, its screening and the talk.
+fn Model.replays_of(self, talk: Int) -> List<(Int, Int, Int)> {
+  places(@screenings.size)
+    .filter_map(it => (try @replay_minute(try @screening(it), talk), it, talk))
+}
+
+pub fn Model.begun_at(self, screening: Int) -> List<Int> {
+  shown = @screening(screening) else return []
+  shown.talks.filter(
+    talk => @replay_minute(shown, talk) is some(minute) and minute <= @minute_now()
+  )
+}
+
+pub fn Model.watched_at(self, person: Int, talk: Int) -> List<Int> {
+  @replays_of(talk).filter(it => @watched.has((person, it.1, talk))).map(it => it.0).sorted()
+}
+
+pub fn Model.next_replay(self, member: Int, topic: Int, side: Int) -> (Int, Int, Int)? {
+  if @offer(member, topic, side) is none { return none }
+  replays = @talks_for(topic, side).flat_map(talk => @replays_of(talk))
+  replays.sorted().first_where(it => it.0 > @minute_now())
+}
+
+pub fn Model.has_missed_side_of(self, member: Int, talk: Int) -> Bool {
+  @slot(talk) is some(slot) and @offer(member, slot.topic, slot.side) is not none
+}
+
+pub fn Model.suggested(self, topic: Int) -> List<Int> {
+  var suggested = List<Int>()
+  for how_many in reverse 1..=@people.size {
+    for side in @topics[topic].sides {
+      offers = @members().filter_map(member => @offer(member, topic, side))
+      if offers.size == how_many { suggested.push(offers[0]) }
+    }
+  }
+
+  suggested
+}
+
+// How many it would catch up, and whether it ends too late.
+pub fn Model.forecast(self, shown: ModelScreening) -> (Int, Bool)? {
+  if shown.starts() <= @minute_now() { return none }
+  sides = shown.talks.map(talk => @slot(talk)?.side)
+  helped = @members().map(member => @to_read(member, shown.topic)).count(gaps => {
+    not gaps.is_empty() and gaps.all(talk => sides.has(@slot(talk)?.side))
+  })
+
+  ends = shown.starts() + @length_of(shown.talks)
+  (helped, ends > minute_of(@topics[shown.topic].day, 480))
 }

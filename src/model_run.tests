@@ -4,22 +4,27 @@ import calls { Edit, Seen }
 import server/scenarios {
   Checkpoint, Reply, TestClient, anonymous, checkpoint, kill, last_as_reply, set_peer, start, wait,
 }
-import ../share/clock { at }
+import ../share/clock { ClockTime, at }
 import ./account { mailed_code, signed_in }
 import ./attendance
 import ./board
 import ./catching_up
 import ./coverage { Hearing }
 import ./main { play }
-import ./model { Day, Length, Model, ModelPerson, ModelTopic, Side, Slot, Step, TopicPlace, places }
+import ./model {
+  Day, Length, Model, ModelPerson, ModelScreening, ModelTopic, Side, Slot, Step, TopicPlace, places,
+}
 import ./people { PersonDetails, invited }
+import ./planning
 import ./programme { Viewpoint }
 import ./reminders
 import ./reset
+import ./screenings { ScreeningDetails }
 import ./talks { TalkDetails, talk_details }
 import ./topics { TopicDetails }
+import ./watching
 
-test "through any run of changes, the server agrees with a plain model" (steps: [Step; 25])
+test "through any run of changes, the server agrees with a plain model" (steps: [Step; 35])
     with scenarios {
   set_time_limit(5m)
   play(() => {
@@ -34,7 +39,7 @@ test "through any run of changes, the server agrees with a plain model" (steps: 
 }
 
 test "whatever changes while the relay is down, a reminder says what's true when it goes" (
-  steps: [Step; 10],
+  steps: [Step; 14],
 ) with scenarios {
   set_time_limit(5m)
   play(() => {
@@ -71,10 +76,11 @@ type Run {
   person_ids: List<Text> = [],
   topic_ids: List<Text> = [],
   talk_ids: List<Text> = [],
+  screening_ids: List<Text> = [],
 }
 
 // There's already a tie, a talk under way, a talk to come, a late joiner, a member who hasn't
-// accepted, and a mix of marks and ticks.
+// accepted, a screening that has begun, two that haven't, and a mix of marks and ticks.
 fn begin_run() -> Run {
   attendees: List<ModelPerson> = [
     ModelPerson { name: "fay", role: :facilitator, table: 1 },
@@ -115,6 +121,9 @@ fn begin_run() -> Run {
   opening: [Step] = [
     :mark(0, 1, 0, :present), :mark(0, 1, 1, :absent), :mark(0, 3, 2, :present), :tick(2, 3, true),
     :tick(2, 0, true), :set_joined_on(3, 2), :mark(0, 4, 1, :present),
+    :add_screening(0, 1, :early, 1), :add_replay(0, 3), :watch(3, 0, 1, true),
+    :add_screening(0, 2, :early, 6), :add_replay(1, 5), :add_replay(1, 1),
+    :add_screening(1, 1, :late, 2), :add_replay(2, 4),
   ]
   for step in opening { run.take_step(step) }
   run
@@ -134,6 +143,7 @@ fn Run.take_step(edit self, step: Step) {
   expect reply.status() == 200
   match step {
     :add_talk(_) => @talk_ids.push(reply.text_at(""))
+    :add_screening(_, _, _, _) => @screening_ids.push(reply.text_at(""))
     :set_has_left(person, false) if @model.people[person].has_accepted =>
       @clients[person] = signed_in(@model.people[person].mailbox())
     :correct_address(person) => _ = mailed_code(@model.people[person].mailbox(), since)
@@ -201,6 +211,28 @@ fn Run.send(self, step: Step, before: Model) -> Reply? {
     }
     :move_discussion(topic, day) =>
       @update_topic(topic, before.topics[topic], ModelTopic { ..before.topics[topic], day })
+    :add_screening(_, _, _, _) => {
+      typed = @screening_form(before.screenings.size, try before.typed_screening(step))
+      @admin.post_call(Server.screenings.add(typed))
+    }
+    :move_screening(screening, _, _) | :add_replay(screening, _) | :drop_replay(screening, _) => {
+      shown = @screening_form(screening, try before.screening(screening))
+      typed = @screening_form(screening, try before.typed_screening(step))
+      @admin.post_call(Server.screenings.update(@screening_ids[screening], Edit.of(shown, typed)))
+    }
+    :delete_screening(screening) => {
+      seen = Seen.of(@screening_form(screening, try before.screening(screening)))
+      @admin.post_call(Server.screenings.delete(@screening_ids[screening], seen))
+    }
+    :watch(member, screening, replay, is_watched) => {
+      talk_id = @talk_id(try before.screening(screening)?.talks.get(replay))
+      @admin.post_call(
+        Server.watching.mark(@person_ids[member], @screening_ids[screening], talk_id, is_watched)
+      )
+    }
+    :watch_all(member, screening) => @admin.post_call(
+      Server.watching.mark_all_begun(@person_ids[member], @screening_ids[screening])
+    )
     :remind(topic) => @admin.post_call(Server.reminders.send(@topic_ids[topic]))
     :next_day => {
       wait(24h)
@@ -233,6 +265,20 @@ fn Run.talk_form(self, talk: Int, slot: Slot) -> TalkDetails {
   )
 }
 
+fn clock_at(minute: Int) -> ClockTime {
+  (day, hour) = (minute / 1_440 + 1, minute % 1_440 / 60)
+  at("2027-03-{day.zero_pad(2)} {hour.zero_pad(2)}:{(minute % 60).zero_pad(2)}")
+}
+
+fn Run.screening_form(self, screening: Int, shown: ModelScreening) -> ScreeningDetails {
+  ScreeningDetails {
+    topic_id: @topic_ids[shown.topic],
+    starts: clock_at(shown.starts()),
+    place: "Room {screening}",
+    talk_ids: shown.talks.map(talk => @talk_id(talk)),
+  }
+}
+
 fn topic_form(topic: ModelTopic) -> TopicDetails {
   viewpoints = topic.sides.map(id => Viewpoint { id, name: "Side {id}" })
   TopicDetails {
@@ -255,7 +301,12 @@ fn person_form(person: ModelPerson) -> PersonDetails {
 // ## Comparing
 
 fn Run.compare(self) {
-  for topic in places(@topic_ids.size) { @compare_board(topic) }
+  for topic in places(@topic_ids.size) {
+    @compare_board(topic)
+    @compare_plan(topic)
+  }
+
+  for screening in places(@screening_ids.size) { @compare_screening(screening) }
   for member in @model.members() { @compare_record(member) }
   invitees = places(@person_ids.size).filter(person => not @model.people[person].has_accepted)
   expect @admin.send(Server.reminders.unreachable()) == invitees.map(person => @person_ids[person])
@@ -308,6 +359,13 @@ fn Run.compare_record(self, member: Int) {
     expect shown.days_to_go == @model.topics[topic].day - @model.today
     @compare_hearings(member, topic, shown.viewpoints.map(it => it.hearing))
     for side in shown.viewpoints {
+      expect side.next_replay.map(it => (it.starts, it.screening_id, it.talk.id))
+        == @model.next_replay(member, topic, side.viewpoint.id)
+          .map(it => (clock_at(it.0), @screening_ids[it.1], @talk_id(it.2)))
+      for it in side.talks {
+        expect it.watched_at == @model.watched_at(member, @talk_place(it.talk.id)).map(clock_at)
+      }
+
       rows = side.talks.map(
         it => (
           @talk_place(it.talk.id),
@@ -346,6 +404,32 @@ fn Run.compare_registers(self, caller: Int) {
   }
 }
 
+fn Run.compare_plan(self, topic: Int) {
+  plan = @admin.send(Server.planning.plan(@topic_ids[topic]))
+  expect plan.behind == @model.members().count(it => not @model.to_read(it, topic).is_empty())
+  expect plan.suggested.map(id => @talk_place(id)) == @model.suggested(topic)
+  listed = @model.screenings.filter_map(it => it).filter(it => it.topic == topic)
+  expect plan.screenings.map(
+    it => it.forecast.map(given => (given.would_catch_up, given.ends_too_late))
+  ) == listed.sorted_by(it => it.starts()).map(it => @model.forecast(it))
+}
+
+fn Run.compare_screening(self, screening: Int) {
+  listed = @model.screening(screening) else return
+  shown = @admin.send(Server.watching.register(@screening_ids[screening]))
+  expect shown.replays.map(it => some(it.starts))
+    == listed.talks.map(talk => @model.replay_minute(listed, talk).map(clock_at))
+  expect shown.begun.map(id => @talk_place(id)) == @model.begun_at(screening)
+  expect shown.viewers.map(it => it.member_id) == @model.members().map(it => @person_ids[it])
+  for index, member in @model.members() {
+    viewer = shown.viewers[index]
+    expect viewer.missed.map(id => @talk_place(id))
+      == listed.talks.filter(talk => @model.has_missed_side_of(member, talk))
+    expect viewer.watched.map(id => @talk_place(id))
+      == listed.talks.filter(talk => @model.watched.has((member, screening, talk)))
+  }
+}
+
 fn Run.compare_mail(self, topic: Int, since: Checkpoint) {
   wait(1m)
   expect @compare_letters(topic, since) == @model.to_remind(topic).sorted()
@@ -366,7 +450,13 @@ fn Run.compare_letters(self, topic: Int, since: Checkpoint) -> List<Int> {
     for side in @model.topics[topic].sides {
       talk = @model.offer(place, topic, side) else continue
       minutes = @model.slot(talk)?.length.minutes else panic("it's been deleted")
-      gaps += ["Side {side}", "“Talk {talk}”, by Dr Walsh ({minutes} min)", ""]
+      gaps += ["Side {side}", "“Talk {talk}”, by Dr Walsh ({minutes} min)"]
+      if @model.next_replay(place, topic, side) is some((minute, screening, replayed)) {
+        when = clock_at(minute).in_words()
+        gaps.push("Or watch “Talk {replayed}” at a screening: {when}, Room {screening}")
+      }
+
+      gaps.push("")
     }
 
     expect lines[4..lines.size - 1] == gaps
