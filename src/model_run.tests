@@ -134,6 +134,7 @@ fn begin_run() -> Run {
 fn Run.take_step(edit self, step: Step) {
   (before, since) = (copy @model, checkpoint())
   is_allowed = @model.apply(step)
+  if step is :next_day and @model.today == 30 { @renew_sessions() }
   reply = @send(step, before) else return
   if not is_allowed {
     expect 400 <= reply.status() < 500
@@ -154,6 +155,14 @@ fn Run.take_step(edit self, step: Step) {
     }
     :remind(topic) => @compare_mail(topic, since)
     else => {}
+  }
+}
+
+// A session lasts for 30 days, and a run may be longer.
+fn Run.renew_sessions(edit self) {
+  @admin = signed_in("admin")
+  for place, person in @model.people {
+    if person.can_sign_in() { @clients[place] = signed_in(person.mailbox()) }
   }
 }
 
