@@ -2,14 +2,17 @@ import calls { Edit, Seen }
 import server/access_test { Customer }
 import server/scenarios { TestClient, anonymous }
 import server/two_worlds
+import ../share/clock { at }
 import ./account { signed_in }
 import ./attendance { Room, set_up }
 import ./catching_up
 import ./main { play }
 import ./people { PersonDetails, invited }
 import ./record { Presence }
+import ./screenings { ScreeningDetails }
 import ./talks { talk_details }
 import ./topics { topic_details }
+import ./watching
 
 // This fails if a member can see or change what's another's, or if anyone can use what's only for
 // a higher role. It finds each export by itself.
@@ -51,6 +54,20 @@ fn try_the_secretariats_forms(outsider: TestClient, room: Room) {
   _ = outsider.post_call(Server.talks.add(talk))
   _ = outsider.post_call(Server.talks.update(room.talk_id, Edit.of(talk, talk)))
   _ = outsider.post_call(Server.talks.delete(room.talk_id, Seen.of(talk)))
+
+  shown = last_night(room.topic_id, room.talk_id)
+  _ = outsider.post_call(Server.screenings.add(shown))
+  _ = outsider.post_call(Server.screenings.update("any", Edit.of(shown, shown)))
+  _ = outsider.post_call(Server.screenings.delete("any", Seen.of(shown)))
+}
+
+fn last_night(topic_id: Str, talk_id: Str) -> ScreeningDetails {
+  ScreeningDetails {
+    topic_id,
+    starts: at("2027-02-28 18:00"),
+    place: "Library",
+    talk_ids: [talk_id],
+  }
 }
 
 test "only a member and the secretariat can tell what that member has read" with scenarios {
@@ -88,6 +105,21 @@ test "no other member, or other table's facilitator, can tell whether a member w
   })
 }
 
+test "only a member and the secretariat can tell whether that member watched a replay"
+    with scenarios {
+  set_time_limit(5m)
+  two_worlds.run(play, worlds => {
+    (room, (di, _)) = (set_up(), invited("di", :member, 1))
+    id = room.admin.send(Server.screenings.add(last_night(room.topic_id, room.talk_id)))
+    _ = worlds.secretly(
+      owner: room.ann,
+      outsiders: [di, room.fay, anonymous()],
+      () => room.admin.post_call(Server.watching.mark(room.ann_id, id, room.talk_id, true)),
+    )
+    try_to_mark_ann(room.fay, room)
+  })
+}
+
 const only_for_the_secretariat = """
   /_calls/board/* /_calls/planning/* /_calls/reminders/* /_calls/screenings/* /_calls/watching/*
   /_calls/people/* /_calls/topics/* /_calls/talks/* /_calls/catching_up/of_member
@@ -104,6 +136,8 @@ fn set_up_users(name: Str) -> Customer {
   talk_id = copy member.send(Server.talks.list())[0].id
   facilitator.send(Server.attendance.mark(member_id, talk_id, :absent))
   member.send(Server.catching_up.set_read(talk_id, true))
+  screening_id = copy member.send(Server.screenings.list())[0].id
+  admin.send(Server.watching.mark_all_begun(member_id, screening_id))
   Customer {
     people: [member],
     staff: [copy admin, copy facilitator],
@@ -118,7 +152,8 @@ fn play_with_a_talk(scene: fn()) {
   play(() => {
     admin = signed_in("admin")
     peat = admin.send(Server.topics.add(topic_details("Peat", ["For", "Against"])))
-    _ = admin.send(Server.talks.add(talk_details(peat, 1, "Bogs")))
+    bogs = admin.send(Server.talks.add(talk_details(peat, 1, "Bogs")))
+    _ = admin.send(Server.screenings.add(last_night(peat, bogs)))
     scene()
   })
 }

@@ -175,6 +175,34 @@ test "marks show at once, and one can be cleared though its replay has moved pas
   })
 }
 
+fn screens(viewer: TestClient, browser: Str, addresses: [Text]) -> List<Text> {
+  tab = viewer.open_tab("/", browser: browser)
+  addresses.map(address => {
+    tab.visit(address)
+    tab.screen()
+  })
+}
+
+test "a member's marks at replays change none of their facilitator's pages, or another member's"
+    with test_tabs {
+  play(() => {
+    (day, di_id) = set_up_two_behind()
+    (id, bo) = (list_room_2(day), signed_in("bo"))
+    wait_until("2027-03-20 09:10")
+    fays: List<Text> = [
+      "/programme",
+      "/attendance",
+      "/attendance/{day.a}",
+      "/attendance/{day.c}",
+      "/screenings/{id}",
+    ]
+    bos: List<Text> = ["/programme", "/record", "/screenings/{id}"]
+    before = screens(day.fay, "fay", fays) + screens(bo, "bo", bos)
+    day.admin.send(Server.watching.mark_all_begun(di_id, id))
+    expect screens(day.fay, "fay", fays) + screens(bo, "bo", bos) == before
+  })
+}
+
 // ## Telling members
 
 test "of the ways that a talk was heard, the room comes first, then a screening, then reading"
