@@ -1,6 +1,7 @@
 #!/usr/bin/env python3
 # Runs a year-long assembly through the built server: 150 members, 12 topics and 108 talks, with
-# every register marked. It checks the board's answer, and prints how long the heaviest reads take.
+# every register marked, and then a screening of each topic. It checks the board's answer, and prints
+# how long the heaviest calls take.
 import collections, json, os, subprocess, time, urllib.request
 
 URL = os.environ["URL"]
@@ -47,6 +48,30 @@ def add_topic(number, member_ids):
         call("attendance/mark_rest_present", talk_id=talk_id, member_ids=present)
 
 
+# Every talk is replayed, and all but the first four members watch.
+def screen_everything(topic_ids, member_ids):
+    talks = call("talks/list")
+    for topic_id in topic_ids:
+        talk_ids = [talk["id"] for talk in talks if talk["topic_id"] == topic_id]
+        starts = {"day": "2020-02-02", "time": "10:00:00"}
+        details = {"topic_id": topic_id, "starts": starts, "place": "Library", "talk_ids": talk_ids}
+        screening_id = call("screenings/add", details=details)
+        for member_id in member_ids[4:]:
+            call("watching/mark_all_begun", member_id=member_id, screening_id=screening_id)
+        call("screenings/add", details={**details, "starts": {**starts, "day": "2999-01-01"}})
+
+    for summary in timed("board/summaries"):
+        assert collections.Counter(summary["standings"]) == {"one_side": 4, "caught_up": MEMBERS - 4}
+    viewers = timed("watching/register", screening_id=screening_id)["viewers"]
+    flags = collections.Counter((len(viewer["missed"]), len(viewer["watched"])) for viewer in viewers)
+    assert flags == {(6, 0): 4, (0, 9): MEMBERS - 4}
+    plan = timed("planning/plan", topic_id=topic_ids[0])
+    assert plan["behind"] == plan["screenings"][1]["forecast"]["would_catch_up"] == 4
+    assert len(timed("screenings/list")) == TOPICS * 2
+    for topic in timed("catching_up/of_member", id=member_ids[0])["topics"]:
+        assert [bool(side.get("next_replay")) for side in topic["viewpoints"]] == [False, True, True]
+
+
 def run_assembly():
     wait_for_server()
     call("account/sign_in", email=SETTINGS["ADMIN_EMAIL"], password=SETTINGS["ADMIN_PASSWORD"])
@@ -64,6 +89,7 @@ def run_assembly():
     assert len(timed("catching_up/of_member", id=member_ids[0])["topics"]) == TOPICS
     assert len(timed("attendance/progress")) == TOPICS * 9
     assert sorted(timed("reminders/unreachable")) == sorted(member_ids)
+    screen_everything([summary["topic"]["id"] for summary in summaries], member_ids)
 
 
 with open("server.log", "w") as log:
