@@ -14,6 +14,8 @@ pub fn ClockTime.ms_since(self, earlier: ClockTime) -> Int {
 
 // What the clock shows once its hands have moved that far. The calendar stops at the end of 9999.
 pub fn ClockTime.plus(self, length: Duration) -> ClockTime {
+  claim if @day.year < 9999 and 0s <= length <= 24h { result.ms_since(self) == length.ms() }
+
   later = @day.at(@time) + length
   ClockTime { day: time.date(later), time: time.time_of_day(later) }
 }

@@ -19,9 +19,24 @@ pub fn Hearing.is_gap_for(self, talk: Talk) -> Bool {
     and talk.viewpoint_id == offered.viewpoint_id
 }
 
+spec fn is_a_chance(gap: Hearing, replay: Replay, now: ClockTime) -> Bool {
+  gap is :missed(offered)
+    and (replay.talk.topic_id, replay.talk.viewpoint_id) == (offered.topic_id, offered.viewpoint_id)
+    and not (replay.starts <= now)
+}
+
 // The next chance to fill this gap at a screening. A tie goes to the one that was listed first,
 // which has the lowest id.
 pub fn Hearing.next_replay(self, replays: [Replay], now: ClockTime) -> Replay? {
+  claim if result is some(next) { replays.has(next) and is_a_chance(self, next, now) }
+  claim every other in replays {
+    if is_a_chance(self, other, now) {
+      result is some(next)
+        and (next.starts < other.starts
+          or (next.starts == other.starts and next.screening_id <= other.screening_id))
+    }
+  }
+
   to_come = replays.filter(replay => @is_gap_for(replay.talk) and now < replay.starts)
   to_come.min_by(replay => (replay.starts, replay.screening_id[..]))
 }

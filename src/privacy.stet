@@ -7,7 +7,7 @@ import ./account { Me }
 import ./attendance { Progress, Register }
 import ./catching_up { MemberRecord }
 import ./programme { Talk, Topic }
-import ./record { Attendance, Presence, Reading }
+import ./record { Attendance, Presence, Reading, Watching }
 import ./roles { Role }
 import ./screenings { ListedScreening }
 import ./state { State }
@@ -68,6 +68,7 @@ pub fn a_member_sees_only_their_own(
   other_id: Text,
   marks: Private<Attendance>,
   ticks: Private<Reading>,
+  replays: Private<Watching>,
 ) -> ProofOnly<Bool> fails nothing {
   claim result
 
@@ -75,6 +76,7 @@ pub fn a_member_sees_only_their_own(
   before = outcome(() => ask(user, db, now, asked))
   db.attendance.put(other_id, marks)
   db.reading.put(other_id, ticks)
+  db.watching.put(other_id, replays)
   after = outcome(() => ask(user, db, now, asked))
   proof_only(identical(before, after))
 }
@@ -87,6 +89,7 @@ pub fn a_member_learns_nothing_by_a_change(
   other_id: Text,
   marks: Private<Attendance>,
   ticks: Private<Reading>,
+  replays: Private<Watching>,
 ) -> ProofOnly<Bool> fails nothing {
   claim result
 
@@ -96,24 +99,27 @@ pub fn a_member_learns_nothing_by_a_change(
   // allow(lost-edit): only the reply is compared
   changed.attendance.put(other_id, marks)
   changed.reading.put(other_id, ticks)
+  changed.watching.put(other_id, replays)
   before = outcome(() => attempt(user, edit db, now, change))
   after = outcome(() => attempt(user, edit changed, now, change))
   proof_only(identical(before, after))
 }
 
-pub fn a_facilitator_sees_no_reading(
+pub fn a_facilitator_sees_no_reading_or_watching(
   edit db: State,
   user: User,
   now: Now,
   asked: Query,
   member_id: Text,
   ticks: Private<Reading>,
+  replays: Private<Watching>,
 ) -> ProofOnly<Bool> fails nothing {
   claim result
 
   if user.role != Role.facilitator.rank() { return proof_only(true) }
   before = outcome(() => ask(user, db, now, asked))
   db.reading.put(member_id, ticks)
+  db.watching.put(member_id, replays)
   after = outcome(() => ask(user, db, now, asked))
   proof_only(identical(before, after))
 }
@@ -126,6 +132,7 @@ pub fn a_facilitator_learns_nothing_by_a_change(
   member_id: Text,
   marks: Private<Attendance>,
   ticks: Private<Reading>,
+  replays: Private<Watching>,
 ) -> ProofOnly<Bool> fails nothing {
   claim result
 
@@ -137,6 +144,7 @@ pub fn a_facilitator_learns_nothing_by_a_change(
 
   // allow(lost-edit): only the reply is compared
   changed.reading.put(member_id, ticks)
+  changed.watching.put(member_id, replays)
   if not db.share_a_table(user.id, member_id) { changed.attendance.put(member_id, marks) }
   before = outcome(() => attempt(user, edit db, now, change))
   after = outcome(() => attempt(user, edit changed, now, change))

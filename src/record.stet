@@ -33,7 +33,7 @@ pub fn Record.has_heard(self, talk_id: Str) -> Bool {
   claim result
     == (@reading.talk_ids.has(talk_id)
       or (@attendance.marks.get(talk_id) is some(mark) and mark.presence == :present)
-      or any screening_id: Text { @watching.was_at(screening_id, talk_id) })
+      or any (_, replayed) in @watching.replays { replayed == talk_id })
 
   @attendance.presence(talk_id) == :present
     or @watching.has_seen(talk_id)

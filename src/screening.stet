@@ -31,6 +31,13 @@ pub fn Replay.is_put_off_in(self, changed: [Replay], now: ClockTime) -> Bool {
 }
 
 pub fn Screening.back_to_back(self, talks: [Talk]) -> List<Replay> {
+  claim result.map(replay => replay.talk) == talks
+  claim every replay in result { replay.screening_id == @id and replay.place == @place }
+  claim every i in 0..result.size {
+    result[i].starts
+      == if i == 0 { @starts } else { result[i - 1].starts.plus(1m * talks[i - 1].minutes) }
+  }
+
   var replays = List<Replay>()
   for talk in talks {
     starts = replays.last()?.ends() else @starts

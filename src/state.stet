@@ -252,6 +252,10 @@ pub spec fn State.saved_mark(self, member_id: Str, talk_id: Str) -> Mark? {
   @saved_record(member_id).attendance.marks.get(talk_id)
 }
 
+pub spec fn State.saved_as_watching(self, member_id: Str, screening_id: Str, talk_id: Str) -> Bool {
+  @saved_record(member_id).watching.was_at(screening_id, talk_id)
+}
+
 pub fn State.person(self, id: Str) -> Person {
   @people.get(id) else fail calls.not_found("That person is no longer on the roll.")
 }
@@ -355,6 +359,14 @@ pub fn State.replays_on(self, topic_id: Str) -> List<Replay> {
 
 // The ids of the talks whose replays at that screening have begun.
 pub fn State.begun_replays(self, screening_id: Str, now: Moment) -> List<Text> {
+  // The rules and the marks both call this, so only this claim would notice a mistake in it.
+  claim every talk_id: Text {
+    result.has(talk_id)
+      == (@screenings.row(screening_id) is some(listed) and any replay in @replays_in(listed) {
+        replay.talk.id == talk_id and not (irish_time.at(now) < replay.starts)
+      })
+  }
+
   saved = @screenings.get(screening_id) else return []
   local_now = irish_time.at(now)
   @replays_in(saved).filter(replay => replay.starts <= local_now).map(replay => replay.talk.id)

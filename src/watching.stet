@@ -65,6 +65,17 @@ export mutation mark(
   talk_id: Text,
   is_watched: Bool,
 ) {
+  claim if succeeds {
+    db.saved_as_watching(member_id, screening_id, talk_id) == is_watched
+  }
+
+  // The harm: someone is credited with a replay that they weren't marked at, or loses another.
+  claim every anyone: Text, shown: Text, talk: Text {
+    (anyone == member_id and shown == screening_id and talk == talk_id)
+      or db.saved_as_watching(anyone, shown, talk)
+        == (old db).saved_as_watching(anyone, shown, talk)
+  }
+
   user = User.of_staff(staff)
   var changed = access.watching(db, user, member_id)
   if is_watched {
@@ -92,6 +103,16 @@ export mutation mark_all_begun(
   member_id: Text,
   screening_id: Text,
 ) {
+  claim if succeeds {
+    every anyone: Text, shown: Text, talk: Text {
+      db.saved_as_watching(anyone, shown, talk)
+        == ((old db).saved_as_watching(anyone, shown, talk)
+          or (anyone == member_id
+            and shown == screening_id
+            and (old db).begun_replays(screening_id, now).has(talk)))
+    }
+  }
+
   user = User.of_staff(staff)
   access.check_may_mark(db, user, member_id)
   begun = db.begun_replays(screening_id, now)
@@ -101,6 +122,15 @@ export mutation mark_all_begun(
   }
 
   var changed = access.watching(db, user, member_id)
-  for talk_id in begun { changed.replays.add((screening_id, talk_id)) }
+  spec earlier = changed
+  for done, talk_id in begun {
+    invariant every shown: Text, talk: Text {
+      changed.was_at(shown, talk)
+        == (earlier.was_at(shown, talk) or (shown == screening_id and begun[..done].has(talk)))
+    }
+
+    changed.replays.add((screening_id, talk_id))
+  }
+
   db.watching.put(member_id, Private(member_id, changed))
 }
