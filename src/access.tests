@@ -18,7 +18,7 @@ import ./watching
 // a higher role. It finds each export by itself.
 test "each route keeps members apart" with scenarios {
   set_time_limit(5m)
-  access_test.run(play_with_a_talk, set_up_users, [
+  access_test.run(play_with_a_programme, set_up_users, [
     :shared("/_calls/reset/*"),
     :shared("/_calls/topics/list"),
     :shared("/_calls/talks/list"),
@@ -55,19 +55,14 @@ fn try_the_secretariats_forms(outsider: TestClient, room: Room) {
   _ = outsider.post_call(Server.talks.update(room.talk_id, Edit.of(talk, talk)))
   _ = outsider.post_call(Server.talks.delete(room.talk_id, Seen.of(talk)))
 
-  shown = last_night(room.topic_id, room.talk_id)
+  shown = last_night(room.topic_id, [room.talk_id])
   _ = outsider.post_call(Server.screenings.add(shown))
   _ = outsider.post_call(Server.screenings.update("any", Edit.of(shown, shown)))
   _ = outsider.post_call(Server.screenings.delete("any", Seen.of(shown)))
 }
 
-fn last_night(topic_id: Str, talk_id: Str) -> ScreeningDetails {
-  ScreeningDetails {
-    topic_id,
-    starts: at("2027-02-28 18:00"),
-    place: "Library",
-    talk_ids: [talk_id],
-  }
+fn last_night(topic_id: Str, talk_ids: [Text]) -> ScreeningDetails {
+  ScreeningDetails { topic_id, starts: at("2027-02-28 18:00"), place: "Library", talk_ids }
 }
 
 test "only a member and the secretariat can tell what that member has read" with scenarios {
@@ -110,7 +105,7 @@ test "only a member and the secretariat can tell whether that member watched a r
   set_time_limit(5m)
   two_worlds.run(play, worlds => {
     (room, (di, _)) = (set_up(), invited("di", :member, 1))
-    id = room.admin.send(Server.screenings.add(last_night(room.topic_id, room.talk_id)))
+    id = room.admin.send(Server.screenings.add(last_night(room.topic_id, [room.talk_id])))
     _ = worlds.secretly(
       owner: room.ann,
       outsiders: [di, room.fay, anonymous()],
@@ -136,7 +131,8 @@ fn set_up_users(name: Str) -> Customer {
   talk_id = copy member.send(Server.talks.list())[0].id
   facilitator.send(Server.attendance.mark(member_id, talk_id, :absent))
   member.send(Server.catching_up.set_read(talk_id, true))
-  screening_id = copy member.send(Server.screenings.list())[0].id
+  repeat = copy member.send(Server.screenings.list())[0].details
+  screening_id = admin.send(Server.screenings.add(repeat))
   admin.send(Server.watching.mark_all_begun(member_id, screening_id))
   Customer {
     people: [member],
@@ -148,12 +144,13 @@ fn set_up_users(name: Str) -> Customer {
 }
 
 // The two members share one programme.
-fn play_with_a_talk(scene: fn()) {
+fn play_with_a_programme(scene: fn()) {
   play(() => {
     admin = signed_in("admin")
     peat = admin.send(Server.topics.add(topic_details("Peat", ["For", "Against"])))
     bogs = admin.send(Server.talks.add(talk_details(peat, 1, "Bogs")))
-    _ = admin.send(Server.screenings.add(last_night(peat, bogs)))
+    turf = admin.send(Server.talks.add(talk_details(peat, 2, "Turf")))
+    _ = admin.send(Server.screenings.add(last_night(peat, [bogs, turf])))
     scene()
   })
 }
