@@ -83,13 +83,6 @@ view ViewpointTile(shown: ViewpointRecord, is_mine: Bool) {
         }
         <TalkText talk={listed.talk}/>
       </div>
-      if shown.next_replay is some(replay) {
-        <div class="featured talk-text next-replay">
-          <small class="lead-in">"Or watch at a screening"</small>
-          <strong>"{replay.starts.in_words()} · {replay.place}"</strong>
-          <small>"{replay.talk.title} · {replay.talk.minutes} min"</small>
-        </div>
-      }
       if @is_missed
           and shown.talks.any(it => it.has_begun and it.presence is none and not it.joined_later) {
         <small class="muted unmarked">
@@ -102,6 +95,13 @@ view ViewpointTile(shown: ViewpointRecord, is_mine: Bool) {
             <ReadBox listed={listed} name="I've read {listed.talk.title}"/>
           }
           <TranscriptLink talk={listed.talk} class="transcript"/>
+        </div>
+      }
+      if shown.next_replay is some(replay) {
+        <div class="featured talk-text next-replay">
+          <small class="lead-in">"Or watch at a screening"</small>
+          <strong>"{replay.starts.in_words()} · {replay.place}"</strong>
+          <small>"{replay.talk.title} · {replay.talk.minutes} min"</small>
         </div>
       }
     } else {
