@@ -14,7 +14,7 @@ Each says what the app does today.
 3. Only a member can tick or untick their own reading. So no correction to attendance ever erases it, whoever makes it.
 4. Only the secretariat, or a facilitator at the member's table, can mark a member's attendance. Nobody marks their own.
 5. Nobody has attended or read a talk that hasn't begun, and a talk can be ticked off only once it has ended.
-6. A talk that someone has attended or read can't be deleted, or moved to a time that's still to come.
+6. A talk that someone has attended, watched or read can't be deleted, or moved to a time that's still to come.
 7. Only a correction takes a mark away from someone on the roll, apart from their absence from a talk that's deleted or put off. So leaving, a new role or a new table costs nobody their record. Withdrawing an invitation takes that person off the roll, and their marks go too. All of that holds for marks at replays as well.
 8. "Mark the rest present" never credits a member with a talk from before the day that they joined, even from a page that was drawn before that day was set.
 
