@@ -2,7 +2,7 @@
 
 ## Open questions
 Each says what the app does today.
-- **Should a screening's register show someone who is marked on it, but has since left or changed role?** It doesn't, though their mark still stops the screening from being deleted. The refusal names them, and the secretariat makes them a member again to clear it.
+- **Should a facilitator's "Needs this" flags go once a member has read a talk or watched its replay?** They don't, though the secretariat's do. A flag that went with no new mark would tell the facilitator that the member had read or watched, which rule 20 and "Who sees what" forbid. So a facilitator may fetch in someone who has already caught up, and their register says so.
 
 ## Rules that must always hold
 **Catching up**
@@ -39,6 +39,11 @@ Each says what the app does today.
 19. While anyone is marked at a replay, its screening can't be deleted, or changed so as to drop that replay or move it to a time that's still to come.
 20. Nothing that a facilitator is shown depends on who watched a replay, and nothing that a member is shown depends on who else did.
 
+**Flags on a talk's register**
+
+21. Until a talk ends, every member on its register who has missed its viewpoint is flagged, whoever is looking.
+22. A flag changes no mark, and has no effect on who is caught up.
+
 **Who sees what**
 
 | | The programme, with its screenings | Attendance | Reading, replays watched, and who is caught up | The roll, with addresses |
@@ -64,6 +69,10 @@ Each says what the app does today.
 - A member who moves table takes their marks along, and only their new facilitator or the secretariat can correct them. "Mark the rest present" includes them, even for a talk from before they moved.
 - With no mark for a talk that starts before their "Joined on" day, a member shows as "Joined later" on its register and their record, and no screen counts that mark as missing. They still have to hear every viewpoint, and can be marked singly.
 - Changing a "Joined on" day alters no mark or tick.
+- Until a talk ends, and before it begins too, its register shows "Needs this" beside each member who has missed its viewpoint: one of that viewpoint's talks has ended, and they've heard none of them. That includes late joiners and those who haven't accepted. Once the talk has ended, it flags nobody.
+- A flag goes once they've heard the viewpoint, and comes back if that's undone. An absence leaves it. A facilitator's flags go by attendance alone, so for them only a Present mark clears one.
+- The Attendance page says how many flags the reader's register has for each talk, as "3 need this" or "1 needs this", and nothing if it has none.
+- A flag doesn't move a member up the register, and "Mark the rest present" treats them like any other.
 
 **The programme**
 - A topic has one discussion at a time. For a second, the secretariat moves the date, and everyone's record carries over.
@@ -79,7 +88,8 @@ Each says what the app does today.
 - A refused change to a talk names its screening by time and place. If several are in the way, it names the one listed first.
 - "Plan a screening" starts with the talk that's offered for each missed viewpoint. The viewpoint that most members have missed comes first, and ties go in the topic's order.
 - Until a screening begins, the discussion's page says how many of those who are behind now would no longer be if they watched all of it, and warns if it ends after the discussion starts. That number includes anyone who would be left with only viewpoints that are still to come.
-- Its register lists every member who hasn't left, by name, including late joiners and those who haven't accepted. It flags each replay whose viewpoint they've missed, until they've heard that viewpoint.
+- Its register lists every member who hasn't left, by name, including late joiners and those who haven't accepted. It shows "Needs this" at each replay whose viewpoint they've missed, until they've heard that viewpoint.
+- Someone who has left or changed role isn't on its register, though their mark still stops the screening from being deleted. The refusal names them, and the secretariat makes them a member again to clear it.
 - Each replay is marked as watched or not, from its own start, and a mark can be cleared at any time. "Mark all begun" marks a member at every replay that has begun when the server gets the press.
 - A record says "Heard at a screening", and its list of every talk gives the time of each replay that was watched. For a talk that was heard in several ways, the room comes first, then a screening, then reading. If several of a viewpoint's talks were heard, it shows the one listed first.
 - For each missed viewpoint, the record and the reminder give the next replay of any of its talks that hasn't begun, even if that's after the discussion. A tie goes to the screening listed first. The shortest talk is offered as well.
