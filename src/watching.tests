@@ -130,8 +130,10 @@ test "the register flags what each member has missed, and opens each replay as i
     tab = day.admin.open_tab("/programme")
     tab.click("Register for Sat 20 March, 09:00 · Room 2")
     expect tab.texts(css(".viewer strong")) == ["ann", "bo", "di"]
-    expect tab.texts(css(".replay-marks button:disabled"))
-      == ["09:00 C Missed", "09:10 A", "09:00 C", "09:10 A", "09:00 C Missed", "09:10 A Missed"]
+    expect tab.texts(css(".replay-marks button:disabled")) == [
+      "09:00 C Needs this", "09:10 A", "09:00 C", "09:10 A", "09:00 C Needs this",
+      "09:10 A Needs this",
+    ]
     expect tab.is_disabled("Mark all begun: di")
 
     tab.type(css("input[type=search]"), "Di")
@@ -139,10 +141,10 @@ test "the register flags what each member has missed, and opens each replay as i
     expect tab.texts(css(".viewer strong")) == ["di"]
     tab.click("Mark all begun: di")
     expect tab.texts(css("[aria-pressed=true]")) == ["09:00 C"]
-    expect tab.is_disabled("di watched A, a missed viewpoint")
+    expect tab.is_disabled("di watched A, needs this")
 
     wait(10m + 5s)
-    tab.click("di watched A, a missed viewpoint")
+    tab.click("di watched A, needs this")
     expect tab.texts(css("[aria-pressed=true]")) == ["09:00 C", "09:10 A"]
     expect day.admin.open_tab("/discussions").is_visible("1 of 3 to catch up")
     tab.visit("/people/{di_id}")

@@ -77,7 +77,7 @@ view ReplayMark(replay: Replay, viewer: Viewer, has_begun: Bool) {
     )
   live is_watched = @saving?.is_watched else viewer.watched.has(@talk.id)
   live is_missed = viewer.missed.has(@talk.id)
-  live flag = if @is_missed { ", a missed viewpoint" } else { "" }
+  live flag = if @is_missed { ", needs this" } else { "" }
 
   <button
     aria-label="{viewer.name} watched {@talk.title}{@flag}"
@@ -92,6 +92,6 @@ view ReplayMark(replay: Replay, viewer: Viewer, has_begun: Bool) {
   >
     if @is_watched { <Icon name={icons.square_check}/> } else { <Icon name={icons.square}/> }
     <span class="what">"{replay.starts.hour_and_minute()} {@talk.title}"</span>
-    if @is_missed { " " <span class="badge warning">"Missed"</span> }
+    if @is_missed { " " <span class="badge warning">"Needs this"</span> }
   </button>
 }
