@@ -44,18 +44,33 @@ fn members_to_mark(db: State, user: User) -> List<Person> {
   db.serving_members().filter(member => may_mark(db, user, member.id))
 }
 
-// The members whose attendance the user takes, each with their marks.
-pub fn attendance_to_take(db: State, user: User) -> List<(Person, Attendance)> {
+// As much of a member's record as whoever marks them may know.
+pub spec fn known_record(db: State, user: User, member_id: Str) -> Record {
+  saved = db.saved_record(member_id)
+  if user.role >= Role.secretariat.rank() { saved } else { Record { attendance: saved.attendance } }
+}
+
+// The members whose attendance the user takes, each with their record. A facilitator gets only its
+// attendance, so nothing that's worked out from this can give away a tick or a replay.
+pub fn attendance_to_take(db: State, user: User) -> List<(Person, Record)> {
   claim succeeds == (user.role >= Role.facilitator.rank())
   claim if succeeds {
     identical(
       result,
-      members_to_mark(db, user).map(member => (member, db.saved_record(member.id).attendance)),
+      members_to_mark(db, user).map(member => (member, known_record(db, user, member.id))),
     )
   }
 
   check_takes_attendance(user)
-  members_to_mark(db, user).map(member => (copy member, attendance(db, user, member.id)))
+  members_to_mark(db, user).map(member => {
+    known = if role_of(user) is :secretariat {
+      whole_record(db, user, member.id)
+    } else {
+      Record { attendance: attendance(db, user, member.id) }
+    }
+
+    (copy member, known)
+  })
 }
 
 pub spec fn is_marker(db: State, user: User, member_id: Str) -> Bool {

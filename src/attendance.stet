@@ -2,6 +2,7 @@
 import server/backend { Now, User }
 import server/private_rows { Private }
 import ./access
+import ./coverage
 import ./irish_time
 import ./programme { Talk }
 import ./record { Mark, Presence }
@@ -25,10 +26,11 @@ export query progress(user: User, db: State, now: Now) -> List<Progress> {
     talk,
     topic: db.topic(talk.topic_id).title,
     has_begun: talk.starts <= local_now,
-    present: everyone.count(((_, saved)) => saved.presence(talk.id) == :present),
-    absent: everyone.count(((_, saved)) => saved.presence(talk.id) == :absent),
+    present: everyone.count(((_, known)) => known.attendance.presence(talk.id) == :present),
+    absent: everyone.count(((_, known)) => known.attendance.presence(talk.id) == :absent),
     unmarked: everyone.count(
-      ((member, saved)) => saved.presence(talk.id) is none and not member.joined_after(talk)
+      ((member, known)) => known.attendance.presence(talk.id) is none
+        and not member.joined_after(talk)
     ),
   })
 }
@@ -40,6 +42,7 @@ pub data Line {
   presence: Presence?,
   marked_by: Text?,
   joined_later: Bool,
+  needs_this: Bool,
 }
 
 pub data Register { talk: Talk, topic: Text, has_begun: Bool, lines: List<Line> }
@@ -52,8 +55,10 @@ export query register(user: User, db: State, now: Now, talk_id: Text) -> Registe
   }
 
   (everyone, talk) = (access.attendance_to_take(db, user), db.talk(talk_id))
-  lines = everyone.map(((member, taken)) => {
-    saved = taken.marks.get(talk_id)
+  (topic, talks, local_now) =
+    (db.topic(talk.topic_id), db.talks_on(talk.topic_id), irish_time.at(now))
+  lines = everyone.map(((member, known)) => {
+    saved = known.attendance.marks.get(talk_id)
     Line {
       member_id: member.id,
       name: member.name,
@@ -61,15 +66,12 @@ export query register(user: User, db: State, now: Now, talk_id: Text) -> Registe
       presence: saved?.presence,
       marked_by: saved.map(it => db.person(it.marked_by).name),
       joined_later: member.joined_after(talk),
+      needs_this: not talk.has_ended(local_now)
+        and coverage.assess(topic, talks, known, local_now).has_gap_for(talk),
     }
   })
 
-  Register {
-    talk,
-    topic: db.topic(talk.topic_id).title,
-    has_begun: talk.starts <= irish_time.at(now),
-    lines,
-  }
+  Register { talk, topic: topic.title, has_begun: talk.starts <= local_now, lines }
 }
 
 // This also corrects a mark, or clears it if `presence` is none.

@@ -49,6 +49,9 @@ pub type Standing = one_side | no_side | some_sides | waiting | caught_up
 // `hearings` has an item for each of the topic's viewpoints, in the same order.
 pub data Coverage { standing: Standing, hearings: List<Hearing> }
 
+// Whether they've missed the viewpoint that the talk presents.
+pub fn Coverage.has_gap_for(self, talk: Talk) -> Bool { @hearings.any(it => it.is_gap_for(talk)) }
+
 pub spec fn presents(talk: Talk, topic: Topic, viewpoint: Viewpoint) -> Bool {
   talk.topic_id == topic.id and talk.viewpoint_id == viewpoint.id
 }

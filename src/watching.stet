@@ -41,7 +41,7 @@ export query register(staff: Staff, db: State, now: Now, screening_id: Text) -> 
   viewers = db.serving_members().map(member => {
     saved = access.whole_record(db, User.of_staff(staff), member.id)
     assessed = coverage.assess(topic, talks, saved, local_now)
-    needed = replays.filter(replay => assessed.hearings.any(it => it.is_gap_for(replay.talk)))
+    needed = replays.filter(replay => assessed.has_gap_for(replay.talk))
     Viewer {
       member_id: member.id,
       name: member.name,

@@ -1,12 +1,14 @@
 // One talk's register. It's made for a phone in a busy room, so each mark is one tap and shows at
 // once.
 import icons { Icon }
+import ../../src/account
 import ../../src/attendance { Line }
 import ../../src/record { Presence }
 import ./layout { BackLink, Shell }
 import ./seating { table_name, table_numbers }
 
 view RegisterScreen(talk_id: Text) at "/attendance/{talk_id}" in Shell {
+  live me = await Server.account.me()
   live register = await Server.attendance.register(talk_id)
   live talk = @register.talk
 
@@ -34,6 +36,11 @@ view RegisterScreen(talk_id: Text) at "/attendance/{talk_id}" in Shell {
       />
     }
   </div>
+  if @me.role is :facilitator and @register.lines.any(line => line.needs_this) {
+    <p class="muted">
+      "These flags go by attendance alone, so a member may already have caught up by reading or at a screening."
+    </p>
+  }
   if @register.has_begun {
     <p class="muted">
       "To clear a mark, press it again. A correction never changes what a member has read."
@@ -89,6 +96,8 @@ view TableRegister(talk_id: Text, name: Str, lines: List<Line>, is_open: Bool) {
 }
 
 view MemberLine(talk_id: Text, line: Line, is_open: Bool) {
+  // A flag that goes leaves its space, or the buttons below would move between two taps.
+  var was_flagged = line.needs_this
   live presence = shown_presence(talk_id, line)
 
   // Pressing the button that's already down clears the mark.
@@ -112,6 +121,9 @@ view MemberLine(talk_id: Text, line: Line, is_open: Bool) {
           "Not marked"
         }
       </small>
+      if line.needs_this or @was_flagged {
+        <div class="flag">if line.needs_this { <span class="badge warning">"Needs this"</span> }</div>
+      }
     </div>
     <div class="marks" role="group" aria-label={line.name}>
       for choice in Presence.all key choice {
