@@ -17,11 +17,21 @@ pub data Progress {
   present: Int,
   absent: Int,
   unmarked: Int,
+  flagged: Int,
 }
 
 export query progress(user: User, db: State, now: Now) -> List<Progress> {
   everyone = access.attendance_to_take(db, user)
   local_now = irish_time.at(now)
+
+  // Each member is assessed once for a topic, and only if one of its talks can still flag them.
+  open_topics = db.topics_in_order()
+    .filter(topic => db.talks_on(topic.id).any(talk => not talk.has_ended(local_now)))
+  assessed = Map.of(open_topics, topic => {
+    talks = db.talks_on(topic.id)
+    (topic.id, everyone.map(((_, known)) => coverage.assess(topic, talks, known, local_now)))
+  })
+
   db.talks_in_order().map(talk => Progress {
     talk,
     topic: db.topic(talk.topic_id).title,
@@ -32,6 +42,7 @@ export query progress(user: User, db: State, now: Now) -> List<Progress> {
       ((member, known)) => known.attendance.presence(talk.id) is none
         and not member.joined_after(talk)
     ),
+    flagged: assessed.get(talk.topic_id)?.count(it => it.needs(talk, local_now)) else 0,
   })
 }
 
@@ -66,8 +77,7 @@ export query register(user: User, db: State, now: Now, talk_id: Text) -> Registe
       presence: saved?.presence,
       marked_by: saved.map(it => db.person(it.marked_by).name),
       joined_later: member.joined_after(talk),
-      needs_this: not talk.has_ended(local_now)
-        and coverage.assess(topic, talks, known, local_now).has_gap_for(talk),
+      needs_this: coverage.assess(topic, talks, known, local_now).needs(talk, local_now),
     }
   })
 

@@ -52,6 +52,11 @@ pub data Coverage { standing: Standing, hearings: List<Hearing> }
 // Whether they've missed the viewpoint that the talk presents.
 pub fn Coverage.has_gap_for(self, talk: Talk) -> Bool { @hearings.any(it => it.is_gap_for(talk)) }
 
+// Whether the talk's own register flags them, which it does only while they can still hear it.
+pub fn Coverage.needs(self, talk: Talk, now: ClockTime) -> Bool {
+  not talk.has_ended(now) and @has_gap_for(talk)
+}
+
 pub spec fn presents(talk: Talk, topic: Topic, viewpoint: Viewpoint) -> Bool {
   talk.topic_id == topic.id and talk.viewpoint_id == viewpoint.id
 }

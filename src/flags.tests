@@ -85,11 +85,27 @@ fn TwoWeekends.flagged(self, talk_id: Str) -> List<Text> { flags(@admin, "office
 
 fn TwoWeekends.flagged_for_fay(self, talk_id: Str) -> List<Text> { flags(@fay, "phone", talk_id) }
 
+// The title of each talk that has a number of flags on the Attendance page, and what it says.
+fn counts(viewer: TestClient, browser: Str) -> List<Text> {
+  tab = viewer.open_tab("/attendance", browser: browser)
+  rows = tab.texts(css(".registers li"))
+  expect rows.size == 4
+  titles = rows.filter(row => row.contains("need")).map(row => Text(row.cut(' ').0))
+  numbers = tab.texts(css(".badge")).filter(badge => badge.contains("need"))
+  tab.close()
+  List.filled_by(titles.size, i => Text("{titles[i]}: {numbers[i]}"))
+}
+
+fn TwoWeekends.counted(self) -> List<Text> { counts(@admin, "office") }
+
+fn TwoWeekends.counted_for_fay(self) -> List<Text> { counts(@fay, "phone") }
+
 test "a talk that's still to come flags everyone who has missed its viewpoint" with test_tabs {
   play(() => {
     peat = on_13_march()
     expect [peat.a, peat.b, peat.d, peat.e].map(id => peat.flagged(id))
       == [[], [], ["ann", "di", "cy"], ["di"]]
+    expect peat.counted() == ["D: 3 need this", "E: 1 needs this"]
   })
 }
 
@@ -97,8 +113,10 @@ test "a facilitator has their own table's flags, and a correction clears one" wi
   play(() => {
     peat = on_13_march()
     expect peat.flagged_for_fay(peat.d) == ["ann", "di"]
+    expect peat.counted_for_fay() == ["D: 2 need this", "E: 1 needs this"]
     peat.fay.send(Server.attendance.mark(peat.ann_id, peat.b, :present))
     expect peat.flagged_for_fay(peat.d) == ["di"]
+    expect peat.counted_for_fay() == ["D: 1 needs this", "E: 1 needs this"]
   })
 }
 
@@ -113,6 +131,7 @@ test "for the secretariat, a tick or a replay clears a flag, until it's undone" 
     peat = on_13_march()
     peat.ann_reads_and_cy_watches_b()
     expect peat.flagged(peat.d) == ["di"]
+    expect peat.counted() == ["D: 1 needs this", "E: 1 needs this"]
     peat.ann.send(Server.catching_up.set_read(peat.b, false))
     expect peat.flagged(peat.d) == ["ann", "di"]
   })
@@ -125,6 +144,7 @@ test "a facilitator's flags give away no tick or replay, and their register says
     peat.admin.send(Server.people.seat([peat.cy_id], 1))
     peat.ann_reads_and_cy_watches_b()
     expect peat.flagged_for_fay(peat.d) == ["ann", "cy", "di"]
+    expect peat.counted_for_fay() == ["D: 3 need this", "E: 1 needs this"]
 
     caveat = "These flags go by attendance alone"
     phone = peat.fay.open_tab("/attendance/{peat.d}", browser: "phone")
@@ -147,9 +167,11 @@ test "only a Present mark clears a flag during the talk, and they all go when it
     tab.click("ann present")
     wait_until("2027-03-14 10:14")
     expect flags_in(tab) == ["ann", "di", "cy"]
+    expect peat.counted() == ["D: 3 need this", "E: 1 needs this"]
 
     wait_until("2027-03-14 10:15")
     expect peat.flagged(peat.d).is_empty() and peat.flagged_for_fay(peat.d).is_empty()
+    expect peat.counted() == ["E: 1 needs this"]
     expect becomes_true(70s, () => flags_in(tab).is_empty())
   })
 }
@@ -159,6 +181,7 @@ test "nobody is flagged until one of the viewpoint's talks has ended" with test_
     peat = as_b_begins()
     wait_until("2027-03-06 11:29")
     expect peat.flagged(peat.b).is_empty() and peat.flagged(peat.d).is_empty()
+    expect peat.counted().is_empty()
     wait_until("2027-03-06 11:30")
     expect peat.flagged(peat.b).is_empty() and peat.flagged(peat.d) == ["ann", "bo", "cy"]
   })
@@ -169,6 +192,7 @@ test "the flags follow the roll, and the viewpoint that the talk presents now" w
     peat = on_13_march()
     peat.admin.send(Server.people.set_has_left(peat.cy_id, true))
     expect peat.flagged(peat.d) == ["ann", "di"]
+    expect peat.counted() == ["D: 2 need this", "E: 1 needs this"]
     d = talk_details(peat.peat_id, 2, "D", 15, "2027-03-14 10:00")
     _ = peat.admin.send(Server.talks.update(peat.d, Edit.of(d, TalkDetails {
       ..d,

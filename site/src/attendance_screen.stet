@@ -59,5 +59,8 @@ view RegisterRow(progress: Progress) {
         <span class="badge warning">"{progress.unmarked} to mark"</span>
       }
     }
+    if progress.flagged > 0 {
+      <span class="badge warning">{progress.flagged.with_noun("needs this", "need this")}</span>
+    }
   </li>
 }
