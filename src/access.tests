@@ -65,11 +65,19 @@ fn last_night(topic_id: Str, talk_ids: [Text]) -> ScreeningDetails {
   ScreeningDetails { topic_id, starts: at("2027-02-28 18:00"), place: "Library", talk_ids }
 }
 
+// A second talk on the same viewpoint is still to come, and flags whoever hasn't heard the first.
+fn set_up_flags() -> Room {
+  room = set_up()
+  second = talk_details(room.topic_id, 1, "Fens", starts: "2027-03-14 10:00")
+  _ = room.admin.send(Server.talks.add(second))
+  room
+}
+
 test "only a member and the secretariat can tell what that member has read" with scenarios {
   set_time_limit(5m)
   two_worlds.run(play, worlds => {
     (room, (di, _), (gus, _)) =
-      (set_up(), invited("di", :member, 1), invited("gus", :facilitator, 2))
+      (set_up_flags(), invited("di", :member, 1), invited("gus", :facilitator, 2))
     _ = worlds.secretly(
       owner: room.ann,
       outsiders: [di, room.fay, gus, anonymous()],
@@ -90,7 +98,7 @@ test "no other member, or other table's facilitator, can tell whether a member w
   presence = each(Presence.absent, Presence.present)
   two_worlds.run(play, worlds => {
     (room, (di, _), (gus, _)) =
-      (set_up(), invited("di", :member, 1), invited("gus", :facilitator, 2))
+      (set_up_flags(), invited("di", :member, 1), invited("gus", :facilitator, 2))
     _ = worlds.secretly(
       owner: room.ann,
       outsiders: [di, gus, anonymous()],
@@ -104,7 +112,7 @@ test "only a member and the secretariat can tell whether that member watched a r
     with scenarios {
   set_time_limit(5m)
   two_worlds.run(play, worlds => {
-    (room, (di, _)) = (set_up(), invited("di", :member, 1))
+    (room, (di, _)) = (set_up_flags(), invited("di", :member, 1))
     id = room.admin.send(Server.screenings.add(last_night(room.topic_id, [room.talk_id])))
     _ = worlds.secretly(
       owner: room.ann,

@@ -267,6 +267,19 @@ pub fn Model.to_remind(self, topic: Int) -> List<Int> {
     .filter(member => @people[member].has_accepted and not @to_read(member, topic).is_empty())
 }
 
+// Whether the talk's register flags them. A facilitator isn't told of ticks or replays.
+pub fn Model.is_flagged(self, caller: Int, member: Int, talk: Int) -> Bool {
+  slot = @slot(talk) else return false
+  same_side = @talks_for(slot.topic, slot.side)
+  is_known_to_have_heard = if @people[caller].role is :secretariat {
+    same_side.any(it => @has_heard(member, it))
+  } else {
+    same_side.any(it => @marks.get((member, it)) == :present)
+  }
+
+  not @has_ended(talk) and same_side.any(it => @has_ended(it)) and not is_known_to_have_heard
+}
+
 pub fn Model.standing(self, member: Int, topic: Int) -> Standing {
   heard = @topics[topic].sides.count(side => @has_heard_side(member, topic, side))
   if heard == @topics[topic].sides.size { return :caught_up }

@@ -410,6 +410,12 @@ fn Run.compare_registers(self, caller: Int) {
     expect shown.absent == marks.count(it => it == :absent)
     expect shown.unmarked
       == @model.marked_by(caller).count(member => @model.lacks_mark(member, talk))
+
+    flags = @model.marked_by(caller)
+      .map(member => (copy @person_ids[member], @model.is_flagged(caller, member, talk)))
+    lines = @clients[caller].send(Server.attendance.register(shown.talk.id)).lines
+    expect lines.map(line => (line.member_id, line.needs_this)) == flags
+    expect shown.flagged == flags.count(((_, is_flagged)) => is_flagged)
   }
 }
 

@@ -1,7 +1,7 @@
 #!/usr/bin/env python3
 # Runs a year-long assembly through the built server: 150 members, 12 topics and 108 talks, with
-# every register marked, and then a screening of each topic. It checks the board's answer, and prints
-# how long the heaviest calls take.
+# every register marked, and then a screening of each topic and as many talks again to come. It checks
+# the board's answer and the flags, and prints how long the heaviest calls take.
 import collections, json, os, subprocess, time, urllib.request
 
 URL = os.environ["URL"]
@@ -72,6 +72,20 @@ def screen_everything(topic_ids, member_ids):
         assert [bool(side.get("next_replay")) for side in topic["viewpoints"]] == [False, True, True]
 
 
+# Only the first four members have still missed anything, and they heard the first viewpoint.
+def list_every_talk_again(member_ids):
+    for talk in call("talks/list"):
+        details = {key: talk[key] for key in ("topic_id", "viewpoint_id", "title", "speaker", "minutes")}
+        starts = {"day": "2999-01-01", "time": "10:00:00"}
+        talk_id = call("talks/add", details={**details, "starts": starts})
+
+    registers = timed("attendance/progress")
+    counts = collections.Counter((register["has_begun"], register["flagged"]) for register in registers)
+    assert counts == {(True, 0): TOPICS * 9, (False, 0): TOPICS * 3, (False, 4): TOPICS * 6}
+    lines = timed("attendance/register", talk_id=talk_id)["lines"]
+    assert {line["member_id"] for line in lines if line["needs_this"]} == set(member_ids[:4])
+
+
 def run_assembly():
     wait_for_server()
     call("account/sign_in", email=SETTINGS["ADMIN_EMAIL"], password=SETTINGS["ADMIN_PASSWORD"])
@@ -90,6 +104,7 @@ def run_assembly():
     assert len(timed("attendance/progress")) == TOPICS * 9
     assert sorted(timed("reminders/unreachable")) == sorted(member_ids)
     screen_everything([summary["topic"]["id"] for summary in summaries], member_ids)
+    list_every_talk_again(member_ids)
 
 
 with open("server.log", "w") as log:

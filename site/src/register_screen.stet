@@ -122,7 +122,9 @@ view MemberLine(talk_id: Text, line: Line, is_open: Bool) {
         }
       </small>
       if line.needs_this or @was_flagged {
-        <div class="flag">if line.needs_this { <span class="badge warning">"Needs this"</span> }</div>
+        <div class="flag">
+          if line.needs_this { <span class="badge warning">"Needs this"</span> }
+        </div>
       }
     </div>
     <div class="marks" role="group" aria-label={line.name}>
