@@ -1,12 +1,15 @@
 // Taking attendance. A facilitator gets the members at their table, and the secretariat gets all.
 import server/backend { Now, User }
 import server/private_rows { Private }
+import ../share/clock { ClockTime }
 import ./access
-import ./coverage
+import ./coverage { Coverage }
 import ./irish_time
-import ./programme { Talk }
-import ./record { Mark, Presence }
+import ./person { Person }
+import ./programme { Talk, Topic }
+import ./record { Mark, Presence, Record }
 import ./roles { Role }
+import ./saved_coverage
 import ./state { State }
 
 // How far a talk's register has got, among the members whom the user marks.
@@ -22,28 +25,41 @@ pub data Progress {
 
 export query progress(user: User, db: State, now: Now) -> List<Progress> {
   everyone = access.attendance_to_take(db, user)
-  local_now = irish_time.at(now)
+  tally(db.topics_in_order(), db.talks_in_order(), everyone, irish_time.at(now))
+}
 
-  // Each member is assessed once for a topic, and only if one of its talks can still flag them.
-  open_topics = db.topics_in_order()
-    .filter(topic => db.talks_on(topic.id).any(talk => not talk.has_ended(local_now)))
-  assessed = Map.of(open_topics, topic => {
-    talks = db.talks_on(topic.id)
-    (topic.id, everyone.map(((_, known)) => coverage.assess(topic, talks, known, local_now)))
+// This goes topic by topic, so that a member is assessed at most once for each.
+fn tally(
+  topics: [Topic],
+  talks: [Talk],
+  everyone: [(Person, Record)],
+  now: ClockTime,
+) -> List<Progress> {
+  registers = topics.flat_map(topic => {
+    its_talks = talks.filter(talk => talk.topic_id == topic.id)
+
+    // Once they've all ended, none of them flags anyone.
+    assessed: List<Coverage> = if its_talks.all(talk => talk.has_ended(now)) {
+      []
+    } else {
+      everyone.map(((_, known)) => coverage.assess(topic, its_talks, known, now))
+    }
+
+    its_talks.map(talk => Progress {
+      talk,
+      topic: topic.title,
+      has_begun: talk.starts <= now,
+      present: everyone.count(((_, known)) => known.attendance.presence(talk.id) == :present),
+      absent: everyone.count(((_, known)) => known.attendance.presence(talk.id) == :absent),
+      unmarked: everyone.count(
+        ((member, known)) => known.attendance.presence(talk.id) is none
+          and not member.joined_after(talk)
+      ),
+      flagged: assessed.count(it => it.needs(talk, now)),
+    })
   })
 
-  db.talks_in_order().map(talk => Progress {
-    talk,
-    topic: db.topic(talk.topic_id).title,
-    has_begun: talk.starts <= local_now,
-    present: everyone.count(((_, known)) => known.attendance.presence(talk.id) == :present),
-    absent: everyone.count(((_, known)) => known.attendance.presence(talk.id) == :absent),
-    unmarked: everyone.count(
-      ((member, known)) => known.attendance.presence(talk.id) is none
-        and not member.joined_after(talk)
-    ),
-    flagged: assessed.get(talk.topic_id)?.count(it => it.needs(talk, local_now)) else 0,
-  })
+  registers.sorted_by(it => (it.talk.starts, it.talk.id[..]))
 }
 
 pub data Line {
@@ -58,6 +74,13 @@ pub data Line {
 
 pub data Register { talk: Talk, topic: Text, has_begun: Bool, lines: List<Line> }
 
+// Whether the register that this user is shown should flag the member.
+spec fn is_flagged(db: State, user: User, member_id: Str, talk: Talk, now: ClockTime) -> Bool {
+  known = access.known_record(db, user, member_id)
+  db.topics.row(talk.topic_id) is some(topic)
+    and coverage.assess(topic, db.talks_on(topic.id), known, now).needs(talk, now)
+}
+
 export query register(user: User, db: State, now: Now, talk_id: Text) -> Register {
   claim if succeeds {
     every line in result.lines {
@@ -65,9 +88,15 @@ export query register(user: User, db: State, now: Now, talk_id: Text) -> Registe
     }
   }
 
+  claim if succeeds {
+    db.talks.row(talk_id) == result.talk and every line in result.lines {
+      line.needs_this == is_flagged(db, user, line.member_id, result.talk, irish_time.at(now))
+    }
+  }
+
   (everyone, talk) = (access.attendance_to_take(db, user), db.talk(talk_id))
-  (topic, talks, local_now) =
-    (db.topic(talk.topic_id), db.talks_on(talk.topic_id), irish_time.at(now))
+  (topic, local_now) = (db.topic(talk.topic_id), irish_time.at(now))
+  talks = db.talks_on(topic.id)
   lines = everyone.map(((member, known)) => {
     saved = known.attendance.marks.get(talk_id)
     Line {
@@ -82,6 +111,31 @@ export query register(user: User, db: State, now: Now, talk_id: Text) -> Registe
   })
 
   Register { talk, topic: topic.title, has_begun: talk.starts <= local_now, lines }
+}
+
+// The harm: a member's own record says that they've missed this side, and nobody fetches them in.
+pub proof fn flags_all_who_missed(
+  db: State,
+  user: User,
+  member_id: Str,
+  talk: Talk,
+  topic: Topic,
+  now: ClockTime,
+) {
+  require db.topics.row(talk.topic_id) == topic and db.talks_on(topic.id) returns _
+
+  claim if not talk.has_ended(now)
+      and saved_coverage.of(db, topic, member_id, now).has_gap_for(talk) {
+    is_flagged(db, user, member_id, talk, now)
+  }
+
+  coverage.attendance_alone_misses_nobody(
+    topic,
+    db.talks_on(topic.id),
+    db.saved_record(member_id),
+    talk,
+    now,
+  )
 }
 
 // This also corrects a mark, or clears it if `presence` is none.

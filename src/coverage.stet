@@ -163,3 +163,35 @@ pub proof fn reading_is_enough(topic: Topic, talks: [Talk], record: Record, now:
 
   claim assess(topic, talks, record, now).standing is :caught_up
 }
+
+// The rule for a flag: the talk hasn't ended, another on its viewpoint has, and they've heard none.
+pub proof fn needs_what_was_missed(
+  topic: Topic,
+  talks: [Talk],
+  record: Record,
+  talk: Talk,
+  now: ClockTime,
+) {
+  claim assess(topic, talks, record, now).needs(talk, now)
+    == (not talk.has_ended(now) and any viewpoint in topic.viewpoints {
+      presents(talk, topic, viewpoint)
+        and not has_heard_from(topic, viewpoint, talks, record)
+        and any given in talks { presents(given, topic, viewpoint) and given.has_ended(now) }
+    })
+}
+
+// Leaving out their reading and replays can only add to a member's flags.
+pub proof fn attendance_alone_misses_nobody(
+  topic: Topic,
+  talks: [Talk],
+  record: Record,
+  talk: Talk,
+  now: ClockTime,
+) {
+  claim if assess(topic, talks, record, now).needs(talk, now) {
+    assess(topic, talks, Record { attendance: record.attendance }, now).needs(talk, now)
+  }
+
+  needs_what_was_missed(topic, talks, record, talk, now)
+  needs_what_was_missed(topic, talks, Record { attendance: record.attendance }, talk, now)
+}

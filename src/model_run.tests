@@ -402,7 +402,8 @@ fn Run.compare_record(self, member: Int) {
 
 fn Run.compare_registers(self, caller: Int) {
   registers = @clients[caller].send(Server.attendance.progress())
-  expect registers.size == @model.talks.count(it => it is not none)
+  listed = places(@talk_ids.size).filter_map(talk => (try @model.slot(talk)?.day, talk))
+  expect registers.map(it => @talk_place(it.talk.id)) == listed.sorted().map(((_, talk)) => talk)
   for shown in registers {
     talk = @talk_place(shown.talk.id)
     marks = @model.marked_by(caller).map(member => copy @model.marks.get((member, talk)))

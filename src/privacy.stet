@@ -118,8 +118,20 @@ pub fn a_facilitator_sees_no_reading_or_watching(
 
   if user.role != Role.facilitator.rank() { return proof_only(true) }
   before = outcome(() => ask(user, db, now, asked))
+  spec was = db
   db.reading.put(member_id, ticks)
   db.watching.put(member_id, replays)
+  prove if access.attendance_to_take(was, user) returns earlier
+      and access.attendance_to_take(db, user) returns later {
+    identical(earlier, later)
+  }
+
+  prove if asked is :register(id)
+      and attendance.register(user, was, now, id) returns earlier
+      and attendance.register(user, db, now, id) returns later {
+    identical(earlier, later)
+  }
+
   after = outcome(() => ask(user, db, now, asked))
   proof_only(identical(before, after))
 }
@@ -170,6 +182,12 @@ pub fn a_facilitator_sees_no_other_table(
   db.attendance.put(member_id, marks)
   prove if access.attendance_to_take(was, user) returns earlier
       and access.attendance_to_take(db, user) returns later {
+    identical(earlier, later)
+  }
+
+  prove if asked is :register(id)
+      and attendance.register(user, was, now, id) returns earlier
+      and attendance.register(user, db, now, id) returns later {
     identical(earlier, later)
   }
 
