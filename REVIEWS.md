@@ -24,3 +24,27 @@ Each of these was seen and could hurt someone, but NOTES.md allows it or an owne
 8. **A facilitator is told to fetch someone who has already read the talk.** This is the open question in NOTES.md. Ann ticked off B, and was still flagged on Fay's register for D, but not on the secretariat's.
 9. **Marking an invitee as having left ends their link, even once they're brought back.** They show as "Invited" again, and nothing says that they need a new invitation.
 10. **On People, a new search clears the ticks.** Finding and ticking two members by name, and then "Move to a table", moved only the second. The dialog did say "Move 1 person".
+
+## 9 January 2027, a second look, at 6505bf3
+**No bug found.**
+
+### What was tried
+What the first review didn't cover, on the built server with a fake mail relay, by its calls and in Chromium.
+- **Forms:** two people editing one topic's viewpoints or one screening's talks, the programme reordering under an open dialog, typing left over from another topic, dragging a screening's talks by mouse and by keyboard, and viewpoints with nearly the same name.
+- **Accounts:** a dozen odd addresses, with each that was accepted followed through to signing in. Sending again, withdrawing and repeating an invitation for the secretariat or a facilitator. A reset link for someone who then left, and a restart after the first admin was demoted.
+- **A shared device:** Back and a second tab after signing out, and a session that ended during a tick or a mark. Someone else who then signed in didn't get the tick.
+- **The venue:** 120 members accepting, signing in and waiting for changes from one network address. Taps while an earlier mark was held up. A lost reply followed by a correction and a restart, and a register left open through an 80-second outage.
+- **Upgrading:** data saved by ac2ec66 and f9b6251 kept its marks, ticks, sessions and invitation links. From f9b6251, a waiting reminder still went, and a page that was left open could still mark.
+- **Phones:** the secretariat's screens at 320 and 390 pixels with 99 members, how far buttons move after a tap (about 7 pixels), and searching and paging a screening's register with Irish names.
+
+Backing up and restoring weren't tried, since `stet deploy` needs a tool that this copy of Stet lacks.
+
+### For the owner to decide
+These are in addition to the ten above. Each was seen, and the worst comes first.
+1. **A member can be sent to a transcript that has no link, when another on that viewpoint has one.** B (30 minutes) had a link, and C (10 minutes) had none. Ann's reminder named C with no link, and said to tick it off once read. Her record offered C with just "I've read it". B's link is only under "Every talk on this topic" and on the programme.
+2. **Changing a talk's topic and changing it back loses its viewpoint.** In "Edit the talk" for a talk on Against, choosing Wind and then Peat again left the viewpoint at For, and Save filed it there. The form does show For, but nothing points it out, and everyone who heard the talk is then credited with the other side (6 above).
+3. **An invitation that the relay refuses looks like one that arrived.** With the relay answering "no such user", the page said "The invitation is on its way", and People showed "Invited". So the secretariat can't tell a dead address from a member who hasn't got round to it.
+4. **A reminder can offer a replay that comes too late.** For a discussion on 16 January, the reminder and the record both offered a screening on 21 January, and neither pointed out that it's after the discussion. NOTES.md allows it.
+5. **A slip in a talk's date erases its absences, with no warning.** Ann was marked absent, and nobody was yet marked present. Saving the talk with next month's date and then putting it right left her unmarked, where "Mark all present" would include her.
+6. **"Mark as having left" doesn't ask first.** One click in the menu, just under "Edit their details", signed Bo out. Withdrawing an invitation does ask. For an invitee, the same click ends their link (9 above).
+7. **Reminders can be sent after the discussion, on its day.** Three hours after one began, Ann was mailed "Before we discuss…". NOTES.md allows it.
