@@ -4,9 +4,10 @@ import test_tabs { BrowserTab, css }
 import time
 import server/scenarios { TestClient, anonymous, becomes_true, checkpoint, kill, start, wait }
 import ./account { mailed_code, signed_in }
+import ./board
 import ./catching_up
 import ./main { play }
-import ./peat_day { PeatDay, set_up_peat_day }
+import ./peat_day { PeatDay, set_up_peat_day, wait_until }
 import ./people { PersonDetails, invited, listed }
 import ./reset
 import ./talks { talk_details }
@@ -336,5 +337,102 @@ test "a late joiner can be marked singly, and changing their day alters no mark 
     before = cy.send(Server.catching_up.mine())
     set_cys_day(day, 13)
     expect before.topics[0].standing is :caught_up and cy.send(Server.catching_up.mine()) == before
+  })
+}
+
+// ## Members who came to a table once the talk had ended
+
+// Pastes one line into the list's form. Its day is left alone unless one is given.
+fn paste_in(day: PeatDay, line: Str, joined_on: Str? = none) {
+  office = day.admin.open_tab("/people", browser: "office")
+  office.click("Invite a list")
+  office.type("Members", line)
+  if joined_on is some(typed) { office.type("Joined on (optional)", typed) }
+  office.click("Send invitations")
+  expect office.is_visible("Invitations are on their way to 1 member.")
+}
+
+// The names of those who are marked present, at any table.
+fn present_at(day: PeatDay, talk_id: Str) -> List<Text> {
+  lines = day.admin.send(Server.attendance.register(talk_id)).lines
+  lines.filter(line => line.presence == :present).map(line => line.name)
+}
+
+test "there's no button to mark those who were moved, brought back or pasted in since the talk"
+    with test_tabs {
+  play(() => {
+    (day, (_, cy_id)) = (set_up_peat_day("2027-03-05 10:00"), invited("cy", :member, 2))
+    day.admin.send(Server.people.set_has_left(day.bo_id, true))
+    wait_until("2027-03-06 13:00")
+    day.mark_present(day.ann_id, [day.a, day.b])
+
+    wait_until("2027-03-13 10:00")
+    day.admin.send(Server.people.set_has_left(day.bo_id, false))
+    day.admin.send(Server.people.seat([cy_id], 1))
+    paste_in(day, "di, di@example.com, 1")
+    phone = day.fay.open_tab("/attendance")
+    for talk_id in [day.b, day.a] {
+      phone.visit("/attendance/{talk_id}")
+      expect phone.texts(css("li small"))
+        == ["Marked by fay", "Not marked", "Not marked", "Joined later"]
+      expect phone.count(css(".table-register header :is(button, .badge)")) == 0
+    }
+
+    expect day.admin.send(Server.board.summaries())[0].standings
+      == [:caught_up, :no_side, :no_side, :no_side]
+    phone.click("cy present")
+    expect day.admin.send(Server.board.summaries())[0].standings
+      == [:caught_up, :no_side, :one_side, :no_side]
+
+    next =
+      day.admin.send(Server.talks.add(talk_details(day.peat_id, 1, "D", 20, "2027-03-14 10:00")))
+    wait_until("2027-03-14 10:30")
+    phone.visit("/attendance/{next}")
+    phone.click("Mark all present: Table 1")
+    expect present_at(day, next) == ["ann", "bo", "cy", "di"]
+  })
+}
+
+test "marking the rest present includes a member who moved in the talk's last minute, and no later"
+    with test_tabs {
+  play(() => {
+    (day, (_, cy_id)) = (set_up_peat_day("2027-03-06 09:00"), invited("cy", :member, 2))
+    (moved_at, button, marked) =
+      each(("10:19", "Mark all present", "ann bo cy"), ("10:20", "Mark the rest present", "ann bo"))
+    wait_until("2027-03-06 {moved_at}")
+    day.admin.send(Server.people.seat([cy_id], 1))
+    wait_until("2027-03-06 10:30")
+    day.fay.open_tab("/attendance/{day.a}").click("{button}: Table 1")
+    expect present_at(day, day.a).join(" ") == marked
+  })
+}
+
+test "a page that was drawn before a member moved doesn't mark them, even after a restart" {
+  play(() => {
+    (day, (_, cy_id)) = (set_up_peat_day("2027-03-06 09:00"), invited("cy", :member, 2))
+    as_drawn: List<Text> = [cy_id, invited("di", :member, 2).1]
+    wait_until("2027-03-06 10:20")
+    day.admin.send(Server.people.seat([cy_id], 1))
+    kill()
+    start([])
+    day.admin.send(Server.attendance.mark_rest_present(day.a, as_drawn))
+    expect present_at(day, day.a) == ["di"]
+  })
+}
+
+test "becoming a member leaves someone out, but a new name, the same table or an invitation doesn't"
+    with test_tabs {
+  play(() => {
+    day = set_up_peat_day()
+    (ann, fay) = (listed(day.admin, "ann"), listed(day.admin, "fay"))
+    renamed = Edit.of(ann.details, PersonDetails { ..ann.details, name: "Anne" })
+    _ = day.admin.send(Server.people.update(ann.id, renamed))
+    day.admin.send(Server.people.seat([ann.id], 1))
+    paste_in(day, "Ed, ed@example.com, 1", joined_on: "")
+    made_member = Edit.of(fay.details, PersonDetails { ..fay.details, role: :member })
+    _ = day.admin.send(Server.people.update(fay.id, made_member))
+
+    day.admin.open_tab("/attendance/{day.a}").click("Mark the rest present: Table 1")
+    expect present_at(day, day.a) == ["Anne", "bo", "Ed"]
   })
 }
