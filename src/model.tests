@@ -40,6 +40,7 @@ pub type Step =
   | mark_rest(Caller, TalkPlace)
   | tick(Attendee, TalkPlace, Bool)
   | seat(Attendee, Table)
+  | edit_table(Attendee, Table?)
   | set_has_left(Attendee, Bool)
   | set_role(Attendee, Role)
   | set_joined_on(Attendee, Day?)
@@ -61,12 +62,14 @@ pub type Step =
   | next_day
   | restart
 
+// `changed_on` has each day that they changed table, were brought back or became a member.
 pub data ModelPerson {
   name: Text,
   role: Role,
   table: Int?,
   has_left: Bool = false,
   joined_on: Day? = none,
+  changed_on: List<Int> = [],
   has_accepted: Bool = true,
   corrections: Int = 0,
 }
@@ -102,7 +105,9 @@ pub fn Model.apply(edit self, step: Step) -> Bool {
     :mark_rest(caller, talk) => {
       if not @takes_attendance(caller) or not @has_begun(talk) { return false }
       for member in @marked_by(caller) {
-        if @lacks_mark(member, talk) { @marks[(member, talk)] = :present }
+        if @lacks_mark(member, talk) and not @changed_after(member, talk) {
+          @marks[(member, talk)] = :present
+        }
       }
     }
     :tick(member, talk, is_read) => {
@@ -110,9 +115,19 @@ pub fn Model.apply(edit self, step: Step) -> Bool {
       if not @members().has(member) or (is_read and not @has_ended(talk)) { return false }
       if is_read { @ticks.add((member, talk)) } else { @ticks.swap_remove((member, talk)) }
     }
-    :seat(person, table) => @people[person].table = table
-    :set_has_left(person, has_left) => @people[person].has_left = has_left
-    :set_role(person, role) => @people[person].role = role
+    :seat(person, table) => @move(person, table)
+    :edit_table(person, table) => @move(person, table)
+    :set_has_left(person, has_left) => {
+      if @people[person].has_left and not has_left { @people[person].changed_on.push(@today) }
+      @people[person].has_left = has_left
+    }
+    :set_role(person, role) => {
+      if @people[person].role is not :member and role is :member {
+        @people[person].changed_on.push(@today)
+      }
+
+      @people[person].role = role
+    }
     :set_joined_on(person, day) => @people[person].joined_on = day
     :correct_address(person) => {
       if @people[person].has_accepted or @people[person].has_left { return false }
@@ -189,6 +204,11 @@ pub fn Model.apply(edit self, step: Step) -> Bool {
   true
 }
 
+fn Model.move(edit self, person: Int, table: Int?) {
+  if @people[person].table != table { @people[person].changed_on.push(@today) }
+  @people[person].table = table
+}
+
 // Clears a talk's absences, or returns false if anyone has heard it.
 fn Model.call_off(edit self, talk: Int) -> Bool {
   if places(@people.size).any(person => @has_heard(person, talk)) { return false }
@@ -206,9 +226,15 @@ fn Model.lists(self, slot: Slot) -> Bool { @topics[slot.topic].sides.has(slot.si
 
 pub fn Model.has_begun(self, talk: Int) -> Bool { @slot(talk) is some(slot) and slot.day <= @today }
 
-pub fn Model.has_ended(self, talk: Int) -> Bool {
+fn Model.had_ended(self, talk: Int, day: Int) -> Bool {
   slot = @slot(talk) else return false
-  slot.day < @today or (slot.day == @today and slot.length is not :all_day)
+  slot.day < day or (slot.day == day and slot.length is not :all_day)
+}
+
+pub fn Model.has_ended(self, talk: Int) -> Bool { @had_ended(talk, @today) }
+
+pub fn Model.changed_after(self, person: Int, talk: Int) -> Bool {
+  @people[person].changed_on.any(day => @had_ended(talk, day))
 }
 
 pub fn Model.joined_later(self, person: Int, talk: Int) -> Bool {
@@ -239,7 +265,8 @@ pub fn Model.takes_attendance(self, caller: Int) -> Bool {
 pub fn Model.marked_by(self, caller: Int) -> List<Int> {
   if not @takes_attendance(caller) { return [] }
   marker = @people[caller]
-  @members().filter(it => marker.role is :secretariat or @people[it].table == marker.table)
+  if marker.role is :secretariat { return @members() }
+  @members().filter(it => marker.table is not none and @people[it].table == marker.table)
 }
 
 pub fn Model.talks_for(self, topic: Int, side: Int) -> List<Int> {

@@ -35,6 +35,10 @@ test "through any run of changes, the server agrees with a plain model" (steps: 
     }
 
     for topic in [0, 1] { run.take_step(:remind(topic)) }
+
+    // Few steps are presses, so the secretariat ends by finishing every register.
+    for talk in 0..=9 { run.take_step(:mark_rest(5, talk)) }
+    run.compare()
   })
 }
 
@@ -186,7 +190,7 @@ fn Run.send(self, step: Step, before: Model) -> Reply? {
       change = Edit.of(shown, PersonDetails { ..shown, role })
       @admin.post_call(Server.people.update(@person_ids[person], change))
     }
-    :set_joined_on(person, _) => {
+    :set_joined_on(person, _) | :edit_table(person, _) => {
       change = Edit.of(person_form(before.people[person]), person_form(@model.people[person]))
       @admin.post_call(Server.people.update(@person_ids[person], change))
     }
