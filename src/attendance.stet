@@ -164,10 +164,12 @@ export mutation mark(
   save(edit db, user, member_id, talk_id, presence)
 }
 
-spec fn is_before_joining(db: State, member_id: Str, talk_id: Str) -> Bool {
-  db.people.row(member_id)?.joined_on is some(day)
+// Whether they joined on a later day than the talk, or took their place once it had ended.
+spec fn came_later(db: State, member_id: Str, talk_id: Str) -> Bool {
+  db.people.row(member_id) is some(member)
     and db.talks.row(talk_id) is some(talk)
-    and talk.starts.day < day
+    and ((member.joined_on is some(day) and talk.starts.day < day)
+      or (member.placed_at is some(placed) and talk.has_ended(placed)))
 }
 
 spec fn only_fills_blanks(
@@ -183,7 +185,7 @@ spec fn only_fills_blanks(
       or (member_ids.has(anyone)
         and talk == talk_id
         and earlier is none
-        and not is_before_joining(before, anyone, talk)
+        and not came_later(before, anyone, talk)
         and later == Mark { presence: :present, marked_by: user.id })
   }
 }
@@ -203,15 +205,15 @@ export mutation mark_rest_present(
       and every id in member_ids { access.is_marker(old db, user, id) })
   claim if succeeds {
     every id in member_ids {
-      db.saved_mark(id, talk_id) is not none or is_before_joining(old db, id, talk_id)
+      db.saved_mark(id, talk_id) is not none or came_later(old db, id, talk_id)
     }
   }
 
   claim only_fills_blanks(old db, db, user, talk_id, member_ids)
 
-  // The harm: a replacement is credited with a talk that was given before they came.
+  // The harm: someone is credited with a talk that was given before they came to the table.
   claim every anyone: Text, heard: Text {
-    if is_before_joining(old db, anyone, heard) {
+    if came_later(old db, anyone, heard) {
       db.saved_mark(anyone, heard) == (old db).saved_mark(anyone, heard)
     }
   }
@@ -224,7 +226,7 @@ export mutation mark_rest_present(
     invariant only_fills_blanks(old db, db, user, talk_id, member_ids)
     invariant every id in member_ids[..done] {
       access.is_marker(old db, user, id)
-        and (db.saved_mark(id, talk_id) is not none or is_before_joining(old db, id, talk_id))
+        and (db.saved_mark(id, talk_id) is not none or came_later(old db, id, talk_id))
     }
 
     access.check_may_mark(db, user, member_id)

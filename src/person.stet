@@ -1,5 +1,6 @@
 // Someone on the assembly's roll.
 import time
+import ../share/clock { ClockTime }
 import ./programme { Talk }
 import ./roles { Role }
 
@@ -9,7 +10,8 @@ pub type Name = Text
 pub type TableNumber = Int where 1 <= it <= 999, "Enter a table number from 1 to 999."
 
 // `role` and `has_left` repeat what's in the person's account, which a query can't see. A rule in
-// state.stet keeps the two alike.
+// state.stet keeps the two alike. A member's `placed_at` is when they last changed table, were
+// brought back or became a member. Being invited doesn't set it.
 pub data Person {
   id: Text,
   name: Name,
@@ -17,6 +19,7 @@ pub data Person {
   table_number: TableNumber? = none,
   has_left: Bool = false,
   joined_on: time.Date? = none,
+  placed_at: ClockTime? = none,
 }
 
 // Whether they're one of those who have to hear every side.

@@ -64,6 +64,17 @@ pub State is saved_state.Stored {
       tx.keeps_rule("only the secretariat changes the roll", is_secretariat or is_same_roll)
     proved require kept_roll
 
+    // "Mark the rest present" goes by this time, so it's neither missed nor set for anything else.
+    places_are_timed = people.all_changes(before.people, (_, old_row, new_row) => {
+      (some(was), some(person)) = (old_row, new_row) else return true
+      is_in_place = was.is_serving() and was.table_number == person.table_number
+      not person.is_serving()
+        or person.placed_at == if is_in_place { was.placed_at } else { some(irish_time.at(tx.now)) }
+    })
+
+    kept_places = tx.keeps_rule("the roll says when each member took their place", places_are_timed)
+    proved require kept_places
+
     is_same_programme = topics.all_changes(before.topics, (_, _, _) => false)
       and talks.all_changes(before.talks, (_, _, _) => false)
       and screenings.all_changes(before.screenings, (_, _, _) => false)

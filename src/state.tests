@@ -85,13 +85,26 @@ fn broken_rule(user_id: Str, role: Role, make_edit: fn(edit State)) -> Text? {
 }
 
 test "only the secretariat changes the roll" {
-  moved = Person { id: "ann", name: "Ann", role: :member, table_number: 2 }
+  placed_at = at("2027-03-01 09:00")
+  moved = Person { id: "ann", name: "Ann", role: :member, table_number: 2, placed_at }
   expect broken_rule("ann", each(Role.member, Role.facilitator), db => db.people.put("ann", moved))
     == "only the secretariat changes the roll"
 
   // This test's Ann has no account.
   expect broken_rule("sam", :secretariat, db => db.people.put("ann", moved))
     == "the roll agrees with each account"
+}
+
+test "the roll says when each member took their place" {
+  ann = Person { id: "ann", name: "Ann", role: :member, table_number: 1 }
+  wrong = each(
+    Person { ..ann, table_number: 2 },
+    Person { ..ann, table_number: none, placed_at: at("2027-03-01 08:59") },
+    Person { ..ann, placed_at: at("2027-03-01 09:00") },
+    Person { ..ann, id: "fay" },
+  )
+  expect broken_rule("sam", :secretariat, db => db.people.put(wrong.id, wrong))
+    == "the roll says when each member took their place"
 }
 
 test "only the secretariat changes the programme" {
