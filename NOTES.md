@@ -16,7 +16,7 @@ Each says what the app does today.
 5. Nobody has attended or read a talk that hasn't begun, and a talk can be ticked off only once it has ended.
 6. A talk that someone has attended, watched or read can't be deleted, or moved to a time that's still to come.
 7. Only a correction takes a mark away from someone on the roll, apart from their absence from a talk that's deleted or put off. So leaving, a new role or a new table costs nobody their record. Withdrawing an invitation takes that person off the roll, and their marks go too. All of that holds for marks at replays as well.
-8. "Mark the rest present" never credits a member with a talk from before the day that they joined, even from a page that was drawn before that day was set.
+8. "Mark the rest present" never credits a member who joined on a later day than the talk, or who changed table, was brought back or became a member once it had ended. That holds whoever presses, even on a page that was drawn earlier.
 
 **The programme and the roll**
 
@@ -66,7 +66,9 @@ Each says what the app does today.
 **Attendance**
 - A talk can be marked from its start, and Present counts at once.
 - Pressing a mark again clears it, and the latest mark stands. "Mark the rest present" never replaces one, and leaves out anyone whose mark is still being saved.
-- A member who moves table takes their marks along, and only their new facilitator or the secretariat can correct them. "Mark the rest present" includes them, even for a talk from before they moved.
+- A member who moves table takes their marks along, and only their new facilitator or the secretariat can correct them. A press on a page that still shows them at the facilitator's table is refused, and marks nobody.
+- Someone whom rule 8 leaves out for a change stays "Not marked", counts as still to mark, and can be marked singly. If only they are left, there's no button to mark the rest.
+- Getting a first table, losing one, and moving away and back all count as changing table. Being invited doesn't, nor does a move to the table where they already sit.
 - With no mark for a talk that starts before their "Joined on" day, a member shows as "Joined later" on its register and their record, and no screen counts that mark as missing. They still have to hear every viewpoint, and can be marked singly.
 - Changing a "Joined on" day alters no mark or tick.
 - Until a talk ends, and before it begins too, its register shows "Needs this" beside each member who has missed its viewpoint: one of that viewpoint's talks has ended, and they've heard none of them. That includes late joiners and those who haven't accepted. Once the talk has ended, it flags nobody.
@@ -97,7 +99,7 @@ Each says what the app does today.
 **The roll**
 - Nobody joins by themselves. The secretariat invites everyone, so everyone needs an email address. They needn't accept their invitation to be marked present.
 - An invitation lasts a week, and a pasted list is invited whole or not at all. Inviting is refused if mail isn't set up, or can't go to that address.
-- The form for inviting one person starts with today as their "Joined on" day. People on a pasted list, or who were on the roll before there were such days, have none. The day has no effect on anyone but a member.
+- Both forms for inviting start with today as the "Joined on" day, which can be changed or cleared. A pasted list has one day for everyone on it. People who were invited before their form had a day have none. The day has no effect on anyone but a member.
 - The secretariat can correct the address of anyone whose invitation hasn't been accepted. They keep their details and marks, an invitation goes to the new address, and every earlier link stops working. So until someone accepts, the secretariat could take their place by giving an address of their own.
 - A correction is refused, changing nothing, if inviting the new address would be. That includes the address that they already have.
 - If a stranger at a mistyped address accepts the invitation, they have that member's account and get their reminders. The address can't then be corrected, so the secretariat marks them as having left, invites the right address and marks the member again.

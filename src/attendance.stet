@@ -69,6 +69,7 @@ pub data Line {
   presence: Presence?,
   marked_by: Text?,
   joined_later: Bool,
+  placed_later: Bool,
   needs_this: Bool,
 }
 
@@ -106,6 +107,7 @@ export query register(user: User, db: State, now: Now, talk_id: Text) -> Registe
       presence: saved?.presence,
       marked_by: saved.map(it => db.person(it.marked_by).name),
       joined_later: member.joined_after(talk),
+      placed_later: member.was_placed_after(talk),
       needs_this: coverage.assess(topic, talks, known, local_now).needs(talk, local_now),
     }
   })
@@ -191,7 +193,7 @@ spec fn only_fills_blanks(
 }
 
 // This leaves any mark that's there, since someone else may have made it after the page was drawn.
-// For the same reason, it goes by the joining days that are saved now.
+// For the same reason, it goes by the roll as it's saved now.
 export mutation mark_rest_present(
   user: User,
   edit db: State,
@@ -230,7 +232,8 @@ export mutation mark_rest_present(
     }
 
     access.check_may_mark(db, user, member_id)
-    if db.person(member_id).joined_after(talk) { continue }
+    member = db.person(member_id)
+    if member.joined_after(talk) or member.was_placed_after(talk) { continue }
     if access.attendance(db, user, member_id).presence(talk_id) is none {
       save(edit db, user, member_id, talk_id, :present)
     }

@@ -420,6 +420,8 @@ fn Run.compare_registers(self, caller: Int) {
       .map(member => (copy @person_ids[member], @model.is_flagged(caller, member, talk)))
     lines = @clients[caller].send(Server.attendance.register(shown.talk.id)).lines
     expect lines.map(line => (line.member_id, line.needs_this)) == flags
+    expect lines.map(line => line.placed_later)
+      == @model.marked_by(caller).map(member => @model.changed_after(member, talk))
     expect shown.flagged == flags.count(((_, is_flagged)) => is_flagged)
   }
 }

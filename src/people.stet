@@ -71,7 +71,7 @@ export query list(staff: Staff) -> List<ListedPerson> {
   })
 }
 
-// The day that the form for inviting someone starts with. The browser's may not be Ireland's.
+// The day that the forms for inviting people start with. The browser's may not be Ireland's.
 export query today(_: Staff, now: Now) -> time.Date { irish_time.at(now).day }
 
 // Adds someone, and mails them a link. Checking the mail settings needs a port, which a transaction
@@ -81,12 +81,16 @@ export mutation invite(_: Staff, email: Text, details: PersonDetails) -> After<I
 }
 
 // Invites everyone on the list or nobody, and returns how many there were.
-export mutation invite_members(_: Staff, list: Text) -> After<Invitations, Int> {
+export mutation invite_members(
+  _: Staff,
+  list: Text,
+  joined_on: time.Date? = none,
+) -> After<Invitations, Int> {
   can_send = account_mail.check_can_send()
   invitees = member_list.read(list).map(
     listed => (
       copy listed.address,
-      PersonDetails { name: listed.name, table_number: listed.table_number },
+      PersonDetails { name: listed.name, table_number: listed.table_number, joined_on },
     )
   )
   After(Invitations { can_send, invitees })
@@ -97,13 +101,17 @@ data Invitations { can_send: CanSend, invitees: List<(Text, PersonDetails)> }
 Invitations is backend.Change {
   fn save(self, staff: Staff, edit db: State, edit tx: Tx) -> Int {
     for (address, PersonDetails { name, role, table_number, joined_on }) in @invitees {
+      invariant every id: Text {
+        identical(db.people.row(id), (old db).people.row(id)) or (old db).people.row(id) is none
+      }
+
       if tx.members.by_name(address) is not none {
         fail calls.invalid("{address} is already on the roll, or is listed twice.")
       }
 
       account = account_mail.invite(@can_send, edit tx, address, staff, database)
       members.set_role(edit tx, account.id, role.rank(), members.as_staff(staff), database)
-      db.people.put(account.id, Person { id: account.id, name, role, table_number, joined_on })
+      db.people.insert(account.id, Person { id: account.id, name, role, table_number, joined_on })
     }
 
     @invitees.size
@@ -196,13 +204,21 @@ export mutation update(
     members.set_role(edit tx, id, role.rank(), members.as_staff(staff), database)
   }
 
-  db.people.put(id, Person { ..person, name, role, table_number, joined_on })
+  save(edit db, id, Person { ..person, name, role, table_number, joined_on }, tx.now)
   details
 }
 
 // Moves several people at once, as when the tables are mixed for a new weekend.
-export mutation seat(_: Staff, edit db: State, ids: List<Text>, table_number: TableNumber) {
-  for id in ids { db.people.put(id, Person { ..db.person(id), table_number }) }
+export mutation seat(
+  _: Staff,
+  edit db: State,
+  now: Now,
+  ids: List<Text>,
+  table_number: TableNumber,
+) {
+  for id in ids {
+    save(edit db, id, Person { ..db.person(id), table_number }, now)
+  }
 }
 
 // Someone who has left can't sign in and isn't counted, but their record stays in case they return.
@@ -213,5 +229,15 @@ export mutation set_has_left(staff: Staff, edit db: State, edit tx: Tx, id: Text
     members.enable(edit tx, id, members.as_staff(staff), database)
   }
 
-  db.people.put(id, Person { ..db.person(id), has_left })
+  save(edit db, id, Person { ..db.person(id), has_left }, tx.now)
+}
+
+// Saves a change to someone on the roll, with its time if it gives a member a new place.
+fn save(edit db: State, id: Str, take changed: Person, now: Moment) {
+  was = db.person(id)
+  if changed.is_serving() and (not was.is_serving() or changed.table_number != was.table_number) {
+    changed.placed_at = irish_time.at(now)
+  }
+
+  db.people.put(id, changed)
 }

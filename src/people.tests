@@ -281,8 +281,7 @@ test "the form for one person starts with today in Ireland, which can be changed
   })
 }
 
-test "someone has no joining day if it's cleared from the form, or they're on a pasted list"
-    with scenarios, test_tabs {
+test "someone has no joining day if it's cleared from the form" with scenarios, test_tabs {
   play(() => {
     admin = signed_in("admin")
     office = admin.open_tab("/people")
@@ -291,8 +290,25 @@ test "someone has no joining day if it's cleared from the form, or they're on a 
     office.type("Their email", "ann@example.com")
     office.type("Joined on (optional)", "")
     office.click("Send invitation")
-    _ = admin.send(Server.people.invite_members("Bo, bo@example.com, 1"))
-    expect ["ann", "bo"].all(name => listed(admin, name).details.joined_on is none)
+    expect listed(admin, "ann").details.joined_on is none
+  })
+}
+
+test "everyone on a pasted list gets its day, which starts as today in Ireland"
+    with scenarios, test_tabs {
+  play(() => {
+    wait_until("2027-06-30 22:50")
+    admin = signed_in("admin")
+    office = admin.open_tab("/people")
+    wait(15m)
+    office.click("Invite a list")
+    office.type("Members", "Ann, ann@example.com, 1\nBo, bo@example.com")
+    typed: Str? = each(none, some("2027-03-07"), some(""))
+    if typed is some(day) { office.type("Joined on (optional)", day) }
+    office.click("Send invitations")
+    for name in ["ann", "bo"] {
+      expect listed(admin, name).details.joined_on == time.Date.parse(typed else "2027-07-01")
+    }
   })
 }
 

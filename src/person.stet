@@ -29,3 +29,9 @@ pub fn Person.is_serving(self) -> Bool { @role is :member and not @has_left }
 pub fn Person.joined_after(self, talk: Talk) -> Bool {
   @joined_on is some(day) and talk.starts.day < day
 }
+
+// Whether they took their place once the talk had ended, so that its register can't assume that
+// they were there.
+pub fn Person.was_placed_after(self, talk: Talk) -> Bool {
+  @placed_at is some(placed) and talk.has_ended(placed)
+}

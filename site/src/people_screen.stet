@@ -64,7 +64,9 @@ view PeopleScreen() at "/people" in Shell {
   if @is_inviting {
     <InviteDialog today={@today} on.close={@is_inviting = false}/>
   }
-  if @is_pasting { <MemberListDialog on.close={@is_pasting = false}/> }
+  if @is_pasting {
+    <MemberListDialog today={@today} on.close={@is_pasting = false}/>
+  }
   if @is_seating {
     <SeatDialog
       ids={@roll.selected_rows().map(person => person.id)}

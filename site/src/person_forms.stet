@@ -31,8 +31,9 @@ pub view InviteDialog(today: time.Date, on.close) {
   </dialog.AlertDialog>
 }
 
-pub view MemberListDialog(on.close) {
+pub view MemberListDialog(today: time.Date, on.close) {
   <dialog.AlertDialog aria-label="Invite a list of members" on.close={on.close()}>
+    // allow(unchecked-edit): it only adds people, and suggests today as their day
     <form
       data-never-store=""
       on.submit={
@@ -60,6 +61,7 @@ pub view MemberListDialog(on.close) {
           ></textarea>
         </label>
       </div>
+      <Field label="Joined on (optional)" name="joined_on" type="date" value={today}/>
       <footer>
         <button type="button" on.click={on.close()}>"Cancel"</button>
         <button class="primary">"Send invitations"</button>

@@ -59,11 +59,12 @@ fn shown_presence(talk_id: Str, line: Line) -> Presence? {
 view TableRegister(talk_id: Text, name: Str, lines: List<Line>, is_open: Bool) {
   // "The rest" goes by what's shown, since a mark that's being saved may never reach the server.
   // The count and the badge go by what's saved.
-  live unmarked = lines
-    .filter(line => shown_presence(talk_id, line) is none and not line.joined_later)
+  live rest = lines
+    .filter(line => not line.joined_later and not line.placed_later)
+    .filter(line => shown_presence(talk_id, line) is none)
     .map(line => line.member_id)
   live present = lines.count(line => line.presence == :present)
-  live action_name = if @unmarked.size == lines.size {
+  live action_name = if @rest.size == lines.size {
     "Mark all present"
   } else {
     "Mark the rest present"
@@ -75,11 +76,11 @@ view TableRegister(talk_id: Text, name: Str, lines: List<Line>, is_open: Bool) {
         <h2>{name}</h2>
         <p>"{@present} of {lines.size} present"</p>
       </hgroup>
-      if is_open and not @unmarked.is_empty() {
+      if is_open and not @rest.is_empty() {
         <button
           class="end"
           aria-label="{@action_name}: {name}"
-          on.click={await Server.attendance.mark_rest_present(talk_id, @unmarked)}
+          on.click={await Server.attendance.mark_rest_present(talk_id, @rest)}
         >
           <Icon name={icons.check_check}/>{@action_name}
         </button>
