@@ -1,10 +1,12 @@
 import tasks
-import test_tabs { css }
+import test_tabs { BrowserTab, css }
 import server/scenarios { TestClient }
 import ../share/clock { at }
 import ./account { signed_in }
 import ./attendance { set_up }
+import ./board
 import ./main { play }
+import ./peat_day { set_up_peat_day }
 import ./people { invited }
 import ./roles { Role }
 import ./topics { topic_details }
@@ -57,6 +59,36 @@ test "the secretariat lists a talk, files it under another topic and deletes it"
     tab.click("Delete")
     expect not tab.is_visible("Turbary rights")
   })
+}
+
+test "choosing a talk's own topic again restores its viewpoint, and another topic has none chosen"
+    with scenarios, test_tabs {
+  play(() => {
+    day = set_up_peat_day()
+    day.mark_present(day.bo_id, [day.b, day.c])
+    wind = topic_details("Wind", ["Onshore", "Offshore"], discussion: "2027-03-21 14:00")
+    _ = day.admin.send(Server.topics.add(wind))
+    (tab, listed) = (day.admin.open_tab("/programme"), day.admin.send(Server.talks.list()))
+    tab.click("Edit B")
+    tab.type("Topic", "Wind")
+    tab.type("Topic", "Peat")
+    tab.click("Save talk")
+    expect not tab.is_visible("Edit the talk") and side_of(tab, "B") == ["Against"]
+    expect day.admin.send(Server.board.summaries())[0].standings == [:no_side, :one_side]
+
+    tab.click("Edit B")
+    tab.type("Topic", "Wind")
+    tab.click("Save talk")
+    expect tab.count(css(".field-error")) == 1 and day.admin.send(Server.talks.list()) == listed
+    tab.type("Viewpoint", "Offshore")
+    tab.click("Save talk")
+    expect side_of(tab, "B") == ["Offshore"]
+  })
+}
+
+// The viewpoints that the programme shows the talk under.
+fn side_of(tab: BrowserTab, title: Str) -> List<Text> {
+  tab.texts(css(".viewpoint:has([aria-label='Edit {title}']) h3"))
 }
 
 test "the programme warns of a viewpoint that nobody can hear before the discussion"
