@@ -1,6 +1,6 @@
 import tasks
 import test_tabs { BrowserTab, css }
-import server/scenarios { TestClient }
+import server/scenarios { TestClient, wait }
 import ../share/clock { at }
 import ./account { signed_in }
 import ./attendance { set_up }
@@ -89,6 +89,71 @@ test "choosing a talk's own topic again restores its viewpoint, and another topi
 // The viewpoints that the programme shows the talk under.
 fn side_of(tab: BrowserTab, title: Str) -> List<Text> {
   tab.texts(css(".viewpoint:has([aria-label='Edit {title}']) h3"))
+}
+
+// Both topics number their viewpoints from 1, so one that's left over would fit the other topic.
+const filings: [(Str, [Str; 2])] = [("Peat", ["For", "Against"]), ("Wind", ["Onshore", "Offshore"])]
+
+type Choice = Int where 0 <= it <= 1
+
+type FormStep =
+  | choose_topic(Choice)
+  | choose_viewpoint(Choice)
+  | save
+  | cancel
+  | reload
+  | colleague_files(Choice, Choice)
+
+test "whatever is done in a talk's form, it's only ever filed where the secretariat chose" (
+  steps: [FormStep; 10],
+) with scenarios, test_tabs {
+  set_time_limit(5m)
+  play(() => {
+    admin = signed_in("admin")
+    ids = filings.map(
+      ((title, sides)) => admin.send(Server.topics.add(topic_details(title, sides)))
+    )
+    talk_id = admin.send(Server.talks.add(talk_details(ids[0], 2, "B")))
+    tab = admin.open_tab("/programme")
+
+    // Each is a topic and a viewpoint.
+    var saved: (Int, Int) = (0, 1)
+    var chosen: (Int, Int?) = (0, 1)
+    for step in steps.map(it => it) + [FormStep.save] {
+      if not tab.is_visible("Edit the talk") {
+        tab.click("Edit B")
+        chosen = (saved.0, saved.1)
+      }
+
+      match step {
+        :choose_topic(topic) => if topic != chosen.0 {
+          tab.type("Topic", filings[topic].0)
+          chosen = (topic, if topic == saved.0 { some(saved.1) } else { none })
+        }
+        :choose_viewpoint(side) => {
+          tab.type("Viewpoint", filings[chosen.0].1[side])
+          chosen.1 = side
+        }
+        :save => {
+          tab.click("Save talk")
+          if chosen.1 is some(side) { saved = (chosen.0, side) }
+          expect tab.is_visible("Edit the talk") == (chosen.1 is none)
+        }
+        :cancel => tab.click("Cancel")
+        :reload => tab.reload()
+        :colleague_files(topic, side) => {
+          shown = talk_details(ids[saved.0], saved.1 + 1, "B")
+          change = Edit.of(shown, talk_details(ids[topic], side + 1, "B"))
+          _ = admin.send(Server.talks.update(talk_id, change))
+          saved = (topic, side)
+          wait(3s)
+        }
+      }
+
+      expect admin.send(Server.talks.list()).map(talk => (talk.topic_id, talk.viewpoint_id))
+        == [(ids[saved.0], saved.1 + 1)]
+    }
+  })
 }
 
 test "the programme warns of a viewpoint that nobody can hear before the discussion"
