@@ -21,7 +21,7 @@ Each says what the app does today.
 **The programme and the roll**
 
 9. Only the secretariat changes the programme and its screenings, invites people, gives roles, seats people at tables, and sets, changes or clears a "Joined on" day.
-10. A topic has at least two viewpoints, and every talk presents one that's listed for its topic.
+10. A topic has at least two viewpoints, and every talk presents one that's listed for its topic. A talk's viewpoint changes only to one that the secretariat chose.
 11. Correcting an address loses no mark, and is never a way into an account whose invitation has been accepted.
 
 **Mail**
@@ -80,6 +80,7 @@ Each says what the app does today.
 - A topic has one discussion at a time. For a second, the secretariat moves the date, and everyone's record carries over.
 - A discussion counts as coming up until the end of its day. After that, attendance and reading can still be recorded, but reminders can't be sent.
 - Adding a viewpoint, or moving a talk to another, changes who is caught up at once. Everyone who heard that talk is credited with its new viewpoint, with no warning.
+- In a talk's form, choosing its saved topic again restores its saved viewpoint. Choosing any other topic leaves the viewpoint unchosen, and saving is refused until one is chosen.
 - One member's tick stops a talk from being put off or deleted, even if it never took place. The secretariat can't overrule it, even once that member has left.
 - Deleting a talk or putting it off clears its absences. A viewpoint or a topic that has talks can't be removed.
 - A transcript's link has to be a valid web address, with no name or password in it.

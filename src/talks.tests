@@ -51,6 +51,7 @@ test "the secretariat lists a talk, files it under another topic and deletes it"
 
     tab.click("Edit Turbary rights")
     tab.type("Topic", "Rivers")
+    tab.type("Viewpoint", "Dredge")
     tab.click("Save talk")
     expect tab.texts(css(".viewpoint:has(.talk-text) h3")) == ["Dredge"]
 
@@ -83,6 +84,26 @@ test "choosing a talk's own topic again restores its viewpoint, and another topi
     tab.type("Viewpoint", "Offshore")
     tab.click("Save talk")
     expect side_of(tab, "B") == ["Offshore"]
+  })
+}
+
+test "a topic from one person's form is never saved with a viewpoint from another's"
+    with scenarios, test_tabs {
+  play(() => {
+    day = set_up_peat_day()
+    _ = day.admin.send(Server.topics.add(topic_details("Wind", ["Onshore", "Offshore"])))
+    tab = day.admin.open_tab("/programme")
+    tab.click("Edit B")
+    tab.type("Topic", "Wind")
+    tab.type("Viewpoint", "Offshore")
+    tab.set_network(:offline)
+    shown = talk_details(day.peat_id, 2, "B", 30, "2027-03-06 11:00")
+    refiled = Edit.of(shown, TalkDetails { ..shown, viewpoint_id: 1 })
+    _ = day.admin.send(Server.talks.update(day.b, refiled))
+    tab.click("Save talk")
+    tab.set_network(:ok)
+    wait(1m)
+    expect side_of(tab, "B") == ["For"] and not tab.is_visible("Edit the talk")
   })
 }
 

@@ -52,7 +52,7 @@ pub view EditTalkDialog(talk: Talk, on.close) {
     >
       <h2>"Edit the talk"</h2>
       <TalkFields talk={edit @draft}/>
-      <FilingFields talk={edit @draft}/>
+      <FilingFields talk={edit @draft} saved={talk}/>
       <footer>
         <button
           type="button"
@@ -93,7 +93,7 @@ view TalkFields(edit talk: Draft<TalkDetails>) {
 }
 
 // For a talk that was listed under the wrong topic or viewpoint.
-view FilingFields(edit talk: Draft<TalkDetails>) {
+view FilingFields(edit talk: Draft<TalkDetails>, saved: Talk) {
   live all_topics = Server.topics.list()
 
   fn viewpoints() -> List<Viewpoint> {
@@ -102,20 +102,27 @@ view FilingFields(edit talk: Draft<TalkDetails>) {
     chosen.viewpoints
   }
 
+  // A viewpoint's id means something else under another topic, so it's never carried over.
+  fn reset_viewpoint() {
+    if @talk.topic_id.value() == saved.topic_id {
+      @talk.viewpoint_id.set(saved.viewpoint_id)
+    } else {
+      editing.enter(edit @talk.viewpoint_id, "")
+    }
+  }
+
   if @all_topics is some(choices) {
     <div class="field-row">
       <label>
         "Topic"
-        <select
-          value={edit @talk.topic_id}
-          on.change={if viewpoints().first() is some(first) { @talk.viewpoint_id.set(first.id) }}
-        >
+        <select value={edit @talk.topic_id} on.change={reset_viewpoint()}>
           for topic in choices { <option value={topic.id}>{topic.title}</option> }
         </select>
       </label>
       <label>
         "Viewpoint"
-        <select value={edit @talk.viewpoint_id}>
+        <select value={edit @talk.viewpoint_id} required>
+          if @talk.viewpoint_id.value() is none { <option value="">"Choose a viewpoint"</option> }
           for viewpoint in viewpoints() { <option value={viewpoint.id}>{viewpoint.name}</option> }
         </select>
       </label>
