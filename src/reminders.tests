@@ -1,13 +1,14 @@
 import tasks
 import test_tabs { css }
 import server/scenarios {
-  Checkpoint, anonymous, becomes_true, checkpoint, last_as_reply, set_peer, wait,
+  Behavior, Checkpoint, PeerResponse, anonymous, becomes_true, checkpoint, kill, last_as_reply,
+  set_peer, set_peer_behavior, start, wait,
 }
 import ./account { mailed_code, signed_in }
 import ./board { ann_reads, set_up_gaps }
 import ./catching_up
 import ./main { play }
-import ./peat_day { PeatDay, set_up_peat_day }
+import ./peat_day { PeatDay, set_up_peat_day, wait_until }
 import ./people { PersonDetails, invited }
 import ./reset
 import ./talks { TalkDetails, talk_details }
@@ -190,6 +191,67 @@ test "reminders that are sent twice while the relay is down reach each member on
     set_peer("smtp", :ok)
     wait(15m)
     expect mail_counts(since) == [1, 1, 0, 0]
+  })
+}
+
+// ## Long outages and refusals
+
+test "a reminder waits for as long as the relay is down, until the discussion's day has passed" {
+  play(() => {
+    (day, _) = (set_up_peat_day(), invited("cy", :member, 2))
+    (is_back_at, count) =
+      each(("2027-03-16 18:00", 1), ("2027-03-20 09:00", 1), ("2027-03-21 00:00", 0))
+    since = checkpoint()
+    set_peer("smtp", :down)
+    expect day.admin.send(Server.reminders.send(day.peat_id)) == 3
+    wait_until(is_back_at)
+    set_peer("smtp", :ok)
+    wait(1h)
+    expect mail_counts(since) == [count, count, count, 0]
+  })
+}
+
+// Has the relay give this answer for one member's address.
+fn answer_for(name: Str, response: PeerResponse) {
+  set_peer_behavior("smtp", Behavior { response, path: "{name}@example.com" }, optional: true)
+}
+
+// Everyone on a discussion's page, with their labels.
+fn names_on(day: PeatDay, topic_id: Str) -> List<Text> {
+  tab = day.admin.open_tab("/discussions/{topic_id}")
+  tab.click("Show everyone")
+  names = tab.texts(css("tbody td:first-child")).sorted()
+  tab.close()
+  names
+}
+
+test "a reminder that the relay refuses is shown, until that topic's are next sent" with test_tabs {
+  play(() => {
+    (day, _) = (set_up_peat_day(), invited("cy", :member, 2))
+    water = topic_details("Water", ["For", "Against"], discussion: "2027-03-20 14:00")
+    water_id = day.admin.send(Server.topics.add(water))
+    _ = day.admin.send(Server.talks.add(talk_details(water_id, 1, "Wells")))
+    since = checkpoint()
+    answer_for("ann", :status(550))
+    _ = day.admin.send(Server.reminders.send(day.peat_id))
+    wait(1m)
+    expect mail_counts(since) == [0, 1, 1, 0]
+    expect names_on(day, day.peat_id) == ["ann Reminder refused", "bo", "cy"]
+    expect names_on(day, water_id) == ["ann", "bo", "cy"]
+
+    // Neither a restart, a mailing that's refused nor another topic's takes the label away.
+    kill()
+    start([])
+    answer_for("ann", :ok)
+    expect day.admin.send(Server.reminders.send(day.peat_id)) fails _
+    _ = day.admin.send(Server.reminders.send(water_id))
+    wait(1h)
+    expect mail_counts(since) == [1, 2, 2, 0]
+    expect names_on(day, day.peat_id) == ["ann Reminder refused", "bo", "cy"]
+
+    _ = day.admin.send(Server.reminders.send(day.peat_id))
+    wait(1m)
+    expect mail_counts(since) == [2, 3, 3, 0] and names_on(day, day.peat_id) == ["ann", "bo", "cy"]
   })
 }
 
