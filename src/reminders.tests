@@ -1,3 +1,4 @@
+import calls { Edit }
 import tasks
 import test_tabs { css }
 import server/scenarios {
@@ -252,6 +253,60 @@ test "a reminder that the relay refuses is shown, until that topic's are next se
     _ = day.admin.send(Server.reminders.send(day.peat_id))
     wait(1m)
     expect mail_counts(since) == [2, 3, 3, 0] and names_on(day, day.peat_id) == ["ann", "bo", "cy"]
+  })
+}
+
+// The relay is down, or else takes Bo's mail and gives Ann's this answer.
+type Relay = down | takes | defers | refuses | blocks
+
+// Something happens, and then that many days pass.
+data Spell { relay: Relay, sends: Bool, restarts: Bool, days: Days }
+type Days = Int where 0 <= it <= 5
+
+fn set_relay(relay: Relay) {
+  set_peer("smtp", if relay is :down { :down } else { :ok }, optional: true)
+  match relay {
+    :down => {}
+    :takes => answer_for("ann", :ok)
+    :defers => answer_for("ann", :status(451))
+    :refuses => answer_for("ann", :status(550))
+    :blocks => answer_for("ann", :status(554))
+  }
+}
+
+test "whatever the relay does, a reminder that's still needed goes once or is shown as refused" (
+  spells: [Spell; 4],
+) with test_tabs {
+  set_time_limit(5m)
+  play(() => {
+    day = set_up_peat_day()
+    peat = topic_details("Peat", ["For", "Against"], discussion: "2027-03-20 14:00")
+    put_off = topic_details("Peat", ["For", "Against"], discussion: "2027-05-01 14:00")
+    _ = day.admin.send(Server.topics.update(day.peat_id, Edit.of(peat, put_off)))
+    var since = checkpoint(), was_refused = false
+    for index, spell in spells {
+      set_relay(spell.relay)
+      if index == 0 or spell.sends {
+        (since, was_refused) = (checkpoint(), false)
+        _ = day.admin.send(Server.reminders.send(day.peat_id))
+      }
+
+      if spell.restarts {
+        wait(1m)
+        kill()
+        start([])
+      }
+
+      wait(2h + 24h * spell.days, jumps: 20)
+      was_refused = was_refused or (spell.relay is :refuses and mail_counts(since)[0] == 0)
+    }
+
+    // Whatever is still waiting goes now.
+    set_relay(:takes)
+    wait(1h)
+    expect mail_counts(since) == [if was_refused { 0 } else { 1 }, 1, 0, 0]
+    expect names_on(day, day.peat_id)
+      == [if was_refused { "ann Reminder refused" } else { "ann" }, "bo"]
   })
 }
 
