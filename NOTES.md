@@ -3,6 +3,7 @@
 ## Open questions
 Each says what the app does today.
 - **Should a facilitator's "Needs this" flags go once a member has read a talk or watched its replay?** They don't, though the secretariat's do. A flag that went with no new mark would tell the facilitator that the member had read or watched, which rule 20 and "Who sees what" forbid. So a facilitator may fetch in someone who has already caught up, and their register says so.
+- **Should a refusal that may be the relay's own trouble show as "Reminder refused"?** It doesn't. A relay can answer 554 or "550 5.7.1" for spam, but also for a spent quota or a wrong setting, which pass. So that reminder keeps waiting with no label, and each try is logged. Only an answer that the address or the message is bad, such as "550 no such user" or a full mailbox, counts as for good.
 
 ## Rules that must always hold
 **Catching up**
@@ -29,7 +30,7 @@ Each says what the app does today.
 12. Nothing from a member's record is mailed until they've accepted their invitation.
 13. Sending one topic's reminders never costs anyone another topic's.
 14. Different reminders have different Message-IDs, or a mailbox would hide the second.
-15. A member has at most one reminder waiting for a topic.
+15. A member has at most one reminder waiting for a topic. One that's still needed goes, is still waiting or is shown as refused.
 
 **Screenings**
 
@@ -110,4 +111,5 @@ Each says what the app does today.
 **Reminders**
 - A topic's reminders go to everyone who is behind on it and has accepted their invitation, at most once an hour. Only they are in the number that's reported as emailed.
 - A member who hasn't accepted still counts as behind, and the discussion's page shows "Can't be emailed" beside them. If only such members are behind, sending is refused, saying why, and doesn't start the hour's wait.
-- A reminder that's held up says what's true when it goes. It's dropped if by then the member isn't behind, has left or is off the roll, or the discussion's day has passed.
+- If the relay refuses a reminder for good, the discussion's page shows "Reminder refused" beside that member until that topic's reminders are next sent, even if they catch up first. They're still in the number that was reported as emailed.
+- A reminder waits however long the relay is down, and says what's true when it goes. It's dropped if by then the member isn't behind, has left or is off the roll, or the discussion's day has passed.

@@ -11,7 +11,13 @@ import ./record { Record }
 import ./saved_coverage
 import ./state { State }
 
-pub data MemberCoverage { key id: Text, name: Text, table_number: Int?, coverage: Coverage }
+pub data MemberCoverage {
+  key id: Text,
+  name: Text,
+  table_number: Int?,
+  coverage: Coverage,
+  is_reminder_refused: Bool,
+}
 
 // A talk that has begun, and how many members have no mark for it, though they may have been there.
 pub data OpenRegister { talk: Talk, unmarked: Int }
@@ -105,6 +111,7 @@ fn assess_all(db: State, topic: Topic, everyone: [(Person, Record)], now: ClockT
     name: member.name,
     table_number: member.table_number,
     coverage: coverage.assess(topic, talks, saved, now),
+    is_reminder_refused: db.refused.has((topic.id, member.id)),
   })
 
   registers = talks.filter(talk => talk.starts <= now).map(talk => OpenRegister {

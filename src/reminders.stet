@@ -1,13 +1,14 @@
 // Emails each member who is behind on a topic their own list of what to read. Until they've
 // accepted their invitation, the address may be a stranger's, so nothing is sent to it.
 import calls
-import error
 import json { Json }
+import logging
 import smtp
 import server/backend { After, Staff, Tx, User }
 import server/jobs
 import server/mail
 import server/members
+import server/rules
 import ../share/clock { ClockTime }
 import ./access
 import ./account_mail
@@ -110,6 +111,7 @@ Mailing is backend.Change {
     }
 
     db.reminded.put(@topic_id, tx.now)
+    _ = db.refused.remove_range(:under(@topic_id))
     reachable.size
   }
 }
@@ -204,11 +206,33 @@ fn Letter.text(self, record_link: Href) -> Text {
 // Sends what's waiting until the server stops. account_mail logs what's wrong with the settings.
 pub fn deliver() {
   (mailer, site_url) = account_mail.read_settings() catch _ { return }
-  Outbox {}.run_calls(database, :one_peer, job => send_one(mailer, site_url, job))
+
+  // An earlier release may have given up on some that are still needed.
+  if database.jobs().count_given_up(Outbox {}) > 0 {
+    database.change(rules.no_caller(), (_, tx) => Outbox {}.retry_all_now(edit tx))
+  }
+
+  // The queue needs no time limit, since `draw_up` drops a reminder once its discussion has passed.
+  Outbox {}.run(
+    database,
+    :one_peer,
+    job => send_one(mailer, site_url, job),
+    save_outcome,
+    options: jobs.Options { give_up: :not_ever },
+  )
+}
+
+// The ways in which a reminder can stop waiting.
+type Outcome = sent | refused | not_needed
+
+fn save_outcome(edit db: State, edit tx: Tx, reminder: Reminder, outcome: Outcome) {
+  if outcome is :refused {
+    db.refused.put((reminder.topic_id, reminder.member_id), tx.now)
+  }
 }
 
 // If this fails, it's called again later.
-fn send_one(mailer: Mailer, site_url: Href, job: jobs.Job<Reminder>) {
+fn send_one(mailer: Mailer, site_url: Href, job: jobs.Job<Reminder>) -> Outcome {
   // The harm: a stranger at a mistyped address reads a member's name, and what they've missed.
   claim before mail.try_send_smtp(_, key, _, _, _) {
     key == job.idempotency_key
@@ -217,13 +241,16 @@ fn send_one(mailer: Mailer, site_url: Href, job: jobs.Job<Reminder>) {
       and not account.invited
   }
 
+  // The harm: a reminder stops waiting, though it's needed and the relay hasn't taken it.
+  claim if succeeds and result is :sent { mail.try_send_smtp returned :done(_) }
+  claim if succeeds and result is :not_needed { draw_up returned none or address_of returned none }
+
   now = irish_time.at(Clock.now())
-  letter = draw_up(database.state(), job.value, now) else return
+  letter = draw_up(database.state(), job.value, now) else return :not_needed
 
   // An earlier release may have queued this for someone who hasn't accepted.
-  address = address_of(database.members().get(job.value.member_id)) else return
-  recipient =
-    smtp.Address.parse_international(address) else fail jobs.give_up(error.other("bad address"))
+  address = address_of(database.members().get(job.value.member_id)) else return :not_needed
+  recipient = smtp.Address.parse_international(address) else return :refused
   message = smtp.Mail {
     sender: smtp.Mailbox { name: "", address: mailer.sender },
     to: [smtp.Mailbox { name: "", address: recipient }],
@@ -232,5 +259,12 @@ fn send_one(mailer: Mailer, site_url: Href, job: jobs.Job<Reminder>) {
   }
 
   // The text may differ between tries, but if one has arrived, a mailbox is right to hide the next.
-  jobs.require_sent(mail.try_send_smtp(mailer.relay, job.idempotency_key, message))
+  verdict = mail.try_send_smtp(mailer.relay, job.idempotency_key, message)
+  if verdict is :give_up(reason, _) {
+    logging.warn("a reminder won't be sent: {reason}")
+    return :refused
+  }
+
+  jobs.require_sent(verdict)
+  :sent
 }

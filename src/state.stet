@@ -28,6 +28,9 @@ pub type State {
   pub screenings: store.Table<Text, Screening> = store.Table(),  // by id
   pub reminded: store.Table<Text, Moment> = store.Table(),  // when, by topic id
 
+  // When the relay refused a reminder from a topic's latest mailing, by topic id and member id.
+  pub refused: store.Table<(Text, Text), Moment> = store.Table(),
+
   // A key isn't private, so each member has one row, and its key doesn't say which talks are in it.
   pub attendance: store.Table<Text, Private<Attendance>> = store.Table(),
   pub reading: store.Table<Text, Private<Reading>> = store.Table(),
@@ -56,7 +59,18 @@ pub State is saved_state.Stored {
   // This runs after every change, whichever mutation or job made it. If a rule is broken, nothing
   // is saved. A rule with a `proved require` is also proved of every mutation.
   fn rules(before: State, after: State, edit tx: saved_state.Tx) {
-    State { people, topics, talks, screenings, attendance, reading, watching, reminded: _ } = after
+    State {
+      people,
+      topics,
+      talks,
+      screenings,
+      attendance,
+      reading,
+      watching,
+      reminded: _,
+      refused: _,
+    } = after
+
     is_secretariat = tx.role >= Role.secretariat.rank()
 
     is_same_roll = people.all_changes(before.people, (_, _, _) => false)
@@ -194,7 +208,17 @@ pub State is saved_state.Stored {
   }
 
   fn invariants(before: State, after: State, edit checks: saved_state.Checks) {
-    State { people, topics, talks, screenings, attendance, reading, watching, reminded: _ } = after
+    State {
+      people,
+      topics,
+      talks,
+      screenings,
+      attendance,
+      reading,
+      watching,
+      reminded: _,
+      refused: _,
+    } = after
 
     // A record that had another owner couldn't be opened, and nor could the board.
     marks_fit =

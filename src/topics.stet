@@ -46,6 +46,7 @@ export mutation delete(_: Staff, edit db: State, id: Text, seen: Seen<TopicDetai
 
   db.topics.remove(id)
   db.reminded.remove(id)
+  _ = db.refused.remove_range(:under(id))
 }
 
 fn save(edit db: State, id: Str, details: TopicDetails) {

@@ -13,6 +13,7 @@ data Row {
   standing: Standing,
   missed: Text,
   minutes: Int,
+  is_reminder_refused: Bool,
 }
 
 Row is fields.Fields
@@ -34,6 +35,7 @@ fn row_for(topic: Topic, member: MemberCoverage) -> Row {
     } else {
       0
     }),
+    is_reminder_refused: member.is_reminder_refused,
   }
 }
 
@@ -58,6 +60,7 @@ pub view CatchUpList(discussion: Discussion, unreachable: List<Text>) {
         "name" => {
           <a href="/people/{row.id}">{row.name}</a>
           if unreachable.has(row.id) { " " <span class="badge warning">"Can't be emailed"</span> }
+          if row.is_reminder_refused { " " <span class="badge warning">"Reminder refused"</span> }
         }
         "standing" => <StandingBadge standing={row.standing}/>
         else => "{@list.cell_text(row, field)}"
