@@ -350,6 +350,7 @@ fn paste_in(day: PeatDay, line: Str, joined_on: Str? = none) {
   if joined_on is some(typed) { office.type("Joined on (optional)", typed) }
   office.click("Send invitations")
   expect office.is_visible("Invitations are on their way to 1 member.")
+  office.close()
 }
 
 // The names of those who are marked present, at any table.
@@ -386,9 +387,9 @@ test "there's no button to mark those who were moved, brought back or pasted in 
 
     next =
       day.admin.send(Server.talks.add(talk_details(day.peat_id, 1, "D", 20, "2027-03-14 10:00")))
+    phone.close()
     wait_until("2027-03-14 10:30")
-    phone.visit("/attendance/{next}")
-    phone.click("Mark all present: Table 1")
+    day.fay.open_tab("/attendance/{next}").click("Mark all present: Table 1")
     expect present_at(day, next) == ["ann", "bo", "cy", "di"]
   })
 }
