@@ -119,13 +119,15 @@ view FilingFields(edit talk: Draft<TalkDetails>, saved: Talk) {
           for topic in choices { <option value={topic.id}>{topic.title}</option> }
         </select>
       </label>
-      <label>
-        "Viewpoint"
-        <select value={edit @talk.viewpoint_id} required>
-          if @talk.viewpoint_id.value() is none { <option value="">"Choose a viewpoint"</option> }
-          for viewpoint in viewpoints() { <option value={viewpoint.id}>{viewpoint.name}</option> }
-        </select>
-      </label>
+      <div>
+        <label>
+          "Viewpoint"
+          <select value={edit @talk.viewpoint_id} required>
+            if @talk.viewpoint_id.value() is none { <option value="">"Choose a viewpoint"</option> }
+            for viewpoint in viewpoints() { <option value={viewpoint.id}>{viewpoint.name}</option> }
+          </select>
+        </label>
+      </div>
     </div>
   }
 }
