@@ -1,11 +1,13 @@
 import calls { Edit }
 import tasks
 import test_tabs { BrowserTab, css }
-import server/scenarios { anonymous, becomes_true, kill, start, wait }
+import server/scenarios { anonymous, becomes_true, checkpoint, kill, last_as_reply, start, wait }
 import ./attendance { Room, set_up }
 import ./main { play }
 import ./board
 import ./peat_day { PeatDay, set_up_peat_day, wait_until }
+import ./planning
+import ./reminders
 import ./talks { TalkDetails, talk_details }
 import ./topics { topic_details }
 
@@ -255,5 +257,75 @@ test "a shorter talk is offered from the minute that it ends" with test_tabs {
     wait_until("2027-03-06 12:10")
     tab.reload()
     expect tab.texts(css(".viewpoint.missed strong")) == ["C"]
+  })
+}
+
+// ## A shortest talk that has no link
+
+// Ann attended A. E is on Against, and is short and has a link, but it's still to come.
+fn with_links_for(titles: Str) -> PeatDay {
+  day = set_up_peat_day()
+  day.mark_present(day.ann_id, [day.a])
+  _ = day.admin.send(Server.talks.add(talk_details(day.peat_id, 2, "E", 5, "2027-03-14 10:00")))
+  for talk in day.admin.send(Server.talks.list()) {
+    if not titles.contains(talk.title) { continue }
+    shown = TalkDetails {
+      ..talk_details(day.peat_id, 2, talk.title, talk.minutes),
+      starts: talk.starts,
+    }
+
+    linked = TalkDetails { ..shown, transcript: "https://assembly.example/{talk.title}" }
+    _ = day.admin.send(Server.talks.update(talk.id, Edit.of(shown, linked)))
+  }
+
+  day
+}
+
+// What Ann's reminder says between the viewpoint's name and its last paragraph.
+fn offered_by_mail(day: PeatDay) -> List<Text> {
+  since = checkpoint()
+  _ = day.admin.send(Server.reminders.send(day.peat_id))
+  wait(1m)
+  lines = last_as_reply(since.outgoing_calls("MAIL ann@example.com")).body.lines()
+  lines[5..lines.size - 2].map(line => Text(line))
+}
+
+test "if the shortest talk has no link, one that has is offered too, and either can be ticked off"
+    with test_tabs {
+  play(() => {
+    day = with_links_for("B E")
+    expect offered_by_mail(day) == [
+      "“C”, by Dr Walsh (10 min)",
+      "Or read “B”, by Dr Walsh (30 min)",
+      "https://assembly.example/B",
+    ]
+    tab = day.ann.open_tab("/")
+    expect tab.texts(css(".viewpoint.missed strong")) == ["C", "B"]
+    expect tab.attribute(css(".viewpoint.missed a"), "href") == "https://assembly.example/B"
+
+    office = day.admin.open_tab("/discussions/{day.peat_id}")
+    expect office.texts(css("tbody td:last-child")) == ["10", "30"]
+    expect day.admin.send(Server.planning.plan(day.peat_id)).suggested == [day.c, day.a]
+    office.click("ann")
+    expect office.texts(css(".viewpoint.missed strong")) == ["C", "B"]
+    expect office.count(css("main input")) == 0
+
+    title = each("B", "C")
+    tab.click("I've read {title}")
+    expect tab.texts(css(".standing, .viewpoint strong")) == ["Caught up", "A", title]
+    tab.click("I've read {title}")
+    expect tab.texts(css(".standing, .viewpoint strong")) == ["One side only", "A", "C", "B"]
+  })
+}
+
+test "the shortest talk is offered alone if it has a link, or no other that has ended does"
+    with test_tabs {
+  play(() => {
+    c_has_link = each(true, false)
+    day = with_links_for(if c_has_link { "B C E" } else { "E" })
+    var expected: List<Text> = ["“C”, by Dr Walsh (10 min)"]
+    if c_has_link { expected.push("https://assembly.example/C") }
+    expect offered_by_mail(day) == expected
+    expect day.ann.open_tab("/").texts(css(".viewpoint.missed strong")) == ["C"]
   })
 }
