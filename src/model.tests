@@ -25,7 +25,7 @@ pub table Length | minutes: Int {
   all_day        | 900
 }
 
-pub data Slot { topic: TopicPlace, side: Side, length: Length, day: Day }
+pub data Slot { topic: TopicPlace, side: Side, length: Length, day: Day, has_link: Bool }
 
 // Of its own day's talks, only a short one has ended by the early start, and all have by the late.
 pub table Hour | minute_of_day: Int {
@@ -282,6 +282,14 @@ pub fn Model.offer(self, member: Int, topic: Int, side: Int) -> Int? {
   if @has_heard_side(member, topic, side) { return none }
   given = @talks_for(topic, side).filter(talk => @has_ended(talk))
   given.sorted_by(talk => (@slot(talk)?.length.minutes else 0, talk)).first()
+}
+
+// The first talk that they can open, of those that would fill the gap, from the shortest up.
+pub fn Model.first_with_link(self, member: Int, topic: Int, side: Int) -> Int? {
+  if @has_heard_side(member, topic, side) { return none }
+  @talks_for(topic, side)
+    .sorted_by(talk => (@slot(talk)?.length.minutes else 0, talk))
+    .first_where(talk => @has_ended(talk) and @slot(talk)?.has_link == true)
 }
 
 pub fn Model.to_read(self, member: Int, topic: Int) -> List<Int> {

@@ -84,7 +84,7 @@ type Run {
 }
 
 // There's already a tie, a talk under way, a talk to come, a late joiner, a member who hasn't
-// accepted, a screening that has begun, two that haven't, and a mix of marks and ticks.
+// accepted, a screening that has begun, two that haven't, and a mix of links, marks and ticks.
 fn begin_run() -> Run {
   attendees: List<ModelPerson> = [
     ModelPerson { name: "fay", role: :facilitator, table: 1 },
@@ -118,8 +118,8 @@ fn begin_run() -> Run {
     (0, 1, :long, 1), (0, 2, :short, 1), (1, 1, :long, 1), (0, 2, :short, 1), (1, 2, :all_day, 1),
     (0, 1, :short, 2), (0, 3, :long, 1),
   ]
-  for (topic, side, length, day) in slots {
-    run.take_step(:add_talk(Slot { topic, side, length, day }))
+  for talk, (topic, side, length, day) in slots {
+    run.take_step(:add_talk(Slot { topic, side, length, day, has_link: talk is 0 | 3 | 4 }))
   }
 
   opening: [Step] = [
@@ -269,14 +269,17 @@ fn Run.talk_id(self, talk: Int) -> Text { @talk_ids.get(talk) else "never-listed
 fn morning_of(day: Int) -> Text { "2027-03-0{day} 08:00" }
 
 fn Run.talk_form(self, talk: Int, slot: Slot) -> TalkDetails {
-  talk_details(
+  details = talk_details(
     @topic_ids[slot.topic],
     slot.side,
     "Talk {talk}",
     slot.length.minutes,
     morning_of(slot.day),
   )
+  if slot.has_link { TalkDetails { ..details, transcript: link_to(talk) } } else { details }
 }
+
+fn link_to(talk: Int) -> Text { "https://assembly.example/{talk}" }
 
 fn clock_at(minute: Int) -> ClockTime {
   (day, hour) = (minute / 1_440 + 1, minute % 1_440 / 60)
@@ -457,6 +460,11 @@ fn Run.compare_mail(self, topic: Int, since: Checkpoint) {
   expect @compare_letters(topic, since) == @model.to_remind(topic).sorted()
 }
 
+fn Run.in_words(self, talk: Int) -> Text {
+  minutes = @model.slot(talk)?.length.minutes else panic("it's been deleted")
+  "“Talk {talk}”, by Dr Walsh ({minutes} min)"
+}
+
 // Returns who has been mailed.
 fn Run.compare_letters(self, topic: Int, since: Checkpoint) -> List<Int> {
   var mailed = List<Int>()
@@ -471,8 +479,12 @@ fn Run.compare_letters(self, topic: Int, since: Checkpoint) -> List<Int> {
     var gaps = List<Text>()
     for side in @model.topics[topic].sides {
       talk = @model.offer(place, topic, side) else continue
-      minutes = @model.slot(talk)?.length.minutes else panic("it's been deleted")
-      gaps += ["Side {side}", "“Talk {talk}”, by Dr Walsh ({minutes} min)"]
+      gaps += ["Side {side}", @in_words(talk)]
+      if @model.first_with_link(place, topic, side) is some(linked) {
+        if linked != talk { gaps.push("Or read {@in_words(linked)}") }
+        gaps.push(link_to(linked))
+      }
+
       if @model.next_replay(place, topic, side) is some((minute, screening, replayed)) {
         when = clock_at(minute).in_words()
         gaps.push("Or watch “Talk {replayed}” at a screening: {when}, Room {screening}")
