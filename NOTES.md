@@ -61,6 +61,7 @@ Each says what the app does today.
 - An unheard viewpoint with no ended talk is still to come, and the member is shown its next talk. If one is under way, their record says that it's being given now.
 - If a viewpoint's only talk comes after the discussion, the secretariat is warned, but nobody counts as behind on it until that talk has ended.
 - A member who hasn't been marked counts as not having attended. They and the secretariat are told that marks are missing.
+- If the talk that's offered has no transcript link, the record and the reminder follow it with the shortest ended talk on that viewpoint that has one, and the member can tick off either. Minutes to read, the secretariat's figures and a screening's suggested talks go by the first alone.
 - Of two talks that are equally short, the one that was listed first is offered.
 - A tick that's already made still counts, and can be unticked, even if the talk is then lengthened.
 
@@ -84,7 +85,7 @@ Each says what the app does today.
 - In a talk's form, choosing its saved topic again restores its saved viewpoint. Choosing any other topic leaves the viewpoint unchosen, and saving is refused until one is chosen.
 - One member's tick stops a talk from being put off or deleted, even if it never took place. The secretariat can't overrule it, even once that member has left.
 - Deleting a talk or putting it off clears its absences. A viewpoint or a topic that has talks can't be removed.
-- A transcript's link has to be a valid web address, with no name or password in it.
+- A transcript's link has to be a valid web address, with no name or password in it. An older link that isn't one counts as no link.
 
 **Screenings**
 - A screening has a start and a place, which is up to 100 characters and not blank. It may be listed before its talks are given, or after it was held.

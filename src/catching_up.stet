@@ -28,6 +28,7 @@ pub data TalkRecord {
 pub data ViewpointRecord {
   viewpoint: Viewpoint,
   hearing: Hearing,
+  linked_alternative: Talk?,
   next_replay: Replay?,
   talks: List<TalkRecord>,
 }
@@ -96,6 +97,7 @@ fn topic_record(
     viewpoints.push(ViewpointRecord {
       viewpoint,
       hearing: assessed.hearings[index],
+      linked_alternative: assessed.hearings[index].linked_alternative(talks, now),
       next_replay: assessed.hearings[index].next_replay(replays, now),
       talks: its_talks.map(talk => talk_record(talk, replays, member, saved, now)),
     })

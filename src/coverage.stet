@@ -19,6 +19,41 @@ pub fn Hearing.is_gap_for(self, talk: Talk) -> Bool {
     and talk.viewpoint_id == offered.viewpoint_id
 }
 
+spec fn can_be_opened_for(offered: Talk, talk: Talk, now: ClockTime) -> Bool {
+  (talk.topic_id, talk.viewpoint_id) == (offered.topic_id, offered.viewpoint_id)
+    and talk.has_ended(now)
+    and talk.transcript is some(link)
+    and safe_href(link) is not none
+}
+
+// If the talk that's offered for this gap has no link, the shortest that has. A tie goes to the
+// first listed.
+pub fn Hearing.linked_alternative(self, talks: [Talk], now: ClockTime) -> Talk? {
+  claim if result is some(linked) {
+    self is :missed(offered)
+      and not offered.has_link()
+      and talks.has(linked)
+      and can_be_opened_for(offered, linked, now)
+      and every other in talks {
+        if can_be_opened_for(offered, other, now) {
+          linked.minutes < other.minutes
+            or (linked.minutes == other.minutes and linked.id <= other.id)
+        }
+      }
+  }
+
+  // The harm: a member is given nothing to open, though there's a transcript that would do.
+  claim if self is :missed(offered)
+      and any talk in talks { can_be_opened_for(offered, talk, now) } {
+    (result else offered).transcript is some(link) and safe_href(link) is not none
+  }
+
+  :missed(shortest) = self else return none
+  if shortest.has_link() { return none }
+  with_links = talks.filter(talk => @is_gap_for(talk) and talk.has_ended(now) and talk.has_link())
+  with_links.min_by(talk => (talk.minutes, talk.id[..]))
+}
+
 spec fn is_a_chance(gap: Hearing, replay: Replay, now: ClockTime) -> Bool {
   gap is :missed(offered)
     and (replay.talk.topic_id, replay.talk.viewpoint_id) == (offered.topic_id, offered.viewpoint_id)

@@ -1,4 +1,5 @@
 import ../share/clock { at }
+import ./programme { WebAddress }
 import ./record { Mark, Presence }
 
 fn talk(id: Str, viewpoint_id: Int, minutes: Int, starts: Str = "2027-02-27 10:00") -> Talk {
@@ -72,6 +73,18 @@ test "the talk that's offered is the shortest that has ended, and a tie goes to 
   ]
   expect assessed(talks).hearings == [:missed(talks[2]), :missed(talks[4]), :no_talk]
   expect assessed(talks.reversed()) == assessed(talks)
+}
+
+test "the alternative is the first listed of the shortest whose links the page can show" {
+  (good, bad) = ("https://assembly.example/a", "https://reader:secret@assembly.example/a")
+  talks = [
+    Talk { ..talk("offered", 1, 5), transcript: each(none, some(WebAddress(bad))) },
+    Talk { ..talk("bad link", 1, 10), transcript: bad },
+    Talk { ..talk("second", 1, 20), transcript: good },
+    Talk { ..talk("first", 1, 20), transcript: good },
+  ]
+  gap = assessed(talks).hearings[0]
+  expect gap.linked_alternative(talks, at("2027-03-01 09:00"))?.id == "first"
 }
 
 test "a talk on another topic doesn't count, even if its viewpoint has the same id" {

@@ -375,6 +375,9 @@ fn Run.compare_record(self, member: Int) {
     expect shown.days_to_go == @model.topics[topic].day - @model.today
     @compare_hearings(member, topic, shown.viewpoints.map(it => it.hearing))
     for side in shown.viewpoints {
+      linked = @model.first_with_link(member, topic, side.viewpoint.id)
+      expect side.linked_alternative.map(it => @talk_place(it.id))
+        == if linked == @model.offer(member, topic, side.viewpoint.id) { none } else { linked }
       expect side.next_replay.map(it => (it.starts, it.screening_id, it.talk.id))
         == @model.next_replay(member, topic, side.viewpoint.id)
           .map(it => (clock_at(it.0), @screening_ids[it.1], @talk_id(it.2)))

@@ -53,6 +53,9 @@ pub data Talk {
 
 pub Talk is Json
 
+// A talk that an earlier release saved may have a link that the page won't show.
+pub fn Talk.has_link(self) -> Bool { @transcript is some(link) and safe_href(link) is not none }
+
 pub fn Talk.check_has_begun(self, now: ClockTime) {
   if now < @starts {
     fail calls.invalid("That talk doesn't begin until {@starts.in_words()}.")

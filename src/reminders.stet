@@ -16,7 +16,7 @@ import ./coverage { Coverage }
 import ./irish_time
 import ./mail_settings { Mailer }
 import ./person { Person }
-import ./programme { Topic }
+import ./programme { Talk, Topic }
 import ./saved_coverage
 import ./screening { Replay }
 import ./state { database, State }
@@ -154,8 +154,14 @@ fn check_is_due(db: State, topic: Topic, now: Moment) {
   }
 }
 
-// `next_replays` has an item for each of the topic's viewpoints.
-data Letter { member: Person, topic: Topic, assessed: Coverage, next_replays: List<Replay?> }
+// The lists have an item for each of the topic's viewpoints.
+data Letter {
+  member: Person,
+  topic: Topic,
+  assessed: Coverage,
+  alternatives: List<Talk?>,
+  next_replays: List<Replay?>,
+}
 
 // Returns none if the member no longer needs reminding.
 fn draw_up(db: State, reminder: Reminder, now: ClockTime) -> Letter? {
@@ -174,22 +180,28 @@ fn draw_up(db: State, reminder: Reminder, now: ClockTime) -> Letter? {
 
   (member, topic) = (try db.people.get(reminder.member_id), try db.topics.get(reminder.topic_id))
   if not member.is_serving() or topic.discussion.day < now.day { return none }
-  saved = access.record_to_mail(db, reminder.member_id)
-  assessed = coverage.assess(topic, db.talks_on(topic.id), saved, now)
+  (talks, saved) = (db.talks_on(topic.id), access.record_to_mail(db, reminder.member_id))
+  assessed = coverage.assess(topic, talks, saved, now)
   if assessed.standing is :waiting | :caught_up { return none }
+  alternatives = assessed.hearings.map(hearing => hearing.linked_alternative(talks, now))
   replays = db.replays_on(topic.id)
   next_replays = assessed.hearings.map(hearing => hearing.next_replay(replays, now))
-  Letter { member, topic, assessed, next_replays }
+  Letter { member, topic, assessed, alternatives, next_replays }
+}
+
+fn talk_lines(talk: Talk) -> Text {
+  about: Text = "“{talk.title}”, by {talk.speaker} ({talk.minutes} min)\n"
+  if talk.transcript is some(link) { "{about}{link}\n" } else { about }
 }
 
 fn Letter.text(self, record_link: Href) -> Text {
-  Letter { member, topic, assessed, next_replays } = self
+  Letter { member, topic, assessed, alternatives, next_replays } = self
   var text: Text = "Dear {member.name},\n\nThe assembly discusses “{topic.title}” on {topic.discussion.in_words()}. "
   text.add("Here is the shortest talk for each viewpoint that isn't on your record yet.\n\n")
   for index, viewpoint in topic.viewpoints {
     :missed(talk) = assessed.hearings[index] else continue
-    text.add("{viewpoint.name}\n“{talk.title}”, by {talk.speaker} ({talk.minutes} min)\n")
-    if talk.transcript is some(link) { text.add("{link}\n") }
+    text.add("{viewpoint.name}\n{talk_lines(talk)}")
+    if alternatives[index] is some(linked) { text.add("Or read {talk_lines(linked)}") }
     if next_replays[index] is some(replay) {
       text.add(
         "Or watch “{replay.talk.title}” at a screening: {replay.starts.in_words()}, {replay.place}\n"

@@ -51,6 +51,7 @@ fn has_read_box(listed: TalkRecord) -> Bool { listed.has_ended or listed.is_read
 
 view ViewpointTile(shown: ViewpointRecord, is_mine: Bool) {
   live featured = featured_talk(shown)
+  live alternative = shown.talks.first_where(it => it.talk.id == shown.linked_alternative?.id)
   live was_there = @featured?.presence == :present
   live has_watched = @featured?.watched_at.is_empty() == false
   live is_missed = shown.hearing is :missed(_)
@@ -90,12 +91,14 @@ view ViewpointTile(shown: ViewpointRecord, is_mine: Bool) {
         </small>
       }
       if has_read_box(listed) and not @was_there and not @has_watched {
-        <div class="row catch-up">
-          if is_mine {
-            <ReadBox listed={listed} name="I've read {listed.talk.title}"/>
-          }
-          <TranscriptLink talk={listed.talk} class="transcript"/>
+        <CatchUpRow listed={listed} is_mine={is_mine}/>
+      }
+      if @alternative is some(linked) {
+        <div class="featured">
+          <small class="lead-in">"Or the shortest with a transcript link"</small>
+          <TalkText talk={linked.talk}/>
         </div>
+        <CatchUpRow listed={linked} is_mine={is_mine}/>
       }
       if shown.next_replay is some(replay) {
         <div class="featured talk-text next-replay">
@@ -107,6 +110,15 @@ view ViewpointTile(shown: ViewpointRecord, is_mine: Bool) {
     } else {
       <p class="muted">"No talk has been listed yet."</p>
     }
+  </div>
+}
+
+view CatchUpRow(listed: TalkRecord, is_mine: Bool) {
+  <div class="row catch-up">
+    if is_mine {
+      <ReadBox listed={listed} name="I've read {listed.talk.title}"/>
+    }
+    <TranscriptLink talk={listed.talk} class="transcript"/>
   </div>
 }
 
