@@ -5,6 +5,7 @@ import ./account { signed_in }
 import ./attendance { Room, set_up }
 import ./catching_up
 import ./main { play }
+import ./peat_day { set_up_peat_day }
 import ./people { invited }
 import ./sample { sample_assembly }
 import ./talks { talk_details }
@@ -109,6 +110,26 @@ test "a discussion says so if one side won't be heard until after it" {
     tab = room.admin.open_tab("/discussions/{room.topic_id}")
     expect tab.is_visible("Nobody has missed a viewpoint.")
     expect tab.texts(css(".alert.danger")) == ["No talk presents “Cut” before the discussion."]
+  })
+}
+
+test "a viewpoint's only talk has to end by the discussion's start, or each screen warns" {
+  play(() => {
+    day = set_up_peat_day()
+    water = topic_details("Water", ["For", "Against"], discussion: "2027-03-20 14:00")
+    water_id = day.admin.send(Server.topics.add(water))
+    (starts, warnings) = each(("2027-03-20 13:01", 1), ("2027-03-20 13:00", 0))
+    _ = day.admin.send(Server.talks.add(talk_details(water_id, 1, "Wells")))
+    _ = day.admin.send(Server.talks.add(talk_details(water_id, 2, "Meters", 60, starts)))
+    tab = day.admin.open_tab("/programme")
+    expect tab.texts(css(".viewpoint:has(.alert) h3")).join("") == "Against".repeat(warnings)
+    for address in ["/discussions", "/discussions/{water_id}"] {
+      tab.visit(address)
+      expect tab.texts(css(".alert.danger")).join("")
+        == "No talk presents “Against” before the discussion.".repeat(warnings)
+    }
+
+    expect rows(tab) == ["ann|1|No side yet|For|20", "bo|1|No side yet|For|20"]
   })
 }
 
