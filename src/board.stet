@@ -82,6 +82,20 @@ export query summaries(staff: Staff, db: State, now: Now) -> List<Summary> {
 }
 
 fn unpresented_viewpoints(topic: Topic, talks: [Talk]) -> List<Text> {
+  claim result
+    == topic.viewpoints
+      .filter(viewpoint => every talk in talks {
+        talk.viewpoint_id != viewpoint.id or not talk.has_ended(topic.discussion)
+      })
+      .map(viewpoint => Text(viewpoint.name))
+
+  // The harm: nobody is warned, yet as the discussion starts a member is still waiting for a side.
+  claim if result.is_empty() and every talk in talks { talk.topic_id == topic.id } {
+    every saved: Record {
+      coverage.assess(topic, talks, saved, topic.discussion).standing is not :waiting
+    }
+  }
+
   in_time = talks.filter(talk => talk.starts < topic.discussion)
   topic.viewpoints
     .filter(viewpoint => not in_time.any(talk => talk.viewpoint_id == viewpoint.id))

@@ -138,8 +138,8 @@ test "each of the secretariat's screens warns of just the viewpoints that can't 
   play(() => {
     room = set_up()
     times: [(Str, Bool)] = [
-      ("2027-02-27 10:00", true), ("2027-03-06 13:59", true), ("2027-03-06 14:00", false),
-      ("2028-01-01 10:00", false),
+      ("2027-02-27 10:00", true), ("2027-03-06 13:40", true), ("2027-03-06 13:41", false),
+      ("2027-03-06 13:59", false), ("2027-03-06 14:00", false), ("2028-01-01 10:00", false),
     ]
     var is_in_time = false
     for (starts, is_before) in times[each(0..=times.size)..] {
