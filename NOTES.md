@@ -59,7 +59,7 @@ Each says what the app does today.
 - Every time is Irish time, wherever the reader is.
 - A member is "behind" if a viewpoint that they haven't heard has a talk that has ended. If all the viewpoints that they haven't heard are still to come, they're neither behind nor caught up.
 - An unheard viewpoint with no ended talk is still to come, and the member is shown its next talk. If one is under way, their record says that it's being given now.
-- If a viewpoint's only talk comes after the discussion, the secretariat is warned, but nobody counts as behind on it until that talk has ended.
+- Unless one of a viewpoint's talks ends by the discussion's start, the board, the discussion's page and the programme warn of it. Nobody counts as behind on it until one has ended.
 - A member who hasn't been marked counts as not having attended. They and the secretariat are told that marks are missing.
 - If the talk that's offered has no transcript link, the record and the reminder follow it with the shortest ended talk on that viewpoint that has one, and the member can tick off either. Minutes to read, the secretariat's figures and a screening's suggested talks go by the first alone.
 - Of two talks that are equally short, the one that was listed first is offered.

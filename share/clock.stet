@@ -12,6 +12,11 @@ pub fn ClockTime.ms_since(self, earlier: ClockTime) -> Int {
     - earlier.time.ms_since_midnight()
 }
 
+// Whether something that lasts that many minutes is over by `now`.
+pub fn has_ended(starts: ClockTime, minutes: Int, now: ClockTime) -> Bool {
+  now.ms_since(starts) >= minutes * 60_000
+}
+
 // What the clock shows once its hands have moved that far. The calendar stops at the end of 9999.
 pub fn ClockTime.plus(self, length: Duration) -> ClockTime {
   claim if @day.year < 9999 and 0s <= length <= 24h { result.ms_since(self) == length.ms() }

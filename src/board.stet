@@ -23,7 +23,7 @@ pub data MemberCoverage {
 pub data OpenRegister { talk: Talk, unmarked: Int }
 
 // `days_to_go` is 0 on the day of the discussion, and negative after it. `unpresented` names the
-// viewpoints that have no talk before the discussion.
+// viewpoints that have no talk that ends by the discussion's start.
 pub data Discussion {
   topic: Topic,
   days_to_go: Int,
@@ -96,7 +96,7 @@ fn unpresented_viewpoints(topic: Topic, talks: [Talk]) -> List<Text> {
     }
   }
 
-  in_time = talks.filter(talk => talk.starts < topic.discussion)
+  in_time = talks.filter(talk => talk.has_ended(topic.discussion))
   topic.viewpoints
     .filter(viewpoint => not in_time.any(talk => talk.viewpoint_id == viewpoint.id))
     .map(viewpoint => Text(viewpoint.name))

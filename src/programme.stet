@@ -68,7 +68,7 @@ pub fn Talk.has_ended(self, now: ClockTime) -> Bool {
     == (now.day.at(now.time).ms() >= @starts.day.at(@starts.time).ms() + @minutes * 60 * 1_000)
   claim if result { @starts < now }
 
-  now.ms_since(@starts) >= @minutes * 60_000
+  clock.has_ended(@starts, @minutes, now)
 }
 
 pub fn Talk.check_has_ended(self, now: ClockTime) {

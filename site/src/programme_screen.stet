@@ -1,5 +1,6 @@
 // The topics, each with its viewpoints, their talks and its screenings.
 import icons { Icon }
+import ../../share/clock
 import ../../src/account
 import ../../src/programme { Talk, Topic, Viewpoint }
 import ../../src/screenings { ListedScreening }
@@ -104,7 +105,7 @@ view ViewpointColumn(topic: Topic, viewpoint: Viewpoint, its_talks: List<Talk>, 
 
   <div class="viewpoint">
     <h3>{viewpoint.name}</h3>
-    if not its_talks.any(talk => talk.starts < topic.discussion) {
+    if not its_talks.any(talk => clock.has_ended(talk.starts, talk.minutes, topic.discussion)) {
       <p class="alert warning">"No talk presents this viewpoint before the discussion."</p>
     }
     <ul class="talks">
