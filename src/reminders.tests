@@ -256,6 +256,26 @@ test "a reminder that the relay refuses is shown, until that topic's are next se
   })
 }
 
+test "a mailing that's saved is accounted for, even if the server crashes or its disk fails" {
+  set_time_limit(5m)
+  play(() => {
+    (day, since) = (set_up_peat_day(), checkpoint())
+    answer_for("ann", :status(550))
+    simulate(() => {
+      _ = day.admin.post_call(Server.reminders.send(day.peat_id))
+      wait(1s)
+    })
+
+    wait(1h, jumps: 20)
+    shown = day.admin.send(Server.board.discussion(day.peat_id))
+    was_saved = shown.last_reminded is not none
+    expect shown.members.map(member => member.is_reminder_refused) == [was_saved, false]
+
+    // A crash can repeat a mail, under the same Message-ID.
+    expect Set.of(headers(since, "bo", "message-id")).size == if was_saved { 1 } else { 0 }
+  })
+}
+
 // The relay is down, or else takes Bo's mail and gives Ann's this answer.
 type Relay = down | takes | defers | refuses | blocks
 

@@ -1,7 +1,8 @@
 #!/usr/bin/env python3
 # Runs a year-long assembly through the built server: 150 members, 12 topics and 108 talks, with
 # every register marked, and then a screening of each topic and as many talks again to come. It checks
-# the board's answer and the flags, and prints how long the heaviest calls take.
+# the board's answer, the flags and what a move does to a register, and prints how long the heaviest
+# calls take.
 import collections, json, os, subprocess, time, urllib.request
 
 URL = os.environ["URL"]
@@ -86,11 +87,25 @@ def list_every_talk_again(member_ids):
     assert {line["member_id"] for line in lines if line["needs_this"]} == set(member_ids[:4])
 
 
+# A longer talk with a link is listed, and all but the last ten members move before it's marked.
+def move_and_then_mark(topic_id, member_ids):
+    talk = {"topic_id": topic_id, "viewpoint_id": 2, "title": "A talk", "speaker": "A speaker"}
+    starts, link = {"day": "2020-02-01", "time": "10:00:00"}, "https://assembly.example/a"
+    talk_id = call("talks/add", details={**talk, "starts": starts, "minutes": 30, "transcript": link})
+    timed("people/seat", ids=member_ids[:-10], table_number=999)
+    timed("attendance/mark_rest_present", talk_id=talk_id, member_ids=member_ids)
+    lines = call("attendance/register", talk_id=talk_id)["lines"]
+    assert {line["member_id"] for line in lines if line.get("presence")} == set(member_ids[-10:])
+    topics = timed("catching_up/of_member", id=member_ids[0])["topics"]
+    offers = [side.get("linked_alternative") for topic in topics for side in topic["viewpoints"]]
+    assert [offer["id"] for offer in offers if offer] == [talk_id]
+
+
 def run_assembly():
     wait_for_server()
     call("account/sign_in", email=SETTINGS["ADMIN_EMAIL"], password=SETTINGS["ADMIN_PASSWORD"])
     roll = "\n".join(f"Member {n}, m{n}@example.com, {n // 8 + 1}" for n in range(MEMBERS))
-    assert timed("people/invite_members", list=roll) == MEMBERS
+    assert timed("people/invite_members", list=roll, joined_on="2020-02-01") == MEMBERS
     member_ids = [person["id"] for person in call("people/list") if not person["is_me"]]
     for number in range(TOPICS):
         add_topic(number, member_ids)
@@ -105,6 +120,7 @@ def run_assembly():
     assert sorted(timed("reminders/unreachable")) == sorted(member_ids)
     screen_everything([summary["topic"]["id"] for summary in summaries], member_ids)
     list_every_talk_again(member_ids)
+    move_and_then_mark(summaries[0]["topic"]["id"], member_ids)
 
 
 with open("server.log", "w") as log:
