@@ -3,7 +3,7 @@
 ## Open questions
 Each says what the app does today.
 - **Should a facilitator's "Needs this" flags go once a member has read a talk or watched its replay?** They don't, though the secretariat's do. A flag that went with no new mark would tell the facilitator that the member had read or watched, which rule 20 and "Who sees what" forbid. So a facilitator may fetch in someone who has already caught up, and their register says so.
-- **Should a refusal that may be the relay's own trouble show as "Reminder refused"?** It doesn't. A relay can answer 554 or "550 5.7.1" for spam, but also for a spent quota or a wrong setting, which pass. So that reminder keeps waiting with no label, and each try is logged. Only an answer that the address or the message is bad, such as "550 no such user" or a full mailbox, counts as for good.
+- **Should a refusal that may be the relay's own trouble show as "Reminder refused"?** It doesn't. A relay can answer 554 or "550 5.7.1" for spam, but also for a spent quota or a wrong setting, which pass. So that reminder keeps waiting with no label, and the refusal is only logged. Only an answer that the address or the message is bad, such as "550 no such user" or a full mailbox, counts as for good.
 
 ## Rules that must always hold
 **Catching up**
@@ -68,7 +68,7 @@ Each says what the app does today.
 **Attendance**
 - A talk can be marked from its start, and Present counts at once.
 - Pressing a mark again clears it, and the latest mark stands. "Mark the rest present" never replaces one, and leaves out anyone whose mark is still being saved.
-- A member who moves table takes their marks along, and only their new facilitator or the secretariat can correct them. A press on a page that still shows them at the facilitator's table is refused, and marks nobody.
+- A member who moves table takes their marks along, and only their new facilitator or the secretariat can correct them. If their old facilitator's page still has them among "the rest", that press is refused and marks nobody.
 - Someone whom rule 8 leaves out for a change stays "Not marked", counts as still to mark, and can be marked singly. If only they are left, there's no button to mark the rest.
 - Getting a first table, losing one, and moving away and back all count as changing table. Being invited doesn't, nor does a move to the table where they already sit.
 - With no mark for a talk that starts before their "Joined on" day, a member shows as "Joined later" on its register and their record, and no screen counts that mark as missing. They still have to hear every viewpoint, and can be marked singly.
