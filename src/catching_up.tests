@@ -7,8 +7,9 @@ import ./main { play }
 import ./board
 import ./peat_day { PeatDay, set_up_peat_day, wait_until }
 import ./planning
+import ./programme { TalkDetails }
 import ./reminders
-import ./talks { TalkDetails, talk_details }
+import ./talks { talk_details }
 import ./topics { topic_details }
 
 with scenarios

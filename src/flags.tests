@@ -10,8 +10,9 @@ import ./catching_up
 import ./main { play }
 import ./peat_day { wait_until }
 import ./people { PersonDetails, invited }
+import ./programme { TalkDetails }
 import ./screenings { ScreeningDetails }
-import ./talks { TalkDetails, talk_details }
+import ./talks { talk_details }
 import ./topics { topic_details }
 import ./watching
 

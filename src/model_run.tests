@@ -16,12 +16,12 @@ import ./model {
 }
 import ./people { PersonDetails, invited }
 import ./planning
-import ./programme { Viewpoint }
+import ./programme { TalkDetails, TopicDetails, Viewpoint }
 import ./reminders
 import ./reset
 import ./screenings { ScreeningDetails }
-import ./talks { TalkDetails, talk_details }
-import ./topics { TopicDetails }
+import ./talks { talk_details }
+import ./topics
 import ./watching
 
 test "through any run of changes, the server agrees with a plain model" (steps: [Step; 35])

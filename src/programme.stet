@@ -1,4 +1,5 @@
-// What the assembly will hear. Everyone who is signed in may see all of it.
+// What the assembly will hear. Everyone who is signed in may see all of it. The page runs this
+// file's code too (see package.stet).
 import calls
 import json { Json }
 import ../share/clock { ClockTime }
@@ -31,6 +32,19 @@ pub fn Topic.lists(self, viewpoint_id: Int) -> Bool {
   @viewpoints.any(viewpoint => viewpoint.id == viewpoint_id)
 }
 
+// What the secretariat types for a topic.
+pub data TopicDetails {
+  title: Title,
+  question: Question,
+  discussion: ClockTime,
+  viewpoints: Viewpoints,
+}
+
+pub fn Topic.details(self) -> TopicDetails {
+  Topic { title, question, discussion, viewpoints, .. } = self
+  TopicDetails { title, question, discussion, viewpoints }
+}
+
 pub type Speaker = Text
   where not it.is_blank() and it.char_count() <= 200, "Name the speaker, in up to 200 characters."
 
@@ -52,6 +66,27 @@ pub data Talk {
 }
 
 pub Talk is Json
+
+// What the secretariat types for a talk.
+pub data TalkDetails {
+  topic_id: Text,
+  viewpoint_id: Int,
+  title: Title,
+  speaker: Speaker,
+  starts: ClockTime,
+  minutes: Minutes,
+  transcript: WebAddress? = none,
+}
+
+pub fn Talk.details(self) -> TalkDetails {
+  Talk { topic_id, viewpoint_id, title, speaker, starts, minutes, transcript, .. } = self
+  TalkDetails { topic_id, viewpoint_id, title, speaker, starts, minutes, transcript }
+}
+
+pub fn TalkDetails.with_id(self, id: Str) -> Talk {
+  TalkDetails { topic_id, viewpoint_id, title, speaker, starts, minutes, transcript } = self
+  Talk { id, topic_id, viewpoint_id, title, speaker, starts, minutes, transcript }
+}
 
 // A talk that an earlier release saved may have a link that the page won't show.
 pub fn Talk.has_link(self) -> Bool { @transcript is some(link) and safe_href(link) is not none }

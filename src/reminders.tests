@@ -11,8 +11,9 @@ import ./catching_up
 import ./main { play }
 import ./peat_day { PeatDay, set_up_peat_day, wait_until }
 import ./people { PersonDetails, invited }
+import ./programme { TalkDetails }
 import ./reset
-import ./talks { TalkDetails, talk_details }
+import ./talks { talk_details }
 import ./topics { topic_details }
 
 with scenarios

@@ -6,9 +6,10 @@ import ../share/clock { at }
 import ./account { signed_in }
 import ./attendance
 import ./people { PersonDetails, invited }
+import ./programme { TalkDetails, TopicDetails }
 import ./screenings { ScreeningDetails }
-import ./talks { TalkDetails, talk_details }
-import ./topics { TopicDetails, topic_details }
+import ./talks { talk_details }
+import ./topics { topic_details }
 
 // The member and the facilitator are both at table 1.
 pub data Assembly {

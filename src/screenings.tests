@@ -6,7 +6,8 @@ import ./attendance
 import ./main { play }
 import ./peat_day { PeatDay, set_up_peat_day }
 import ./people { PersonDetails }
-import ./talks { TalkDetails, talk_details }
+import ./programme { TalkDetails }
+import ./talks { talk_details }
 import ./topics { topic_details }
 
 with scenarios

@@ -2,39 +2,17 @@
 import calls { CallError, Edit, Seen }
 import server/backend { Now, Staff, Tx, User }
 import server/private_rows { Private }
-import ../share/clock { ClockTime }
 import ./access
 import ./irish_time
-import ./programme { Minutes, Speaker, Talk, Title, WebAddress }
+import ./programme { Talk, TalkDetails }
 import ./screening { Screening }
 import ./state { State }
-
-// What the secretariat types for a talk.
-pub data TalkDetails {
-  topic_id: Text,
-  viewpoint_id: Int,
-  title: Title,
-  speaker: Speaker,
-  starts: ClockTime,
-  minutes: Minutes,
-  transcript: WebAddress? = none,
-}
-
-fn details_of(talk: Talk) -> TalkDetails {
-  Talk { topic_id, viewpoint_id, title, speaker, starts, minutes, transcript, .. } = talk
-  TalkDetails { topic_id, viewpoint_id, title, speaker, starts, minutes, transcript }
-}
-
-fn talk_from(id: Str, details: TalkDetails) -> Talk {
-  TalkDetails { topic_id, viewpoint_id, title, speaker, starts, minutes, transcript } = details
-  Talk { id, topic_id, viewpoint_id, title, speaker, starts, minutes, transcript }
-}
 
 export query list(_: User, db: State) -> List<Talk> { db.talks_in_order() }
 
 export mutation add(_: Staff, edit db: State, edit tx: Tx, details: TalkDetails) -> Text {
   id = tx.new_id()
-  save(edit db, talk_from(id, details))
+  save(edit db, details.with_id(id))
   id
 }
 
@@ -45,8 +23,8 @@ export mutation update(
   id: Text,
   change: Edit<TalkDetails>,
 ) -> TalkDetails {
-  details = change.over(details_of(db.talk(id)))
-  talk = talk_from(id, details)
+  details = change.over(db.talk(id).details())
+  talk = details.with_id(id)
   if db.screenings_with(id).first_where(it => not it.may_replay(talk)) is some(clash) {
     if clash.topic_id != talk.topic_id {
       fail in_screening(clash, "it can't be moved to another topic")
@@ -64,7 +42,7 @@ export mutation update(
 }
 
 export mutation delete(staff: Staff, edit db: State, id: Text, seen: Seen<TalkDetails>) {
-  seen.check_unchanged(details_of(db.talk(id)))
+  seen.check_unchanged(db.talk(id).details())
   if db.screenings_with(id).first() is some(clash) {
     fail in_screening(clash, "it can't be deleted")
   }

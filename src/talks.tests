@@ -8,6 +8,7 @@ import ./board
 import ./main { play }
 import ./peat_day { set_up_peat_day }
 import ./people { invited }
+import ./programme { WebAddress }
 import ./roles { Role }
 import ./topics { topic_details }
 import ./catching_up

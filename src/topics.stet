@@ -2,22 +2,8 @@
 import calls { Edit, Seen }
 import unicode
 import server/backend { Staff, Tx, User }
-import ../share/clock { ClockTime }
-import ./programme { Question, Title, Topic, Viewpoint, Viewpoints }
+import ./programme { Topic, TopicDetails, Viewpoint }
 import ./state { State }
-
-// What the secretariat types for a topic.
-pub data TopicDetails {
-  title: Title,
-  question: Question,
-  discussion: ClockTime,
-  viewpoints: Viewpoints,
-}
-
-fn details_of(topic: Topic) -> TopicDetails {
-  Topic { title, question, discussion, viewpoints, .. } = topic
-  TopicDetails { title, question, discussion, viewpoints }
-}
 
 export query list(_: User, db: State) -> List<Topic> { db.topics_in_order() }
 
@@ -33,13 +19,13 @@ export mutation update(
   id: Text,
   change: Edit<TopicDetails>,
 ) -> TopicDetails {
-  details = change.over(details_of(db.topic(id)))
+  details = change.over(db.topic(id).details())
   save(edit db, id, details)
   details
 }
 
 export mutation delete(_: Staff, edit db: State, id: Text, seen: Seen<TopicDetails>) {
-  seen.check_unchanged(details_of(db.topic(id)))
+  seen.check_unchanged(db.topic(id).details())
   if not db.talks_on(id).is_empty() {
     fail calls.invalid("This topic still has talks. Move or delete them first.")
   }

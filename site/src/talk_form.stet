@@ -2,8 +2,8 @@
 import calls
 import editing { Draft }
 import widgets/dialog
-import ../../src/programme { Talk, Topic, Viewpoint }
-import ../../src/talks { TalkDetails }
+import ../../src/programme { Talk, TalkDetails, Topic, Viewpoint }
+import ../../src/talks
 import ../../src/topics
 import ./layout { Field }
 
@@ -37,7 +37,7 @@ pub view NewTalkDialog(topic: Topic, viewpoint: Viewpoint, on.close) {
 }
 
 pub view EditTalkDialog(talk: Talk, on.close) {
-  live details = details_of(talk)
+  live details = talk.details()
   live decision = calls.deciding_on(@details)
   var draft = Draft.of(@details)
 
@@ -74,11 +74,6 @@ pub view EditTalkDialog(talk: Talk, on.close) {
       </footer>
     </form>
   </dialog.AlertDialog>
-}
-
-fn details_of(talk: Talk) -> TalkDetails {
-  Talk { topic_id, viewpoint_id, title, speaker, starts, minutes, transcript, .. } = talk
-  TalkDetails { topic_id, viewpoint_id, title, speaker, starts, minutes, transcript }
 }
 
 view TalkFields(edit talk: Draft<TalkDetails>) {

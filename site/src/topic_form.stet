@@ -3,8 +3,8 @@ import calls
 import editing { Draft }
 import icons { Icon }
 import widgets/dialog
-import ../../src/programme { Topic }
-import ../../src/topics { TopicDetails }
+import ../../src/programme { Topic, TopicDetails }
+import ../../src/topics
 import ./layout { Field }
 
 pub view NewTopicDialog(on.close) {
@@ -32,13 +32,7 @@ pub view NewTopicDialog(on.close) {
 }
 
 pub view EditTopicDialog(topic: Topic, on.close) {
-  live details = TopicDetails {
-    title: topic.title,
-    question: topic.question,
-    discussion: topic.discussion,
-    viewpoints: topic.viewpoints,
-  }
-
+  live details = topic.details()
   live decision = calls.deciding_on(@details)
   var draft = Draft.of(@details)
 
