@@ -2,16 +2,14 @@ import calls { Edit, Seen }
 import server/access_test { Customer }
 import server/scenarios { TestClient, anonymous }
 import server/two_worlds
-import ../share/clock { at }
-import ./account { signed_in }
 import ./attendance { Room, set_up }
 import ./catching_up
-import ./main { play }
-import ./people { PersonDetails, invited }
+import ./helpers { invited, play, screening_details, signed_in, talk_details, topic_details }
+import ./people { PersonDetails }
 import ./record { Presence }
-import ./screenings { ScreeningDetails }
-import ./talks { talk_details }
-import ./topics { topic_details }
+import ./screenings
+import ./talks
+import ./topics
 import ./watching
 
 // This fails if a member can see or change what's another's, or if anyone can use what's only for
@@ -55,14 +53,10 @@ fn try_the_secretariats_forms(outsider: TestClient, room: Room) {
   _ = outsider.post_call(Server.talks.update(room.talk_id, Edit.of(talk, talk)))
   _ = outsider.post_call(Server.talks.delete(room.talk_id, Seen.of(talk)))
 
-  shown = last_night(room.topic_id, [room.talk_id])
+  shown = screening_details(room.topic_id, [room.talk_id], "2027-02-28 18:00")
   _ = outsider.post_call(Server.screenings.add(shown))
   _ = outsider.post_call(Server.screenings.update("any", Edit.of(shown, shown)))
   _ = outsider.post_call(Server.screenings.delete("any", Seen.of(shown)))
-}
-
-fn last_night(topic_id: Str, talk_ids: [Text]) -> ScreeningDetails {
-  ScreeningDetails { topic_id, starts: at("2027-02-28 18:00"), place: "Library", talk_ids }
 }
 
 // A second talk on the same viewpoint is still to come, and flags whoever hasn't heard the first.
@@ -113,7 +107,9 @@ test "only a member and the secretariat can tell whether that member watched a r
   set_time_limit(5m)
   two_worlds.run(play, worlds => {
     (room, (di, _)) = (set_up_flags(), invited("di", :member, 1))
-    id = room.admin.send(Server.screenings.add(last_night(room.topic_id, [room.talk_id])))
+    id = room.admin.send(
+      Server.screenings.add(screening_details(room.topic_id, [room.talk_id], "2027-02-28 18:00"))
+    )
     _ = worlds.secretly(
       owner: room.ann,
       outsiders: [di, room.fay, anonymous()],
@@ -158,7 +154,7 @@ fn play_with_a_programme(scene: fn()) {
     peat = admin.send(Server.topics.add(topic_details("Peat", ["For", "Against"])))
     bogs = admin.send(Server.talks.add(talk_details(peat, 1, "Bogs")))
     turf = admin.send(Server.talks.add(talk_details(peat, 2, "Turf")))
-    _ = admin.send(Server.screenings.add(last_night(peat, [bogs, turf])))
+    _ = admin.send(Server.screenings.add(screening_details(peat, [bogs, turf], "2027-02-28 18:00")))
     scene()
   })
 }

@@ -3,15 +3,16 @@ import tasks
 import test_tabs { BrowserTab, css }
 import time
 import server/scenarios { TestClient, anonymous, becomes_true, checkpoint, kill, start, wait }
-import ./account { mailed_code, signed_in }
 import ./board
 import ./catching_up
-import ./main { play }
-import ./peat_day { PeatDay, set_up_peat_day, wait_until }
-import ./people { PersonDetails, invited, listed }
+import ./helpers {
+  invited, listed, mailed_code, play, signed_in, talk_details, topic_details, wait_until,
+}
+import ./peat_day { PeatDay, set_up_peat_day }
+import ./people { PersonDetails }
 import ./reset
-import ./talks { talk_details }
-import ./topics { topic_details }
+import ./talks
+import ./topics
 
 with scenarios
 

@@ -1,15 +1,14 @@
 import calls { Edit }
 import test_tabs { BrowserTab, css }
-import server/scenarios { TestClient, anonymous, becomes_true }
-import ./account { signed_in }
+import server/scenarios { anonymous, becomes_true }
 import ./attendance { Room, set_up }
 import ./catching_up
-import ./main { play }
+import ./helpers { play, signed_in, talk_details, topic_details }
 import ./peat_day { set_up_peat_day }
-import ./people { invited }
+import ./people
 import ./sample { sample_assembly }
-import ./talks { talk_details }
-import ./topics { topic_details }
+import ./talks
+import ./topics
 
 with scenarios, test_tabs
 

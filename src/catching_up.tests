@@ -3,14 +3,14 @@ import tasks
 import test_tabs { BrowserTab, css }
 import server/scenarios { anonymous, becomes_true, checkpoint, kill, last_as_reply, start, wait }
 import ./attendance { Room, set_up }
-import ./main { play }
 import ./board
-import ./peat_day { PeatDay, set_up_peat_day, wait_until }
+import ./helpers { play, talk_details, topic_details, wait_until }
+import ./peat_day { PeatDay, set_up_peat_day }
 import ./planning
 import ./programme { TalkDetails }
 import ./reminders
-import ./talks { talk_details }
-import ./topics { topic_details }
+import ./talks
+import ./topics
 
 with scenarios
 

@@ -1,6 +1,6 @@
 import ../share/clock { at }
 import ./programme { WebAddress }
-import ./record { Mark, Presence }
+import ./record { Mark }
 
 fn talk(id: Str, viewpoint_id: Int, minutes: Int, starts: Str = "2027-02-27 10:00") -> Talk {
   Talk {

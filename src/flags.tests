@@ -3,17 +3,17 @@ import calls { Edit }
 import test_tabs { BrowserTab, css }
 import server/scenarios { TestClient, becomes_true }
 import ../share/clock { at }
-import ./account { signed_in }
 import ./attendance
 import ./board
 import ./catching_up
-import ./main { play }
-import ./peat_day { wait_until }
-import ./people { PersonDetails, invited }
+import ./helpers {
+  invited, play, screening_details, signed_in, talk_details, topic_details, wait_until,
+}
+import ./people { PersonDetails }
 import ./programme { TalkDetails }
-import ./screenings { ScreeningDetails }
-import ./talks { talk_details }
-import ./topics { topic_details }
+import ./screenings
+import ./talks
+import ./topics
 import ./watching
 
 with scenarios
@@ -62,8 +62,7 @@ fn on_13_march() -> TwoWeekends {
 }
 
 fn TwoWeekends.add_screening(self, starts: Str, talk_ids: [Text]) -> Text {
-  details = ScreeningDetails { topic_id: @peat_id, starts: at(starts), place: "Room 2", talk_ids }
-  @admin.send(Server.screenings.add(details))
+  @admin.send(Server.screenings.add(screening_details(@peat_id, talk_ids, starts)))
 }
 
 // The names that have the flag beside them, table by table, on the register that the tab shows.

@@ -1,26 +1,13 @@
-// Scenes run the real main on a simulated network, disk and clock.
 import test_tabs { BrowserTab, css }
 import server/scenarios { kill, start }
 import ./attendance { set_up }
 import ./board { set_up_gaps }
 import ./catching_up
 import ./coverage { Standing }
+import ./helpers { play }
 import ./record { Presence }
-import ./talks
 import ./sample { Assembly, sample_assembly }
-
-// Starts the server and runs a scene. It begins on Monday 1 March 2027, just after 09:00.
-pub fn play(scene: fn()) {
-  settings: [Str] = [
-    "ADMIN_EMAIL=admin@example.com",
-    "ADMIN_PASSWORD=a-password",
-    "SMTP={scenarios.mail_relay_address("smtp")}",
-    "MAIL_FROM=app@example.com",
-    "SITE_URL=https://app.example",
-  ]
-
-  scenarios.run(main, settings: settings, scene)
-}
+import ./talks
 
 type TalkIndex = Int where 0 <= it < 3
 type Step = marked(TalkIndex, Presence?) | ticked(TalkIndex, Bool) | moved_table | restarted

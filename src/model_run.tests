@@ -5,22 +5,21 @@ import server/scenarios {
   Checkpoint, Reply, TestClient, anonymous, checkpoint, kill, last_as_reply, set_peer, start, wait,
 }
 import ../share/clock { ClockTime, at }
-import ./account { mailed_code, signed_in }
 import ./attendance
 import ./board
 import ./catching_up
 import ./coverage { Hearing }
-import ./main { play }
+import ./helpers { invited, listed, mailed_code, play, signed_in, talk_details }
 import ./model {
   Day, Length, Model, ModelPerson, ModelScreening, ModelTopic, Side, Slot, Step, TopicPlace, places,
 }
-import ./people { PersonDetails, invited }
+import ./people { PersonDetails }
 import ./planning
 import ./programme { TalkDetails, TopicDetails, Viewpoint }
 import ./reminders
 import ./reset
 import ./screenings { ScreeningDetails }
-import ./talks { talk_details }
+import ./talks
 import ./topics
 import ./watching
 
@@ -92,11 +91,11 @@ fn begin_run() -> Run {
     ModelPerson { name: "ann", role: :member, table: 2 },
     ModelPerson { name: "bo", role: :member, table: 1 },
   ]
-  listed: List<ModelTopic> = [
+  agenda: List<ModelTopic> = [
     ModelTopic { title: "Peat", sides: [1, 2, 3], day: 3 },
     ModelTopic { title: "Rivers", sides: [2, 1], day: 2 },
   ]
-  var run = Run { model: Model { people: attendees, topics: listed }, admin: signed_in("admin") }
+  var run = Run { model: Model { people: attendees, topics: agenda }, admin: signed_in("admin") }
   for person in attendees {
     (client, id) = invited(person.name, person.role, person.table)
     run.clients.push(client)
@@ -109,11 +108,11 @@ fn begin_run() -> Run {
   _ = mailed_code("di", since)
   run.model.people.push(di)
   run.clients.push(anonymous())
-  run.person_ids.push(people.listed(run.admin, "di").id)
+  run.person_ids.push(listed(run.admin, "di").id)
 
   run.model.people.push(ModelPerson { name: "admin", role: :secretariat, table: none })
   run.clients.push(run.admin)
-  run.topic_ids = listed.map(topic => run.admin.send(Server.topics.add(topic_form(topic))))
+  run.topic_ids = agenda.map(topic => run.admin.send(Server.topics.add(topic_form(topic))))
   slots: [(TopicPlace, Side, Length, Day)] = [
     (0, 1, :long, 1), (0, 2, :short, 1), (1, 1, :long, 1), (0, 2, :short, 1), (1, 2, :all_day, 1),
     (0, 1, :short, 2), (0, 3, :long, 1),

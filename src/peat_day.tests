@@ -1,13 +1,11 @@
 // A small assembly that has all its talks on Saturday 6 March. Peat is discussed on 20 March, and
 // its talks are A (For, 10:00, 20 minutes), B (Against, 11:00, 30) and C (Against, 12:00, 10).
 // Fay facilitates table 1, where Ann and Bo sit.
-import server/scenarios { TestClient, checkpoint, wait }
-import ../share/clock { at }
-import ./account { signed_in }
+import server/scenarios { TestClient }
 import ./attendance
-import ./people { invited }
-import ./talks { talk_details }
-import ./topics { topic_details }
+import ./helpers { invited, signed_in, talk_details, topic_details, wait_until }
+import ./talks
+import ./topics
 
 pub data PeatDay {
   admin: TestClient,
@@ -36,12 +34,6 @@ pub fn set_up_peat_day(now: Str = "2027-03-13 10:00") -> PeatDay {
   b = admin.send(Server.talks.add(talk_details(peat_id, 2, "B", 30, "2027-03-06 11:00")))
   c = admin.send(Server.talks.add(talk_details(peat_id, 2, "C", 10, "2027-03-06 12:00")))
   PeatDay { admin, fay, ann, ann_id, bo_id, peat_id, a, b, c }
-}
-
-// Until late March, the Irish clock shows UTC.
-pub fn wait_until(text: Str) {
-  then = at(text)
-  wait(then.day.at(then.time) - Moment.from_ms(checkpoint().at))
 }
 
 pub fn PeatDay.mark_present(self, member_id: Str, talk_ids: [Text]) {

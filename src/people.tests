@@ -3,37 +3,15 @@ import tasks
 import test_tabs { css }
 import time
 import server/scenarios { TestClient, anonymous, checkpoint, set_peer, start, wait }
-import ./account { mailed_code, signed_in }
+import ./account
+import ./attendance
 import ./board { ann_reads, set_up_gaps }
 import ./catching_up
-import ./main { play }
-import ./peat_day { set_up_peat_day, wait_until }
+import ./helpers { invited, listed, mailed_code, play, signed_in, talk_details, wait_until }
+import ./peat_day { set_up_peat_day }
 import ./people
 import ./reset
-import ./talks { talk_details }
-import ./attendance
-
-// Returns someone whom the secretariat has invited, and their account's id.
-pub fn invited(
-  name: Str,
-  role: Role = :member,
-  table_number: TableNumber? = none,
-) -> (TestClient, Text) {
-  (admin, since) = (signed_in("admin"), checkpoint())
-  _ = admin.send(Server.people.invite("{name}@example.com", PersonDetails {
-    name,
-    role,
-    table_number,
-  }))
-
-  anonymous().send(Server.reset.set_password(mailed_code(name, since), "a-password"))
-  (signed_in(name), listed(admin, name).id)
-}
-
-pub fn listed(staff: TestClient, name: Str) -> ListedPerson {
-  everyone = staff.send(Server.people.list())
-  everyone.first_where(it => it.email == "{name}@example.com") else panic("not listed")
-}
+import ./talks
 
 test "the secretariat invites a colleague, demotes them, and marks them as having left"
     with scenarios, test_tabs {

@@ -1,10 +1,10 @@
 import test_tabs { css }
 import server/scenarios
-import ./main { play }
-import ./peat_day { PeatDay, set_up_peat_day, wait_until }
-import ./screenings { ScreeningDetails, list_room_2, screening_of, set_up_two_behind }
-import ./talks { talk_details }
-import ./topics { topic_details }
+import ./helpers { play, screening_details, talk_details, topic_details, wait_until }
+import ./peat_day { PeatDay, set_up_peat_day }
+import ./screenings { list_room_2, set_up_two_behind }
+import ./talks
+import ./topics
 
 with scenarios
 
@@ -71,10 +71,7 @@ test "a forecast counts those who would be left with only a viewpoint that's sti
     weirs =
       day.admin.send(Server.talks.add(talk_details(topic_id, 2, "Weirs", 5, "2027-03-14 10:00")))
     for talk_id in [wells, weirs] {
-      _ = day.admin.send(Server.screenings.add(ScreeningDetails {
-        ..screening_of(day, [talk_id]),
-        topic_id,
-      }))
+      _ = day.admin.send(Server.screenings.add(screening_details(topic_id, [talk_id])))
     }
 
     planned = day.admin.send(Server.planning.plan(topic_id)).screenings

@@ -5,16 +5,15 @@ import server/scenarios {
   Behavior, Checkpoint, PeerResponse, anonymous, becomes_true, checkpoint, kill, last_as_reply,
   set_peer, set_peer_behavior, start, wait,
 }
-import ./account { mailed_code, signed_in }
 import ./board { ann_reads, set_up_gaps }
 import ./catching_up
-import ./main { play }
-import ./peat_day { PeatDay, set_up_peat_day, wait_until }
-import ./people { PersonDetails, invited }
+import ./helpers { invited, mailed_code, play, signed_in, talk_details, topic_details, wait_until }
+import ./peat_day { PeatDay, set_up_peat_day }
+import ./people { PersonDetails }
 import ./programme { TalkDetails }
 import ./reset
-import ./talks { talk_details }
-import ./topics { topic_details }
+import ./talks
+import ./topics
 
 with scenarios
 

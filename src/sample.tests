@@ -3,13 +3,13 @@
 //     echo 'sample_assembly().member.open_tab("/").screenshot("record")' | stet eval src/main.stet
 import server/scenarios { TestClient }
 import ../share/clock { at }
-import ./account { signed_in }
 import ./attendance
-import ./people { PersonDetails, invited }
+import ./helpers { invited, signed_in, talk_details, topic_details }
+import ./people { PersonDetails }
 import ./programme { TalkDetails, TopicDetails }
 import ./screenings { ScreeningDetails }
-import ./talks { talk_details }
-import ./topics { topic_details }
+import ./talks
+import ./topics
 
 // The member and the facilitator are both at table 1.
 pub data Assembly {

@@ -3,12 +3,12 @@ import test_tabs { css }
 import server/scenarios
 import ../share/clock { at }
 import ./attendance
-import ./main { play }
+import ./helpers { listed, play, screening_details, talk_details, topic_details }
 import ./peat_day { PeatDay, set_up_peat_day }
 import ./people { PersonDetails }
 import ./programme { TalkDetails }
-import ./talks { talk_details }
-import ./topics { topic_details }
+import ./talks
+import ./topics
 
 with scenarios
 
@@ -24,22 +24,13 @@ pub fn set_up_two_behind() -> (PeatDay, Text) {
 
   di = PersonDetails { name: "di", table_number: 1, joined_on: at("2027-03-13 00:00").day }
   _ = day.admin.send(Server.people.invite("di@example.com", di))
-  di_id = people.listed(day.admin, "di").id
+  di_id = listed(day.admin, "di").id
   (day, di_id)
-}
-
-pub fn screening_of(
-  day: PeatDay,
-  talk_ids: [Text],
-  starts: Str = "2027-03-20 09:00",
-  place: Str = "Room 2",
-) -> ScreeningDetails {
-  ScreeningDetails { topic_id: day.peat_id, starts: at(starts), place, talk_ids }
 }
 
 // Lists C and then A, for 20 March at 09:00 in Room 2.
 pub fn list_room_2(day: PeatDay) -> Text {
-  day.admin.send(Server.screenings.add(screening_of(day, [day.c, day.a])))
+  day.admin.send(Server.screenings.add(screening_details(day.peat_id, [day.c, day.a])))
 }
 
 fn saved_details(day: PeatDay, id: Str) -> ScreeningDetails {
@@ -71,16 +62,18 @@ test "a screening needs a place, and different talks of its topic that end by it
     water = day.admin.send(Server.topics.add(topic_details("Water", ["For", "Against"])))
     wells = day.admin.send(Server.talks.add(talk_details(water, 1, "Wells")))
     refused: [(ScreeningDetails, Str)] = [
-      (screening_of(day, []), "Choose at least one talk to replay."),
-      (screening_of(day, [day.c, day.a, day.c]), "“C” is listed twice."),
-      (screening_of(day, [day.c, wells]), "“Wells” is on another topic."),
-      (screening_of(day, ["gone"]), "That talk is no longer on the programme."),
+      (screening_details(day.peat_id, []), "Choose at least one talk to replay."),
+      (screening_details(day.peat_id, [day.c, day.a, day.c]), "“C” is listed twice."),
+      (screening_details(day.peat_id, [day.c, wells]), "“Wells” is on another topic."),
+      (screening_details(day.peat_id, ["gone"]), "That talk is no longer on the programme."),
       (
-        screening_of(day, [day.c], "2027-03-06 12:09"),
+        screening_details(day.peat_id, [day.c], "2027-03-06 12:09"),
         "“C” doesn't end until after this screening starts.",
       ),
     ]
-    id = day.admin.send(Server.screenings.add(screening_of(day, [day.c], "2027-03-06 12:10")))
+    id = day.admin.send(
+      Server.screenings.add(screening_details(day.peat_id, [day.c], "2027-03-06 12:10"))
+    )
     for (details, why) in refused {
       expect day.admin.send(Server.screenings.add(details)) fails e and e.message == why
       expect change_screening(day, id, details) fails e and e.message == why
@@ -96,7 +89,7 @@ expect Place.of("é".repeat(100)) is not none
 test "only the secretariat lists, changes or deletes a screening" {
   play(() => {
     day = set_up_peat_day()
-    (id, details) = (list_room_2(day), screening_of(day, [day.c, day.a]))
+    (id, details) = (list_room_2(day), screening_details(day.peat_id, [day.c, day.a]))
     for outsider in [copy day.fay, copy day.ann] {
       expect outsider.send(Server.screenings.add(details)) fails e and e.kind is :forbidden
       expect outsider.send(Server.screenings.update(id, Edit.of(details, details))) fails e
@@ -114,7 +107,9 @@ test "replays run on past midnight, and stop at the calendar's last minute" {
   play(() => {
     day = set_up_peat_day()
     for starts in ["9999-12-31 23:55", "2027-03-19 23:55"] {
-      _ = day.admin.send(Server.screenings.add(screening_of(day, [day.c, day.a], starts)))
+      _ = day.admin.send(
+        Server.screenings.add(screening_details(day.peat_id, [day.c, day.a], starts))
+      )
     }
 
     expect timetable(day) == [
@@ -130,7 +125,7 @@ test "a talk that's in a screening stays on its topic and ends in time, and its 
     water = day.admin.send(Server.topics.add(topic_details("Water", ["For", "Against"])))
     d = talk_details(day.peat_id, 2, "D", 15, "2027-03-14 10:00")
     (id, d_id) = (list_room_2(day), day.admin.send(Server.talks.add(d)))
-    change_screening(day, id, screening_of(day, [day.c, day.a, d_id]))
+    change_screening(day, id, screening_details(day.peat_id, [day.c, day.a, d_id]))
 
     why = "This talk is in the screening on Sat 20 March, 09:00 (Room 2), so"
     (elsewhere, too_late, in_time) = (
@@ -152,7 +147,7 @@ test "a talk that's in a screening stays on its topic and ends in time, and its 
     expect timetable(day)
       == ["C Sat 20 March, 09:00", "A Sat 20 March, 09:15", "D Sat 20 March, 09:35"]
 
-    change_screening(day, id, screening_of(day, [day.c, day.a]))
+    change_screening(day, id, screening_details(day.peat_id, [day.c, day.a]))
     day.admin.send(Server.talks.delete(d_id, Seen.of(in_time)))
   })
 }

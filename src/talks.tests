@@ -2,27 +2,14 @@ import tasks
 import test_tabs { BrowserTab, css }
 import server/scenarios { TestClient, wait }
 import ../share/clock { at }
-import ./account { signed_in }
 import ./attendance { set_up }
 import ./board
-import ./main { play }
+import ./catching_up
+import ./helpers { invited, play, signed_in, talk_details, topic_details }
 import ./peat_day { set_up_peat_day }
-import ./people { invited }
 import ./programme { WebAddress }
 import ./roles { Role }
-import ./topics { topic_details }
-import ./catching_up
-
-// Unless it's given a time, the talk was on the Saturday before the scene begins.
-pub fn talk_details(
-  topic_id: Str,
-  viewpoint_id: Int,
-  title: Str,
-  minutes: Int = 20,
-  starts: Str = "2027-02-27 10:00",
-) -> TalkDetails {
-  TalkDetails { topic_id, viewpoint_id, title, speaker: "Dr Walsh", starts: at(starts), minutes }
-}
+import ./topics
 
 fn add_peat(admin: TestClient) -> Text {
   admin.send(Server.topics.add(topic_details("Peat", ["Rewet", "Cut", "Pay"])))

@@ -1,21 +1,7 @@
 import test_tabs { css }
 import server/scenarios
-import ../share/clock { at }
-import ./account { signed_in }
-import ./main { play }
-import ./people { invited }
+import ./helpers { invited, play, signed_in, topic_details }
 import ./roles { Role }
-
-// The viewpoints get the ids 1, 2 and so on.
-pub fn topic_details(
-  title: Str,
-  names: [Str],
-  discussion: Str = "2027-03-06 14:00",
-) -> TopicDetails {
-  var viewpoints = List<Viewpoint>()
-  for index, name in names { viewpoints.push(Viewpoint { id: index + 1, name }) }
-  TopicDetails { title, question: "", discussion: at(discussion), viewpoints }
-}
 
 test "a member sees the topics in the order that they're discussed" with scenarios, test_tabs {
   play(() => {

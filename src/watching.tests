@@ -2,18 +2,17 @@ import calls { Edit }
 import tasks
 import test_tabs { BrowserTab, css }
 import server/scenarios { TestClient, becomes_true, checkpoint, kill, last_as_reply, start, wait }
-import ./account { signed_in }
 import ./attendance
 import ./board
 import ./catching_up
 import ./coverage { Standing }
-import ./main { play }
-import ./peat_day { PeatDay, wait_until }
+import ./helpers { listed, play, screening_details, signed_in, wait_until }
+import ./peat_day { PeatDay }
 import ./people { PersonDetails }
-import ./screenings {
-  change_screening, delete_screening, lengthen_c, list_room_2, screening_of, set_up_two_behind,
-}
 import ./reminders
+import ./screenings {
+  change_screening, delete_screening, lengthen_c, list_room_2, set_up_two_behind,
+}
 
 with scenarios
 
@@ -82,7 +81,7 @@ test "each replay is marked from its own start, and counts as attending its talk
 test "a talk that was watched at two screenings counts until both marks are cleared" {
   play(() => {
     (day, _) = set_up_two_behind()
-    earlier = screening_of(day, [day.c], "2027-03-12 18:00")
+    earlier = screening_details(day.peat_id, [day.c], "2027-03-12 18:00")
     ids = [list_room_2(day), day.admin.send(Server.screenings.add(earlier))]
     wait_until("2027-03-20 09:05")
     for id in ids {
@@ -260,7 +259,7 @@ test "the record and the reminder give a missed viewpoint's next replay, beside 
     expect offers_to(ann) == ["C", "Sat 20 March, 09:00 · Room 2"]
     expect remind_ann(day) == [c, "Or watch “C” at a screening: Sat 20 March, 09:00, Room 2"]
 
-    library = screening_of(day, [day.a, day.b], "2027-03-19 18:00", "Library")
+    library = screening_details(day.peat_id, [day.a, day.b], "2027-03-19 18:00", "Library")
     _ = day.admin.send(Server.screenings.add(library))
     expect offers_to(ann) == ["C", "Fri 19 March, 18:20 · Library"]
     expect remind_ann(day) == [c, "Or watch “B” at a screening: Fri 19 March, 18:20, Library"]
@@ -278,10 +277,10 @@ test "the record and the reminder give a missed viewpoint's next replay, beside 
 test "of replays at the same time, the one whose screening was listed first is given" {
   play(() => {
     (day, _) = set_up_two_behind()
-    _ = day.admin.send(Server.screenings.add(screening_of(day, [day.b])))
+    _ = day.admin.send(Server.screenings.add(screening_details(day.peat_id, [day.b])))
 
     // This one starts earlier, has the shorter talk, and comes first by its place.
-    annex = screening_of(day, [day.a, day.c], "2027-03-20 08:40", "Annex")
+    annex = screening_details(day.peat_id, [day.a, day.c], "2027-03-20 08:40", "Annex")
     _ = day.admin.send(Server.screenings.add(annex))
     expect remind_ann(day)[1] == "Or watch “B” at a screening: Sat 20 March, 09:00, Room 2"
   })
@@ -299,19 +298,19 @@ test "a replay that someone is marked at can't be dropped or put off" {
     why = "di is marked at the replay of “C”, so"
     expect delete_screening(day, id) fails e
       and e.message == "{why} this screening can't be deleted."
-    expect change_screening(day, id, screening_of(day, [day.a])) fails e
+    expect change_screening(day, id, screening_details(day.peat_id, [day.a])) fails e
       and e.message == "{why} it can't be taken out."
     for typed in [
-      screening_of(day, [day.c, day.a], "2027-03-20 09:06"),
-      screening_of(day, [day.a, day.c]),
+      screening_details(day.peat_id, [day.c, day.a], "2027-03-20 09:06"),
+      screening_details(day.peat_id, [day.a, day.c]),
     ] {
       expect change_screening(day, id, typed) fails e
         and e.message == "{why} it can't be moved to a time that's still to come."
     }
 
-    change_screening(day, id, screening_of(day, [day.c, day.a], place: "Library"))
-    change_screening(day, id, screening_of(day, [day.c]))
-    change_screening(day, id, screening_of(day, [day.b, day.c], "2027-03-20 08:35"))
+    change_screening(day, id, screening_details(day.peat_id, [day.c, day.a], place: "Library"))
+    change_screening(day, id, screening_details(day.peat_id, [day.c]))
+    change_screening(day, id, screening_details(day.peat_id, [day.b, day.c], "2027-03-20 08:35"))
     expect day.admin.send(Server.watching.register(id)).viewers[2].watched == [day.c]
   })
 }
@@ -323,7 +322,7 @@ test "no change to the roll costs a member a replay, apart from withdrawing thei
     wait_until("2027-03-20 09:05")
     day.admin.send(Server.watching.mark(di_id, id, day.c, true))
 
-    member = people.listed(day.admin, "di").details
+    member = listed(day.admin, "di").details
     facilitator = PersonDetails { ..member, role: :facilitator }
     _ = day.admin.send(Server.people.update(di_id, Edit.of(member, facilitator)))
     _ = day.admin.send(Server.people.update(di_id, Edit.of(facilitator, member)))
@@ -349,10 +348,13 @@ test "a mark stays if a longer talk pushes its replay past now, and can still be
     day.admin.send(Server.watching.mark(di_id, id, day.a, true))
     lengthen_c(day, 15)
     day.admin.send(Server.watching.mark_all_begun(di_id, id))
-    change_screening(day, id, screening_of(day, [day.c, day.a], place: "Library"))
+    change_screening(day, id, screening_details(day.peat_id, [day.c, day.a], place: "Library"))
     expect standings(day)[2] is :caught_up
-    expect change_screening(day, id, screening_of(day, [day.c, day.a], "2027-03-20 09:01")) fails e
-      and e.message.starts_with("di is marked at the replay of “A”")
+    expect change_screening(
+      day,
+      id,
+      screening_details(day.peat_id, [day.c, day.a], "2027-03-20 09:01"),
+    ) fails e and e.message.starts_with("di is marked at the replay of “A”")
 
     day.admin.send(Server.watching.mark(di_id, id, day.a, false))
     expect standings(day)[2] is :one_side
