@@ -3,7 +3,6 @@ import tasks
 import test_tabs { BrowserTab, css }
 import time
 import server/scenarios { TestClient, anonymous, becomes_true, checkpoint, kill, start, wait }
-import ./board
 import ./catching_up
 import ./helpers {
   invited, listed, mailed_code, play, signed_in, talk_details, topic_details, wait_until,
@@ -380,14 +379,11 @@ test "there's no button to mark those who were moved, brought back or pasted in 
       expect phone.count(css(".table-register header :is(button, .badge)")) == 0
     }
 
-    expect day.admin.send(Server.board.summaries())[0].standings
-      == [:caught_up, :no_side, :no_side, :no_side]
+    expect day.standings() == [:caught_up, :no_side, :no_side, :no_side]
     phone.click("cy present")
-    expect day.admin.send(Server.board.summaries())[0].standings
-      == [:caught_up, :no_side, :one_side, :no_side]
+    expect day.standings() == [:caught_up, :no_side, :one_side, :no_side]
 
-    next =
-      day.admin.send(Server.talks.add(talk_details(day.peat_id, 1, "D", 20, "2027-03-14 10:00")))
+    next = day.add_talk(1, "D", 20, "2027-03-14 10:00")
     phone.close()
     wait_until("2027-03-14 10:30")
     day.fay.open_tab("/attendance/{next}").click("Mark all present: Table 1")

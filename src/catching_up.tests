@@ -1,14 +1,10 @@
-import calls { Edit }
 import tasks
 import test_tabs { BrowserTab, css }
-import server/scenarios { anonymous, becomes_true, checkpoint, kill, last_as_reply, start, wait }
+import server/scenarios { anonymous, becomes_true, kill, start, wait }
 import ./attendance { Room, set_up }
-import ./board
 import ./helpers { play, talk_details, topic_details, wait_until }
 import ./peat_day { PeatDay, set_up_peat_day }
 import ./planning
-import ./programme { TalkDetails }
-import ./reminders
 import ./talks
 import ./topics
 
@@ -204,22 +200,17 @@ test "a tick is saved whatever the network does, and the secretariat can see it 
 
 // ## A talk under way
 
-// Ann's and Bo's.
-fn standings(day: PeatDay) -> List<Standing> {
-  copy day.admin.send(Server.board.summaries())[0].standings
-}
-
 test "a talk counts at once for those present, but is missed or ticked off only once it has ended"
     with test_tabs {
   play(() => {
     day = set_up_peat_day("2027-03-06 11:01")
     day.mark_present(day.ann_id, [day.a])
     day.mark_present(day.bo_id, [day.a, day.b])
-    expect standings(day) == [:waiting, :caught_up]
+    expect day.standings() == [:waiting, :caught_up]
 
     wait_until("2027-03-06 11:29")
     tab = day.ann.open_tab("/")
-    expect standings(day) == [:waiting, :caught_up]
+    expect day.standings() == [:waiting, :caught_up]
     expect tab.texts(css(".standing, .verdict, .viewpoint strong"))
       == ["More to come", "Heard in the room", "A", "Being given now", "B"]
     tab.click("Every talk on Peat")
@@ -228,23 +219,21 @@ test "a talk counts at once for those present, but is missed or ticked off only 
 
     wait_until("2027-03-06 11:30")
     tab.reload()
-    expect standings(day) == [:one_side, :caught_up]
+    expect day.standings() == [:one_side, :caught_up]
     tab.click("I've read B")
-    expect standings(day) == [:caught_up, :caught_up]
+    expect day.standings() == [:caught_up, :caught_up]
 
     wait_until("2027-03-06 11:35")
-    listed = talk_details(day.peat_id, 2, "B", 30, "2027-03-06 11:00")
-    lengthened = Edit.of(listed, TalkDetails { ..listed, minutes: 60 })
-    _ = day.admin.send(Server.talks.update(day.b, lengthened))
+    day.edit_talk(day.b, (edit it) => it.minutes = 60)
     tab.reload()
-    expect standings(day) == [:caught_up, :caught_up]
+    expect day.standings() == [:caught_up, :caught_up]
     tab.click("Every talk on Peat")
     expect tab.is_checked("I've read B") and tab.is_checked("I've read the transcript of B")
 
     // That tick doesn't stop her from making another.
     day.ann.send(Server.catching_up.set_read(day.a, true))
     tab.click("I've read B")
-    expect standings(day) == [:waiting, :caught_up]
+    expect day.standings() == [:waiting, :caught_up]
     expect tab.is_visible("Being given now") and not tab.is_visible("I've read B")
   })
 }
@@ -267,35 +256,20 @@ test "a shorter talk is offered from the minute that it ends" with test_tabs {
 fn with_links_for(titles: Str) -> PeatDay {
   day = set_up_peat_day()
   day.mark_present(day.ann_id, [day.a])
-  _ = day.admin.send(Server.talks.add(talk_details(day.peat_id, 2, "E", 5, "2027-03-14 10:00")))
+  _ = day.add_talk(2, "E", 5, "2027-03-14 10:00")
   for talk in day.admin.send(Server.talks.list()) {
     if not titles.contains(talk.title) { continue }
-    shown = TalkDetails {
-      ..talk_details(day.peat_id, 2, talk.title, talk.minutes),
-      starts: talk.starts,
-    }
-
-    linked = TalkDetails { ..shown, transcript: "https://assembly.example/{talk.title}" }
-    _ = day.admin.send(Server.talks.update(talk.id, Edit.of(shown, linked)))
+    day.edit_talk(talk.id, (edit it) => it.transcript = "https://assembly.example/{talk.title}")
   }
 
   day
-}
-
-// What Ann's reminder says between the viewpoint's name and its last paragraph.
-fn offered_by_mail(day: PeatDay) -> List<Text> {
-  since = checkpoint()
-  _ = day.admin.send(Server.reminders.send(day.peat_id))
-  wait(1m)
-  lines = last_as_reply(since.outgoing_calls("MAIL ann@example.com")).body.lines()
-  lines[5..lines.size - 2].map(line => Text(line))
 }
 
 test "if the shortest talk has no link, one that has is offered too, and either can be ticked off"
     with test_tabs {
   play(() => {
     day = with_links_for("B E")
-    expect offered_by_mail(day) == [
+    expect day.remind_ann() == [
       "“C”, by Dr Walsh (10 min)",
       "Or read “B”, by Dr Walsh (30 min)",
       "https://assembly.example/B",
@@ -326,7 +300,7 @@ test "the shortest talk is offered alone if it has a link, or no other that has 
     day = with_links_for(if c_has_link { "B C E" } else { "E" })
     var expected: List<Text> = ["“C”, by Dr Walsh (10 min)"]
     if c_has_link { expected.push("https://assembly.example/C") }
-    expect offered_by_mail(day) == expected
+    expect day.remind_ann() == expected
     expect day.ann.open_tab("/").texts(css(".viewpoint.missed strong")) == ["C"]
   })
 }

@@ -1,10 +1,9 @@
 import test_tabs { css }
 import server/scenarios
-import ./helpers { play, screening_details, talk_details, topic_details, wait_until }
-import ./peat_day { PeatDay, set_up_peat_day }
-import ./screenings { list_room_2, set_up_two_behind }
+import ./helpers { play, screening_details, talk_details, wait_until }
+import ./peat_day { PeatDay, set_up_ann_and_di_behind, set_up_peat_day }
+import ./screenings
 import ./talks
-import ./topics
 
 with scenarios
 
@@ -13,7 +12,7 @@ fn plan_for_peat(day: PeatDay) -> Plan { day.admin.send(Server.planning.plan(day
 test "a planned screening starts with the missed talks, and the page says who it would catch up"
     with test_tabs {
   play(() => {
-    (day, _) = set_up_two_behind()
+    day = set_up_ann_and_di_behind()
     tab = day.admin.open_tab("/discussions/{day.peat_id}")
     tab.click("Plan a screening")
     expect tab.texts(css(".running-order strong")) == ["C", "A"]
@@ -53,8 +52,8 @@ test "viewpoints that are equally missed go in the topic's order, and one that i
 
 test "a screening has a forecast until it begins" {
   play(() => {
-    (day, _) = set_up_two_behind()
-    _ = list_room_2(day)
+    day = set_up_ann_and_di_behind()
+    _ = day.add_screening([day.c, day.a])
     wait_until("2027-03-20 08:59")
     expect plan_for_peat(day).screenings[0].forecast?.would_catch_up == 2
     wait_until("2027-03-20 09:00")
@@ -65,9 +64,7 @@ test "a screening has a forecast until it begins" {
 test "a forecast counts those who would be left with only a viewpoint that's still to come" {
   play(() => {
     day = set_up_peat_day()
-    water = topic_details("Water", ["For", "Against"], discussion: "2027-03-21 14:00")
-    topic_id = day.admin.send(Server.topics.add(water))
-    wells = day.admin.send(Server.talks.add(talk_details(topic_id, 1, "Wells")))
+    (topic_id, wells) = day.add_water()
     weirs =
       day.admin.send(Server.talks.add(talk_details(topic_id, 2, "Weirs", 5, "2027-03-14 10:00")))
     for talk_id in [wells, weirs] {

@@ -1,19 +1,18 @@
-import calls { Edit }
 import tasks
 import test_tabs { css }
 import server/scenarios {
   Behavior, Checkpoint, PeerResponse, anonymous, becomes_true, checkpoint, kill, last_as_reply,
   set_peer, set_peer_behavior, start, wait,
 }
+import ../share/clock { at }
 import ./board { ann_reads, set_up_gaps }
 import ./catching_up
-import ./helpers { invited, mailed_code, play, signed_in, talk_details, topic_details, wait_until }
+import ./helpers { invited, mailed_code, play, signed_in, talk_details, wait_until }
 import ./peat_day { PeatDay, set_up_peat_day }
 import ./people { PersonDetails }
 import ./programme { TalkDetails }
 import ./reset
 import ./talks
-import ./topics
 
 with scenarios
 
@@ -148,9 +147,7 @@ fn headers(since: Checkpoint, name: Str, header: Str) -> List<Text> {
 test "two topics' reminders that are held up both go, under different Message-IDs" {
   play(() => {
     day = set_up_peat_day()
-    water = topic_details("Water", ["For", "Against"], discussion: "2027-03-20 14:00")
-    water_id = day.admin.send(Server.topics.add(water))
-    _ = day.admin.send(Server.talks.add(talk_details(water_id, 1, "Wells")))
+    (water_id, _) = day.add_water()
     set_peer("smtp", :down)
     _ = day.admin.send(Server.reminders.send(day.peat_id))
     _ = day.admin.send(Server.reminders.send(water_id))
@@ -229,9 +226,7 @@ fn names_on(day: PeatDay, topic_id: Str) -> List<Text> {
 test "a reminder that the relay refuses is shown, until that topic's are next sent" with test_tabs {
   play(() => {
     (day, _) = (set_up_peat_day(), invited("cy", :member, 2))
-    water = topic_details("Water", ["For", "Against"], discussion: "2027-03-20 14:00")
-    water_id = day.admin.send(Server.topics.add(water))
-    _ = day.admin.send(Server.talks.add(talk_details(water_id, 1, "Wells")))
+    (water_id, _) = day.add_water()
     since = checkpoint()
     answer_for("ann", :status(550))
     _ = day.admin.send(Server.reminders.send(day.peat_id))
@@ -300,9 +295,7 @@ test "whatever the relay does, a reminder that's still needed goes once or is sh
   set_time_limit(5m)
   play(() => {
     day = set_up_peat_day()
-    peat = topic_details("Peat", ["For", "Against"], discussion: "2027-03-20 14:00")
-    put_off = topic_details("Peat", ["For", "Against"], discussion: "2027-05-01 14:00")
-    _ = day.admin.send(Server.topics.update(day.peat_id, Edit.of(peat, put_off)))
+    day.edit_peat((edit it) => it.discussion = at("2027-05-01 14:00"))
     var since = checkpoint(), was_refused = false
     for index, spell in spells {
       set_relay(spell.relay)

@@ -2,54 +2,10 @@ import calls { Edit, Seen }
 import test_tabs { css }
 import server/scenarios
 import ../share/clock { at }
-import ./attendance
-import ./helpers { listed, play, screening_details, talk_details, topic_details }
+import ./helpers { play, screening_details }
 import ./peat_day { PeatDay, set_up_peat_day }
-import ./people { PersonDetails }
-import ./programme { TalkDetails }
-import ./talks
-import ./topics
 
 with scenarios
-
-// Bo attended every talk, and Ann only A. Di joined on 13 March, which is today, and hasn't
-// accepted. This also returns her id.
-pub fn set_up_two_behind() -> (PeatDay, Text) {
-  day = set_up_peat_day()
-  day.mark_present(day.bo_id, [day.a, day.b, day.c])
-  day.mark_present(day.ann_id, [day.a])
-  for talk_id in [day.b, day.c] {
-    day.fay.send(Server.attendance.mark(day.ann_id, talk_id, :absent))
-  }
-
-  di = PersonDetails { name: "di", table_number: 1, joined_on: at("2027-03-13 00:00").day }
-  _ = day.admin.send(Server.people.invite("di@example.com", di))
-  di_id = listed(day.admin, "di").id
-  (day, di_id)
-}
-
-// Lists C and then A, for 20 March at 09:00 in Room 2.
-pub fn list_room_2(day: PeatDay) -> Text {
-  day.admin.send(Server.screenings.add(screening_details(day.peat_id, [day.c, day.a])))
-}
-
-fn saved_details(day: PeatDay, id: Str) -> ScreeningDetails {
-  everything = day.admin.send(Server.screenings.list())
-  everything.first_where(it => it.id == id)?.details else panic("not listed")
-}
-
-pub fn change_screening(day: PeatDay, id: Str, typed: ScreeningDetails) {
-  _ = day.admin.send(Server.screenings.update(id, Edit.of(saved_details(day, id), typed)))
-}
-
-pub fn delete_screening(day: PeatDay, id: Str) {
-  day.admin.send(Server.screenings.delete(id, Seen.of(saved_details(day, id))))
-}
-
-pub fn lengthen_c(day: PeatDay, minutes: Int) {
-  c = talk_details(day.peat_id, 2, "C", 10, "2027-03-06 12:00")
-  _ = day.admin.send(Server.talks.update(day.c, Edit.of(c, TalkDetails { ..c, minutes })))
-}
 
 fn timetable(day: PeatDay) -> List<Text> {
   replays = day.ann.send(Server.screenings.list()).flat_map(it => it.replays)
@@ -59,8 +15,7 @@ fn timetable(day: PeatDay) -> List<Text> {
 test "a screening needs a place, and different talks of its topic that end by its start" {
   play(() => {
     day = set_up_peat_day()
-    water = day.admin.send(Server.topics.add(topic_details("Water", ["For", "Against"])))
-    wells = day.admin.send(Server.talks.add(talk_details(water, 1, "Wells")))
+    (_, wells) = day.add_water()
     refused: [(ScreeningDetails, Str)] = [
       (screening_details(day.peat_id, []), "Choose at least one talk to replay."),
       (screening_details(day.peat_id, [day.c, day.a, day.c]), "“C” is listed twice."),
@@ -71,12 +26,10 @@ test "a screening needs a place, and different talks of its topic that end by it
         "“C” doesn't end until after this screening starts.",
       ),
     ]
-    id = day.admin.send(
-      Server.screenings.add(screening_details(day.peat_id, [day.c], "2027-03-06 12:10"))
-    )
+    id = day.add_screening([day.c], "2027-03-06 12:10")
     for (details, why) in refused {
       expect day.admin.send(Server.screenings.add(details)) fails e and e.message == why
-      expect change_screening(day, id, details) fails e and e.message == why
+      expect day.edit_screening(id, (edit it) => it = details) fails e and e.message == why
     }
 
     expect timetable(day) == ["C Sat 6 March, 12:10"]
@@ -89,7 +42,8 @@ expect Place.of("é".repeat(100)) is not none
 test "only the secretariat lists, changes or deletes a screening" {
   play(() => {
     day = set_up_peat_day()
-    (id, details) = (list_room_2(day), screening_details(day.peat_id, [day.c, day.a]))
+    (id, details) =
+      (day.add_screening([day.c, day.a]), screening_details(day.peat_id, [day.c, day.a]))
     for outsider in [copy day.fay, copy day.ann] {
       expect outsider.send(Server.screenings.add(details)) fails e and e.kind is :forbidden
       expect outsider.send(Server.screenings.update(id, Edit.of(details, details))) fails e
@@ -98,7 +52,7 @@ test "only the secretariat lists, changes or deletes a screening" {
         and e.kind is :forbidden
     }
 
-    delete_screening(day, id)
+    day.delete_screening(id)
     expect timetable(day).is_empty()
   })
 }
@@ -107,9 +61,7 @@ test "replays run on past midnight, and stop at the calendar's last minute" {
   play(() => {
     day = set_up_peat_day()
     for starts in ["9999-12-31 23:55", "2027-03-19 23:55"] {
-      _ = day.admin.send(
-        Server.screenings.add(screening_details(day.peat_id, [day.c, day.a], starts))
-      )
+      _ = day.add_screening([day.c, day.a], starts)
     }
 
     expect timetable(day) == [
@@ -122,33 +74,26 @@ test "replays run on past midnight, and stop at the calendar's last minute" {
 test "a talk that's in a screening stays on its topic and ends in time, and its length moves replays" {
   play(() => {
     day = set_up_peat_day()
-    water = day.admin.send(Server.topics.add(topic_details("Water", ["For", "Against"])))
-    d = talk_details(day.peat_id, 2, "D", 15, "2027-03-14 10:00")
-    (id, d_id) = (list_room_2(day), day.admin.send(Server.talks.add(d)))
-    change_screening(day, id, screening_details(day.peat_id, [day.c, day.a, d_id]))
+    ((water, _), d) = (day.add_water(), day.add_talk(2, "D", 15, "2027-03-14 10:00"))
+    id = day.add_screening([day.c, day.a])
+    day.edit_screening(id, (edit it) => it.talk_ids.push(d))
 
     why = "This talk is in the screening on Sat 20 March, 09:00 (Room 2), so"
-    (elsewhere, too_late, in_time) = (
-      TalkDetails { ..d, topic_id: water },
-      TalkDetails { ..d, starts: at("2027-03-20 08:46") },
-      TalkDetails { ..d, starts: at("2027-03-20 08:45") },
-    )
-    expect day.admin.send(Server.talks.delete(d_id, Seen.of(d))) fails e
-      and e.message == "{why} it can't be deleted."
-    expect day.admin.send(Server.talks.update(d_id, Edit.of(d, elsewhere))) fails e
+    expect day.delete_talk(d) fails e and e.message == "{why} it can't be deleted."
+    expect day.edit_talk(d, (edit it) => it.topic_id = water) fails e
       and e.message == "{why} it can't be moved to another topic."
-    for typed in [too_late, TalkDetails { ..in_time, minutes: 16 }] {
-      expect day.admin.send(Server.talks.update(d_id, Edit.of(d, typed))) fails e
-        and e.message == "{why} it has to end by then."
-    }
+    expect day.edit_talk(d, (edit it) => it.starts = at("2027-03-20 08:46")) fails e
+      and e.message == "{why} it has to end by then."
+    day.edit_talk(d, (edit it) => it.starts = at("2027-03-20 08:45"))
+    expect day.edit_talk(d, (edit it) => it.minutes = 16) fails e
+      and e.message == "{why} it has to end by then."
 
-    _ = day.admin.send(Server.talks.update(d_id, Edit.of(d, in_time)))
-    lengthen_c(day, 15)
+    day.edit_talk(day.c, (edit it) => it.minutes = 15)
     expect timetable(day)
       == ["C Sat 20 March, 09:00", "A Sat 20 March, 09:15", "D Sat 20 March, 09:35"]
 
-    change_screening(day, id, screening_details(day.peat_id, [day.c, day.a]))
-    day.admin.send(Server.talks.delete(d_id, Seen.of(in_time)))
+    day.edit_screening(id, (edit it) => it.talk_ids = [day.c, day.a])
+    day.delete_talk(d)
   })
 }
 

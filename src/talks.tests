@@ -3,7 +3,6 @@ import test_tabs { BrowserTab, css }
 import server/scenarios { TestClient, wait }
 import ../share/clock { at }
 import ./attendance { set_up }
-import ./board
 import ./catching_up
 import ./helpers { invited, play, signed_in, talk_details, topic_details }
 import ./peat_day { set_up_peat_day }
@@ -63,7 +62,7 @@ test "choosing a talk's own topic again restores its viewpoint, and another topi
     tab.type("Topic", "Peat")
     tab.click("Save talk")
     expect not tab.is_visible("Edit the talk") and side_of(tab, "B") == ["Against"]
-    expect day.admin.send(Server.board.summaries())[0].standings == [:no_side, :one_side]
+    expect day.standings() == [:no_side, :one_side]
 
     tab.click("Edit B")
     tab.type("Topic", "Wind")
@@ -85,9 +84,7 @@ test "a topic from one person's form is never saved with a viewpoint from anothe
     tab.type("Topic", "Wind")
     tab.type("Viewpoint", "Offshore")
     tab.set_network(:offline)
-    shown = talk_details(day.peat_id, 2, "B", 30, "2027-03-06 11:00")
-    refiled = Edit.of(shown, TalkDetails { ..shown, viewpoint_id: 1 })
-    _ = day.admin.send(Server.talks.update(day.b, refiled))
+    day.edit_talk(day.b, (edit it) => it.viewpoint_id = 1)
     tab.click("Save talk")
     tab.set_network(:ok)
     wait(1m)

@@ -1,30 +1,20 @@
 import calls { Edit }
 import tasks
 import test_tabs { BrowserTab, css }
-import server/scenarios { TestClient, becomes_true, checkpoint, kill, last_as_reply, start, wait }
+import server/scenarios { TestClient, becomes_true, kill, start, wait }
+import ../share/clock { at }
 import ./attendance
-import ./board
 import ./catching_up
-import ./coverage { Standing }
 import ./helpers { listed, play, screening_details, signed_in, wait_until }
-import ./peat_day { PeatDay }
+import ./peat_day { set_up_ann_and_di_behind }
 import ./people { PersonDetails }
-import ./reminders
-import ./screenings {
-  change_screening, delete_screening, lengthen_c, list_room_2, set_up_two_behind,
-}
 
 with scenarios
 
-// Ann's, Bo's and Di's.
-fn standings(day: PeatDay) -> List<Standing> {
-  day.admin.send(Server.board.summaries())[0].standings
-}
-
 test "only the secretariat opens or marks a screening's register, and only for a member" {
   play(() => {
-    (day, di_id) = set_up_two_behind()
-    id = list_room_2(day)
+    day = set_up_ann_and_di_behind()
+    (id, di_id) = (day.add_screening([day.c, day.a]), day.id_of("di"))
     wait_until("2027-03-20 09:30")
     for outsider in [copy day.fay, copy day.ann] {
       expect outsider.send(Server.watching.register(id)) fails e and e.kind is :forbidden
@@ -47,8 +37,8 @@ test "only the secretariat opens or marks a screening's register, and only for a
 
 test "each replay is marked from its own start, and counts as attending its talk" {
   play(() => {
-    (day, di_id) = set_up_two_behind()
-    id = list_room_2(day)
+    day = set_up_ann_and_di_behind()
+    (id, di_id) = (day.add_screening([day.c, day.a]), day.id_of("di"))
     wait_until("2027-03-20 08:59")
     expect day.admin.send(Server.watching.mark(di_id, id, day.c, true)) fails e
       and e.message == "That replay hasn't begun yet."
@@ -70,7 +60,7 @@ test "each replay is marked from its own start, and counts as attending its talk
       and e.message == "That replay hasn't begun yet."
     wait_until("2027-03-20 09:10")
     day.admin.send(Server.watching.mark(di_id, id, day.a, true))
-    expect standings(day) == [:one_side, :caught_up, :caught_up]
+    expect day.standings() == [:one_side, :caught_up, :caught_up]
     for talk_id in [day.a, day.c] {
       line = copy day.fay.send(Server.attendance.register(talk_id)).lines[2]
       expect line.name == "di" and line.joined_later and line.presence is none
@@ -80,9 +70,8 @@ test "each replay is marked from its own start, and counts as attending its talk
 
 test "a talk that was watched at two screenings counts until both marks are cleared" {
   play(() => {
-    (day, _) = set_up_two_behind()
-    earlier = screening_details(day.peat_id, [day.c], "2027-03-12 18:00")
-    ids = [list_room_2(day), day.admin.send(Server.screenings.add(earlier))]
+    day = set_up_ann_and_di_behind()
+    ids = [day.add_screening([day.c, day.a]), day.add_screening([day.c], "2027-03-12 18:00")]
     wait_until("2027-03-20 09:05")
     for id in ids {
       day.admin.send(Server.watching.mark(day.ann_id, id, day.c, true))
@@ -93,16 +82,16 @@ test "a talk that was watched at two screenings counts until both marks are clea
 
     first = each(0, 1)
     day.admin.send(Server.watching.mark(day.ann_id, ids[first], day.c, false))
-    expect standings(day)[0] is :caught_up
+    expect day.standings()[0] is :caught_up
     day.admin.send(Server.watching.mark(day.ann_id, ids[1 - first], day.c, false))
-    expect standings(day)[0] is :one_side
+    expect day.standings()[0] is :one_side
   })
 }
 
 test "marks, a correction and a tick that are made at once are all kept" {
   play(() => {
-    (day, _) = set_up_two_behind()
-    (id, colleague) = (list_room_2(day), signed_in("admin"))
+    day = set_up_ann_and_di_behind()
+    (id, colleague) = (day.add_screening([day.c, day.a]), signed_in("admin"))
     wait_until("2027-03-20 09:10")
     replies = tasks.map_index(4, turn => match turn {
       0 => day.admin.post_call(Server.watching.mark(day.ann_id, id, day.c, true))
@@ -123,8 +112,9 @@ test "marks, a correction and a tick that are made at once are all kept" {
 test "the register flags what each member has missed, and opens each replay as it begins"
     with test_tabs {
   play(() => {
-    (day, di_id) = set_up_two_behind()
-    _ = list_room_2(day)
+    day = set_up_ann_and_di_behind()
+    di_id = day.id_of("di")
+    _ = day.add_screening([day.c, day.a])
     wait_until("2027-03-20 08:59")
     tab = day.admin.open_tab("/programme")
     tab.click("Register for Sat 20 March, 09:00 · Room 2")
@@ -159,11 +149,11 @@ test "the register flags what each member has missed, and opens each replay as i
 test "marks show at once, and one can be cleared though its replay has moved past now"
     with test_tabs {
   play(() => {
-    (day, _) = set_up_two_behind()
-    id = list_room_2(day)
+    day = set_up_ann_and_di_behind()
+    id = day.add_screening([day.c, day.a])
     wait_until("2027-03-20 09:10")
     day.admin.send(Server.watching.mark(day.bo_id, id, day.a, true))
-    lengthen_c(day, 15)
+    day.edit_talk(day.c, (edit it) => it.minutes = 15)
     tab = day.admin.open_tab("/screenings/{id}")
     tab.set_network(:offline)
     tab.click("bo watched A")
@@ -187,8 +177,9 @@ fn screens(viewer: TestClient, browser: Str, addresses: [Text]) -> List<Text> {
 test "a member's marks at replays change none of their facilitator's pages, or another member's"
     with test_tabs {
   play(() => {
-    (day, di_id) = set_up_two_behind()
-    (id, bo) = (list_room_2(day), signed_in("bo"))
+    day = set_up_ann_and_di_behind()
+    di_id = day.id_of("di")
+    (id, bo) = (day.add_screening([day.c, day.a]), signed_in("bo"))
     wait_until("2027-03-20 09:10")
     fays: List<Text> = [
       "/programme",
@@ -209,8 +200,8 @@ test "a member's marks at replays change none of their facilitator's pages, or a
 test "of the ways that a talk was heard, the room comes first, then a screening, then reading"
     with test_tabs {
   play(() => {
-    (day, _) = set_up_two_behind()
-    id = list_room_2(day)
+    day = set_up_ann_and_di_behind()
+    id = day.add_screening([day.c, day.a])
     wait_until("2027-03-20 09:05")
     tab = day.ann.open_tab("/record")
     day.admin.send(Server.watching.mark(day.ann_id, id, day.c, true))
@@ -218,7 +209,7 @@ test "of the ways that a talk was heard, the room comes first, then a screening,
     day.mark_present(day.ann_id, [day.c])
     expect verdict_on_against(tab) == "Heard in the room"
 
-    day.fay.send(Server.attendance.mark(day.ann_id, day.c, :absent))
+    day.mark_absent(day.ann_id, [day.c])
     tab.click("Every talk on Peat")
     tab.click("I've read the transcript of C")
     expect verdict_on_against(tab) == "Heard at a screening"
@@ -242,27 +233,18 @@ fn offers_to(member: TestClient) -> List<Text> {
   offers
 }
 
-// Sends reminders, and returns what Ann's says of her one gap.
-fn remind_ann(day: PeatDay) -> List<Text> {
-  since = checkpoint()
-  _ = day.admin.send(Server.reminders.send(day.peat_id))
-  wait(61m)
-  last_as_reply(since.outgoing_calls("MAIL ann@example.com")).body.lines()[5..7].map(it => Text(it))
-}
-
 test "the record and the reminder give a missed viewpoint's next replay, beside its shortest talk"
     with test_tabs {
   play(() => {
-    ((day, _), c) = (set_up_two_behind(), "“C”, by Dr Walsh (10 min)")
-    _ = list_room_2(day)
+    (day, c) = (set_up_ann_and_di_behind(), "“C”, by Dr Walsh (10 min)")
+    _ = day.add_screening([day.c, day.a])
     (ann, bo) = (day.ann, signed_in("bo"))
     expect offers_to(ann) == ["C", "Sat 20 March, 09:00 · Room 2"]
-    expect remind_ann(day) == [c, "Or watch “C” at a screening: Sat 20 March, 09:00, Room 2"]
+    expect day.remind_ann() == [c, "Or watch “C” at a screening: Sat 20 March, 09:00, Room 2"]
 
-    library = screening_details(day.peat_id, [day.a, day.b], "2027-03-19 18:00", "Library")
-    _ = day.admin.send(Server.screenings.add(library))
+    _ = day.add_screening([day.a, day.b], "2027-03-19 18:00", "Library")
     expect offers_to(ann) == ["C", "Fri 19 March, 18:20 · Library"]
-    expect remind_ann(day) == [c, "Or watch “B” at a screening: Fri 19 March, 18:20, Library"]
+    expect day.remind_ann() == [c, "Or watch “B” at a screening: Fri 19 March, 18:20, Library"]
     expect offers_to(bo).is_empty()
 
     wait_until("2027-03-19 18:19")
@@ -270,19 +252,18 @@ test "the record and the reminder give a missed viewpoint's next replay, beside 
     wait_until("2027-03-20 08:59")
     expect offers_to(ann) == ["C", "Sat 20 March, 09:00 · Room 2"] and offers_to(bo).is_empty()
     wait_until("2027-03-20 09:00")
-    expect offers_to(ann) == ["C"] and remind_ann(day) == [c, ""]
+    expect offers_to(ann) == ["C"] and day.remind_ann() == [c]
   })
 }
 
 test "of replays at the same time, the one whose screening was listed first is given" {
   play(() => {
-    (day, _) = set_up_two_behind()
-    _ = day.admin.send(Server.screenings.add(screening_details(day.peat_id, [day.b])))
+    day = set_up_ann_and_di_behind()
+    _ = day.add_screening([day.b])
 
     // This one starts earlier, has the shorter talk, and comes first by its place.
-    annex = screening_details(day.peat_id, [day.a, day.c], "2027-03-20 08:40", "Annex")
-    _ = day.admin.send(Server.screenings.add(annex))
-    expect remind_ann(day)[1] == "Or watch “B” at a screening: Sat 20 March, 09:00, Room 2"
+    _ = day.add_screening([day.a, day.c], "2027-03-20 08:40", "Annex")
+    expect day.remind_ann()[1] == "Or watch “B” at a screening: Sat 20 March, 09:00, Room 2"
   })
 }
 
@@ -290,35 +271,36 @@ test "of replays at the same time, the one whose screening was listed first is g
 
 test "a replay that someone is marked at can't be dropped or put off" {
   play(() => {
-    (day, di_id) = set_up_two_behind()
-    id = list_room_2(day)
+    day = set_up_ann_and_di_behind()
+    (id, di_id) = (day.add_screening([day.c, day.a]), day.id_of("di"))
     wait_until("2027-03-20 09:05")
     day.admin.send(Server.watching.mark(di_id, id, day.c, true))
 
     why = "di is marked at the replay of “C”, so"
-    expect delete_screening(day, id) fails e
+    expect day.delete_screening(id) fails e
       and e.message == "{why} this screening can't be deleted."
-    expect change_screening(day, id, screening_details(day.peat_id, [day.a])) fails e
+    expect day.edit_screening(id, (edit it) => it.talk_ids = [day.a]) fails e
       and e.message == "{why} it can't be taken out."
     for typed in [
       screening_details(day.peat_id, [day.c, day.a], "2027-03-20 09:06"),
       screening_details(day.peat_id, [day.a, day.c]),
     ] {
-      expect change_screening(day, id, typed) fails e
+      expect day.edit_screening(id, (edit it) => it = typed) fails e
         and e.message == "{why} it can't be moved to a time that's still to come."
     }
 
-    change_screening(day, id, screening_details(day.peat_id, [day.c, day.a], place: "Library"))
-    change_screening(day, id, screening_details(day.peat_id, [day.c]))
-    change_screening(day, id, screening_details(day.peat_id, [day.b, day.c], "2027-03-20 08:35"))
+    day.edit_screening(id, (edit it) => it.place = "Library")
+    day.edit_screening(id, (edit it) => it.talk_ids = [day.c])
+    after_b = screening_details(day.peat_id, [day.b, day.c], "2027-03-20 08:35")
+    day.edit_screening(id, (edit it) => it = after_b)
     expect day.admin.send(Server.watching.register(id)).viewers[2].watched == [day.c]
   })
 }
 
 test "no change to the roll costs a member a replay, apart from withdrawing their invitation" {
   play(() => {
-    (day, di_id) = set_up_two_behind()
-    id = list_room_2(day)
+    day = set_up_ann_and_di_behind()
+    (id, di_id) = (day.add_screening([day.c, day.a]), day.id_of("di"))
     wait_until("2027-03-20 09:05")
     day.admin.send(Server.watching.mark(di_id, id, day.c, true))
 
@@ -330,34 +312,31 @@ test "no change to the roll costs a member a replay, apart from withdrawing thei
     correction = Edit<Text>.of("di@example.com", "dee@example.com")
     _ = day.admin.send(Server.people.correct_address(di_id, correction))
     day.admin.send(Server.people.set_has_left(di_id, true))
-    expect delete_screening(day, id) fails e and e.message.starts_with("di is marked")
+    expect day.delete_screening(id) fails e and e.message.starts_with("di is marked")
     day.admin.send(Server.people.set_has_left(di_id, false))
     against = copy day.admin.send(Server.catching_up.of_member(di_id)).topics[0].viewpoints[1]
     expect against.hearing is :heard(talk) and talk.id == day.c
 
     day.admin.send(Server.people.withdraw(di_id))
-    delete_screening(day, id)
+    day.delete_screening(id)
   })
 }
 
 test "a mark stays if a longer talk pushes its replay past now, and can still be cleared" {
   play(() => {
-    (day, di_id) = set_up_two_behind()
-    id = list_room_2(day)
+    day = set_up_ann_and_di_behind()
+    (id, di_id) = (day.add_screening([day.c, day.a]), day.id_of("di"))
     wait_until("2027-03-20 09:12")
     day.admin.send(Server.watching.mark(di_id, id, day.a, true))
-    lengthen_c(day, 15)
+    day.edit_talk(day.c, (edit it) => it.minutes = 15)
     day.admin.send(Server.watching.mark_all_begun(di_id, id))
-    change_screening(day, id, screening_details(day.peat_id, [day.c, day.a], place: "Library"))
-    expect standings(day)[2] is :caught_up
-    expect change_screening(
-      day,
-      id,
-      screening_details(day.peat_id, [day.c, day.a], "2027-03-20 09:01"),
-    ) fails e and e.message.starts_with("di is marked at the replay of “A”")
+    day.edit_screening(id, (edit it) => it.place = "Library")
+    expect day.standings()[2] is :caught_up
+    expect day.edit_screening(id, (edit it) => it.starts = at("2027-03-20 09:01")) fails e
+      and e.message.starts_with("di is marked at the replay of “A”")
 
     day.admin.send(Server.watching.mark(di_id, id, day.a, false))
-    expect standings(day)[2] is :one_side
+    expect day.standings()[2] is :one_side
     expect day.admin.send(Server.watching.mark(di_id, id, day.a, true)) fails e
       and e.message == "That replay hasn't begun yet."
   })
