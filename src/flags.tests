@@ -1,68 +1,34 @@
 // "Needs this", on the registers of talks and screenings.
-import calls { Edit }
 import test_tabs { BrowserTab, css }
 import server/scenarios { TestClient, becomes_true }
-import ../share/clock { at }
 import ./attendance
-import ./board
 import ./catching_up
-import ./helpers {
-  invited, play, screening_details, signed_in, talk_details, topic_details, wait_until,
-}
-import ./people { PersonDetails }
-import ./programme { TalkDetails }
-import ./screenings
-import ./talks
-import ./topics
+import ./helpers { play, wait_until }
+import ./peat_day { PeatDay, set_up_two_tables }
+import ./people
 import ./watching
 
 with scenarios
 
-// Peat's talks are A (For) and B (Against) on 6 March, and D (Against) and E (For) on 14 March.
-// Fay facilitates table 1, where Ann and Bo sit. Cy is at table 2.
-data TwoWeekends {
-  admin: TestClient,
-  fay: TestClient,
-  ann: TestClient,
-  ann_id: Text,
-  bo_id: Text,
-  cy_id: Text,
-  peat_id: Text,
-  a: Text,
-  b: Text,
-  d: Text,
-  e: Text,
+// It's 11:00 on 6 March. Everyone attended A, and nobody has a mark for B. D (Against) and E (For)
+// follow on 14 March.
+fn as_b_begins() -> PeatDay {
+  day = set_up_two_tables("2027-03-06 11:00")
+  _ = day.add_talk(2, "D", 15, "2027-03-14 10:00")
+  _ = day.add_talk(1, "E", 20, "2027-03-14 11:00")
+  everyone: List<Text> = [day.ann_id, day.bo_id, day.id_of("cy")]
+  day.admin.send(Server.attendance.mark_rest_present(day.a, everyone))
+  day
 }
 
-// It's 11:00 on 6 March. Everyone attended A, and nobody has a mark for B.
-fn as_b_begins() -> TwoWeekends {
-  wait_until("2027-03-06 11:00")
-  (admin, (fay, _), (ann, ann_id)) =
-    (signed_in("admin"), invited("fay", :facilitator, 1), invited("ann", :member, 1))
-  (bo_id, cy_id) = (invited("bo", :member, 1).1, invited("cy", :member, 2).1)
-  peat = topic_details("Peat", ["For", "Against"], discussion: "2027-03-20 14:00")
-  peat_id = admin.send(Server.topics.add(peat))
-  a = admin.send(Server.talks.add(talk_details(peat_id, 1, "A", 20, "2027-03-06 10:00")))
-  b = admin.send(Server.talks.add(talk_details(peat_id, 2, "B", 30, "2027-03-06 11:00")))
-  d = admin.send(Server.talks.add(talk_details(peat_id, 2, "D", 15, "2027-03-14 10:00")))
-  e = admin.send(Server.talks.add(talk_details(peat_id, 1, "E", 20, "2027-03-14 11:00")))
-  admin.send(Server.attendance.mark_rest_present(a, [ann_id, bo_id, cy_id]))
-  TwoWeekends { admin, fay, ann, ann_id, bo_id, cy_id, peat_id, a, b, d, e }
-}
-
-// Bo attended B, Ann was absent, and Cy has no mark. Di joined table 1 today, and hasn't accepted.
-fn on_13_march() -> TwoWeekends {
-  peat = as_b_begins()
-  peat.fay.send(Server.attendance.mark(peat.bo_id, peat.b, :present))
-  peat.fay.send(Server.attendance.mark(peat.ann_id, peat.b, :absent))
+// Bo attended B, Ann was absent, and Cy has no mark. Di has just joined.
+fn on_13_march() -> PeatDay {
+  day = as_b_begins()
+  day.mark_present(day.bo_id, [day.b])
+  day.mark_absent(day.ann_id, [day.b])
   wait_until("2027-03-13 10:00")
-  di = PersonDetails { name: "di", table_number: 1, joined_on: at("2027-03-13 00:00").day }
-  _ = peat.admin.send(Server.people.invite("di@example.com", di))
-  peat
-}
-
-fn TwoWeekends.add_screening(self, starts: Str, talk_ids: [Text]) -> Text {
-  @admin.send(Server.screenings.add(screening_details(@peat_id, talk_ids, starts)))
+  day.invite_di()
+  day
 }
 
 // The names that have the flag beside them, table by table, on the register that the tab shows.
@@ -81,76 +47,80 @@ fn flags(viewer: TestClient, browser: Str, talk_id: Str) -> List<Text> {
   names
 }
 
-fn TwoWeekends.flagged(self, talk_id: Str) -> List<Text> { flags(@admin, "office", talk_id) }
+fn flagged(day: PeatDay, title: Str) -> List<Text> {
+  flags(day.admin, "office", day.talk_titled(title))
+}
 
-fn TwoWeekends.flagged_for_fay(self, talk_id: Str) -> List<Text> { flags(@fay, "phone", talk_id) }
+fn flagged_for_fay(day: PeatDay, title: Str) -> List<Text> {
+  flags(day.fay, "phone", day.talk_titled(title))
+}
 
 // The title of each talk that has a number of flags on the Attendance page, and what it says.
 fn counts(viewer: TestClient, browser: Str) -> List<Text> {
   tab = viewer.open_tab("/attendance", browser: browser)
   rows = tab.texts(css(".registers li"))
-  expect rows.size == 4
+  expect rows.size == 5
   titles = rows.filter(row => row.contains("need")).map(row => Text(row.cut(' ').0))
   numbers = tab.texts(css(".badge")).filter(badge => badge.contains("need"))
   tab.close()
   List.filled_by(titles.size, i => Text("{titles[i]}: {numbers[i]}"))
 }
 
-fn TwoWeekends.counted(self) -> List<Text> { counts(@admin, "office") }
+fn counted(day: PeatDay) -> List<Text> { counts(day.admin, "office") }
 
-fn TwoWeekends.counted_for_fay(self) -> List<Text> { counts(@fay, "phone") }
+fn counted_for_fay(day: PeatDay) -> List<Text> { counts(day.fay, "phone") }
 
 test "a talk that's still to come flags everyone who has missed its viewpoint" with test_tabs {
   play(() => {
-    peat = on_13_march()
-    expect [peat.a, peat.b, peat.d, peat.e].map(id => peat.flagged(id))
-      == [[], [], ["ann", "di", "cy"], ["di"]]
-    expect peat.counted() == ["D: 3 need this", "E: 1 needs this"]
+    day = on_13_march()
+    expect ["A", "B", "C", "D", "E"].map(title => flagged(day, title))
+      == [[], [], [], ["ann", "di", "cy"], ["di"]]
+    expect counted(day) == ["D: 3 need this", "E: 1 needs this"]
   })
 }
 
 test "a facilitator has their own table's flags, and a correction clears one" with test_tabs {
   play(() => {
-    peat = on_13_march()
-    expect peat.flagged_for_fay(peat.d) == ["ann", "di"]
-    expect peat.counted_for_fay() == ["D: 2 need this", "E: 1 needs this"]
-    peat.fay.send(Server.attendance.mark(peat.ann_id, peat.b, :present))
-    expect peat.flagged_for_fay(peat.d) == ["di"]
-    expect peat.counted_for_fay() == ["D: 1 needs this", "E: 1 needs this"]
+    day = on_13_march()
+    expect flagged_for_fay(day, "D") == ["ann", "di"]
+    expect counted_for_fay(day) == ["D: 2 need this", "E: 1 needs this"]
+    day.mark_present(day.ann_id, [day.b])
+    expect flagged_for_fay(day, "D") == ["di"]
+    expect counted_for_fay(day) == ["D: 1 needs this", "E: 1 needs this"]
   })
 }
 
-fn TwoWeekends.ann_reads_and_cy_watches_b(self) {
-  @ann.send(Server.catching_up.set_read(@b, true))
-  screening_id = @add_screening("2027-03-12 18:00", [@b])
-  @admin.send(Server.watching.mark(@cy_id, screening_id, @b, true))
+fn ann_reads_and_cy_watches_b(day: PeatDay) {
+  day.ann.send(Server.catching_up.set_read(day.b, true))
+  screening_id = day.add_screening([day.b], "2027-03-12 18:00")
+  day.admin.send(Server.watching.mark(day.id_of("cy"), screening_id, day.b, true))
 }
 
 test "for the secretariat, a tick or a replay clears a flag, until it's undone" with test_tabs {
   play(() => {
-    peat = on_13_march()
-    peat.ann_reads_and_cy_watches_b()
-    expect peat.flagged(peat.d) == ["di"]
-    expect peat.counted() == ["D: 1 needs this", "E: 1 needs this"]
-    peat.ann.send(Server.catching_up.set_read(peat.b, false))
-    expect peat.flagged(peat.d) == ["ann", "di"]
+    day = on_13_march()
+    ann_reads_and_cy_watches_b(day)
+    expect flagged(day, "D") == ["di"]
+    expect counted(day) == ["D: 1 needs this", "E: 1 needs this"]
+    day.ann.send(Server.catching_up.set_read(day.b, false))
+    expect flagged(day, "D") == ["ann", "di"]
   })
 }
 
 test "a facilitator's flags give away no tick or replay, and their register says so"
     with test_tabs {
   play(() => {
-    peat = on_13_march()
-    peat.admin.send(Server.people.seat([peat.cy_id], 1))
-    peat.ann_reads_and_cy_watches_b()
-    expect peat.flagged_for_fay(peat.d) == ["ann", "cy", "di"]
-    expect peat.counted_for_fay() == ["D: 3 need this", "E: 1 needs this"]
+    day = on_13_march()
+    day.admin.send(Server.people.seat([day.id_of("cy")], 1))
+    ann_reads_and_cy_watches_b(day)
+    expect flagged_for_fay(day, "D") == ["ann", "cy", "di"]
+    expect counted_for_fay(day) == ["D: 3 need this", "E: 1 needs this"]
 
     caveat = "These flags go by attendance alone"
-    phone = peat.fay.open_tab("/attendance/{peat.d}", browser: "phone")
-    office = peat.admin.open_tab("/attendance/{peat.d}", browser: "office")
+    phone = day.fay.open_tab("/attendance/{day.talk_titled("D")}", browser: "phone")
+    office = day.admin.open_tab("/attendance/{day.talk_titled("D")}", browser: "office")
     expect phone.screen().contains(caveat) and not office.screen().contains(caveat)
-    phone.visit("/attendance/{peat.b}")
+    phone.visit("/attendance/{day.b}")
     expect not phone.screen().contains(caveat)
   })
 }
@@ -158,61 +128,55 @@ test "a facilitator's flags give away no tick or replay, and their register says
 test "only a Present mark clears a flag during the talk, and they all go when it ends"
     with test_tabs {
   play(() => {
-    peat = on_13_march()
+    day = on_13_march()
     wait_until("2027-03-14 10:05")
-    tab = peat.admin.open_tab("/attendance/{peat.d}", browser: "office")
+    tab = day.admin.open_tab("/attendance/{day.talk_titled("D")}", browser: "office")
     tab.click("ann present")
     tab.click("cy absent")
     expect flags_in(tab) == ["di", "cy"]
     tab.click("ann present")
     wait_until("2027-03-14 10:14")
     expect flags_in(tab) == ["ann", "di", "cy"]
-    expect peat.counted() == ["D: 3 need this", "E: 1 needs this"]
+    expect counted(day) == ["D: 3 need this", "E: 1 needs this"]
 
     wait_until("2027-03-14 10:15")
-    expect peat.flagged(peat.d).is_empty() and peat.flagged_for_fay(peat.d).is_empty()
-    expect peat.counted() == ["E: 1 needs this"]
+    expect flagged(day, "D").is_empty() and flagged_for_fay(day, "D").is_empty()
+    expect counted(day) == ["E: 1 needs this"]
     expect becomes_true(70s, () => flags_in(tab).is_empty())
   })
 }
 
 test "nobody is flagged until one of the viewpoint's talks has ended" with test_tabs {
   play(() => {
-    peat = as_b_begins()
+    day = as_b_begins()
     wait_until("2027-03-06 11:29")
-    expect peat.flagged(peat.b).is_empty() and peat.flagged(peat.d).is_empty()
-    expect peat.counted().is_empty()
+    expect flagged(day, "B").is_empty() and flagged(day, "D").is_empty()
+    expect counted(day).is_empty()
     wait_until("2027-03-06 11:30")
-    expect peat.flagged(peat.b).is_empty() and peat.flagged(peat.d) == ["ann", "bo", "cy"]
+    expect flagged(day, "B").is_empty() and flagged(day, "D") == ["ann", "bo", "cy"]
   })
 }
 
 test "the flags follow the roll, and the viewpoint that the talk presents now" with test_tabs {
   play(() => {
-    peat = on_13_march()
-    peat.admin.send(Server.people.set_has_left(peat.cy_id, true))
-    expect peat.flagged(peat.d) == ["ann", "di"]
-    expect peat.counted() == ["D: 2 need this", "E: 1 needs this"]
-    d = talk_details(peat.peat_id, 2, "D", 15, "2027-03-14 10:00")
-    _ = peat.admin.send(Server.talks.update(peat.d, Edit.of(d, TalkDetails {
-      ..d,
-      viewpoint_id: 1,
-    })))
-
-    expect peat.flagged(peat.d) == ["di"]
+    day = on_13_march()
+    day.admin.send(Server.people.set_has_left(day.id_of("cy"), true))
+    expect flagged(day, "D") == ["ann", "di"]
+    expect counted(day) == ["D: 2 need this", "E: 1 needs this"]
+    day.edit_talk(day.talk_titled("D"), (edit it) => it.viewpoint_id = 1)
+    expect flagged(day, "D") == ["di"]
   })
 }
 
 test "a flag moves nobody and marks nobody, and marking the rest present includes them"
     with test_tabs {
   play(() => {
-    peat = on_13_march()
+    day = on_13_march()
     wait_until("2027-03-14 10:05")
-    phone = peat.fay.open_tab("/attendance/{peat.d}")
+    phone = day.fay.open_tab("/attendance/{day.talk_titled("D")}")
     expect phone.texts(css("li > div:first-child"))
       == ["ann Not marked Needs this", "bo Not marked", "di Not marked Needs this"]
-    expect peat.admin.send(Server.board.summaries())[0].standings
-      == [:one_side, :caught_up, :one_side, :no_side]
+    expect day.standings() == [:one_side, :caught_up, :one_side, :no_side]
 
     phone.click("Mark all present: Table 1")
     expect phone.is_visible("3 of 3 present") and flags_in(phone).is_empty()
@@ -221,9 +185,9 @@ test "a flag moves nobody and marks nobody, and marking the rest present include
 
 test "a flagged register fits a phone, and no button moves when a flag goes" with test_tabs {
   play(() => {
-    peat = on_13_march()
+    day = on_13_march()
     wait_until("2027-03-14 10:05")
-    phone = peat.fay.open_tab("/attendance/{peat.d}")
+    phone = day.fay.open_tab("/attendance/{day.talk_titled("D")}")
     phone.resize(360, 740)
     phone.click("bo present")
     expect flags_in(phone) == ["ann", "di"] and not phone.overflows_horizontally(css("html"))
@@ -236,9 +200,9 @@ test "a flagged register fits a phone, and no button moves when a flag goes" wit
 test "a screening's register says who needs each replay, and never that they missed it"
     with test_tabs {
   play(() => {
-    peat = on_13_march()
-    id = peat.add_screening("2027-03-20 09:00", [peat.b, peat.a])
-    tab = peat.admin.open_tab("/screenings/{id}")
+    day = on_13_march()
+    id = day.add_screening([day.b, day.a])
+    tab = day.admin.open_tab("/screenings/{id}")
     expect ["ann", "bo", "cy", "di"].map(name => tab.texts(css("[aria-label={name}] button"))) == [
       ["09:00 B Needs this", "09:30 A"],
       ["09:00 B", "09:30 A"],

@@ -49,6 +49,13 @@ pub fn set_up_peat_day(now: Str = "2027-03-13 10:00") -> PeatDay {
   PeatDay { admin, fay, ann, ann_id, bo_id, peat_id, a, b, c }
 }
 
+// Cy sits at table 2, which has no facilitator.
+pub fn set_up_two_tables(now: Str = "2027-03-13 10:00") -> PeatDay {
+  day = set_up_peat_day(now)
+  _ = invited("cy", :member, 2)
+  day
+}
+
 // Ann attended only A, and Bo every talk. Di has just joined.
 pub fn set_up_ann_and_di_behind() -> PeatDay {
   day = set_up_peat_day()
@@ -121,6 +128,10 @@ pub fn PeatDay.edit_peat(self, change: fn(edit TopicDetails)) {
 // Lists another talk on Peat, where viewpoint 1 is For and 2 is Against.
 pub fn PeatDay.add_talk(self, viewpoint_id: Int, title: Str, minutes: Int, starts: Str) -> Text {
   @admin.send(Server.talks.add(talk_details(@peat_id, viewpoint_id, title, minutes, starts)))
+}
+
+pub fn PeatDay.talk_titled(self, title: Str) -> Text {
+  @admin.send(Server.talks.list()).first_where(it => it.title == title)?.id else panic("not listed")
 }
 
 pub fn PeatDay.saved_talk(self, id: Str) -> TalkDetails {
