@@ -99,60 +99,64 @@ test "a discussion lists who is behind, what they've missed and where they sit" 
   })
 }
 
-test "a discussion says so if one side won't be heard until after it" {
-  play(() => {
-    room = set_up()
-    everyone: List<Text> = [room.ann_id, room.bo_id, room.cy_id]
-    room.admin.send(Server.attendance.mark_rest_present(room.talk_id, everyone))
-    late = talk_details(room.topic_id, 2, "Turf", starts: "2027-03-06 15:00")
-    _ = room.admin.send(Server.talks.add(late))
-    tab = room.admin.open_tab("/discussions/{room.topic_id}")
-    expect tab.is_visible("Nobody has missed a viewpoint.")
-    expect tab.texts(css(".alert.danger")) == ["No talk presents “Cut” before the discussion."]
-  })
+// The programme, the board and the discussion's page each have to warn of just these viewpoints.
+// This leaves the tab on the last of them.
+fn expect_warnings(tab: BrowserTab, topic_id: Str, names: [Str]) {
+  tab.visit("/programme")
+  expect tab.texts(css(".viewpoint:has(.alert) h3")) == names.map(name => Text(name))
+  for address in ["/discussions", "/discussions/{topic_id}"] {
+    tab.visit(address)
+    expect tab.texts(css(".alert.danger"))
+      == names.map(name => Text("No talk presents “{name}” before the discussion."))
+  }
 }
 
-test "a viewpoint's only talk has to end by the discussion's start, or each screen warns" {
-  play(() => {
-    day = set_up_peat_day()
-    water = topic_details("Water", ["For", "Against"], discussion: "2027-03-20 14:00")
-    water_id = day.admin.send(Server.topics.add(water))
-    (starts, warnings) = each(("2027-03-20 13:01", 1), ("2027-03-20 13:00", 0))
-    _ = day.admin.send(Server.talks.add(talk_details(water_id, 1, "Wells")))
-    _ = day.admin.send(Server.talks.add(talk_details(water_id, 2, "Meters", 60, starts)))
-    tab = day.admin.open_tab("/programme")
-    expect tab.texts(css(".viewpoint:has(.alert) h3")).join("") == "Against".repeat(warnings)
-    for address in ["/discussions", "/discussions/{water_id}"] {
-      tab.visit(address)
-      expect tab.texts(css(".alert.danger")).join("")
-        == "No talk presents “Against” before the discussion.".repeat(warnings)
-    }
-
-    expect rows(tab) == ["ann|1|No side yet|For|20", "bo|1|No side yet|For|20"]
-  })
-}
-
-test "each of the secretariat's screens warns of just the viewpoints that can't be heard in time" {
+test "a viewpoint is warned of unless one of its talks ends by the discussion's start" {
   set_time_limit(5m)
   play(() => {
-    room = set_up()
-    times: [(Str, Bool)] = [
-      ("2027-02-27 10:00", true), ("2027-03-06 13:40", true), ("2027-03-06 13:41", false),
-      ("2027-03-06 13:59", false), ("2027-03-06 14:00", false), ("2028-01-01 10:00", false),
+    day = set_up_peat_day()
+    (water_id, _) = day.add_water()
+
+    // Each has a start, a length, and whether it ends by 14:00 on 21 March.
+    times: [(Str, Int, Bool)] = [
+      ("2027-02-27 10:00", 20, true), ("2027-03-21 13:00", 60, true),
+      ("2027-03-21 13:40", 20, true), ("2027-03-21 13:01", 60, false),
+      ("2027-03-21 13:41", 20, false), ("2027-03-21 13:59", 20, false),
+      ("2027-03-21 14:00", 20, false), ("2028-01-01 10:00", 20, false),
     ]
-    var is_in_time = false
-    for (starts, is_before) in times[each(0..=times.size)..] {
-      _ = room.admin.send(Server.talks.add(talk_details(room.topic_id, 2, "Turf", starts: starts)))
-      is_in_time = is_in_time or is_before
+
+    // Against gets no talk, or one by itself, or one along with all that follow it.
+    from = each(0..=times.size)
+    chosen = if from < times.size - 1 and each(true, false) {
+      times[from..from + 1]
+    } else {
+      times[from..]
     }
 
-    tab = room.admin.open_tab("/programme")
-    expect tab.count(css(".viewpoint .alert")) == if is_in_time { 0 } else { 1 }
-    for address in ["/discussions", "/discussions/{room.topic_id}"] {
-      tab.visit(address)
-      expect tab.texts(css(".alert.danger")).join("")
-        == if is_in_time { "" } else { "No talk presents “Cut” before the discussion." }
+    for (starts, minutes, _) in chosen {
+      _ = day.admin.send(Server.talks.add(talk_details(water_id, 2, "Meters", minutes, starts)))
     }
+
+    tab = day.admin.open_tab("/")
+    expect_warnings(tab, water_id, if chosen.any(it => it.2) { [] } else { ["Against"] })
+
+    // In time or not, a talk that's still to come puts nobody behind.
+    if from > 0 {
+      expect rows(tab) == ["ann|1|No side yet|For|20", "bo|1|No side yet|For|20"]
+    }
+  })
+}
+
+test "every viewpoint that can't be heard in time is named, even if nobody is behind" {
+  play(() => {
+    day = set_up_peat_day()
+    for member_id in [day.ann_id, day.bo_id] { day.mark_present(member_id, [day.a, day.b]) }
+    wider = topic_details("Peat", ["For", "Against", "Pay", "Wait"]).viewpoints
+    day.edit_peat((edit it) => it.viewpoints = wider)
+    _ = day.add_talk(3, "Too late", 20, "2027-03-20 15:00")
+    tab = day.admin.open_tab("/")
+    expect_warnings(tab, day.peat_id, ["Pay", "Wait"])
+    expect tab.is_visible("Nobody has missed a viewpoint.")
   })
 }
 

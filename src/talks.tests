@@ -162,17 +162,6 @@ test "whatever is done in a talk's form, it's only ever filed where the secretar
   })
 }
 
-test "the programme warns of a viewpoint that nobody can hear before the discussion"
-    with scenarios, test_tabs {
-  play(() => {
-    admin = signed_in("admin")
-    peat = add_peat(admin)
-    _ = admin.send(Server.talks.add(talk_details(peat, 1, "In time", starts: "2027-03-06 13:00")))
-    _ = admin.send(Server.talks.add(talk_details(peat, 2, "Too late", starts: "2027-03-06 14:00")))
-    expect admin.open_tab("/programme").texts(css(".viewpoint:has(.alert) h3")) == ["Cut", "Pay"]
-  })
-}
-
 test "a talk always presents a viewpoint that's listed for its topic" with scenarios {
   play(() => {
     admin = signed_in("admin")
