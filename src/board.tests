@@ -1,36 +1,13 @@
-import calls { Edit }
 import test_tabs { BrowserTab, css }
 import server/scenarios { anonymous, becomes_true }
-import ./attendance { Room, set_up }
-import ./catching_up
 import ./helpers { play, signed_in, talk_details, topic_details }
-import ./peat_day { set_up_peat_day }
+import ./peat_day { set_up_ann_and_cy_behind, set_up_peat_day, set_up_two_tables }
 import ./people
 import ./sample { sample_assembly }
 import ./talks
 import ./topics
 
 with scenarios, test_tabs
-
-// Ann heard only Bogs, Bo heard it and both talks for the other side, and Cy has no marks.
-pub fn set_up_gaps() -> Room {
-  room = set_up()
-  room.fay.send(Server.attendance.mark_rest_present(room.talk_id, [room.ann_id, room.bo_id]))
-  for (title, minutes) in [("Long", 45), ("Short", 12)] {
-    talk_id =
-      room.admin.send(Server.talks.add(talk_details(room.topic_id, 2, title, minutes: minutes)))
-    room.fay.send(Server.attendance.mark(room.ann_id, talk_id, :absent))
-    room.fay.send(Server.attendance.mark(room.bo_id, talk_id, :present))
-  }
-
-  room
-}
-
-pub fn ann_reads(room: Room, title: Str) {
-  talk =
-    room.ann.send(Server.talks.list()).first_where(it => it.title == title) else panic("not listed")
-  room.ann.send(Server.catching_up.set_read(talk.id, true))
-}
 
 test "a new assembly's board says how to begin" {
   play(() => {
@@ -40,19 +17,19 @@ test "a new assembly's board says how to begin" {
 
 test "the board counts who is behind, and follows a member's reading" {
   play(() => {
-    room = set_up_gaps()
-    tab = room.admin.open_tab("/")
+    day = set_up_ann_and_cy_behind()
+    tab = day.admin.open_tab("/")
     expect tab.texts(css(".figure, .legend li"))
       == ["2 of 3 to catch up", "1 One side only", "1 No side yet", "1 Caught up"]
     expect tab.has_text(css("article"), "Some attendance hasn't been marked")
 
-    ann_reads(room, "Long")
+    day.ann_reads(day.b)
     expect becomes_true(10s, () => tab.is_visible("1 of 3 to catch up"))
     expect tab.texts(css(".legend li")) == ["1 No side yet", "2 Caught up"]
     expect tab.attribute(css(".standing-bar .caught_up"), "style") == "flex-grow: 2;"
 
     // Someone who has left isn't counted, and nor are their missing marks.
-    room.admin.send(Server.people.set_has_left(room.cy_id, true))
+    day.admin.send(Server.people.set_has_left(day.id_of("cy"), true))
     expect becomes_true(10s, () => tab.is_visible("0 of 2 to catch up"))
     expect not tab.has_text(css("article"), "Some attendance hasn't been marked")
   })
@@ -60,20 +37,16 @@ test "the board counts who is behind, and follows a member's reading" {
 
 test "a viewpoint that's added later has to be heard too" {
   play(() => {
-    room = set_up_gaps()
-    wider = Edit.of(
-      topic_details("Peat", ["Rewet", "Cut"]),
-      topic_details("Peat", ["Rewet", "Cut", "Pay"]),
-    )
-    _ = room.admin.send(Server.topics.update(room.topic_id, wider))
-    expect room.admin.send(Server.board.summaries())[0].standings == [:one_side, :waiting, :no_side]
-    tab = room.admin.open_tab("/")
+    day = set_up_ann_and_cy_behind()
+    wider = topic_details("Peat", ["For", "Against", "Pay"]).viewpoints
+    day.edit_peat((edit it) => it.viewpoints = wider)
+    expect day.standings() == [:one_side, :waiting, :no_side]
+    tab = day.admin.open_tab("/")
     expect tab.is_visible("2 of 3 to catch up")
     expect tab.texts(css(".alert.danger")) == ["No talk presents “Pay” before the discussion."]
 
-    _ = room.admin.send(Server.talks.add(talk_details(room.topic_id, 3, "A fair price")))
-    expect room.admin.send(Server.board.summaries())[0].standings
-      == [:one_side, :some_sides, :no_side]
+    _ = day.add_talk(3, "A fair price", 20, "2027-03-06 14:00")
+    expect day.standings() == [:one_side, :some_sides, :no_side]
     expect becomes_true(10s, () => tab.is_visible("3 of 3 to catch up"))
     expect tab.count(css(".alert.danger")) == 0
   })
@@ -81,18 +54,17 @@ test "a viewpoint that's added later has to be heard too" {
 
 test "a discussion lists who is behind, what they've missed and where they sit" {
   play(() => {
-    room = set_up_gaps()
-    tab = room.admin.open_tab("/")
+    day = set_up_ann_and_cy_behind()
+    tab = day.admin.open_tab("/")
     tab.click("Peat")
     expect tab.texts(css(".reach :is(h2, p, .talk-text strong)"))
-      == ["Rewet", "2 of 3 have heard it", "Bogs", "Cut", "1 of 3 have heard it", "Short"]
-    expect tab.texts(css(".open-registers p"))
-      == ["Bogs: 1 to mark", "Long: 1 to mark", "Short: 1 to mark"]
+      == ["For", "2 of 3 have heard it", "A", "Against", "1 of 3 have heard it", "C"]
+    expect tab.texts(css(".open-registers p")) == ["A: 1 to mark", "B: 1 to mark", "C: 1 to mark"]
     expect tab.texts(css("figcaption")) == ["1 of 2 behind", "1 of 1 behind"]
     expect ["one_side", "caught_up", "no_side"].map(
       name => tab.attribute(css(".seat.{name}"), "transform") else ""
     ) == ["rotate(0)", "rotate(180)", "rotate(0)"]
-    expect rows(tab) == ["ann|1|One side only|Cut|12", "cy|2|No side yet|Rewet; Cut|32"]
+    expect rows(tab) == ["ann|1|One side only|Against|10", "cy|2|No side yet|For; Against|30"]
 
     tab.click("Show everyone")
     expect tab.texts(css("tbody a")) == ["ann", "cy", "bo"]
@@ -197,10 +169,10 @@ test "a discussion stays at the top of the board until its day is over" {
 
 test "only the secretariat sees the board" {
   play(() => {
-    room = set_up()
-    for outsider in [copy room.ann, copy room.fay] {
+    day = set_up_two_tables()
+    for outsider in [copy day.ann, copy day.fay] {
       expect outsider.send(Server.board.summaries()) fails e and e.kind is :forbidden
-      expect outsider.send(Server.board.discussion(room.topic_id)) fails e and e.kind is :forbidden
+      expect outsider.send(Server.board.discussion(day.peat_id)) fails e and e.kind is :forbidden
     }
 
     expect anonymous().send(Server.board.summaries()) fails e and e.kind is :signed_out

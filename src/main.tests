@@ -1,10 +1,10 @@
 import test_tabs { BrowserTab, css }
 import server/scenarios { kill, start }
-import ./attendance { set_up }
-import ./board { set_up_gaps }
+import ./attendance
 import ./catching_up
 import ./coverage { Standing }
 import ./helpers { play }
+import ./peat_day { set_up_ann_and_cy_behind, set_up_two_tables }
 import ./record { Presence }
 import ./sample { Assembly, sample_assembly }
 import ./talks
@@ -12,26 +12,26 @@ import ./talks
 type TalkIndex = Int where 0 <= it < 3
 type Step = marked(TalkIndex, Presence?) | ticked(TalkIndex, Bool) | moved_table | restarted
 
-// The first talk is for one viewpoint, and the other two are for the other.
+// The talks are A, which is on one viewpoint, and B and C, which are on the other.
 test "after any run of marks and ticks, the member and the board agree with a plain model" (
   steps: List<Step>,
 ) with scenarios {
   set_time_limit(5m)
   play(() => {
-    room = set_up_gaps()
-    ids = room.ann.send(Server.talks.list()).map(talk => talk.id)
+    day = set_up_ann_and_cy_behind()
+    ids = [copy day.a, copy day.b, copy day.c]
     var was_there = [true, false, false], has_read = [false, false, false]
     for step in steps {
       match step {
         :marked(index, presence) => {
-          room.admin.send(Server.attendance.mark(room.ann_id, ids[index], presence))
+          day.admin.send(Server.attendance.mark(day.ann_id, ids[index], presence))
           was_there[index] = presence == :present
         }
         :ticked(index, is_read) => {
-          room.ann.send(Server.catching_up.set_read(ids[index], is_read))
+          day.ann.send(Server.catching_up.set_read(ids[index], is_read))
           has_read[index] = is_read
         }
-        :moved_table => room.admin.send(Server.people.seat([room.ann_id], 2))
+        :moved_table => day.admin.send(Server.people.seat([day.ann_id], 2))
         :restarted => {
           kill()
           start([])
@@ -47,9 +47,8 @@ test "after any run of marks and ticks, the member and the board agree with a pl
       else => :one_side
     }
 
-    expect room.ann.send(Server.catching_up.mine()).topics[0].standing == expected
-    expect room.admin.send(Server.board.summaries())[0].standings
-      == [expected, :caught_up, :no_side]
+    expect day.ann.send(Server.catching_up.mine()).topics[0].standing == expected
+    expect day.standings() == [expected, :caught_up, :no_side]
   })
 }
 
@@ -57,12 +56,10 @@ test "a correction never costs a member their reading, even if the server crashe
     with scenarios {
   set_time_limit(5m)
   play(() => {
-    room = set_up()
-    room.ann.send(Server.catching_up.set_read(room.talk_id, true))
-    _ = simulate(
-      () => room.fay.post_call(Server.attendance.mark(room.ann_id, room.talk_id, :absent))
-    )
-    expect room.ann.send(Server.catching_up.mine()).topics[0].viewpoints[0].talks[0].is_read
+    day = set_up_two_tables()
+    day.ann_reads(day.a)
+    _ = simulate(() => day.fay.post_call(Server.attendance.mark(day.ann_id, day.a, :absent)))
+    expect day.ann.send(Server.catching_up.mine()).topics[0].viewpoints[0].talks[0].is_read
   })
 }
 
@@ -95,7 +92,7 @@ fn expect_to_fit(tab: BrowserTab, addresses: [Str]) {
 test "pressing things at random doesn't break anyone's page" with scenarios, test_tabs {
   set_time_limit(5m)
   play(() => {
-    room = set_up_gaps()
-    each(copy room.ann, copy room.fay, copy room.admin).open_tab("/").run_random_steps(30)
+    day = set_up_ann_and_cy_behind()
+    each(copy day.ann, copy day.fay, copy day.admin).open_tab("/").run_random_steps(30)
   })
 }

@@ -7,6 +7,7 @@ import server/scenarios { TestClient, checkpoint, last_as_reply, wait }
 import ../share/clock { at }
 import ./attendance
 import ./board
+import ./catching_up
 import ./coverage { Standing }
 import ./helpers {
   invited, listed, screening_details, signed_in, talk_details, topic_details, wait_until,
@@ -56,7 +57,14 @@ pub fn set_up_two_tables(now: Str = "2027-03-13 10:00") -> PeatDay {
   day
 }
 
-// Ann attended only A, and Bo every talk. Di has just joined.
+// Ann attended only A, and Bo every talk. Cy is at table 2, and has no marks.
+pub fn set_up_ann_and_cy_behind() -> PeatDay {
+  day = set_up_two_tables()
+  day.mark_ann_behind()
+  day
+}
+
+// The same, but with Di in place of Cy. She has just joined, and hasn't accepted.
 pub fn set_up_ann_and_di_behind() -> PeatDay {
   day = set_up_peat_day()
   day.mark_ann_behind()
@@ -90,6 +98,10 @@ fn PeatDay.mark_ann_behind(self) {
   @mark_present(@bo_id, [@a, @b, @c])
   @mark_present(@ann_id, [@a])
   @mark_absent(@ann_id, [@b, @c])
+}
+
+pub fn PeatDay.ann_reads(self, talk_id: Str) {
+  @ann.send(Server.catching_up.set_read(talk_id, true))
 }
 
 // Where the members stand on the first topic to be discussed, in the order of their names.

@@ -1,17 +1,15 @@
-import calls { Seen }
 import tasks
 import test_tabs { css }
 import time
 import server/scenarios { TestClient, anonymous, checkpoint, set_peer, start, wait }
 import ./account
 import ./attendance
-import ./board { ann_reads, set_up_gaps }
+import ./board
 import ./catching_up
-import ./helpers { invited, listed, mailed_code, play, signed_in, talk_details, wait_until }
-import ./peat_day { set_up_peat_day }
+import ./helpers { invited, listed, mailed_code, play, signed_in, wait_until }
+import ./peat_day { set_up_ann_and_cy_behind, set_up_peat_day }
 import ./people
 import ./reset
-import ./talks
 
 test "the secretariat invites a colleague, demotes them, and marks them as having left"
     with scenarios, test_tabs {
@@ -195,19 +193,19 @@ test "one of the secretariat can remove another, even the first, but not themsel
 test "a member who leaves, or has another role for a while, comes back to the same record"
     with scenarios {
   play(() => {
-    room = set_up_gaps()
-    ann_reads(room, "Long")
-    (admin, before) = (copy room.admin, room.ann.send(Server.catching_up.mine()))
+    day = set_up_ann_and_cy_behind()
+    day.ann_reads(day.b)
+    (admin, before) = (copy day.admin, day.ann.send(Server.catching_up.mine()))
     as_member = listed(admin, "ann").details
     if each(none, some(Role.facilitator), some(Role.secretariat)) is some(role) {
       promoted = PersonDetails { ..as_member, role }
-      _ = admin.send(Server.people.update(room.ann_id, Edit.of(as_member, promoted)))
-      expect admin.send(Server.board.summaries())[0].standings == [:caught_up, :no_side]
-      _ = admin.send(Server.people.update(room.ann_id, Edit.of(promoted, as_member)))
+      _ = admin.send(Server.people.update(day.ann_id, Edit.of(as_member, promoted)))
+      expect day.standings() == [:caught_up, :no_side]
+      _ = admin.send(Server.people.update(day.ann_id, Edit.of(promoted, as_member)))
     } else {
-      admin.send(Server.people.set_has_left(room.ann_id, true))
-      expect admin.send(Server.board.summaries())[0].standings == [:caught_up, :no_side]
-      admin.send(Server.people.set_has_left(room.ann_id, false))
+      admin.send(Server.people.set_has_left(day.ann_id, true))
+      expect day.standings() == [:caught_up, :no_side]
+      admin.send(Server.people.set_has_left(day.ann_id, false))
     }
 
     expect before.topics[0].standing is :caught_up
@@ -218,18 +216,17 @@ test "a member who leaves, or has another role for a while, comes back to the sa
 test "withdrawing takes an invitee's marks with them, and can't remove someone who has joined"
     with scenarios {
   play(() => {
-    room = set_up_gaps()
-    (admin, before) = (copy room.admin, room.admin.send(Server.board.discussion(room.topic_id)))
+    day = set_up_ann_and_cy_behind()
+    (admin, before) = (copy day.admin, day.admin.send(Server.board.discussion(day.peat_id)))
     _ = admin.send(Server.people.invite("di@example.com", PersonDetails { name: "Di" }))
     di_id = listed(admin, "di").id
-    details = talk_details(room.topic_id, 1, "Aside")
-    talk_id = admin.send(Server.talks.add(details))
+    talk_id = day.add_talk(1, "Aside", 20, "2027-03-06 14:00")
     admin.send(Server.attendance.mark(di_id, talk_id, :present))
     admin.send(Server.people.withdraw(di_id))
-    admin.send(Server.talks.delete(talk_id, Seen.of(details)))
+    day.delete_talk(talk_id)
 
-    expect admin.post_call(Server.people.withdraw(room.ann_id)).status() == 409
-    expect admin.send(Server.board.discussion(room.topic_id)) == before
+    expect admin.post_call(Server.people.withdraw(day.ann_id)).status() == 409
+    expect admin.send(Server.board.discussion(day.peat_id)) == before
   })
 }
 

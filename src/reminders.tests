@@ -5,10 +5,10 @@ import server/scenarios {
   set_peer, set_peer_behavior, start, wait,
 }
 import ../share/clock { at }
-import ./board { ann_reads, set_up_gaps }
+import ./board
 import ./catching_up
 import ./helpers { invited, mailed_code, play, signed_in, talk_details, wait_until }
-import ./peat_day { PeatDay, set_up_peat_day }
+import ./peat_day { PeatDay, set_up_ann_and_cy_behind, set_up_peat_day }
 import ./people { PersonDetails }
 import ./programme { TalkDetails }
 import ./reset
@@ -22,22 +22,22 @@ fn mail_counts(since: Checkpoint) -> List<Int> {
 
 test "each member who is behind is emailed their own gaps, and nobody else is" with test_tabs {
   play(() => {
-    room = set_up_gaps()
-    (tab, since) = (room.admin.open_tab("/discussions/{room.topic_id}"), checkpoint())
+    day = set_up_ann_and_cy_behind()
+    (tab, since) = (day.admin.open_tab("/discussions/{day.peat_id}"), checkpoint())
     tab.click("Email reminders")
     expect tab.is_visible("Email 2 members?")
     tab.click("Send")
     expect tab.is_visible("Reminders are on their way to 2 members.")
-    expect tab.is_visible("Last sent Mon 1 March, 09:00")
+    expect tab.is_visible("Last sent Sat 13 March, 10:00")
     wait(1m)
     expect mail_counts(since) == [1, 0, 1, 0]
     expect last_as_reply(since.outgoing_calls("MAIL ann@example.com")).body.lines() == [
       "Dear ann,",
       "",
-      "The assembly discusses “Peat” on Sat 6 March, 14:00. Here is the shortest talk for each viewpoint that isn't on your record yet.",
+      "The assembly discusses “Peat” on Sat 20 March, 14:00. Here is the shortest talk for each viewpoint that isn't on your record yet.",
       "",
-      "Cut",
-      "“Short”, by Dr Walsh (12 min)",
+      "Against",
+      "“C”, by Dr Walsh (10 min)",
       "",
       "When you've read a transcript, tick it off at https://app.example/record",
     ]
@@ -46,51 +46,51 @@ test "each member who is behind is emailed their own gaps, and nobody else is" w
 
 test "of talks that are equally short, the record, the board and the mail all offer the first listed" {
   play(() => {
-    room = set_up_gaps()
+    day = set_up_ann_and_cy_behind()
 
-    // Short is neither the first nor the last of these by its title, or by when it was given.
-    for (title, starts) in [("As short", "2027-02-26 10:00"), ("Tied", "2027-02-28 10:00")] {
-      _ = room.admin.send(Server.talks.add(talk_details(room.topic_id, 2, title, 12, starts)))
+    // C is neither the first nor the last of these by its title, or by when it was given.
+    for (title, starts) in [("As short", "2027-03-05 10:00"), ("Tied", "2027-03-07 10:00")] {
+      _ = day.add_talk(2, title, 10, starts)
     }
 
-    offered = copy room.ann.send(Server.catching_up.mine()).topics[0].viewpoints[1].hearing
-    expect offered is :missed(talk) and talk.title == "Short"
-    members = room.admin.send(Server.board.discussion(room.topic_id)).members
+    offered = copy day.ann.send(Server.catching_up.mine()).topics[0].viewpoints[1].hearing
+    expect offered is :missed(talk) and talk.title == "C"
+    members = day.admin.send(Server.board.discussion(day.peat_id)).members
     expect members[0].coverage.hearings[1] == offered
 
     since = checkpoint()
-    _ = room.admin.send(Server.reminders.send(room.topic_id))
+    _ = day.admin.send(Server.reminders.send(day.peat_id))
     wait(1m)
-    expect last_as_reply(since.outgoing_calls("MAIL ann@example.com")).contains("Cut\n“Short”")
+    expect last_as_reply(since.outgoing_calls("MAIL ann@example.com")).contains("Against\n“C”")
   })
 }
 
 test "a reminder links to the transcript of the talk that it offers" {
   play(() => {
-    (room, link) = (set_up_gaps(), "https://assembly.example/brief")
-    brief = TalkDetails { ..talk_details(room.topic_id, 2, "Brief", 5), transcript: link }
-    _ = room.admin.send(Server.talks.add(brief))
+    (day, link) = (set_up_ann_and_cy_behind(), "https://assembly.example/brief")
+    brief = TalkDetails { ..talk_details(day.peat_id, 2, "Brief", 5), transcript: link }
+    _ = day.admin.send(Server.talks.add(brief))
     since = checkpoint()
-    _ = room.admin.send(Server.reminders.send(room.topic_id))
+    _ = day.admin.send(Server.reminders.send(day.peat_id))
     wait(1m)
     expect last_as_reply(since.outgoing_calls("MAIL cy@example.com")).body.lines()[4..10]
-      == ["Rewet", "“Bogs”, by Dr Walsh (20 min)", "", "Cut", "“Brief”, by Dr Walsh (5 min)", link]
+      == ["For", "“A”, by Dr Walsh (20 min)", "", "Against", "“Brief”, by Dr Walsh (5 min)", link]
   })
 }
 
 test "if two people send reminders at once, members get one, and later ones skip who has caught up" {
   play(() => {
-    room = set_up_gaps()
-    (senders, since) = ([copy room.admin, signed_in("admin")], checkpoint())
-    replies = tasks.map_index(2, i => senders[i].post_call(Server.reminders.send(room.topic_id)))
+    day = set_up_ann_and_cy_behind()
+    (senders, since) = ([copy day.admin, signed_in("admin")], checkpoint())
+    replies = tasks.map_index(2, i => senders[i].post_call(Server.reminders.send(day.peat_id)))
     expect replies.count(reply => reply.status() == 200) == 1
     expect replies.any(
-      reply => reply.contains("Reminders went out at 09:00. Leave an hour before sending more.")
+      reply => reply.contains("Reminders went out at 10:00. Leave an hour before sending more.")
     )
 
-    ann_reads(room, "Short")
+    day.ann_reads(day.c)
     wait(1h)
-    expect room.admin.send(Server.reminders.send(room.topic_id)) == 1
+    expect day.admin.send(Server.reminders.send(day.peat_id)) == 1
     wait(1m)
     expect mail_counts(since) == [1, 0, 2, 0]
   })
@@ -99,37 +99,36 @@ test "if two people send reminders at once, members get one, and later ones skip
 test "only the secretariat sends reminders, and not once the discussion's day has passed"
     with test_tabs {
   play(() => {
-    room = set_up_gaps()
-    sending = Server.reminders.send(room.topic_id)
-    for outsider in [copy room.ann, copy room.fay] {
+    day = set_up_ann_and_cy_behind()
+    sending = Server.reminders.send(day.peat_id)
+    for outsider in [copy day.ann, copy day.fay] {
       expect outsider.send(sending) fails e and e.kind is :forbidden
     }
 
-    wait(134h)  // It's now 23:00 on the day of the discussion.
-    expect room.admin.send(sending) == 2
+    wait_until("2027-03-20 23:00")
+    expect day.admin.send(sending) == 2
     wait(1h)
-    expect room.admin.send(sending) fails e
-      and e.message == "That topic has already been discussed."
-    tab = room.admin.open_tab("/discussions/{room.topic_id}")
-    expect tab.is_visible("Discussion yesterday · Sat 6 March, 14:00")
+    expect day.admin.send(sending) fails e and e.message == "That topic has already been discussed."
+    tab = day.admin.open_tab("/discussions/{day.peat_id}")
+    expect tab.is_visible("Discussion yesterday · Sat 20 March, 14:00")
       and not tab.is_visible("Email reminders")
   })
 }
 
 test "a reminder that's held up skips whoever has caught up or left since, and any invitee" {
   play(() => {
-    (room, (_, eve_id)) = (set_up_gaps(), invited("eve"))
-    _ = room.admin.send(Server.people.invite("mistyped@example.com", PersonDetails { name: "Di" }))
-    di = room.admin.send(Server.people.list()).first_where(it => it.status is :invited)
+    (day, (_, eve_id)) = (set_up_ann_and_cy_behind(), invited("eve"))
+    _ = day.admin.send(Server.people.invite("mistyped@example.com", PersonDetails { name: "Di" }))
+    di = day.admin.send(Server.people.list()).first_where(it => it.status is :invited)
       else panic("not listed")
     wait(1m)
     set_peer("smtp", :down)
-    expect room.admin.send(Server.reminders.send(room.topic_id)) == 3
+    expect day.admin.send(Server.reminders.send(day.peat_id)) == 3
     wait(1m)
 
-    ann_reads(room, "Short")
-    room.admin.send(Server.people.withdraw(di.id))
-    room.admin.send(Server.people.set_has_left(eve_id, true))
+    day.ann_reads(day.c)
+    day.admin.send(Server.people.withdraw(di.id))
+    day.admin.send(Server.people.set_has_left(eve_id, true))
     since = checkpoint()
     set_peer("smtp", :ok)
     wait(15m)
