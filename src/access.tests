@@ -2,9 +2,10 @@ import calls { Edit, Seen }
 import server/access_test { Customer }
 import server/scenarios { TestClient, anonymous }
 import server/two_worlds
-import ./attendance { Room, set_up }
+import ./attendance
 import ./catching_up
 import ./helpers { invited, play, screening_details, signed_in, talk_details, topic_details }
+import ./peat_day { PeatDay, set_up_two_tables }
 import ./people { PersonDetails }
 import ./record { Presence }
 import ./screenings
@@ -30,60 +31,59 @@ test "each route keeps members apart" with scenarios {
 test "only the secretariat can tell what a member's email address is" with scenarios {
   set_time_limit(5m)
   two_worlds.run(play, worlds => {
-    room = set_up()
-    (admin, outsiders) = (copy room.admin, [copy room.ann, copy room.fay, anonymous()])
+    day = set_up_two_tables()
+    (admin, outsiders) = (copy day.admin, [copy day.ann, copy day.fay, anonymous()])
     _ = worlds.secretly_either(
       owner: admin,
       outsiders: outsiders,
       () => admin.post_call(Server.people.invite("di@example.com", PersonDetails { name: "Di" })),
       () => admin.post_call(Server.people.invite("dee@example.com", PersonDetails { name: "Di" })),
     )
-    for outsider in outsiders { try_the_secretariats_forms(outsider, room) }
+    for outsider in outsiders { try_the_secretariats_forms(outsider, day) }
   })
 }
 
 // two_worlds can't make up the arguments for these.
-fn try_the_secretariats_forms(outsider: TestClient, room: Room) {
-  (topic, talk) = (topic_details("Peat", ["Rewet", "Cut"]), talk_details(room.topic_id, 1, "Bogs"))
+fn try_the_secretariats_forms(outsider: TestClient, day: PeatDay) {
+  (topic, talk) = (day.saved_peat(), day.saved_talk(day.a))
   _ = outsider.post_call(Server.people.invite_members("Di, di@example.com"))
   _ = outsider.post_call(Server.topics.add(topic))
-  _ = outsider.post_call(Server.topics.update(room.topic_id, Edit.of(topic, topic)))
-  _ = outsider.post_call(Server.topics.delete(room.topic_id, Seen.of(topic)))
+  _ = outsider.post_call(Server.topics.update(day.peat_id, Edit.of(topic, topic)))
+  _ = outsider.post_call(Server.topics.delete(day.peat_id, Seen.of(topic)))
   _ = outsider.post_call(Server.talks.add(talk))
-  _ = outsider.post_call(Server.talks.update(room.talk_id, Edit.of(talk, talk)))
-  _ = outsider.post_call(Server.talks.delete(room.talk_id, Seen.of(talk)))
+  _ = outsider.post_call(Server.talks.update(day.a, Edit.of(talk, talk)))
+  _ = outsider.post_call(Server.talks.delete(day.a, Seen.of(talk)))
 
-  shown = screening_details(room.topic_id, [room.talk_id], "2027-02-28 18:00")
+  shown = screening_details(day.peat_id, [day.a], "2027-03-12 18:00")
   _ = outsider.post_call(Server.screenings.add(shown))
   _ = outsider.post_call(Server.screenings.update("any", Edit.of(shown, shown)))
   _ = outsider.post_call(Server.screenings.delete("any", Seen.of(shown)))
 }
 
 // A second talk on the same viewpoint is still to come, and flags whoever hasn't heard the first.
-fn set_up_flags() -> Room {
-  room = set_up()
-  second = talk_details(room.topic_id, 1, "Fens", starts: "2027-03-14 10:00")
-  _ = room.admin.send(Server.talks.add(second))
-  room
+fn set_up_flags() -> PeatDay {
+  day = set_up_two_tables()
+  _ = day.add_talk(1, "E", 20, "2027-03-14 10:00")
+  day
 }
 
 test "only a member and the secretariat can tell what that member has read" with scenarios {
   set_time_limit(5m)
   two_worlds.run(play, worlds => {
-    (room, (di, _), (gus, _)) =
+    (day, (di, _), (gus, _)) =
       (set_up_flags(), invited("di", :member, 1), invited("gus", :facilitator, 2))
     _ = worlds.secretly(
-      owner: room.ann,
-      outsiders: [di, room.fay, gus, anonymous()],
-      () => room.ann.post_call(Server.catching_up.set_read(room.talk_id, true)),
+      owner: day.ann,
+      outsiders: [di, day.fay, gus, anonymous()],
+      () => day.ann.post_call(Server.catching_up.set_read(day.a, true)),
     )
-    for facilitator in [copy room.fay, gus] { try_to_mark_ann(facilitator, room) }
+    for facilitator in [copy day.fay, gus] { try_to_mark_ann(facilitator, day) }
   })
 }
 
-fn try_to_mark_ann(outsider: TestClient, room: Room) {
-  _ = outsider.post_call(Server.attendance.mark_rest_present(room.talk_id, [room.ann_id]))
-  _ = outsider.post_call(Server.attendance.mark(room.ann_id, room.talk_id, :absent))
+fn try_to_mark_ann(outsider: TestClient, day: PeatDay) {
+  _ = outsider.post_call(Server.attendance.mark_rest_present(day.a, [day.ann_id]))
+  _ = outsider.post_call(Server.attendance.mark(day.ann_id, day.a, :absent))
 }
 
 test "no other member, or other table's facilitator, can tell whether a member was there"
@@ -91,14 +91,14 @@ test "no other member, or other table's facilitator, can tell whether a member w
   set_time_limit(5m)
   presence = each(Presence.absent, Presence.present)
   two_worlds.run(play, worlds => {
-    (room, (di, _), (gus, _)) =
+    (day, (di, _), (gus, _)) =
       (set_up_flags(), invited("di", :member, 1), invited("gus", :facilitator, 2))
     _ = worlds.secretly(
-      owner: room.ann,
+      owner: day.ann,
       outsiders: [di, gus, anonymous()],
-      () => room.fay.post_call(Server.attendance.mark(room.ann_id, room.talk_id, presence)),
+      () => day.fay.post_call(Server.attendance.mark(day.ann_id, day.a, presence)),
     )
-    try_to_mark_ann(gus, room)
+    try_to_mark_ann(gus, day)
   })
 }
 
@@ -106,16 +106,14 @@ test "only a member and the secretariat can tell whether that member watched a r
     with scenarios {
   set_time_limit(5m)
   two_worlds.run(play, worlds => {
-    (room, (di, _)) = (set_up_flags(), invited("di", :member, 1))
-    id = room.admin.send(
-      Server.screenings.add(screening_details(room.topic_id, [room.talk_id], "2027-02-28 18:00"))
-    )
+    (day, (di, _)) = (set_up_flags(), invited("di", :member, 1))
+    id = day.add_screening([day.a], "2027-03-12 18:00")
     _ = worlds.secretly(
-      owner: room.ann,
-      outsiders: [di, room.fay, anonymous()],
-      () => room.admin.post_call(Server.watching.mark(room.ann_id, id, room.talk_id, true)),
+      owner: day.ann,
+      outsiders: [di, day.fay, anonymous()],
+      () => day.admin.post_call(Server.watching.mark(day.ann_id, id, day.a, true)),
     )
-    try_to_mark_ann(room.fay, room)
+    try_to_mark_ann(day.fay, day)
   })
 }
 

@@ -2,139 +2,109 @@ import calls { Edit }
 import tasks
 import test_tabs { BrowserTab, css }
 import time
-import server/scenarios { TestClient, anonymous, becomes_true, checkpoint, kill, start, wait }
+import server/scenarios { anonymous, becomes_true, checkpoint, kill, start, wait }
 import ./catching_up
-import ./helpers {
-  invited, listed, mailed_code, play, signed_in, talk_details, topic_details, wait_until,
-}
-import ./peat_day { PeatDay, set_up_peat_day }
+import ./helpers { invited, listed, mailed_code, play, signed_in, wait_until }
+import ./peat_day { PeatDay, set_up_peat_day, set_up_two_tables }
 import ./people { PersonDetails }
 import ./reset
-import ./talks
-import ./topics
 
 with scenarios
 
-// Fay facilitates table 1, where Ann and Bo sit. Cy is at table 2. One talk has been given.
-pub data Room {
-  admin: TestClient,
-  fay: TestClient,
-  ann: TestClient,
-  ann_id: Text,
-  bo_id: Text,
-  cy_id: Text,
-  topic_id: Text,
-  talk_id: Text,
-}
-
-pub fn set_up() -> Room {
-  (admin, (fay, _), (ann, ann_id)) =
-    (signed_in("admin"), invited("fay", :facilitator, 1), invited("ann", :member, 1))
-  (bo_id, cy_id) = (invited("bo", :member, 1).1, invited("cy", :member, 2).1)
-  topic_id = admin.send(Server.topics.add(topic_details("Peat", ["Rewet", "Cut"])))
-  talk_id = admin.send(Server.talks.add(talk_details(topic_id, 1, "Bogs")))
-  Room { admin, fay, ann, ann_id, bo_id, cy_id, topic_id, talk_id }
-}
-
-// Ann's, Bo's and Cy's marks, as the secretariat sees them.
-fn Room.marks(self) -> List<Presence?> {
-  @admin.send(Server.attendance.register(@talk_id)).lines.map(line => line.presence)
+// Ann's, Bo's and Cy's, as the secretariat sees them.
+fn marks_for_a(day: PeatDay) -> List<Presence?> {
+  day.admin.send(Server.attendance.register(day.a)).lines.map(line => line.presence)
 }
 
 test "a facilitator marks only their own table, and a member marks nobody" {
   play(() => {
-    room = set_up()
-    Room { fay, ann, ann_id, cy_id, talk_id, .. } = room
-    expect fay.send(Server.attendance.register(talk_id)).lines.map(line => line.name)
-      == ["ann", "bo"]
-    expect fay.send(Server.attendance.mark(cy_id, talk_id, :present)) fails e
+    day = set_up_two_tables()
+    PeatDay { fay, ann, ann_id, a, .. } = day
+    cy_id = day.id_of("cy")
+    expect fay.send(Server.attendance.register(a)).lines.map(line => line.name) == ["ann", "bo"]
+    expect fay.send(Server.attendance.mark(cy_id, a, :present)) fails e and e.kind is :forbidden
+    expect fay.send(Server.attendance.mark_rest_present(a, [ann_id, cy_id])) fails e
       and e.kind is :forbidden
-    expect fay.send(Server.attendance.mark_rest_present(talk_id, [ann_id, cy_id])) fails e
+    expect ann.send(Server.attendance.mark(ann_id, a, :present)) fails e and e.kind is :forbidden
+    expect ann.send(Server.attendance.mark_rest_present(a, [ann_id])) fails e
       and e.kind is :forbidden
-    expect ann.send(Server.attendance.mark(ann_id, talk_id, :present)) fails e
-      and e.kind is :forbidden
-    expect ann.send(Server.attendance.mark_rest_present(talk_id, [ann_id])) fails e
-      and e.kind is :forbidden
-    expect ann.send(Server.attendance.register(talk_id)) fails e and e.kind is :forbidden
+    expect ann.send(Server.attendance.register(a)) fails e and e.kind is :forbidden
     expect ann.send(Server.attendance.progress()) fails e and e.kind is :forbidden
-    expect anonymous().send(Server.attendance.register(talk_id)) fails e and e.kind is :signed_out
-    expect room.marks() == [none, none, none]
+    expect anonymous().send(Server.attendance.register(a)) fails e and e.kind is :signed_out
+    expect marks_for_a(day) == [none, none, none]
   })
 }
 
 test "a facilitator who has no table doesn't get the members who have none" {
   play(() => {
-    (room, (gus, _), (_, di_id)) = (set_up(), invited("gus", :facilitator), invited("di"))
-    expect gus.send(Server.attendance.register(room.talk_id)).lines.is_empty()
-    expect gus.send(Server.attendance.mark(di_id, room.talk_id, :present)) fails e
-      and e.kind is :forbidden
+    (day, (gus, _), (_, di_id)) = (set_up_two_tables(), invited("gus", :facilitator), invited("di"))
+    expect gus.send(Server.attendance.register(day.a)).lines.is_empty()
+    expect gus.send(Server.attendance.mark(di_id, day.a, :present)) fails e and e.kind is :forbidden
   })
 }
 
 test "a register is in order of name, whatever the case or the accents" {
   play(() => {
-    room = set_up()
-    _ = room.admin.send(Server.people.invite_members("Dara, d@example.com\nÁine, a@example.com"))
-    expect room.admin.send(Server.attendance.register(room.talk_id)).lines.map(line => line.name)
+    day = set_up_two_tables()
+    _ = day.admin.send(Server.people.invite_members("Dara, d@example.com\nÁine, a@example.com"))
+    expect day.admin.send(Server.attendance.register(day.a)).lines.map(line => line.name)
       == ["Áine", "ann", "bo", "cy", "Dara"]
   })
 }
 
 test "a member who moves table takes their marks with them" {
   play(() => {
-    room = set_up()
-    room.fay.send(Server.attendance.mark(room.ann_id, room.talk_id, :present))
-    room.admin.send(Server.people.seat([room.ann_id], 2))
-    expect room.fay.send(Server.attendance.mark(room.ann_id, room.talk_id, :absent)) fails e
+    day = set_up_two_tables()
+    day.mark_present(day.ann_id, [day.a])
+    day.admin.send(Server.people.seat([day.ann_id], 2))
+    expect day.fay.send(Server.attendance.mark(day.ann_id, day.a, :absent)) fails e
       and e.message == "That member isn't at your table now."
-    expect room.marks() == [:present, none, none]
+    expect marks_for_a(day) == [:present, none, none]
   })
 }
 
 test "a register opens when its talk begins" {
   play(() => {
-    room = set_up()
-    talk_id = room.admin.send(
-      Server.talks.add(talk_details(room.topic_id, 2, "Turf", starts: "2027-03-01 10:00"))
-    )
+    day = set_up_two_tables()
+    talk_id = day.add_talk(2, "D", 20, "2027-03-13 11:00")
     for call in [
-      Server.attendance.mark(room.ann_id, talk_id, :present),
-      Server.attendance.mark_rest_present(talk_id, [room.bo_id]),
+      Server.attendance.mark(day.ann_id, talk_id, :present),
+      Server.attendance.mark_rest_present(talk_id, [day.bo_id]),
     ] {
-      expect room.fay.send(call) fails e
-        and e.message == "That talk doesn't begin until Mon 1 March, 10:00."
+      expect day.fay.send(call) fails e
+        and e.message == "That talk doesn't begin until Sat 13 March, 11:00."
     }
 
     wait(1h)
-    room.fay.send(Server.attendance.mark(room.ann_id, talk_id, :present))
+    day.mark_present(day.ann_id, [talk_id])
   })
 }
 
 test "marking the rest present never overwrites an absence that's marked at the same time" {
   play(() => {
     simulate(only: [], () => {
-      room = set_up()
-      clients = [copy room.fay, copy room.admin]
+      day = set_up_two_tables()
+      clients = [copy day.fay, copy day.admin]
       racing = [
-        Server.attendance.mark_rest_present(room.talk_id, [room.ann_id, room.bo_id]),
-        Server.attendance.mark(room.bo_id, room.talk_id, :absent),
+        Server.attendance.mark_rest_present(day.a, [day.ann_id, day.bo_id]),
+        Server.attendance.mark(day.bo_id, day.a, :absent),
       ]
       statuses = tasks.map_index(2, i => clients[i].post_call(racing[i]).status())
-      expect statuses == [200, 200] and room.marks() == [:present, :absent, none]
+      expect statuses == [200, 200] and marks_for_a(day) == [:present, :absent, none]
     })
   })
 }
 
 test "a mark that's sent again after a restart doesn't undo a later correction" {
   play(() => {
-    room = set_up()
-    same_call = room.fay.with_header("idempotency-key", "first-mark")
-    same_call.send(Server.attendance.mark(room.ann_id, room.talk_id, :absent))
-    room.admin.send(Server.attendance.mark(room.ann_id, room.talk_id, :present))
+    day = set_up_two_tables()
+    same_call = day.fay.with_header("idempotency-key", "first-mark")
+    same_call.send(Server.attendance.mark(day.ann_id, day.a, :absent))
+    day.admin.send(Server.attendance.mark(day.ann_id, day.a, :present))
     kill()
     start([])
-    same_call.send(Server.attendance.mark(room.ann_id, room.talk_id, :absent))
-    expect room.marks() == [:present, none, none]
+    same_call.send(Server.attendance.mark(day.ann_id, day.a, :absent))
+    expect marks_for_a(day) == [:present, none, none]
   })
 }
 
@@ -142,31 +112,32 @@ test "a mark that's sent again after a restart doesn't undo a later correction" 
 
 test "a facilitator marks an absence, then everyone else, and clears a mistake" with test_tabs {
   play(() => {
-    room = set_up()
-    tab = room.fay.open_tab("/")
+    day = set_up_two_tables()
+    tab = day.fay.open_tab("/")
     expect tab.texts(css("h1, .registers h2, .badge"))
-      == ["Attendance at table 1", "To mark", "2 to mark"]
-    tab.click("Bogs")
+      == ["Attendance at table 1", "To mark", "2 to mark", "2 to mark", "2 to mark"]
+    tab.click("A")
     tab.click("bo absent")
     tab.click("Mark the rest present: Table 1")
-    expect room.marks() == [:present, :absent, none]
+    expect marks_for_a(day) == [:present, :absent, none]
     expect tab.is_visible("1 of 2 present") and tab.is_visible("All marked")
     expect tab.texts(css("li small")) == ["Marked by fay", "Marked by fay"]
 
     tab.click("All talks")
-    expect tab.texts(css(".registers h2")) == ["Done"] and tab.is_visible("1 present, 1 absent")
-    tab.click("Bogs")
+    expect tab.texts(css(".registers :is(h2, a)")) == ["To mark", "C", "B", "Done", "A"]
+    expect tab.is_visible("1 present, 1 absent")
+    tab.click("A")
     tab.click("bo absent")
-    expect room.marks() == [:present, none, none]
+    expect marks_for_a(day) == [:present, none, none]
   })
 }
 
 test "the secretariat's register has every table, and follows the facilitators' marks"
     with test_tabs {
   play(() => {
-    room = set_up()
-    tab = room.admin.open_tab("/attendance/{room.talk_id}")
-    room.fay.send(Server.attendance.mark_rest_present(room.talk_id, [room.ann_id, room.bo_id]))
+    day = set_up_two_tables()
+    tab = day.admin.open_tab("/attendance/{day.a}")
+    day.fay.send(Server.attendance.mark_rest_present(day.a, [day.ann_id, day.bo_id]))
     expect becomes_true(10s, () => tab.is_visible("2 of 2 present"))
     expect tab.texts(css("article hgroup > *"))
       == ["Table 1", "2 of 2 present", "Table 2", "0 of 1 present"]
@@ -177,11 +148,9 @@ test "the secretariat's register has every table, and follows the facilitators' 
 
 test "a register that's open on a phone unlocks when the talk begins" with test_tabs {
   play(() => {
-    room = set_up()
-    talk_id = room.admin.send(
-      Server.talks.add(talk_details(room.topic_id, 2, "Turf", starts: "2027-03-01 09:05"))
-    )
-    tab = room.fay.open_tab("/attendance/{talk_id}")
+    day = set_up_two_tables()
+    talk_id = day.add_talk(2, "D", 20, "2027-03-13 10:05")
+    tab = day.fay.open_tab("/attendance/{talk_id}")
     expect tab.is_disabled("ann present")
       and tab.is_visible("This register opens when the talk begins.")
     expect becomes_true(6m, () => tab.is_enabled("ann present"))
@@ -190,8 +159,8 @@ test "a register that's open on a phone unlocks when the talk begins" with test_
 
 test "a mark shows at once, and goes back if it can't be saved" with test_tabs {
   play(() => {
-    room = set_up()
-    tab = room.fay.open_tab("/attendance/{room.talk_id}")
+    day = set_up_two_tables()
+    tab = day.fay.open_tab("/attendance/{day.a}")
     tab.set_network(:offline)
     tab.click("ann present")
     expect tab.attribute("ann present", "aria-pressed") == "true"
@@ -203,8 +172,8 @@ test "a mark shows at once, and goes back if it can't be saved" with test_tabs {
 
 test "marking the rest present leaves out an absence that's still being saved" with test_tabs {
   play(() => {
-    room = set_up()
-    tab = room.fay.open_tab("/attendance/{room.talk_id}")
+    day = set_up_two_tables()
+    tab = day.fay.open_tab("/attendance/{day.a}")
     tab.set_network(:offline)
     tab.click("ann absent")
     wait(29s)
@@ -214,7 +183,7 @@ test "marking the rest present leaves out an absence that's still being saved" w
     wait(3s)
     tab.set_network(:ok)
     wait(1m)
-    expect room.marks() == [none, :present, none]
+    expect marks_for_a(day) == [none, :present, none]
   })
 }
 
@@ -248,9 +217,9 @@ test "whichever presses an outage loses, a member only gets a mark that was mean
     (each(none, some(Presence.present), some(Presence.absent)), each(presses), each(presses))
   is_first_lost = each(false, true)
   play(() => {
-    room = set_up()
-    room.fay.send(Server.attendance.mark(room.ann_id, room.talk_id, saved))
-    tab = room.fay.open_tab("/attendance/{room.talk_id}")
+    day = set_up_two_tables()
+    day.fay.send(Server.attendance.mark(day.ann_id, day.a, saved))
+    tab = day.fay.open_tab("/attendance/{day.a}")
     tab.set_network(:offline)
     _ = press(tab, first)
     wait(if is_first_lost { 29s } else { 1s })
@@ -259,7 +228,7 @@ test "whichever presses an outage loses, a member only gets a mark that was mean
     tab.set_network(:ok)
     wait(1m)
 
-    mark = room.marks()[0]
+    mark = marks_for_a(day)[0]
     expect anns_buttons(tab) == mark
     expect mark == meant_last or (is_first_lost and mark == saved)
   })
@@ -304,11 +273,6 @@ fn set_cys_day(day: PeatDay, day_in_march: Int) {
   cy = listed(day.admin, "cy")
   joined = PersonDetails { ..cy.details, joined_on: time.Date.of(2027, 3, day_in_march) }
   _ = day.admin.send(Server.people.update(cy.id, Edit.of(cy.details, joined)))
-}
-
-// Ann's, Bo's and Cy's.
-fn marks_for_a(day: PeatDay) -> List<Presence?> {
-  day.fay.send(Server.attendance.register(day.a)).lines.map(line => line.presence)
 }
 
 test "marking all present skips someone who joined after the talk's day, even from an older page" {
@@ -362,7 +326,8 @@ fn present_at(day: PeatDay, talk_id: Str) -> List<Text> {
 test "there's no button to mark those who were moved, brought back or pasted in since the talk"
     with test_tabs {
   play(() => {
-    (day, (_, cy_id)) = (set_up_peat_day("2027-03-05 10:00"), invited("cy", :member, 2))
+    day = set_up_two_tables("2027-03-05 10:00")
+    cy_id = day.id_of("cy")
     day.admin.send(Server.people.set_has_left(day.bo_id, true))
     wait_until("2027-03-06 13:00")
     day.mark_present(day.ann_id, [day.a, day.b])
@@ -394,7 +359,8 @@ test "there's no button to mark those who were moved, brought back or pasted in 
 test "marking the rest present includes a member who moved in the talk's last minute, and no later"
     with test_tabs {
   play(() => {
-    (day, (_, cy_id)) = (set_up_peat_day("2027-03-06 09:00"), invited("cy", :member, 2))
+    day = set_up_two_tables("2027-03-06 09:00")
+    cy_id = day.id_of("cy")
     (moved_at, button, marked) =
       each(("10:19", "Mark all present", "ann bo cy"), ("10:20", "Mark the rest present", "ann bo"))
     wait_until("2027-03-06 {moved_at}")
@@ -407,7 +373,8 @@ test "marking the rest present includes a member who moved in the talk's last mi
 
 test "a page that was drawn before a member moved doesn't mark them, even after a restart" {
   play(() => {
-    (day, (_, cy_id)) = (set_up_peat_day("2027-03-06 09:00"), invited("cy", :member, 2))
+    day = set_up_two_tables("2027-03-06 09:00")
+    cy_id = day.id_of("cy")
     as_drawn: List<Text> = [cy_id, invited("di", :member, 2).1]
     wait_until("2027-03-06 10:20")
     day.admin.send(Server.people.seat([cy_id], 1))

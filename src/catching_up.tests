@@ -1,29 +1,29 @@
 import tasks
 import test_tabs { BrowserTab, css }
 import server/scenarios { anonymous, becomes_true, kill, start, wait }
-import ./attendance { Room, set_up }
+import ./attendance
 import ./helpers { play, talk_details, topic_details, wait_until }
-import ./peat_day { PeatDay, set_up_peat_day }
+import ./peat_day { PeatDay, set_up_peat_day, set_up_two_tables }
 import ./planning
 import ./talks
 import ./topics
 
 with scenarios
 
-fn anns_talk(room: Room) -> TalkRecord {
-  copy room.ann.send(Server.catching_up.mine()).topics[0].viewpoints[0].talks[0]
+fn anns_talk(day: PeatDay) -> TalkRecord {
+  copy day.ann.send(Server.catching_up.mine()).topics[0].viewpoints[0].talks[0]
 }
 
 test "no correction to attendance erases a member's reading" {
   play(() => {
-    room = set_up()
-    room.ann.send(Server.catching_up.set_read(room.talk_id, true))
+    day = set_up_two_tables()
+    day.ann_reads(day.a)
     corrections: [Presence?] = [:present, :absent, none]
-    for corrector in [copy room.fay, copy room.admin] {
+    for corrector in [copy day.fay, copy day.admin] {
       for presence in corrections {
-        corrector.send(Server.attendance.mark(room.ann_id, room.talk_id, presence))
-        expect anns_talk(room).is_read and anns_talk(room).presence == presence
-        expect room.ann.send(Server.catching_up.mine()).topics[0].viewpoints[0].hearing is :heard(_)
+        corrector.send(Server.attendance.mark(day.ann_id, day.a, presence))
+        expect anns_talk(day).is_read and anns_talk(day).presence == presence
+        expect day.ann.send(Server.catching_up.mine()).topics[0].viewpoints[0].hearing is :heard(_)
       }
     }
   })
@@ -32,60 +32,56 @@ test "no correction to attendance erases a member's reading" {
 test "a tick and a correction that are made at once are both kept, through a restart" {
   play(() => {
     simulate(only: [], () => {
-      room = set_up()
-      clients = [copy room.ann, copy room.fay]
+      day = set_up_two_tables()
+      clients = [copy day.ann, copy day.fay]
       racing = [
-        Server.catching_up.set_read(room.talk_id, true),
-        Server.attendance.mark(room.ann_id, room.talk_id, :absent),
+        Server.catching_up.set_read(day.a, true),
+        Server.attendance.mark(day.ann_id, day.a, :absent),
       ]
       expect tasks.map_index(2, i => clients[i].post_call(racing[i]).status()) == [200, 200]
       kill()
       start([])
-      expect anns_talk(room).is_read and anns_talk(room).presence == :absent
+      expect anns_talk(day).is_read and anns_talk(day).presence == :absent
     })
   })
 }
 
 test "unticking a transcript leaves the member's attendance" {
   play(() => {
-    room = set_up()
-    room.fay.send(Server.attendance.mark(room.ann_id, room.talk_id, :present))
-    for is_read in [true, false] {
-      room.ann.send(Server.catching_up.set_read(room.talk_id, is_read))
-    }
+    day = set_up_two_tables()
+    day.mark_present(day.ann_id, [day.a])
+    for is_read in [true, false] { day.ann.send(Server.catching_up.set_read(day.a, is_read)) }
 
-    expect not anns_talk(room).is_read and anns_talk(room).presence == :present
+    expect not anns_talk(day).is_read and anns_talk(day).presence == :present
   })
 }
 
 test "a transcript can't be ticked off until its talk has ended, or for a talk that isn't listed" {
   play(() => {
-    room = set_up()
-    talk_id = room.admin.send(
-      Server.talks.add(talk_details(room.topic_id, 2, "Turf", starts: "2027-03-01 10:00"))
-    )
-    expect room.ann.send(Server.catching_up.set_read(talk_id, true)) fails e
-      and e.message == "That talk doesn't begin until Mon 1 March, 10:00."
-    expect room.ann.send(Server.catching_up.set_read("gone", true)) fails e
+    day = set_up_two_tables()
+    talk_id = day.add_talk(2, "D", 20, "2027-03-13 11:00")
+    expect day.ann.send(Server.catching_up.set_read(talk_id, true)) fails e
+      and e.message == "That talk doesn't begin until Sat 13 March, 11:00."
+    expect day.ann.send(Server.catching_up.set_read("gone", true)) fails e
       and e.message == "That talk is no longer on the programme."
     wait(1h)
-    expect room.ann.send(Server.catching_up.set_read(talk_id, true)) fails e
+    expect day.ann.send(Server.catching_up.set_read(talk_id, true)) fails e
       and e.message == "That talk is still being given. You can tick it off once it has ended."
     wait(20m)
-    room.ann.send(Server.catching_up.set_read(talk_id, true))
+    day.ann_reads(talk_id)
   })
 }
 
 test "only the secretariat opens someone else's record, and only a member ticks off reading" {
   play(() => {
-    room = set_up()
-    opening = Server.catching_up.of_member(room.bo_id)
-    expect room.admin.send(opening).name == "bo"
-    expect room.ann.send(opening) fails e and e.kind is :forbidden
-    expect room.fay.send(opening) fails e and e.kind is :forbidden
+    day = set_up_two_tables()
+    opening = Server.catching_up.of_member(day.bo_id)
+    expect day.admin.send(opening).name == "bo"
+    expect day.ann.send(opening) fails e and e.kind is :forbidden
+    expect day.fay.send(opening) fails e and e.kind is :forbidden
     expect anonymous().send(opening) fails e and e.kind is :signed_out
-    for outsider in [copy room.fay, copy room.admin] {
-      expect outsider.send(Server.catching_up.set_read(room.talk_id, true)) fails e
+    for outsider in [copy day.fay, copy day.admin] {
+      expect outsider.send(Server.catching_up.set_read(day.a, true)) fails e
         and e.kind is :forbidden
     }
   })
@@ -98,100 +94,97 @@ fn headline(tab: BrowserTab) -> List<Text> { tab.texts(css(".summary > :not(.who
 test "a member who heard one side is offered the shortest talk for the other, and ticks it off"
     with test_tabs {
   play(() => {
-    room = set_up()
-    for (title, minutes) in [("Long", 45), ("Short", 12), ("Middling", 30)] {
-      talk_id =
-        room.admin.send(Server.talks.add(talk_details(room.topic_id, 2, title, minutes: minutes)))
-      room.fay.send(Server.attendance.mark(room.ann_id, talk_id, :absent))
-    }
+    day = set_up_two_tables()
+    longest = day.add_talk(2, "D", 45, "2027-03-06 13:00")
+    day.mark_absent(day.ann_id, [day.b, day.c, longest])
 
-    tab = room.ann.open_tab("/")
+    tab = day.ann.open_tab("/")
     expect headline(tab) == [
       "You have 2 viewpoints to catch up on",
-      "That's 32 minutes of talks in all, for the discussions ahead.",
+      "That's 30 minutes of talks in all, for the discussions ahead.",
     ]
     expect tab.texts(css(".standing")) == ["No side yet"]
-    expect tab.texts(css(".viewpoint:has(.unmarked) h3")) == ["Rewet"]
+    expect tab.texts(css(".viewpoint:has(.unmarked) h3")) == ["For"]
 
-    room.fay.send(Server.attendance.mark(room.ann_id, room.talk_id, :present))
+    day.mark_present(day.ann_id, [day.a])
     expect becomes_true(10s, () => tab.texts(css(".standing")) == ["One side only"])
     expect headline(tab) == [
       "You have 1 viewpoint to catch up on",
-      "That's 12 minutes of talks in all, for the discussions ahead.",
+      "That's 10 minutes of talks in all, for the discussions ahead.",
     ]
     expect tab.texts(css(".viewpoint :is(.verdict, h3, strong)"))
-      == ["Heard in the room", "Rewet", "Bogs", "Not heard yet", "Cut", "Short"]
+      == ["Heard in the room", "For", "A", "Not heard yet", "Against", "C"]
     expect tab.texts(css(".ring")) == ["1/2"]
       and tab.attribute(css(".ring .missed"), "stroke-dashoffset") == "-1.04"
-    expect tab.is_visible("Discussion in 5 days · Sat 6 March, 14:00")
+    expect tab.is_visible("Discussion in 7 days · Sat 20 March, 14:00")
 
-    tab.click("I've read Short")
+    tab.click("I've read C")
     expect headline(tab)[0] == "You're ready for the discussions ahead"
       and tab.texts(css(".ring")) == ["2/2"]
     expect tab.texts(css(".standing, .verdict")) == ["Caught up", "Heard in the room", "Read"]
-    tab.click("I've read Short")
+    tab.click("I've read C")
     expect tab.texts(css(".standing")) == ["One side only"]
 
     // Any talk for the viewpoint will do.
     tab.click("Every talk on Peat")
     expect tab.texts(css(".presence")) == ["Present", "Absent", "Absent", "Absent"]
-    tab.click("I've read the transcript of Long")
-    expect tab.texts(css(".standing, .viewpoint strong")) == ["Caught up", "Bogs", "Long"]
+    tab.click("I've read the transcript of D")
+    expect tab.texts(css(".standing, .viewpoint strong")) == ["Caught up", "A", "D"]
   })
 }
 
 test "a viewpoint that's still to come isn't counted as missed, or as heard" with test_tabs {
   play(() => {
-    room = set_up()
-    room.fay.send(Server.attendance.mark(room.ann_id, room.talk_id, :present))
-    tab = room.ann.open_tab("/")
+    day = set_up_two_tables()
+    day.mark_present(day.ann_id, [day.a])
+    for talk_id in [day.b, day.c] { day.delete_talk(talk_id) }
+    tab = day.ann.open_tab("/")
     expect headline(tab)[0] == "Nothing to read for now"
       and tab.is_visible("No talk has been listed yet.")
-    _ = room.admin.send(
-      Server.talks.add(talk_details(room.topic_id, 2, "Turf", starts: "2027-03-01 09:10"))
-    )
-    expect becomes_true(10s, () => tab.is_visible("Turf"))
+    _ = day.add_talk(2, "D", 20, "2027-03-13 10:10")
+    expect becomes_true(10s, () => tab.is_visible("D"))
     expect tab.texts(css(".standing, .verdict"))
       == ["More to come", "Heard in the room", "Still to come"]
-    expect not tab.is_visible("I've read Turf")
+    expect not tab.is_visible("I've read D")
     expect becomes_true(11m, () => tab.is_visible("Being given now"))
     wait(18m)
-    expect not tab.is_visible("I've read Turf")
-    expect becomes_true(3m, () => tab.is_visible("I've read Turf"))
+    expect not tab.is_visible("I've read D")
+    expect becomes_true(3m, () => tab.is_visible("I've read D"))
   })
 }
 
 test "a topic moves down once its day has passed, and its gaps leave the headline" with test_tabs {
   play(() => {
-    room = set_up()
-    for (title, discussion) in [("Rivers", "2027-02-28 23:00"), ("Hedges", "2027-03-01 08:00")] {
-      id = room.admin.send(
+    day = set_up_two_tables()
+    for (title, discussion) in [("Rivers", "2027-03-12 23:00"), ("Hedges", "2027-03-13 08:00")] {
+      id = day.admin.send(
         Server.topics.add(topic_details(title, ["For", "Against"], discussion: discussion))
       )
-      _ = room.admin.send(Server.talks.add(talk_details(id, 1, "On {title}", minutes: 7)))
+      _ = day.admin.send(Server.talks.add(talk_details(id, 1, "On {title}", minutes: 7)))
     }
 
-    tab = room.ann.open_tab("/")
+    tab = day.ann.open_tab("/")
     expect tab.texts(css("main h2")) == ["Hedges", "Peat", "Already discussed", "Rivers"]
     expect tab.attribute(css(".jumps a", text: "Peat"), "href") == "#ahead-1"
     expect tab.texts(css("#ahead-1 h2")) == ["Peat"]
     tab.click("Every talk on Peat")
-    expect tab.texts(css("#ahead-1 .every-talk strong")) == ["Bogs"]
-    expect headline(tab)[1] == "That's 27 minutes of talks in all, for the discussions ahead."
+    expect tab.texts(css("#ahead-1 .every-talk strong")) == ["A", "B", "C"]
+    expect headline(tab)[1] == "That's 37 minutes of talks in all, for the discussions ahead."
   })
 }
 
 test "a tick is saved whatever the network does, and the secretariat can see it but not change it"
     with test_tabs {
   play(() => {
-    room = set_up()
-    tab = room.ann.open_tab("/")
+    day = set_up_two_tables()
+    for talk_id in [day.b, day.c] { day.delete_talk(talk_id) }
+    tab = day.ann.open_tab("/")
     tab.set_network(each(:lost_request(1), :lost_reply(1), :late_request(5s)))
-    tab.click("I've read Bogs")
+    tab.click("I've read A")
     wait(45s)
-    expect tab.is_checked("I've read Bogs")
+    expect tab.is_checked("I've read A")
 
-    office = room.admin.open_tab("/people")
+    office = day.admin.open_tab("/people")
     office.click("ann")
     expect office.texts(css("h1, .verdict")) == ["ann", "Read", "Still to come"]
     expect office.count(css("main input")) == 0

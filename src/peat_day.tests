@@ -129,9 +129,13 @@ pub fn PeatDay.add_water(self) -> (Text, Text) {
   (water_id, @admin.send(Server.talks.add(talk_details(water_id, 1, "Wells"))))
 }
 
-pub fn PeatDay.edit_peat(self, change: fn(edit TopicDetails)) {
-  saved = @admin.send(Server.topics.list()).first_where(it => it.id == @peat_id)?.details()
+pub fn PeatDay.saved_peat(self) -> TopicDetails {
+  @admin.send(Server.topics.list()).first_where(it => it.id == @peat_id)?.details()
     else panic("not listed")
+}
+
+pub fn PeatDay.edit_peat(self, change: fn(edit TopicDetails)) {
+  saved = @saved_peat()
   var typed = copy saved
   change(edit typed)
   _ = @admin.send(Server.topics.update(@peat_id, Edit.of(saved, typed)))

@@ -8,7 +8,7 @@ import ../share/clock { at }
 import ./board
 import ./catching_up
 import ./helpers { invited, mailed_code, play, signed_in, talk_details, wait_until }
-import ./peat_day { PeatDay, set_up_ann_and_cy_behind, set_up_peat_day }
+import ./peat_day { PeatDay, set_up_ann_and_cy_behind, set_up_peat_day, set_up_two_tables }
 import ./people { PersonDetails }
 import ./programme { TalkDetails }
 import ./reset
@@ -195,7 +195,7 @@ test "reminders that are sent twice while the relay is down reach each member on
 
 test "a reminder waits for as long as the relay is down, until the discussion's day has passed" {
   play(() => {
-    (day, _) = (set_up_peat_day(), invited("cy", :member, 2))
+    day = set_up_two_tables()
     (is_back_at, count) =
       each(("2027-03-16 18:00", 1), ("2027-03-20 09:00", 1), ("2027-03-21 00:00", 0))
     since = checkpoint()
@@ -224,7 +224,7 @@ fn names_on(day: PeatDay, topic_id: Str) -> List<Text> {
 
 test "a reminder that the relay refuses is shown, until that topic's are next sent" with test_tabs {
   play(() => {
-    (day, _) = (set_up_peat_day(), invited("cy", :member, 2))
+    day = set_up_two_tables()
     (water_id, _) = day.add_water()
     since = checkpoint()
     answer_for("ann", :status(550))

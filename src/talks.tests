@@ -2,10 +2,10 @@ import tasks
 import test_tabs { BrowserTab, css }
 import server/scenarios { TestClient, wait }
 import ../share/clock { at }
-import ./attendance { set_up }
+import ./attendance
 import ./catching_up
 import ./helpers { invited, play, signed_in, talk_details, topic_details }
-import ./peat_day { set_up_peat_day }
+import ./peat_day { set_up_peat_day, set_up_two_tables }
 import ./programme { WebAddress }
 import ./roles { Role }
 import ./topics
@@ -211,61 +211,45 @@ test "a member or a facilitator can't change a talk" with scenarios {
 test "a talk that someone has attended or read can be corrected, but not deleted or put off"
     with scenarios {
   play(() => {
-    room = set_up()
-    if each(true, false) {
-      room.ann.send(Server.catching_up.set_read(room.talk_id, true))
-    } else {
-      room.fay.send(Server.attendance.mark(room.ann_id, room.talk_id, :present))
-    }
+    day = set_up_two_tables()
+    if each(true, false) { day.ann_reads(day.a) } else { day.mark_present(day.ann_id, [day.a]) }
 
-    listed = talk_details(room.topic_id, 1, "Bogs")
-    put_off = Edit.of(listed, TalkDetails { ..listed, starts: at("2027-03-06 10:00") })
-    expect room.admin.send(Server.talks.update(room.talk_id, put_off)) fails e
+    expect day.edit_talk(day.a, (edit it) => it.starts = at("2027-03-20 10:00")) fails e
       and e.message.contains("so it can't be moved to a time that's still to come.")
-    expect room.admin.send(Server.talks.delete(room.talk_id, Seen.of(listed))) fails e
+    expect day.delete_talk(day.a) fails e
       and e.message == "ann has attended or read this talk, so it can't be deleted."
 
     // Ann is then credited with the viewpoint that the talk really presented.
-    _ = room.admin.send(Server.talks.update(room.talk_id, Edit.of(listed, TalkDetails {
-      ..listed,
-      viewpoint_id: 2,
-    })))
-
-    viewpoints = room.ann.send(Server.catching_up.mine()).topics[0].viewpoints
+    day.edit_talk(day.a, (edit it) => it.viewpoint_id = 2)
+    viewpoints = day.ann.send(Server.catching_up.mine()).topics[0].viewpoints
     expect viewpoints[0].hearing is :no_talk and viewpoints[1].hearing is :heard(_)
   })
 }
 
 test "a talk that's put off starts again with a clean register" with scenarios {
   play(() => {
-    room = set_up()
-    room.fay.send(Server.attendance.mark(room.ann_id, room.talk_id, :absent))
-    listed = talk_details(room.topic_id, 1, "Bogs")
-    _ = room.admin.send(Server.talks.update(room.talk_id, Edit.of(listed, TalkDetails {
-      ..listed,
-      starts: at("2027-03-06 10:00"),
-    })))
-
-    expect room.fay.send(Server.attendance.register(room.talk_id)).lines[0].presence is none
+    day = set_up_two_tables()
+    day.mark_absent(day.ann_id, [day.a])
+    day.edit_talk(day.a, (edit it) => it.starts = at("2027-03-20 10:00"))
+    expect day.fay.send(Server.attendance.register(day.a)).lines[0].presence is none
   })
 }
 
 test "if a talk is deleted just as someone hears it, one of the two is refused" with scenarios {
   play(() => {
-    (room, is_tick) = (set_up(), each(true, false))
-    listed = talk_details(room.topic_id, 1, "Bogs")
-    clients = [copy room.admin, if is_tick { copy room.ann } else { copy room.fay }]
+    (day, is_tick) = (set_up_two_tables(), each(true, false))
+    clients = [copy day.admin, if is_tick { copy day.ann } else { copy day.fay }]
     racing = [
-      Server.talks.delete(room.talk_id, Seen.of(listed)),
+      Server.talks.delete(day.a, Seen.of(day.saved_talk(day.a))),
       if is_tick {
-        Server.catching_up.set_read(room.talk_id, true)
+        Server.catching_up.set_read(day.a, true)
       } else {
-        Server.attendance.mark(room.ann_id, room.talk_id, :present)
+        Server.attendance.mark(day.ann_id, day.a, :present)
       },
     ]
     statuses =
       simulate(only: [], () => tasks.map_index(2, i => clients[i].post_call(racing[i]).status()))
-    hearing = copy room.ann.send(Server.catching_up.mine()).topics[0].viewpoints[0].hearing
+    hearing = copy day.ann.send(Server.catching_up.mine()).topics[0].viewpoints[0].hearing
     expect (statuses == [200, 404] and hearing is :no_talk)
       or (statuses == [400, 200] and hearing is :heard(_))
   })
