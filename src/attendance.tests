@@ -82,8 +82,8 @@ test "a register opens when its talk begins" {
 
 test "marking the rest present never overwrites an absence that's marked at the same time" {
   play(() => {
+    day = set_up_two_tables()
     simulate(only: [], () => {
-      day = set_up_two_tables()
       clients = [copy day.fay, copy day.admin]
       racing = [
         Server.attendance.mark_rest_present(day.a, [day.ann_id, day.bo_id]),
@@ -129,6 +129,17 @@ test "a facilitator marks an absence, then everyone else, and clears a mistake" 
     tab.click("A")
     tab.click("bo absent")
     expect marks_for_a(day) == [:present, none, none]
+  })
+}
+
+test "a facilitator is told if they have no table, or nobody sits at it" with test_tabs {
+  play(() => {
+    (day, (gus, gus_id)) = (set_up_peat_day(), invited("gus", :facilitator))
+    tab = gus.open_tab("/")
+    expect tab.is_visible("You haven't been given a table yet. Ask the secretariat for one.")
+    day.admin.send(Server.people.seat([gus_id], 3))
+    tab.visit("/attendance/{day.a}")
+    expect tab.is_visible("There are no members for you to mark yet.")
   })
 }
 
@@ -353,6 +364,31 @@ test "there's no button to mark those who were moved, brought back or pasted in 
     wait_until("2027-03-14 10:30")
     day.fay.open_tab("/attendance/{next}").click("Mark all present: Table 1")
     expect present_at(day, next) == ["ann", "bo", "cy", "di"]
+  })
+}
+
+test "a member who moved away and back is still to mark, on every screen" with test_tabs {
+  play(() => {
+    day = set_up_peat_day()
+    day.mark_present(day.ann_id, [day.a, day.b, day.c])
+    for table_number in [2, 1] {
+      day.admin.send(Server.people.seat([day.bo_id], table_number))
+    }
+
+    phone = day.fay.open_tab("/attendance")
+    expect phone.texts(css(".registers :is(h2, a, .badge)"))
+      == ["To mark", "C", "1 to mark", "B", "1 to mark", "A", "1 to mark"]
+    phone.click("A")
+    expect phone.is_visible("1 of 2 present") and not phone.is_visible("All marked")
+    expect phone.count(css(".table-register header button")) == 0
+
+    office = day.admin.open_tab("/discussions/{day.peat_id}")
+    expect office.texts(css(".open-registers p"))
+      == ["A: 1 to mark", "B: 1 to mark", "C: 1 to mark"]
+
+    caveat = "Attendance hasn't been marked for every talk on this viewpoint, so this may change."
+    expect signed_in("bo").open_tab("/").texts(css(".viewpoint :is(h3, .unmarked)"))
+      == ["For", caveat, "Against", caveat]
   })
 }
 

@@ -31,8 +31,8 @@ test "no correction to attendance erases a member's reading" {
 
 test "a tick and a correction that are made at once are both kept, through a restart" {
   play(() => {
+    day = set_up_two_tables()
     simulate(only: [], () => {
-      day = set_up_two_tables()
       clients = [copy day.ann, copy day.fay]
       racing = [
         Server.catching_up.set_read(day.a, true),
@@ -170,6 +170,24 @@ test "a topic moves down once its day has passed, and its gaps leave the headlin
     tab.click("Every talk on Peat")
     expect tab.texts(css("#ahead-1 .every-talk strong")) == ["A", "B", "C"]
     expect headline(tab)[1] == "That's 37 minutes of talks in all, for the discussions ahead."
+  })
+}
+
+test "a record shows the first listed of the talks that were heard, and keeps a discussed topic"
+    with test_tabs {
+  play(() => {
+    day = set_up_peat_day()
+    day.mark_present(day.ann_id, [day.a, day.c])
+    (tab, against) = (day.ann.open_tab("/"), css(".viewpoint:last-child :is(.verdict, strong)"))
+    expect tab.texts(against) == ["Heard in the room", "C"]
+    tab.click("Every talk on Peat")
+    tab.click("I've read the transcript of B")
+    expect tab.texts(against) == ["Read", "B"]
+    tab.close()
+
+    wait_until("2027-03-21 00:00")
+    expect day.ann.open_tab("/").texts(css("main :is(h1, h2, .standing)"))
+      == ["No discussions are coming up", "Already discussed", "Peat", "Caught up"]
   })
 }
 

@@ -39,6 +39,20 @@ test "a planned screening starts with the missed talks, and the page says who it
   })
 }
 
+test "a forecast is worded for one member who is behind, and for none" with test_tabs {
+  play(() => {
+    day = set_up_peat_day()
+    day.mark_present(day.ann_id, [day.a])
+    day.mark_present(day.bo_id, [day.a, day.b])
+    _ = day.add_screening([day.c])
+    tab = day.admin.open_tab("/discussions/{day.peat_id}")
+    expect tab.is_visible("It would catch up 1 of the 1 who is behind.")
+    day.ann_reads(day.c)
+    tab.reload()
+    expect tab.is_visible("Nobody is behind.")
+  })
+}
+
 test "viewpoints that are equally missed go in the topic's order, and one that isn't is left out" {
   play(() => {
     day = set_up_peat_day()

@@ -250,6 +250,42 @@ test "a reminder that the relay refuses is shown, until that topic's are next se
   })
 }
 
+test "after an answer that may be the relay's own trouble, a reminder waits with no label"
+    with test_tabs {
+  play(() => {
+    (day, since) = (set_up_peat_day(), checkpoint())
+    answer_for("ann", :status(554))
+    _ = day.admin.send(Server.reminders.send(day.peat_id))
+    wait(1m)
+    expect mail_counts(since) == [0, 1, 0, 0]
+    wait(24h)
+    expect names_on(day, day.peat_id) == ["ann", "bo"]
+
+    answer_for("ann", :ok)
+    wait(1h)
+    expect mail_counts(since) == [1, 1, 0, 0]
+  })
+}
+
+test "a refusal is still shown once everyone has caught up, when there's nothing to send"
+    with test_tabs {
+  play(() => {
+    day = set_up_peat_day()
+    answer_for("ann", :status(550))
+    _ = day.admin.send(Server.reminders.send(day.peat_id))
+    wait(1m)
+    for member_id in [day.ann_id, day.bo_id] { day.mark_present(member_id, [day.a, day.b]) }
+    wait(1h)
+
+    tab = day.admin.open_tab("/discussions/{day.peat_id}")
+    expect tab.texts(css(".reach .success")) == ["Nobody has missed it.", "Nobody has missed it."]
+    expect not tab.is_visible("Email reminders")
+    expect day.admin.send(Server.reminders.send(day.peat_id)) fails e
+      and e.message == "Nobody needs a reminder now."
+    expect names_on(day, day.peat_id) == ["ann Reminder refused", "bo"]
+  })
+}
+
 test "a mailing that's saved is accounted for, even if the server crashes or its disk fails" {
   set_time_limit(5m)
   play(() => {

@@ -97,6 +97,17 @@ test "a talk that's in a screening stays on its topic and ends in time, and its 
   })
 }
 
+test "if several screenings are in the way of a change, the refusal names the one listed first" {
+  play(() => {
+    day = set_up_peat_day()
+    _ = day.add_screening([day.c], "2027-03-20 09:00", "Room 2")
+    _ = day.add_screening([day.c], "2027-03-19 18:00", "Library")
+    expect day.delete_talk(day.c) fails e
+      and e.message
+        == "This talk is in the screening on Sat 20 March, 09:00 (Room 2), so it can't be deleted."
+  })
+}
+
 test "the secretariat lists a screening, reorders it and deletes it, and everyone sees its times"
     with test_tabs {
   play(() => {
