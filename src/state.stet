@@ -1,12 +1,12 @@
 // What the server saves, and the rules that it follows. Rows are held in memory, and each change is
 // synced to a log on disk before the reply is sent.
-part record_rules
+part change_rules, record_rules
 
 import calls
 import extra/text_order
 import server/members
 import server/private_rows { Private }
-import server/saved_state
+import server/saved_state { Tx }
 import server/store
 import ./irish_time
 import ./person { Person }
@@ -57,154 +57,14 @@ pub State is saved_state.Stored {
   staff_role = Role.secretariat.rank()
 
   // This runs after every change, whichever mutation or job made it. If a rule is broken, nothing
-  // is saved. A rule with a `proved require` is also proved of every mutation.
-  fn rules(before: State, after: State, edit tx: saved_state.Tx) {
-    State {
-      people,
-      topics,
-      talks,
-      screenings,
-      attendance,
-      reading,
-      watching,
-      reminded: _,
-      refused: _,
-    } = after
-
-    is_secretariat = tx.role >= Role.secretariat.rank()
-
-    is_same_roll = people.all_changes(before.people, (_, _, _) => false)
-    kept_roll =
-      tx.keeps_rule("only the secretariat changes the roll", is_secretariat or is_same_roll)
-    proved require kept_roll
-
-    // "Mark the rest present" goes by this time, so it's neither missed nor set for anything else.
-    places_are_timed = people.all_changes(before.people, (_, old_row, new_row) => {
-      (some(was), some(person)) = (old_row, new_row) else return true
-      is_in_place = was.is_serving() and was.table_number == person.table_number
-      not person.is_serving()
-        or person.placed_at == if is_in_place { was.placed_at } else { some(irish_time.at(tx.now)) }
-    })
-
-    kept_places = tx.keeps_rule("the roll says when each member took their place", places_are_timed)
-    proved require kept_places
-
-    is_same_programme = topics.all_changes(before.topics, (_, _, _) => false)
-      and talks.all_changes(before.talks, (_, _, _) => false)
-      and screenings.all_changes(before.screenings, (_, _, _) => false)
-    kept_programme = tx.keeps_rule(
-      "only the secretariat changes the programme",
-      is_secretariat or is_same_programme,
-    )
-    proved require kept_programme
-
-    is_facilitator = tx.role >= Role.facilitator.rank()
-    may_mark = attendance.all_changes(before.attendance, (member_id, _, _) => {
-      is_their_facilitator =
-        is_facilitator and member_id != tx.user_id and before.share_a_table(tx.user_id, member_id)
-      is_secretariat or is_their_facilitator
-    })
-
-    kept_marks = tx.keeps_rule("only their facilitator or the secretariat marks a member", may_mark)
-    proved require kept_marks
-
-    rows_stay = attendance.all_changes(before.attendance, (member_id, _, new_row) => {
-      new_row is not none or not people.has(member_id)
-    })
-
-    kept_rows = tx.keeps_rule("attendance is kept for everyone on the roll", rows_stay)
-    proved require kept_rows
-
-    marks_stay = (is_same_roll and is_same_programme)
-      or attendance.all_changes(before.attendance, (member_id, old_row, new_row) => {
-        not people.has(member_id) or after.keeps_marks(old_row, new_row, tx.now)
-      })
-
-    kept_history = tx.keeps_rule("a change to the roll or the programme loses no marks", marks_stay)
-    proved require kept_history
-
-    // This is why a correction to attendance can never erase a member's reading.
-    is_own_reading =
-      reading.all_changes(before.reading, (member_id, _, _) => member_id == tx.user_id)
-    kept_reading = tx.keeps_rule("only a member changes their own reading", is_own_reading)
-    proved require kept_reading
-
-    marks_are_fair = attendance.all_changes(before.attendance, (member_id, old_row, new_row) => {
-      earlier = marks_in(old_row)
-      marks_in(new_row).all((talk_id, mark) => {
-        earlier.get(talk_id) == mark
-          or (after.has_begun(talk_id, tx.now)
-            and mark.marked_by == tx.user_id
-            and member_id != tx.user_id)
-      })
-    })
-
-    kept_fair_marks = tx.keeps_rule(
-      "a mark is for a talk that has begun, and is signed by someone else",
-      marks_are_fair,
-    )
-    proved require kept_fair_marks
-
-    ticks_are_fair = reading.all_changes(before.reading, (_, old_row, new_row) => {
-      earlier = ticks_in(old_row)
-      ticks_in(new_row).all(talk_id => earlier.has(talk_id) or after.has_ended(talk_id, tx.now))
-    })
-
-    kept_fair_ticks = tx.keeps_rule("a new tick is for a talk that has ended", ticks_are_fair)
-    proved require kept_fair_ticks
-
-    is_same_watching = watching.all_changes(before.watching, (_, _, _) => false)
-    kept_watching =
-      tx.keeps_rule("only the secretariat marks a replay", is_secretariat or is_same_watching)
-    proved require kept_watching
-
-    replays_are_fair = watching.all_changes(before.watching, (_, old_row, new_row) => {
-      earlier = watched_in(old_row)
-      watched_in(new_row).all(replay => {
-        earlier.has(replay) or after.begun_replays(replay.0, tx.now).has(replay.1)
-      })
-    })
-
-    kept_fair_replays = tx.keeps_rule("a replay is marked only once it has begun", replays_are_fair)
-    proved require kept_fair_replays
-
-    is_same_marks_and_ticks = attendance.all_changes(before.attendance, (_, _, _) => false)
-      and reading.all_changes(before.reading, (_, _, _) => false)
-    kept_apart = tx.keeps_rule(
-      "a change to a screening touches no attendance or reading",
-      is_same_marks_and_ticks or screenings.all_changes(before.screenings, (_, _, _) => false),
-    )
-    proved require kept_apart
-
-    // So marking a replay changes no other mark or tick, and no other change erases a replay.
-    replays_stay = (is_same_roll and is_same_programme and is_same_marks_and_ticks)
-      or watching.all_changes(before.watching, (member_id, _, _) => not people.has(member_id))
-    kept_replays = tx.keeps_rule("marks at replays change only by themselves", replays_stay)
-    proved require kept_replays
-
-    heard_talks_stay = talks.all_changes(before.talks, (talk_id, _, _) => {
-      after.has_begun(talk_id, tx.now) or not before.has_anyone_heard(talk_id)
-    })
-
-    tx.guard_rule("a talk that was heard isn't deleted or put off", heard_talks_stay)
-
-    watched_replays_stay = screenings.all_changes(before.screenings, (_, old_row, new_row) => {
-      was = old_row else return true
-      later = new_row.map(saved => after.replays_in(saved)) else []
-      before.replays_in(was).all(replay => {
-        is_kept = later.any(it => it.talk.id == replay.talk.id)
-          and not replay.is_put_off_in(later, irish_time.at(tx.now))
-        is_kept or not before.has_anyone_watched(replay)
-      })
-    })
-
-    tx.guard_rule("a replay that was watched isn't dropped or put off", watched_replays_stay)
-
-    matches_accounts = people.all_changes(
-      before.people,
-      (id, _, _) => after.matches_account(id, tx),
-    ) and tx.members.new_roles().all(change => after.matches_account(change.id, tx))
-    tx.guard_rule("the roll agrees with each account", matches_accounts)
+  // is saved. The rules are in change_rules.stet.
+  fn rules(before: State, after: State, edit tx: Tx) {
+    unchanged = Unchanged.between(before, after)
+    programme_rules(before, after, unchanged, edit tx)
+    attendance_rules(before, after, unchanged, edit tx)
+    reading_rules(before, after, edit tx)
+    screening_rules(before, after, unchanged, edit tx)
+    roll_rules(before, after, unchanged, edit tx)
   }
 
   fn invariants(before: State, after: State, edit checks: saved_state.Checks) {
@@ -267,11 +127,6 @@ pub State is saved_state.Stored {
 // Whether a row's id fits its key. One that hasn't changed was checked when the row was added.
 fn fits(key: Str, old_id: Text?, new_id: Text?) -> Bool {
   new_id is none or new_id == key or new_id == old_id
-}
-
-fn State.matches_account(self, id: Str, tx: saved_state.Tx) -> Bool {
-  on_roll = @people.get(id).map(person => (person.role.rank(), person.has_left))
-  on_roll == tx.members.get(id).map(account => (account.role, account.disabled))
 }
 
 // What's saved for a member, for claims. Code has to ask access.stet, which checks who wants it.
