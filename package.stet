@@ -15,4 +15,4 @@ limits site
 ui site/
 
 // Both the server and the page may run these files, so anyone can read their code.
-shared share/, src/programme.stet
+shared share/, src/coverage.stet, src/programme.stet, src/record.stet, src/screening.stet

@@ -2,7 +2,7 @@
 // can open them for a query, a mutation or a job. What's just for the secretariat takes `Staff`
 // instead.
 import calls
-import server/backend { User }
+import server/backend { Staff, User }
 import server/private_rows { Private }
 import ./person { Person }
 import ./record { Attendance, Reading, Record, Watching }
@@ -129,6 +129,16 @@ pub fn whole_record(db: State, user: User, member_id: Str) -> Record {
     reading: reading(db, user, member_id),
     watching: watching(db, user, member_id),
   }
+}
+
+// Every member who hasn't left, by name, each with their whole record.
+pub fn members_records(db: State, staff: Staff) -> List<(Person, Record)> {
+  claim if succeeds {
+    identical(result, db.serving_members().map(member => (member, db.saved_record(member.id))))
+  }
+
+  user = User.of_staff(staff)
+  db.serving_members().map(member => (copy member, whole_record(db, user, member.id)))
 }
 
 // A job has no user to check, so main.stet lets only the one that mails a member call this.

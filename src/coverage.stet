@@ -76,10 +76,15 @@ pub fn Hearing.next_replay(self, replays: [Replay], now: ClockTime) -> Replay? {
   to_come.min_by(replay => (replay.starts, replay.screening_id[..]))
 }
 
-// Where a member stands on a topic, from the most worrying to the least. In the first three,
-// they've missed a viewpoint. Someone who is waiting has missed none, but one is still to be
-// presented.
+// Where a member stands on a topic, from the most worrying to the least. Someone who is waiting has
+// missed no viewpoint, but one is still to be presented.
 pub type Standing = one_side | no_side | some_sides | waiting | caught_up
+
+// Whether there's a viewpoint that they've missed, and could read now.
+pub table Standing.is_behind(self) -> Bool {
+  :one_side or :no_side or :some_sides => true
+  :waiting or :caught_up               => false
+}
 
 // `hearings` has an item for each of the topic's viewpoints, in the same order.
 pub data Coverage { standing: Standing, hearings: List<Hearing> }

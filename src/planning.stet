@@ -1,6 +1,6 @@
 // What a screening should replay, and how much good each one that's listed would do.
 import server/backend { Now, Staff }
-import ./board
+import ./access
 import ./coverage { Coverage }
 import ./irish_time
 import ./programme { Talk, Topic }
@@ -19,24 +19,27 @@ pub data Plan { behind: Int, suggested: List<Text>, screenings: List<PlannedScre
 
 export query plan(staff: Staff, db: State, now: Now, topic_id: Text) -> Plan {
   (topic, talks, local_now) = (db.topic(topic_id), db.talks_on(topic_id), irish_time.at(now))
-  var behind = board.records(db, staff)
-  behind.retain(((_, saved)) => is_behind(coverage.assess(topic, talks, saved, local_now)))
+  var behind = List<Record>(), gaps = List<Coverage>()
+  for (_, saved) in take access.members_records(db, staff) {
+    assessed = coverage.assess(topic, talks, saved, local_now)
+    if not assessed.standing.is_behind() { continue }
+    behind.push(saved)
+    gaps.push(assessed)
+  }
+
   planned = db.screenings_on(topic_id).sorted_by(it => it.starts).map(it => {
     listed = screenings.listing(db, it)
     if it.starts <= local_now { return PlannedScreening { listed, forecast: none } }
-    would_catch_up = behind.count(((_, saved)) => {
-      not is_behind(coverage.assess(topic, talks, after_watching(saved, it), local_now))
+    would_catch_up = behind.count(saved => {
+      not coverage.assess(topic, talks, after_watching(saved, it), local_now).standing.is_behind()
     })
 
     ends_too_late = listed.replays.any(replay => topic.discussion < replay.ends())
     PlannedScreening { listed, forecast: Forecast { would_catch_up, ends_too_late } }
   })
 
-  gaps = behind.map(((_, saved)) => coverage.assess(topic, talks, saved, local_now))
   Plan { behind: behind.size, suggested: most_missed_first(topic, gaps), screenings: planned }
 }
-
-fn is_behind(assessed: Coverage) -> Bool { assessed.standing is not :waiting | :caught_up }
 
 fn after_watching(take saved: Record, shown: Screening) -> Record {
   for talk_id in shown.talk_ids { saved.watching.replays.add((shown.id, talk_id)) }

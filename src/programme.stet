@@ -1,5 +1,4 @@
-// What the assembly will hear. Everyone who is signed in may see all of it. The page runs this
-// file's code too (see package.stet).
+// What the assembly will hear. Everyone who is signed in may see all of it.
 import calls
 import json { Json }
 import ../share/clock { ClockTime }

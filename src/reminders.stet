@@ -4,7 +4,7 @@ import calls
 import json { Json }
 import logging
 import smtp
-import server/backend { After, Staff, Tx, User }
+import server/backend { After, Staff, Tx }
 import server/jobs
 import server/mail
 import server/members
@@ -120,6 +120,7 @@ spec fn has_accepted(tx: Tx, member_id: Str) -> Bool {
   tx.members.get(member_id) is some(account) and not account.invited
 }
 
+// The claims' own wording of `Standing.is_behind`, so that a slip in that one is noticed.
 spec fn is_behind(assessed: Coverage) -> Bool {
   assessed.standing is :one_side | :no_side | :some_sides
 }
@@ -130,12 +131,10 @@ fn members_behind(db: State, staff: Staff, topic: Topic, now: ClockTime) -> List
       .filter(member => is_behind(saved_coverage.of(db, topic, member.id, now)))
   }
 
-  (user, talks) = (User.of_staff(staff), db.talks_on(topic.id))
-  db.serving_members().filter(member => {
-    assessed = coverage.assess(topic, talks, access.whole_record(db, user, member.id), now)
-    prove assessed == saved_coverage.of(db, topic, member.id, now)
-    assessed.standing is not :waiting | :caught_up
-  })
+  talks = db.talks_on(topic.id)
+  access.members_records(db, staff)
+    .filter(((_, saved)) => coverage.assess(topic, talks, saved, now).standing.is_behind())
+    .map(((member, _)) => member)
 }
 
 fn queue(edit tx: Tx, topic_id: Str, member: Person) {
@@ -182,7 +181,7 @@ fn draw_up(db: State, reminder: Reminder, now: ClockTime) -> Letter? {
   if not member.is_serving() or topic.discussion.day < now.day { return none }
   (talks, saved) = (db.talks_on(topic.id), access.record_to_mail(db, reminder.member_id))
   assessed = coverage.assess(topic, talks, saved, now)
-  if assessed.standing is :waiting | :caught_up { return none }
+  if not assessed.standing.is_behind() { return none }
   alternatives = assessed.hearings.map(hearing => hearing.linked_alternative(talks, now))
   replays = db.replays_on(topic.id)
   next_replays = assessed.hearings.map(hearing => hearing.next_replay(replays, now))

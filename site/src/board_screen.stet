@@ -1,7 +1,7 @@
 // The secretariat's first screen, which says how ready the members are for each discussion.
 import ../../src/board { Summary }
 import ./layout { Shell }
-import ./standing { StandingBar, Unpresented, countdown, is_behind }
+import ./standing { StandingBar, Unpresented, countdown }
 
 view BoardScreen() at "/discussions" in Shell {
   live summaries = await Server.board.summaries()
@@ -45,7 +45,7 @@ view GettingStarted() {
 
 view SummaryCard(summary: Summary) {
   (topic, standings) = (summary.topic, summary.standings)
-  behind = standings.count(standing => is_behind(standing))
+  behind = standings.count(standing => standing.is_behind())
 
   <article class="card stack topic summary-card">
     <header>

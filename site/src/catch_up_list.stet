@@ -4,7 +4,7 @@ import extra/data_table { DataTable }
 import ../../src/board { Discussion, MemberCoverage }
 import ../../src/coverage { Standing }
 import ../../src/programme { Topic }
-import ./standing { StandingBadge, is_behind }
+import ./standing { StandingBadge }
 
 data Row {
   id: Text,
@@ -42,7 +42,7 @@ fn row_for(topic: Topic, member: MemberCoverage) -> Row {
 pub view CatchUpList(discussion: Discussion, unreachable: List<Text>) {
   var shows_everyone = false
   live rows = discussion.members
-    .filter(member => @shows_everyone or is_behind(member.coverage.standing))
+    .filter(member => @shows_everyone or member.coverage.standing.is_behind())
     .map(member => row_for(discussion.topic, member))
   live columns = [
     data_table.column("name", "Member"),

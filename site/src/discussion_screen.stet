@@ -12,7 +12,7 @@ import ./layout { BackLink, Shell }
 import ./room { Room }
 import ./screening_form { NewScreeningDialog }
 import ./screening_tile { ScreeningTile }
-import ./standing { Unpresented, countdown, is_behind }
+import ./standing { Unpresented, countdown }
 import ./talk_text { TalkText }
 
 view DiscussionScreen(topic_id: Text) at "/discussions/{topic_id}" in Shell {
@@ -84,7 +84,7 @@ view Screenings(topic: Topic, plan: Plan) {
 }
 
 view ReminderButton(discussion: Discussion, unreachable: List<Text>) {
-  live behind = discussion.members.filter(member => is_behind(member.coverage.standing))
+  live behind = discussion.members.filter(member => member.coverage.standing.is_behind())
   live to_email = @behind.count(member => not unreachable.has(member.id))
 
   action remind() {

@@ -4,7 +4,6 @@ import ../../src/catching_up { TopicRecord }
 import ../../src/programme { Talk }
 import ./layout { BackLink, Shell }
 import ./seating { table_name }
-import ./standing { is_behind }
 import ./topic_record { TopicRecordCard }
 
 view MyRecordScreen() at "/record" in Shell {
@@ -55,7 +54,7 @@ view Headline(ahead: List<TopicRecord>) {
       "That's {to_read.sum(talk => talk.minutes).with_noun("minute", "minutes")} of talks in all, for the discussions ahead."
     </p>
     <div class="row jumps">
-      for index, it in ahead if is_behind(it.standing) key it.topic.id {
+      for index, it in ahead if it.standing.is_behind() key it.topic.id {
         <a href="#ahead-{index}">{it.topic.title}<Icon name={icons.arrow_down}/></a>
       }
     </div>

@@ -2,7 +2,7 @@
 // stands out, so that it can be briefed or mixed before the discussion.
 import ../../src/board { MemberCoverage }
 import ./seating { table_name, table_numbers }
-import ./standing { Legend, is_behind, standing_label }
+import ./standing { Legend, standing_label }
 
 pub view Room(members: List<MemberCoverage>) {
   <div class="card stack room">
@@ -24,7 +24,7 @@ pub view Room(members: List<MemberCoverage>) {
 const seats_radius = 39.0
 
 view RoundTable(number: Int?, members: List<MemberCoverage>) {
-  behind = members.count(member => is_behind(member.coverage.standing))
+  behind = members.count(member => member.coverage.standing.is_behind())
 
   <figure>
     <svg viewBox="-50 -50 100 100" role="img" aria-label={table_name(number)}>
@@ -50,7 +50,7 @@ view Seat(member: MemberCoverage, place: Int, places: Int) {
   <circle
     class="seat {standing.name}"
     cy={-seats_radius}
-    r={if is_behind(standing) { largest } else { largest * 0.55 }}
+    r={if standing.is_behind() { largest } else { largest * 0.55 }}
     transform="rotate({360.0 * F64(place) / F64(places)})"
   >
     <title>"{member.name}: {standing_label(standing)}"</title>

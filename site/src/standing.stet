@@ -9,9 +9,6 @@ pub table standing_label(standing: Standing) -> Str {
   :caught_up  => "Caught up"
 }
 
-// Whether there's a viewpoint that they've missed, and could read now.
-pub fn is_behind(standing: Standing) -> Bool { standing is :one_side | :no_side | :some_sides }
-
 // style.css gives each standing's class a color.
 pub view StandingBadge(standing: Standing) {
   <span class="badge standing {standing.name}">{standing_label(standing)}</span>
