@@ -65,6 +65,10 @@ pub State is saved_state.Stored {
     reading_rules(before, after, edit tx)
     screening_rules(before, after, unchanged, edit tx)
     roll_rules(before, after, unchanged, edit tx)
+
+    // A function passes its helpers' `proved require` lines on to its callers only if it has one
+    // too.
+    proved require true
   }
 
   fn invariants(before: State, after: State, edit checks: saved_state.Checks) {

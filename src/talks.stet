@@ -62,13 +62,23 @@ spec fn only_clears_absences(before: State, after: State, talk_id: Str) -> Bool 
   }
 }
 
+// Whether each row of attendance is as it was, or is saved under its owner.
+spec fn keeps_every_row(before: State, after: State) -> Bool {
+  every id: Text {
+    identical(after.attendance.row(id), before.attendance.row(id))
+      or after.attendance.row(id)?.owner == id
+  }
+}
+
 // Nobody was absent from a talk that didn't take place, so those marks go. If anyone has attended
 // or read it, then it did take place, and this refuses.
 fn clear_register(edit db: State, staff: Staff, talk_id: Str, refusal: Str) {
   claim only_clears_absences(old db, db, talk_id)
+  claim keeps_every_row(old db, db)
 
   for person_id in db.people.all().keys() {
     invariant only_clears_absences(old db, db, talk_id)
+    invariant keeps_every_row(old db, db)
 
     var saved = access.whole_record(db, User.of_staff(staff), person_id)
     if saved.has_heard(talk_id) {
