@@ -52,8 +52,7 @@ fn tally(
       present: everyone.count(((_, known)) => known.attendance.presence(talk.id) == :present),
       absent: everyone.count(((_, known)) => known.attendance.presence(talk.id) == :absent),
       unmarked: everyone.count(
-        ((member, known)) => known.attendance.presence(talk.id) is none
-          and not member.joined_after(talk)
+        ((member, known)) => member.is_still_to_mark(talk, known.attendance)
       ),
       flagged: assessed.count(it => it.needs(talk, now)),
     })
@@ -62,6 +61,8 @@ fn tally(
   registers.sorted_by(it => (it.talk.starts, it.talk.id[..]))
 }
 
+// "Mark the rest present" leaves out a member who joined later, and one who was placed later. Only
+// the first excuses a missing mark, so the second is still to mark.
 pub data Line {
   key member_id: Text,
   name: Text,
@@ -106,8 +107,8 @@ export query register(user: User, db: State, now: Now, talk_id: Text) -> Registe
       table_number: member.table_number,
       presence: saved?.presence,
       marked_by: saved.map(it => db.person(it.marked_by).name),
-      joined_later: member.joined_after(talk),
-      placed_later: member.was_placed_after(talk),
+      joined_later: member.joined_later(talk),
+      placed_later: member.placed_later(talk),
       needs_this: coverage.assess(topic, talks, known, local_now).needs(talk, local_now),
     }
   })
@@ -166,8 +167,8 @@ export mutation mark(
   save(edit db, user, member_id, talk_id, presence)
 }
 
-// Whether they joined on a later day than the talk, or took their place once it had ended.
-spec fn came_later(db: State, member_id: Str, talk_id: Str) -> Bool {
+// The claims' own wording of `Person.joined_later` and `Person.placed_later`.
+spec fn joined_or_placed_later(db: State, member_id: Str, talk_id: Str) -> Bool {
   db.people.row(member_id) is some(member)
     and db.talks.row(talk_id) is some(talk)
     and ((member.joined_on is some(day) and talk.starts.day < day)
@@ -187,7 +188,7 @@ spec fn only_fills_blanks(
       or (member_ids.has(anyone)
         and talk == talk_id
         and earlier is none
-        and not came_later(before, anyone, talk)
+        and not joined_or_placed_later(before, anyone, talk)
         and later == Mark { presence: :present, marked_by: user.id })
   }
 }
@@ -207,7 +208,7 @@ export mutation mark_rest_present(
       and every id in member_ids { access.is_marker(old db, user, id) })
   claim if succeeds {
     every id in member_ids {
-      db.saved_mark(id, talk_id) is not none or came_later(old db, id, talk_id)
+      db.saved_mark(id, talk_id) is not none or joined_or_placed_later(old db, id, talk_id)
     }
   }
 
@@ -215,7 +216,7 @@ export mutation mark_rest_present(
 
   // The harm: someone is credited with a talk that was given before they came to the table.
   claim every anyone: Text, heard: Text {
-    if came_later(old db, anyone, heard) {
+    if joined_or_placed_later(old db, anyone, heard) {
       db.saved_mark(anyone, heard) == (old db).saved_mark(anyone, heard)
     }
   }
@@ -228,12 +229,12 @@ export mutation mark_rest_present(
     invariant only_fills_blanks(old db, db, user, talk_id, member_ids)
     invariant every id in member_ids[..done] {
       access.is_marker(old db, user, id)
-        and (db.saved_mark(id, talk_id) is not none or came_later(old db, id, talk_id))
+        and (db.saved_mark(id, talk_id) is not none or joined_or_placed_later(old db, id, talk_id))
     }
 
     access.check_may_mark(db, user, member_id)
     member = db.person(member_id)
-    if member.joined_after(talk) or member.was_placed_after(talk) { continue }
+    if member.joined_later(talk) or member.placed_later(talk) { continue }
     if access.attendance(db, user, member_id).presence(talk_id) is none {
       save(edit db, user, member_id, talk_id, :present)
     }

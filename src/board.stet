@@ -121,10 +121,7 @@ fn assess_all(db: State, topic: Topic, everyone: [(Person, Record)], now: ClockT
 
   registers = talks.filter(talk => talk.starts <= now).map(talk => OpenRegister {
     talk,
-    unmarked: everyone.count(
-      ((member, saved)) => saved.attendance.presence(talk.id) is none
-        and not member.joined_after(talk)
-    ),
+    unmarked: everyone.count(((member, saved)) => member.is_still_to_mark(talk, saved.attendance)),
   })
 
   Discussion {

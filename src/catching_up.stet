@@ -121,7 +121,7 @@ fn talk_record(
     has_begun: talk.starts <= now,
     has_ended: talk.has_ended(now),
     presence: saved.attendance.presence(talk.id),
-    joined_later: member.joined_after(talk),
+    joined_later: member.joined_later(talk),
     watched_at: watched.map(replay => replay.starts).sorted(),
     is_read: saved.reading.talk_ids.has(talk.id),
   }

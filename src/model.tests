@@ -105,7 +105,7 @@ pub fn Model.apply(edit self, step: Step) -> Bool {
     :mark_rest(caller, talk) => {
       if not @takes_attendance(caller) or not @has_begun(talk) { return false }
       for member in @marked_by(caller) {
-        if @lacks_mark(member, talk) and not @changed_after(member, talk) {
+        if @lacks_mark(member, talk) and not @placed_later(member, talk) {
           @marks[(member, talk)] = :present
         }
       }
@@ -233,7 +233,7 @@ fn Model.had_ended(self, talk: Int, day: Int) -> Bool {
 
 pub fn Model.has_ended(self, talk: Int) -> Bool { @had_ended(talk, @today) }
 
-pub fn Model.changed_after(self, person: Int, talk: Int) -> Bool {
+pub fn Model.placed_later(self, person: Int, talk: Int) -> Bool {
   @people[person].changed_on.any(day => @had_ended(talk, day))
 }
 

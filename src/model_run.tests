@@ -426,7 +426,7 @@ fn Run.compare_registers(self, caller: Int) {
     lines = @clients[caller].send(Server.attendance.register(shown.talk.id)).lines
     expect lines.map(line => (line.member_id, line.needs_this)) == flags
     expect lines.map(line => line.placed_later)
-      == @model.marked_by(caller).map(member => @model.changed_after(member, talk))
+      == @model.marked_by(caller).map(member => @model.placed_later(member, talk))
     expect shown.flagged == flags.count(((_, is_flagged)) => is_flagged)
   }
 }

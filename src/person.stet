@@ -2,6 +2,7 @@
 import time
 import ../share/clock { ClockTime }
 import ./programme { Talk }
+import ./record { Attendance }
 import ./roles { Role }
 
 pub type Name = Text
@@ -25,13 +26,18 @@ pub data Person {
 // Whether they're one of those who have to hear every side.
 pub fn Person.is_serving(self) -> Bool { @role is :member and not @has_left }
 
-// Whether the talk starts before the day that they joined, so that nobody need mark them for it.
-pub fn Person.joined_after(self, talk: Talk) -> Bool {
+// Whether the talk starts before the day that they joined. Nobody need mark them for it, and "Mark
+// the rest present" doesn't.
+pub fn Person.joined_later(self, talk: Talk) -> Bool {
   @joined_on is some(day) and talk.starts.day < day
 }
 
-// Whether they took their place once the talk had ended, so that its register can't assume that
-// they were there.
-pub fn Person.was_placed_after(self, talk: Talk) -> Bool {
+// Whether they took their place once the talk had ended. They may have heard it at another table,
+// so they still need a mark, but "Mark the rest present" can't assume that they were there.
+pub fn Person.placed_later(self, talk: Talk) -> Bool {
   @placed_at is some(placed) and talk.has_ended(placed)
+}
+
+pub fn Person.is_still_to_mark(self, talk: Talk, marked: Attendance) -> Bool {
+  record.is_still_to_mark(marked.presence(talk.id), @joined_later(talk))
 }

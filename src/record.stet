@@ -3,6 +3,11 @@
 
 pub type Presence = present | absent
 
+// Whether a talk's register lacks a member's mark. Only having joined later excuses that.
+pub fn is_still_to_mark(presence: Presence?, joined_later: Bool) -> Bool {
+  presence is none and not joined_later
+}
+
 pub data Mark { presence: Presence, marked_by: Text }
 
 // What facilitators have recorded, by talk id. A talk that nobody has marked yet has no entry.

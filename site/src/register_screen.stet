@@ -3,7 +3,7 @@
 import icons { Icon }
 import ../../src/account
 import ../../src/attendance { Line }
-import ../../src/record { Presence }
+import ../../src/record { Presence, is_still_to_mark }
 import ./layout { BackLink, Shell }
 import ./seating { table_name, table_numbers }
 
@@ -84,7 +84,7 @@ view TableRegister(talk_id: Text, name: Str, lines: List<Line>, is_open: Bool) {
         >
           <Icon name={icons.check_check}/>{@action_name}
         </button>
-      } else if lines.all(line => line.presence is not none or line.joined_later) {
+      } else if not lines.any(line => is_still_to_mark(line.presence, line.joined_later)) {
         <span class="badge success end">"All marked"</span>
       }
     </header>

@@ -1,6 +1,7 @@
 // One topic in a member's record, with its viewpoints side by side.
 import icons { Icon }
 import ../../src/catching_up { TalkRecord, TopicRecord, ViewpointRecord }
+import ../../src/record { is_still_to_mark }
 import ./standing { Ring, StandingBadge, countdown, hearing_class }
 import ./talk_text { TalkText, TranscriptLink }
 
@@ -85,7 +86,9 @@ view ViewpointTile(shown: ViewpointRecord, is_mine: Bool) {
         <TalkText talk={listed.talk}/>
       </div>
       if @is_missed
-          and shown.talks.any(it => it.has_begun and it.presence is none and not it.joined_later) {
+          and shown.talks.any(
+            it => it.has_begun and is_still_to_mark(it.presence, it.joined_later)
+          ) {
         <small class="muted unmarked">
           "Attendance hasn't been marked for every talk on this viewpoint, so this may change."
         </small>
