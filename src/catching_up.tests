@@ -122,6 +122,7 @@ test "a member who heard one side is offered the shortest talk for the other, an
     expect headline(tab)[0] == "You're ready for the discussions ahead"
       and tab.texts(css(".ring")) == ["2/2"]
     expect tab.texts(css(".standing, .verdict")) == ["Caught up", "Heard in the room", "Read"]
+    expect tab.is_focused("I've read C")
     tab.click("I've read C")
     expect tab.texts(css(".standing")) == ["One side only"]
 

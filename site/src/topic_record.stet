@@ -1,6 +1,7 @@
 // One topic in a member's record, with its viewpoints side by side.
 import icons { Icon }
 import ../../src/catching_up { TalkRecord, TopicRecord, ViewpointRecord }
+import ../../src/coverage { Hearing }
 import ../../src/record { is_still_to_mark }
 import ./standing { Ring, StandingBadge, countdown, hearing_class }
 import ./talk_text { TalkText, TranscriptLink }
@@ -52,68 +53,78 @@ fn has_read_box(listed: TalkRecord) -> Bool { listed.has_ended or listed.is_read
 
 view ViewpointTile(shown: ViewpointRecord, is_mine: Bool) {
   live featured = featured_talk(shown)
-  live alternative = shown.talks.first_where(it => it.talk.id == shown.linked_alternative?.id)
-  live was_there = @featured?.presence == :present
-  live has_watched = @featured?.watched_at.is_empty() == false
-  live is_missed = shown.hearing is :missed(_)
 
   <div class="viewpoint {hearing_class(shown.hearing)}">
-    <p class="verdict">
-      match shown.hearing {
-        :heard(_) => {
-          <Icon name={icons.circle_check}/>
-          if @was_there {
-            "Heard in the room"
-          } else if @has_watched {
-            "Heard at a screening"
-          } else {
-            "Read"
-          }
-        }
-        :missed(_) => { <Icon name={icons.circle_alert}/>"Not heard yet" }
-        :to_come(_) | :no_talk => {
-          <Icon name={icons.clock}/>
-          if @featured?.has_begun == true { "Being given now" } else { "Still to come" }
-        }
-      }
-    </p>
+    <Verdict hearing={shown.hearing} featured={@featured}/>
     <h3>{shown.viewpoint.name}</h3>
     if @featured is some(listed) {
-      <div class="featured">
-        if @is_missed {
-          <small class="lead-in">"The shortest way to catch up"</small>
-        }
-        <TalkText talk={listed.talk}/>
-      </div>
-      if @is_missed
-          and shown.talks.any(
-            it => it.has_begun and is_still_to_mark(it.presence, it.joined_later)
-          ) {
-        <small class="muted unmarked">
-          "Attendance hasn't been marked for every talk on this viewpoint, so this may change."
-        </small>
-      }
-      if has_read_box(listed) and not @was_there and not @has_watched {
-        <CatchUpRow listed={listed} is_mine={is_mine}/>
-      }
-      if @alternative is some(linked) {
-        <div class="featured">
-          <small class="lead-in">"Or the shortest with a transcript link"</small>
-          <TalkText talk={linked.talk}/>
-        </div>
-        <CatchUpRow listed={linked} is_mine={is_mine}/>
-      }
-      if shown.next_replay is some(replay) {
-        <div class="featured talk-text next-replay">
-          <small class="lead-in">"Or watch at a screening"</small>
-          <strong>"{replay.starts.in_words()} · {replay.place}"</strong>
-          <small>"{replay.talk.title} · {replay.talk.minutes} min"</small>
-        </div>
-      }
+      <FeaturedTalk shown={shown} listed={listed} is_mine={is_mine}/>
+      <OtherOffers shown={shown} is_mine={is_mine}/>
     } else {
       <p class="muted">"No talk has been listed yet."</p>
     }
   </div>
+}
+
+fn how_heard(listed: TalkRecord) -> Str {
+  if listed.presence == :present { return "Heard in the room" }
+  if listed.watched_at.is_empty() { "Read" } else { "Heard at a screening" }
+}
+
+view Verdict(hearing: Hearing, featured: TalkRecord?) {
+  <p class="verdict">
+    match hearing {
+      :heard(_) => {
+        <Icon name={icons.circle_check}/>
+        if featured is some(listed) { {how_heard(listed)} }
+      }
+      :missed(_) => { <Icon name={icons.circle_alert}/>"Not heard yet" }
+      :to_come(_) | :no_talk => {
+        <Icon name={icons.clock}/>
+        if featured?.has_begun == true { "Being given now" } else { "Still to come" }
+      }
+    }
+  </p>
+}
+
+// One view draws it whether it's missed or heard, so that its box keeps the focus when it's ticked.
+view FeaturedTalk(shown: ViewpointRecord, listed: TalkRecord, is_mine: Bool) {
+  live is_missed = shown.hearing is :missed(_)
+  live lacks_marks =
+    shown.talks.any(it => it.has_begun and is_still_to_mark(it.presence, it.joined_later))
+
+  <div class="featured">
+    if @is_missed { <small class="lead-in">"The shortest way to catch up"</small> }
+    <TalkText talk={listed.talk}/>
+  </div>
+  if @is_missed and @lacks_marks {
+    <small class="muted unmarked">
+      "Attendance hasn't been marked for every talk on this viewpoint, so this may change."
+    </small>
+  }
+  if has_read_box(listed) and listed.presence != :present and listed.watched_at.is_empty() {
+    <CatchUpRow listed={listed} is_mine={is_mine}/>
+  }
+}
+
+// The ways to fill a gap, apart from its shortest talk.
+view OtherOffers(shown: ViewpointRecord, is_mine: Bool) {
+  live alternative = shown.talks.first_where(it => it.talk.id == shown.linked_alternative?.id)
+
+  if @alternative is some(linked) {
+    <div class="featured">
+      <small class="lead-in">"Or the shortest with a transcript link"</small>
+      <TalkText talk={linked.talk}/>
+    </div>
+    <CatchUpRow listed={linked} is_mine={is_mine}/>
+  }
+  if shown.next_replay is some(replay) {
+    <div class="featured talk-text next-replay">
+      <small class="lead-in">"Or watch at a screening"</small>
+      <strong>"{replay.starts.in_words()} · {replay.place}"</strong>
+      <small>"{replay.talk.title} · {replay.talk.minutes} min"</small>
+    </div>
+  }
 }
 
 view CatchUpRow(listed: TalkRecord, is_mine: Bool) {
