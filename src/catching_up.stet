@@ -25,6 +25,8 @@ pub data TalkRecord {
   is_read: Bool,
 }
 
+// For a gap, the record and the reminder both offer what's here: the shortest talk, which is in
+// `hearing`, one with a link if that has none, and the next replay.
 pub data ViewpointRecord {
   viewpoint: Viewpoint,
   hearing: Hearing,
@@ -43,14 +45,18 @@ pub data TopicRecord {
 
 pub data MemberRecord { name: Text, table_number: Int?, topics: List<TopicRecord> }
 
-// Whether it has every topic, and says of each where that member really stands.
+// Whether it says where that member really stands on its topic.
+pub spec fn is_true_of(shown: TopicRecord, db: State, member_id: Str, now: ClockTime) -> Bool {
+  expected = saved_coverage.of(db, shown.topic, member_id, now)
+  shown.standing == expected.standing
+    and shown.viewpoints.map(side => side.viewpoint) == shown.topic.viewpoints
+    and shown.viewpoints.map(side => side.hearing) == expected.hearings
+}
+
+// Whether it has every topic, and is true of each.
 spec fn is_record_of(shown: MemberRecord, db: State, member_id: Str, now: ClockTime) -> Bool {
-  shown.topics.map(it => it.topic) == db.topics_in_order() and every it in shown.topics {
-    expected = saved_coverage.of(db, it.topic, member_id, now)
-    it.standing == expected.standing
-      and it.viewpoints.map(side => side.viewpoint) == it.topic.viewpoints
-      and it.viewpoints.map(side => side.hearing) == expected.hearings
-  }
+  shown.topics.map(it => it.topic) == db.topics_in_order()
+    and every it in shown.topics { is_true_of(it, db, member_id, now) }
 }
 
 export query mine(user: User, db: State, now: Now) -> MemberRecord {
@@ -75,7 +81,7 @@ fn member_record(db: State, user: User, member_id: Str, now: ClockTime) -> Membe
   MemberRecord { name: member.name, table_number: member.table_number, topics }
 }
 
-fn topic_record(
+pub fn topic_record(
   topic: Topic,
   talks: [Talk],
   replays: [Replay],

@@ -12,14 +12,14 @@ import server/rules
 import ../share/clock { ClockTime }
 import ./access
 import ./account_mail
+import ./catching_up { TopicRecord }
 import ./coverage { Coverage }
 import ./irish_time
 import ./mail_settings { Mailer }
 import ./person { Person }
 import ./programme { Talk, Topic }
 import ./saved_coverage
-import ./screening { Replay }
-import ./state { database, State }
+import ./state { State, database }
 
 // This stops two of the secretariat from both sending the same reminders.
 const least_gap = 1h
@@ -153,14 +153,7 @@ fn check_is_due(db: State, topic: Topic, now: Moment) {
   }
 }
 
-// The lists have an item for each of the topic's viewpoints.
-data Letter {
-  member: Person,
-  topic: Topic,
-  assessed: Coverage,
-  alternatives: List<Talk?>,
-  next_replays: List<Replay?>,
-}
+data Letter { member: Person, record: TopicRecord }
 
 // Returns none if the member no longer needs reminding.
 fn draw_up(db: State, reminder: Reminder, now: ClockTime) -> Letter? {
@@ -173,19 +166,16 @@ fn draw_up(db: State, reminder: Reminder, now: ClockTime) -> Letter? {
       and is_behind(saved_coverage.of(db, topic, reminder.member_id, now)))
   claim if result is some(letter) {
     db.people.row(reminder.member_id) == letter.member
-      and db.topics.row(reminder.topic_id) == letter.topic
-      and letter.assessed == saved_coverage.of(db, letter.topic, reminder.member_id, now)
+      and db.topics.row(reminder.topic_id) == letter.record.topic
+      and catching_up.is_true_of(letter.record, db, reminder.member_id, now)
   }
 
   (member, topic) = (try db.people.get(reminder.member_id), try db.topics.get(reminder.topic_id))
   if not member.is_serving() or topic.discussion.day < now.day { return none }
-  (talks, saved) = (db.talks_on(topic.id), access.record_to_mail(db, reminder.member_id))
-  assessed = coverage.assess(topic, talks, saved, now)
-  if not assessed.standing.is_behind() { return none }
-  alternatives = assessed.hearings.map(hearing => hearing.linked_alternative(talks, now))
-  replays = db.replays_on(topic.id)
-  next_replays = assessed.hearings.map(hearing => hearing.next_replay(replays, now))
-  Letter { member, topic, assessed, alternatives, next_replays }
+  (talks, replays) = (db.talks_on(topic.id), db.replays_on(topic.id))
+  saved = access.record_to_mail(db, reminder.member_id)
+  record = catching_up.topic_record(topic, talks, replays, member, saved, now)
+  if record.standing.is_behind() { Letter { member, record } } else { none }
 }
 
 fn talk_lines(talk: Talk) -> Text {
@@ -194,14 +184,14 @@ fn talk_lines(talk: Talk) -> Text {
 }
 
 fn Letter.text(self, record_link: Href) -> Text {
-  Letter { member, topic, assessed, alternatives, next_replays } = self
-  var text: Text = "Dear {member.name},\n\nThe assembly discusses “{topic.title}” on {topic.discussion.in_words()}. "
+  topic = @record.topic
+  var text: Text = "Dear {@member.name},\n\nThe assembly discusses “{topic.title}” on {topic.discussion.in_words()}. "
   text.add("Here is the shortest talk for each viewpoint that isn't on your record yet.\n\n")
-  for index, viewpoint in topic.viewpoints {
-    :missed(talk) = assessed.hearings[index] else continue
-    text.add("{viewpoint.name}\n{talk_lines(talk)}")
-    if alternatives[index] is some(linked) { text.add("Or read {talk_lines(linked)}") }
-    if next_replays[index] is some(replay) {
+  for side in @record.viewpoints {
+    :missed(talk) = side.hearing else continue
+    text.add("{side.viewpoint.name}\n{talk_lines(talk)}")
+    if side.linked_alternative is some(linked) { text.add("Or read {talk_lines(linked)}") }
+    if side.next_replay is some(replay) {
       text.add(
         "Or watch “{replay.talk.title}” at a screening: {replay.starts.in_words()}, {replay.place}\n"
       )
@@ -265,7 +255,7 @@ fn send_one(mailer: Mailer, site_url: Href, job: jobs.Job<Reminder>) -> Outcome 
   message = smtp.Mail {
     sender: smtp.Mailbox { name: "", address: mailer.sender },
     to: [smtp.Mailbox { name: "", address: recipient }],
-    subject: "Before we discuss “{letter.topic.title}”",
+    subject: "Before we discuss “{letter.record.topic.title}”",
     text: letter.text("{site_url}/record"),
   }
 
