@@ -16,9 +16,9 @@ import server/private_rows
 import server/saved_state
 import ./access
 import ./account_mail
+import ./outbox
 import ./people
 import ./privacy
-import ./reminders
 import ./routes
 import ./state { database }
 
@@ -31,7 +31,7 @@ claim never uses private_rows.read_as except [
   state.State.rules,
 ]
 
-claim never uses access.record_to_mail except [reminders.send_one]
+claim never uses access.record_to_mail except [outbox.send_one]
 
 // This is the only way to invite someone, and it makes sure that their mail can be sent.
 claim never uses password_reset.invite except [account_mail.invite]

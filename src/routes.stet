@@ -6,6 +6,7 @@ import ./account_mail
 import ./attendance
 import ./board
 import ./catching_up
+import ./outbox
 import ./people
 import ./planning
 import ./reminders
@@ -38,7 +39,7 @@ pub fn add(edit router: backend.Router) {
   watching.add_routes(edit router)
   backend.add_sign_out(edit router, database)
   router.background(() => account_mail.send_links(database))
-  router.background(() => reminders.deliver())
+  router.background(() => outbox.deliver())
 }
 
 // Says who sent each request.

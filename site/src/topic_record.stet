@@ -94,7 +94,9 @@ view FeaturedTalk(shown: ViewpointRecord, listed: TalkRecord, is_mine: Bool) {
     shown.talks.any(it => it.has_begun and is_still_to_mark(it.presence, it.joined_later))
 
   <div class="featured">
-    if @is_missed { <small class="lead-in">"The shortest way to catch up"</small> }
+    if @is_missed {
+      <small class="lead-in">"The shortest way to catch up"</small>
+    }
     <TalkText talk={listed.talk}/>
   </div>
   if @is_missed and @lacks_marks {
