@@ -15,16 +15,16 @@ import ./roles { Role }
 import ./screenings { ScreeningDetails }
 
 // Starts the server and runs a scene. It begins on Monday 1 March 2027, just after 09:00.
-pub fn play(scene: fn()) {
-  settings: [Str] = [
+pub fn play(scene: fn()) { scenarios.run(main.main, settings: scene_settings(), scene) }
+
+pub fn scene_settings() -> List<Text> {
+  [
     "ADMIN_EMAIL=admin@example.com",
     "ADMIN_PASSWORD=a-password",
     "SMTP={scenarios.mail_relay_address("smtp")}",
     "MAIL_FROM=app@example.com",
     "SITE_URL=https://app.example",
   ]
-
-  scenarios.run(main.main, settings: settings, scene)
 }
 
 // Until late March, the Irish clock shows UTC.
@@ -35,7 +35,7 @@ pub fn wait_until(text: Str) {
 
 // ## People
 
-// The settings in `play` add the first of the secretariat, who is `signed_in("admin")`.
+// `scene_settings` adds the first of the secretariat, who is `signed_in("admin")`.
 pub fn signed_in(name: Str) -> TestClient {
   signing_in = Server.account.sign_in("{name}@example.com", "a-password")
   as_user(name).with_login(anonymous().post_call(signing_in))
