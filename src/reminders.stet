@@ -99,10 +99,16 @@ fn members_behind(db: State, staff: Staff, topic: Topic, now: ClockTime) -> List
       .filter(member => is_behind(saved_coverage.of(db, topic, member.id, now)))
   }
 
-  talks = db.talks_on(topic.id)
-  access.members_records(db, staff)
-    .filter(((_, saved)) => coverage.assess(topic, talks, saved, now).standing.is_behind())
-    .map(((member, _)) => member)
+  (everyone, talks) = (access.members_records(db, staff), db.talks_on(topic.id))
+  var behind = List<Person>()
+  for done, (member, saved) in everyone {
+    invariant behind == db.serving_members()[..done]
+      .filter(it => is_behind(saved_coverage.of(db, topic, it.id, now)))
+
+    if coverage.assess(topic, talks, saved, now).standing.is_behind() { behind.push(member) }
+  }
+
+  behind
 }
 
 fn check_is_due(db: State, topic: Topic, now: Moment) {
