@@ -1,13 +1,59 @@
-import test_tabs { BrowserTab, css }
-import server/scenarios { kill, start }
+import test_tabs { BrowserTab, css, open_tab }
+import server/scenarios { checkpoint, kill, start }
 import ./attendance
 import ./catching_up
 import ./coverage { Standing }
-import ./helpers { play }
+import ./helpers { mailed_code, play, sign_in_by_form }
 import ./peat_day { set_up_ann_and_cy_behind, set_up_two_tables }
 import ./record { Presence }
 import ./sample { Assembly, sample_assembly }
 import ./talks
+
+test "the example in README.md runs as shown" with scenarios, test_tabs {
+  play(() => {
+    (tab, since) = (open_tab("/"), checkpoint())
+    sign_in_by_form(tab, "admin", "a-password")
+    tab.click("Programme")
+    tab.click("Add a topic")
+    tab.type("Topic", "Peat")
+    tab.type("Day of the discussion", "2027-03-02")
+    tab.type("Time", "14:00")
+    tab.type("Viewpoint 1", "For")
+    tab.type("Viewpoint 2", "Against")
+    tab.click("Save topic")
+    for (viewpoint, title, starts) in [("For", "Bogs", "10:00"), ("Against", "Turf", "11:00")] {
+      tab.click("Add a talk for {viewpoint}")
+      tab.type("Title", title)
+      tab.type("Speaker", "Dr Walsh")
+      tab.type("Day", "2027-02-28")
+      tab.type("Starts at", starts)
+      tab.type("Minutes", "20")
+      tab.click("Save talk")
+    }
+
+    tab.click("People")
+    tab.click("Invite someone")
+    tab.type("Their email", "ann@example.com")
+    tab.type("Their name", "Ann")
+    tab.type("Joined on (optional)", "")
+    tab.click("Send invitation")
+    for label in ["Attendance", "Bogs", "Ann present", "All talks", "Turf", "Ann absent"] {
+      tab.click(label)
+    }
+
+    tab.click("Discussions")
+    expect tab.is_visible("1 of 1 to catch up")
+
+    tab.visit("/reset#{mailed_code("ann", since)}")
+    tab.type("Password", "another long password")
+    tab.click("Set password")
+    tab.click("Sign in with it")
+    sign_in_by_form(tab, "ann", "another long password")
+    expect tab.texts(css(".standing, .viewpoint.missed strong")) == ["One side only", "Turf"]
+    tab.click("I've read Turf")
+    expect tab.texts(css(".standing")) == ["Caught up"]
+  })
+}
 
 type TalkIndex = Int where 0 <= it < 3
 type Step = marked(TalkIndex, Presence?) | ticked(TalkIndex, Bool) | moved_table | restarted
