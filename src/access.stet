@@ -131,14 +131,19 @@ pub fn whole_record(db: State, user: User, member_id: Str) -> Record {
   }
 }
 
-// Every member who hasn't left, by name, each with their whole record.
-pub fn members_records(db: State, staff: Staff) -> List<(Person, Record)> {
+// Gives `f` each member who hasn't left, by name, with their whole record. It opens one at a time,
+// which is much quicker than holding them all.
+pub fn map_records<T: Owned>(
+  db: State,
+  staff: Staff,
+  f: pure fn(Person, take Record) -> T,
+) -> List<T> {
   claim if succeeds {
-    identical(result, db.serving_members().map(member => (member, db.saved_record(member.id))))
+    identical(result, db.serving_members().map(member => f(member, db.saved_record(member.id))))
   }
 
   user = User.of_staff(staff)
-  db.serving_members().map(member => (copy member, whole_record(db, user, member.id)))
+  db.serving_members().map(member => f(member, whole_record(db, user, member.id)))
 }
 
 // A job has no user to check, so main.stet lets only the one that mails a member call this.

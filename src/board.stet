@@ -50,7 +50,7 @@ export query discussion(staff: Staff, db: State, now: Now, topic_id: Text) -> Di
       }
   }
 
-  assess_all(db, db.topic(topic_id), access.members_records(db, staff), irish_time.at(now))
+  assess_all(db, db.topic(topic_id), records(db, staff), irish_time.at(now))
 }
 
 spec fn saved_standings(db: State, topic: Topic, now: ClockTime) -> [Standing] {
@@ -65,7 +65,7 @@ export query summaries(staff: Staff, db: State, now: Now) -> List<Summary> {
     }
   }
 
-  (everyone, local_now) = (access.members_records(db, staff), irish_time.at(now))
+  (everyone, local_now) = (records(db, staff), irish_time.at(now))
   db.topics_in_order().map(topic => {
     Discussion { days_to_go, members, open_registers, unpresented, .. } =
       assess_all(db, topic, everyone, local_now)
@@ -100,6 +100,14 @@ fn unpresented_viewpoints(topic: Topic, talks: [Talk]) -> List<Text> {
   topic.viewpoints
     .filter(viewpoint => not in_time.any(talk => talk.viewpoint_id == viewpoint.id))
     .map(viewpoint => Text(viewpoint.name))
+}
+
+fn records(db: State, staff: Staff) -> List<(Person, Record)> {
+  claim if succeeds {
+    identical(result, db.serving_members().map(member => (member, db.saved_record(member.id))))
+  }
+
+  access.map_records(db, staff, (member, take saved) => (copy member, saved))
 }
 
 fn assess_all(db: State, topic: Topic, everyone: [(Person, Record)], now: ClockTime) -> Discussion {

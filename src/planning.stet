@@ -19,10 +19,16 @@ pub data Plan { behind: Int, suggested: List<Text>, screenings: List<PlannedScre
 
 export query plan(staff: Staff, db: State, now: Now, topic_id: Text) -> Plan {
   (topic, talks, local_now) = (db.topic(topic_id), db.talks_on(topic_id), irish_time.at(now))
-  var behind = List<Record>(), gaps = List<Coverage>()
-  for (_, saved) in take access.members_records(db, staff) {
+
+  // This keeps the record of each member who is behind, and what they've missed.
+  found = access.map_records(db, staff, (_, take saved) => {
     assessed = coverage.assess(topic, talks, saved, local_now)
-    if not assessed.standing.is_behind() { continue }
+    if assessed.standing.is_behind() { some((saved, assessed)) } else { none }
+  })
+
+  var behind = List<Record>(), gaps = List<Coverage>()
+  for member in take found {
+    (saved, assessed) = take member else continue
     behind.push(saved)
     gaps.push(assessed)
   }

@@ -99,13 +99,17 @@ fn members_behind(db: State, staff: Staff, topic: Topic, now: ClockTime) -> List
       .filter(member => is_behind(saved_coverage.of(db, topic, member.id, now)))
   }
 
-  (everyone, talks) = (access.members_records(db, staff), db.talks_on(topic.id))
+  talks = db.talks_on(topic.id)
+  everyone = access.map_records(db, staff, (member, take saved) => {
+    (copy member, coverage.assess(topic, talks, saved, now).standing)
+  })
+
   var behind = List<Person>()
-  for done, (member, saved) in everyone {
+  for done, (member, standing) in everyone {
     invariant behind == db.serving_members()[..done]
       .filter(it => is_behind(saved_coverage.of(db, topic, it.id, now)))
 
-    if coverage.assess(topic, talks, saved, now).standing.is_behind() { behind.push(member) }
+    if standing.is_behind() { behind.push(member) }
   }
 
   behind

@@ -38,7 +38,7 @@ export query register(staff: Staff, db: State, now: Now, screening_id: Text) -> 
   (listed, local_now) = (db.screening(screening_id), irish_time.at(now))
   (topic, talks) = (db.topic(listed.topic_id), db.talks_on(listed.topic_id))
   replays = db.replays_in(listed)
-  viewers = access.members_records(db, staff).map(((member, saved)) => {
+  viewers = access.map_records(db, staff, (member, take saved) => {
     assessed = coverage.assess(topic, talks, saved, local_now)
     needed = replays.filter(replay => assessed.has_gap_for(replay.talk))
     Viewer {
