@@ -31,7 +31,7 @@ test "no correction to attendance erases a member's reading" {
 
 test "a tick and a correction that are made at once are both kept, through a restart" {
   play(() => {
-    day = set_up_two_tables()
+    day = set_up_peat_day()
     simulate(only: [], () => {
       clients = [copy day.ann, copy day.fay]
       racing = [

@@ -28,10 +28,12 @@ pub fn scene_settings() -> List<Text> {
 }
 
 // Until late March, the Irish clock shows UTC.
-pub fn wait_until(text: Str) {
+pub fn time_until(text: Str) -> Duration {
   then = at(text)
-  wait(then.day.at(then.time) - Moment.from_ms(checkpoint().at))
+  then.day.at(then.time) - Moment.from_ms(checkpoint().at)
 }
+
+pub fn wait_until(text: Str) { wait(time_until(text)) }
 
 // ## People
 

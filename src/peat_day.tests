@@ -3,14 +3,14 @@
 // 10). They're on Peat, which is discussed on 20 March at 14:00. Fay facilitates table 1, where Ann
 // and Bo sit.
 import calls { Edit, Seen }
-import server/scenarios { TestClient, checkpoint, last_as_reply, wait }
+import server/scenarios { TestClient, checkpoint, last_as_reply, move_clock, wait }
 import ../share/clock { at }
 import ./attendance
 import ./board
 import ./catching_up
 import ./coverage { Standing }
 import ./helpers {
-  invited, listed, screening_details, signed_in, talk_details, topic_details, wait_until,
+  invited, listed, screening_details, signed_in, talk_details, time_until, topic_details,
 }
 import ./people { PersonDetails }
 import ./programme { TalkDetails, TopicDetails }
@@ -35,7 +35,8 @@ pub data PeatDay {
 
 // Nobody has any marks yet.
 pub fn set_up_peat_day(now: Str = "2027-03-13 10:00") -> PeatDay {
-  wait_until(now)
+  // There's nothing to happen on the way, and a race is tried in more orders if its scene is short.
+  move_clock(time_until(now))
   (admin, (fay, _), (ann, ann_id), (_, bo_id)) = (
     signed_in("admin"),
     invited("fay", :facilitator, 1),

@@ -237,7 +237,7 @@ test "a talk that's put off starts again with a clean register" with scenarios {
 
 test "if a talk is deleted just as someone hears it, one of the two is refused" with scenarios {
   play(() => {
-    (day, is_tick) = (set_up_two_tables(), each(true, false))
+    (day, is_tick) = (set_up_peat_day(), each(true, false))
     clients = [copy day.admin, if is_tick { copy day.ann } else { copy day.fay }]
     racing = [
       Server.talks.delete(day.a, Seen.of(day.saved_talk(day.a))),
