@@ -74,9 +74,18 @@ pub fn a_member_sees_only_their_own(
 
   if other_id == user.id or user.role >= Role.facilitator.rank() { return proof_only(true) }
   before = outcome(() => ask(user, db, now, asked))
+  spec was = db
   db.attendance.put(other_id, marks)
   db.reading.put(other_id, ticks)
   db.watching.put(other_id, replays)
+
+  // With these two steps, the proof needs no long search, and so no saved file.
+  prove identical(was.saved_record(user.id), db.saved_record(user.id))
+  prove if catching_up.mine(user, was, now) returns earlier
+      and catching_up.mine(user, db, now) returns later {
+    identical(earlier, later)
+  }
+
   after = outcome(() => ask(user, db, now, asked))
   proof_only(identical(before, after))
 }
