@@ -9,6 +9,10 @@ import ./record { Presence }
 import ./sample { Assembly, sample_assembly }
 import ./talks
 
+// `stet eval` runs its lines inside this. It doesn't look for a scene in helpers.tests, and with
+// none here it would start the server with no settings, so that nobody could sign in.
+fn play_for_eval(scene: fn()) { play(scene) }
+
 test "the example in README.md runs as shown" with scenarios, test_tabs {
   play(() => {
     (tab, since) = (open_tab("/"), checkpoint())
