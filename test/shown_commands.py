@@ -4,12 +4,13 @@
 import os, pathlib, re, shutil, subprocess
 
 TOP = pathlib.Path(__file__).resolve().parent.parent
-SOURCES = ["README.md", "AGENTS.md", "NOTES.md", "package.stet", "src/*", "share/*", "site/src/*"]
+GUIDES = ["README.md", "AGENTS.md", "NOTES.md"]
+CODE = ["package.stet", "src/*.stet", "src/*.tests", "share/*.stet", "site/src/*.stet"]
 BROWSERS = ["chrome-headless-shell", "chromium", "chromium-browser", "google-chrome"]
 
 
 def find_in_project(pattern):
-    texts = [path.read_text() for source in SOURCES for path in TOP.glob(source) if path.is_file()]
+    texts = [path.read_text("utf-8") for files in GUIDES + CODE for path in TOP.glob(files)]
     found = {match for text in texts for match in re.findall(pattern, text, re.MULTILINE)}
     assert found, f"nothing matches {pattern}"
     return sorted(found)
